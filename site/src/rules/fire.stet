@@ -1,0 +1,67 @@
+// How a fire spreads through a nest, and how much it warms the egg.
+import ./keepsakes { Heat, Keepsake }
+import ./nest { Place, are_touching, is_inner }
+
+// The heat that the phoenix's own flame gives to each place beside the egg.
+pub const phoenix_flame = 2
+
+pub const warmth_to_hatch = 30
+
+// A keepsake as it lies in the nest.
+pub data Piece { keepsake: Keepsake, place: Place, catches_at: Heat }
+
+// `burned` is in the order that they caught.
+pub data Fire { burned: List<Piece>, spared: List<Piece> }
+
+// A nest that would hatch the egg but spare nothing is too fierce.
+pub type Verdict = too_cool | too_fierce | hatches
+
+// What a piece gives the egg if it burns.
+pub fn Piece.warmth(self) -> Int {
+  @keepsake.heat * if is_inner(@place) { 2 } else { 1 }
+}
+
+pub fn heat_at(place: Place, burning: [Piece]) -> Int {
+  from_phoenix = if is_inner(place) { phoenix_flame } else { 0 }
+  from_phoenix + burning.sum(piece => if are_touching(place, piece.place) {
+    Int(piece.keepsake.heat)
+  } else {
+    0
+  })
+}
+
+fn Piece.catches_from(self, burning: [Piece]) -> Bool { heat_at(@place, burning) >= @catches_at }
+
+pub fn burn(pieces: [Piece]) -> Fire {
+  claim is_permutation(result.burned + result.spared, pieces)
+
+  // Nothing burns until enough heat reaches it from what's already alight.
+  claim every at, piece in result.burned {
+    heat_at(piece.place, result.burned[..at]) >= piece.catches_at
+  }
+
+  // Nothing that enough heat reaches is spared.
+  claim every piece in result.spared { heat_at(piece.place, result.burned) < piece.catches_at }
+
+  var burned = List<Piece>(), spared: List<Piece> = pieces
+  loop {
+    next = spared.find_where(piece => piece.catches_from(burned)) else break
+    burned.push(spared.remove(next))
+  }
+
+  Fire { burned, spared }
+}
+
+pub fn Fire.warmth(self) -> Int { @burned.sum(piece => piece.warmth()) }
+
+pub fn Fire.survivors(self) -> List<Keepsake> { @spared.map(piece => piece.keepsake) }
+
+pub fn Fire.verdict(self) -> Verdict {
+  if @warmth() < warmth_to_hatch {
+    :too_cool
+  } else if @spared.is_empty() {
+    :too_fierce
+  } else {
+    :hatches
+  }
+}
