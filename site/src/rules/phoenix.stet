@@ -1,0 +1,186 @@
+// One phoenix through all of its lives. Only the functions here can change it.
+import json { Json }
+import random
+import ./fire { Fire, Piece, Verdict }
+import ./keepsakes { Keepsake }
+import ./lessons { Lesson }
+import ./memory { LifeNumber, Memory, Tie }
+import ./nest { Nest, Place }
+
+pub const visits_in_a_life = 12
+pub const things_present = 3
+
+// Each visit takes one thing from the basket, and the last visit still has its full choice.
+const basket_size = visits_in_a_life + things_present - 1
+
+pub type Visits = Int where 0 <= it <= visits_in_a_life
+
+// What the keeper calls the bird, themselves and the cat. The bird can forget these, but the keeper
+// doesn't.
+pub data Names { bird: Text = "Ember", keeper: Text = "", cat: Text = "Biscuit" }
+
+// A life that's over. `name` is none if the bird never knew one.
+pub data PastLife { name: Text?, memory: Memory, spared: List<Keepsake> }
+
+pub type Refusal = life_is_over | not_present | beginning_unknown | too_young
+
+pub type Phoenix {
+  pub readonly memory: Memory,
+  pub readonly visits: Visits,
+  pub readonly nest: Nest,
+  pub readonly past: List<PastLife>,
+  pub names: Names,
+
+  // The things that can still take a memory in this life. The first three are present.
+  basket: List<Keepsake>,
+}
+  claim @basket.size + @visits == basket_size
+
+pub Phoenix is Json
+
+pub fn Phoenix.new(seed: Int) -> Phoenix {
+  claim result.visits == 0 and result.memory.ties.is_empty()
+
+  (basket, heap) = deal(Memory {}, seed)
+  Phoenix { memory: Memory {}, visits: 0, nest: heap, past: [], names: Names {}, basket }
+}
+
+// Fills a life's basket, which always has the heirlooms in it, and heaps up its nest at random.
+fn deal(inherited: Memory, seed: Int) -> (List<Keepsake>, Nest) {
+  var rng = random.new(seed), basket: List<Keepsake> = Keepsake.all, heap = Nest()
+  rng.shuffle(edit basket)
+  basket.sort_by(keepsake => not inherited.is_tied_to(keepsake))
+  basket.truncate(basket_size)
+  rng.shuffle(edit basket)
+  for keepsake in Keepsake.all { heap.move(keepsake, rng.below(nest.place_count)) }
+  (basket, heap)
+}
+
+pub fn Phoenix.life(self) -> LifeNumber { @past.size + 1 }
+
+pub fn Phoenix.is_old(self) -> Bool { @visits == visits_in_a_life }
+
+// Its name, if it knows it.
+pub fn Phoenix.name(self) -> Text? {
+  if @memory.knows(:own_name) { @names.bird } else { none }
+}
+
+pub fn Phoenix.present(self) -> List<Keepsake> {
+  if @is_old() { [] } else { @basket[..things_present] }
+}
+
+// Spends a visit on a lesson, new or known, and ties it to one of the things that are present.
+pub fn Phoenix.visit(edit self, lesson: Lesson, keepsake: Keepsake) {
+  spec is_ready = lesson.beginning().all(step => old @memory.knows(step))
+  claim succeeds == (old @visits < 12 and old @present().has(keepsake) and is_ready)
+  claim if fails { identical(self, old self) }
+  claim if succeeds {
+    @visits == old @visits + 1
+      and @memory.ties == old @memory.ties + [Tie { lesson, keepsake, life: old @life() }]
+  }
+
+  if @is_old() { fail Refusal.life_is_over }
+  slot = @present().find(keepsake) else fail Refusal.not_present
+  if not @memory.is_ready_for(lesson) { fail Refusal.beginning_unknown }
+  @memory.ties.push(Tie { lesson, keepsake, life: @life() })
+  _ = @basket.swap_remove(slot)
+  @visits += 1
+}
+
+pub fn Phoenix.move(edit self, keepsake: Keepsake, to: Place) {
+  claim @nest.place_of(keepsake) == to
+  claim identical(self, Phoenix { ..old self, nest: @nest })
+
+  @nest.move(keepsake, to)
+}
+
+// Rebuilds the nest so that it hatches the egg and spares `treasure`.
+pub fn Phoenix.shelter(edit self, treasure: Keepsake) {
+  claim identical(self, Phoenix { ..old self, nest: @nest })
+
+  @nest = nest.sheltering(treasure, @memory.keepsakes())
+}
+
+pub fn Phoenix.fires_survived(self, keepsake: Keepsake) -> Int {
+  first_tie = @memory.ties.first_where(tie => tie.keepsake == keepsake) else return 0
+  @life() - first_tie.life
+}
+
+pub fn Phoenix.piece(self, keepsake: Keepsake) -> Piece {
+  catches_at = keepsake.catches_after(@fires_survived(keepsake))
+  Piece { keepsake, place: @nest.place_of(keepsake), catches_at }
+}
+
+// Everything that holds a memory is in the nest, and nothing else is.
+pub fn Phoenix.pieces(self) -> List<Piece> {
+  claim every keepsake: Keepsake {
+    result.any(piece => piece.keepsake == keepsake) == @memory.is_tied_to(keepsake)
+  }
+
+  claim every piece in result { piece.place == @nest.place_of(piece.keepsake) }
+
+  @memory.keepsakes().map(keepsake => @piece(keepsake))
+}
+
+// The fire that lighting the nest would make.
+pub fn Phoenix.forecast(self) -> Fire {
+  // Whatever holds a memory either burns or is spared, and nothing else is spared.
+  claim every tie in @memory.ties {
+    result.burned.any(piece => piece.keepsake == tie.keepsake)
+      or result.spared.any(piece => piece.keepsake == tie.keepsake)
+  }
+
+  claim every piece in result.spared { @memory.is_tied_to(piece.keepsake) }
+
+  fire.burn(@pieces())
+}
+
+// Lights the nest. If the egg hatches, `seed` deals the next life.
+pub fn Phoenix.light(edit self, seed: Int) -> Verdict {
+  spec blaze = old @forecast()
+  spec has_hatched = succeeds and result == :hatches
+
+  // The nest can be lit whenever the bird is old, and a fire that hatches nothing changes nothing.
+  // So a cool nest can always be rebuilt and relit.
+  claim succeeds == (old @visits == 12)
+  claim if not has_hatched { identical(self, old self) }
+
+  claim if succeeds {
+    has_hatched == (blaze.warmth() >= 30 and not blaze.spared.is_empty())
+  }
+
+  claim if has_hatched { @visits == 0 and @life() == old @life() + 1 }
+
+  // A memory survives exactly when an object tied to it survives the fire.
+  claim if has_hatched {
+    every lesson: Lesson {
+      @memory.knows(lesson) == blaze.spared.any(piece => old @memory.links(lesson, piece.keepsake))
+    }
+  }
+
+  // A memory is never lost unless all that held it burned, and a chick never hatches with nothing.
+  claim every tie in old @memory.ties {
+    @memory.ties.has(tie) or blaze.burned.any(piece => piece.keepsake == tie.keepsake)
+  }
+
+  claim if has_hatched { not @memory.ties.is_empty() }
+
+  if not @is_old() { fail Refusal.too_young }
+  burning = @forecast()
+  if burning.verdict() == :hatches { @hatch(burning.survivors(), seed) }
+  burning.verdict()
+}
+
+fn Phoenix.hatch(edit self, spared: [Keepsake], seed: Int) {
+  @past.push(PastLife { name: @name(), memory: @memory, spared })
+  @memory = @memory.carried_by(spared)
+  (@basket, @nest) = deal(@memory, seed)
+  @visits = 0
+}
+
+pub fn PastLife.kept(self) -> List<Lesson> { @memory.carried_by(@spared).lessons() }
+
+pub fn PastLife.lost(self) -> List<Lesson> {
+  kept = @kept()
+  @memory.lessons().filter(lesson => not kept.has(lesson))
+}
