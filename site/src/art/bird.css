@@ -1,0 +1,33 @@
+/* Each life has its own plumage, which turns toward ash in the last visits. */
+.bird { --ash: 0%; }
+.plumage-0 { --coat: #e8432c; --deep: #a81e3a; --flame: #f9822a; --jewel: #17a5a5; }
+.plumage-1 { --coat: #f2701d; --deep: #b5321f; --flame: #fba324; --jewel: #3566d6; }
+.plumage-2 { --coat: #d92c5c; --deep: #7d1d62; --flame: #f76b45; --jewel: #22b58a; }
+.plumage-3 { --coat: #c9262b; --deep: #53246e; --flame: #f0572b; --jewel: #8a4be0; }
+.gray-1 { --ash: 8%; }
+.gray-2 { --ash: 17%; }
+.gray-3 { --ash: 27%; }
+.gray-4 { --ash: 38%; }
+
+.coat { fill: color-mix(in oklab, var(--coat), #b7a9b4 var(--ash)); }
+.deep { fill: color-mix(in oklab, var(--deep), #756a80 var(--ash)); }
+.flame { fill: color-mix(in oklab, var(--flame), #d9ccc6 var(--ash)); }
+.gold { fill: color-mix(in oklab, #ffcb45, #f3ece0 var(--ash)); }
+.breast { fill: color-mix(in oklab, #ffd98a, #f6f0e6 var(--ash)); }
+.jewel { fill: var(--jewel); }
+.beak { fill: #6b3420; }
+.cheek { fill: #ff7a59; opacity: 0.55; }
+.legs, .quill, .down { fill: none; stroke-linecap: round; }
+.legs { stroke: #6b3420; stroke-width: 4; }
+.quill { stroke: #ffcb45; stroke-width: 1.6; }
+.down { stroke: #eda23c; stroke-width: 1.6; }
+
+.wing { transform-origin: 6px -66px; }
+.head { transform-origin: 0 16px; }
+.jaw { transform-origin: 17px 4px; }
+.eye { transform-origin: 8px -3px; animation: blink 5s infinite; }
+.plume { animation: sway 3.6s ease-in-out infinite alternate; }
+.crest { animation: sway 1.3s ease-in-out infinite alternate; }
+
+@keyframes blink { 0%, 94%, 100% { scale: 1 1; } 97% { scale: 1 0.1; } }
+@keyframes sway { from { rotate: -2.5deg; } to { rotate: 2.5deg; } }
