@@ -1,6 +1,8 @@
-import ./game
-import ./scene { Scene }
+import ./rooftop { Rooftop }
 
 view Page() {
-  <main class="dark"><Scene bird={game.bird}/></main>
+  <div class="page dark">
+    <header class="masthead"><h1>"What the Phoenix Keeps"</h1></header>
+    <Rooftop/>
+  </div>
 }

@@ -1,0 +1,65 @@
+.map { position: relative; height: clamp(25rem, 100dvh - 22.5rem, 32rem); }
+
+.links { position: absolute; inset: 0; width: 100%; height: 100%; }
+line { stroke: var(--line); stroke-width: 1.5; vector-effect: non-scaling-stroke; }
+line.route { stroke: var(--soft); }
+line.lit { stroke: var(--gold); }
+
+.lesson {
+  position: absolute;
+  display: grid;
+  justify-items: center;
+  gap: 2px;
+  width: 20%;
+  padding: 0;
+  translate: -50% -19px;
+  background: none;
+  color: var(--soft);
+}
+
+.title {
+  padding: 0 2px;
+  border-radius: 4px;
+  background: var(--panel);
+  font-size: 0.72rem;
+  line-height: 1.2;
+  white-space: nowrap;
+}
+
+.disc {
+  display: grid;
+  place-items: center;
+  width: 38px;
+  height: 38px;
+  border: 1.5px solid var(--line);
+  border-radius: 50%;
+  background: var(--panel);
+  color: var(--faint);
+  transition: background 0.4s, box-shadow 0.2s, scale 0.2s;
+}
+.disc :global(svg) { width: 19px; height: 19px; }
+
+.lesson:hover .disc { scale: 1.1; }
+.lesson.route, .lesson:not(.distant) { color: var(--ink); }
+.route .disc { border-color: var(--soft); }
+.ready .disc { border-color: var(--gold); color: var(--gold); }
+.whole .disc { border-color: var(--gold); background: var(--gold); color: var(--night); }
+.fragment .disc { border: 2px dashed var(--ghost); background: #3c3575; color: var(--ghost); }
+[aria-pressed="true"] .disc { box-shadow: 0 0 0 3px var(--panel), 0 0 0 5px var(--ink); }
+
+.holders { position: absolute; top: -6px; left: calc(50% + 11px); display: flex; max-width: 44px; }
+.holders :global(svg) { width: 24px; min-width: 0; height: 24px; filter: drop-shadow(0 0 2px var(--night)); }
+
+.legend {
+  display: flex;
+  flex-wrap: wrap;
+  justify-content: center;
+  gap: 0.2rem 0.8rem;
+  margin: 0;
+  padding: 0;
+  list-style: none;
+  color: var(--soft);
+  font-size: 0.72rem;
+}
+.legend li { display: flex; align-items: center; gap: 0.3rem; }
+.legend .disc { width: 11px; height: 11px; }

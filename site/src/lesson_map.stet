@@ -1,0 +1,87 @@
+// The map of lessons, which grows from the first ones at the bottom up to the sun.
+import icons { Icon }
+import ./art/keepsake_art { KeepsakeIcon }
+import ./art/lesson_icons { icon_of }
+import ./rules/lessons { Lesson, builds_on }
+import ./rules/memory { Memory }
+import ./rules/standing { Standing }
+
+// A lesson's middle, in percent of the map's width and height.
+table spot(lesson: Lesson) -> (Int, Int) {
+  :sunrise       => (50, 6)
+  :moon_race     => (20, 20)
+  :comet         => (70, 20)
+  :moon          => (10, 37)
+  :tag           => (30, 37)
+  :loop_the_loop => (50, 37)
+  :waltz         => (70, 37)
+  :fire_wheel    => (90, 37)
+  :cat           => (10, 54)
+  :hide_and_seek => (30, 54)
+  :glide         => (50, 54)
+  :twirl         => (70, 54)
+  :juggle        => (90, 54)
+  :your_name     => (10, 71)
+  :fetch         => (30, 71)
+  :flap          => (50, 71)
+  :lullaby       => (70, 71)
+  :smoke_ring    => (90, 71)
+  :own_name      => (10, 88)
+  :peekaboo      => (30, 88)
+  :hop           => (50, 88)
+  :whistle       => (70, 88)
+  :spark         => (90, 88)
+}
+
+pub view LessonMap(
+  memory: Memory,
+  standing: fn(Lesson) -> Standing,
+  chosen: Lesson?,
+  on.choose: Lesson,
+) {
+  live route = chosen?.steps() else []
+
+  <div class="map" role="group" aria-label="Lessons">
+    <svg class="links" viewBox="0 0 100 100" preserveAspectRatio="none" aria-hidden="true">
+      for lesson in Lesson.all {
+        for earlier in builds_on(lesson) {
+          (from, to) = (spot(earlier), spot(lesson))
+          <line
+            class.lit={standing(lesson) == :whole}
+            class.route={@route.has(lesson)}
+            x1={from.0}
+            y1={from.1}
+            x2={to.0}
+            y2={to.1}
+          />
+        }
+      }
+    </svg>
+    for lesson in Lesson.all {
+      <button
+        class="plain lesson {standing(lesson).name}"
+        class.route={@route.has(lesson)}
+        style.left="{spot(lesson).0}%"
+        style.top="{spot(lesson).1}%"
+        data-lesson={lesson.name}
+        aria-label="{lesson.title}, {standing(lesson).label}"
+        aria-pressed={chosen == lesson}
+        on.click={on.choose(lesson)}
+      >
+        <span class="disc"><Icon name={icon_of(lesson)}/></span>
+        <span class="title">{lesson.title}</span>
+        <span class="holders">
+          for keepsake in memory.holders_of(lesson) { <KeepsakeIcon keepsake={keepsake}/> }
+        </span>
+      </button>
+    }
+  </div>
+}
+
+pub view Legend(standings: [Standing]) {
+  <ul class="legend" aria-hidden="true">
+    for standing in standings {
+      <li class={standing.name}><span class="disc"></span>{standing.label}</li>
+    }
+  </ul>
+}
