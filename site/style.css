@@ -27,7 +27,8 @@ html, body { background: var(--night); }
   --popover: var(--panel);
   --border: var(--line);
   --muted-foreground: var(--soft);
-  max-width: 82rem;
+  /* A short window gets a narrower page, so that the picture and the next move both fit. */
+  max-width: clamp(66rem, 178dvh - 4rem, 94rem);
   min-height: 100dvh;
   margin: 0 auto;
   padding: 0 1.25rem 1.25rem;
@@ -38,9 +39,6 @@ html, body { background: var(--night); }
 h1, h2, h3, p { margin: 0; }
 h1, h2, h3 { font-family: var(--font-heading); font-weight: 600; letter-spacing: 0; }
 h2 { font-size: 1.15rem; }
-
-.masthead { display: flex; flex-wrap: wrap; align-items: center; gap: 0.25rem 1.5rem; padding: 0.7rem 0; }
-.masthead h1 { color: var(--gold); font-size: 1.5rem; }
 
 /* The lessons are on the left. The picture is on the right, with the next move below it. */
 .screen {
@@ -60,6 +58,18 @@ h2 { font-size: 1.15rem; }
   padding: 0.9rem 1rem;
   border-radius: 16px;
   background: var(--panel);
+}
+
+.hint {
+  display: grid;
+  flex: 1;
+  place-items: center;
+  min-height: 7rem;
+  padding: 0.7rem 2rem;
+  border: 1px dashed var(--line);
+  border-radius: 12px;
+  color: var(--soft);
+  text-align: center;
 }
 
 .scene { display: block; width: 100%; }

@@ -1,8 +1,10 @@
+import ./game
+import ./masthead { Masthead }
 import ./rooftop { Rooftop }
 
 view Page() {
   <div class="page dark">
-    <header class="masthead"><h1>"What the Phoenix Keeps"</h1></header>
+    <Masthead bird={game.bird}/>
     <Rooftop/>
   </div>
 }

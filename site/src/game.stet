@@ -1,5 +1,8 @@
 // The phoenix that's saved in the browser.
 import storage
+import ./rules/keepsakes { Keepsake }
+import ./rules/lessons { Lesson }
+import ./rules/names { Names }
 import ./rules/phoenix { Phoenix }
 
 var first_seed = new_seed()
@@ -9,3 +12,16 @@ live saved = storage.slot("phoenix", Phoenix(@first_seed))
 pub live bird = @saved.value
 
 fn new_seed() -> Int { Random.below(1_000_000_000) }
+
+// Returns false if the visit is refused, which means that another tab got there first.
+pub fn visit(lesson: Lesson, keepsake: Keepsake, typed: Names) -> Bool {
+  @saved.change(it => {
+    is_new = not it.memory.knows(lesson)
+    it.visit(lesson, keepsake)
+    if is_new { it.names.adopt(typed, lesson) }
+  }) catch _ {
+    return false
+  }
+
+  true
+}

@@ -9,7 +9,7 @@ line.lit { stroke: var(--gold); }
   position: absolute;
   display: grid;
   justify-items: center;
-  gap: 2px;
+  gap: 4px;
   width: 20%;
   padding: 0;
   translate: -50% -19px;
@@ -18,6 +18,7 @@ line.lit { stroke: var(--gold); }
 }
 
 .title {
+  position: relative;
   padding: 0 2px;
   border-radius: 4px;
   background: var(--panel);
@@ -45,7 +46,7 @@ line.lit { stroke: var(--gold); }
 .ready .disc { border-color: var(--gold); color: var(--gold); }
 .whole .disc { border-color: var(--gold); background: var(--gold); color: var(--night); }
 .fragment .disc { border: 2px dashed var(--ghost); background: #3c3575; color: var(--ghost); }
-[aria-pressed="true"] .disc { box-shadow: 0 0 0 3px var(--panel), 0 0 0 5px var(--ink); }
+[aria-pressed="true"] .disc { box-shadow: 0 0 0 2px var(--panel), 0 0 0 4px var(--ink); }
 
 .holders { position: absolute; top: -6px; left: calc(50% + 11px); display: flex; max-width: 44px; }
 .holders :global(svg) { width: 24px; min-width: 0; height: 24px; filter: drop-shadow(0 0 2px var(--night)); }

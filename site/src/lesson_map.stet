@@ -63,7 +63,7 @@ pub view LessonMap(
         class.route={@route.has(lesson)}
         style.left="{spot(lesson).0}%"
         style.top="{spot(lesson).1}%"
-        data-lesson={lesson.name}
+        id="lesson-{lesson.name}"
         aria-label="{lesson.title}, {standing(lesson).label}"
         aria-pressed={chosen == lesson}
         on.click={on.choose(lesson)}

@@ -1,12 +1,20 @@
 // The screen for a visit.
 import ./game
+import ./lesson_card { LessonCard }
 import ./lesson_map { Legend, LessonMap }
 import ./rules/lessons { Lesson }
 import ./rules/standing { standing_of }
 import ./scene { Scene }
+import ./visit_form { VisitForm }
 
 pub view Rooftop() {
-  var chosen: Lesson? = none
+  var chosen: Lesson? = if game.bird.memory.knows(:own_name) { none } else { :own_name }
+
+  // The choice is cleared, so that the next visit isn't spent on the same lesson by accident.
+  fn after_visit(lesson: Lesson) {
+    @chosen = none
+    Window.focus("lesson-{lesson.name}")
+  }
 
   <main class="screen">
     <section class="stage"><Scene bird={game.bird}/></section>
@@ -19,6 +27,21 @@ pub view Rooftop() {
         on.choose={@chosen = value}
       />
       <Legend standings={[:whole, :fragment, :ready]}/>
+      if @chosen is some(lesson) {
+        <LessonCard lesson={lesson} memory={game.bird.memory}/>
+      } else {
+        <p class="hint">
+          "Each lesson builds on those below it. Choose one to teach, to practice or to watch."
+        </p>
+      }
     </section>
+    if not game.bird.is_old() {
+      // Each visit starts with a fresh form.
+      <VisitForm
+        key={(game.bird.life(), game.bird.visits)}
+        lesson={@chosen}
+        on.visit={after_visit(value.0)}
+      />
+    }
   </main>
 }

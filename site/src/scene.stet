@@ -1,5 +1,6 @@
 // The picture of the phoenix on its rooftop.
 import ./art/bird { Bird }
+import ./art/garland { Garland }
 import ./art/landscape { Land, Sky }
 import ./rules/phoenix { Phoenix, Visits }
 
@@ -19,6 +20,7 @@ pub view Scene(bird: Phoenix) {
   >
     <Sky visits={bird.visits}/>
     <Land visits={bird.visits}/>
+    <Garland memory={bird.memory}/>
     <g transform="translate(396 319)"><Bird age={bird.visits} life={bird.life()}/></g>
   </svg>
 }

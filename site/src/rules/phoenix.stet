@@ -5,6 +5,7 @@ import ./fire { Fire, Piece, Verdict }
 import ./keepsakes { Keepsake }
 import ./lessons { Lesson }
 import ./memory { LifeNumber, Memory, Tie }
+import ./names { Names }
 import ./nest { Nest, Place }
 
 pub const visits_in_a_life = 12
@@ -15,12 +16,9 @@ const basket_size = visits_in_a_life + things_present - 1
 
 pub type Visits = Int where 0 <= it <= visits_in_a_life
 
-// What the keeper calls the bird, themselves and the cat. The bird can forget these, but the keeper
-// doesn't.
-pub data Names { bird: Text = "Ember", keeper: Text = "", cat: Text = "Biscuit" }
-
 // A life that's over. `name` is none if the bird never knew one.
 pub data PastLife { name: Text?, memory: Memory, spared: List<Keepsake> }
+pub PastLife is Json
 
 pub type Refusal = life_is_over | not_present | beginning_unknown | too_young
 

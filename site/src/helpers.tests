@@ -1,0 +1,43 @@
+// Saved games and steps that the page tests share.
+import json
+import test_tabs { BrowserTab, css, open_blank_tab }
+import ./rules/keepsakes { Keepsake }
+import ./rules/lessons { Lesson }
+import ./rules/memory { Memory, Tie }
+import ./rules/nest { Nest, Place }
+import ./rules/phoenix { PastLife }
+
+// A memory, the thing that holds it, and where that lies in the nest.
+pub type Laid = (Lesson, Keepsake, Place)
+
+// Opens a game whose ties were all made in its first life. The things present are the first three
+// of `Keepsake.all`, which are the cinnamon stick, the myrrh and the star anise.
+pub fn open_game(laid: [Laid], visits: Int, life: Int = 1) -> BrowserTab {
+  memory = Memory { ties: laid.map(((lesson, keepsake, _)) => Tie { lesson, keepsake, life: 1 }) }
+  var heap = Nest()
+  for (_, keepsake, place) in laid { heap.move(keepsake, place) }
+  past = List.filled(life - 1, PastLife { name: "Ember", memory, spared: memory.keepsakes() })
+  basket: List<Keepsake> = Keepsake.all[..14 - visits]
+  saved = json.fill(
+    `{"memory": ?, "visits": ?, "nest": ?, "past": ?, "names": {"keeper": "Ada"}, "basket": ?}`,
+    memory,
+    visits,
+    heap,
+    past,
+    basket,
+  )
+
+  tab = open_blank_tab()
+  tab.store(:local, "phoenix", saved)
+  tab.visit("/")
+  tab
+}
+
+pub fn choose(tab: BrowserTab, lesson: Lesson) { tab.click(css("#lesson-{lesson.name}")) }
+
+// Spends a visit on a lesson, and ties it to the first thing that's present.
+pub fn teach(tab: BrowserTab, lesson: Lesson) {
+  choose(tab, lesson)
+  tab.click(css(".thing:first-child"))
+  tab.click(css("form .primary"))
+}

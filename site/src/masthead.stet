@@ -1,0 +1,22 @@
+// The title, and how far the phoenix is through its life.
+import ./rules/phoenix { Phoenix, visits_in_a_life }
+
+pub view Masthead(bird: Phoenix) {
+  live when = if bird.is_old() {
+    "The last night"
+  } else {
+    "Visit {bird.visits + 1} of {visits_in_a_life}"
+  }
+
+  <header class="masthead">
+    <h1>"What the Phoenix Keeps"</h1>
+    <div class="lifetime">
+      <p><strong>{bird.name() else "Nameless"}</strong>" · Life {bird.life()} · {@when}"</p>
+      <span class="beads" aria-hidden="true">
+        for visit in 0..visits_in_a_life {
+          <span class.spent={visit < bird.visits} class.now={visit == bird.visits}></span>
+        }
+      </span>
+    </div>
+  </header>
+}

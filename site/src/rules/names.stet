@@ -1,0 +1,26 @@
+// What the keeper calls the bird, themselves and the cat. The bird can forget these, but the keeper
+// doesn't.
+import unicode
+import ./lessons { Lesson }
+
+pub data Names { bird: Text = "Ember", keeper: Text = "", cat: Text = "Biscuit" }
+
+// Whether `lesson` teaches a name that has been left blank.
+pub fn Names.lacks_one_for(self, lesson: Lesson) -> Bool {
+  match lesson {
+    :own_name => unicode.trim(@bird).is_empty()
+    :your_name => unicode.trim(@keeper).is_empty()
+    :cat => unicode.trim(@cat).is_empty()
+    else => false
+  }
+}
+
+// Takes from `typed` just the name that `lesson` teaches, so that a half-typed one isn't kept.
+pub fn Names.adopt(edit self, typed: Names, lesson: Lesson) {
+  match lesson {
+    :own_name => @bird = unicode.trim(typed.bird)
+    :your_name => @keeper = unicode.trim(typed.keeper)
+    :cat => @cat = unicode.trim(typed.cat)
+    else => {}
+  }
+}

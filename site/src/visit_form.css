@@ -1,0 +1,35 @@
+header { display: flex; flex-wrap: wrap; align-items: baseline; justify-content: space-between; gap: 0 1rem; }
+header small, .obstacle { color: var(--soft); }
+
+.things { display: grid; flex: 1; grid-template-columns: repeat(3, minmax(0, 1fr)); gap: 0.6rem; }
+.thing {
+  display: flex;
+  align-items: center;
+  gap: 0.6rem;
+  padding: 0.55rem 0.7rem;
+  border: 2px solid transparent;
+  border-radius: 12px;
+  background: var(--raised);
+  text-align: start;
+  white-space: normal;
+}
+.thing:hover { border-color: var(--faint); }
+.thing[aria-pressed="true"] { border-color: var(--gold); background: #3d2f50; }
+.thing :global(.keepsake) { flex: none; width: 4rem; height: 4rem; transition: rotate 0.3s, scale 0.3s; }
+.thing[aria-pressed="true"] :global(.keepsake) { rotate: -8deg; scale: 1.12; }
+.about { display: grid; min-width: 0; }
+.about strong::first-letter { text-transform: uppercase; }
+.about small { color: var(--gold); font-size: 0.72rem; line-height: 1.25; }
+
+.finish { display: flex; flex-wrap: wrap; align-items: center; justify-content: end; gap: 0.5rem 1rem; }
+.finish label { display: flex; align-items: center; gap: 0.6rem; margin-inline-end: auto; white-space: nowrap; }
+.finish input { width: 10rem; }
+.finish button { min-width: 9rem; }
+
+@media (max-width: 36rem) {
+  .things { gap: 0.35rem; }
+  .thing { flex-direction: column; justify-content: start; gap: 0.1rem; padding: 0.4rem 0.3rem; }
+  .thing :global(.keepsake) { width: 3rem; height: 3rem; }
+  .about { font-size: 0.85rem; }
+  .finish label { width: 100%; }
+}

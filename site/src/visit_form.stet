@@ -1,0 +1,79 @@
+// The choice that makes up a visit: which of the things present will hold the lesson.
+import ./art/keepsake_art { KeepsakeIcon }
+import ./game
+import ./keepsake_facts { FireFacts }
+import ./rules/keepsakes { Keepsake }
+import ./rules/lessons { Lesson }
+import ./rules/names { Names }
+import ./words { lesson_titles }
+
+pub view VisitForm(lesson: Lesson?, on.visit: (Lesson, Keepsake)) {
+  var picked: Keepsake? = none
+  var names = copy game.bird.names
+
+  live memory = game.bird.memory
+  live is_new = lesson is some(it) and not @memory.knows(it)
+  live obstacle = find_obstacle(lesson, @picked, @names)
+
+  fn spend_visit() {
+    if @obstacle is not none { return }
+    (some(taught), some(keepsake)) = (lesson, @picked) else return
+    if game.visit(taught, keepsake, @names) { on.visit((taught, keepsake)) }
+  }
+
+  <form class="panel move" on.submit={spend_visit()}>
+    <header>
+      <h2>"Choose a thing to hold the memory"</h2>
+      <small>"One day it goes in the nest. If it burns, the memory goes with it."</small>
+    </header>
+    <div class="things">
+      for keepsake in game.bird.present() {
+        <Thing keepsake={keepsake} is_picked={@picked == keepsake} on.pick={@picked = keepsake}/>
+      }
+    </div>
+    <div class="finish">
+      if @is_new and lesson is some(it) and @memory.is_ready_for(it) {
+        match it {
+          :own_name => <NameField label="Name it" text={edit @names.bird}/>
+          :your_name => <NameField label="You are" text={edit @names.keeper}/>
+          :cat => <NameField label="The cat is" text={edit @names.cat}/>
+          else => {}
+        }
+      }
+      <p class="obstacle">{@obstacle else "This takes one visit."}</p>
+      <button class="primary" disabled={@obstacle is not none}>
+        if lesson is none or @is_new { "Teach it" } else { "Practice it" }
+      </button>
+    </div>
+  </form>
+}
+
+// Says what has to be done before the visit can be spent, if anything.
+fn find_obstacle(chosen: Lesson?, picked: Keepsake?, names: Names) -> Text? {
+  lesson = chosen else return "Choose a lesson on the map."
+  if not game.bird.memory.is_ready_for(lesson) {
+    return "“{lesson.title}” needs its earlier steps first."
+  }
+
+  if names.lacks_one_for(lesson) { return "Write in a name." }
+  keepsake = picked else return "Choose one of the three things."
+  if not game.bird.present().has(keepsake) { return "Choose one of the three things." }
+  none
+}
+
+view Thing(keepsake: Keepsake, is_picked: Bool, on.pick) {
+  live held = game.bird.memory.lessons_in(keepsake)
+
+  <button type="button" class="plain thing" aria-pressed={is_picked} on.click={on.pick()}>
+    <KeepsakeIcon keepsake={keepsake}/>
+    <span class="about">
+      <strong>{keepsake.title}</strong>
+      <FireFacts piece={game.bird.piece(keepsake)}/>
+      if not @held.is_empty() { <small>"An heirloom, with {lesson_titles(@held)}"</small> }
+    </span>
+  </button>
+}
+
+view NameField(label: Str, edit text: Text) {
+  <label>{label}<input maxlength="16" autocomplete="off" value={edit @text}/></label>
+}

@@ -1,0 +1,78 @@
+import test_tabs { css, open_tab }
+import ./helpers { choose, open_game, teach }
+
+with test_tabs
+
+test "a visit ties a lesson to the thing that's chosen, and is still there after a reload" {
+  tab = open_game([], visits: 0)
+  expect tab.texts(css(".thing strong")) == ["cinnamon stick", "myrrh", "star anise"]
+  expect tab.texts(css(".thing .catches")) == ["Catches at 2", "Catches at 3", "Catches at 2"]
+  expect tab.texts(css(".thing .gives")) == ["Gives 3 heat", "Gives 4 heat", "Gives 3 heat"]
+  choose(tab, :hop)
+  tab.click(css(".thing:nth-child(2)"))
+  tab.click("Teach it")
+  tab.reload()
+  choose(tab, :hop)
+  expect tab.texts(css(".progress")) == ["It's tied to the myrrh."]
+  expect tab.texts(css(".lifetime p")) == ["Nameless · Life 1 · Visit 2 of 12"]
+  expect tab.texts(css(".thing strong")) == ["cinnamon stick", "wooden spoon", "star anise"]
+  expect tab.attribute(css(".hanging"), "data-keepsake") == "myrrh"
+}
+
+test "the form says what it's waiting for" {
+  tab = open_game([(:own_name, :bell, 0)], visits: 1)
+  expect tab.is_disabled("Teach it") and tab.is_visible("Choose a lesson on the map.")
+  choose(tab, :glide)
+  expect tab.is_disabled("Teach it") and tab.is_visible("“Glide” needs its earlier steps first.")
+  expect tab.texts(css(".progress")) == ["It has to learn “Hop” first."]
+  choose(tab, :your_name)
+  tab.type("You are", "  ")
+  expect tab.is_disabled("Teach it") and tab.is_visible("Write in a name.")
+  tab.type("You are", "Ada")
+  expect tab.is_disabled("Teach it") and tab.is_visible("Choose one of the three things.")
+  tab.click(css(".thing:first-child"))
+  expect not tab.is_disabled("Teach it")
+}
+
+test "the bird takes the name that it's taught, but not one that was left half typed" {
+  tab = open_tab("/")
+  tab.type("Name it", "Sol")
+  teach(tab, :hop)
+  choose(tab, :own_name)
+  expect tab.value("Name it") == "Ember"
+  tab.type("Name it", " Saffron ")
+  teach(tab, :own_name)
+  expect tab.texts(css(".lifetime p")) == ["Saffron · Life 1 · Visit 3 of 12"]
+}
+
+test "practice ties a memory to a second thing" {
+  tab = open_game([(:hop, :bell, 0)], visits: 1)
+  choose(tab, :hop)
+  tab.click(css(".thing:first-child"))
+  tab.click("Practice it")
+  choose(tab, :hop)
+  expect tab.texts(css(".progress")) == ["It's tied to the cinnamon stick and the brass bell."]
+}
+
+test "a double click spends one visit" {
+  tab = open_tab("/")
+  tab.click(css(".thing:first-child"))
+  tab.double_click("Teach it")
+  expect tab.texts(css(".lifetime p")) == ["Ember · Life 1 · Visit 2 of 12"]
+}
+
+test "an heirloom shows what it holds, and how its fires have worn it" {
+  tab = open_game([(:glide, :myrrh, 0)], visits: 0, life: 2)
+  expect tab.texts(css(".thing small")) == ["An heirloom, with “Glide”"]
+  expect tab.texts(css(".thing .catches")) == ["Catches at 2", "Catches at 2", "Catches at 2"]
+}
+
+test "two tabs raise the same bird" {
+  first = open_game([], visits: 0)
+  second = open_tab("/")
+  second.click(css(".thing:first-child"))
+  teach(first, :hop)
+  expect second.is_disabled("Teach it")
+  teach(second, :flap)
+  expect first.texts(css(".lesson.whole")) == ["Hop", "Flap"]
+}
