@@ -28,7 +28,7 @@ html, body { background: var(--night); }
   --border: var(--line);
   --muted-foreground: var(--soft);
   /* A short window gets a narrower page, so that the picture and the next move both fit. */
-  max-width: clamp(66rem, 178dvh - 4rem, 94rem);
+  max-width: clamp(66rem, 178dvh - 6rem, 94rem);
   min-height: 100dvh;
   margin: 0 auto;
   padding: 0 1.25rem 1.25rem;
@@ -74,8 +74,26 @@ h2 { font-size: 1.15rem; }
 
 .scene { display: block; width: 100%; }
 
+.caption {
+  display: grid;
+  place-items: center;
+  min-height: 3.7rem;
+  padding: 0.4rem 1.25rem;
+  font-family: var(--font-heading);
+  font-size: 1.12rem;
+  line-height: 1.25;
+  text-align: center;
+}
+
 @media (max-width: 60rem) {
   .page { padding: 0 0.5rem 1rem; }
   .screen { grid-template: "stage" "lessons" "move" / minmax(0, 1fr); gap: 0.5rem; }
   .panel { padding: 0.8rem 0.7rem; }
+  .caption { min-height: 4.2rem; padding: 0.3rem 0.7rem; font-size: 0.95rem; }
+}
+
+/* On a phone the bird stays in sight while the lessons scroll. */
+@media (max-width: 36rem) and (min-height: 38rem) {
+  .stage.pinned { position: sticky; top: 0; z-index: 2; box-shadow: 0 0 0 0.5rem var(--night); }
+  html:has(.pinned) { scroll-padding-top: calc(56vw + 5rem); }
 }

@@ -4,10 +4,12 @@ import ./rules/keepsakes { Keepsake }
 import ./rules/lessons { Lesson }
 import ./rules/names { Names }
 import ./rules/phoenix { Phoenix }
+import ./show
 
 var first_seed = new_seed()
 
-live saved = storage.slot("phoenix", Phoenix(@first_seed))
+// Once another tab has changed the bird, a performance here may be of things that it has forgotten.
+live saved = storage.slot("phoenix", Phoenix(@first_seed), on.outside_change: show.stop())
 
 pub live bird = @saved.value
 

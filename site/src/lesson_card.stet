@@ -1,4 +1,5 @@
 // What there is to say about the lesson that's chosen on the map.
+import icons { Icon }
 import ./rules/lessons { Lesson }
 import ./rules/memory { Memory }
 import ./rules/standing { standing_of }
@@ -14,7 +15,7 @@ fn progress(lesson: Lesson, memory: Memory) -> Text {
   }
 }
 
-pub view LessonCard(lesson: Lesson, memory: Memory) {
+pub view LessonCard(lesson: Lesson, memory: Memory, on.ask) {
   live steps = lesson.steps()
   live known = @steps.count(step => memory.knows(step))
 
@@ -26,6 +27,9 @@ pub view LessonCard(lesson: Lesson, memory: Memory) {
       </small>
     </header>
     <p class="blurb">{blurb(lesson)}</p>
-    <p class="progress">{progress(lesson, memory)}</p>
+    <footer>
+      <p class="progress">{progress(lesson, memory)}</p>
+      <button on.click={on.ask()}><Icon name={icons.play}/>"Ask for it"</button>
+    </footer>
   </article>
 }

@@ -47,6 +47,8 @@ line.lit { stroke: var(--gold); }
 .whole .disc { border-color: var(--gold); background: var(--gold); color: var(--night); }
 .fragment .disc { border: 2px dashed var(--ghost); background: #3c3575; color: var(--ghost); }
 [aria-pressed="true"] .disc { box-shadow: 0 0 0 2px var(--panel), 0 0 0 4px var(--ink); }
+.playing .disc { scale: 1.2; background: #fff4d0; box-shadow: 0 0 18px 6px var(--ember); }
+.missing .disc { border: 2px dashed var(--ember); color: var(--ember); box-shadow: 0 0 14px 1px var(--ember); }
 
 .holders { position: absolute; top: -6px; left: calc(50% + 11px); display: flex; max-width: 44px; }
 .holders :global(svg) { width: 24px; min-width: 0; height: 24px; filter: drop-shadow(0 0 2px var(--night)); }

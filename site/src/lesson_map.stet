@@ -5,6 +5,7 @@ import ./art/lesson_icons { icon_of }
 import ./rules/lessons { Lesson, builds_on }
 import ./rules/memory { Memory }
 import ./rules/standing { Standing }
+import ./script { Pose }
 
 // A lesson's middle, in percent of the map's width and height.
 table spot(lesson: Lesson) -> (Int, Int) {
@@ -37,6 +38,7 @@ pub view LessonMap(
   memory: Memory,
   standing: fn(Lesson) -> Standing,
   chosen: Lesson?,
+  pose: Pose = :resting,
   on.choose: Lesson,
 ) {
   live route = chosen?.steps() else []
@@ -61,6 +63,8 @@ pub view LessonMap(
       <button
         class="plain lesson {standing(lesson).name}"
         class.route={@route.has(lesson)}
+        class.playing={pose == :doing(lesson)}
+        class.missing={pose == :hesitating(lesson)}
         style.left="{spot(lesson).0}%"
         style.top="{spot(lesson).1}%"
         id="lesson-{lesson.name}"

@@ -2,33 +2,42 @@
 import ./game
 import ./lesson_card { LessonCard }
 import ./lesson_map { Legend, LessonMap }
+import ./rules/keepsakes { Keepsake }
 import ./rules/lessons { Lesson }
 import ./rules/standing { standing_of }
 import ./scene { Scene }
+import ./script
+import ./show
 import ./visit_form { VisitForm }
 
 pub view Rooftop() {
   var chosen: Lesson? = if game.bird.memory.knows(:own_name) { none } else { :own_name }
 
   // The choice is cleared, so that the next visit isn't spent on the same lesson by accident.
-  fn after_visit(lesson: Lesson) {
+  fn after_visit(lesson: Lesson, keepsake: Keepsake) {
+    show.play(script.visit(game.bird, lesson, keepsake))
     @chosen = none
     Window.focus("lesson-{lesson.name}")
   }
 
   <main class="screen">
-    <section class="stage"><Scene bird={game.bird}/></section>
+    <section class="stage pinned"><Scene bird={game.bird}/></section>
     <section class="panel lessons">
       <h2>"Choose a lesson"</h2>
       <LessonMap
         memory={game.bird.memory}
         standing={lesson => standing_of(lesson, game.bird.memory)}
         chosen={@chosen}
+        pose={show.pose}
         on.choose={@chosen = value}
       />
       <Legend standings={[:whole, :fragment, :ready]}/>
       if @chosen is some(lesson) {
-        <LessonCard lesson={lesson} memory={game.bird.memory}/>
+        <LessonCard
+          lesson={lesson}
+          memory={game.bird.memory}
+          on.ask={show.play(script.performance(game.bird, lesson))}
+        />
       } else {
         <p class="hint">
           "Each lesson builds on those below it. Choose one to teach, to practice or to watch."
@@ -40,7 +49,7 @@ pub view Rooftop() {
       <VisitForm
         key={(game.bird.life(), game.bird.visits)}
         lesson={@chosen}
-        on.visit={after_visit(value.0)}
+        on.visit={after_visit(value.0, value.1)}
       />
     }
   </main>

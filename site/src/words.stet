@@ -1,6 +1,7 @@
 // The game's sentences.
 import ./rules/keepsakes { Keepsake }
 import ./rules/lessons { Lesson }
+import ./rules/names { Names }
 import ./rules/phoenix { Phoenix }
 
 // What to call the bird at the start of a sentence.
@@ -48,4 +49,43 @@ pub table blurb(lesson: Lesson) -> Str {
   :fire_wheel    => "A twirl with the embers still in the air."
   :comet         => "People in the next town will write it down. No one life is long enough for it."
   :sunrise       => "All that a phoenix can know, in one flight. It takes several lives."
+}
+
+// What the bird does for a step, as the rest of a sentence that begins with its name.
+pub table deed(step: Lesson, names: Names) -> Text {
+  :own_name      | _ => "hears its name, and says it back."
+  :your_name     | _ => "looks right at you and says “{names.keeper}”."
+  :cat           | _ => "calls “{names.cat}”, who pretends not to hear."
+  :moon          | _ => "looks up, and wishes the moon good evening."
+  :hop           | _ => "hops, and is astonished to land."
+  :flap          | _ => "beats its wings until its feet lift."
+  :glide         | _ => "holds still, and lets the air do it."
+  :peekaboo      | _ => "is gone! No, there it is."
+  :fetch         | _ => "darts after the date and brings it back."
+  :hide_and_seek | _ => "hides behind the palm, more or less."
+  :tag           | _ => "swoops down and tags {names.cat}."
+  :moon_race     | _ => "races the moon across the sky, and wins by a beak."
+  :loop_the_loop | _ => "goes up, over and round."
+  :whistle       | _ => "whistles one clear note."
+  :lullaby       | _ => "sings your own tune back to you."
+  :twirl         | _ => "spreads its wings and twirls."
+  :waltz         | _ => "waltzes from one end of the perch to the other."
+  :spark         | _ => "sneezes a spark."
+  :smoke_ring    | _ => "blows a ring of smoke, and then another."
+  :juggle        | _ => "keeps three embers in the air."
+  :fire_wheel    | _ => "spins inside a wheel of fire."
+  :comet         | _ => "becomes a comet, and the whole city looks up."
+  :sunrise       | _ => "spreads its wings and calls, and the sun comes up to see who it is."
+}
+
+// The caption while nothing else is happening.
+pub fn mood(bird: Phoenix) -> Text {
+  match bird.visits {
+    0 if bird.life() == 1 => "A phoenix has hatched on your roof. It will live for twelve visits, and then burn, and keep only what you save for it."
+    0 => "{subject(bird)} is new again, and looks at its keepsakes as if it had seen them before."
+    1..=5 => "{subject(bird)} has been waiting for you."
+    6..=9 => "{subject(bird)} is in full plumage, and knows it."
+    10..=11 => "{subject(bird)} has ash in its feathers. There isn't long now."
+    else => "{subject(bird)} is tired, and very warm. It's time to build the nest."
+  }
 }

@@ -29,5 +29,14 @@
 .plume { animation: sway 3.6s ease-in-out infinite alternate; }
 .crest { animation: sway 1.3s ease-in-out infinite alternate; }
 
+/* It starts the step, falters, and is left with its head on one side. */
+.puzzled { animation: falter 1.2s ease-out; }
+.puzzled .head { rotate: 16deg; animation: wonder 2.4s ease-in-out; }
+.puzzled .wing.near { rotate: 14deg; animation: false-start 1.2s ease-out; }
+.puzzled .crest { rotate: -32deg; animation: none; }
+
+@keyframes falter { 20% { translate: 0 -10px; } 40% { translate: 0 0; rotate: 7deg; } 65% { rotate: -5deg; } }
+@keyframes wonder { from, 25% { rotate: 0deg; } 45%, 65% { rotate: -20deg; } }
+@keyframes false-start { from { rotate: 0deg; } 25%, 50% { rotate: 60deg; } }
 @keyframes blink { 0%, 94%, 100% { scale: 1 1; } 97% { scale: 1 0.1; } }
 @keyframes sway { from { rotate: -2.5deg; } to { rotate: 2.5deg; } }

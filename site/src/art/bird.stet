@@ -6,32 +6,51 @@ const prime = 8
 
 const plumages = 4
 
+// What its head and wings are doing.
+pub type Gesture = still | puzzled
+
 fn between(young: F64, grown: F64, growth: F64) -> F64 { young + (grown - young) * growth }
 
-pub view Bird(age: Visits, life: Int) {
-  live growth = F64(min(age, prime)) / F64(prime)
-  live size = between(0.9, 1.15, @growth)
-  live head_x = between(10.0, 27.0, @growth)
-  live head_y = between(-88.0, -136.0, @growth)
-  live head_size = between(1.4, 0.92, @growth)
+// The bird's proportions at some age. `growth` goes from 0 for a chick to 1.
+data Build { growth: F64, size: F64, head_x: F64, head_y: F64, head_size: F64 }
+
+fn build_at(age: Visits) -> Build {
+  growth = F64(min(age, prime)) / F64(prime)
+  Build {
+    growth,
+    size: between(0.9, 1.1, growth),
+    head_x: between(10.0, 27.0, growth),
+    head_y: between(-88.0, -132.0, growth),
+    head_size: between(1.4, 0.95, growth),
+  }
+}
+
+// Where the tip of its beak is.
+pub fn beak_of(age: Visits) -> (F64, F64) {
+  build = build_at(age)
+  ((build.head_x + 37.0 * build.head_size) * build.size, (build.head_y + 4.0) * build.size)
+}
+
+pub view Bird(age: Visits, life: Int, gesture: Gesture = :still) {
+  Build { growth, size, head_x, head_y, head_size } = build_at(age)
 
   <g
-    class="bird plumage-{(life - 1) % plumages} gray-{max(0, age - prime)}"
-    transform="scale({@size})"
+    class="bird {gesture.name} plumage-{(life - 1) % plumages} gray-{max(0, age - prime)}"
+    transform="scale({size})"
   >
-    <Tail growth={@growth}/>
-    <g class="wing far"><Wing growth={@growth}/></g>
+    <Tail growth={growth}/>
+    <g class="wing far"><Wing growth={growth}/></g>
     <path class="legs" d="M-6 -18V-2M-13 1Q-6 -5 2 1M12 -18V-2M5 1Q12 -5 20 1"/>
     <path
       class="coat"
-      d="M-44 -32Q-40 -66 -16 -80Q{@head_x - 20.0} -92 {@head_x - 19.0} {@head_y}H{@head_x + 15.0}Q{@head_x + 6.0} -100 38 -74C52 -44 34 -12 2 -12Q-26 -12 -44 -32Z"
+      d="M-44 -32Q-40 -66 -16 -80Q{head_x - 20.0} -92 {head_x - 19.0} {head_y}H{head_x + 15.0}Q{head_x + 6.0} -100 38 -74C52 -44 34 -12 2 -12Q-26 -12 -44 -32Z"
     />
     <path class="breast" d="M27 -82C46 -56 38 -20 6 -15Q-4 -15 -10 -19C14 -30 10 -64 27 -82Z"/>
     <path class="down" d="M21 -58q4 5 8 0M26 -47q4 5 8 0M15 -43q4 5 8 0M17 -31q4 5 8 0"/>
-    <g transform="translate({@head_x} {@head_y}) scale({@head_size})">
-      <g class="head"><Head growth={@growth}/></g>
+    <g transform="translate({head_x} {head_y}) scale({head_size})">
+      <g class="head"><Head growth={growth}/></g>
     </g>
-    <g class="wing near"><Wing growth={@growth}/></g>
+    <g class="wing near"><Wing growth={growth}/></g>
   </g>
 }
 

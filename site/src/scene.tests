@@ -1,0 +1,72 @@
+import test_tabs { BrowserTab, css, open_tab, wait }
+import ./helpers { choose, open_game, teach }
+import ./rules/lessons { Lesson }
+
+with test_tabs
+
+// Asks for a trick, and returns the steps that the picture goes through in the next minute.
+fn watch(tab: BrowserTab, trick: Lesson) -> List<Text> {
+  choose(tab, trick)
+  tab.click("Ask for it")
+  var steps = List<Text>()
+  for _ in 0..60 {
+    if tab.attribute(css(".actor"), "data-step") is some(step) and steps.last() != step {
+      steps.push(step)
+    }
+
+    wait(1s)
+  }
+
+  steps
+}
+
+test "a trick that's known is performed from its first step to its last" {
+  tab = open_game([(:hop, :bell, 0), (:flap, :shell, 1), (:glide, :top, 2)], visits: 3)
+  expect watch(tab, :glide) == ["hop", "flap", "glide"]
+  expect tab.texts(css(".caption")) == ["The phoenix knows every step of “Glide”, and preens."]
+  expect tab.count(css(".thought")) == 0
+  expect tab.texts(css(".lifetime p")) == ["Nameless · Life 1 · Visit 4 of 12"]
+}
+
+test "the chick hesitates at the first missing step, in the picture and on the map" {
+  tab = open_game([(:hop, :bell, 0), (:loop_the_loop, :shell, 1)], visits: 0, life: 2)
+  expect tab.texts(css(".lesson.fragment")) == ["Loop the loop"]
+  expect watch(tab, :loop_the_loop) == ["hop"]
+  expect tab.texts(css(".thought .missing")) == ["Flap"]
+  expect tab.texts(css(".lesson.missing")) == ["Flap"]
+  expect tab.count(css(".bird.puzzled")) == 1
+  expect tab.texts(css(".lesson-card small")) == ["A trick · knows 2 of 4 steps"]
+}
+
+test "teaching the missing step again makes a fragment whole" {
+  tab = open_game([(:hop, :bell, 0), (:glide, :shell, 1)], visits: 0, life: 2)
+  choose(tab, :glide)
+  tab.click(css(".thing:first-child"))
+  expect tab.is_disabled("Practice it")
+  teach(tab, :flap)
+  expect watch(tab, :glide) == ["hop", "flap", "glide"]
+}
+
+test "a visit shows the new step, and then says what it's tied to" {
+  tab = open_game([(:hop, :bell, 0)], visits: 1)
+  teach(tab, :flap)
+  expect tab.texts(css(".caption")) == ["The chick beats its wings until its feet lift."]
+  wait(3s)
+  expect tab.texts(css(".caption")) == ["From now on, the cinnamon stick will remind it of “Flap”."]
+}
+
+test "asking for another trick cuts the first one short" {
+  tab = open_game([(:hop, :bell, 0), (:flap, :shell, 1), (:spark, :top, 2)], visits: 3)
+  choose(tab, :flap)
+  tab.click("Ask for it")
+  expect watch(tab, :smoke_ring) == ["spark"]
+  expect tab.has_text(css(".caption"), "It has never learned “Smoke ring”.")
+}
+
+test "a performance stops when another tab changes the bird" {
+  tab = open_game([(:hop, :bell, 0)], visits: 1)
+  _ = watch(tab, :flap)
+  expect tab.count(css(".thought")) == 1
+  teach(open_tab("/"), :flap)
+  expect tab.count(css(".thought")) == 0
+}

@@ -1,0 +1,68 @@
+// Turns what the bird does into a script of poses and captions, for the scene to play.
+import ./rules/keepsakes { Keepsake }
+import ./rules/lessons { Lesson }
+import ./rules/phoenix { Phoenix }
+import ./words { deed, subject }
+
+pub type Pose = resting | doing(step: Lesson) | hesitating(missing: Lesson)
+
+// The steps that lead up to a trick go by faster than the trick itself.
+pub table Pace | time: Duration {
+  quick        | 1.5s
+  slow         | 2.6s
+  grand        | 5s
+}
+
+pub data Beat { pose: Pose, caption: Text, pace: Pace = :slow }
+
+// What happens when the keeper asks for a trick.
+pub fn performance(bird: Phoenix, trick: Lesson) -> List<Beat> {
+  spec attempt = bird.memory.attempt(trick)
+  claim result.size == attempt.performed.size + 1
+  claim every at, step in attempt.performed { result[at].pose == :doing(step) }
+  claim result[result.size - 1].pose == match attempt.hesitates_at {
+    some(missing) => Pose.hesitating(missing)
+    none => Pose.resting
+  }
+
+  tried = bird.memory.attempt(trick)
+  var beats = tried.performed.map(step => step_beat(bird, step, trick))
+  beats.push(match tried.hesitates_at {
+    some(missing) => Beat { pose: :hesitating(missing), caption: hesitation(bird, missing, trick) }
+    none => Beat {
+      pose: :resting,
+      caption: "{subject(bird)} knows every step of “{trick.title}”, and preens.",
+    }
+  })
+
+  beats
+}
+
+// What happens on a visit. A showpiece is played from its first step, and anything else by itself.
+pub fn visit(bird: Phoenix, lesson: Lesson, keepsake: Keepsake) -> List<Beat> {
+  shown =
+    bird.memory.attempt(lesson).performed.filter(step => is_showpiece(lesson) or step == lesson)
+  caption = "From now on, the {keepsake.title} will remind it of “{lesson.title}”."
+  shown.map(step => step_beat(bird, step, lesson)) + [Beat { pose: :resting, caption }]
+}
+
+fn is_showpiece(lesson: Lesson) -> Bool { lesson is :moon_race | :comet | :sunrise }
+
+fn step_beat(bird: Phoenix, step: Lesson, trick: Lesson) -> Beat {
+  pace: Pace = if is_showpiece(step) { :grand } else if step == trick { :slow } else { :quick }
+  Beat { pose: :doing(step), caption: "{subject(bird)} {deed(step, bird.names)}", pace }
+}
+
+fn hesitation(bird: Phoenix, missing: Lesson, trick: Lesson) -> Text {
+  reason = if bird.past.any(life => life.memory.knows(missing)) {
+    "It knew “{missing.title}” once, but that went into the fire."
+  } else {
+    "It has never learned “{missing.title}”."
+  }
+
+  if bird.memory.knows(trick) {
+    "{subject(bird)} hesitates. It remembers how “{trick.title}” ends, but not how to get there. {reason}"
+  } else {
+    "{subject(bird)} hesitates, and looks at you. {reason}"
+  }
+}

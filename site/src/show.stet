@@ -1,0 +1,25 @@
+// Plays a script in the scene, a beat at a time.
+import ./script { Beat, Pose }
+
+// The last beat of a script stays until something else happens.
+pub var beat: Beat? = none
+
+// This counts the beats, so that the scene starts its animation afresh for each.
+pub var beats_played = 0
+
+pub live pose = @beat?.pose else Pose.resting
+
+pub action play(beats: List<Beat>) {
+  restart if running
+
+  for next in beats {
+    @beat = next
+    @beats_played += 1
+    await sleep(next.pace.time)
+  }
+}
+
+pub fn stop() {
+  play.stop()
+  @beat = none
+}
