@@ -1,10 +1,11 @@
 // The picture of the phoenix on its rooftop, with a caption.
-import ./art/bird { Bird, beak_of }
+import ./art/bird { Bird, Gesture, beak_of }
 import ./art/bubbles { MissingThought }
 import ./art/garland { Garland }
-import ./art/landscape { Land, Sky }
+import ./art/landscape { Land, Palm, Sky }
+import ./art/props { BeakProps, BodyProps, Cat, SkyProps }
+import ./rules/lessons { Lesson }
 import ./rules/phoenix { Phoenix, Visits }
-import ./script { Pose }
 import ./show
 import ./words { mood }
 
@@ -15,34 +16,54 @@ table stage_of_life(visits: Visits) -> Str {
   else  => "An old phoenix"
 }
 
+table gesture_for(step: Lesson) -> Gesture {
+  :own_name or :your_name or :cat or :whistle or :lullaby or :smoke_ring or :spark => :calling
+  :moon                  => :gazing
+  :flap or :fetch or :tag or :moon_race or :loop_the_loop or :juggle => :flapping
+  :glide or :twirl or :waltz or :fire_wheel or :comet or :sunrise => :soaring
+  :peekaboo              => :hiding
+  :hop or :hide_and_seek => :still
+}
+
 pub view Scene(bird: Phoenix) {
+  live step = if show.pose is :doing(it) { some(it) } else { none }
+
   <svg
-    class="scene"
+    class="scene pace-{(show.beat?.pace else :slow).name}"
     viewBox="0 0 800 450"
     role="img"
     aria-label="{stage_of_life(bird.visits)} on a rooftop"
   >
     <Sky visits={bird.visits}/>
+    if @step is some(step) { <SkyProps key={show.beats_played} step={step}/> }
     <Land visits={bird.visits}/>
+    <Cat is_startled={@step == :tag}/>
     <Garland memory={bird.memory}/>
-    <Actor key={show.beats_played} bird={bird} pose={show.pose}/>
+    <g transform="translate(396 319)">
+      match show.pose {
+        :resting => <Bird age={bird.visits} life={bird.life()}/>
+        :doing(current) => <Performing key={show.beats_played} bird={bird} step={current}/>
+        :hesitating(missing) => <Hesitating key={show.beats_played} bird={bird} missing={missing}/>
+      }
+    </g>
+    <Palm visits={bird.visits}/>
   </svg>
   <p class="caption" role="status">{show.beat?.caption else mood(bird)}</p>
 }
 
-view Actor(bird: Phoenix, pose: Pose) {
-  live beak = beak_of(bird.visits)
+view Performing(bird: Phoenix, step: Lesson) {
+  (x, y) = beak_of(bird.visits)
 
-  <g transform="translate(396 319)">
-    <g class="actor" data-step={if pose is :doing(step) { step.name } else { none }}>
-      <Bird
-        age={bird.visits}
-        life={bird.life()}
-        gesture={if pose is :hesitating(_) { :puzzled } else { :still }}
-      />
-    </g>
-    <g transform="translate({@beak.0} {@beak.1})">
-      if pose is :hesitating(missing) { <MissingThought missing={missing}/> }
-    </g>
+  <g class="actor" data-step={step.name}>
+    <BodyProps step={step}/>
+    <Bird age={bird.visits} life={bird.life()} gesture={gesture_for(step)}/>
   </g>
+  <g transform="translate({x} {y})"><BeakProps step={step} names={bird.names}/></g>
+}
+
+view Hesitating(bird: Phoenix, missing: Lesson) {
+  (x, y) = beak_of(bird.visits)
+
+  <Bird age={bird.visits} life={bird.life()} gesture={:puzzled}/>
+  <g transform="translate({x} {y})"><MissingThought missing={missing}/></g>
 }

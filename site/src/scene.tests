@@ -10,9 +10,13 @@ fn watch(tab: BrowserTab, trick: Lesson) -> List<Text> {
   tab.click("Ask for it")
   var steps = List<Text>()
   for _ in 0..60 {
-    if tab.attribute(css(".actor"), "data-step") is some(step) and steps.last() != step {
-      steps.push(step)
+    shown = if tab.count(css(".actor")) == 0 {
+      none
+    } else {
+      tab.attribute(css(".actor"), "data-step")
     }
+
+    if shown is some(step) and steps.last() != step { steps.push(step) }
 
     wait(1s)
   }
@@ -69,4 +73,14 @@ test "a performance stops when another tab changes the bird" {
   expect tab.count(css(".thought")) == 1
   teach(open_tab("/"), :flap)
   expect tab.count(css(".thought")) == 0
+}
+
+test "it says the names that it was taught" {
+  tab = open_game([(:own_name, :bell, 0), (:your_name, :shell, 1), (:cat, :top, 2)], visits: 3)
+  choose(tab, :cat)
+  tab.click("Ask for it")
+  for name in ["Ember!", "Ada!", "Biscuit!"] {
+    expect tab.texts(css(".speech")) == [name]
+    wait(1.6s)
+  }
 }

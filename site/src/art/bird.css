@@ -29,6 +29,22 @@
 .plume { animation: sway 3.6s ease-in-out infinite alternate; }
 .crest { animation: sway 1.3s ease-in-out infinite alternate; }
 
+.calling .jaw, .gazing .jaw { animation: call 0.35s ease-in-out infinite alternate; }
+.calling .head { rotate: -8deg; }
+.gazing .head { rotate: -26deg; }
+
+.flapping .near { animation: beat-near 0.22s ease-in-out infinite alternate; }
+.flapping .far { animation: beat-far 0.22s ease-in-out infinite alternate; }
+.soaring .near { rotate: 62deg; scale: 1.7; animation: unfold 0.4s ease-out; }
+.soaring .far { rotate: 100deg; scale: 1.55; animation: unfold 0.4s ease-out; }
+.hiding .near { animation: peekaboo var(--beat) ease-in-out; }
+
+@keyframes call { to { rotate: 24deg; } }
+@keyframes beat-near { from { rotate: -14deg; scale: 1.3; } to { rotate: 80deg; scale: 1.6; } }
+@keyframes beat-far { from { rotate: 20deg; scale: 1.2; } to { rotate: 112deg; scale: 1.5; } }
+@keyframes unfold { from { rotate: 0deg; scale: 1; } }
+@keyframes peekaboo { 18%, 62% { rotate: 150deg; scale: 1.6; } 74%, 88% { rotate: 55deg; scale: 1.5; } }
+
 /* It starts the step, falters, and is left with its head on one side. */
 .puzzled { animation: falter 1.2s ease-out; }
 .puzzled .head { rotate: 16deg; animation: wonder 2.4s ease-in-out; }

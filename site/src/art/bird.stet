@@ -7,7 +7,7 @@ const prime = 8
 const plumages = 4
 
 // What its head and wings are doing.
-pub type Gesture = still | puzzled
+pub type Gesture = still | calling | gazing | flapping | soaring | hiding | puzzled
 
 fn between(young: F64, grown: F64, growth: F64) -> F64 { young + (grown - young) * growth }
 

@@ -66,7 +66,6 @@ pub view Land(visits: Visits) {
       <rect x={x} y={338 + x % 13} width="5" height="8" rx="2"/>
     }
   </g>
-  <Palm color={@light.wall}/>
   <rect fill={@light.wall} y="388" width="800" height="62"/>
   <rect fill="#fff" opacity="0.14" y="388" width="800" height="9"/>
   <path class="tiles" d="M0 424H800"/>
@@ -76,9 +75,10 @@ pub view Land(visits: Visits) {
   </g>
 }
 
-view Palm(color: Literal) {
-  <g fill={color}>
-    <path d="M28 390Q52 220 36 62L50 60Q74 220 56 390Z"/>
+// It stands in front of the bird, which hides behind it.
+pub view Palm(visits: Visits) {
+  <g fill={light_at(visits).wall}>
+    <path d="M24 388Q52 220 36 62L50 60Q76 220 60 388Z"/>
     for angle in [-150, -112, -72, -36, 4, 44, 150, 188] {
       <path
         transform="translate(43 58) rotate({angle})"
