@@ -26,6 +26,9 @@ html, body { background: var(--night); }
   --card: var(--panel);
   --popover: var(--panel);
   --border: var(--line);
+  --secondary: var(--line);
+  --accent: var(--raised);
+  --muted: var(--raised);
   --muted-foreground: var(--soft);
   /* A short window gets a narrower page, so that the picture and the next move both fit. */
   max-width: clamp(66rem, 178dvh - 6rem, 94rem);
@@ -39,6 +42,7 @@ html, body { background: var(--night); }
 h1, h2, h3, p { margin: 0; }
 h1, h2, h3 { font-family: var(--font-heading); font-weight: 600; letter-spacing: 0; }
 h2 { font-size: 1.15rem; }
+h3 { font-size: 1.1rem; }
 
 /* The lessons are on the left. The picture is on the right, with the next move below it. */
 .screen {
@@ -59,6 +63,9 @@ h2 { font-size: 1.15rem; }
   border-radius: 16px;
   background: var(--panel);
 }
+
+.announcement { align-items: center; justify-content: center; text-align: center; }
+.announcement p { max-width: 38rem; color: var(--soft); }
 
 .hint {
   display: grid;

@@ -3,6 +3,7 @@ import storage
 import ./rules/keepsakes { Keepsake }
 import ./rules/lessons { Lesson }
 import ./rules/names { Names }
+import ./rules/nest { Place }
 import ./rules/phoenix { Phoenix }
 import ./show
 
@@ -27,3 +28,7 @@ pub fn visit(lesson: Lesson, keepsake: Keepsake, typed: Names) -> Bool {
 
   true
 }
+
+pub fn move(keepsake: Keepsake, to: Place) { @saved.change(it => it.move(keepsake, to)) }
+
+pub fn shelter(treasure: Keepsake) { @saved.change(it => it.shelter(treasure)) }

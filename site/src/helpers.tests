@@ -41,3 +41,36 @@ pub fn teach(tab: BrowserTab, lesson: Lesson) {
   tab.click(css(".thing:first-child"))
   tab.click(css("form .primary"))
 }
+
+// An old bird's nest, in which everything on the far side of the egg burns:
+//
+// - The inner ring gives 2 × (3 + 4 + 3 + 3) = 26 warmth, and the outer 2 + 2 + 3 + 2 = 9.
+// - The bell gets 2 from the phoenix and 3 from the cinnamon, which is one short of catching.
+// - The shell gets 2 + 3 in the same way, and the ribbon and the yarn get nothing.
+pub const old_nest: List<Laid> = [
+  (:your_name, :cinnamon, 1),
+  (:cat, :myrrh, 2),
+  (:flap, :candle, 3),
+  (:whistle, :orange, 4),
+  (:lullaby, :feather, 10),
+  (:spark, :mitten, 11),
+  (:peekaboo, :pine_cone, 12),
+  (:fetch, :lavender, 13),
+  (:own_name, :bell, 0),
+  (:hop, :shell, 5),
+  (:glide, :ribbon, 6),
+  (:loop_the_loop, :yarn, 17),
+]
+
+pub fn open_nest() -> BrowserTab {
+  tab = open_game(old_nest, visits: 12)
+  tab.click("Build the nest")
+  tab
+}
+
+pub fn place(number: Place) -> Text { css("#place-{number}") }
+
+pub fn move(tab: BrowserTab, from: Place, to: Place) {
+  tab.click(place(from))
+  tab.click(place(to))
+}

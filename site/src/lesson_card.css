@@ -8,7 +8,6 @@
   background: var(--raised);
 }
 header { display: flex; flex-wrap: wrap; align-items: baseline; justify-content: space-between; gap: 0 0.75rem; }
-h3 { font-size: 1.15rem; }
 small, .blurb { color: var(--soft); }
 .blurb { font-family: var(--font-heading); font-size: 1rem; font-style: italic; line-height: 1.3; }
 footer { display: flex; align-items: center; justify-content: space-between; gap: 0.75rem; margin-top: auto; }

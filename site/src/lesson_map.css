@@ -3,7 +3,8 @@
 .links { position: absolute; inset: 0; width: 100%; height: 100%; }
 line { stroke: var(--line); stroke-width: 1.5; vector-effect: non-scaling-stroke; }
 line.route { stroke: var(--soft); }
-line.lit { stroke: var(--gold); }
+line.whole { stroke: var(--gold); }
+line.kept { stroke: var(--cool); }
 
 .lesson {
   position: absolute;
@@ -41,10 +42,14 @@ line.lit { stroke: var(--gold); }
 .disc :global(svg) { width: 19px; height: 19px; }
 
 .lesson:hover .disc { scale: 1.1; }
-.lesson.route, .lesson:not(.distant) { color: var(--ink); }
+.lesson.route, .lesson:not(.distant, .unknown) { color: var(--ink); }
 .route .disc { border-color: var(--soft); }
 .ready .disc { border-color: var(--gold); color: var(--gold); }
 .whole .disc { border-color: var(--gold); background: var(--gold); color: var(--night); }
+.kept .disc { border-color: var(--cool); background: var(--cool); color: var(--night); }
+.kept_in_part .disc { border: 2px dashed var(--cool); background: #1d4c55; color: var(--cool); }
+.lost .disc { border-color: var(--ember); background: #4a2028; color: var(--ember); }
+.lost .title { text-decoration: line-through var(--ember); }
 .fragment .disc { border: 2px dashed var(--ghost); background: #3c3575; color: var(--ghost); }
 [aria-pressed="true"] .disc { box-shadow: 0 0 0 2px var(--panel), 0 0 0 4px var(--ink); }
 .playing .disc { scale: 1.2; background: #fff4d0; box-shadow: 0 0 18px 6px var(--ember); }

@@ -37,11 +37,11 @@ table spot(lesson: Lesson) -> (Int, Int) {
 pub view LessonMap(
   memory: Memory,
   standing: fn(Lesson) -> Standing,
-  chosen: Lesson?,
+  chosen: [Lesson],
   pose: Pose = :resting,
   on.choose: Lesson,
 ) {
-  live route = chosen?.steps() else []
+  live route = chosen.flat_map(lesson => lesson.steps())
 
   <div class="map" role="group" aria-label="Lessons">
     <svg class="links" viewBox="0 0 100 100" preserveAspectRatio="none" aria-hidden="true">
@@ -49,7 +49,7 @@ pub view LessonMap(
         for earlier in builds_on(lesson) {
           (from, to) = (spot(earlier), spot(lesson))
           <line
-            class.lit={standing(lesson) == :whole}
+            class={standing(lesson).name}
             class.route={@route.has(lesson)}
             x1={from.0}
             y1={from.1}
@@ -69,7 +69,7 @@ pub view LessonMap(
         style.top="{spot(lesson).1}%"
         id="lesson-{lesson.name}"
         aria-label="{lesson.title}, {standing(lesson).label}"
-        aria-pressed={chosen == lesson}
+        aria-pressed={chosen.has(lesson)}
         on.click={on.choose(lesson)}
       >
         <span class="disc"><Icon name={icon_of(lesson)}/></span>

@@ -10,7 +10,7 @@ import ./script
 import ./show
 import ./visit_form { VisitForm }
 
-pub view Rooftop() {
+pub view Rooftop(on.nest) {
   var chosen: Lesson? = if game.bird.memory.knows(:own_name) { none } else { :own_name }
 
   // The choice is cleared, so that the next visit isn't spent on the same lesson by accident.
@@ -27,7 +27,7 @@ pub view Rooftop() {
       <LessonMap
         memory={game.bird.memory}
         standing={lesson => standing_of(lesson, game.bird.memory)}
-        chosen={@chosen}
+        chosen={if @chosen is some(lesson) { [lesson] } else { [] }}
         pose={show.pose}
         on.choose={@chosen = value}
       />
@@ -44,7 +44,9 @@ pub view Rooftop() {
         </p>
       }
     </section>
-    if not game.bird.is_old() {
+    if game.bird.is_old() {
+      <Nightfall on.nest={on.nest()}/>
+    } else {
       // Each visit starts with a fresh form.
       <VisitForm
         key={(game.bird.life(), game.bird.visits)}
@@ -53,4 +55,15 @@ pub view Rooftop() {
       />
     }
   </main>
+}
+
+view Nightfall(on.nest) {
+  <section class="panel move announcement">
+    <h2>"The twelve visits are over"</h2>
+    <p>
+      "Every keepsake goes into the nest. Enough of them must burn to hatch the egg, and the chick "
+      "will remember only what's tied to the others. Ask for a last trick first, if you like."
+    </p>
+    <button class="primary" on.click={on.nest()}>"Build the nest"</button>
+  </section>
 }

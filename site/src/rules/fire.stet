@@ -56,6 +56,12 @@ pub fn Fire.warmth(self) -> Int { @burned.sum(piece => piece.warmth()) }
 
 pub fn Fire.survivors(self) -> List<Keepsake> { @spared.map(piece => piece.keepsake) }
 
+pub fn Fire.spares(self, keepsake: Keepsake) -> Bool { @survivors().has(keepsake) }
+
+pub fn Fire.piece_at(self, place: Place) -> Piece? {
+  (@burned + @spared).first_where(piece => piece.place == place)
+}
+
 pub fn Fire.verdict(self) -> Verdict {
   if @warmth() < warmth_to_hatch {
     :too_cool

@@ -1,0 +1,91 @@
+// The nest, with a button for each place and the keepsakes drawn over them.
+import icons { Icon }
+import ./art/bird { Bird }
+import ./art/keepsake_art { KeepsakeIcon }
+import ./art/lesson_icons { icon_of }
+import ./art/nest_art { Egg, Twigs, middle_of }
+import ./rules/fire { Fire, Piece, heat_at }
+import ./rules/keepsakes { Keepsake }
+import ./rules/lessons { Lesson }
+import ./rules/nest { Place, are_touching, hour_of, is_inner, place_count }
+import ./rules/phoenix { Phoenix }
+
+fn describe(place: Place, fire: Fire) -> Text {
+  hour = if hour_of(place) == 0 { 12 } else { hour_of(place) }
+  position = "{if is_inner(place) { "Inner" } else { "Outer" }} ring, {hour} o'clock"
+  piece = fire.piece_at(place) else return "{position}: a gap"
+  "{position}: {piece.keepsake.title}, which {if fire.spares(piece.keepsake) { "is spared" } else { "burns" }}"
+}
+
+pub view NestBoard(bird: Phoenix, held: Keepsake?, on.press: Place) {
+  live fire = bird.forecast()
+
+  <div class="board" class.holding={held is not none} role="group" aria-label="The nest">
+    <svg class="weave" viewBox="0 0 100 100" aria-hidden="true">
+      <Twigs/>
+      <HeatPaths burning={@fire.burned}/>
+      <g transform="translate(51.5 55) scale(0.062)">
+        <Bird age={bird.visits} life={bird.life()}/>
+      </g>
+      <g transform="translate(52.5 59) scale(0.45)"><Egg/></g>
+    </svg>
+    for place in 0..place_count {
+      <button
+        id="place-{place}"
+        class="plain place"
+        style.left="{middle_of(place).x}%"
+        style.top="{middle_of(place).y}%"
+        aria-label={describe(place, @fire)}
+        aria-pressed={held is some(keepsake) and bird.nest.place_of(keepsake) == place}
+        on.click={on.press(place)}
+      >
+        heat = heat_at(place, @fire.burned)
+        if @fire.piece_at(place) is none and heat > 0 { "{heat} heat" }
+      </button>
+    }
+    for piece in bird.pieces() key piece.keepsake {
+      <div
+        id={piece.keepsake.name}
+        class="piece"
+        class.spared={@fire.spares(piece.keepsake)}
+        class.held={held == piece.keepsake}
+        style.left="{middle_of(piece.place).x}%"
+        style.top="{middle_of(piece.place).y}%"
+      >
+        <PieceFace
+          piece={piece}
+          heat={heat_at(piece.place, @fire.burned)}
+          lessons={bird.memory.lessons_in(piece.keepsake)}
+        />
+      </div>
+    }
+  </div>
+}
+
+// A line joins each two places that touch, and glows if heat passes along it.
+view HeatPaths(burning: [Piece]) {
+  for a in 0..place_count {
+    for b in 0..a {
+      if not are_touching(a, b) { continue }
+      (from, to) = (middle_of(a), middle_of(b))
+      <line
+        class.hot={burning.any(piece => piece.place == a or piece.place == b)}
+        x1={from.x}
+        y1={from.y}
+        x2={to.x}
+        y2={to.y}
+      />
+    }
+  }
+}
+
+view PieceFace(piece: Piece, heat: Int, lessons: [Lesson]) {
+  <span class="tags">
+    for lesson in lessons { <span><Icon name={icon_of(lesson)}/></span> }
+  </span>
+  <KeepsakeIcon keepsake={piece.keepsake}/>
+  <span class="numbers">
+    <span class="exposure"><Icon name={icons.shield}/>"{heat}/{piece.catches_at}"</span>
+    <span class="output"><Icon name={icons.flame}/>"{piece.keepsake.heat}"</span>
+  </span>
+}

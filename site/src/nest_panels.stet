@@ -1,0 +1,62 @@
+// The panels beside the nest, which say what its fire would do.
+import ./art/keepsake_art { KeepsakeIcon }
+import ./keepsake_facts { FireFacts }
+import ./rules/fire { heat_at, phoenix_flame, warmth_to_hatch }
+import ./rules/keepsakes { Keepsake }
+import ./rules/phoenix { Phoenix }
+import ./words { lesson_titles }
+
+// The gauge has room past its mark, to show how much warmth there is to spare.
+const gauge_top = 50
+
+pub view WarmthGauge(warmth: Int) {
+  <div class="gauge" class.enough={warmth >= warmth_to_hatch}>
+    <h2>"Warmth for the egg: {warmth} of {warmth_to_hatch}"</h2>
+    <div class="track" aria-hidden="true">
+      <div class="level" style.width="{min(warmth, gauge_top) * 100 / gauge_top}%"></div>
+      <div class="mark" style.left="{warmth_to_hatch * 100 / gauge_top}%"></div>
+    </div>
+  </div>
+}
+
+pub fn outlook(bird: Phoenix) -> Text {
+  fire = bird.forecast()
+  kept = bird.memory.carried_by(fire.survivors()).lessons().size
+  known = bird.memory.lessons().size
+  match fire.verdict() {
+    :too_cool => "Too cool to hatch. Let more burn, or move hotter things beside the egg."
+    :too_fierce =>
+      "This would spare nothing, and the phoenix won't light it. Keep something out of the heat."
+    :hatches => "The egg will hatch, and the chick will keep {kept} of its {known.with_noun("memory", "memories")}."
+  }
+}
+
+pub view KeepsakeCard(bird: Phoenix, keepsake: Keepsake, on.shelter) {
+  live piece = bird.piece(keepsake)
+  live fire = bird.forecast()
+  live fate = if @fire.spares(keepsake) { "it's spared" } else { "it burns" }
+
+  <article class="keepsake-card">
+    <KeepsakeIcon keepsake={keepsake}/>
+    <div>
+      <h3>"The {keepsake.title}"</h3>
+      <FireFacts piece={@piece}/>
+    </div>
+    <p>
+      "It holds {lesson_titles(bird.memory.lessons_in(keepsake))}. "
+      "Here it gets {heat_at(@piece.place, @fire.burned)} heat, so {@fate}."
+    </p>
+    <button class="small" on.click={on.shelter()}>"Rebuild the nest to save this"</button>
+  </article>
+}
+
+pub view FireRules() {
+  <ul class="fire-rules">
+    <li>"Drag a keepsake to move it, or choose it and then a place."</li>
+    <li>
+      "The phoenix gives {phoenix_flame} heat to the inner ring. Whatever burns gives its own heat to all that it touches."
+    </li>
+    <li><b>"4/6"</b>" means that a thing gets 4 heat and catches at 6."</li>
+    <li>"All that burns warms the egg, and the inner ring counts double."</li>
+  </ul>
+}

@@ -1,0 +1,59 @@
+import test_tabs { css }
+import ./helpers { choose, move, open_nest, place }
+
+with test_tabs
+
+test "the nest shows the heat that each thing gets, and what the chick would know" {
+  tab = open_nest()
+  expect tab.count(css(".piece")) == 12
+  expect tab.texts(css(".gauge h2")) == ["Warmth for the egg: 35 of 30"]
+  expect tab.texts(css(".outlook"))
+    == ["The egg will hatch, and the chick will keep 4 of its 12 memories."]
+  expect tab.texts(css(".spared .exposure")) == ["0/2", "0/2", "5/6", "5/6"]
+  expect tab.texts(css("#myrrh .numbers span")) == ["12/3", "4"]
+  expect tab.texts(place(9)) == ["9 heat"]
+  expect tab.texts(css(".lesson.kept")) == ["Its own name", "Hop"]
+  expect tab.texts(css(".lesson.kept_in_part")) == ["Glide", "Loop the loop"]
+  expect tab.count(css(".lesson.lost")) == 8
+  expect tab.name_of(place(0)) == "Inner ring, 12 o'clock: brass bell, which is spared"
+  expect tab.name_of(place(11)) == "Outer ring, 5 o'clock: mitten, which burns"
+}
+
+test "one move can carry the fire round to the sheltered side" {
+  tab = open_nest()
+  move(tab, 10, 7)
+  expect tab.texts(css(".gauge h2")) == ["Warmth for the egg: 43 of 30"]
+  expect tab.count(css(".piece.spared")) == 0
+  expect tab.has_text(css(".outlook"), "This would spare nothing")
+}
+
+test "two keepsakes change places, and stay so after a reload" {
+  tab = open_nest()
+  move(tab, 6, 2)
+  tab.reload()
+  tab.click("Build the nest")
+  expect tab.is_visible("Inner ring, 4 o'clock: ribbon, which burns")
+  expect tab.is_visible("Outer ring, 12 o'clock: myrrh, which is spared")
+}
+
+test "a keepsake is put back by Escape or a second press, and a gap can't be picked up" {
+  tab = open_nest()
+  before = tab.screen()
+  tab.click(place(0))
+  expect tab.texts(css(".keepsake-card p"))
+    == ["It holds “Its own name”. Here it gets 5 heat, so it's spared."]
+  tab.press("escape")
+  expect tab.screen() == before
+  move(tab, 3, 3)
+  tab.click(place(8))
+  expect tab.screen() == before
+}
+
+test "the nest can be rebuilt to save a memory that's chosen on the map" {
+  tab = open_nest()
+  choose(tab, :cat)
+  tab.click("Rebuild the nest to save this")
+  expect tab.is_focused("Outer ring, 12 o'clock: myrrh, which is spared")
+  expect tab.is_visible("The cat, kept as a fragment")
+  expect tab.has_text(css(".outlook"), "The egg will hatch")
+}
