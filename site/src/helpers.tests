@@ -12,7 +12,7 @@ pub type Laid = (Lesson, Keepsake, Place)
 
 // Opens a game whose ties were all made in its first life. The things present are the first three
 // of `Keepsake.all`, which are the cinnamon stick, the myrrh and the star anise.
-pub fn open_game(laid: [Laid], visits: Int, life: Int = 1) -> BrowserTab {
+pub fn open_game(laid: [Laid], visits: Int, life: Int = 1, is_touched: Bool = false) -> BrowserTab {
   memory = Memory { ties: laid.map(((lesson, keepsake, _)) => Tie { lesson, keepsake, life: 1 }) }
   var heap = Nest()
   for (_, keepsake, place) in laid { heap.move(keepsake, place) }
@@ -28,6 +28,7 @@ pub fn open_game(laid: [Laid], visits: Int, life: Int = 1) -> BrowserTab {
   )
 
   tab = open_blank_tab()
+  if is_touched { tab.add_touch_screen() }
   tab.store(:local, "phoenix", saved)
   tab.visit("/")
   tab
@@ -62,8 +63,8 @@ pub const old_nest: List<Laid> = [
   (:loop_the_loop, :yarn, 17),
 ]
 
-pub fn open_nest() -> BrowserTab {
-  tab = open_game(old_nest, visits: 12)
+pub fn open_nest(is_touched: Bool = false) -> BrowserTab {
+  tab = open_game(old_nest, visits: 12, is_touched: is_touched)
   tab.click("Build the nest")
   tab
 }

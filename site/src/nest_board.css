@@ -23,6 +23,7 @@ line.hot { stroke: var(--ember); stroke-width: 1.1; }
   font-size: max(0.65rem, 2.2cqw);
 }
 .place:hover, .place:focus-visible { outline: 2px solid var(--ink); outline-offset: 2px; }
+.place.filled { cursor: grab; touch-action: none; }
 .holding .place { border-color: var(--gold); }
 
 .piece {
@@ -35,6 +36,7 @@ line.hot { stroke: var(--ember); stroke-width: 1.1; }
 }
 .piece.spared { border-color: var(--cool); border-style: double; border-width: 0.8cqw; background: #173a45; }
 .piece.held { z-index: 1; scale: 1.14; box-shadow: 0 0 0 0.5cqw var(--ink), 0 1.5cqw 3cqw #000; }
+.piece.dragged { transition: scale 0.2s, border-color 0.3s; }
 .piece :global(.keepsake) { width: 9.6cqw; height: 9.6cqw; }
 
 .tags, .numbers { position: absolute; display: flex; }

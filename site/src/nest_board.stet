@@ -4,8 +4,8 @@ import ./art/bird { Bird }
 import ./art/keepsake_art { KeepsakeIcon }
 import ./art/lesson_icons { icon_of }
 import ./art/nest_art { Egg, Twigs, middle_of }
+import ./hand { keepers_hand }
 import ./rules/fire { Fire, Piece, heat_at }
-import ./rules/keepsakes { Keepsake }
 import ./rules/lessons { Lesson }
 import ./rules/nest { Place, are_touching, hour_of, is_inner, place_count }
 import ./rules/phoenix { Phoenix }
@@ -17,10 +17,16 @@ fn describe(place: Place, fire: Fire) -> Text {
   "{position}: {piece.keepsake.title}, which {if fire.spares(piece.keepsake) { "is spared" } else { "burns" }}"
 }
 
-pub view NestBoard(bird: Phoenix, held: Keepsake?, on.press: Place) {
+pub view NestBoard(bird: Phoenix, hand: keepers_hand) {
   live fire = bird.forecast()
 
-  <div class="board" class.holding={held is not none} role="group" aria-label="The nest">
+  <div
+    id="nest"
+    class="board"
+    class.holding={hand.held is not none}
+    role="group"
+    aria-label="The nest"
+  >
     <svg class="weave" viewBox="0 0 100 100" aria-hidden="true">
       <Twigs/>
       <HeatPaths burning={@fire.burned}/>
@@ -33,24 +39,29 @@ pub view NestBoard(bird: Phoenix, held: Keepsake?, on.press: Place) {
       <button
         id="place-{place}"
         class="plain place"
+        class.filled={@fire.piece_at(place) is not none}
         style.left="{middle_of(place).x}%"
         style.top="{middle_of(place).y}%"
         aria-label={describe(place, @fire)}
-        aria-pressed={held is some(keepsake) and bird.nest.place_of(keepsake) == place}
-        on.click={on.press(place)}
+        aria-pressed={hand.held is some(keepsake) and bird.nest.place_of(keepsake) == place}
+        on.click={hand.press(place)}
+        on.pointerdown={hand.grab(place, event.handle)}
       >
         heat = heat_at(place, @fire.burned)
         if @fire.piece_at(place) is none and heat > 0 { "{heat} heat" }
       </button>
     }
     for piece in bird.pieces() key piece.keepsake {
+      dragged_to = if hand.held == piece.keepsake { hand.dragged_to } else { none }
+      at = dragged_to else middle_of(piece.place)
       <div
         id={piece.keepsake.name}
         class="piece"
         class.spared={@fire.spares(piece.keepsake)}
-        class.held={held == piece.keepsake}
-        style.left="{middle_of(piece.place).x}%"
-        style.top="{middle_of(piece.place).y}%"
+        class.held={hand.held == piece.keepsake}
+        class.dragged={dragged_to is not none}
+        style.left="{at.x}%"
+        style.top="{at.y}%"
       >
         <PieceFace
           piece={piece}

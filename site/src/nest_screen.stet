@@ -1,38 +1,27 @@
 // The screen for the last night, where the keeper builds the nest.
 import ./game
+import ./hand { keepers_hand }
 import ./lesson_map { Legend, LessonMap }
 import ./nest_board { NestBoard }
 import ./nest_panels { FireRules, KeepsakeCard, WarmthGauge, outlook }
 import ./rules/keepsakes { Keepsake }
-import ./rules/nest { Place }
 import ./rules/standing { fate_of }
 
 pub view NestScreen(on.leave) {
-  var held: Keepsake? = none
-
-  live bird = game.bird
+  live hand = keepers_hand()
+  live bird = @hand.preview
   live fire = @bird.forecast()
   live inherited = @bird.memory.carried_by(@fire.survivors())
 
-  // The first press picks a keepsake up, and the second puts it down.
-  fn press(place: Place) {
-    if @held is some(keepsake) {
-      game.move(keepsake, place)
-      @held = none
-    } else {
-      @held = @fire.piece_at(place)?.keepsake
-    }
-  }
-
   fn shelter(treasure: Keepsake) {
     game.shelter(treasure)
-    @held = none
+    @hand.let_go()
     Window.focus("place-{game.bird.nest.place_of(treasure)}")
   }
 
-  <main class="screen nesting" on.keydown.escape={@held = none}>
+  <main class="screen nesting" on.keydown.escape={@hand.let_go()}>
     <section class="stage hearth">
-      <NestBoard bird={@bird} held={@held} on.press={press(value)}/>
+      <NestBoard bird={@bird} hand={@hand}/>
     </section>
     <section class="panel move kindling">
       <WarmthGauge warmth={@fire.warmth()}/>
@@ -46,11 +35,11 @@ pub view NestScreen(on.leave) {
       <LessonMap
         memory={@bird.memory}
         standing={lesson => fate_of(lesson, @bird.memory, @inherited)}
-        chosen={if @held is some(keepsake) { @bird.memory.lessons_in(keepsake) } else { [] }}
-        on.choose={@held = @bird.memory.holders_of(value).first()}
+        chosen={if @hand.held is some(keepsake) { @bird.memory.lessons_in(keepsake) } else { [] }}
+        on.choose={@hand.hold(@bird.memory.holders_of(value).first())}
       />
       <Legend standings={[:kept, :kept_in_part, :lost]}/>
-      if @held is some(keepsake) {
+      if @hand.held is some(keepsake) {
         <KeepsakeCard bird={@bird} keepsake={keepsake} on.shelter={shelter(keepsake)}/>
       } else {
         <FireRules/>

@@ -57,3 +57,43 @@ test "the nest can be rebuilt to save a memory that's chosen on the map" {
   expect tab.is_visible("The cat, kept as a fragment")
   expect tab.has_text(css(".outlook"), "The egg will hatch")
 }
+
+test "a drag shows what its drop would do, and then does it" {
+  tab = open_nest()
+  tab.hover(place(10))
+  tab.pointer_down()
+  tab.hover(place(7))
+  expect tab.texts(css(".gauge h2")) == ["Warmth for the egg: 43 of 30"]
+  tab.pointer_up()
+  expect tab.is_visible("Outer ring, 1 o'clock: jay feather, which burns")
+  expect tab.count(css(".held")) == 0
+}
+
+test "a drag moves nothing if it ends off the nest, back home or with Escape" {
+  tab = open_nest()
+  before = tab.screen()
+  tab.hover(place(10))
+  tab.pointer_down()
+  tab.hover(place(7))
+  match each(0..3) {
+    0 => tab.hover(css("h1"))
+    1 => tab.hover(place(10))
+    else => tab.press("escape")
+  }
+
+  tab.pointer_up()
+  expect tab.screen() == before
+}
+
+test "a finger can drag, and a touch that's interrupted moves nothing" {
+  tab = open_nest(is_touched: true)
+  before = tab.screen()
+  tab.finger_down(place(10), 30.0, 30.0)
+  tab.finger_move(place(7), 30.0, 30.0)
+  expect tab.texts(css(".gauge h2")) == ["Warmth for the egg: 43 of 30"]
+  tab.cancel_touch()
+  expect tab.screen() == before
+  tab.tap(place(10))
+  tab.tap(place(7))
+  expect tab.texts(css(".gauge h2")) == ["Warmth for the egg: 43 of 30"]
+}

@@ -18,7 +18,6 @@ header small, .obstacle { color: var(--soft); }
 .thing :global(.keepsake) { flex: none; width: 4rem; height: 4rem; transition: rotate 0.3s, scale 0.3s; }
 .thing[aria-pressed="true"] :global(.keepsake) { rotate: -8deg; scale: 1.12; }
 .about { display: grid; min-width: 0; }
-.about strong::first-letter { text-transform: uppercase; }
 .about small { color: var(--gold); font-size: 0.72rem; line-height: 1.25; }
 
 .finish { display: flex; flex-wrap: wrap; align-items: center; justify-content: end; gap: 0.5rem 1rem; }

@@ -5,7 +5,7 @@ import ./keepsake_facts { FireFacts }
 import ./rules/keepsakes { Keepsake }
 import ./rules/lessons { Lesson }
 import ./rules/names { Names }
-import ./words { lesson_titles }
+import ./words { capitalized, lesson_titles }
 
 pub view VisitForm(lesson: Lesson?, on.visit: (Lesson, Keepsake)) {
   var picked: Keepsake? = none
@@ -67,7 +67,7 @@ view Thing(keepsake: Keepsake, is_picked: Bool, on.pick) {
   <button type="button" class="plain thing" aria-pressed={is_picked} on.click={on.pick()}>
     <KeepsakeIcon keepsake={keepsake}/>
     <span class="about">
-      <strong>{keepsake.title}</strong>
+      <strong>{capitalized(keepsake.title)}</strong>
       <FireFacts piece={game.bird.piece(keepsake)}/>
       if not @held.is_empty() { <small>"An heirloom, with {lesson_titles(@held)}"</small> }
     </span>

@@ -5,7 +5,7 @@ with test_tabs
 
 test "a visit ties a lesson to the thing that's chosen, and is still there after a reload" {
   tab = open_game([], visits: 0)
-  expect tab.texts(css(".thing strong")) == ["cinnamon stick", "myrrh", "star anise"]
+  expect tab.texts(css(".thing strong")) == ["Cinnamon stick", "Myrrh", "Star anise"]
   expect tab.texts(css(".thing .catches")) == ["Catches at 2", "Catches at 3", "Catches at 2"]
   expect tab.texts(css(".thing .gives")) == ["Gives 3 heat", "Gives 4 heat", "Gives 3 heat"]
   choose(tab, :hop)
@@ -15,7 +15,7 @@ test "a visit ties a lesson to the thing that's chosen, and is still there after
   choose(tab, :hop)
   expect tab.texts(css(".progress")) == ["It's tied to the myrrh."]
   expect tab.texts(css(".lifetime p")) == ["Nameless · Life 1 · Visit 2 of 12"]
-  expect tab.texts(css(".thing strong")) == ["cinnamon stick", "wooden spoon", "star anise"]
+  expect tab.texts(css(".thing strong")) == ["Cinnamon stick", "Wooden spoon", "Star anise"]
   expect tab.attribute(css(".hanging"), "data-keepsake") == "myrrh"
 }
 

@@ -9,6 +9,8 @@ pub fn subject(bird: Phoenix) -> Text {
   bird.name() else if bird.visits <= 2 { "The chick" } else { "The phoenix" }
 }
 
+pub fn capitalized(words: Str) -> Text { words[..1].upper_ascii() + words[1..] }
+
 // Joins words as in "a, b and c".
 pub fn listed(words: [Text]) -> Text {
   last = words.last() else return ""

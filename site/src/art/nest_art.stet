@@ -1,17 +1,27 @@
 // The nest as it's seen from above, in a square of 100 with the egg at its middle.
 import math { tau }
-import ../rules/nest { Place, hour_of, is_inner }
+import ../rules/nest { Place, hour_of, is_inner, place_count }
 
 pub data Point { x: F64, y: F64 }
 
 // The distance between the middles of two places that touch.
-pub const spacing = 18.6
+const spacing = 18.6
 
 pub fn middle_of(place: Place) -> Point {
   hour = hour_of(place)
   reach = spacing * if is_inner(place) { 1.0 } else if hour % 2 == 0 { 2.0 } else { F64(3).sqrt() }
   angle = tau * F64(hour) / 12.0
   Point { x: 50.0 + reach * angle.sin(), y: 50.0 - reach * angle.cos() }
+}
+
+// The place that's under a point, or none if that's on the egg or off the nest.
+pub fn place_at(point: Point) -> Place? {
+  for place in 0..place_count {
+    middle = middle_of(place)
+    if (point.x - middle.x).hypot(point.y - middle.y) < spacing / 2.0 { return place }
+  }
+
+  none
 }
 
 const twig_colors: List<Literal> = ["#6b4630", "#8a5c38", "#4d3128", "#a97845", "#5c3b2b"]
