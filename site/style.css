@@ -39,7 +39,7 @@ html, body { background: var(--night); }
   color: var(--ink);
 }
 
-h1, h2, h3, p { margin: 0; }
+:where(main, .masthead) :is(h1, h2, h3, p) { margin: 0; }
 h1, h2, h3 { font-family: var(--font-heading); font-weight: 600; letter-spacing: 0; }
 h2 { font-size: 1.15rem; }
 h3 { font-size: 1.1rem; }
@@ -53,6 +53,11 @@ h3 { font-size: 1.1rem; }
 }
 .lessons { grid-area: lessons; }
 .stage { grid-area: stage; overflow: hidden; border-radius: 16px; background: var(--panel); }
+.hearth {
+  --nest-width: min(100%, max(26rem, 100dvh - 14.5rem));
+  padding: 0.25rem;
+  background: radial-gradient(closest-side, #4a2238, var(--panel));
+}
 .move { grid-area: move; }
 
 .panel {
@@ -95,6 +100,7 @@ h3 { font-size: 1.1rem; }
 @media (max-width: 60rem) {
   .page { padding: 0 0.5rem 1rem; }
   .screen { grid-template: "stage" "lessons" "move" / minmax(0, 1fr); gap: 0.5rem; }
+  .nesting { grid-template-areas: "stage" "move" "lessons"; }
   .panel { padding: 0.8rem 0.7rem; }
   .caption { min-height: 4.2rem; padding: 0.3rem 0.7rem; font-size: 0.95rem; }
 }

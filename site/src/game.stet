@@ -32,3 +32,13 @@ pub fn visit(lesson: Lesson, keepsake: Keepsake, typed: Names) -> Bool {
 pub fn move(keepsake: Keepsake, to: Place) { @saved.change(it => it.move(keepsake, to)) }
 
 pub fn shelter(treasure: Keepsake) { @saved.change(it => it.shelter(treasure)) }
+
+// Lights the nest, unless another tab has changed the bird since the keeper saw it as `seen`.
+pub fn light(seen: Phoenix) -> Bool {
+  seed = new_seed()
+  @saved.change(it => {
+    if it != seen { return false }
+    _ = it.light(seed) catch _ { return false }
+    true
+  })
+}

@@ -4,7 +4,7 @@ import ./art/keepsake_art { KeepsakeIcon }
 import ./art/lesson_icons { icon_of }
 import ./rules/lessons { Lesson, builds_on }
 import ./rules/memory { Memory }
-import ./rules/standing { Standing }
+import ./rules/standing { Standing, fate_of }
 import ./script { Pose }
 
 // A lesson's middle, in percent of the map's width and height.
@@ -80,6 +80,18 @@ pub view LessonMap(
       </button>
     }
   </div>
+}
+
+// The map of what a fire does to each lesson.
+pub view FateMap(before: Memory, after: Memory, chosen: [Lesson] = [], on.choose: Lesson) {
+  <h2>"What the chick will know"</h2>
+  <LessonMap
+    memory={before}
+    standing={lesson => fate_of(lesson, before, after)}
+    chosen={chosen}
+    on.choose={on.choose(value)}
+  />
+  <Legend standings={[:kept, :kept_in_part, :lost]}/>
 }
 
 pub view Legend(standings: [Standing]) {

@@ -1,6 +1,6 @@
 .board {
   position: relative;
-  width: min(100%, max(26rem, 100dvh - 14.5rem));
+  width: var(--nest-width);
   margin: 0 auto;
   aspect-ratio: 1;
   container-type: inline-size;
@@ -40,7 +40,7 @@ line.hot { stroke: var(--ember); stroke-width: 1.1; }
 .piece :global(.keepsake) { width: 9.6cqw; height: 9.6cqw; }
 
 .tags, .numbers { position: absolute; display: flex; }
-.tags { top: -0.6cqw; left: -1cqw; flex-wrap: wrap; width: 17cqw; }
+.tags { top: -1cqw; left: 1cqw; flex-wrap: wrap; width: 15cqw; }
 .tags span { display: grid; padding: 0.55cqw; border-radius: 50%; background: var(--gold); color: var(--night); }
 .spared .tags span { background: var(--cool); }
 .tags :global(svg) { width: max(10px, 2.6cqw); height: max(10px, 2.6cqw); }

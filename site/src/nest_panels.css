@@ -1,4 +1,4 @@
-.gauge { display: grid; gap: 0.4rem; }
+.gauge { display: grid; width: 100%; gap: 0.4rem; }
 .track { position: relative; height: 12px; border-radius: 6px; background: var(--night); }
 .level { height: 100%; border-radius: 6px; background: #7b8fd8; transition: width 0.35s; }
 .enough .level { background: linear-gradient(90deg, #d9452b, var(--ember), var(--gold)); }

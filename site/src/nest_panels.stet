@@ -20,10 +20,9 @@ pub view WarmthGauge(warmth: Int) {
 }
 
 pub fn outlook(bird: Phoenix) -> Text {
-  fire = bird.forecast()
-  kept = bird.memory.carried_by(fire.survivors()).lessons().size
+  kept = bird.inheritance().lessons().size
   known = bird.memory.lessons().size
-  match fire.verdict() {
+  match bird.forecast().verdict() {
     :too_cool => "Too cool to hatch. Let more burn, or move hotter things beside the egg."
     :too_fierce =>
       "This would spare nothing, and the phoenix won't light it. Keep something out of the heat."

@@ -1,17 +1,19 @@
 // The screen for the last night, where the keeper builds the nest.
 import ./game
 import ./hand { keepers_hand }
-import ./lesson_map { Legend, LessonMap }
+import ./lesson_map { FateMap }
 import ./nest_board { NestBoard }
 import ./nest_panels { FireRules, KeepsakeCard, WarmthGauge, outlook }
+import ./pyre
 import ./rules/keepsakes { Keepsake }
-import ./rules/standing { fate_of }
+
+const fizzle_notice = "The fire went out before the egg could hatch, and nothing was harmed. Rebuild the nest, and light it again."
 
 pub view NestScreen(on.leave) {
   live hand = keepers_hand()
   live bird = @hand.preview
   live fire = @bird.forecast()
-  live inherited = @bird.memory.carried_by(@fire.survivors())
+  live has_fizzled = pyre.too_cool == @bird
 
   fn shelter(treasure: Keepsake) {
     game.shelter(treasure)
@@ -25,20 +27,28 @@ pub view NestScreen(on.leave) {
     </section>
     <section class="panel move kindling">
       <WarmthGauge warmth={@fire.warmth()}/>
-      <p class="outlook" role="status">{outlook(@bird)}</p>
+      <p class="outlook" role="status">
+        {if @has_fizzled { fizzle_notice } else { outlook(@bird) }}
+      </p>
       <div class="row">
         <button class="ghost" on.click={on.leave()}>"Back to the roof"</button>
+        <button
+          class="primary"
+          disabled={@fire.verdict() == :too_fierce}
+          autofocus={@has_fizzled}
+          on.click={pyre.light(game.bird)}
+        >
+          if @has_fizzled { "Light it again" } else { "Light the nest" }
+        </button>
       </div>
     </section>
     <section class="panel lessons">
-      <h2>"What the chick will know"</h2>
-      <LessonMap
-        memory={@bird.memory}
-        standing={lesson => fate_of(lesson, @bird.memory, @inherited)}
+      <FateMap
+        before={@bird.memory}
+        after={@bird.inheritance()}
         chosen={if @hand.held is some(keepsake) { @bird.memory.lessons_in(keepsake) } else { [] }}
         on.choose={@hand.hold(@bird.memory.holders_of(value).first())}
       />
-      <Legend standings={[:kept, :kept_in_part, :lost]}/>
       if @hand.held is some(keepsake) {
         <KeepsakeCard bird={@bird} keepsake={keepsake} on.shelter={shelter(keepsake)}/>
       } else {

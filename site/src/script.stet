@@ -46,6 +46,13 @@ pub fn visit(bird: Phoenix, lesson: Lesson, keepsake: Keepsake) -> List<Beat> {
   shown.map(step => step_beat(bird, step, lesson)) + [Beat { pose: :resting, caption }]
 }
 
+// A new chick tries the longest thing that it remembers, whether or not it knows the beginning.
+pub fn first_morning(bird: Phoenix) -> List<Beat> {
+  trick = bird.memory.lessons().max_by(lesson => lesson.steps().size) else return []
+  caption = "{subject(bird)} shakes off the ash, and sets out to show you “{trick.title}”."
+  [Beat { pose: :resting, caption }] + performance(bird, trick)
+}
+
 fn is_showpiece(lesson: Lesson) -> Bool { lesson is :moon_race | :comet | :sunrise }
 
 fn step_beat(bird: Phoenix, step: Lesson, trick: Lesson) -> Beat {

@@ -133,6 +133,9 @@ pub fn Phoenix.forecast(self) -> Fire {
   fire.burn(@pieces())
 }
 
+// What the chick would remember, if the nest hatched the egg as it lies.
+pub fn Phoenix.inheritance(self) -> Memory { @memory.carried_by(@forecast().survivors()) }
+
 // Lights the nest. If the egg hatches, `seed` deals the next life.
 pub fn Phoenix.light(edit self, seed: Int) -> Verdict {
   spec blaze = old @forecast()
@@ -155,6 +158,9 @@ pub fn Phoenix.light(edit self, seed: Int) -> Verdict {
       @memory.knows(lesson) == blaze.spared.any(piece => old @memory.links(lesson, piece.keepsake))
     }
   }
+
+  // The chick gets just what the keeper was shown beforehand.
+  claim if has_hatched { @memory == old @inheritance() }
 
   // A memory is never lost unless all that held it burned, and a chick never hatches with nothing.
   claim every tie in old @memory.ties {

@@ -1,0 +1,104 @@
+import test_tabs { BrowserTab, css, open_tab, wait }
+import ./helpers { move, open_nest }
+
+with test_tabs
+
+fn light(tab: BrowserTab) {
+  tab.click("Light the nest")
+  tab.click("Light it")
+}
+
+test "the fire spreads, the egg hatches, and the chick has just the memories that were spared" {
+  tab = open_nest()
+  light(tab)
+  wait(1.2s)
+  expect tab.texts(css(".commentary")) == ["The cinnamon stick catches."]
+  expect tab.texts(css(".gauge h2")) == ["Warmth for the egg: 6 of 30"]
+  wait(10s)
+  expect tab.count(css(".keepsake.burned")) == 8
+  expect tab.has_text(
+    css(".move"),
+    "the ribbon, the ball of yarn, the seashell and the brass bell.",
+  )
+  expect tab.has_text(css(".move"), "“Its own name”, “Hop”, “Glide” and “Loop the loop”.")
+  tab.click("Meet the chick")
+  expect tab.texts(css(".lifetime p")) == ["Ember · Life 2 · Visit 1 of 12"]
+  expect tab.texts(css(".lesson.whole")) == ["Its own name", "Hop"]
+  expect tab.texts(css(".lesson.fragment")) == ["Glide", "Loop the loop"]
+  expect tab.count(css(".hanging")) == 4
+  wait(10s)
+  expect tab.texts(css(".thought .missing")) == ["Flap"]
+  expect tab.has_text(css(".caption"), "It knew “Flap” once, but that went into the fire.")
+}
+
+test "a cool nest harms nothing, and can be relit and rebuilt as often as it takes" {
+  tab = open_nest()
+
+  // Out on the rim, the orange gives the egg nothing, since no heat reaches it.
+  move(tab, 4, 16)
+  expect tab.texts(css(".gauge h2")) == ["Warmth for the egg: 29 of 30"]
+  saved = tab.stored(:local, "phoenix")
+  for label in ["Light the nest", "Light it again"] {
+    tab.click(label)
+    wait(2s)
+    expect tab.count(css(".flames")) == 4
+    wait(10s)
+    expect tab.has_text(css(".outlook"), "nothing was harmed")
+    expect tab.stored(:local, "phoenix") == saved
+  }
+
+  move(tab, 16, 4)
+  light(tab)
+  wait(10s)
+  expect tab.is_visible("The egg has hatched")
+}
+
+test "a nest that would spare nothing can't be lit" {
+  tab = open_nest()
+  expect not tab.is_disabled("Light the nest")
+  move(tab, 10, 7)
+  expect tab.is_disabled("Light the nest")
+}
+
+test "the keeper is told what will be kept, and can think again" {
+  tab = open_nest()
+  tab.click("Light the nest")
+  expect tab.has_text(css("dialog"), "keep “Its own name”, “Hop”, “Glide” and “Loop the loop”.")
+  tab.click("Not yet")
+  wait(10s)
+  expect tab.texts(css(".lifetime p")) == ["Ember · Life 1 · The last night"]
+}
+
+test "a reload in the middle of the fire finds the chick" {
+  tab = open_nest()
+  light(tab)
+  wait(2s)
+  tab.reload()
+  expect tab.texts(css(".lifetime p")) == ["Ember · Life 2 · Visit 1 of 12"]
+}
+
+test "a yes doesn't light a nest that another tab has since rebuilt" {
+  tab = open_nest()
+  tab.click("Light the nest")
+  other = open_tab("/")
+  other.click("Build the nest")
+  move(other, 6, 10)
+  tab.click("Light it")
+  expect tab.has_text(css(".toasts"), "wasn't lit")
+  wait(10s)
+  expect tab.texts(css(".lifetime p")) == ["Ember · Life 1 · The last night"]
+  light(other)
+  expect tab.texts(css(".lifetime p")) == ["Ember · Life 2 · Visit 1 of 12"]
+  expect tab.is_visible("Choose a lesson")
+}
+
+test "a chick whose name burned is nameless until it's taught one" {
+  tab = open_nest()
+  move(tab, 0, 9)
+  expect tab.is_visible("Its own name, lost to the fire")
+  light(tab)
+  wait(10s)
+  tab.click("Meet the chick")
+  expect tab.texts(css(".lifetime p")) == ["Nameless · Life 2 · Visit 1 of 12"]
+  expect tab.value("Name it") == "Ember"
+}
