@@ -31,7 +31,7 @@ html, body { background: var(--night); }
   --muted: var(--raised);
   --muted-foreground: var(--soft);
   /* A short window gets a narrower page, so that the picture and the next move both fit. */
-  max-width: clamp(66rem, 178dvh - 6rem, 94rem);
+  max-width: clamp(66rem, 178dvh - 8rem, 94rem);
   min-height: 100dvh;
   margin: 0 auto;
   padding: 0 1.25rem 1.25rem;
@@ -68,6 +68,13 @@ h3 { font-size: 1.1rem; }
   border-radius: 16px;
   background: var(--panel);
 }
+
+dialog.book { display: grid; gap: 0.9rem; width: min(38rem, 100% - 1rem); max-width: none; }
+.book :is(h2, h3, p, footer) { margin: 0; }
+.book h2 { color: var(--gold); font-size: 1.5rem; outline: none; }
+.book footer { display: flex; justify-content: end; gap: 0.5rem; }
+
+.page > .alert { margin: 0 0 0.9rem; }
 
 .announcement { align-items: center; justify-content: center; text-align: center; }
 .announcement p { max-width: 38rem; color: var(--soft); }

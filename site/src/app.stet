@@ -1,7 +1,10 @@
+import icons { Icon }
 import widgets/dialog
 import widgets/toasts
+import ./chronicle { Chronicle }
 import ./fire_screen { FireScreen }
 import ./game
+import ./help { Help }
 import ./masthead { Masthead }
 import ./nest_screen { NestScreen }
 import ./pyre
@@ -11,6 +14,16 @@ import ./show
 
 // The keeper goes to the nest in their own time, so that the last lesson can be watched first.
 var is_nesting = false
+
+type Book = chronicle | help
+
+var open_book: Book? = none
+
+// Starting over changes this, which clears whatever was chosen or typed for the last bird.
+var eggs_found = 0
+
+// While a fire plays out, the page goes on showing the life that it's ending.
+live shown = pyre.blaze?.bird else game.bird
 
 task leave_the_nest {
   run while not game.bird.is_old()
@@ -28,17 +41,60 @@ fn meet_chick() {
   show.play(script.first_morning(game.bird))
 }
 
+action start_over() {
+  skip if running
+
+  detail = "This phoenix and its chronicle will be gone for good."
+  if not await dialog.confirm(
+    "Start over?",
+    detail: detail,
+    accept: "Start over",
+    is_destructive: true,
+  ) {
+    return
+  }
+
+  pyre.clear()
+  show.stop()
+  game.start_over()
+  @eggs_found += 1
+  @open_book = none
+}
+
 view Page() {
   <div class="page dark">
-    <Masthead bird={pyre.blaze?.bird else game.bird}/>
+    <Masthead bird={@shown}>
+      <Tool label="Chronicle" icon={icons.book_open} on.click={@open_book = :chronicle}/>
+      <Tool label="How to play" icon={icons.circle_question_mark} on.click={@open_book = :help}/>
+    </Masthead>
+    if game.is_unreadable {
+      <p class="alert warning">
+        "The phoenix that was saved here couldn't be read, so this is a new one."
+      </p>
+    }
     if pyre.blaze is some(blaze) {
       <FireScreen blaze={blaze} on.meet={meet_chick()}/>
     } else if @is_nesting {
       <NestScreen on.leave={@is_nesting = false}/>
     } else {
-      <Rooftop on.nest={go_to_nest()}/>
+      <Rooftop key={@eggs_found} on.nest={go_to_nest()}/>
+    }
+    match @open_book {
+      :chronicle => <Chronicle
+        bird={@shown}
+        on.close={@open_book = none}
+        on.start_over={start_over()}
+      />
+      :help => <Help on.close={@open_book = none}/>
+      none => {}
     }
     <dialog.ConfirmDialog/>
     <toasts.ToastList/>
   </div>
+}
+
+view Tool(label: Str, icon: icons.Drawing, ...button) {
+  <button class="ghost small" aria-label={label} ...>
+    <Icon name={icon}/><span class="wide-only">{label}</span>
+  </button>
 }

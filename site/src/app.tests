@@ -1,4 +1,5 @@
-import test_tabs { css, open_tab }
+import test_tabs { css, open_blank_tab, open_tab }
+import ./helpers { teach }
 
 with test_tabs
 
@@ -18,4 +19,22 @@ test "choosing a lesson traces its steps on the map" {
   tab.click("Twirl, out of reach")
   expect tab.texts(css(".lesson.route")) == ["Hop", "Flap", "Whistle", "Lullaby", "Twirl"]
   expect tab.count(css("line.route")) == 4
+}
+
+test "the help opens and closes" {
+  tab = open_tab("/")
+  tab.click("How to play")
+  expect tab.is_visible("How to keep a phoenix")
+  tab.press("escape")
+  expect not tab.is_visible("How to keep a phoenix")
+}
+
+test "a damaged save is reported and set aside, and a new bird can be raised" {
+  tab = open_blank_tab()
+  tab.store(:local, "phoenix", `{"visits": 99}`)
+  tab.visit("/")
+  expect tab.count(css(".alert")) == 1
+  teach(tab, :hop)
+  expect tab.count(css(".alert")) == 0
+  expect tab.stored(:local, "phoenix.unread") == `{"visits": 99}`
 }

@@ -1,12 +1,7 @@
-import test_tabs { BrowserTab, css, open_tab, wait }
-import ./helpers { move, open_nest }
+import test_tabs { css, open_tab, wait }
+import ./helpers { light, move, open_nest }
 
 with test_tabs
-
-fn light(tab: BrowserTab) {
-  tab.click("Light the nest")
-  tab.click("Light it")
-}
 
 test "the fire spreads, the egg hatches, and the chick has just the memories that were spared" {
   tab = open_nest()

@@ -13,6 +13,7 @@ var first_seed = new_seed()
 live saved = storage.slot("phoenix", Phoenix(@first_seed), on.outside_change: show.stop())
 
 pub live bird = @saved.value
+pub live is_unreadable = @saved.is_unreadable
 
 fn new_seed() -> Int { Random.below(1_000_000_000) }
 
@@ -42,3 +43,5 @@ pub fn light(seen: Phoenix) -> Bool {
     true
   })
 }
+
+pub fn start_over() { @saved.set(Phoenix(new_seed())) }

@@ -69,6 +69,11 @@ pub fn open_nest(is_touched: Bool = false) -> BrowserTab {
   tab
 }
 
+pub fn light(tab: BrowserTab) {
+  tab.click("Light the nest")
+  tab.click("Light it")
+}
+
 pub fn place(number: Place) -> Text { css("#place-{number}") }
 
 pub fn move(tab: BrowserTab, from: Place, to: Place) {

@@ -4,6 +4,8 @@ h1 { width: 27rem; color: var(--gold); font-size: 1.6rem; }
 .lifetime { display: flex; flex: 1; flex-wrap: wrap; align-items: center; gap: 0.1rem 0.8rem; color: var(--soft); }
 strong { color: var(--ink); }
 
+.tools { display: flex; gap: 0.1rem; }
+
 .beads { display: flex; gap: 4px; }
 .beads span { width: 8px; height: 8px; border-radius: 50%; background: var(--line); transition: background 0.6s; }
 .beads .spent { background: var(--ember); }

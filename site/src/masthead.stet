@@ -1,7 +1,7 @@
 // The title, and how far the phoenix is through its life.
 import ./rules/phoenix { Phoenix, visits_in_a_life }
 
-pub view Masthead(bird: Phoenix) {
+pub view Masthead(bird: Phoenix, children: view()) {
   live when = if bird.is_old() {
     "The last night"
   } else {
@@ -18,5 +18,6 @@ pub view Masthead(bird: Phoenix) {
         }
       </span>
     </div>
+    <div class="tools">children()</div>
   </header>
 }

@@ -1,6 +1,6 @@
 // Turns what the bird does into a script of poses and captions, for the scene to play.
 import ./rules/keepsakes { Keepsake }
-import ./rules/lessons { Lesson }
+import ./rules/lessons { Lesson, showpieces }
 import ./rules/phoenix { Phoenix }
 import ./words { deed, subject }
 
@@ -41,8 +41,13 @@ pub fn performance(bird: Phoenix, trick: Lesson) -> List<Beat> {
 // What happens on a visit. A showpiece is played from its first step, and anything else by itself.
 pub fn visit(bird: Phoenix, lesson: Lesson, keepsake: Keepsake) -> List<Beat> {
   shown =
-    bird.memory.attempt(lesson).performed.filter(step => is_showpiece(lesson) or step == lesson)
-  caption = "From now on, the {keepsake.title} will remind it of “{lesson.title}”."
+    bird.memory.attempt(lesson).performed.filter(step => showpieces.has(lesson) or step == lesson)
+  caption = if lesson == :sunrise {
+    "{subject(bird)} knows all that a phoenix can know, in life {bird.life()}. You carried it here, {bird.names.keeper}, a few things at a time."
+  } else {
+    "From now on, the {keepsake.title} will remind it of “{lesson.title}”."
+  }
+
   shown.map(step => step_beat(bird, step, lesson)) + [Beat { pose: :resting, caption }]
 }
 
@@ -53,10 +58,8 @@ pub fn first_morning(bird: Phoenix) -> List<Beat> {
   [Beat { pose: :resting, caption }] + performance(bird, trick)
 }
 
-fn is_showpiece(lesson: Lesson) -> Bool { lesson is :moon_race | :comet | :sunrise }
-
 fn step_beat(bird: Phoenix, step: Lesson, trick: Lesson) -> Beat {
-  pace: Pace = if is_showpiece(step) { :grand } else if step == trick { :slow } else { :quick }
+  pace: Pace = if showpieces.has(step) { :grand } else if step == trick { :slow } else { :quick }
   Beat { pose: :doing(step), caption: "{subject(bird)} {deed(step, bird.names)}", pace }
 }
 

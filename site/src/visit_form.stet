@@ -24,7 +24,7 @@ pub view VisitForm(lesson: Lesson?, on.visit: (Lesson, Keepsake)) {
   <form class="panel move" on.submit={spend_visit()}>
     <header>
       <h2>"Choose a thing to hold the memory"</h2>
-      <small>"One day it goes in the nest. If it burns, the memory goes with it."</small>
+      <small>"If it burns in the nest, so does the memory."</small>
     </header>
     <div class="things">
       for keepsake in game.bird.present() {
@@ -69,7 +69,7 @@ view Thing(keepsake: Keepsake, is_picked: Bool, on.pick) {
     <span class="about">
       <strong>{capitalized(keepsake.title)}</strong>
       <FireFacts piece={game.bird.piece(keepsake)}/>
-      if not @held.is_empty() { <small>"An heirloom, with {lesson_titles(@held)}"</small> }
+      if not @held.is_empty() { <small>"Holds {lesson_titles(@held)}"</small> }
     </span>
   </button>
 }

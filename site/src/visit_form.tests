@@ -63,7 +63,7 @@ test "a double click spends one visit" {
 
 test "an heirloom shows what it holds, and how its fires have worn it" {
   tab = open_game([(:glide, :myrrh, 0)], visits: 0, life: 2)
-  expect tab.texts(css(".thing small")) == ["An heirloom, with “Glide”"]
+  expect tab.texts(css(".thing small")) == ["Holds “Glide”"]
   expect tab.texts(css(".thing .catches")) == ["Catches at 2", "Catches at 2", "Catches at 2"]
 }
 

@@ -32,6 +32,9 @@ pub table Lesson | title: Str        | kind: Kind {
 
 pub Lesson is Json
 
+// The lessons that a keeper works toward.
+pub const showpieces: List<Lesson> = [:moon_race, :comet, :sunrise]
+
 pub table builds_on(lesson: Lesson) -> List<Lesson> {
   :own_name or :peekaboo or :hop or :whistle or :spark => []
   :your_name     => [:own_name]

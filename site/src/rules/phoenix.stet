@@ -63,6 +63,12 @@ pub fn Phoenix.name(self) -> Text? {
   if @memory.knows(:own_name) { @names.bird } else { none }
 }
 
+// The life in which it first knew a lesson, if it ever has.
+pub fn Phoenix.first_knew(self, lesson: Lesson) -> LifeNumber? {
+  if @past.find_where(life => life.memory.knows(lesson)) is some(at) { return at + 1 }
+  if @memory.knows(lesson) { @life() } else { none }
+}
+
 pub fn Phoenix.present(self) -> List<Keepsake> {
   if @is_old() { [] } else { @basket[..things_present] }
 }
