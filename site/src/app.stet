@@ -11,6 +11,7 @@ import ./pyre
 import ./rooftop { Rooftop }
 import ./script
 import ./show
+import ./sound
 
 // The keeper goes to the nest in their own time, so that the last lesson can be watched first.
 var is_nesting = false
@@ -66,6 +67,12 @@ view Page() {
     <Masthead bird={@shown}>
       <Tool label="Chronicle" icon={icons.book_open} on.click={@open_book = :chronicle}/>
       <Tool label="How to play" icon={icons.circle_question_mark} on.click={@open_book = :help}/>
+      <Tool
+        label="Sound"
+        icon={if sound.is_on { icons.volume_2 } else { icons.volume_x }}
+        aria-pressed={sound.is_on}
+        on.click={sound.toggle()}
+      />
     </Masthead>
     if game.is_unreadable {
       <p class="alert warning">

@@ -1,5 +1,5 @@
-import test_tabs { css, open_blank_tab, open_tab }
-import ./helpers { teach }
+import test_tabs { css, open_blank_tab, open_tab, wait }
+import ./helpers { light, open_nest, teach }
 
 with test_tabs
 
@@ -37,4 +37,16 @@ test "a damaged save is reported and set aside, and a new bird can be raised" {
   teach(tab, :hop)
   expect tab.count(css(".alert")) == 0
   expect tab.stored(:local, "phoenix.unread") == `{"visits": 99}`
+}
+
+test "sound is off until it's asked for, and then stays on through a fire and a reload" {
+  tab = open_nest()
+  expect tab.attribute("Sound", "aria-pressed") == "false"
+  tab.click("Sound")
+  light(tab)
+  wait(10s)
+  tab.click("Meet the chick")
+  wait(10s)
+  tab.reload()
+  expect tab.attribute("Sound", "aria-pressed") == "true"
 }

@@ -5,6 +5,7 @@ import widgets/toasts
 import ./game
 import ./rules/fire { Piece }
 import ./rules/phoenix { Phoenix }
+import ./sound
 import ./words { lesson_titles }
 
 pub type Stage = spreading | sinking | hatching | hatched
@@ -30,7 +31,8 @@ pub action light(take bird: Phoenix) {
 
   @blaze = Blaze { bird }
   await sleep(1s)
-  for piece in fire.burned {
+  for count, piece in fire.burned {
+    sound.kindle(count)
     if edit @blaze is some(burning) { burning.alight.push(piece) }
     await sleep(420ms)
   }
@@ -39,6 +41,7 @@ pub action light(take bird: Phoenix) {
   await sleep(2.4s)
   if will_hatch {
     enter(:hatched)
+    sound.hatch()
   } else {
     @blaze = none
     @too_cool = bird

@@ -1,5 +1,6 @@
 // Plays a script in the scene, a beat at a time.
 import ./script { Beat, Pose }
+import ./sound
 
 // The last beat of a script stays until something else happens.
 pub var beat: Beat? = none
@@ -15,6 +16,7 @@ pub action play(beats: List<Beat>) {
   for next in beats {
     @beat = next
     @beats_played += 1
+    sound.accompany(next.pose)
     await sleep(next.pace.time)
   }
 }
