@@ -1,5 +1,6 @@
-import test_tabs { css, open_blank_tab, open_tab, wait }
-import ./helpers { light, open_nest, teach }
+import test_tabs { becomes_true, css, open_blank_tab, open_tab, wait }
+import ./helpers { choose, light, open_game, open_nest, old_nest, teach }
+import ./rules/lessons { Lesson }
 
 with test_tabs
 
@@ -49,4 +50,55 @@ test "sound is off until it's asked for, and then stays on through a fire and a 
   wait(10s)
   tab.reload()
   expect tab.attribute("Sound", "aria-pressed") == "true"
+}
+
+test "a whole life is twelve visits, and the next one ends on the roof too" {
+  tab = open_tab("/")
+  for life in 1..=2 {
+    for visit in 1..=12 {
+      expect tab.has_text(css(".lifetime"), "Life {life} · Visit {visit} of 12")
+      expect tab.count(css(".thing")) == 3
+      teach(tab, [Lesson.hop, :flap, :glide, :spark][(visit - 1) % 4])
+    }
+
+    expect tab.attribute(css(".scene"), "aria-label") == "An old phoenix on a rooftop"
+    tab.click("Build the nest")
+    choose(tab, :glide)
+    tab.click("Rebuild the nest to save this")
+    light(tab)
+    wait(15s)
+    tab.click("Meet the chick")
+    expect tab.count(css("#lesson-glide:is(.whole, .fragment)")) == 1
+  }
+}
+
+test "the last lesson of all is performed from the very first step" {
+  tab = open_game(Lesson.sunrise.beginning().map(lesson => (lesson, :bell, 0)), visits: 3, life: 4)
+  teach(tab, :sunrise)
+  expect tab.attribute(css(".actor"), "data-step") == "own_name"
+  expect becomes_true(1m, () => tab.count(css(".sunburst")) == 1)
+  wait(6s)
+  expect tab.has_text(
+    css(".caption"),
+    "knows all that a phoenix can know, in life 4. You carried it here, Ada",
+  )
+}
+
+test "every screen fits a small phone" {
+  tab = open_game(old_nest[..11], visits: 11)
+  tab.resize(340, 640)
+  expect not tab.overflows_horizontally(css("html"))
+  teach(tab, :hop)
+  tab.click("Build the nest")
+  expect not tab.overflows_horizontally(css("html"))
+}
+
+test "nothing goes wrong when things are pressed at random" {
+  tab = match each(0..3) {
+    0 => open_tab("/")
+    1 => open_game(old_nest[..10], visits: 10)
+    else => open_nest()
+  }
+
+  tab.run_random_steps(80)
 }
