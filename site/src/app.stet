@@ -1,6 +1,7 @@
 import icons { Icon }
 import widgets/dialog
 import widgets/toasts
+import widgets/tooltips
 import ./chronicle { Chronicle }
 import ./fire_screen { FireScreen }
 import ./game
@@ -97,6 +98,7 @@ view Page() {
     }
     <dialog.ConfirmDialog/>
     <toasts.ToastList/>
+    <tooltips.Tooltips/>
   </div>
 }
 

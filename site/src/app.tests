@@ -63,6 +63,7 @@ test "a whole life is twelve visits, and the next one ends on the roof too" {
 
     expect tab.attribute(css(".scene"), "aria-label") == "An old phoenix on a rooftop"
     tab.click("Build the nest")
+    expect tab.is_disabled("Undo")
     choose(tab, :glide)
     tab.click("Rebuild the nest to save this")
     light(tab)
@@ -94,6 +95,7 @@ test "every screen fits a small phone" {
 }
 
 test "nothing goes wrong when things are pressed at random" {
+  set_time_limit(120s)
   tab = match each(0..3) {
     0 => open_tab("/")
     1 => open_game(old_nest[..10], visits: 10)

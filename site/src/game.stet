@@ -1,21 +1,32 @@
 // The phoenix that's saved in the browser.
 import storage
+import extra/undo
 import ./rules/keepsakes { Keepsake }
 import ./rules/lessons { Lesson }
 import ./rules/names { Names }
-import ./rules/nest { Place }
+import ./rules/nest { Nest, Place }
 import ./rules/phoenix { Phoenix }
 import ./show
 
 var first_seed = new_seed()
 
-// Once another tab has changed the bird, a performance here may be of things that it has forgotten.
-live saved = storage.slot("phoenix", Phoenix(@first_seed), on.outside_change: show.stop())
+// How the nest lay before each change that was made to it in this tab.
+var earlier_nests = undo.History<Nest>.new()
+
+live saved = storage.slot("phoenix", Phoenix(@first_seed), on.outside_change: catch_up())
 
 pub live bird = @saved.value
 pub live is_unreadable = @saved.is_unreadable
+pub live can_undo = @earlier_nests.can_undo()
 
 fn new_seed() -> Int { Random.below(1_000_000_000) }
+
+// Once another tab has changed the bird, a performance here may be of things that it has forgotten,
+// and Undo would erase that tab's work.
+fn catch_up() {
+  show.stop()
+  @earlier_nests.clear()
+}
 
 // Returns false if the visit is refused, which means that another tab got there first.
 pub fn visit(lesson: Lesson, keepsake: Keepsake, typed: Names) -> Bool {
@@ -30,18 +41,43 @@ pub fn visit(lesson: Lesson, keepsake: Keepsake, typed: Names) -> Bool {
   true
 }
 
-pub fn move(keepsake: Keepsake, to: Place) { @saved.change(it => it.move(keepsake, to)) }
+pub fn move(keepsake: Keepsake, to: Place) {
+  before = copy @bird.nest
+  @saved.change(it => it.move(keepsake, to))
+  record(before)
+}
 
-pub fn shelter(treasure: Keepsake) { @saved.change(it => it.shelter(treasure)) }
+pub fn shelter(treasure: Keepsake) {
+  before = copy @bird.nest
+  @saved.change(it => it.shelter(treasure))
+  record(before)
+}
+
+fn record(take before: Nest) {
+  if before != @bird.nest { @earlier_nests.record(before) }
+}
+
+pub fn undo_move() {
+  var nest = copy @bird.nest
+  if not @earlier_nests.undo(edit nest) { return }
+  restored = nest
+  @saved.change(it => it.nest = restored)
+}
 
 // Lights the nest, unless another tab has changed the bird since the keeper saw it as `seen`.
 pub fn light(seen: Phoenix) -> Bool {
   seed = new_seed()
-  @saved.change(it => {
+  was_lit = @saved.change(it => {
     if it != seen { return false }
     _ = it.light(seed) catch _ { return false }
     true
   })
+
+  if not @bird.is_old() { @earlier_nests.clear() }
+  was_lit
 }
 
-pub fn start_over() { @saved.set(Phoenix(new_seed())) }
+pub fn start_over() {
+  @saved.set(Phoenix(new_seed()))
+  @earlier_nests.clear()
+}

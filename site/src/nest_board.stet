@@ -9,12 +9,18 @@ import ./rules/fire { Fire, Piece, heat_at }
 import ./rules/lessons { Lesson }
 import ./rules/nest { Place, are_touching, hour_of, is_inner, place_count }
 import ./rules/phoenix { Phoenix }
+import ./words { lesson_titles }
 
 fn describe(place: Place, fire: Fire) -> Text {
   hour = if hour_of(place) == 0 { 12 } else { hour_of(place) }
   position = "{if is_inner(place) { "Inner" } else { "Outer" }} ring, {hour} o'clock"
   piece = fire.piece_at(place) else return "{position}: a gap"
   "{position}: {piece.keepsake.title}, which {if fire.spares(piece.keepsake) { "is spared" } else { "burns" }}"
+}
+
+fn tip(bird: Phoenix, piece: Piece?) -> Text? {
+  keepsake = try piece?.keepsake
+  "The {keepsake.title} holds {lesson_titles(bird.memory.lessons_in(keepsake))}"
 }
 
 pub view NestBoard(bird: Phoenix, hand: keepers_hand) {
@@ -43,6 +49,7 @@ pub view NestBoard(bird: Phoenix, hand: keepers_hand) {
         style.left="{middle_of(place).x}%"
         style.top="{middle_of(place).y}%"
         aria-label={describe(place, @fire)}
+        data-tip={if hand.held is none { tip(bird, @fire.piece_at(place)) } else { none }}
         aria-pressed={hand.held is some(keepsake) and bird.nest.place_of(keepsake) == place}
         on.click={hand.press(place)}
         on.pointerdown={hand.grab(place, event.handle)}

@@ -21,6 +21,11 @@ pub view NestScreen(on.leave) {
     Window.focus("place-{game.bird.nest.place_of(treasure)}")
   }
 
+  fn undo() {
+    @hand.let_go()
+    game.undo_move()
+  }
+
   <main class="screen nesting" on.keydown.escape={@hand.let_go()}>
     <section class="stage hearth">
       <NestBoard bird={@bird} hand={@hand}/>
@@ -32,6 +37,7 @@ pub view NestScreen(on.leave) {
       </p>
       <div class="row">
         <button class="ghost" on.click={on.leave()}>"Back to the roof"</button>
+        <button disabled={not game.can_undo} on.click={undo()}>"Undo"</button>
         <button
           class="primary"
           disabled={@fire.verdict() == :too_fierce}

@@ -1,7 +1,12 @@
-import test_tabs { css }
+import test_tabs { BrowserTab, css, open_tab, role, wait }
 import ./helpers { choose, move, open_nest, place }
 
 with test_tabs
+
+// All that's saved and shown, apart from a tooltip, which follows the pointer.
+fn snapshot(tab: BrowserTab) -> (Text?, List<Text>, Int) {
+  (tab.stored(:local, "phoenix"), tab.texts(css("main")), tab.count(css(".held, .dragged")))
+}
 
 test "the nest shows the heat that each thing gets, and what the chick would know" {
   tab = open_nest()
@@ -38,15 +43,15 @@ test "two keepsakes change places, and stay so after a reload" {
 
 test "a keepsake is put back by Escape or a second press, and a gap can't be picked up" {
   tab = open_nest()
-  before = tab.screen()
+  before = snapshot(tab)
   tab.click(place(0))
   expect tab.texts(css(".keepsake-card p"))
     == ["It holds “Its own name”. Here it gets 5 heat, so it's spared."]
   tab.press("escape")
-  expect tab.screen() == before
+  expect snapshot(tab) == before
   move(tab, 3, 3)
   tab.click(place(8))
-  expect tab.screen() == before
+  expect snapshot(tab) == before
 }
 
 test "the nest can be rebuilt to save a memory that's chosen on the map" {
@@ -71,7 +76,7 @@ test "a drag shows what its drop would do, and then does it" {
 
 test "a drag moves nothing if it ends off the nest, back home or with Escape" {
   tab = open_nest()
-  before = tab.screen()
+  before = snapshot(tab)
   tab.hover(place(10))
   tab.pointer_down()
   tab.hover(place(7))
@@ -82,18 +87,44 @@ test "a drag moves nothing if it ends off the nest, back home or with Escape" {
   }
 
   tab.pointer_up()
-  expect tab.screen() == before
+  expect snapshot(tab) == before
 }
 
 test "a finger can drag, and a touch that's interrupted moves nothing" {
   tab = open_nest(is_touched: true)
-  before = tab.screen()
+  before = snapshot(tab)
   tab.finger_down(place(10), 30.0, 30.0)
   tab.finger_move(place(7), 30.0, 30.0)
   expect tab.texts(css(".gauge h2")) == ["Warmth for the egg: 43 of 30"]
   tab.cancel_touch()
-  expect tab.screen() == before
+  expect snapshot(tab) == before
   tab.tap(place(10))
   tab.tap(place(7))
   expect tab.texts(css(".gauge h2")) == ["Warmth for the egg: 43 of 30"]
+}
+
+test "Undo takes back moves and rebuilds one at a time, but not another tab's" {
+  tab = open_nest()
+  move(tab, 3, 3)
+  expect tab.is_disabled("Undo")
+  move(tab, 4, 16)
+  choose(tab, :cat)
+  tab.click("Rebuild the nest to save this")
+  tab.click("Undo")
+  expect tab.texts(css(".gauge h2")) == ["Warmth for the egg: 29 of 30"]
+  tab.click("Undo")
+  expect tab.texts(css(".gauge h2")) == ["Warmth for the egg: 35 of 30"]
+  move(tab, 4, 16)
+  expect not tab.is_disabled("Undo")
+  other = open_tab("/")
+  other.click("Build the nest")
+  move(other, 6, 17)
+  expect tab.is_disabled("Undo")
+}
+
+test "resting the pointer on a keepsake says what it holds" {
+  tab = open_nest()
+  tab.hover(place(6))
+  wait(1s)
+  expect tab.texts(role(:tooltip)) == ["The ribbon holds “Glide”"]
 }

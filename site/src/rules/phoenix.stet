@@ -25,7 +25,7 @@ pub type Refusal = life_is_over | not_present | beginning_unknown | too_young
 pub type Phoenix {
   pub readonly memory: Memory,
   pub readonly visits: Visits,
-  pub readonly nest: Nest,
+  pub nest: Nest,
   pub readonly past: List<PastLife>,
   pub names: Names,
 
