@@ -117,3 +117,8 @@ dialog.book { display: grid; gap: 0.9rem; width: min(38rem, 100% - 1rem); max-wi
   .stage.pinned { position: sticky; top: 0; z-index: 2; box-shadow: 0 0 0 0.5rem var(--night); }
   html:has(.pinned) { scroll-padding-top: calc(56vw + 5rem); }
 }
+
+/* The poses, the bubbles and the captions tell the story without any movement. */
+@media (prefers-reduced-motion: reduce) {
+  main * { animation: none !important; transition: none !important; }
+}

@@ -33,13 +33,21 @@ task leave_the_nest {
   @is_nesting = false
 }
 
-fn go_to_nest() {
+// The button that leads to another screen is far down a phone's page, and goes when it's pressed.
+fn start_from_the_top() {
+  Window.focus("title")
+  Window.scroll_to("masthead")
+}
+
+fn set_nesting(is_wanted: Bool) {
   show.stop()
-  @is_nesting = true
+  @is_nesting = is_wanted
+  start_from_the_top()
 }
 
 fn meet_chick() {
   pyre.clear()
+  start_from_the_top()
   show.play(script.first_morning(game.bird))
 }
 
@@ -47,15 +55,9 @@ action start_over() {
   skip if running
 
   detail = "This phoenix and its chronicle will be gone for good."
-  if not await dialog.confirm(
-    "Start over?",
-    detail: detail,
-    accept: "Start over",
-    is_destructive: true,
-  ) {
-    return
-  }
-
+  is_sure =
+    await dialog.confirm("Start over?", detail: detail, accept: "Start over", is_destructive: true)
+  if not is_sure { return }
   pyre.clear()
   show.stop()
   game.start_over()
@@ -83,9 +85,9 @@ view Page() {
     if pyre.blaze is some(blaze) {
       <FireScreen blaze={blaze} on.meet={meet_chick()}/>
     } else if @is_nesting {
-      <NestScreen on.leave={@is_nesting = false}/>
+      <NestScreen on.leave={set_nesting(false)}/>
     } else {
-      <Rooftop key={@eggs_found} on.nest={go_to_nest()}/>
+      <Rooftop key={@eggs_found} on.nest={set_nesting(true)}/>
     }
     match @open_book {
       :chronicle => <Chronicle

@@ -85,13 +85,15 @@ test "the last lesson of all is performed from the very first step" {
   )
 }
 
-test "every screen fits a small phone" {
+test "the roof and the nest fit a small phone, and the nest opens in full view" {
   tab = open_game(old_nest[..11], visits: 11)
   tab.resize(340, 640)
   expect not tab.overflows_horizontally(css("html"))
   teach(tab, :hop)
   tab.click("Build the nest")
   expect not tab.overflows_horizontally(css("html"))
+  board = tab.bounding_box(css("#nest"))
+  expect board.y >= 0.0 and board.y + board.height <= 640.0
 }
 
 test "nothing goes wrong when things are pressed at random" {

@@ -23,7 +23,7 @@ line.kept { stroke: var(--cool); }
   padding: 0 2px;
   border-radius: 4px;
   background: var(--panel);
-  font-size: 0.72rem;
+  font-size: min(0.72rem, 2.9vw);
   line-height: 1.2;
   white-space: nowrap;
 }
@@ -55,7 +55,7 @@ line.kept { stroke: var(--cool); }
 .playing .disc { scale: 1.2; background: #fff4d0; box-shadow: 0 0 18px 6px var(--ember); }
 .missing .disc { border: 2px dashed var(--ember); color: var(--ember); box-shadow: 0 0 14px 1px var(--ember); }
 
-.holders { position: absolute; top: -6px; left: calc(50% + 11px); display: flex; max-width: 44px; }
+.holders { position: absolute; top: -6px; left: calc(50% + 11px); display: flex; max-width: 34px; }
 .holders :global(svg) { width: 24px; min-width: 0; height: 24px; filter: drop-shadow(0 0 2px var(--night)); }
 
 .legend {

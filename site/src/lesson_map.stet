@@ -84,7 +84,7 @@ pub view LessonMap(
 
 // The map of what a fire does to each lesson.
 pub view FateMap(before: Memory, after: Memory, chosen: [Lesson] = [], on.choose: Lesson) {
-  <h2>"What the chick will know"</h2>
+  <h2>"What comes through the fire"</h2>
   <LessonMap
     memory={before}
     standing={lesson => fate_of(lesson, before, after)}

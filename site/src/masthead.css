@@ -1,5 +1,5 @@
 .masthead { display: flex; flex-wrap: wrap; align-items: center; gap: 0.2rem 0.9rem; padding: 0.6rem 0; }
-h1 { width: 27rem; color: var(--gold); font-size: 1.6rem; }
+h1 { width: 27rem; color: var(--gold); font-size: 1.6rem; outline: none; }
 
 .lifetime { display: flex; flex: 1; flex-wrap: wrap; align-items: center; gap: 0.1rem 0.8rem; color: var(--soft); }
 strong { color: var(--ink); }

@@ -8,8 +8,8 @@ pub view Masthead(bird: Phoenix, children: view()) {
     "Visit {bird.visits + 1} of {visits_in_a_life}"
   }
 
-  <header class="masthead">
-    <h1>"What the Phoenix Keeps"</h1>
+  <header id="masthead" class="masthead">
+    <h1 id="title" tabindex="-1">"What the Phoenix Keeps"</h1>
     <div class="lifetime">
       <p><strong>{bird.name() else "Nameless"}</strong>" · Life {bird.life()} · {@when}"</p>
       <span class="beads" aria-hidden="true">

@@ -40,7 +40,12 @@ pub view Rooftop(on.nest) {
         />
       } else {
         <p class="hint">
-          "Each lesson builds on those below it. Choose one to teach, to practice or to watch."
+          "Each lesson builds on those below it. "
+          if game.bird.is_old() {
+            "Choose one to watch."
+          } else {
+            "Choose one to teach, to practice or to watch."
+          }
         </p>
       }
     </section>

@@ -40,7 +40,7 @@ pub view VisitForm(lesson: Lesson?, on.visit: (Lesson, Keepsake)) {
           else => {}
         }
       }
-      <p class="obstacle">{@obstacle else "This takes one visit."}</p>
+      <p class="obstacle">{@obstacle else advice(lesson, @picked)}</p>
       <button class="primary" disabled={@obstacle is not none}>
         if lesson is none or @is_new { "Teach it" } else { "Practice it" }
       </button>
@@ -59,6 +59,16 @@ fn find_obstacle(chosen: Lesson?, picked: Keepsake?, names: Names) -> Text? {
   keepsake = picked else return "Choose one of the three things."
   if not game.bird.present().has(keepsake) { return "Choose one of the three things." }
   none
+}
+
+fn advice(chosen: Lesson?, picked: Keepsake?) -> Text {
+  if chosen is some(lesson)
+      and picked is some(keepsake)
+      and game.bird.memory.links(lesson, keepsake) {
+    "The {keepsake.title} holds this already, so the visit would add nothing."
+  } else {
+    "This takes one visit."
+  }
 }
 
 view Thing(keepsake: Keepsake, is_picked: Bool, on.pick) {

@@ -76,3 +76,12 @@ test "two tabs raise the same bird" {
   teach(second, :flap)
   expect first.texts(css(".lesson.whole")) == ["Hop", "Flap"]
 }
+
+test "the keeper is warned before tying a memory to the heirloom that already holds it" {
+  tab = open_game([(:hop, :cinnamon, 0)], visits: 0, life: 2)
+  choose(tab, :hop)
+  tab.click(css(".thing:nth-child(2)"))
+  expect tab.texts(css(".obstacle")) == ["This takes one visit."]
+  tab.click(css(".thing:first-child"))
+  expect tab.has_text(css(".obstacle"), "The cinnamon stick holds this already")
+}

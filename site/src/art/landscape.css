@@ -1,10 +1,10 @@
 stop { transition: stop-color 1.6s; }
 path, rect, g { transition: fill 1.6s, opacity 1.6s, transform 1.6s; }
 
-.stars, .clouds, .windows { opacity: 0; }
+.sun, .stars, .clouds, .windows { opacity: 0; }
 .stars.out { opacity: 0.85; }
 .clouds.out { opacity: 0.4; }
-.windows.out { opacity: 1; }
+.sun.out, .windows.out { opacity: 1; }
 .stars, .clouds { fill: #fff; }
 .clouds { animation: drift 40s ease-in-out infinite alternate; }
 .windows { fill: #ffcf70; }

@@ -40,7 +40,11 @@ pub view Sky(visits: Visits) {
       <circle cx={star * 173 % 800} cy={star * star * 37 % 240} r={0.7 + F64(star % 3) * 0.4}/>
     }
   </g>
-  <g class="sun" transform="translate({430.0 - 270.0 * @arc.cos()} {315.0 - 190.0 * @arc.sin()})">
+  <g
+    class="sun"
+    class.out={@light is not :night}
+    transform="translate({430.0 - 270.0 * @arc.cos()} {315.0 - 190.0 * @arc.sin()})"
+  >
     <circle r="95" fill="url(#halo)"/>
     <circle r="27" fill="#fff6d6"/>
   </g>
