@@ -43,8 +43,14 @@ pub fn burn(pieces: [Piece]) -> Fire {
   // Nothing that enough heat reaches is spared.
   claim every piece in result.spared { heat_at(piece.place, result.burned) < piece.catches_at }
 
+  // So no piece is both.
+  claim every piece in result.spared { not result.burned.has(piece) }
+
   var burned = List<Piece>(), spared: List<Piece> = pieces
   loop {
+    // Heat only builds, so what has caught stays hot enough.
+    invariant every piece in burned { heat_at(piece.place, burned) >= piece.catches_at }
+
     next = spared.find_where(piece => piece.catches_from(burned)) else break
     burned.push(spared.remove(next))
   }

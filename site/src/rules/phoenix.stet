@@ -136,6 +136,10 @@ pub fn Phoenix.forecast(self) -> Fire {
 
   claim every piece in result.spared { @memory.is_tied_to(piece.keepsake) }
 
+  // It's the fire of this very nest, with each keepsake as worn as it is.
+  claim every piece in result.burned { piece == @piece(piece.keepsake) }
+  claim every piece in result.spared { piece == @piece(piece.keepsake) }
+
   fire.burn(@pieces())
 }
 
@@ -174,6 +178,9 @@ pub fn Phoenix.light(edit self, seed: Int) -> Verdict {
   }
 
   claim if has_hatched { not @memory.ties.is_empty() }
+
+  // The fire never makes up a memory.
+  claim every tie in @memory.ties { old @memory.ties.has(tie) }
 
   if not @is_old() { fail Refusal.too_young }
   burning = @forecast()
