@@ -62,7 +62,11 @@ view Smoke(blaze: Blaze) {
     for order, lesson in blaze.bird.memory.lessons_in(piece.keepsake) key lesson {
       if inherited.knows(lesson) { continue }
       <g transform="translate({at.x - 3.0} {at.y - 3.0}) scale(0.25)">
-        <g class="smoke" style.animation-delay="{order * 700 + piece.place * 60}ms">
+        <g
+          class="smoke"
+          data-lesson={lesson.name}
+          style.animation-delay="{order * 700 + piece.place * 60}ms"
+        >
           <Icon name={icon_of(lesson)} width="24" height="24"/>
         </g>
       </g>

@@ -99,7 +99,9 @@ view HeatPaths(burning: [Piece]) {
 
 view PieceFace(piece: Piece, heat: Int, lessons: [Lesson]) {
   <span class="tags">
-    for lesson in lessons { <span><Icon name={icon_of(lesson)}/></span> }
+    for lesson in lessons {
+      <span data-lesson={lesson.name}><Icon name={icon_of(lesson)}/></span>
+    }
   </span>
   <KeepsakeIcon keepsake={piece.keepsake}/>
   <span class="numbers">

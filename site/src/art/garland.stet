@@ -29,6 +29,7 @@ pub view Garland(memory: Memory) {
         for row, lesson in held key lesson {
           <g
             class="tag"
+            data-lesson={lesson.name}
             transform="translate({if held.size > 1 { row % 2 * 20 - 10 } else { 0 }} {56 + row / 2 * 20})"
           >
             <circle r="9.5"/>

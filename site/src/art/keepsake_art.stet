@@ -3,7 +3,7 @@ import ../rules/keepsakes { Keepsake }
 
 // A keepsake by itself, for use outside an `<svg>`.
 pub view KeepsakeIcon(keepsake: Keepsake) {
-  <svg class="keepsake" viewBox="-32 -32 64 64" aria-hidden="true">
+  <svg class="keepsake" data-keepsake={keepsake.name} viewBox="-32 -32 64 64" aria-hidden="true">
     <KeepsakeArt keepsake={keepsake}/>
   </svg>
 }
