@@ -76,5 +76,9 @@ pub fn Memory.carried_by(self, spared: [Keepsake]) -> Memory {
     result.knows(lesson) == spared.any(keepsake => @links(lesson, keepsake))
   }
 
+  claim every keepsake: Keepsake {
+    result.is_tied_to(keepsake) == (spared.has(keepsake) and @is_tied_to(keepsake))
+  }
+
   Memory { ties: @ties.filter(tie => spared.has(tie.keepsake)) }
 }

@@ -184,7 +184,15 @@ pub fn Phoenix.light(edit self, seed: Int) -> Verdict {
 
   if not @is_old() { fail Refusal.too_young }
   burning = @forecast()
-  if burning.verdict() == :hatches { @hatch(burning.survivors(), seed) }
+  if burning.verdict() == :hatches {
+    prove burning.survivors().has(burning.spared[0].keepsake)
+    prove @memory.is_tied_to(burning.spared[0].keepsake)
+    @hatch(burning.survivors(), seed)
+
+    // The first thing that's spared shows that the chick has a memory.
+    prove @memory.is_tied_to(burning.spared[0].keepsake)
+  }
+
   burning.verdict()
 }
 
