@@ -73,3 +73,20 @@ fn find_beginning(lesson: Lesson) -> List<Lesson> {
 
   Lesson.all.filter(step => needed.has(step))
 }
+
+// Together these leave only one list that a lesson's steps could be.
+fn has_right_steps(lesson: Lesson) -> Bool {
+  steps = lesson.steps()
+  is_in_order = every at in 1..steps.size { Int(steps[at - 1]) < Int(steps[at]) }
+  is_just_what_it_needs = Lesson.all.all(
+    step => steps.has(step)
+      == (step == lesson or builds_on(lesson).any(earlier => earlier.steps().has(step)))
+  )
+
+  is_in_order and is_just_what_it_needs and steps.last() == lesson
+}
+
+const lessons_with_right_steps = Lesson.all.filter(has_right_steps)
+
+// A lesson's steps are those of all that it builds on, and then itself, each once and in order.
+claim every lesson: Lesson { lessons_with_right_steps.has(lesson) }
