@@ -26,6 +26,25 @@ test "the fire spreads, the egg hatches, and the chick has just the memories tha
   expect tab.has_text(css(".caption"), "It knew “Flap” once, but that went into the fire.")
 }
 
+test "a new chick tries the lesson with the most steps, and not the first or last that it knows" {
+  tab = open_nest()
+
+  // The mitten, which holds “Spark”, takes the place of the yarn, which holds “Loop the loop”.
+  move(tab, 11, 17)
+  light(tab)
+  wait(10s)
+  expect tab.has_text(css(".move"), "remembers “Its own name”, “Hop”, “Glide” and “Spark”.")
+  tab.click("Meet the chick")
+  expect tab.texts(css(".caption"))
+    == ["Ember shakes off the ash, and sets out to show you “Glide”."]
+  wait(3s)
+  expect tab.attribute(css(".actor"), "data-step") == "hop"
+  wait(10s)
+  expect tab.texts(css(".caption")) == [
+    "Ember hesitates. It remembers how “Glide” ends, but not how to get there. It knew “Flap” once, but that went into the fire.",
+  ]
+}
+
 test "a cool nest harms nothing, and can be relit and rebuilt as often as it takes" {
   tab = open_nest()
 

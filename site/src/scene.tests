@@ -42,6 +42,13 @@ test "the chick hesitates at the first missing step, in the picture and on the m
   expect tab.texts(css(".lesson-card small")) == ["A trick · knows 2 of 4 steps"]
 }
 
+test "a hesitation in a later life doesn't blame the fire for what was never learned" {
+  tab = open_game([(:hop, :bell, 0)], visits: 0, life: 2)
+  expect watch(tab, :glide) == ["hop"]
+  expect tab.texts(css(".caption"))
+    == ["The chick hesitates, and looks at you. It has never learned “Flap”."]
+}
+
 test "teaching the missing step again makes a fragment whole" {
   tab = open_game([(:hop, :bell, 0), (:glide, :shell, 1)], visits: 0, life: 2)
   choose(tab, :glide)

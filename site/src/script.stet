@@ -1,6 +1,7 @@
 // Turns what the bird does into a script of poses and captions, for the scene to play.
 import ./rules/keepsakes { Keepsake }
 import ./rules/lessons { Lesson, showpieces }
+import ./rules/memory { Memory }
 import ./rules/phoenix { Phoenix }
 import ./words { deed, subject }
 
@@ -15,6 +16,16 @@ pub table Pace | time: Duration {
 
 pub data Beat { pose: Pose, caption: Text, pace: Pace = :slow }
 
+// The bird never shows a step unless it knows that and all that leads up to it, and never
+// hesitates at one that it knows.
+spec fn is_true_to(beat: Beat, memory: Memory) -> Bool {
+  match beat.pose {
+    :resting => true
+    :doing(step) => memory.knows(step) and memory.is_ready_for(step)
+    :hesitating(missing) => not memory.knows(missing)
+  }
+}
+
 // What happens when the keeper asks for a trick.
 pub fn performance(bird: Phoenix, trick: Lesson) -> List<Beat> {
   spec attempt = bird.memory.attempt(trick)
@@ -23,6 +34,11 @@ pub fn performance(bird: Phoenix, trick: Lesson) -> List<Beat> {
   claim result[result.size - 1].pose == match attempt.hesitates_at {
     some(missing) => Pose.hesitating(missing)
     none => Pose.resting
+  }
+
+  claim every beat in result { is_true_to(beat, bird.memory) }
+  claim if attempt.hesitates_at is some(missing) {
+    result[result.size - 1].caption.ends_with(why_missing(bird, missing))
   }
 
   tried = bird.memory.attempt(trick)
@@ -40,6 +56,17 @@ pub fn performance(bird: Phoenix, trick: Lesson) -> List<Beat> {
 
 // What happens on a visit. A showpiece is played from its first step, and anything else by itself.
 pub fn visit(bird: Phoenix, lesson: Lesson, keepsake: Keepsake) -> List<Beat> {
+  claim every beat in result { is_true_to(beat, bird.memory) }
+
+  // A lesson that has just been taught is shown, and nothing but its own steps.
+  claim if lesson.steps().all(step => bird.memory.knows(step)) {
+    result.any(beat => beat.pose == :doing(lesson))
+  }
+
+  claim every beat in result {
+    if beat.pose is :doing(step) { lesson.steps().has(step) }
+  }
+
   shown =
     bird.memory.attempt(lesson).performed.filter(step => showpieces.has(lesson) or step == lesson)
   caption = if lesson == :sunrise {
@@ -53,7 +80,13 @@ pub fn visit(bird: Phoenix, lesson: Lesson, keepsake: Keepsake) -> List<Beat> {
 
 // A new chick tries the longest thing that it remembers, whether or not it knows the beginning.
 pub fn first_morning(bird: Phoenix) -> List<Beat> {
-  trick = bird.memory.lessons().max_by(lesson => lesson.steps().size) else return []
+  claim every beat in result { is_true_to(beat, bird.memory) }
+  claim match bird.memory.longest_lesson() {
+    some(trick) => result.size > 0 and result[1..] == performance(bird, trick)
+    none => result.is_empty()
+  }
+
+  trick = bird.memory.longest_lesson() else return []
   caption = "{subject(bird)} shakes off the ash, and sets out to show you “{trick.title}”."
   [Beat { pose: :resting, caption }] + performance(bird, trick)
 }
@@ -64,15 +97,21 @@ fn step_beat(bird: Phoenix, step: Lesson, trick: Lesson) -> Beat {
 }
 
 fn hesitation(bird: Phoenix, missing: Lesson, trick: Lesson) -> Text {
-  reason = if bird.past.any(life => life.memory.knows(missing)) {
-    "It knew “{missing.title}” once, but that went into the fire."
-  } else {
-    "It has never learned “{missing.title}”."
-  }
-
+  reason = why_missing(bird, missing)
   if bird.memory.knows(trick) {
     "{subject(bird)} hesitates. It remembers how “{trick.title}” ends, but not how to get there. {reason}"
   } else {
     "{subject(bird)} hesitates, and looks at you. {reason}"
+  }
+}
+
+fn why_missing(bird: Phoenix, missing: Lesson) -> Text {
+  // It blames the fire exactly when an earlier life knew the lesson.
+  claim result.starts_with("It knew ") == any life in bird.past { life.memory.knows(missing) }
+
+  if bird.past.any(life => life.memory.knows(missing)) {
+    "It knew “{missing.title}” once, but that went into the fire."
+  } else {
+    "It has never learned “{missing.title}”."
   }
 }

@@ -37,6 +37,16 @@ pub fn Memory.holders_of(self, lesson: Lesson) -> List<Keepsake> {
   Keepsake.all.filter(keepsake => @links(lesson, keepsake))
 }
 
+// Of the lessons that it knows, the one with the most steps.
+pub fn Memory.longest_lesson(self) -> Lesson? {
+  claim (result is none) == @ties.is_empty()
+  claim if result is some(longest) {
+    @knows(longest) and every tie in @ties { tie.lesson.steps().size <= longest.steps().size }
+  }
+
+  @lessons().max_by(lesson => lesson.steps().size)
+}
+
 // Whether it knows all that leads up to a lesson, and so can learn or practice it.
 pub fn Memory.is_ready_for(self, lesson: Lesson) -> Bool {
   lesson.beginning().all(step => @knows(step))
@@ -60,8 +70,9 @@ pub fn Memory.attempt(self, trick: Lesson) -> Attempt {
     missing == steps[result.performed.size] and not @knows(missing)
   }
 
-  // It never shows a step that it has forgotten.
+  // It never shows a step that it has forgotten, nor one whose beginning it has.
   claim every step in result.performed { @knows(step) }
+  claim every step in result.performed { @is_ready_for(step) }
 
   all_steps = trick.steps()
   gap = all_steps.find_where(step => not @knows(step))
