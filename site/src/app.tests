@@ -1,5 +1,6 @@
 import test_tabs { becomes_true, css, open_blank_tab, open_tab, wait }
-import ./helpers { choose, light, open_game, open_nest, old_nest, teach }
+import ./helpers { choose, first_life, light, old_nest, open_game, open_nest, open_save, teach }
+import ./rules/keepsakes { Keepsake }
 import ./rules/lessons { Lesson }
 
 with test_tabs
@@ -74,7 +75,11 @@ test "a whole life is twelve visits, and the next one ends on the roof too" {
 }
 
 test "the last lesson of all is performed from the very first step" {
-  tab = open_game(Lesson.sunrise.beginning().map(lesson => (lesson, :bell, 0)), visits: 3, life: 4)
+  // Four heirlooms each took a lesson in three lives, and this life has had ten visits.
+  heirlooms = [Keepsake.bell, :shell, :button, :acorn]
+  past =
+    List.filled_by(3, life => List.filled_by(4, at => (Lesson.all[life * 4 + at], heirlooms[at])))
+  tab = open_game(List.filled_by(10, at => (Lesson.all[12 + at], Keepsake.all[at])), past: past)
   teach(tab, :sunrise)
   expect tab.attribute(css(".actor"), "data-step") == "own_name"
   expect becomes_true(1m, () => tab.count(css(".sunburst")) == 1)
@@ -86,7 +91,7 @@ test "the last lesson of all is performed from the very first step" {
 }
 
 test "the roof and the nest fit a small phone, and the nest opens in full view" {
-  tab = open_game(old_nest[..11], visits: 11)
+  tab = open_save(first_life(old_nest[..11]))
   tab.resize(340, 640)
   expect not tab.overflows_horizontally(css("html"))
   teach(tab, :hop)
@@ -100,7 +105,7 @@ test "nothing goes wrong when things are pressed at random" {
   set_time_limit(120s)
   tab = match each(0..3) {
     0 => open_tab("/")
-    1 => open_game(old_nest[..10], visits: 10)
+    1 => open_save(first_life(old_nest[..10]))
     else => open_nest()
   }
 

@@ -29,9 +29,9 @@ test "an entry says what each heirloom kept, and what the fire took" {
 }
 
 test "a showpiece is credited to the first life that knew it, and the latest life comes first" {
-  tab = open_game([(:comet, :bell, 0)], visits: 0, life: 3)
+  tab = open_game([], past: [[(:moon_race, :bell)], [(:own_name, :shell)]])
   tab.click("Chronicle")
-  expect tab.texts(css(".feats small")) == ["Takes 12 steps", "Learned in life 1", "Takes 23 steps"]
+  expect tab.texts(css(".feats small")) == ["Learned in life 1", "Takes 13 steps", "Takes 23 steps"]
   expect tab.texts(css(".entry h3")) == ["Life 2: Ember", "Life 1: Ember"]
 }
 

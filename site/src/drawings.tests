@@ -12,7 +12,7 @@ fn lessons_drawn(tab: BrowserTab, selector: Str) -> List<Lesson> {
 }
 
 test "the garland, the map and the beads show each tie and each visit" {
-  tab = open_game([(:hop, :bell, 0), (:flap, :bell, 0), (:hop, :top, 1)], visits: 3)
+  tab = open_game([(:flap, :bell), (:hop, :top), (:spark, :shell)], past: [[(:hop, :bell)]])
   expect lessons_drawn(tab, ".hanging[data-keepsake=bell]") == [:hop, :flap]
   expect lessons_drawn(tab, ".hanging[data-keepsake=top]") == [:hop]
   expect tab.count(css("#lesson-hop .keepsake")) == 2

@@ -3,35 +3,32 @@ import json
 import test_tabs { BrowserTab, css, open_blank_tab }
 import ./rules/keepsakes { Keepsake }
 import ./rules/lessons { Lesson }
-import ./rules/memory { Memory, Tie }
-import ./rules/nest { Nest, Place }
-import ./rules/phoenix { PastLife }
+import ./rules/nest { Place }
+import ./rules/saves { Save, Taught, save_of }
 
 // A memory, the thing that holds it, and where that lies in the nest.
 pub type Laid = (Lesson, Keepsake, Place)
 
-// Opens a game whose ties were all made in its first life. The things present are the first three
-// of `Keepsake.all`, which are the cinnamon stick, the myrrh and the star anise.
-pub fn open_game(laid: [Laid], visits: Int, life: Int = 1, is_touched: Bool = false) -> BrowserTab {
-  memory = Memory { ties: laid.map(((lesson, keepsake, _)) => Tie { lesson, keepsake, life: 1 }) }
-  var heap = Nest()
-  for (_, keepsake, place) in laid { heap.move(keepsake, place) }
-  past = List.filled(life - 1, PastLife { name: "Ember", memory, spared: memory.keepsakes() })
-  basket: List<Keepsake> = Keepsake.all[..14 - visits]
-  saved = json.fill(
-    `{"memory": ?, "visits": ?, "nest": ?, "past": ?, "names": {"keeper": "Ada"}, "basket": ?}`,
-    memory,
-    visits,
-    heap,
-    past,
-    basket,
-  )
+// Opens the game that `save_of` describes. Unless they've been used in this life, the things
+// present are the cinnamon stick, the myrrh and the star anise.
+pub fn open_game(taught: [Taught], past: [List<Taught>] = []) -> BrowserTab {
+  open_save(save_of(taught, past: past))
+}
 
+pub fn open_save(save: Save, is_touched: Bool = false) -> BrowserTab {
   tab = open_blank_tab()
   if is_touched { tab.add_touch_screen() }
-  tab.store(:local, "phoenix", saved)
+  tab.store(:local, "phoenix", json.encode(save))
   tab.visit("/")
   tab
+}
+
+// A first life in which each of `laid` took a visit, with the earlier steps first.
+pub fn first_life(laid: [Laid]) -> Save {
+  taught = laid.map(((lesson, keepsake, _)) => (lesson, keepsake))
+  var save = save_of(taught.sorted_by(((lesson, _)) => Int(lesson)))
+  for (_, keepsake, place) in laid { save.nest.move(keepsake, place) }
+  save
 }
 
 pub fn choose(tab: BrowserTab, lesson: Lesson) { tab.click(css("#lesson-{lesson.name}")) }
@@ -64,7 +61,7 @@ pub const old_nest: List<Laid> = [
 ]
 
 pub fn open_nest(is_touched: Bool = false) -> BrowserTab {
-  tab = open_game(old_nest, visits: 12, is_touched: is_touched)
+  tab = open_save(first_life(old_nest), is_touched: is_touched)
   tab.click("Build the nest")
   tab
 }

@@ -25,7 +25,7 @@ fn watch(tab: BrowserTab, trick: Lesson) -> List<Text> {
 }
 
 test "a trick that's known is performed from its first step to its last" {
-  tab = open_game([(:hop, :bell, 0), (:flap, :shell, 1), (:glide, :top, 2)], visits: 3)
+  tab = open_game([(:hop, :bell), (:flap, :shell), (:glide, :top)])
   expect watch(tab, :glide) == ["hop", "flap", "glide"]
   expect tab.texts(css(".caption")) == ["The phoenix knows every step of “Glide”, and preens."]
   expect tab.count(css(".thought")) == 0
@@ -33,7 +33,7 @@ test "a trick that's known is performed from its first step to its last" {
 }
 
 test "the chick hesitates at the first missing step, in the picture and on the map" {
-  tab = open_game([(:hop, :bell, 0), (:loop_the_loop, :shell, 1)], visits: 0, life: 2)
+  tab = open_game([], past: [[(:hop, :bell), (:loop_the_loop, :shell)]])
   expect tab.texts(css(".lesson.fragment")) == ["Loop the loop"]
   expect watch(tab, :loop_the_loop) == ["hop"]
   expect tab.texts(css(".thought .missing")) == ["Flap"]
@@ -43,14 +43,14 @@ test "the chick hesitates at the first missing step, in the picture and on the m
 }
 
 test "a hesitation in a later life doesn't blame the fire for what was never learned" {
-  tab = open_game([(:hop, :bell, 0)], visits: 0, life: 2)
+  tab = open_game([], past: [[(:hop, :bell)]])
   expect watch(tab, :glide) == ["hop"]
   expect tab.texts(css(".caption"))
     == ["The chick hesitates, and looks at you. It has never learned “Flap”."]
 }
 
 test "teaching the missing step again makes a fragment whole" {
-  tab = open_game([(:hop, :bell, 0), (:glide, :shell, 1)], visits: 0, life: 2)
+  tab = open_game([], past: [[(:hop, :bell), (:glide, :shell)]])
   choose(tab, :glide)
   tab.click(css(".thing:first-child"))
   expect tab.is_disabled("Practice it")
@@ -59,7 +59,7 @@ test "teaching the missing step again makes a fragment whole" {
 }
 
 test "a visit shows the new step, and then says what it's tied to" {
-  tab = open_game([(:hop, :bell, 0)], visits: 1)
+  tab = open_game([(:hop, :bell)])
   teach(tab, :flap)
   expect tab.texts(css(".caption")) == ["The chick beats its wings until its feet lift."]
   wait(3s)
@@ -67,7 +67,7 @@ test "a visit shows the new step, and then says what it's tied to" {
 }
 
 test "asking for another trick cuts the first one short" {
-  tab = open_game([(:hop, :bell, 0), (:flap, :shell, 1), (:spark, :top, 2)], visits: 3)
+  tab = open_game([(:hop, :bell), (:flap, :shell), (:spark, :top)])
   choose(tab, :flap)
   tab.click("Ask for it")
   expect watch(tab, :smoke_ring) == ["spark"]
@@ -75,7 +75,7 @@ test "asking for another trick cuts the first one short" {
 }
 
 test "a performance stops when another tab changes the bird" {
-  tab = open_game([(:hop, :bell, 0)], visits: 1)
+  tab = open_game([(:hop, :bell)])
   _ = watch(tab, :flap)
   expect tab.count(css(".thought")) == 1
   teach(open_tab("/"), :flap)
@@ -83,7 +83,7 @@ test "a performance stops when another tab changes the bird" {
 }
 
 test "it says the names that it was taught" {
-  tab = open_game([(:own_name, :bell, 0), (:your_name, :shell, 1), (:cat, :top, 2)], visits: 3)
+  tab = open_game([(:own_name, :bell), (:your_name, :shell), (:cat, :top)])
   choose(tab, :cat)
   tab.click("Ask for it")
   for name in ["Ember!", "Ada!", "Biscuit!"] {

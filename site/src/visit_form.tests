@@ -4,7 +4,7 @@ import ./helpers { choose, open_game, teach }
 with test_tabs
 
 test "a visit ties a lesson to the thing that's chosen, and is still there after a reload" {
-  tab = open_game([], visits: 0)
+  tab = open_game([])
   expect tab.texts(css(".thing strong")) == ["Cinnamon stick", "Myrrh", "Star anise"]
   expect tab.texts(css(".thing .catches")) == ["Catches at 2", "Catches at 3", "Catches at 2"]
   expect tab.texts(css(".thing .gives")) == ["Gives 3 heat", "Gives 4 heat", "Gives 3 heat"]
@@ -20,7 +20,7 @@ test "a visit ties a lesson to the thing that's chosen, and is still there after
 }
 
 test "the form says what it's waiting for" {
-  tab = open_game([(:own_name, :bell, 0)], visits: 1)
+  tab = open_game([(:own_name, :bell)])
   expect tab.is_disabled("Teach it") and tab.is_visible("Choose a lesson on the map.")
   choose(tab, :glide)
   expect tab.is_disabled("Teach it") and tab.is_visible("“Glide” needs its earlier steps first.")
@@ -46,7 +46,7 @@ test "the bird takes the name that it's taught, but not one that was left half t
 }
 
 test "practice ties a memory to a second thing" {
-  tab = open_game([(:hop, :bell, 0)], visits: 1)
+  tab = open_game([(:hop, :bell)])
   choose(tab, :hop)
   tab.click(css(".thing:first-child"))
   tab.click("Practice it")
@@ -62,13 +62,13 @@ test "a double click spends one visit" {
 }
 
 test "an heirloom shows what it holds, and how its fires have worn it" {
-  tab = open_game([(:glide, :myrrh, 0)], visits: 0, life: 2)
+  tab = open_game([], past: [[(:glide, :myrrh)]])
   expect tab.texts(css(".thing small")) == ["Holds “Glide”"]
   expect tab.texts(css(".thing .catches")) == ["Catches at 2", "Catches at 2", "Catches at 2"]
 }
 
 test "two tabs raise the same bird" {
-  first = open_game([], visits: 0)
+  first = open_game([])
   second = open_tab("/")
   second.click(css(".thing:first-child"))
   teach(first, :hop)
@@ -78,7 +78,7 @@ test "two tabs raise the same bird" {
 }
 
 test "the keeper is warned before tying a memory to the heirloom that already holds it" {
-  tab = open_game([(:hop, :cinnamon, 0)], visits: 0, life: 2)
+  tab = open_game([], past: [[(:hop, :cinnamon)]])
   choose(tab, :hop)
   tab.click(css(".thing:nth-child(2)"))
   expect tab.texts(css(".obstacle")) == ["This takes one visit."]

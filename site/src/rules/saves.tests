@@ -1,0 +1,63 @@
+// Saved games for tests, with a chosen history. Each follows the rules of play, and a test can then
+// spoil a field to make one that doesn't.
+import json { Json }
+import ./keepsakes { Keepsake }
+import ./lessons { Lesson }
+import ./memory { Memory, Tie }
+import ./names { Names }
+import ./nest { Nest }
+import ./phoenix { PastLife, Phoenix }
+
+// A lesson, and the thing that it's tied to.
+pub type Taught = (Lesson, Keepsake)
+
+// The fields of a Phoenix, with none of its rules.
+pub data Save {
+  memory: Memory = Memory {},
+  visits: Int = 0,
+  nest: Nest = Nest(),
+  past: List<PastLife> = [],
+  names: Names = Names { keeper: "Ada" },
+  basket: List<Keepsake> = [],
+}
+
+pub Save is Json
+
+// `past` has what each earlier life passed on, as well as all that it inherited, and `taught` has
+// this life's visits. The basket is in the order of `Keepsake.all`.
+pub fn save_of(taught: [Taught], past: [List<Taught>] = []) -> Save {
+  var save = Save {}
+  for passed_on in past { save.live_a_life(passed_on) }
+  for (lesson, keepsake) in taught { save.tie(lesson, keepsake) }
+  tied = save.memory.keepsakes()
+  things = tied + Keepsake.all.filter(it => not tied.has(it))[..14 - tied.size]
+  save.basket = Keepsake.all.filter(it => things.has(it) and not taught.any(pair => pair.1 == it))
+  save
+}
+
+// This is none if the page would refuse the save.
+pub fn Save.read(self) -> Phoenix? { json.try_decode<Phoenix>(json.encode(self)) }
+
+fn Save.tie(edit self, lesson: Lesson, keepsake: Keepsake) {
+  @memory.ties.push(Tie { lesson, keepsake, life: @past.size + 1 })
+  @visits += 1
+}
+
+// The steps that lead up to `passed_on`, and any visits that are left, go on things that burn.
+fn Save.live_a_life(edit self, passed_on: [Taught]) {
+  spared = Keepsake.all.filter(it => @memory.is_tied_to(it) or passed_on.any(pair => pair.1 == it))
+  fuel = Keepsake.all.filter(it => not spared.has(it))
+  for (lesson, keepsake) in passed_on {
+    for step in lesson.beginning() {
+      if not @memory.knows(step) { @tie(step, fuel[@visits]) }
+    }
+
+    @tie(lesson, keepsake)
+  }
+
+  while @visits < 12 { @tie(passed_on[0].0, fuel[@visits]) }
+  name: Text? = if @memory.knows(:own_name) { "Ember" } else { none }
+  @past.push(PastLife { name, memory: @memory, spared })
+  @memory = @memory.carried_by(spared)
+  @visits = 0
+}
