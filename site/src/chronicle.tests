@@ -1,5 +1,8 @@
 import test_tabs { css, open_tab, wait }
-import ./helpers { light, open_game, open_nest, teach }
+import ./helpers {
+  choose, first_life, light, move, old_nest, open_game, open_nest, open_save, teach,
+}
+import ./rules/names { Names }
 
 with test_tabs
 
@@ -47,4 +50,35 @@ test "starting over takes a yes, and works even in the middle of a fire" {
   wait(10s)
   teach(tab, :hop)
   expect tab.texts(css(".lifetime p")) == ["Nameless · Life 1 · Visit 2 of 12"]
+}
+
+test "each life keeps the name that it had, and a hatching leaves the keeper's names alone" {
+  var save = first_life(old_nest)
+  save.names = Names { bird: "Sol", keeper: "Ada", cat: "Mog" }
+  tab = open_save(save)
+  tab.click("Build the nest")
+
+  // The bell holds its name, and burns out on the rim.
+  move(tab, 0, 9)
+  light(tab)
+  wait(10s)
+  tab.click("Meet the chick")
+  expect tab.value("Name it") == "Sol"
+  tab.type("Name it", "Ash")
+  teach(tab, :own_name)
+  choose(tab, :your_name)
+  expect tab.value("You are") == "Ada"
+  teach(tab, :your_name)
+  choose(tab, :cat)
+  expect tab.value("The cat is") == "Mog"
+  tab.click("Chronicle")
+  expect tab.texts(css(".entry h3")) == ["Life 1: Sol"]
+  expect tab.texts(css(".lifetime p")) == ["Ash · Life 2 · Visit 3 of 12"]
+}
+
+test "a life that never knew its name is nameless, and a feat is credited to the life that did it" {
+  tab = open_game([], past: [[(:hop, :bell)], [(:moon_race, :shell)]])
+  tab.click("Chronicle")
+  expect tab.texts(css(".entry h3")) == ["Life 2: Ember", "Life 1: nameless"]
+  expect tab.texts(css(".feats small"))[0] == "Learned in life 2"
 }

@@ -17,6 +17,10 @@ pub fn Names.lacks_one_for(self, lesson: Lesson) -> Bool {
 
 // Takes from `typed` just the name that `lesson` teaches, so that a half-typed one isn't kept.
 pub fn Names.adopt(edit self, typed: Names, lesson: Lesson) {
+  claim lesson == :own_name or @bird == old @bird
+  claim lesson == :your_name or @keeper == old @keeper
+  claim lesson == :cat or @cat == old @cat
+
   match lesson {
     :own_name => @bird = unicode.trim(typed.bird)
     :your_name => @keeper = unicode.trim(typed.keeper)

@@ -34,10 +34,13 @@ pub type Phoenix {
 }
   claim @basket.size + @visits == basket_size
 
+  // Nothing rewrites a life that's over.
+  claim every method { @past.starts_with(old @past) }
+
 pub Phoenix is Json
 
 pub fn Phoenix.new(seed: Int) -> Phoenix {
-  claim result.visits == 0 and result.memory.ties.is_empty()
+  claim result.visits == 0 and result.memory.ties.is_empty() and result.past.is_empty()
 
   (basket, heap) = deal(Memory {}, seed)
   Phoenix { memory: Memory {}, visits: 0, nest: heap, past: [], names: Names {}, basket }
@@ -65,6 +68,13 @@ pub fn Phoenix.name(self) -> Text? {
 
 // The life in which it first knew a lesson, if it ever has.
 pub fn Phoenix.first_knew(self, lesson: Lesson) -> LifeNumber? {
+  spec lives = @past.map(life => life.memory) + [@memory]
+  claim every at, known in lives {
+    if known.knows(lesson) { result is some(first) and first <= at + 1 }
+  }
+
+  claim if result is some(first) { first <= lives.size and lives[first - 1].knows(lesson) }
+
   if @past.find_where(life => life.memory.knows(lesson)) is some(at) { return at + 1 }
   if @memory.knows(lesson) { @life() } else { none }
 }
@@ -82,6 +92,8 @@ pub fn Phoenix.visit(edit self, lesson: Lesson, keepsake: Keepsake) {
     @visits == old @visits + 1
       and @memory.ties == old @memory.ties + [Tie { lesson, keepsake, life: old @life() }]
   }
+
+  claim @past == old @past and @nest == old @nest and @names == old @names
 
   if @is_old() { fail Refusal.life_is_over }
   slot = @present().find(keepsake) else fail Refusal.not_present
@@ -162,6 +174,16 @@ pub fn Phoenix.light(edit self, seed: Int) -> Verdict {
 
   claim if has_hatched { @visits == 0 and @life() == old @life() + 1 }
 
+  // The chronicle gains the life that ended, as it was, with just the keepsakes that were spared.
+  spec ended = PastLife {
+    name: if old @memory.knows(:own_name) { some(old @names.bird) } else { none },
+    memory: old @memory,
+    spared: blaze.survivors(),
+  }
+
+  claim if has_hatched { @past == old @past + [ended] }
+  claim @names == old @names
+
   // A memory survives exactly when an object tied to it survives the fire.
   claim if has_hatched {
     every lesson: Lesson {
@@ -203,9 +225,19 @@ fn Phoenix.hatch(edit self, spared: [Keepsake], seed: Int) {
   @visits = 0
 }
 
-pub fn PastLife.kept(self) -> List<Lesson> { @memory.carried_by(@spared).lessons() }
+pub fn PastLife.kept(self) -> List<Lesson> {
+  claim every lesson: Lesson {
+    result.has(lesson) == @spared.any(keepsake => @memory.links(lesson, keepsake))
+  }
+
+  @memory.carried_by(@spared).lessons()
+}
 
 pub fn PastLife.lost(self) -> List<Lesson> {
+  claim every lesson: Lesson {
+    result.has(lesson) == (@memory.knows(lesson) and not @kept().has(lesson))
+  }
+
   kept = @kept()
   @memory.lessons().filter(lesson => not kept.has(lesson))
 }
