@@ -1,7 +1,9 @@
+import json
 import test_tabs { becomes_true, css, open_blank_tab, open_tab, wait }
 import ./helpers { choose, first_life, light, old_nest, open_game, open_nest, open_save, teach }
 import ./rules/keepsakes { Keepsake }
 import ./rules/lessons { Lesson }
+import ./rules/saves { Save }
 
 with test_tabs
 
@@ -39,6 +41,20 @@ test "a damaged save is reported and set aside, and a new bird can be raised" {
   teach(tab, :hop)
   expect tab.count(css(".alert")) == 0
   expect tab.stored(:local, "phoenix.unread") == `{"visits": 99}`
+}
+
+test "a save that no play could lead to is reported and set aside too" {
+  save = match each(0..2) {
+    0 => Save { visits: 12, basket: [:cinnamon, :myrrh] }
+    else => Save { basket: List.filled(14, Keepsake.bell) }
+  }
+
+  tab = open_save(save)
+  expect tab.texts(css(".alert"))
+    == ["The phoenix that was saved here couldn't be read, so this is a new one."]
+  teach(tab, :hop)
+  expect tab.texts(css(".lifetime p")) == ["Nameless · Life 1 · Visit 2 of 12"]
+  expect tab.stored(:local, "phoenix.unread") == json.encode(save)
 }
 
 test "sound is off until it's asked for, and then stays on through a fire and a reload" {

@@ -26,6 +26,9 @@ pub fn Memory.links(self, lesson: Lesson, keepsake: Keepsake) -> Bool {
 pub fn Memory.lessons(self) -> List<Lesson> { Lesson.all.filter(lesson => @knows(lesson)) }
 
 pub fn Memory.keepsakes(self) -> List<Keepsake> {
+  claim every keepsake: Keepsake { result.has(keepsake) == @is_tied_to(keepsake) }
+  claim result.all_distinct(it => it)
+
   Keepsake.all.filter(keepsake => @is_tied_to(keepsake))
 }
 

@@ -2,6 +2,7 @@
 import json { Json }
 import random
 import ./fire { Fire, Piece, Verdict }
+import ./history { are_different, is_complete, is_dealt, is_lived }
 import ./keepsakes { Keepsake }
 import ./lessons { Lesson }
 import ./memory { LifeNumber, Memory, Tie }
@@ -12,7 +13,7 @@ pub const visits_in_a_life = 12
 pub const things_present = 3
 
 // Each visit takes one thing from the basket, and the last visit still has its full choice.
-const basket_size = visits_in_a_life + things_present - 1
+pub const basket_size = visits_in_a_life + things_present - 1
 
 pub type Visits = Int where 0 <= it <= visits_in_a_life
 
@@ -32,7 +33,17 @@ pub type Phoenix {
   // The things that can still take a memory in this life. The first three are present.
   basket: List<Keepsake>,
 }
+  // A saved game that breaks any of these is refused, and no move can break them.
   claim @basket.size + @visits == basket_size
+  // allow(slow-guard): The claim above limits the basket and the visits to 14.
+  claim is_dealt(@basket, @memory.ties, @visits)
+  // allow(slow-guard): Its outer loops are over at most 12 visits.
+  claim is_lived(@memory.ties, @visits, @past)
+  claim every at in 0..@past.size {
+    is_lived(@past[at].memory.ties, visits_in_a_life, @past[..at])
+  }
+  claim every life in @past { is_complete(life) }
+  claim every tie in @memory.ties { tie.life <= @past.size + 1 }
 
   // Nothing rewrites a life that's over.
   claim every method { @past.starts_with(old @past) }
@@ -46,13 +57,46 @@ pub fn Phoenix.new(seed: Int) -> Phoenix {
   Phoenix { memory: Memory {}, visits: 0, nest: heap, past: [], names: Names {}, basket }
 }
 
+// So a life ends with 12 to 14 different keepsakes.
+pub proof fn has_a_keepsake_for_each_visit(bird: Phoenix) {
+  claim bird.visits <= bird.memory.keepsakes().size <= 14
+
+  recent = bird.memory.ties[bird.memory.ties.size - bird.visits..]
+  pigeonhole(recent, tie => tie.keepsake, bird.memory.keepsakes())
+  pigeonhole(bird.memory.keepsakes(), it => it, recent.map(tie => tie.keepsake) + bird.basket)
+}
+
 // Fills a life's basket, which always has the heirlooms in it, and heaps up its nest at random.
 fn deal(inherited: Memory, seed: Int) -> (List<Keepsake>, Nest) {
+  proved require inherited.keepsakes().size <= basket_size
+  claim result.0.size == basket_size and are_different(result.0)
+  claim every tie in inherited.ties { result.0.has(tie.keepsake) }
+
   var rng = random.new(seed), basket: List<Keepsake> = Keepsake.all, heap = Nest()
+  prove basket.all_distinct(it => it)
   rng.shuffle(edit basket)
+  prove basket.all_distinct(it => it)
+  spec shuffled = basket
   basket.sort_by(keepsake => not inherited.is_tied_to(keepsake))
+  proof permutation_distinct(basket, shuffled, it => it)
+  prove every keepsake: Keepsake { Keepsake.all.has(keepsake) }
+  prove every keepsake: Keepsake { shuffled.has(keepsake) }
+  prove every keepsake: Keepsake { basket.has(keepsake) }
+  prove basket.all_distinct(it => it)
+
+  // If an heirloom were past the cut, all before it would be heirlooms too, which is too many.
+  prove every at in basket_size..basket.size { not inherited.is_tied_to(basket[at]) } by {
+    if inherited.is_tied_to(basket[at]) {
+      pigeonhole(basket[..=at], it => it, inherited.keepsakes())
+    }
+  }
+
+  prove every tie in inherited.ties { basket.has(tie.keepsake) }
   basket.truncate(basket_size)
+  prove basket.all_distinct(it => it)
+  prove every tie in inherited.ties { basket.has(tie.keepsake) }
   rng.shuffle(edit basket)
+  prove basket.all_distinct(it => it)
   for keepsake in Keepsake.all { heap.move(keepsake, rng.below(nest.place_count)) }
   (basket, heap)
 }
@@ -134,6 +178,7 @@ pub fn Phoenix.pieces(self) -> List<Piece> {
   }
 
   claim every piece in result { piece.place == @nest.place_of(piece.keepsake) }
+  claim result.all_distinct(piece => piece.keepsake)
 
   @memory.keepsakes().map(keepsake => @piece(keepsake))
 }
@@ -152,7 +197,12 @@ pub fn Phoenix.forecast(self) -> Fire {
   claim every piece in result.burned { piece == @piece(piece.keepsake) }
   claim every piece in result.spared { piece == @piece(piece.keepsake) }
 
-  fire.burn(@pieces())
+  claim are_different(result.survivors())
+
+  blaze = fire.burn(@pieces())
+  proof permutation_distinct(blaze.burned + blaze.spared, @pieces(), piece => piece.keepsake)
+  prove blaze.spared.all_distinct(piece => piece.keepsake)
+  blaze
 }
 
 // What the chick would remember, if the nest hatched the egg as it lies.
@@ -219,7 +269,18 @@ pub fn Phoenix.light(edit self, seed: Int) -> Verdict {
 }
 
 fn Phoenix.hatch(edit self, spared: [Keepsake], seed: Int) {
+  proved require @is_old() and not spared.is_empty() and are_different(spared)
+  proved require every keepsake in spared { @memory.is_tied_to(keepsake) }
+
+  claim @visits == 0 and @names == old @names and @memory == old @memory.carried_by(spared)
+  claim @past == old @past + [PastLife { name: old @name(), memory: old @memory, spared }]
+
+  proof has_a_keepsake_for_each_visit(self)
+  proof pigeonhole(@memory.carried_by(spared).keepsakes(), it => it, @memory.keepsakes())
   @past.push(PastLife { name: @name(), memory: @memory, spared })
+  prove is_complete(@past[@past.size - 1])
+  prove @past[..@past.size - 1] == old @past
+  prove every at in 0..@past.size - 1 { @past[..at] == (old @past)[..at] }
   @memory = @memory.carried_by(spared)
   (@basket, @nest) = deal(@memory, seed)
   @visits = 0

@@ -1,0 +1,94 @@
+import json
+import ./lessons { Lesson }
+import ./phoenix { Phoenix }
+import ./saves { Save, save_of }
+
+// In its third life, the bell and the shell are heirlooms, and it has had three visits.
+fn sound_save() -> Save {
+  past: List<List<(Lesson, Keepsake)>> = [[(:hop, :bell), (:your_name, :shell)], [(:glide, :bell)]]
+  save_of([(:flap, :bell), (:spark, :top), (:smoke_ring, :myrrh)], past: past)
+}
+
+type Flaw =
+  | visits_without_ties
+  | more_ties_than_visits
+  | basket_of_bells
+  | twins_in_the_basket
+  | basket_too_small
+  | heirloom_not_in_basket
+  | used_thing_still_in_basket
+  | one_thing_tied_twice
+  | tie_from_a_later_life
+  | new_tie_dated_earlier
+  | heirloom_made_new
+  | taught_before_its_beginning
+  | memory_that_burned
+  | spared_memory_missing
+  | past_forgotten
+  | short_past_life
+  | past_lesson_without_beginning
+  | past_life_of_fifteen_things
+  | nothing_spared
+  | spared_twice
+  | spared_what_it_never_had
+  | name_that_it_never_knew
+  | no_name_though_it_knew_one
+
+fn spoiled(flaw: Flaw) -> Save {
+  var save = sound_save()
+
+  // The three ties before this were inherited.
+  new = 3
+  match flaw {
+    :visits_without_ties => save = Save { visits: 12, basket: [:cinnamon, :myrrh] }
+    :more_ties_than_visits => save.memory.ties.push(Tie { lesson: :hop, keepsake: :acorn, life: 3 })
+    :basket_of_bells => save = Save { basket: List.filled(14, Keepsake.bell) }
+    :twins_in_the_basket => save.basket[0] = save.basket[1]
+    :basket_too_small => _ = save.basket.remove(0)
+    :heirloom_not_in_basket => save.basket[save.basket.size - 1] = :button
+    :used_thing_still_in_basket => save.basket[0] = :top
+    :one_thing_tied_twice => save.memory.ties[new + 2].keepsake = :top
+    :tie_from_a_later_life => save.memory.ties[new].life = 4
+    :new_tie_dated_earlier => save.memory.ties[new + 1].life = 2
+    :heirloom_made_new => save.memory.ties[0].life = 3
+    :taught_before_its_beginning => save.memory.ties.swap(new + 1, new + 2)
+    :memory_that_burned => save.past[1].spared = [:bell]
+    :spared_memory_missing => _ = save.memory.ties.remove(2)
+    :past_forgotten => _ = save.past.remove(0)
+    :short_past_life => _ = save.past[0].memory.ties.pop()
+    :past_lesson_without_beginning => save.past[0].memory.ties[11].lesson = :comet
+    :past_life_of_fifteen_things => {
+      // Three heirlooms go unused in the second life, where the basket has room for only two.
+      save = save_of([], past: [
+        [(:hop, :bell), (:spark, :shell), (:whistle, :button)],
+        [(:hop, :acorn)],
+      ])
+    }
+    :nothing_spared => {
+      save = save_of([], past: [[(:hop, :bell)]])
+      save.past[0].spared = []
+      save.memory.ties = []
+    }
+    :spared_twice => save.past[0].spared.push(:bell)
+    :spared_what_it_never_had => save.past[0].spared.push(:button)
+    :name_that_it_never_knew => save.past[1].name = "Ember"
+    :no_name_though_it_knew_one => save.past[0].name = none
+  }
+
+  save
+}
+
+test "a saved game that breaks any one rule of play is refused" {
+  expect sound_save().read() is not none
+  expect spoiled(each(Flaw.all)).read() is none
+}
+
+// The page saved this before it checked any history.
+const earlier_save: [u8] = embed "../golden/third_life.json"
+
+test "a game that the first version saved is still read, with nothing lost" {
+  text = earlier_save.utf8_lossy().trim()
+  bird = json.try_decode<Phoenix>(text) else panic("it was refused")
+  expect (bird.life(), bird.visits) == (3, 4)
+  expect json.encode(bird) == text
+}
