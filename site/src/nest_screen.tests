@@ -1,5 +1,7 @@
 import test_tabs { BrowserTab, css, open_tab, role, wait }
-import ./helpers { choose, move, open_nest, place }
+import ./helpers { choose, move, open_game, open_nest, place }
+import ./rules/keepsakes { Keepsake }
+import ./rules/lessons { Lesson }
 
 with test_tabs
 
@@ -127,4 +129,18 @@ test "resting the pointer on a keepsake says what it holds" {
   tab.hover(place(6))
   wait(1s)
   expect tab.texts(role(:tooltip)) == ["The ribbon holds “Glide”"]
+}
+
+test "an heirloom is worn by every fire since its first memory, whatever it has taken since" {
+  // The bell has come through two fires and the shell through one. Each was new at 6.
+  things = Keepsake.all[..11] + [Keepsake.bell]
+  tab = open_game(things.map(thing => (Lesson.hop, thing)), past: [
+    [(:hop, :bell)],
+    [(:flap, :bell), (:spark, :shell)],
+  ])
+  tab.click("Build the nest")
+  for (lesson, facts) in [(Lesson.flap, "Catches at 4"), (:spark, "Catches at 5")] {
+    choose(tab, lesson)
+    expect tab.texts(css(".keepsake-card .catches")) == [facts]
+  }
 }

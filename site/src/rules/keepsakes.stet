@@ -31,6 +31,7 @@ pub Keepsake is Json
 // Each fire that a keepsake comes through leaves it a little easier to burn.
 pub fn Keepsake.catches_after(self, fires: Int) -> Heat {
   claim result <= @catches_at
+  claim if fires >= 0 { result == max(1, @catches_at - fires) }
 
   @catches_at - fires.clamp(0, @catches_at - 1)
 }

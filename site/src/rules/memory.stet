@@ -23,6 +23,10 @@ pub fn Memory.links(self, lesson: Lesson, keepsake: Keepsake) -> Bool {
   @ties.any(tie => tie.lesson == lesson and tie.keepsake == keepsake)
 }
 
+pub fn Memory.first_tie_to(self, keepsake: Keepsake) -> Tie? {
+  @ties.first_where(tie => tie.keepsake == keepsake)
+}
+
 pub fn Memory.lessons(self) -> List<Lesson> { Lesson.all.filter(lesson => @knows(lesson)) }
 
 pub fn Memory.keepsakes(self) -> List<Keepsake> {
@@ -94,5 +98,20 @@ pub fn Memory.carried_by(self, spared: [Keepsake]) -> Memory {
     result.is_tied_to(keepsake) == (spared.has(keepsake) and @is_tied_to(keepsake))
   }
 
+  claim every keepsake in spared { result.first_tie_to(keepsake) == @first_tie_to(keepsake) } by {
+    first_tie_is_kept(@ties, spared, keepsake)
+  }
+
   Memory { ties: @ties.filter(tie => spared.has(tie.keepsake)) }
+}
+
+proof fn first_tie_is_kept(ties: [Tie], spared: [Keepsake], keepsake: Keepsake) {
+  require spared.has(keepsake)
+  claim ties.filter(tie => spared.has(tie.keepsake)).first_where(tie => tie.keepsake == keepsake)
+    == ties.first_where(tie => tie.keepsake == keepsake)
+
+  if ties.size > 0 {
+    first_tie_is_kept(ties[..ties.size - 1], spared, keepsake)
+    filter_join(ties[..ties.size - 1], [ties[ties.size - 1]], tie => spared.has(tie.keepsake))
+  }
 }

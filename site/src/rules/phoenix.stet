@@ -139,6 +139,9 @@ pub fn Phoenix.visit(edit self, lesson: Lesson, keepsake: Keepsake) {
 
   claim @past == old @past and @nest == old @nest and @names == old @names
 
+  // A new memory neither mends a keepsake nor wears it.
+  claim every other: Keepsake { @piece(other) == old @piece(other) }
+
   if @is_old() { fail Refusal.life_is_over }
   slot = @present().find(keepsake) else fail Refusal.not_present
   if not @memory.is_ready_for(lesson) { fail Refusal.beginning_unknown }
@@ -162,11 +165,17 @@ pub fn Phoenix.shelter(edit self, treasure: Keepsake) {
 }
 
 pub fn Phoenix.fires_survived(self, keepsake: Keepsake) -> Int {
-  first_tie = @memory.ties.first_where(tie => tie.keepsake == keepsake) else return 0
+  claim 0 <= result < @life()
+
+  first_tie = @memory.first_tie_to(keepsake) else return 0
   @life() - first_tie.life
 }
 
 pub fn Phoenix.piece(self, keepsake: Keepsake) -> Piece {
+  claim result.keepsake == keepsake and result.place == @nest.place_of(keepsake)
+  claim result.catches_at <= keepsake.catches_at
+  claim if @life() == 1 { result.catches_at == keepsake.catches_at }
+
   catches_at = keepsake.catches_after(@fires_survived(keepsake))
   Piece { keepsake, place: @nest.place_of(keepsake), catches_at }
 }
@@ -241,6 +250,18 @@ pub fn Phoenix.light(edit self, seed: Int) -> Verdict {
     }
   }
 
+  // An heirloom catches at 1 less than it did, down to 1, and anything else is as good as new.
+  claim if has_hatched {
+    every keepsake: Keepsake {
+      @piece(keepsake).catches_at
+        == if blaze.spares(keepsake) {
+          max(1, old @piece(keepsake).catches_at - 1)
+        } else {
+          keepsake.catches_at
+        }
+    }
+  }
+
   // The chick gets just what the keeper was shown beforehand.
   claim if has_hatched { @memory == old @inheritance() }
 
@@ -261,6 +282,17 @@ pub fn Phoenix.light(edit self, seed: Int) -> Verdict {
     prove @memory.is_tied_to(burning.spared[0].keepsake)
     @hatch(burning.survivors(), seed)
 
+    // A tie comes through if its keepsake does.
+    prove every tie in old @memory.ties {
+      if burning.spared.any(piece => piece.keepsake == tie.keepsake) {
+        burning.survivors().has(tie.keepsake)
+      }
+    }
+
+    prove every tie in old @memory.ties {
+      @memory.ties.has(tie) or not burning.survivors().has(tie.keepsake)
+    }
+
     // The first thing that's spared shows that the chick has a memory.
     prove @memory.is_tied_to(burning.spared[0].keepsake)
   }
@@ -274,6 +306,10 @@ fn Phoenix.hatch(edit self, spared: [Keepsake], seed: Int) {
 
   claim @visits == 0 and @names == old @names and @memory == old @memory.carried_by(spared)
   claim @past == old @past + [PastLife { name: old @name(), memory: old @memory, spared }]
+  claim every keepsake: Keepsake {
+    @fires_survived(keepsake)
+      == if spared.has(keepsake) { old @fires_survived(keepsake) + 1 } else { 0 }
+  }
 
   proof has_a_keepsake_for_each_visit(self)
   proof pigeonhole(@memory.carried_by(spared).keepsakes(), it => it, @memory.keepsakes())
