@@ -1,4 +1,4 @@
-import ./nest
+import ./shelter
 
 fn laid(things: [(Keepsake, Place)]) -> List<Piece> {
   things.map(((keepsake, place)) => Piece { keepsake, place, catches_at: keepsake.catches_at })
@@ -29,8 +29,7 @@ test "the egg hatches at 30 warmth, if something is spared" {
   expect burn(laid(hearth + [(:mitten, 11)])).verdict() == :too_fierce
 }
 
-// A life ends with 12 to 14 keepsakes, and this tries every such set. Wear only makes more things
-// catch and can't harm what no heat reaches, so new keepsakes are the hardest case.
+// A life ends with 12 to 14 keepsakes, and this runs the fire for every such set of new ones.
 test "whatever was gathered, a nest can hatch the egg and save any one keepsake" {
   set_time_limit(5m)
   var sets_tried = 0
@@ -39,7 +38,7 @@ test "whatever was gathered, a nest can hatch the egg and save any one keepsake"
     gathered = Keepsake.all.filter(keepsake => (bits >> Int(keepsake)) & 1 == 1)
     sets_tried += 1
     for treasure in gathered {
-      built = nest.sheltering(treasure, gathered)
+      built = shelter.sheltering(treasure, gathered)
       fire = burn(laid(gathered.map(keepsake => (keepsake, built.place_of(keepsake)))))
       expect fire.verdict() == :hatches
       expect heat_at(built.place_of(treasure), fire.burned) == 0

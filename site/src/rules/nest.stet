@@ -50,18 +50,3 @@ pub fn Nest.move(edit self, keepsake: Keepsake, to: Place) {
   if @places.find(to) is some(occupant) { @places[occupant] = @places[Int(keepsake)] }
   @places[Int(keepsake)] = to
 }
-
-// The top of the outer ring touches only three places, which a sheltering nest leaves empty.
-const shelter: Place = 6
-
-// The other places, in the order that they're filled, with the best for a fire first.
-const hearth: List<Place> = [3, 2, 4, 1, 5, 12, 10, 14, 11, 13, 9, 15, 8, 16]
-
-// A plain nest that keeps all heat from `treasure`, and feeds the rest of `keepsakes` to the egg.
-pub fn sheltering(treasure: Keepsake, keepsakes: [Keepsake]) -> Nest {
-  fuel = keepsakes.filter(other => other != treasure).sorted_by(it => (-it.heat, it.catches_at))
-  var nest = Nest()
-  nest.move(treasure, shelter)
-  for at in 0..min(fuel.size, hearth.size) { nest.move(fuel[at], hearth[at]) }
-  nest
-}

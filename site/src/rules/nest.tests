@@ -4,7 +4,7 @@ fn neighbors(place: Place) -> List<Int> {
 
 expect neighbors(0) == [1, 5, 6, 7, 17]
 expect neighbors(3) == [2, 4, 11, 12, 13]
-expect neighbors(shelter) == [0, 7, 17]
+expect neighbors(6) == [0, 7, 17]
 expect neighbors(17) == [0, 5, 6, 16]
 
 test "touching goes both ways" {

@@ -8,6 +8,7 @@ import ./lessons { Lesson }
 import ./memory { LifeNumber, Memory, Tie }
 import ./names { Names }
 import ./nest { Nest, Place }
+import ./shelter { always_hatches, sheltering }
 
 pub const visits_in_a_life = 12
 pub const things_present = 3
@@ -159,9 +160,17 @@ pub fn Phoenix.move(edit self, keepsake: Keepsake, to: Place) {
 
 // Rebuilds the nest so that it hatches the egg and spares `treasure`.
 pub fn Phoenix.shelter(edit self, treasure: Keepsake) {
+  claim if @visits == 12 and @memory.is_tied_to(treasure) {
+    @forecast().verdict() == :hatches and @forecast().spares(treasure)
+  }
+
   claim identical(self, Phoenix { ..old self, nest: @nest })
 
-  @nest = nest.sheltering(treasure, @memory.keepsakes())
+  @nest = sheltering(treasure, @memory.keepsakes())
+  proof if @is_old() and @memory.is_tied_to(treasure) {
+    has_a_keepsake_for_each_visit(self)
+    always_hatches(treasure, @memory.keepsakes(), @pieces())
+  }
 }
 
 pub fn Phoenix.fires_survived(self, keepsake: Keepsake) -> Int {
