@@ -2,6 +2,8 @@
 import ./keepsakes { Heat, Keepsake }
 import ./nest { Place, are_touching, is_inner }
 
+part proofs/fire
+
 // The heat that the phoenix's own flame gives to each place beside the egg.
 pub const phoenix_flame = 2
 
@@ -56,6 +58,40 @@ pub fn burn(pieces: [Piece]) -> Fire {
   }
 
   Fire { burned, spared }
+}
+
+spec fn is_same_thing(a: Piece, b: Piece) -> Bool {
+  a.keepsake == b.keepsake and a.place == b.place
+}
+
+spec fn is_among(few: [Piece], many: [Piece]) -> Bool {
+  every piece in few {
+    any other in many { is_same_thing(piece, other) }
+  }
+}
+
+// Wear can't make a fire cooler: all that burned still does, and the egg gets no less.
+pub proof fn wear_never_cools(pieces: [Piece], worn: [Piece]) {
+  require pieces.all_distinct(piece => piece.place), worn.size == pieces.size
+  require every at, piece in pieces {
+    is_same_thing(piece, worn[at]) and worn[at].catches_at <= piece.catches_at
+  }
+
+  claim is_among(burn(pieces).burned, burn(worn).burned)
+  claim burn(worn).warmth() >= burn(pieces).warmth()
+
+  blaze = burn(pieces)
+  permutation_distinct(blaze.burned + blaze.spared, pieces, piece => piece.place)
+  prove blaze.burned.all_distinct(piece => piece.place)
+  prove every piece in blaze.burned { pieces.has(piece) }
+  prove every piece in blaze.burned {
+    any other in worn {
+      is_same_thing(piece, other) and other.catches_at <= piece.catches_at
+    }
+  }
+
+  catches_too(blaze.burned, worn)
+  adds_up_to_no_more(blaze.burned, burn(worn).burned, piece => piece.warmth())
 }
 
 pub fn Fire.warmth(self) -> Int { @burned.sum(piece => piece.warmth()) }

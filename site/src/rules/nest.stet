@@ -17,9 +17,22 @@ pub fn hour_of(place: Place) -> Int {
 }
 
 pub fn are_touching(a: Place, b: Place) -> Bool {
+  claim result == are_neighbors(cell_of(a), cell_of(b))
+
   gap = (hour_of(a) - hour_of(b)).abs()
   hours_apart = min(gap, 12 - gap)
   a != b and hours_apart <= if is_inner(a) and is_inner(b) { 2 } else { 1 }
+}
+
+// A place's cell in a honeycomb whose middle is the egg, in columns across and half cells down.
+spec fn cell_of(place: Place) -> (Int, Int) {
+  across = [0, 1, 1, 0, -1, -1] + [0, 1, 2, 2, 2, 1, 0, -1, -2, -2, -2, -1]
+  down = [-2, -1, 1, 2, 1, -1] + [-4, -3, -2, 0, 2, 3, 4, 3, 2, 0, -2, -3]
+  (across[place], down[place])
+}
+
+spec fn are_neighbors(a: (Int, Int), b: (Int, Int)) -> Bool {
+  ((a.0 - b.0).abs(), (a.1 - b.1).abs()) is (0, 2) | (1, 1)
 }
 
 // Every keepsake has a place of its own, so that none can be left out of the fire. The place of one
