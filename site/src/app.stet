@@ -14,6 +14,16 @@ import ./script
 import ./show
 import ./sound
 
+// Nothing throws the phoenix away, or ends its life, unless the keeper has said yes.
+claim before game.start_over() { dialog.confirm returned true }
+
+claim before game.light(seen) {
+  seen.forecast().verdict() != :hatches or dialog.confirm returned true
+}
+
+// Whatever is pressed, in this tab or another, the picture is true to the bird as it is now.
+tested claim if show.beat is some(beat) { script.is_true_to(beat, game.bird.memory) }
+
 // The keeper goes to the nest in their own time, so that the last lesson can be watched first.
 var is_nesting = false
 

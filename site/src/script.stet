@@ -18,7 +18,7 @@ pub data Beat { pose: Pose, caption: Text, pace: Pace = :slow }
 
 // The bird never shows a step unless it knows that and all that leads up to it, and never
 // hesitates at one that it knows.
-spec fn is_true_to(beat: Beat, memory: Memory) -> Bool {
+pub fn is_true_to(beat: Beat, memory: Memory) -> Bool {
   match beat.pose {
     :resting => true
     :doing(step) => memory.knows(step) and memory.is_ready_for(step)

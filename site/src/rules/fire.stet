@@ -101,6 +101,11 @@ pub fn Fire.survivors(self) -> List<Keepsake> { @spared.map(piece => piece.keeps
 pub fn Fire.spares(self, keepsake: Keepsake) -> Bool { @survivors().has(keepsake) }
 
 pub fn Fire.piece_at(self, place: Place) -> Piece? {
+  claim match result {
+    some(piece) => piece.place == place and (@burned.has(piece) or @spared.has(piece))
+    none => every piece in @burned + @spared { piece.place != place }
+  }
+
   (@burned + @spared).first_where(piece => piece.place == place)
 }
 

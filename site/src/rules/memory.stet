@@ -27,7 +27,11 @@ pub fn Memory.first_tie_to(self, keepsake: Keepsake) -> Tie? {
   @ties.first_where(tie => tie.keepsake == keepsake)
 }
 
-pub fn Memory.lessons(self) -> List<Lesson> { Lesson.all.filter(lesson => @knows(lesson)) }
+pub fn Memory.lessons(self) -> List<Lesson> {
+  claim every lesson: Lesson { result.has(lesson) == @knows(lesson) }
+
+  Lesson.all.filter(lesson => @knows(lesson))
+}
 
 pub fn Memory.keepsakes(self) -> List<Keepsake> {
   claim every keepsake: Keepsake { result.has(keepsake) == @is_tied_to(keepsake) }
@@ -37,10 +41,14 @@ pub fn Memory.keepsakes(self) -> List<Keepsake> {
 }
 
 pub fn Memory.lessons_in(self, keepsake: Keepsake) -> List<Lesson> {
+  claim every lesson: Lesson { result.has(lesson) == @links(lesson, keepsake) }
+
   Lesson.all.filter(lesson => @links(lesson, keepsake))
 }
 
 pub fn Memory.holders_of(self, lesson: Lesson) -> List<Keepsake> {
+  claim every keepsake: Keepsake { result.has(keepsake) == @links(lesson, keepsake) }
+
   Keepsake.all.filter(keepsake => @links(lesson, keepsake))
 }
 

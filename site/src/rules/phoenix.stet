@@ -125,6 +125,9 @@ pub fn Phoenix.first_knew(self, lesson: Lesson) -> LifeNumber? {
 }
 
 pub fn Phoenix.present(self) -> List<Keepsake> {
+  claim result.size == if @visits < 12 { 3 } else { 0 }
+  claim are_different(result)
+
   if @is_old() { [] } else { @basket[..things_present] }
 }
 
@@ -153,6 +156,12 @@ pub fn Phoenix.visit(edit self, lesson: Lesson, keepsake: Keepsake) {
 
 pub fn Phoenix.move(edit self, keepsake: Keepsake, to: Place) {
   claim @nest.place_of(keepsake) == to
+  claim every other: Keepsake {
+    other == keepsake
+      or old @nest.place_of(other) == to
+      or @nest.place_of(other) == old @nest.place_of(other)
+  }
+
   claim identical(self, Phoenix { ..old self, nest: @nest })
 
   @nest.move(keepsake, to)
@@ -197,6 +206,7 @@ pub fn Phoenix.pieces(self) -> List<Piece> {
 
   claim every piece in result { piece.place == @nest.place_of(piece.keepsake) }
   claim result.all_distinct(piece => piece.keepsake)
+  claim result.all_distinct(piece => piece.place)
 
   @memory.keepsakes().map(keepsake => @piece(keepsake))
 }
@@ -215,6 +225,7 @@ pub fn Phoenix.forecast(self) -> Fire {
   claim every piece in result.burned { piece == @piece(piece.keepsake) }
   claim every piece in result.spared { piece == @piece(piece.keepsake) }
 
+  claim result == fire.burn(@pieces())
   claim are_different(result.survivors())
 
   blaze = fire.burn(@pieces())
