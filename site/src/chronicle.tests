@@ -2,6 +2,8 @@ import test_tabs { css, open_tab, wait }
 import ./helpers {
   choose, first_life, light, move, old_nest, open_game, open_nest, open_save, teach,
 }
+import ./rules/keepsakes { Keepsake }
+import ./rules/lessons { Lesson }
 import ./rules/names { Names }
 
 with test_tabs
@@ -81,4 +83,11 @@ test "a life that never knew its name is nameless, and a feat is credited to the
   tab.click("Chronicle")
   expect tab.texts(css(".entry h3")) == ["Life 2: Ember", "Life 1: nameless"]
   expect tab.texts(css(".feats small"))[0] == "Learned in life 2"
+}
+
+test "a feat is credited as soon as it's learned" {
+  tab = open_game(List.filled_by(11, at => (Lesson.all[at], Keepsake.all[at])))
+  teach(tab, :moon_race)
+  tab.click("Chronicle")
+  expect tab.texts(css(".feats small")) == ["Learned in life 1", "Takes 13 steps", "Takes 23 steps"]
 }

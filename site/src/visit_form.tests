@@ -1,5 +1,6 @@
 import test_tabs { css, open_tab }
 import ./helpers { choose, open_game, teach }
+import ./rules/lessons { Lesson }
 
 with test_tabs
 
@@ -43,6 +44,21 @@ test "the bird takes the name that it's taught, but not one that was left half t
   tab.type("Name it", " Saffron ")
   teach(tab, :own_name)
   expect tab.texts(css(".lifetime p")) == ["Saffron · Life 1 · Visit 3 of 12"]
+}
+
+test "it takes your name and the cat's as they were typed, and keeps its own" {
+  tab = open_game([(:own_name, :bell)])
+  for (lesson, label, name) in [
+    (Lesson.your_name, "You are", " Bo "),
+    (:cat, "The cat is", " Mog "),
+  ] {
+    choose(tab, lesson)
+    tab.type(label, name)
+    teach(tab, lesson)
+    expect tab.texts(css(".speech")) == ["{name.trim()}!"]
+  }
+
+  expect tab.texts(css(".lifetime p")) == ["Ember · Life 1 · Visit 4 of 12"]
 }
 
 test "practice ties a memory to a second thing" {
