@@ -81,15 +81,6 @@ pub proof fn wear_never_cools(pieces: [Piece], worn: [Piece]) {
   claim burn(worn).warmth() >= burn(pieces).warmth()
 
   blaze = burn(pieces)
-  permutation_distinct(blaze.burned + blaze.spared, pieces, piece => piece.place)
-  prove blaze.burned.all_distinct(piece => piece.place)
-  prove every piece in blaze.burned { pieces.has(piece) }
-  prove every piece in blaze.burned {
-    any other in worn {
-      is_same_thing(piece, other) and other.catches_at <= piece.catches_at
-    }
-  }
-
   catches_too(blaze.burned, worn)
   adds_up_to_no_more(blaze.burned, burn(worn).burned, piece => piece.warmth())
 }

@@ -118,8 +118,5 @@ proof fn first_tie_is_kept(ties: [Tie], spared: [Keepsake], keepsake: Keepsake) 
   claim ties.filter(tie => spared.has(tie.keepsake)).first_where(tie => tie.keepsake == keepsake)
     == ties.first_where(tie => tie.keepsake == keepsake)
 
-  if ties.size > 0 {
-    first_tie_is_kept(ties[..ties.size - 1], spared, keepsake)
-    filter_join(ties[..ties.size - 1], [ties[ties.size - 1]], tie => spared.has(tie.keepsake))
-  }
+  if ties.size > 0 { first_tie_is_kept(ties[..ties.size - 1], spared, keepsake) }
 }

@@ -58,7 +58,7 @@ pub fn Phoenix.new(seed: Int) -> Phoenix {
   Phoenix { memory: Memory {}, visits: 0, nest: heap, past: [], names: Names {}, basket }
 }
 
-// So a life ends with 12 to 14 different keepsakes.
+// A life ends with 12 to 14 different keepsakes.
 pub proof fn has_a_keepsake_for_each_visit(bird: Phoenix) {
   claim bird.visits <= bird.memory.keepsakes().size <= 14
 
@@ -74,16 +74,12 @@ fn deal(inherited: Memory, seed: Int) -> (List<Keepsake>, Nest) {
   claim every tie in inherited.ties { result.0.has(tie.keepsake) }
 
   var rng = random.new(seed), basket: List<Keepsake> = Keepsake.all, heap = Nest()
-  prove basket.all_distinct(it => it)
   rng.shuffle(edit basket)
   prove basket.all_distinct(it => it)
   spec shuffled = basket
   basket.sort_by(keepsake => not inherited.is_tied_to(keepsake))
   proof permutation_distinct(basket, shuffled, it => it)
-  prove every keepsake: Keepsake { Keepsake.all.has(keepsake) }
   prove every keepsake: Keepsake { shuffled.has(keepsake) }
-  prove every keepsake: Keepsake { basket.has(keepsake) }
-  prove basket.all_distinct(it => it)
 
   // If an heirloom were past the cut, all before it would be heirlooms too, which is too many.
   prove every at in basket_size..basket.size { not inherited.is_tied_to(basket[at]) } by {
@@ -95,7 +91,6 @@ fn deal(inherited: Memory, seed: Int) -> (List<Keepsake>, Nest) {
   prove every tie in inherited.ties { basket.has(tie.keepsake) }
   basket.truncate(basket_size)
   prove basket.all_distinct(it => it)
-  prove every tie in inherited.ties { basket.has(tie.keepsake) }
   rng.shuffle(edit basket)
   prove basket.all_distinct(it => it)
   for keepsake in Keepsake.all { heap.move(keepsake, rng.below(nest.place_count)) }
@@ -169,6 +164,7 @@ pub fn Phoenix.move(edit self, keepsake: Keepsake, to: Place) {
 
 // Rebuilds the nest so that it hatches the egg and spares `treasure`.
 pub fn Phoenix.shelter(edit self, treasure: Keepsake) {
+  // So no old bird is ever stuck, however it was raised.
   claim if @visits == 12 and @memory.is_tied_to(treasure) {
     @forecast().verdict() == :hatches and @forecast().spares(treasure)
   }
@@ -230,7 +226,6 @@ pub fn Phoenix.forecast(self) -> Fire {
 
   blaze = fire.burn(@pieces())
   proof permutation_distinct(blaze.burned + blaze.spared, @pieces(), piece => piece.keepsake)
-  prove blaze.spared.all_distinct(piece => piece.keepsake)
   blaze
 }
 
@@ -299,7 +294,6 @@ pub fn Phoenix.light(edit self, seed: Int) -> Verdict {
   burning = @forecast()
   if burning.verdict() == :hatches {
     prove burning.survivors().has(burning.spared[0].keepsake)
-    prove @memory.is_tied_to(burning.spared[0].keepsake)
     @hatch(burning.survivors(), seed)
 
     // A tie comes through if its keepsake does.

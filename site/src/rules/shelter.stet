@@ -22,13 +22,7 @@ pub fn sheltering(treasure: Keepsake, keepsakes: [Keepsake]) -> Nest {
   fuel = fuel_from(keepsakes, treasure)
   var nest = Nest()
   nest.move(treasure, shelter)
-  for at in 0..min(fuel.size, hearth.size) {
-    invariant nest.place_of(treasure) == shelter
-    invariant every done in 0..at { nest.place_of(fuel[done]) == hearth[done] }
-
-    nest.move(fuel[at], hearth[at])
-  }
-
+  for at in 0..min(fuel.size, hearth.size) { nest.move(fuel[at], hearth[at]) }
   nest
 }
 
@@ -41,11 +35,8 @@ fn fuel_from(keepsakes: [Keepsake], treasure: Keepsake) -> List<Keepsake> {
 
   claim is_best_first(result)
 
-  spec others = keepsakes.filter(other => other != treasure)
-  prove others.all_distinct(it => it)
-  fuel = keepsakes.filter(other => other != treasure).sorted_by(it => (-it.heat, it.catches_at))
-  proof permutation_distinct(fuel, others, it => it)
-  fuel
+  prove keepsakes.filter(other => other != treasure).all_distinct(it => it)
+  keepsakes.filter(other => other != treasure).sorted_by(it => (-it.heat, it.catches_at))
 }
 
 // Whichever 12 to 14 keepsakes were gathered, and however worn they are, the sheltering nest
@@ -73,7 +64,5 @@ pub proof fn always_hatches(treasure: Keepsake, gathered: [Keepsake], pieces: [P
   }
 
   is_warm_enough(fuel, blaze.burned)
-  prove every piece in pieces { piece.keepsake == treasure or hearth.has(piece.place) }
-  prove every piece in pieces { not are_touching(shelter, piece.place) }
   spares_what_nothing_touches(pieces, treasure, shelter)
 }

@@ -15,7 +15,6 @@ proof fn catches_too(burned: [Piece], worn: [Piece]) {
 
   if burned.last() is some(last) {
     before = burned[..burned.size - 1]
-    prove every at in 0..before.size { before[..at] == burned[..at] }
     catches_too(before, worn)
     adds_up_to_no_more(
       before,
@@ -23,7 +22,6 @@ proof fn catches_too(burned: [Piece], worn: [Piece]) {
       piece => if are_touching(last.place, piece.place) { Int(piece.keepsake.heat) } else { 0 },
     )
     prove heat_at(last.place, burn(worn).burned) >= last.catches_at
-    prove any other in burn(worn).burned { is_same_thing(last, other) }
   }
 }
 
@@ -38,7 +36,6 @@ proof fn adds_up_to_no_more(few: [Piece], many: [Piece], share: fn(Piece) -> Int
   if few.last() is some(last)
       and many.find_where(other => other.place == last.place and share(other) == share(last))
         is some(at) {
-    sum_without(many, at, share)
     adds_up_to_no_more(few[..few.size - 1], many.without(at), share)
   }
 }

@@ -43,8 +43,6 @@ proof fn spares_what_nothing_touches(pieces: [Piece], treasure: Keepsake, place:
 
   burned = fire.burn(pieces).burned
   prove every piece in burned { not are_touching(place, piece.place) }
-  prove every at in 0..burned.size { heat_at(place, burned[..at]) == 0 }
-  prove every piece in burned { piece.keepsake != treasure }
 }
 
 // There are only so many poor keepsakes, so the first few of any 11 are good ones.
@@ -58,13 +56,16 @@ proof fn is_good_fuel(fuel: [Keepsake]) {
   poorest: [Keepsake] = [:shell, :bell]
   poor: [Keepsake] = [:acorn, :button] + poorest
   cool: [Keepsake] = [:feather, :paper_boat, :lavender, :ribbon, :yarn, :mitten] + poor
+
+  // Only ten give less than 3 heat, and only two of those give less than 2.
   if fuel[0].heat < 3 { pigeonhole(fuel, it => it, cool) }
   if fuel[8].heat < 2 { pigeonhole(fuel[8..], it => it, poorest) }
+
+  // Only four need more than 4 to catch, and they come last.
   if poor.has(fuel[6]) { pigeonhole(fuel[6..], it => it, poor) }
+
+  // The mitten comes too late to be among the first five, which leaves four that need 3 or 4.
   if is_no_better(fuel[4], :mitten) { pigeonhole(fuel[4..], it => it, [Keepsake.mitten] + poor) }
-  if every at in 0..=4 { fuel[at].catches_at > 2 } {
-    pigeonhole(fuel[..=4], it => it, [Keepsake.myrrh, :orange, :top, :spoon])
-  }
 }
 
 proof fn heats(place: Place, a: Place, b: Place, c: Place, burned: [Piece]) {
@@ -117,8 +118,6 @@ proof fn is_warm_enough(fuel: [Keepsake], burned: [Piece]) {
   heats(10, 2, 11, 9, burned)
   prove given_at(10, burned) >= 2
   heats(13, 3, 4, 12, burned)
-  prove given_at(13, burned) >= 1
   heats(9, 1, 2, 10, burned)
-  prove given_at(9, burned) >= 1
   warms(burned)
 }
