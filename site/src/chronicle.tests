@@ -91,3 +91,15 @@ test "a feat is credited as soon as it's learned" {
   tab.click("Chronicle")
   expect tab.texts(css(".feats small")) == ["Learned in life 1", "Takes 13 steps", "Takes 23 steps"]
 }
+
+test "starting over in the middle of a trick leaves the new chick at rest" {
+  tab = open_game([(:hop, :bell), (:flap, :shell)])
+  choose(tab, :flap)
+  tab.click("Ask for it")
+  expect tab.count(css(".actor")) == 1
+  tab.click("Chronicle")
+  tab.click("Start over with a new egg")
+  tab.click("Start over")
+  expect tab.count(css(".actor")) == 0
+  expect tab.has_text(css(".caption"), "A phoenix has hatched on your roof.")
+}
