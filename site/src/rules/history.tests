@@ -24,6 +24,7 @@ type Flaw =
   | taught_before_its_beginning
   | memory_that_burned
   | spared_memory_missing
+  | memory_from_before_its_first_life
   | past_forgotten
   | short_past_life
   | past_lesson_without_beginning
@@ -54,6 +55,10 @@ fn spoiled(flaw: Flaw) -> Save {
     :taught_before_its_beginning => save.memory.ties.swap(new + 1, new + 2)
     :memory_that_burned => save.past[1].spared = [:bell]
     :spared_memory_missing => _ = save.memory.ties.remove(2)
+    :memory_from_before_its_first_life => {
+      save = save_of([])
+      save.memory.ties.push(Tie { lesson: :hop, keepsake: :cinnamon, life: 1 })
+    }
     :past_forgotten => _ = save.past.remove(0)
     :short_past_life => _ = save.past[0].memory.ties.pop()
     :past_lesson_without_beginning => save.past[0].memory.ties[11].lesson = :comet
