@@ -91,3 +91,13 @@ test "it says the names that it was taught" {
     wait(1.6s)
   }
 }
+
+test "the hesitation can be seen on a phone whose toolbars leave a short window" {
+  tab = open_game([(:hop, :bell)])
+  tab.resize(375, 553)
+  choose(tab, :glide)
+  tab.click("Ask for it")
+  wait(3s)
+  thought = tab.bounding_box(css(".thought"))
+  expect thought.y >= 0.0 and thought.y + thought.height <= 553.0
+}
