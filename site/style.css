@@ -107,6 +107,8 @@ dialog.book { display: grid; gap: 0.9rem; width: min(38rem, 100% - 1rem); max-wi
 @media (max-width: 60rem) {
   .page { padding: 0 0.5rem 1rem; }
   .screen { grid-template: "stage" "lessons" "move" / minmax(0, 1fr); gap: 0.5rem; }
+  /* The picture and its caption are never taller than the window. */
+  .stage.pinned { justify-self: center; width: min(100%, (100dvh - 5rem) * 16 / 9); }
   .nesting { grid-template-areas: "stage" "move" "lessons"; }
   .panel { padding: 0.8rem 0.7rem; }
   .caption { min-height: 4.2rem; padding: 0.3rem 0.7rem; font-size: 0.95rem; }
@@ -114,8 +116,14 @@ dialog.book { display: grid; gap: 0.9rem; width: min(38rem, 100% - 1rem); max-wi
 
 /* On a phone the bird stays in sight while the lessons scroll. */
 @media (max-width: 36rem) and (min-height: 38rem) {
-  .stage.pinned { position: sticky; top: 0; z-index: 2; box-shadow: 0 0 0 0.5rem var(--night); }
-  html:has(.pinned) { scroll-padding-top: calc(56vw + 5rem); }
+  html:has(.pinned) { --pinned-height: calc(56vw + 5rem); scroll-padding-top: var(--pinned-height); }
+  .stage.pinned {
+    position: sticky;
+    top: 0;
+    z-index: 2;
+    box-shadow: 0 0 0 0.5rem var(--night);
+    scroll-margin-top: calc(-1 * var(--pinned-height));
+  }
 }
 
 /* The poses, the bubbles and the captions tell the story without any movement. */

@@ -1,4 +1,4 @@
-.nest { display: block; width: var(--nest-width); margin: 0 auto; overflow: visible; }
+.nest { display: block; width: min(var(--nest-width), 100dvh - 0.5rem); margin: 0 auto; overflow: visible; }
 
 .keepsake circle { fill: #173a45; stroke: var(--cool); stroke-width: 0.4; transition: fill 0.5s, stroke 0.5s; }
 .spreading .keepsake circle, .sinking .keepsake circle { fill: #20141c; stroke: #7b5a48; }

@@ -17,8 +17,10 @@ fn commentary(blaze: Blaze) -> Text {
 pub view FireScreen(blaze: Blaze, on.meet) {
   live inherited = blaze.bird.inheritance()
 
+  task bring_into_sight { Window.scroll_into_view("stage") }
+
   <main class="screen nesting">
-    <section class="stage hearth"><BurningNest blaze={blaze}/></section>
+    <section id="stage" class="stage hearth"><BurningNest blaze={blaze}/></section>
     <section class="panel move announcement">
       if blaze.stage == :hatched {
         <Hatched inherited={@inherited} on.meet={on.meet()}/>

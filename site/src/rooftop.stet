@@ -15,13 +15,13 @@ pub view Rooftop(on.nest) {
 
   // The choice is cleared, so that the next visit isn't spent on the same lesson by accident.
   fn after_visit(lesson: Lesson, keepsake: Keepsake) {
-    show.play(script.visit(game.bird, lesson, keepsake))
     @chosen = none
     Window.focus("lesson-{lesson.name}")
+    show.play(script.visit(game.bird, lesson, keepsake))
   }
 
   <main class="screen">
-    <section class="stage pinned"><Scene bird={game.bird}/></section>
+    <section id="stage" class="stage pinned"><Scene bird={game.bird}/></section>
     <section class="panel lessons">
       <h2>"Choose a lesson"</h2>
       <LessonMap

@@ -13,6 +13,8 @@ pub live pose = @beat?.pose else Pose.resting
 pub action play(beats: List<Beat>) {
   restart if running
 
+  // In a small window, the button that asked for this is a long way below the bird.
+  Window.scroll_into_view("stage")
   for next in beats {
     @beat = next
     @beats_played += 1
