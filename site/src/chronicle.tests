@@ -103,3 +103,24 @@ test "starting over in the middle of a trick leaves the new chick at rest" {
   expect tab.count(css(".actor")) == 0
   expect tab.has_text(css(".caption"), "A phoenix has hatched on your roof.")
 }
+
+test "a tab that was left at a hatching shows the bird that starting over would erase" {
+  tab = open_nest()
+  light(tab)
+  wait(10s)
+  teach(open_tab("/"), :flap)
+  tab.click("Chronicle")
+  expect tab.texts(css(".entry h3")) == ["Life 1: Ember"]
+  expect tab.texts(css(".lifetime p")) == ["Ember · Life 2 · Visit 2 of 12"]
+}
+
+test "a yes doesn't erase a bird that another tab has raised since the question was asked" {
+  tab = open_game([])
+  tab.click("Chronicle")
+  tab.click("Start over with a new egg")
+  other = open_tab("/")
+  teach(other, :own_name)
+  tab.click("Start over")
+  expect other.texts(css(".lifetime p")) == ["Ember · Life 1 · Visit 2 of 12"]
+  expect tab.has_text(css(".toasts"), "hasn't been erased")
+}

@@ -1,5 +1,6 @@
+import json
 import test_tabs { BrowserTab, css, open_tab, role, wait }
-import ./helpers { choose, move, open_game, open_nest, place }
+import ./helpers { choose, first_life, move, old_nest, open_game, open_nest, place }
 import ./rules/keepsakes { Keepsake }
 import ./rules/lessons { Lesson }
 
@@ -122,6 +123,16 @@ test "Undo takes back moves and rebuilds one at a time, but not another tab's" {
   other.click("Build the nest")
   move(other, 6, 17)
   expect tab.is_disabled("Undo")
+}
+
+test "Undo doesn't erase a move that was made while this tab was frozen" {
+  tab = open_nest()
+  move(tab, 4, 16)
+  var rebuilt = first_life(old_nest)
+  rebuilt.nest.move(:bell, 9)
+  tab.store(:local, "phoenix", json.encode(rebuilt), is_heard: false)
+  tab.click("Undo")
+  expect tab.name_of(place(9)) == "Outer ring, 3 o'clock: brass bell, which burns"
 }
 
 test "resting the pointer on a keepsake says what it holds" {
