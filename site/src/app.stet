@@ -24,6 +24,12 @@ claim before game.light(seen) {
 // Whatever is pressed, in this tab or another, the picture is true to the bird as it is now.
 tested claim if show.beat is some(beat) { script.is_true_to(beat, game.bird.memory) }
 
+// A fire is only shown while the saved bird is just as that fire left it.
+tested claim if pyre.blaze is some(blaze) {
+  game.bird == blaze.bird
+    or (game.bird.visits == 0 and game.bird.life() == blaze.bird.life() + 1)
+}
+
 // The keeper goes to the nest in their own time, so that the last lesson can be watched first.
 var is_nesting = false
 
