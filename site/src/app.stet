@@ -15,7 +15,7 @@ import ./show
 import ./sound
 
 // Nothing throws the phoenix away, or ends its life, unless the keeper has said yes.
-claim before game.start_over() { dialog.confirm returned true }
+claim before game.start_over(_) { dialog.confirm returned true }
 
 claim before game.light(seen) {
   seen.forecast().verdict() != :hatches or dialog.confirm returned true
@@ -26,8 +26,7 @@ tested claim if show.beat is some(beat) { script.is_true_to(beat, game.bird.memo
 
 // A fire is only shown while the saved bird is just as that fire left it.
 tested claim if pyre.blaze is some(blaze) {
-  game.bird == blaze.bird
-    or (game.bird.visits == 0 and game.bird.life() == blaze.bird.life() + 1)
+  game.bird == blaze.bird or (game.bird.visits == 0 and game.bird.life() == blaze.bird.life() + 1)
 }
 
 // The keeper goes to the nest in their own time, so that the last lesson can be watched first.
@@ -70,13 +69,18 @@ fn meet_chick() {
 action start_over() {
   skip if running
 
+  seen = copy game.bird
   detail = "This phoenix and its chronicle will be gone for good."
   is_sure =
     await dialog.confirm("Start over?", detail: detail, accept: "Start over", is_destructive: true)
   if not is_sure { return }
+  if not game.start_over(seen) {
+    toasts.show("The phoenix was changed in another tab, so it hasn't been erased.", kind: :warning)
+    return
+  }
+
   pyre.clear()
   show.stop()
-  game.start_over()
   @eggs_found += 1
   @open_book = none
 }

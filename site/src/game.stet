@@ -1,6 +1,7 @@
 // The phoenix that's saved in the browser.
 import storage
 import extra/undo
+import ./pyre
 import ./rules/keepsakes { Keepsake }
 import ./rules/lessons { Lesson }
 import ./rules/names { Names }
@@ -22,35 +23,42 @@ pub live can_undo = @earlier_nests.can_undo()
 fn new_seed() -> Int { Random.below(1_000_000_000) }
 
 // Once another tab has changed the bird, a performance here may be of things that it has forgotten,
-// and Undo would erase that tab's work.
+// a fire may be from lives ago, and Undo would erase that tab's work.
 fn catch_up() {
   show.stop()
+  if pyre.blaze is not none { pyre.clear() }
   @earlier_nests.clear()
+}
+
+// Every change to the phoenix is made here. It returns false, and changes nothing, if another tab
+// has changed the bird since the keeper saw it as `seen`.
+fn change<E>(take seen: Phoenix, make_change: pure fn(edit Phoenix) fails E) -> Bool fails E {
+  @saved.change(it => {
+    if it != seen { return false }
+    make_change(edit it)
+    true
+  })
 }
 
 // Returns false if the visit is refused, which means that another tab got there first.
 pub fn visit(lesson: Lesson, keepsake: Keepsake, typed: Names) -> Bool {
-  @saved.change(it => {
+  change(@bird, it => {
     is_new = not it.memory.knows(lesson)
     it.visit(lesson, keepsake)
     if is_new { it.names.adopt(typed, lesson) }
   }) catch _ {
     return false
   }
-
-  true
 }
 
 pub fn move(keepsake: Keepsake, to: Place) {
   before = copy @bird.nest
-  @saved.change(it => it.move(keepsake, to))
-  record(before)
+  if change(@bird, it => it.move(keepsake, to)) { record(before) }
 }
 
 pub fn shelter(treasure: Keepsake) {
   before = copy @bird.nest
-  @saved.change(it => it.shelter(treasure))
-  record(before)
+  if change(@bird, it => it.shelter(treasure)) { record(before) }
 }
 
 fn record(take before: Nest) {
@@ -61,23 +69,19 @@ pub fn undo_move() {
   var nest = copy @bird.nest
   if not @earlier_nests.undo(edit nest) { return }
   restored = nest
-  @saved.change(it => it.nest = restored)
+  _ = change(@bird, it => it.nest = restored)
 }
 
-// Lights the nest, unless another tab has changed the bird since the keeper saw it as `seen`.
+// These two wait for a yes, so they're given the bird that the keeper was asked about.
 pub fn light(seen: Phoenix) -> Bool {
   seed = new_seed()
-  was_lit = @saved.change(it => {
-    if it != seen { return false }
-    _ = it.light(seed) catch _ { return false }
-    true
-  })
-
+  was_lit = change(seen, it => { _ = it.light(seed) }) catch _ { return false }
   if not @bird.is_old() { @earlier_nests.clear() }
   was_lit
 }
 
-pub fn start_over() {
-  @saved.set(Phoenix(new_seed()))
+pub fn start_over(seen: Phoenix) -> Bool {
+  chick = Phoenix(new_seed())
   @earlier_nests.clear()
+  change(seen, it => it = chick)
 }
