@@ -10,6 +10,7 @@ import ./masthead { Masthead }
 import ./nest_screen { NestScreen }
 import ./pyre
 import ./rooftop { Rooftop }
+import ./rules/phoenix { Phoenix }
 import ./script
 import ./show
 import ./sound
@@ -17,9 +18,13 @@ import ./sound
 // Nothing throws the phoenix away, or ends its life, unless the keeper has said yes.
 claim before game.start_over(_) { dialog.confirm returned true }
 
-claim before game.light(seen) {
-  seen.forecast().verdict() != :hatches or dialog.confirm returned true
+claim before Phoenix.light(bird, _) {
+  bird.forecast().verdict() != :hatches or dialog.confirm returned true
 }
+
+// No other code can put a new chick in the bird's place, or save over it.
+claim never uses Phoenix.new except [game.start_over, game.first_chick]
+claim never uses Storage.set except [game.change, sound.toggle]
 
 // Whatever is pressed, in this tab or another, the picture is true to the bird as it is now.
 tested claim if show.beat is some(beat) { script.is_true_to(beat, game.bird.memory) }

@@ -14,13 +14,16 @@ var first_seed = new_seed()
 // How the nest lay before each change that was made to it in this tab.
 var earlier_nests = undo.History<Nest>.new()
 
-live saved = storage.slot("phoenix", Phoenix(@first_seed), on.outside_change: catch_up())
+live saved = storage.slot("phoenix", first_chick(@first_seed), on.outside_change: catch_up())
 
 pub live bird = @saved.value
 pub live is_unreadable = @saved.is_unreadable
 pub live can_undo = @earlier_nests.can_undo()
 
 fn new_seed() -> Int { Random.below(1_000_000_000) }
+
+// The bird that stands in while none is saved.
+fn first_chick(seed: Int) -> Phoenix { Phoenix(seed) }
 
 // Once another tab has changed the bird, a performance here may be of things that it has forgotten,
 // a fire may be from lives ago, and Undo would erase that tab's work.
