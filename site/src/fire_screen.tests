@@ -1,5 +1,5 @@
 import test_tabs { css, open_tab, wait }
-import ./helpers { light, move, open_nest }
+import ./helpers { light, move, open_nest, place }
 
 with test_tabs
 
@@ -115,4 +115,16 @@ test "a chick whose name burned is nameless until it's taught one" {
   tab.click("Meet the chick")
   expect tab.texts(css(".lifetime p")) == ["Nameless · Life 2 · Visit 1 of 12"]
   expect tab.value("Name it") == "Ember"
+}
+
+test "a drag that's still in the air doesn't let a nest that would spare nothing be lit" {
+  tab = open_nest()
+  move(tab, 10, 7)
+  tab.hover(place(7))
+  tab.pointer_down()
+  tab.hover(place(10))
+  expect tab.has_text(css(".outlook"), "The egg will hatch")
+  if tab.is_enabled("Light the nest") { tab.press_in("Light the nest", "enter") }
+  wait(2s)
+  expect tab.count(css(".flames")) == 0
 }
