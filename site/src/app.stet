@@ -22,6 +22,9 @@ claim before Phoenix.light(bird, _) {
   bird.forecast().verdict() != :hatches or dialog.confirm returned true
 }
 
+// A nest that would spare nothing is never lit.
+claim before Phoenix.light(bird, _) { bird.forecast().verdict() != :too_fierce }
+
 // No other code can put a new chick in the bird's place, or save over it.
 claim never uses Phoenix.new except [game.start_over, game.first_chick]
 claim never uses Storage.set except [game.change, sound.toggle]

@@ -1,5 +1,6 @@
 import test_tabs { css, open_tab, wait }
 import ./helpers { light, move, open_nest, place }
+import ./rules/nest { place_count }
 
 with test_tabs
 
@@ -127,4 +128,18 @@ test "a drag that's still in the air doesn't let a nest that would spare nothing
   if tab.is_enabled("Light the nest") { tab.press_in("Light the nest", "enter") }
   wait(2s)
   expect tab.count(css(".flames")) == 0
+}
+
+test "the nest can only be lit while it's shown as it lies, whatever the hand is doing" {
+  tab = open_nest()
+  lying = tab.texts(css(".gauge h2, .exposure"))
+  tab.hover(place(4))
+  tab.pointer_down()
+  for number in 0..place_count {
+    tab.hover(place(number))
+    expect tab.is_disabled("Light the nest") or tab.texts(css(".gauge h2, .exposure")) == lying
+  }
+
+  tab.pointer_up()
+  expect tab.is_enabled("Light the nest")
 }
