@@ -15,6 +15,9 @@ pub view NestScreen(on.leave) {
   live fire = @bird.forecast()
   live has_fizzled = pyre.too_cool == @bird
 
+  // During a drag, the nest that's shown isn't the one that would be lit.
+  live can_light = @hand.dragged_to is none and @fire.verdict() != :too_fierce
+
   fn shelter(treasure: Keepsake) {
     game.shelter(treasure)
     @hand.let_go()
@@ -40,7 +43,7 @@ pub view NestScreen(on.leave) {
         <button disabled={not game.can_undo} on.click={undo()}>"Undo"</button>
         <button
           class="primary"
-          disabled={@fire.verdict() == :too_fierce}
+          disabled={not @can_light}
           autofocus={@has_fizzled}
           on.click={pyre.light(game.bird)}
         >

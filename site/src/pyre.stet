@@ -22,6 +22,7 @@ pub action light(take bird: Phoenix) {
   skip if running
 
   fire = bird.forecast()
+  if fire.verdict() == :too_fierce { return }
   will_hatch = fire.verdict() == :hatches
   if will_hatch and not await is_sure(bird) { return }
   if not game.light(bird) {
