@@ -143,3 +143,30 @@ test "the nest can only be lit while it's shown as it lies, whatever the hand is
   tab.pointer_up()
   expect tab.is_enabled("Light the nest")
 }
+
+test "after a cool fire, the nest doesn't jump away from a finger that's dragging" {
+  tab = open_nest(is_touched: true)
+  tab.resize(844, 390)
+  move(tab, 4, 16)
+  tab.click("Light the nest")
+  wait(10s)
+  tab.scroll_by(css(".outlook"), 0.0, -1000.0)
+  wait(1s)
+  board = tab.bounding_box(css("#nest"))
+  tab.finger_down(place(0), 20.0, 20.0)
+  tab.finger_move(place(1), 20.0, 20.0)
+  tab.finger_move(css("#nest"), board.width / 2.0, board.height / 2.0)
+  wait(1s)
+  expect tab.bounding_box(css("#nest")).y == board.y
+}
+
+test "after a cool fire, pressing Enter on Undo twice undoes twice, and lights nothing" {
+  tab = open_nest()
+  move(tab, 4, 16)
+  tab.click("Light the nest")
+  wait(10s)
+  move(tab, 6, 17)
+  tab.press_in("Undo", "enter")
+  tab.press("enter")
+  expect tab.texts(css(".gauge h2")) == ["Warmth for the egg: 35 of 30"]
+}
