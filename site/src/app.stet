@@ -63,6 +63,7 @@ fn start_from_the_top() {
 }
 
 fn set_nesting(is_wanted: Bool) {
+  pyre.clear()
   show.stop()
   @is_nesting = is_wanted
   start_from_the_top()

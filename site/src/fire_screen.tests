@@ -1,6 +1,6 @@
 import test_tabs { css, open_tab, wait }
 import ./helpers { light, move, open_nest, place }
-import ./rules/nest { Place, place_count }
+import ./rules/nest { place_count }
 
 with test_tabs
 
@@ -171,9 +171,8 @@ test "after a cool fire, pressing Enter on Undo twice undoes twice, and lights n
   expect tab.texts(css(".gauge h2")) == ["Warmth for the egg: 35 of 30"]
 }
 
-test "a cool fire leaves the focus on its button, and then only the keeper moves it" (
-  moves: [(Place, Place); 3],
-) {
+test "a cool fire leaves the focus on its button, and then only the keeper moves it" {
+  set_time_limit(120s)
   tab = open_nest()
   move(tab, 4, 16)
   tab.press_in("Light the nest", "enter")
@@ -181,7 +180,8 @@ test "a cool fire leaves the focus on its button, and then only the keeper moves
   expect tab.is_focused("Light it again")
 
   // Each move is made and then taken back, so the nest keeps returning to the one that was lit.
-  for (from, to) in moves {
+  for from in 0..place_count {
+    to = (from + 5) % place_count
     if tab.name_of(place(from)).ends_with("a gap") { continue }
     for pressed in [from, to, to, from] {
       tab.press_in(place(pressed), "enter")

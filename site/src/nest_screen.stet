@@ -15,6 +15,9 @@ pub view NestScreen(on.leave) {
   live fire = @bird.forecast()
   live has_fizzled = pyre.too_cool == @bird
 
+  // Unlike `has_fizzled`, this doesn't turn true again when a move is taken back.
+  var is_back_from_fire = pyre.too_cool == game.bird
+
   // During a drag, the nest that's shown isn't the one that would be lit.
   live can_light = @hand.dragged_to is none and @fire.verdict() != :too_fierce
 
@@ -44,7 +47,7 @@ pub view NestScreen(on.leave) {
         <button
           class="primary"
           disabled={not @can_light}
-          autofocus={@has_fizzled}
+          autofocus={@is_back_from_fire}
           on.click={pyre.light(game.bird)}
         >
           if @has_fizzled { "Light it again" } else { "Light the nest" }
