@@ -193,3 +193,12 @@ test "a cool fire leaves the focus on its button, and then only the keeper moves
   tab.press_in("Build the nest", "enter")
   expect tab.is_focused(css("#title"))
 }
+
+test "a cool fire doesn't say that it's taking any memory" {
+  tab = open_nest()
+  move(tab, 4, 16)
+  tab.click("Light the nest")
+  wait(2s)
+  expect tab.count(css(".flames")) > 0
+  expect tab.texts(css(".lesson.lost")) == []
+}
