@@ -202,3 +202,18 @@ test "a cool fire doesn't say that it's taking any memory" {
   expect tab.count(css(".flames")) > 0
   expect tab.texts(css(".lesson.lost")) == []
 }
+
+test "a fire's map shows as kept just what the bird knows afterward, whether or not the egg hatches" {
+  // A move to place 16 takes the thing out of the fire, which leaves the nest too cool.
+  (from, to) = each((4, 4), (4, 16), (0, 9), (2, 16))
+  tab = open_nest()
+  move(tab, from, to)
+  tab.click("Light the nest")
+  if tab.is_visible("Light it") { tab.click("Light it") }
+  wait(2s)
+  kept = tab.texts(css(".lesson:is(.kept, .kept_in_part)"))
+  lost = tab.count(css(".lesson.lost"))
+  tab.reload()
+  expect tab.texts(css(".lesson:is(.whole, .fragment)")) == kept
+  expect lost == 12 - kept.size
+}
