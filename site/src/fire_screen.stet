@@ -15,7 +15,12 @@ fn commentary(blaze: Blaze) -> Text {
 }
 
 pub view FireScreen(blaze: Blaze, on.meet) {
-  live inherited = blaze.bird.inheritance()
+  // A fire that's too cool takes nothing.
+  live kept = if blaze.bird.forecast().verdict() == :hatches {
+    blaze.bird.inheritance()
+  } else {
+    blaze.bird.memory
+  }
 
   task bring_into_sight { Window.scroll_into_view("stage") }
 
@@ -23,14 +28,14 @@ pub view FireScreen(blaze: Blaze, on.meet) {
     <section id="stage" class="stage hearth"><BurningNest blaze={blaze}/></section>
     <section class="panel move announcement">
       if blaze.stage == :hatched {
-        <Hatched inherited={@inherited} on.meet={on.meet()}/>
+        <Hatched inherited={@kept} on.meet={on.meet()}/>
       } else {
         <WarmthGauge warmth={blaze.alight.sum(piece => piece.warmth())}/>
         <p class="commentary">{commentary(blaze)}</p>
       }
     </section>
     <section class="panel lessons" inert>
-      <FateMap before={blaze.bird.memory} after={@inherited}/>
+      <FateMap before={blaze.bird.memory} after={@kept}/>
       <p class="hint">"A memory lives as long as one thing that it's tied to."</p>
     </section>
   </main>
