@@ -1,6 +1,7 @@
 import test_tabs { css, open_tab }
-import ./helpers { choose, open_game, teach }
+import ./helpers { choose, open_game, open_save, teach }
 import ./rules/lessons { Lesson }
+import ./rules/saves { save_of }
 
 with test_tabs
 
@@ -100,4 +101,20 @@ test "the keeper is warned before tying a memory to the heirloom that already ho
   expect tab.texts(css(".obstacle")) == ["This takes one visit."]
   tab.click(css(".thing:first-child"))
   expect tab.has_text(css(".obstacle"), "The cinnamon stick holds this already")
+}
+
+test "a name that's blank in a save doesn't stop its lesson from being practiced" {
+  var save = save_of([(:own_name, :bell)])
+  save.names.bird = ""
+  tab = open_save(save)
+  choose(tab, :own_name)
+  tab.click(css(".thing:first-child"))
+  expect tab.texts(css(".obstacle")) == ["This takes one visit."]
+}
+
+test "a name that can't be seen counts as blank" {
+  tab = open_game([])
+  tab.click(css(".thing:first-child"))
+  tab.type("Name it", "\u{200B}")
+  expect tab.texts(css(".obstacle")) == ["Write in a name."]
 }
