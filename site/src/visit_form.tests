@@ -1,6 +1,8 @@
 import test_tabs { css, open_tab }
 import ./helpers { choose, open_game, open_save, teach }
+import ./rules/keepsakes { Keepsake }
 import ./rules/lessons { Lesson }
+import ./rules/names { Names }
 import ./rules/saves { save_of }
 
 with test_tabs
@@ -117,4 +119,16 @@ test "a name that can't be seen counts as blank" {
   tab.click(css(".thing:first-child"))
   tab.type("Name it", "\u{200B}")
   expect tab.texts(css(".obstacle")) == ["Write in a name."]
+}
+
+test "the form asks for a name exactly when it has a field for one" {
+  known = [(Lesson.own_name, Keepsake.bell), (:your_name, :shell), (:cat, :top)][..each(0..=3)]
+  var save = save_of(known)
+  save.names = Names { bird: "", keeper: "", cat: "" }
+  tab = open_save(save)
+  tab.click(css(".thing:first-child"))
+  for lesson in [Lesson.own_name, :your_name, :cat, :moon, :hop] {
+    choose(tab, lesson)
+    expect (tab.texts(css(".obstacle")) == ["Write in a name."]) == (tab.count(css("input")) == 1)
+  }
 }
