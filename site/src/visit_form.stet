@@ -55,7 +55,11 @@ fn find_obstacle(chosen: Lesson?, picked: Keepsake?, names: Names) -> Text? {
     return "“{lesson.title}” needs its earlier steps first."
   }
 
-  if names.lacks_one_for(lesson) { return "Write in a name." }
+  // A name is only written in when its lesson is new.
+  if not game.bird.memory.knows(lesson) and names.lacks_one_for(lesson) {
+    return "Write in a name."
+  }
+
   keepsake = picked else return "Choose one of the three things."
   if not game.bird.present().has(keepsake) { return "Choose one of the three things." }
   none

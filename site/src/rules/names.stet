@@ -8,11 +8,15 @@ pub data Names { bird: Text = "Ember", keeper: Text = "", cat: Text = "Biscuit" 
 // Whether `lesson` teaches a name that has been left blank.
 pub fn Names.lacks_one_for(self, lesson: Lesson) -> Bool {
   match lesson {
-    :own_name => unicode.trim(@bird).is_empty()
-    :your_name => unicode.trim(@keeper).is_empty()
-    :cat => unicode.trim(@cat).is_empty()
+    :own_name => is_invisible(@bird)
+    :your_name => is_invisible(@keeper)
+    :cat => is_invisible(@cat)
     else => false
   }
+}
+
+fn is_invisible(name: Str) -> Bool {
+  unicode.trim_where(name, c => c.is_space() or unicode.is_default_ignorable(c)).is_empty()
 }
 
 // Takes from `typed` just the name that `lesson` teaches, so that a half-typed one isn't kept.
