@@ -1,6 +1,7 @@
 // These read back what the pictures say, where no words say it too.
 import test_tabs { BrowserTab, css, wait }
 import ./helpers { light, open_game, open_nest, place }
+import ./rules/keepsakes { Keepsake }
 import ./rules/lessons { Lesson }
 import ./rules/nest { are_touching, place_count }
 
@@ -58,4 +59,19 @@ test "just the memories that are lost go up in smoke" {
   wait(10s)
   expect lessons_drawn(tab, ".nest")
     == [:your_name, :cat, :flap, :peekaboo, :fetch, :whistle, :lullaby, :spark]
+}
+
+// An old bird whose bell has taken one new lesson in each of its lives.
+fn open_laden_nest(lives: Int) -> BrowserTab {
+  past = Lesson.all[..lives - 1].map(lesson => List.filled(1, (lesson, Keepsake.bell)))
+  visits = Keepsake.all[..11].map(thing => (Lesson.hop, thing))
+  tab = open_game([(Lesson.all[lives - 1], Keepsake.bell)] + visits, past: past)
+  tab.click("Build the nest")
+  tab
+}
+
+test "an old heirloom's tags don't cover its numbers" {
+  tab = open_laden_nest(14)
+  numbers = tab.bounding_box(css("#bell .numbers"))
+  expect not tab.bounding_box(css("#bell .tags")).overlaps(numbers)
 }
