@@ -75,3 +75,20 @@ test "an old heirloom's tags don't cover its numbers" {
   numbers = tab.bounding_box(css("#bell .numbers"))
   expect not tab.bounding_box(css("#bell .tags")).overlaps(numbers)
 }
+
+test "however many memories a keepsake holds, their tags stay along its top" {
+  set_time_limit(120s)
+  lives = each(1, 4, 6, Lesson.all.size)
+  tab = open_laden_nest(lives)
+  for width in [1280, 340] {
+    tab.resize(width, 800)
+    wait(1s)
+    piece = tab.bounding_box(css("#bell"))
+    tags = tab.bounding_boxes(css("#bell .tags svg"))
+    expect tags.size == lives
+    for tag in tags {
+      expect tag.y + tag.height < piece.y + piece.height / 3.0
+      expect tag.x >= piece.x and tag.x + tag.width < piece.x + piece.width * 1.2
+    }
+  }
+}
