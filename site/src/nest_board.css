@@ -40,8 +40,18 @@ line.hot { stroke: var(--ember); stroke-width: 1.1; }
 .piece :global(.keepsake) { width: 9.6cqw; height: 9.6cqw; }
 
 .tags, .numbers { position: absolute; display: flex; }
-.tags { top: -1cqw; left: 1cqw; flex-wrap: wrap; width: 15cqw; }
-.tags span { display: grid; padding: 0.55cqw; border-radius: 50%; background: var(--gold); color: var(--night); }
+
+/* The tags keep to one row, and overlap once there are too many for it. */
+.tags { top: -1cqw; left: 0; display: grid; grid-auto-flow: column; grid-auto-columns: minmax(0, max-content); width: 13cqw; }
+.tags span {
+  display: grid;
+  width: max-content;
+  padding: 0.55cqw;
+  border-radius: 50%;
+  background: var(--gold);
+  box-shadow: 0 0 0 1px var(--night);
+  color: var(--night);
+}
 .spared .tags span { background: var(--cool); }
 .tags :global(svg) { width: max(10px, 2.6cqw); height: max(10px, 2.6cqw); }
 
