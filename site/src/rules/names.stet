@@ -21,9 +21,14 @@ fn is_invisible(name: Str) -> Bool {
 
 // Takes from `typed` just the name that `lesson` teaches, so that a half-typed one isn't kept.
 pub fn Names.adopt(edit self, typed: Names, lesson: Lesson) {
-  claim lesson == :own_name or @bird == old @bird
-  claim lesson == :your_name or @keeper == old @keeper
-  claim lesson == :cat or @cat == old @cat
+  claim if lesson == :own_name { @bird == unicode.trim(typed.bird) } else { @bird == old @bird }
+  claim if lesson == :your_name {
+    @keeper == unicode.trim(typed.keeper)
+  } else {
+    @keeper == old @keeper
+  }
+
+  claim if lesson == :cat { @cat == unicode.trim(typed.cat) } else { @cat == old @cat }
 
   match lesson {
     :own_name => @bird = unicode.trim(typed.bird)

@@ -123,6 +123,14 @@ pub fn Phoenix.present(self) -> List<Keepsake> {
   claim result.size == if @visits < 12 { 3 } else { 0 }
   claim are_different(result)
 
+  // No heirloom is hidden for a whole life: any that's still unused is there on the last visit.
+  claim if @visits == 11 {
+    every tie in @memory.ties {
+      result.has(tie.keepsake)
+        or @memory.ties.any(it => it.keepsake == tie.keepsake and it.life == @life())
+    }
+  }
+
   if @is_old() { [] } else { @basket[..things_present] }
 }
 

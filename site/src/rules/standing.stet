@@ -34,6 +34,7 @@ pub fn fate_of(lesson: Lesson, before: Memory, after: Memory) -> Standing {
   claim (result is :kept | :kept_in_part) == after.knows(lesson)
   claim (result == :kept) == lesson.steps().all(step => after.knows(step))
   claim (result == :lost) == (before.knows(lesson) and not after.knows(lesson))
+  claim result is :kept | :kept_in_part | :lost | :unknown
 
   if after.knows(lesson) {
     if after.is_ready_for(lesson) { :kept } else { :kept_in_part }
