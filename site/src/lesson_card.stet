@@ -11,7 +11,7 @@ fn progress(lesson: Lesson, memory: Memory) -> Text {
   match standing_of(lesson, memory) {
     :fragment => "It's tied to {holders}, but “{gap.title}” is missing from its beginning."
     :distant => "It has to learn “{gap.title}” first."
-    else => "Nothing is missing but the lesson itself."
+    else => "It's ready to learn."
   }
 }
 

@@ -30,6 +30,7 @@ test "the form says what it's waiting for" {
   expect tab.is_disabled("Teach it") and tab.is_visible("“Glide” needs its earlier steps first.")
   expect tab.texts(css(".progress")) == ["It has to learn “Hop” first."]
   choose(tab, :your_name)
+  expect tab.texts(css(".progress")) == ["It's ready to learn."]
   tab.type("You are", "  ")
   expect tab.is_disabled("Teach it") and tab.is_visible("Write in a name.")
   tab.type("You are", "Ada")
