@@ -1,6 +1,8 @@
-import test_tabs { BrowserTab, css, open_tab, wait }
-import ./helpers { choose, open_game, teach }
+import test_tabs { BoundingBox, BrowserTab, css, open_tab, wait }
+import ./helpers { choose, open_game, open_save, teach }
+import ./rules/keepsakes { Keepsake }
 import ./rules/lessons { Lesson }
+import ./rules/saves { save_of }
 
 with test_tabs
 
@@ -89,6 +91,34 @@ test "it says the names that it was taught" {
   for name in ["Ember!", "Ada!", "Biscuit!"] {
     expect tab.texts(css(".speech")) == [name]
     wait(1.6s)
+  }
+}
+
+fn is_within(inner: BoundingBox, outer: BoundingBox) -> Bool {
+  inner.x >= outer.x
+    and inner.y >= outer.y
+    and inner.x + inner.width <= outer.x + outer.width
+    and inner.y + inner.height <= outer.y + outer.height
+}
+
+test "a name of any width stays in its bubble, and the bubble in the picture" {
+  set_time_limit(120s)
+
+  // A grown bird's beak is the nearest to the picture's edge.
+  var save = save_of(Keepsake.all[..8].map(thing => (Lesson.own_name, thing)))
+  save.names.bird = each("W", "i", "鳳").repeat(16)
+  tab = open_save(save)
+  choose(tab, :own_name)
+  for width in [1280, 340] {
+    tab.resize(width, 800)
+    tab.click("Ask for it")
+    wait(1s)
+    bubble = tab.bounding_box(css(".bubble"))
+    expect is_within(tab.bounding_box(css(".bubble span")), bubble)
+    expect is_within(bubble, tab.bounding_box(css(".scene")))
+
+    // It grows upward, and would be cut off at the top of its room.
+    expect bubble.y > tab.bounding_box(css(".room")).y
   }
 }
 

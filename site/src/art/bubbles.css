@@ -1,5 +1,9 @@
 .speech, .thought { fill: #fffaf0; animation: pop 0.35s ease-out; }
-text { fill: #3a1d33; font: italic 600 24px var(--font-heading); text-anchor: middle; }
+text, .bubble { font: italic 600 24px / 28px var(--font-heading); }
+text { fill: #3a1d33; text-anchor: middle; }
+
+.room { display: flex; align-items: end; height: 100%; }
+.bubble { padding: 8px 24px; border-radius: 22px; background: #fffaf0; color: #3a1d33; text-align: center; overflow-wrap: anywhere; }
 
 .gap { color: #6a5fb8; animation: flicker 1.4s ease-in-out infinite alternate; }
 .gap circle { fill: none; stroke: currentColor; stroke-width: 2; stroke-dasharray: 5 5; }

@@ -3,13 +3,13 @@ import icons { Icon }
 import ../rules/lessons { Lesson }
 import ./lesson_icons { icon_of }
 
+// Only the browser knows how wide a name is, so the bubble is HTML, which grows and wraps to fit.
 pub view Speech(words: Str) {
-  live width = 44 + 15 * words.char_count()
-
   <g class="speech">
     <path d="M10 -4L34 -26V-8Z"/>
-    <rect x="26" y="-46" width={@width} height="44" rx="22"/>
-    <text x={26 + @width / 2} y="-16">{words}</text>
+    <foreignObject x="26" y="-132" width="300" height="130">
+      <div class="room"><div class="bubble"><span>{words}</span></div></div>
+    </foreignObject>
   </g>
 }
 
