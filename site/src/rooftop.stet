@@ -10,8 +10,18 @@ import ./script
 import ./show
 import ./visit_form { VisitForm }
 
+// This is where style.css stacks the panels.
+const one_column = "(max-width: 60rem)"
+
 pub view Rooftop(on.nest) {
   var chosen: Lesson? = if game.bird.memory.knows(:own_name) { none } else { :own_name }
+
+  // In one column, the rest of the visit is a long way below the map.
+  fn choose(lesson: Lesson) {
+    @chosen = lesson
+    is_teachable = not game.bird.is_old() and game.bird.memory.is_ready_for(lesson)
+    if is_teachable and Window.matches_media(one_column) { Window.scroll_into_view("visit") }
+  }
 
   // The choice is cleared, so that the next visit isn't spent on the same lesson by accident.
   fn after_visit(lesson: Lesson, keepsake: Keepsake) {
@@ -29,7 +39,7 @@ pub view Rooftop(on.nest) {
         standing={lesson => standing_of(lesson, game.bird.memory)}
         chosen={if @chosen is some(lesson) { [lesson] } else { [] }}
         pose={show.pose}
-        on.choose={@chosen = value}
+        on.choose={choose(value)}
       />
       <Legend standings={[:whole, :fragment, :ready]}/>
       if @chosen is some(lesson) {

@@ -26,9 +26,14 @@ header small, .obstacle { color: var(--soft); }
 .finish button { min-width: 9rem; }
 
 @media (max-width: 36rem) {
+  /* The form is kept short, so that the lesson's card still shows between it and the bird. */
+  form.move { gap: 0.4rem; padding-block: 0.5rem; }
   .things { gap: 0.35rem; }
   .thing { flex-direction: column; justify-content: start; gap: 0.1rem; padding: 0.4rem 0.3rem; }
-  .thing :global(.keepsake) { width: 3rem; height: 3rem; }
+  .thing :global(.keepsake) { width: 2.4rem; height: 2.4rem; }
   .about { font-size: 0.85rem; }
+  .about small { max-height: 4.2rem; overflow-y: auto; }
   .finish label { width: 100%; }
+  .obstacle { flex: 1; font-size: 0.85rem; line-height: 1.2; }
+  .finish button { min-width: 7rem; }
 }

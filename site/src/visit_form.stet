@@ -21,7 +21,7 @@ pub view VisitForm(lesson: Lesson?, on.visit: (Lesson, Keepsake)) {
     if game.visit(taught, keepsake, @names) { on.visit((taught, keepsake)) }
   }
 
-  <form class="panel move" on.submit={spend_visit()}>
+  <form id="visit" class="panel move" on.submit={spend_visit()}>
     <header>
       <h2>"Choose a thing to hold the memory"</h2>
       <small>"If it burns in the nest, so does the memory."</small>

@@ -1,6 +1,8 @@
 // Whatever plays out on the stage has to be in sight, however far down the page its button was.
 import test_tabs { BrowserTab, css, wait }
-import ./helpers { choose, first_life, light, old_nest, open_save, teach }
+import ./helpers { choose, first_life, light, old_nest, open_game, open_save, teach }
+import ./rules/keepsakes { Keepsake }
+import ./rules/lessons { Lesson }
 
 with test_tabs
 
@@ -43,4 +45,51 @@ test "the page stays where it is if the bird is in sight already" {
   tab.click("Ask for it")
   wait(1s)
   expect tab.bounding_box("Ask for it").y == before.y
+}
+
+// Whether all of `target` shows in a window of 390 by 664, below the bird that's pinned there.
+fn is_in_reach(tab: BrowserTab, target: Str) -> Bool {
+  stage = tab.bounding_box(css(".stage"))
+  tab.bounding_boxes(target)
+    .all(box => box.y >= stage.y + stage.height and box.y + box.height <= 664.0)
+}
+
+test "on a phone, choosing a teachable lesson brings the rest of the visit into reach" {
+  set_time_limit(120s)
+
+  // One is new, one is known, and one has a field for a name.
+  lesson = each(Lesson.spark, :hop, :your_name)
+  tab = open_game([(:own_name, :bell)], past: [[(:hop, :cinnamon)]])
+  tab.resize(390, 664)
+  expect not is_in_reach(tab, css("form .primary"))
+  choose(tab, lesson)
+  wait(1s)
+  expect is_in_reach(tab, css(".thing, input, form .primary"))
+  expect is_in_reach(tab, "Ask for it")
+
+  // The map then comes back for the next visit.
+  tab.click(css(".thing:nth-child(2)"))
+  tab.click(css("form .primary"))
+  wait(1s)
+  expect is_in_reach(tab, css("#lesson-{lesson.name}"))
+}
+
+test "on a phone, an old heirloom's list of memories doesn't push the visit out of reach" {
+  tab = open_game([], past: Lesson.all.map(lesson => List.filled(1, (lesson, Keepsake.cinnamon))))
+  tab.resize(390, 664)
+  choose(tab, :hop)
+  wait(1s)
+  expect is_in_reach(tab, css(".thing, form .primary"))
+}
+
+test "choosing a lesson leaves the map where it is if it can't be taught, or the form is beside it" {
+  set_time_limit(120s)
+  (width, height, lesson) = each((390, 664, Lesson.waltz), (1024, 400, Lesson.hop))
+  tab = open_game([])
+  tab.resize(width, height)
+  tab.hover(css("#lesson-{lesson.name}"))
+  before = tab.bounding_box(css(".map"))
+  choose(tab, lesson)
+  wait(1s)
+  expect tab.bounding_box(css(".map")).y == before.y
 }
