@@ -2,11 +2,21 @@ import json
 import ./lessons { Lesson }
 import ./phoenix { Phoenix }
 import ./saves { Save, save_of }
+import ./wishes { Wish }
 
 // In its third life, the bell and the shell are heirlooms, and it has had three visits.
 fn sound_save() -> Save {
   past: List<List<(Lesson, Keepsake)>> = [[(:hop, :bell), (:your_name, :shell)], [(:glide, :bell)]]
   save_of([(:flap, :bell), (:spark, :top), (:smoke_ring, :myrrh)], past: past)
+}
+
+// Both of its fires spared every step of the moth's first two wishes.
+fn save_granting(first: [Wish], second: [Wish]) -> Save {
+  var save =
+    save_of([], past: [[(:spark, :bell), (:smoke_ring, :shell), (:juggle, :top)], [(:hop, :bell)]])
+  save.past[0].granted = first
+  save.past[1].granted = second
+  save
 }
 
 type Flaw =
@@ -34,6 +44,10 @@ type Flaw =
   | spared_what_it_never_had
   | name_that_it_never_knew
   | no_name_though_it_knew_one
+  | wish_whose_steps_burned
+  | wish_out_of_turn
+  | wish_granted_twice_by_one_fire
+  | wish_granted_by_two_fires
 
 fn spoiled(flaw: Flaw) -> Save {
   var save = sound_save()
@@ -78,6 +92,10 @@ fn spoiled(flaw: Flaw) -> Save {
     :spared_what_it_never_had => save.past[0].spared.push(:button)
     :name_that_it_never_knew => save.past[1].name = "Ember"
     :no_name_though_it_knew_one => save.past[0].name = none
+    :wish_whose_steps_burned => save.past[0].granted = [:your_name]
+    :wish_out_of_turn => save = save_granting([], [:juggle])
+    :wish_granted_twice_by_one_fire => save = save_granting([:smoke_ring, :smoke_ring], [])
+    :wish_granted_by_two_fires => save = save_granting([:smoke_ring], [:smoke_ring])
   }
 
   save
@@ -85,6 +103,7 @@ fn spoiled(flaw: Flaw) -> Save {
 
 test "a saved game that breaks any one rule of play is refused" {
   expect sound_save().read() is not none
+  expect save_granting([:smoke_ring], [:juggle]).read() is not none
   expect spoiled(each(Flaw.all)).read() is none
 }
 
@@ -95,5 +114,8 @@ test "a game that the first version saved is still read, with nothing lost" {
   text = earlier_save.utf8_lossy().trim()
   bird = json.try_decode<Phoenix>(text) else panic("it was refused")
   expect (bird.life(), bird.visits) == (3, 4)
-  expect json.encode(bird) == text
+  expect bird.wishes() == [:your_name, :smoke_ring, :lullaby]
+
+  // It's written back with the fields that have been added since, and those are empty.
+  expect json.encode(bird).replace(`,"granted":[]`, "") == text
 }

@@ -6,10 +6,17 @@ import ./keepsakes { Keepsake }
 import ./lessons { Lesson }
 import ./nest { Place }
 import ./phoenix { Phoenix }
+import ./wishes { Prospect }
 
 // These two are in the order of `Keepsake.all`.
 const catches_when_new = [2, 3, 2, 2, 1, 3, 2, 1, 1, 1, 2, 3, 4, 4, 5, 5, 6, 6]
 const heat_given = [3, 4, 3, 3, 3, 3, 2, 2, 2, 2, 2, 2, 3, 3, 2, 2, 1, 1]
+
+const wish_lists: List<List<Lesson>> = [
+  [:your_name, :fetch, :hide_and_seek, :tag],
+  [:smoke_ring, :juggle, :fire_wheel, :comet],
+  [:lullaby, :moon, :waltz, :sunrise],
+]
 
 table neighbors(place: Place) -> List<Int> {
   0  => [1, 5, 6, 7, 17]
@@ -74,8 +81,17 @@ fn visit(edit bird: Phoenix, edit things: List<Thing>, edit rng: random.Rng) {
   }
 }
 
+// `waiting` has the wishes that each guest has left.
+data Guests { waiting: List<List<Lesson>> = wish_lists }
+
+fn Guests.asking(self) -> List<Lesson> { @waiting.filter_map(wishes => wishes.first()) }
+
+fn first_gap(wish: Lesson, things: [Thing]) -> Lesson? {
+  wish.steps().first_where(step => not things.any(thing => thing.lessons.has(step)))
+}
+
 // Lights the nest in both, and returns whether the egg hatched.
-fn light(edit bird: Phoenix, edit things: List<Thing>, seed: Int) -> Bool {
+fn light(edit bird: Phoenix, edit things: List<Thing>, edit guests: Guests, seed: Int) -> Bool {
   var tried = copy things
   warmth = burn(edit tried, bird)
   spared = tried.filter(thing => not thing.is_alight)
@@ -88,15 +104,27 @@ fn light(edit bird: Phoenix, edit things: List<Thing>, seed: Int) -> Bool {
   }
 
   expect bird.forecast().warmth() == warmth
+  foretold: List<Prospect> = guests.asking().map(wish => match first_gap(wish, spared) {
+    _ if verdict != :hatches => Prospect.no_hatching
+    some(gap) => Prospect.missing(gap)
+    none => Prospect.granted
+  })
+
+  expect bird.wishes().map(wish => bird.prospect(wish)) == foretold
   expect bird.light(seed) == verdict
   if verdict == :hatches {
+    for edit left in guests.waiting {
+      if not left.is_empty() and first_gap(left[0], spared) is none { _ = left.remove(0) }
+    }
+
     things = spared.map(thing => Thing { ..thing, catches_at: max(1, thing.catches_at - 1) })
   }
 
   verdict == :hatches
 }
 
-fn expect_alike(bird: Phoenix, things: [Thing]) {
+fn expect_alike(bird: Phoenix, things: [Thing], guests: Guests) {
+  expect bird.wishes().map(wish => wish.lesson) == guests.asking()
   expect bird.pieces().size == things.size
   for thing in things {
     expect bird.piece(thing.keepsake).catches_at == thing.catches_at
@@ -105,20 +133,20 @@ fn expect_alike(bird: Phoenix, things: [Thing]) {
 }
 
 test "eight lives go just as they do in a plain model" (seed: Int) {
-  var bird = Phoenix(seed), things = List<Thing>(), rng = random.new(seed)
+  var bird = Phoenix(seed), things = List<Thing>(), guests = Guests {}, rng = random.new(seed)
   for _ in 0..8 {
     for _ in 0..12 {
       visit(edit bird, edit things, edit rng)
-      expect_alike(bird, things)
+      expect_alike(bird, things, guests)
     }
 
     // The heap is lit as it lies, and then rebuilt round the oldest thing if that doesn't do.
-    if not light(edit bird, edit things, rng.below(1000)) {
-      expect_alike(bird, things)
+    if not light(edit bird, edit things, edit guests, rng.below(1000)) {
+      expect_alike(bird, things, guests)
       bird.shelter(things[0].keepsake)
-      expect light(edit bird, edit things, rng.below(1000))
+      expect light(edit bird, edit things, edit guests, rng.below(1000))
     }
 
-    expect_alike(bird, things)
+    expect_alike(bird, things, guests)
   }
 }

@@ -2,13 +2,16 @@
 import json { Json }
 import random
 import ./fire { Fire, Piece, Verdict }
-import ./history { are_different, is_complete, is_dealt, is_lived }
+import ./history {
+  are_different, are_each_once, has_earned_its_wishes, is_complete, is_dealt, is_lived,
+}
 import ./keepsakes { Keepsake }
 import ./lessons { Lesson }
 import ./memory { LifeNumber, Memory, Tie }
 import ./names { Names }
 import ./nest { Nest, Place }
 import ./shelter { always_hatches, sheltering }
+import ./wishes { Prospect, Wish, open_wishes }
 
 pub const visits_in_a_life = 12
 pub const things_present = 3
@@ -18,8 +21,9 @@ pub const basket_size = visits_in_a_life + things_present - 1
 
 pub type Visits = Int where 0 <= it <= visits_in_a_life
 
-// A life that's over. `name` is none if the bird never knew one.
-pub data PastLife { name: Text?, memory: Memory, spared: List<Keepsake> }
+// A life that's over. `name` is none if the bird never knew one, and `granted` has the wishes that
+// its fire granted.
+pub data PastLife { name: Text?, memory: Memory, spared: List<Keepsake>, granted: List<Wish> = [] }
 pub PastLife is Json
 
 pub type Refusal = life_is_over | not_present | beginning_unknown | too_young
@@ -46,6 +50,12 @@ pub type Phoenix {
   claim every life in @past { is_complete(life) }
   claim every tie in @memory.ties { tie.life <= @past.size + 1 }
 
+  // No wish is granted twice.
+  // allow(slow-guard): There are only 12 wishes, so it stops by the 13th.
+  claim are_each_once(granted_in(@past))
+  // allow(slow-guard): The claim above limits its inner loops to 12 wishes in all.
+  claim every at in 0..@past.size { has_earned_its_wishes(@past[at], @past[..at]) }
+
   // Nothing rewrites a life that's over.
   claim every method { @past.starts_with(old @past) }
 
@@ -53,6 +63,7 @@ pub Phoenix is Json
 
 pub fn Phoenix.new(seed: Int) -> Phoenix {
   claim result.visits == 0 and result.memory.ties.is_empty() and result.past.is_empty()
+  claim result.wishes() == [:your_name, :smoke_ring, :lullaby]
 
   (basket, heap) = deal(Memory {}, seed)
   Phoenix { memory: Memory {}, visits: 0, nest: heap, past: [], names: Names {}, basket }
@@ -118,6 +129,11 @@ pub fn Phoenix.first_knew(self, lesson: Lesson) -> LifeNumber? {
   if @past.find_where(life => life.memory.knows(lesson)) is some(at) { return at + 1 }
   if @memory.knows(lesson) { @life() } else { none }
 }
+
+pub fn granted_in(lives: [PastLife]) -> List<Wish> { lives.flat_map(life => life.granted) }
+
+// The wishes that are open. Only a hatching changes them, since only that adds to the past.
+pub fn Phoenix.wishes(self) -> List<Wish> { open_wishes(granted_in(@past)) }
 
 pub fn Phoenix.present(self) -> List<Keepsake> {
   claim result.size == if @visits < 12 { 3 } else { 0 }
@@ -240,6 +256,25 @@ pub fn Phoenix.forecast(self) -> Fire {
 // What the chick would remember, if the nest hatched the egg as it lies.
 pub fn Phoenix.inheritance(self) -> Memory { @memory.carried_by(@forecast().survivors()) }
 
+// What lighting the nest as it lies would do for an open wish.
+pub fn Phoenix.prospect(self, wish: Wish) -> Prospect {
+  spec steps = wish.lesson.steps()
+  spec chick = @inheritance()
+  claim (result == :no_hatching) == (@forecast().verdict() != :hatches)
+  claim if result == :granted { steps.all(step => chick.knows(step)) }
+  claim if result is :missing(gap) { steps.first_where(step => not chick.knows(step)) == gap }
+
+  if @forecast().verdict() != :hatches { return :no_hatching }
+  if @inheritance().attempt(wish.lesson).hesitates_at is some(gap) {
+    :missing(gap)
+  } else {
+    :granted
+  }
+}
+
+// The wishes that the nest says would be granted.
+fn Phoenix.promised(self) -> List<Wish> { @wishes().filter(wish => @prospect(wish) == :granted) }
+
 // Lights the nest. If the egg hatches, `seed` deals the next life.
 pub fn Phoenix.light(edit self, seed: Int) -> Verdict {
   spec blaze = old @forecast()
@@ -261,6 +296,7 @@ pub fn Phoenix.light(edit self, seed: Int) -> Verdict {
     name: if old @memory.knows(:own_name) { some(old @names.bird) } else { none },
     memory: old @memory,
     spared: blaze.survivors(),
+    granted: old @promised(),
   }
 
   claim if has_hatched { @past == old @past + [ended] }
@@ -288,6 +324,22 @@ pub fn Phoenix.light(edit self, seed: Int) -> Verdict {
   // The chick gets just what the keeper was shown beforehand.
   claim if has_hatched { @memory == old @inheritance() }
 
+  // A wish is granted exactly when a chick hatches knowing all its steps while it's open, and
+  // that's just when the nest said that it would be.
+  claim every wish: Wish {
+    granted_in(@past).has(wish)
+      == (granted_in(old @past).has(wish)
+        or (has_hatched
+          and old @wishes().has(wish)
+          and wish.lesson.steps().all(step => @memory.knows(step))))
+  }
+
+  claim if succeeds {
+    every wish in old @wishes() {
+      granted_in(@past).has(wish) == (old @prospect(wish) == :granted)
+    }
+  }
+
   // A memory is never lost unless all that held it burned, and a chick never hatches with nothing.
   claim every tie in old @memory.ties {
     @memory.ties.has(tie) or blaze.burned.any(piece => piece.keepsake == tie.keepsake)
@@ -302,7 +354,7 @@ pub fn Phoenix.light(edit self, seed: Int) -> Verdict {
   burning = @forecast()
   if burning.verdict() == :hatches {
     prove burning.survivors().has(burning.spared[0].keepsake)
-    @hatch(burning.survivors(), seed)
+    @hatch(burning.survivors(), @promised(), seed)
 
     // A tie comes through if its keepsake does.
     prove every tie in old @memory.ties {
@@ -322,12 +374,17 @@ pub fn Phoenix.light(edit self, seed: Int) -> Verdict {
   burning.verdict()
 }
 
-fn Phoenix.hatch(edit self, spared: [Keepsake], seed: Int) {
+fn Phoenix.hatch(edit self, spared: [Keepsake], granted: [Wish], seed: Int) {
   proved require @is_old() and not spared.is_empty() and are_different(spared)
   proved require every keepsake in spared { @memory.is_tied_to(keepsake) }
+  proved require are_each_once(granted)
+  proved require every wish in granted {
+    wish.is_open(granted_in(@past))
+      and wish.lesson.steps().all(step => @memory.carried_by(spared).knows(step))
+  }
 
   claim @visits == 0 and @names == old @names and @memory == old @memory.carried_by(spared)
-  claim @past == old @past + [PastLife { name: old @name(), memory: old @memory, spared }]
+  claim @past == old @past + [PastLife { name: old @name(), memory: old @memory, spared, granted }]
   claim every keepsake: Keepsake {
     @fires_survived(keepsake)
       == if spared.has(keepsake) { old @fires_survived(keepsake) + 1 } else { 0 }
@@ -335,7 +392,7 @@ fn Phoenix.hatch(edit self, spared: [Keepsake], seed: Int) {
 
   proof has_a_keepsake_for_each_visit(self)
   proof pigeonhole(@memory.carried_by(spared).keepsakes(), it => it, @memory.keepsakes())
-  @past.push(PastLife { name: @name(), memory: @memory, spared })
+  @past.push(PastLife { name: @name(), memory: @memory, spared, granted })
   prove is_complete(@past[@past.size - 1])
   prove @past[..@past.size - 1] == old @past
   prove every at in 0..@past.size - 1 { @past[..at] == (old @past)[..at] }
