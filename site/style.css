@@ -14,6 +14,7 @@
   --ember: #ff8552;
   --ghost: #c3bbff;
   --cool: #7fdcd2;
+  --wish: #ff8fdc;
   --font-heading: "Iowan Old Style", "Palatino Linotype", Palatino, Georgia, "Liberation Serif", serif;
   --radius: 10px;
 }
@@ -30,8 +31,8 @@ html, body { background: var(--night); }
   --accent: var(--raised);
   --muted: var(--raised);
   --muted-foreground: var(--soft);
-  /* A short window gets a narrower page, so that the picture and the next move both fit. */
-  max-width: clamp(66rem, 178dvh - 8rem, 94rem);
+  /* A short window gets a narrower page, so that the picture, the next move and the wishes fit. */
+  max-width: clamp(66rem, 178dvh - 15rem, 94rem);
   min-height: 100dvh;
   margin: 0 auto;
   padding: 0 1.25rem 1.25rem;
@@ -44,17 +45,19 @@ h1, h2, h3 { font-family: var(--font-heading); font-weight: 600; letter-spacing:
 h2 { font-size: 1.15rem; }
 h3 { font-size: 1.1rem; }
 
-/* The lessons are on the left. The picture is on the right, with the next move below it. */
+/* The lessons are on the left. The picture is on the right, with the next move and the wishes below it. */
 .screen {
   display: grid;
   grid-template: "lessons stage" auto "lessons move" 1fr / 27rem minmax(0, 1fr);
   gap: 0.9rem;
   padding: 0;
 }
+.screen:has(.wishes) { grid-template-areas: "lessons stage" "lessons move" "lessons wishes"; }
 .lessons { grid-area: lessons; }
+.wishes { grid-area: wishes; }
 .stage { grid-area: stage; overflow: hidden; border-radius: 16px; background: var(--panel); }
 .hearth {
-  --nest-width: min(100%, max(26rem, 100dvh - 14.5rem));
+  --nest-width: min(100%, max(26rem, 100dvh - 18rem));
   padding: 0.25rem;
   background: radial-gradient(closest-side, #4a2238, var(--panel));
 }
@@ -109,7 +112,9 @@ dialog.book { display: grid; gap: 0.9rem; width: min(38rem, 100% - 1rem); max-wi
   .screen { grid-template: "stage" "lessons" "move" / minmax(0, 1fr); gap: 0.5rem; }
   /* The picture and its caption are never taller than the window. */
   .stage.pinned { justify-self: center; width: min(100%, (100dvh - 5rem) * 16 / 9); }
+  .screen:has(.wishes) { grid-template-areas: "stage" "wishes" "lessons" "move"; }
   .nesting { grid-template-areas: "stage" "move" "lessons"; }
+  .nesting:has(.wishes) { grid-template-areas: "stage" "wishes" "move" "lessons"; }
   .panel { padding: 0.8rem 0.7rem; }
   .caption { min-height: 4.2rem; padding: 0.3rem 0.7rem; font-size: 0.95rem; }
 }

@@ -1,6 +1,6 @@
 // Saved games and steps that the page tests share.
 import json
-import test_tabs { BrowserTab, css, open_blank_tab }
+import test_tabs { BrowserTab, css, open_blank_tab, wait }
 import ./rules/keepsakes { Keepsake }
 import ./rules/lessons { Lesson }
 import ./rules/nest { Place }
@@ -60,8 +60,29 @@ pub const old_nest: List<Laid> = [
   (:loop_the_loop, :yarn, 17),
 ]
 
+// This lies as `old_nest` does, but what it spares has all of the magpie's first wish, the
+// beginning of the moth's and the end of the owl's.
+pub const wishful_nest: List<Laid> = [
+  (:smoke_ring, :cinnamon, 1),
+  (:cat, :myrrh, 2),
+  (:flap, :candle, 3),
+  (:whistle, :orange, 4),
+  (:hop, :feather, 10),
+  (:glide, :mitten, 11),
+  (:peekaboo, :pine_cone, 12),
+  (:fetch, :lavender, 13),
+  (:own_name, :bell, 0),
+  (:your_name, :shell, 5),
+  (:lullaby, :ribbon, 6),
+  (:spark, :yarn, 17),
+]
+
 pub fn open_nest(is_touched: Bool = false) -> BrowserTab {
-  tab = open_save(first_life(old_nest), is_touched: is_touched)
+  open_nest_of(first_life(old_nest), is_touched: is_touched)
+}
+
+pub fn open_nest_of(save: Save, is_touched: Bool = false) -> BrowserTab {
+  tab = open_save(save, is_touched: is_touched)
   tab.click("Build the nest")
   tab
 }
@@ -70,6 +91,17 @@ pub fn light(tab: BrowserTab) {
   tab.click("Light the nest")
   tab.click("Light it")
 }
+
+// Lights the nest, sits through its fire and meets the chick.
+pub fn hatch(tab: BrowserTab) {
+  light(tab)
+  wait(12s)
+  tab.click("Meet the chick")
+}
+
+pub fn open_wishes(tab: BrowserTab) -> List<Text> { tab.texts(css("button.wish strong")) }
+
+pub fn wish_states(tab: BrowserTab) -> List<Text> { tab.texts(css(".wish .state")) }
 
 pub fn place(number: Place) -> Text { css("#place-{number}") }
 

@@ -52,11 +52,15 @@ line.kept { stroke: var(--cool); }
 .lost .title { text-decoration: line-through var(--ember); }
 .fragment .disc { border: 2px dashed var(--ghost); background: #3c3575; color: var(--ghost); }
 [aria-pressed="true"] .disc { box-shadow: 0 0 0 2px var(--panel), 0 0 0 4px var(--ink); }
+.wished .disc { outline: 3px solid var(--wish); outline-offset: 2px; }
+.wished[aria-pressed="true"] .disc { outline-offset: 4px; }
+.wished .title { color: var(--wish); font-weight: 600; }
 .playing .disc { scale: 1.2; background: #fff4d0; box-shadow: 0 0 18px 6px var(--ember); }
 .missing .disc { border: 2px dashed var(--ember); color: var(--ember); box-shadow: 0 0 14px 1px var(--ember); }
 
 .holders { position: absolute; top: -6px; left: calc(50% + 11px); display: flex; max-width: 34px; }
 .holders :global(svg) { width: 24px; min-width: 0; height: 24px; filter: drop-shadow(0 0 2px var(--night)); }
+.wished .holders :global(svg) { border-radius: 12px; background: var(--night); box-shadow: 0 0 0 2px var(--wish); }
 
 .legend {
   display: flex;

@@ -38,6 +38,7 @@ pub view LessonMap(
   memory: Memory,
   standing: fn(Lesson) -> Standing,
   chosen: [Lesson],
+  wished: [Lesson],
   pose: Pose = :resting,
   on.choose: Lesson,
 ) {
@@ -63,12 +64,13 @@ pub view LessonMap(
       <button
         class="plain lesson {standing(lesson).name}"
         class.route={@route.has(lesson)}
+        class.wished={wished.has(lesson)}
         class.playing={pose == :doing(lesson)}
         class.missing={pose == :hesitating(lesson)}
         style.left="{spot(lesson).0}%"
         style.top="{spot(lesson).1}%"
         id="lesson-{lesson.name}"
-        aria-label="{lesson.title}, {standing(lesson).label}"
+        aria-label="{lesson.title}, {standing(lesson).label}{if wished.has(lesson) { ", a step of the wish" } else { "" }}"
         aria-pressed={chosen.has(lesson)}
         on.click={on.choose(lesson)}
       >
@@ -83,12 +85,19 @@ pub view LessonMap(
 }
 
 // The map of what a fire does to each lesson.
-pub view FateMap(before: Memory, after: Memory, chosen: [Lesson] = [], on.choose: Lesson) {
+pub view FateMap(
+  before: Memory,
+  after: Memory,
+  chosen: [Lesson] = [],
+  wished: [Lesson] = [],
+  on.choose: Lesson,
+) {
   <h2>"What comes through the fire"</h2>
   <LessonMap
     memory={before}
     standing={lesson => fate_of(lesson, before, after)}
     chosen={chosen}
+    wished={wished}
     on.choose={on.choose(value)}
   />
   <Legend standings={[:kept, :kept_in_part, :lost]}/>

@@ -23,7 +23,7 @@ fn tip(bird: Phoenix, piece: Piece?) -> Text? {
   "The {keepsake.title} holds {lesson_titles(bird.memory.lessons_in(keepsake))}"
 }
 
-pub view NestBoard(bird: Phoenix, hand: keepers_hand) {
+pub view NestBoard(bird: Phoenix, hand: keepers_hand, wished: [Lesson]) {
   live fire = bird.forecast()
 
   <div
@@ -65,6 +65,7 @@ pub view NestBoard(bird: Phoenix, hand: keepers_hand) {
         id={piece.keepsake.name}
         class="piece"
         class.spared={@fire.spares(piece.keepsake)}
+        class.wished={bird.memory.links_any(wished, piece.keepsake)}
         class.held={hand.held == piece.keepsake}
         class.dragged={dragged_to is not none}
         style.left="{at.x}%"

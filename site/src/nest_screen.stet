@@ -6,6 +6,8 @@ import ./nest_board { NestBoard }
 import ./nest_panels { FireRules, KeepsakeCard, WarmthGauge, outlook }
 import ./pyre
 import ./rules/keepsakes { Keepsake }
+import ./rules/wishes { Wish }
+import ./wish_list { WishList, foretell, wished_steps }
 
 const fizzle_notice = "The fire went out before the egg could hatch, and nothing was harmed. Rebuild the nest, and light it again."
 
@@ -14,6 +16,9 @@ pub view NestScreen(on.leave) {
   live bird = @hand.preview
   live fire = @bird.forecast()
   live has_fizzled = pyre.too_cool == @bird
+
+  var wish: Wish? = none
+  live wished = wished_steps(@wish, @bird.wishes())
 
   // Unlike `has_fizzled`, this doesn't turn true again when a move is taken back.
   var is_back_from_fire = pyre.too_cool == game.bird
@@ -34,8 +39,15 @@ pub view NestScreen(on.leave) {
 
   <main class="screen nesting" on.keydown.escape={@hand.let_go()}>
     <section class="stage hearth">
-      <NestBoard bird={@bird} hand={@hand}/>
+      <NestBoard bird={@bird} hand={@hand} wished={@wished}/>
     </section>
+    <WishList
+      wishes={@bird.wishes()}
+      chosen={@wish}
+      status={it => foretell(@bird.prospect(it))}
+      is_promised={it => @bird.prospect(it) == :granted}
+      on.choose={@wish = value}
+    />
     <section class="panel move kindling">
       <WarmthGauge warmth={@fire.warmth()}/>
       <p class="outlook" role="status">
@@ -59,6 +71,7 @@ pub view NestScreen(on.leave) {
         before={@bird.memory}
         after={@bird.inheritance()}
         chosen={if @hand.held is some(keepsake) { @bird.memory.lessons_in(keepsake) } else { [] }}
+        wished={@wished}
         on.choose={@hand.hold(@bird.memory.holders_of(value).first())}
       />
       if @hand.held is some(keepsake) {

@@ -5,16 +5,29 @@ import ./lesson_map { Legend, LessonMap }
 import ./rules/keepsakes { Keepsake }
 import ./rules/lessons { Lesson }
 import ./rules/standing { standing_of }
+import ./rules/wishes { Wish }
 import ./scene { Scene }
 import ./script
 import ./show
 import ./visit_form { VisitForm }
+import ./wish_list { WishList, progress_toward, wished_steps }
 
 // This is where style.css stacks the panels.
 const one_column = "(max-width: 60rem)"
 
 pub view Rooftop(on.nest) {
   var chosen: Lesson? = if game.bird.memory.knows(:own_name) { none } else { :own_name }
+  var wish: Wish? = none
+
+  live wished = wished_steps(@wish, game.bird.wishes())
+
+  // A wish stays marked while its steps are chosen and taught.
+  fn choose_wish(wanted: Wish?) {
+    @wish = wanted
+    first_step = @wished.first() else return
+    @chosen = none
+    Window.scroll_into_view("lesson-{first_step.name}")
+  }
 
   // In one column, the rest of the visit is a long way below the map.
   fn choose(lesson: Lesson) {
@@ -31,13 +44,21 @@ pub view Rooftop(on.nest) {
   }
 
   <main class="screen">
-    <section id="stage" class="stage pinned"><Scene bird={game.bird}/></section>
+    <section id="stage" class="stage pinned"><Scene bird={game.bird} wished={@wished}/></section>
+    <WishList
+      wishes={game.bird.wishes()}
+      chosen={@wish}
+      status={it => progress_toward(it, game.bird.memory)}
+      is_promised={_ => false}
+      on.choose={choose_wish(value)}
+    />
     <section class="panel lessons">
       <h2>"Choose a lesson"</h2>
       <LessonMap
         memory={game.bird.memory}
         standing={lesson => standing_of(lesson, game.bird.memory)}
         chosen={if @chosen is some(lesson) { [lesson] } else { [] }}
+        wished={@wished}
         pose={show.pose}
         on.choose={choose(value)}
       />
@@ -48,6 +69,11 @@ pub view Rooftop(on.nest) {
           memory={game.bird.memory}
           on.ask={show.play(script.performance(game.bird, lesson))}
         />
+      } else if not @wished.is_empty() {
+        <p class="hint">
+          "This wish is granted when a chick hatches knowing every marked step, so tie each one to "
+          "a thing that the fire will spare."
+        </p>
       } else {
         <p class="hint">
           "Each lesson builds on those below it. "
@@ -66,6 +92,7 @@ pub view Rooftop(on.nest) {
       <VisitForm
         key={(game.bird.life(), game.bird.visits)}
         lesson={@chosen}
+        wished={@wished}
         on.visit={after_visit(value.0, value.1)}
       />
     }

@@ -25,7 +25,7 @@ table gesture_for(step: Lesson) -> Gesture {
   :hop or :hide_and_seek => :still
 }
 
-pub view Scene(bird: Phoenix) {
+pub view Scene(bird: Phoenix, wished: [Lesson]) {
   live step = if show.pose is :doing(it) { some(it) } else { none }
 
   <svg
@@ -38,7 +38,7 @@ pub view Scene(bird: Phoenix) {
     if @step is some(step) { <SkyProps key={show.beats_played} step={step}/> }
     <Land visits={bird.visits}/>
     <Cat is_startled={@step == :tag}/>
-    <Garland memory={bird.memory}/>
+    <Garland memory={bird.memory} wished={wished}/>
     <g transform="translate(396 319)">
       match show.pose {
         :resting => <Bird age={bird.visits} life={bird.life()}/>

@@ -17,6 +17,7 @@ header small, .obstacle { color: var(--soft); }
 .thing[aria-pressed="true"] { border-color: var(--gold); background: #3d2f50; }
 .thing :global(.keepsake) { flex: none; width: 4rem; height: 4rem; transition: rotate 0.3s, scale 0.3s; }
 .thing[aria-pressed="true"] :global(.keepsake) { rotate: -8deg; scale: 1.12; }
+.wished :global(.keepsake) { border-radius: 50%; box-shadow: 0 0 0 3px var(--wish); }
 .about { display: grid; min-width: 0; }
 .about small { color: var(--gold); font-size: 0.72rem; line-height: 1.25; }
 

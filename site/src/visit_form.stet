@@ -7,7 +7,7 @@ import ./rules/lessons { Lesson }
 import ./rules/names { Names }
 import ./words { capitalized, lesson_titles }
 
-pub view VisitForm(lesson: Lesson?, on.visit: (Lesson, Keepsake)) {
+pub view VisitForm(lesson: Lesson?, wished: [Lesson], on.visit: (Lesson, Keepsake)) {
   var picked: Keepsake? = none
   var names = copy game.bird.names
 
@@ -28,7 +28,12 @@ pub view VisitForm(lesson: Lesson?, on.visit: (Lesson, Keepsake)) {
     </header>
     <div class="things">
       for keepsake in game.bird.present() {
-        <Thing keepsake={keepsake} is_picked={@picked == keepsake} on.pick={@picked = keepsake}/>
+        <Thing
+          keepsake={keepsake}
+          is_picked={@picked == keepsake}
+          is_wished={@memory.links_any(wished, keepsake)}
+          on.pick={@picked = keepsake}
+        />
       }
     </div>
     <div class="finish">
@@ -75,10 +80,16 @@ fn advice(chosen: Lesson?, picked: Keepsake?) -> Text {
   }
 }
 
-view Thing(keepsake: Keepsake, is_picked: Bool, on.pick) {
+view Thing(keepsake: Keepsake, is_picked: Bool, is_wished: Bool, on.pick) {
   live held = game.bird.memory.lessons_in(keepsake)
 
-  <button type="button" class="plain thing" aria-pressed={is_picked} on.click={on.pick()}>
+  <button
+    type="button"
+    class="plain thing"
+    class.wished={is_wished}
+    aria-pressed={is_picked}
+    on.click={on.pick()}
+  >
     <KeepsakeIcon keepsake={keepsake}/>
     <span class="about">
       <strong>{capitalized(keepsake.title)}</strong>

@@ -1,6 +1,7 @@
 // The line across the roof, where each keepsake hangs with a tag for every memory that it holds.
 import icons { Icon }
 import ../rules/keepsakes { Keepsake }
+import ../rules/lessons { Lesson }
 import ../rules/memory { Memory }
 import ./keepsake_art { KeepsakeArt }
 import ./lesson_icons { icon_of }
@@ -17,7 +18,7 @@ fn sag_at(x: F64) -> F64 {
   6.0 + 72.0 * along * (1.0 - along)
 }
 
-pub view Garland(memory: Memory) {
+pub view Garland(memory: Memory, wished: [Lesson]) {
   <path class="line" d="M60 6Q430 42 800 6"/>
   for at, keepsake in in_hanging_order(memory) key keepsake {
     x = 172.0 + 46.0 * F64(at)
@@ -25,6 +26,7 @@ pub view Garland(memory: Memory) {
     <g transform="translate({x} {sag_at(x)})">
       <g class="hanging" data-keepsake={keepsake.name} style.animation-delay="0s, {-at * 900}ms">
         <path class="line" d="M0 0V54"/>
+        if memory.links_any(wished, keepsake) { <circle class="wished" cy="26" r="21"/> }
         <g transform="translate(0 26) scale(0.58)"><KeepsakeArt keepsake={keepsake}/></g>
         for row, lesson in held key lesson {
           <g

@@ -52,6 +52,10 @@ pub fn Memory.holders_of(self, lesson: Lesson) -> List<Keepsake> {
   Keepsake.all.filter(keepsake => @links(lesson, keepsake))
 }
 
+pub fn Memory.links_any(self, lessons: [Lesson], keepsake: Keepsake) -> Bool {
+  lessons.any(lesson => @links(lesson, keepsake))
+}
+
 // Of the lessons that it knows, the one with the most steps.
 pub fn Memory.longest_lesson(self) -> Lesson? {
   claim (result is none) == @ties.is_empty()

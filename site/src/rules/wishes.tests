@@ -1,4 +1,3 @@
-import ./phoenix { Phoenix }
 import ./saves { save_of }
 import ./keepsakes { Keepsake }
 
