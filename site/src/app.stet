@@ -72,7 +72,7 @@ fn set_nesting(is_wanted: Bool) {
 fn meet_chick() {
   pyre.clear()
   start_from_the_top()
-  show.play(script.first_morning(game.bird))
+  show.play(script.first_morning(game.bird) + script.guests(game.bird))
 }
 
 action start_over() {

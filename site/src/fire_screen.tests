@@ -22,7 +22,7 @@ test "the fire spreads, the egg hatches, and the chick has just the memories tha
   expect tab.texts(css(".lesson.whole")) == ["Its own name", "Hop"]
   expect tab.texts(css(".lesson.fragment")) == ["Glide", "Loop the loop"]
   expect tab.count(css(".hanging")) == 4
-  wait(10s)
+  wait(5s)
   expect tab.texts(css(".thought .missing")) == ["Flap"]
   expect tab.has_text(css(".caption"), "It knew “Flap” once, but that went into the fire.")
 }
@@ -40,7 +40,7 @@ test "a new chick tries the lesson with the most steps, and not the first or las
     == ["Ember shakes off the ash, and sets out to show you “Glide”."]
   wait(3s)
   expect tab.attribute(css(".actor"), "data-step") == "hop"
-  wait(10s)
+  wait(2s)
   expect tab.texts(css(".caption")) == [
     "Ember hesitates. It remembers how “Glide” ends, but not how to get there. It knew “Flap” once, but that went into the fire.",
   ]

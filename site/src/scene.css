@@ -3,6 +3,9 @@
 .pace-slow { --beat: 2.6s; }
 .pace-grand { --beat: 5s; }
 
+/* It lies over the foot of the picture, so that nothing shifts when it comes and goes. */
+.skip { position: absolute; margin: -0.4rem 0.4rem; translate: 0 -100%; }
+
 /* How the whole bird moves for each step. Its head and wings are in art/bird.css. */
 .actor { transform-origin: 0 -70px; animation-duration: var(--beat); animation-timing-function: ease-in-out; }
 

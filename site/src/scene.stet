@@ -2,6 +2,7 @@
 import ./art/bird { Bird, Gesture, beak_of }
 import ./art/bubbles { MissingThought }
 import ./art/garland { Garland }
+import ./art/guest_art { Visitor }
 import ./art/landscape { Land, Palm, Sky }
 import ./art/props { BeakProps, BodyProps, Cat, SkyProps }
 import ./rules/lessons { Lesson }
@@ -38,6 +39,9 @@ pub view Scene(bird: Phoenix, wished: [Lesson]) {
     if @step is some(step) { <SkyProps key={show.beats_played} step={step}/> }
     <Land visits={bird.visits}/>
     <Cat is_startled={@step == :tag}/>
+    if show.beat is some(beat) and beat.guest is some(guest) {
+      <g transform="translate(565 394)"><Visitor key={guest} guest={guest} has_gift={beat.has_gift}/></g>
+    }
     <Garland memory={bird.memory} wished={wished}/>
     <g transform="translate(396 319)">
       match show.pose {
@@ -48,6 +52,7 @@ pub view Scene(bird: Phoenix, wished: [Lesson]) {
     </g>
     <Palm visits={bird.visits}/>
   </svg>
+  if show.are_guests_due { <button class="small skip" on.click={show.stop()}>"Skip the guests"</button> }
   <p class="caption" role="status">{show.beat?.caption else mood(bird)}</p>
 }
 

@@ -2,19 +2,21 @@
 import ./rules/keepsakes { Keepsake }
 import ./rules/lessons { Lesson, showpieces }
 import ./rules/memory { Memory }
-import ./rules/phoenix { Phoenix }
-import ./words { deed, subject }
+import ./rules/phoenix { Phoenix, granted_in }
+import ./rules/wishes { Guest, Wish }
+import ./words { arrival, deed, subject }
 
 pub type Pose = resting | doing(step: Lesson) | hesitating(missing: Lesson)
 
-// The steps that lead up to a trick go by faster than the trick itself.
+// The steps that lead up to a trick go by faster than the trick itself, and a hesitation lingers.
 pub table Pace | time: Duration {
   quick        | 1.5s
   slow         | 2.6s
   grand        | 5s
 }
 
-pub data Beat { pose: Pose, caption: Text, pace: Pace = :slow }
+// `guest` is whoever has come to watch, and `has_gift` says that it's leaving a lump.
+pub data Beat { pose: Pose, caption: Text, pace: Pace = :slow, guest: Guest? = none, has_gift: Bool = false }
 
 // The bird never shows a step unless it knows that and all that leads up to it, and never
 // hesitates at one that it knows.
@@ -44,7 +46,7 @@ pub fn performance(bird: Phoenix, trick: Lesson) -> List<Beat> {
   tried = bird.memory.attempt(trick)
   var beats = tried.performed.map(step => step_beat(bird, step, trick))
   beats.push(match tried.hesitates_at {
-    some(missing) => Beat { pose: :hesitating(missing), caption: hesitation(bird, missing, trick) }
+    some(missing) => Beat { pose: :hesitating(missing), caption: hesitation(bird, missing, trick), pace: :grand }
     none => Beat {
       pose: :resting,
       caption: "{subject(bird)} knows every step of “{trick.title}”, and preens.",
@@ -89,6 +91,39 @@ pub fn first_morning(bird: Phoenix) -> List<Beat> {
   trick = bird.memory.longest_lesson() else return []
   caption = "{subject(bird)} shakes off the ash, and sets out to show you “{trick.title}”."
   [Beat { pose: :resting, caption }] + performance(bird, trick)
+}
+
+// After the chick's own first try, each guest that had a wish comes to see it. This only shows what
+// the fire has already granted.
+pub fn guests(bird: Phoenix) -> List<Beat> {
+  claim every beat in result { is_true_to(beat, bird.memory) }
+  claim result.starts_with(bird.wishes_at_hatching().flat_map(wish => audience(bird, wish)))
+
+  wishes = bird.wishes_at_hatching()
+  if wishes.is_empty() { return [] }
+  caption = "The guests will be back when the next egg hatches."
+  wishes.flat_map(wish => audience(bird, wish)) + [Beat { pose: :resting, caption }]
+}
+
+fn audience(bird: Phoenix, wish: Wish) -> List<Beat> {
+  spec asked = performance(bird, wish.lesson)
+  claim every beat in result { is_true_to(beat, bird.memory) and beat.guest == wish.guest }
+
+  // The guest arrives, and then the chick does just what it would if the keeper had asked.
+  claim result.size > asked.size and result[0].pose == :resting
+  claim every at, beat in asked { result[at + 1].pose == beat.pose }
+  claim result.any(beat => beat.has_gift) == granted_in(bird.past).has(wish)
+
+  guest = wish.guest
+  greeting = "{arrival(guest)}, and wishes for “{wish.lesson.title}”."
+  var beats: List<Beat> = [Beat { pose: :resting, caption: greeting, guest }]
+  beats.append(performance(bird, wish.lesson).map(beat => Beat { ..beat, guest, has_gift: false }))
+  if granted_in(bird.past).has(wish) {
+    caption = "The {guest.name} has its wish, and leaves a lump of frankincense."
+    beats.push(Beat { pose: :resting, caption, guest, has_gift: true })
+  }
+
+  beats
 }
 
 fn step_beat(bird: Phoenix, step: Lesson, trick: Lesson) -> Beat {

@@ -8,6 +8,9 @@ pub var beat: Beat? = none
 // This counts the beats, so that the scene starts its animation afresh for each.
 pub var beats_played = 0
 
+// Whether a guest is on the roof, or is still to come in this script.
+pub var are_guests_due = false
+
 pub live pose = @beat?.pose else Pose.resting
 
 pub action play(beats: List<Beat>) {
@@ -15,8 +18,9 @@ pub action play(beats: List<Beat>) {
 
   // In a small window, the button that asked for this is a long way below the bird.
   Window.scroll_into_view("stage")
-  for next in beats {
+  for at, next in beats {
     @beat = next
+    @are_guests_due = beats[at..].any(later => later.guest is not none)
     @beats_played += 1
     sound.accompany(next.pose)
     await sleep(next.pace.time)
@@ -26,4 +30,5 @@ pub action play(beats: List<Beat>) {
 pub fn stop() {
   play.stop()
   @beat = none
+  @are_guests_due = false
 }

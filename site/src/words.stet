@@ -3,6 +3,7 @@ import ./rules/keepsakes { Keepsake }
 import ./rules/lessons { Lesson }
 import ./rules/names { Names }
 import ./rules/phoenix { Phoenix }
+import ./rules/wishes { Guest }
 
 // What to call the bird at the start of a sentence.
 pub fn subject(bird: Phoenix) -> Text {
@@ -78,6 +79,12 @@ pub table deed(step: Lesson, names: Names) -> Text {
   :fire_wheel    | _ => "spins inside a wheel of fire."
   :comet         | _ => "becomes a comet, and the whole city looks up."
   :sunrise       | _ => "spreads its wings and calls, and the sun comes up to see who it is."
+}
+
+pub table arrival(guest: Guest) -> Str {
+  :magpie => "The magpie lands with a clatter"
+  :moth   => "The moth is drawn to the glow"
+  :owl    => "The owl drops in without a sound"
 }
 
 // The caption while nothing else is happening.

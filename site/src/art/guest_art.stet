@@ -1,12 +1,23 @@
 // A drawing of each guest, which faces left and fits a square of 64 round the origin.
 import ../rules/wishes { Guest }
+import ./frankincense_art { LumpArt }
 
 // A guest by itself, for use outside an `<svg>`.
 pub view GuestIcon(guest: Guest) {
   <svg class="guest-icon" viewBox="-32 -32 64 64" aria-hidden="true"><GuestArt guest={guest}/></svg>
 }
 
-pub view GuestArt(guest: Guest) {
+// A guest that flies in and settles on the origin, or hovers over it.
+pub view Visitor(guest: Guest, has_gift: Bool = false) {
+  <g class="visitor" class.pleased={has_gift} data-guest={guest.name}>
+    <g class="body"><g transform="translate(0 -45) scale(1.5)"><GuestArt guest={guest}/></g></g>
+  </g>
+  if has_gift {
+    <g transform="translate(-66 -16) scale(0.7)"><g class="gift"><LumpArt/></g></g>
+  }
+}
+
+view GuestArt(guest: Guest) {
   <g stroke-linecap="round" stroke-linejoin="round" stroke-width="1.5" fill="none">
     match guest {
       :magpie => <Magpie/>

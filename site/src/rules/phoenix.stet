@@ -135,6 +135,11 @@ pub fn granted_in(lives: [PastLife]) -> List<Wish> { lives.flat_map(life => life
 // The wishes that are open. Only a hatching changes them, since only that adds to the past.
 pub fn Phoenix.wishes(self) -> List<Wish> { open_wishes(granted_in(@past)) }
 
+// The wishes that were open when it hatched, which the guests come to see.
+pub fn Phoenix.wishes_at_hatching(self) -> List<Wish> {
+  if @past.is_empty() { [] } else { open_wishes(granted_in(@past[..@past.size - 1])) }
+}
+
 pub fn Phoenix.present(self) -> List<Keepsake> {
   claim result.size == if @visits < 12 { 3 } else { 0 }
   claim are_different(result)
@@ -339,6 +344,8 @@ pub fn Phoenix.light(edit self, seed: Int) -> Verdict {
       granted_in(@past).has(wish) == (old @prospect(wish) == :granted)
     }
   }
+
+  claim if has_hatched { @wishes_at_hatching() == old @wishes() }
 
   // A memory is never lost unless all that held it burned, and a chick never hatches with nothing.
   claim every tie in old @memory.ties {
