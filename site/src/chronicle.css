@@ -16,8 +16,9 @@ ul { margin: 0; padding: 0; list-style: none; }
 .feats .done { border: 1px solid var(--gold); background: var(--raised); color: var(--gold); }
 
 .entry { display: grid; grid-template-columns: 6rem 1fr; gap: 0.9rem; padding-top: 1rem; border-top: 1px solid var(--line); }
-.heirlooms li { display: flex; align-items: center; gap: 0.4rem; margin: 0.2rem 0; }
-.heirlooms :global(svg) { flex: none; width: 1.5rem; height: 1.5rem; }
+:is(.heirlooms, .granted) li { display: flex; align-items: center; gap: 0.4rem; margin: 0.2rem 0; }
+:is(.heirlooms, .granted) :global(svg) { flex: none; width: 1.5rem; height: 1.5rem; }
+.granted { color: var(--gold); }
 .lost { color: var(--soft); font-size: 0.85rem; }
 
 @media (max-width: 36rem) {

@@ -2,6 +2,7 @@
 import icons { Icon }
 import widgets/dialog
 import ./art/bird { Bird }
+import ./art/guest_art { GuestIcon }
 import ./art/keepsake_art { KeepsakeIcon }
 import ./art/lesson_icons { icon_of }
 import ./rules/lessons { Lesson, showpieces }
@@ -63,6 +64,14 @@ view Entry(number: Int, life: PastLife) {
           "The fire took {lesson_titles(life.lost())}."
         }
       </p>
+      <ul class="granted">
+        for wish in life.granted {
+          <li>
+            <GuestIcon guest={wish.guest}/>
+            <span>"This fire granted the {wish.guest.name}'s wish for “{wish.lesson.title}”."</span>
+          </li>
+        }
+      </ul>
     </div>
   </article>
 }

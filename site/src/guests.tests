@@ -1,6 +1,10 @@
 // The guests' visit, on a chick's first morning.
-import test_tabs { BrowserTab, css, open_tab, wait }
-import ./helpers { first_life, hatch, light, open_nest_of, open_wishes, teach, wishful_nest }
+import test_tabs { BrowserTab, becomes_true, css, open_tab, wait }
+import ./helpers {
+  choose, first_life, hatch, light, open_nest_of, open_wishes, teach, wishful_nest,
+}
+import ./rules/saves { all_knowing }
+import ./rules/wishes { Wish }
 
 with test_tabs
 
@@ -87,4 +91,51 @@ test "a visit sends the guests away, in this tab or another" {
     == ["The magpie lands with a clatter, and wishes for “Your name”."]
   teach(if each(true, false) { tab } else { open_tab("/") }, :whistle)
   expect tab.count(css(".visitor, .skip")) == 0
+}
+
+fn hatch_knowing_all(grants: [List<Wish>]) -> BrowserTab {
+  tab = open_nest_of(all_knowing(grants: grants))
+  choose(tab, :sunrise)
+  tab.click("Rebuild the nest to save this")
+  hatch(tab)
+  tab
+}
+
+test "the chronicle says which fire granted which wish" {
+  tab = hatch_knowing_all([[:your_name], []])
+  tab.click("Chronicle")
+  expect tab.texts(css(".entry:has(.granted li) h3")) == ["Life 26: Ember", "Life 24: Ember"]
+  expect tab.texts(css(".granted li")) == [
+    "This fire granted the magpie's wish for “Fetch”.",
+    "This fire granted the moth's wish for “Smoke ring”.",
+    "This fire granted the owl's wish for “Lullaby”.",
+    "This fire granted the magpie's wish for “Your name”.",
+  ]
+}
+
+test "only a guest with a wish comes, and the twelfth wish earns a celebration, seen or skipped" {
+  set_time_limit(120s)
+  tab = hatch_knowing_all([
+    [:your_name, :smoke_ring, :lullaby],
+    [:fetch, :juggle, :moon],
+    [:hide_and_seek, :fire_wheel, :waltz],
+    [:tag, :sunrise],
+  ])
+
+  expect tab.count(css(".celebration")) == 0
+  match each(0..3) {
+    0 => {
+      expect becomes_true(1m, () => tab.count(css(".visitor")) > 0)
+      expect glimpse(tab) == "moth: rests"
+      wait(40s)
+    }
+    1 => tab.click("Skip the guests")
+    else => tab.reload()
+  }
+
+  expect tab.count(css(".celebration .visitor")) == 3 and tab.count(css(".firework")) > 0
+  expect tab.has_text(css(".caption"), "All twelve wishes are granted!")
+  expect tab.texts(css(".wish .state")) == List.filled(3, "All its wishes are granted")
+  teach(tab, :hop)
+  expect tab.texts(css(".lifetime p")) == ["Ember · Life 29 · Visit 2 of 12"]
 }

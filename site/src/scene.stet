@@ -1,6 +1,7 @@
 // The picture of the phoenix on its rooftop, with a caption.
 import ./art/bird { Bird, Gesture, beak_of }
 import ./art/bubbles { MissingThought }
+import ./art/celebration { Celebration }
 import ./art/garland { Garland }
 import ./art/guest_art { Visitor }
 import ./art/landscape { Land, Palm, Sky }
@@ -42,6 +43,7 @@ pub view Scene(bird: Phoenix, wished: [Lesson]) {
     if show.beat is some(beat) and beat.guest is some(guest) {
       <g transform="translate(565 394)"><Visitor key={guest} guest={guest} has_gift={beat.has_gift}/></g>
     }
+    if bird.is_celebrated() and not show.are_guests_due { <Celebration has_fireworks={bird.visits == 0}/> }
     <Garland memory={bird.memory} wished={wished}/>
     <g transform="translate(396 319)">
       match show.pose {

@@ -4,7 +4,7 @@ import ./rules/lessons { Lesson, showpieces }
 import ./rules/memory { Memory }
 import ./rules/phoenix { Phoenix, granted_in }
 import ./rules/wishes { Guest, Wish }
-import ./words { arrival, deed, subject }
+import ./words { arrival, deed, mood, subject }
 
 pub type Pose = resting | doing(step: Lesson) | hesitating(missing: Lesson)
 
@@ -101,7 +101,7 @@ pub fn guests(bird: Phoenix) -> List<Beat> {
 
   wishes = bird.wishes_at_hatching()
   if wishes.is_empty() { return [] }
-  caption = "The guests will be back when the next egg hatches."
+  caption = if bird.is_celebrated() { mood(bird) } else { "The guests will be back when the next egg hatches." }
   wishes.flat_map(wish => audience(bird, wish)) + [Beat { pose: :resting, caption }]
 }
 

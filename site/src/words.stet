@@ -90,6 +90,7 @@ pub table arrival(guest: Guest) -> Str {
 // The caption while nothing else is happening.
 pub fn mood(bird: Phoenix) -> Text {
   match bird.visits {
+    0 if bird.is_celebrated() => "All twelve wishes are granted! The guests have hung the roof with lanterns, and mean to stay for the whole of this life."
     0 if bird.life() == 1 => "A phoenix has hatched on your roof. It will live for twelve visits, and then burn, and keep only what you save for it."
     0 => "{subject(bird)} is new again, and looks at its keepsakes as if it had seen them before."
     1..=5 => "{subject(bird)} has been waiting for you."

@@ -140,6 +140,9 @@ pub fn Phoenix.wishes_at_hatching(self) -> List<Wish> {
   if @past.is_empty() { [] } else { open_wishes(granted_in(@past[..@past.size - 1])) }
 }
 
+// Whether the fire that it hatched from granted the twelfth wish.
+pub fn Phoenix.is_celebrated(self) -> Bool { @wishes().is_empty() and not @wishes_at_hatching().is_empty() }
+
 pub fn Phoenix.present(self) -> List<Keepsake> {
   claim result.size == if @visits < 12 { 3 } else { 0 }
   claim are_different(result)
@@ -346,6 +349,9 @@ pub fn Phoenix.light(edit self, seed: Int) -> Verdict {
   }
 
   claim if has_hatched { @wishes_at_hatching() == old @wishes() }
+  claim if has_hatched {
+    @is_celebrated() == (Wish.all.all(wish => granted_in(@past).has(wish)) and not ended.granted.is_empty())
+  }
 
   // A memory is never lost unless all that held it burned, and a chick never hatches with nothing.
   claim every tie in old @memory.ties {

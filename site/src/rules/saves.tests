@@ -7,6 +7,7 @@ import ./memory { Memory, Tie }
 import ./names { Names }
 import ./nest { Nest }
 import ./phoenix { PastLife, Phoenix }
+import ./wishes { Wish }
 
 // A lesson, and the thing that it's tied to.
 pub type Taught = (Lesson, Keepsake)
@@ -32,6 +33,15 @@ pub fn save_of(taught: [Taught], past: [List<Taught>] = []) -> Save {
   tied = save.memory.keepsakes()
   things = tied + Keepsake.all.filter(it => not tied.has(it))[..14 - tied.size]
   save.basket = Keepsake.all.filter(it => things.has(it) and not taught.any(pair => pair.1 == it))
+  save
+}
+
+// An old bird whose bell has taken one lesson in each of 23 lives, from before there were guests.
+// Each of `grants` is another life since then, and has the wishes that its fire granted.
+pub fn all_knowing(grants: [List<Wish>] = []) -> Save {
+  past = (Lesson.all + grants.map(_ => Lesson.hop)).map(it => List.filled(1, (it, Keepsake.bell)))
+  var save = save_of(Keepsake.all[..12].map(thing => (Lesson.hop, thing)), past: past)
+  for at, granted in grants { save.past[Lesson.all.size + at].granted = granted }
   save
 }
 

@@ -1,5 +1,4 @@
-import ./saves { save_of }
-import ./keepsakes { Keepsake }
+import ./saves { all_knowing }
 
 test "each guest asks for its four wishes in order, whatever the others have been granted" {
   (guest, wanted) = each(
@@ -18,9 +17,7 @@ test "each guest asks for its four wishes in order, whatever the others have bee
 }
 
 test "a chick that knows everything grants one wish for each guest, so twelve take four fires" {
-  // Each of 23 lives, from before there were guests, tied one more lesson to the bell.
-  past = Lesson.all.map(lesson => List.filled(1, (lesson, Keepsake.bell)))
-  var bird = save_of([], past: past).read() else panic("it was refused")
+  var bird = all_knowing().read() else panic("it was refused")
   rounds: List<List<Wish>> = [
     [:your_name, :smoke_ring, :lullaby],
     [:fetch, :juggle, :moon],
@@ -35,5 +32,6 @@ test "a chick that knows everything grants one wish for each guest, so twelve ta
     bird.shelter(:bell)
     expect bird.light(seed) == :hatches
     expect bird.past.last()?.granted == round
+    expect bird.is_celebrated() == round.has(:sunrise)
   }
 }
