@@ -2,9 +2,9 @@
 import icons { Icon }
 import ./art/bird { Bird }
 import ./art/flames { Flames }
-import ./art/keepsake_art { KeepsakeArt }
 import ./art/lesson_icons { icon_of }
 import ./art/nest_art { Egg, Twigs, middle_of }
+import ./art/thing_art { ThingArt }
 import ./pyre { Blaze }
 
 pub view BurningNest(blaze: Blaze) {
@@ -15,16 +15,16 @@ pub view BurningNest(blaze: Blaze) {
     aria-label="The nest, alight"
   >
     <g class="twigs"><Twigs/></g>
-    for piece in blaze.bird.pieces() key piece.keepsake {
+    for piece in blaze.bird.pieces() key piece.place {
       at = middle_of(piece.place)
       <g
         class="keepsake"
         class.burned={blaze.alight.has(piece)}
-        data-keepsake={piece.keepsake.name}
+        data-keepsake={piece.keepsake()?.name}
         transform="translate({at.x} {at.y})"
       >
         <circle r="7.7"/>
-        <g class="thing" transform="scale(0.17)"><KeepsakeArt keepsake={piece.keepsake}/></g>
+        <g class="thing" transform="scale(0.17)"><ThingArt thing={piece.thing}/></g>
       </g>
     }
     if blaze.stage == :hatched {
@@ -39,11 +39,11 @@ pub view BurningNest(blaze: Blaze) {
 view Fire(blaze: Blaze) {
   <g class="fire">
     <g transform="translate(50 58) scale(1.25)"><Flames/></g>
-    for piece in blaze.alight key piece.keepsake {
+    for piece in blaze.alight key piece.place {
       at = middle_of(piece.place)
       <g transform="translate({at.x} {at.y})">
-        <g transform="translate(0 7) scale({0.7 + F64(piece.keepsake.heat) * 0.1})"><Flames/></g>
-        <g class="silhouette" transform="scale(0.15)"><KeepsakeArt keepsake={piece.keepsake}/></g>
+        <g transform="translate(0 7) scale({0.7 + F64(piece.heat()) * 0.1})"><Flames/></g>
+        <g class="silhouette" transform="scale(0.15)"><ThingArt thing={piece.thing}/></g>
       </g>
     }
   </g>
@@ -57,9 +57,10 @@ view Fire(blaze: Blaze) {
 view Smoke(blaze: Blaze) {
   inherited = blaze.bird.inheritance()
 
-  for piece in blaze.alight key piece.keepsake {
+  for piece in blaze.alight key piece.place {
     at = middle_of(piece.place)
-    for order, lesson in blaze.bird.memory.lessons_in(piece.keepsake) key lesson {
+    keepsake = piece.keepsake() else continue
+    for order, lesson in blaze.bird.memory.lessons_in(keepsake) key lesson {
       if inherited.knows(lesson) { continue }
       <g transform="translate({at.x - 3.0} {at.y - 3.0}) scale(0.25)">
         <g

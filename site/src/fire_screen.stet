@@ -4,14 +4,14 @@ import ./lesson_map { FateMap }
 import ./nest_panels { WarmthGauge }
 import ./pyre { Blaze }
 import ./rules/memory { Memory }
-import ./words { keepsake_titles, lesson_titles, subject }
+import ./words { keepsake_titles, lesson_titles, subject, thing_title }
 
 fn commentary(blaze: Blaze) -> Text {
   if blaze.stage == :sinking { return "The flames turn blue, and sink back." }
   if blaze.stage == :hatching { return "Something is tapping." }
   latest =
     blaze.alight.last() else return "{subject(blaze.bird)} settles on the egg, and begins to shine."
-  "The {latest.keepsake.title} catches."
+  "The {thing_title(latest.thing)} catches."
 }
 
 pub view FireScreen(blaze: Blaze, on.meet) {

@@ -66,7 +66,7 @@ pub helper keepers_hand() {
   }
 }
 
-fn keepsake_at(place: Place) -> Keepsake? { game.bird.forecast().piece_at(place)?.keepsake }
+fn keepsake_at(place: Place) -> Keepsake? { game.bird.forecast().piece_at(place)?.keepsake() }
 
 fn target(dragged_to: Point?) -> Place? { place_at(try dragged_to) }
 

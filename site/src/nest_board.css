@@ -38,7 +38,7 @@ line.hot { stroke: var(--ember); stroke-width: 1.1; }
 .piece.wished { outline: 0.9cqw solid var(--wish); outline-offset: 0.3cqw; }
 .piece.held { z-index: 1; scale: 1.14; box-shadow: 0 0 0 0.5cqw var(--ink), 0 1.5cqw 3cqw #000; }
 .piece.dragged { transition: scale 0.2s, border-color 0.3s; }
-.piece :global(.keepsake) { width: 9.6cqw; height: 9.6cqw; }
+.piece :global(.thing-icon) { width: 9.6cqw; height: 9.6cqw; }
 
 .tags, .numbers { position: absolute; display: flex; }
 

@@ -1,25 +1,25 @@
 // The nest, with a button for each place and the keepsakes drawn over them.
 import icons { Icon }
 import ./art/bird { Bird }
-import ./art/keepsake_art { KeepsakeIcon }
 import ./art/lesson_icons { icon_of }
 import ./art/nest_art { Egg, Twigs, middle_of }
+import ./art/thing_art { ThingIcon }
 import ./hand { keepers_hand }
 import ./rules/fire { Fire, Piece, heat_at }
 import ./rules/lessons { Lesson }
 import ./rules/nest { Place, are_touching, hour_of, is_inner, place_count }
 import ./rules/phoenix { Phoenix }
-import ./words { lesson_titles }
+import ./words { lesson_titles, thing_title }
 
 fn describe(place: Place, fire: Fire) -> Text {
   hour = if hour_of(place) == 0 { 12 } else { hour_of(place) }
   position = "{if is_inner(place) { "Inner" } else { "Outer" }} ring, {hour} o'clock"
   piece = fire.piece_at(place) else return "{position}: a gap"
-  "{position}: {piece.keepsake.title}, which {if fire.spares(piece.keepsake) { "is spared" } else { "burns" }}"
+  "{position}: {thing_title(piece.thing)}, which {if fire.spared.has(piece) { "is spared" } else { "burns" }}"
 }
 
 fn tip(bird: Phoenix, piece: Piece?) -> Text? {
-  keepsake = try piece?.keepsake
+  keepsake = try piece?.keepsake()
   "The {keepsake.title} holds {lesson_titles(bird.memory.lessons_in(keepsake))}"
 }
 
@@ -58,15 +58,16 @@ pub view NestBoard(bird: Phoenix, hand: keepers_hand, wished: [Lesson]) {
         if @fire.piece_at(place) is none and heat > 0 { "{heat} heat" }
       </button>
     }
-    for piece in bird.pieces() key piece.keepsake {
-      dragged_to = if hand.held == piece.keepsake { hand.dragged_to } else { none }
+    for piece in bird.pieces() key piece.thing {
+      keepsake = piece.keepsake() else continue
+      dragged_to = if hand.held == keepsake { hand.dragged_to } else { none }
       at = dragged_to else middle_of(piece.place)
       <div
-        id={piece.keepsake.name}
+        id={keepsake.name}
         class="piece"
-        class.spared={@fire.spares(piece.keepsake)}
-        class.wished={bird.memory.links_any(wished, piece.keepsake)}
-        class.held={hand.held == piece.keepsake}
+        class.spared={@fire.spares(keepsake)}
+        class.wished={bird.memory.links_any(wished, keepsake)}
+        class.held={hand.held == keepsake}
         class.dragged={dragged_to is not none}
         style.left="{at.x}%"
         style.top="{at.y}%"
@@ -74,7 +75,7 @@ pub view NestBoard(bird: Phoenix, hand: keepers_hand, wished: [Lesson]) {
         <PieceFace
           piece={piece}
           heat={heat_at(piece.place, @fire.burned)}
-          lessons={bird.memory.lessons_in(piece.keepsake)}
+          lessons={bird.memory.lessons_in(keepsake)}
         />
       </div>
     }
@@ -104,9 +105,9 @@ view PieceFace(piece: Piece, heat: Int, lessons: [Lesson]) {
       <span data-lesson={lesson.name}><Icon name={icon_of(lesson)}/></span>
     }
   </span>
-  <KeepsakeIcon keepsake={piece.keepsake}/>
+  <ThingIcon thing={piece.thing}/>
   <span class="numbers">
     <span class="exposure"><Icon name={icons.shield}/>"{heat}/{piece.catches_at}"</span>
-    <span class="output"><Icon name={icons.flame}/>"{piece.keepsake.heat}"</span>
+    <span class="output"><Icon name={icons.flame}/>"{piece.heat()}"</span>
   </span>
 }

@@ -44,7 +44,9 @@ pub view Rooftop(on.nest) {
   }
 
   <main class="screen">
-    <section id="stage" class="stage pinned" tabindex="-1"><Scene bird={game.bird} wished={@wished}/></section>
+    <section id="stage" class="stage pinned" tabindex="-1">
+      <Scene bird={game.bird} wished={@wished}/>
+    </section>
     <WishList
       wishes={game.bird.wishes()}
       chosen={@wish}

@@ -41,9 +41,13 @@ pub view Scene(bird: Phoenix, wished: [Lesson]) {
     <Land visits={bird.visits}/>
     <Cat is_startled={@step == :tag}/>
     if show.beat is some(beat) and beat.guest is some(guest) {
-      <g transform="translate(565 394)"><Visitor key={guest} guest={guest} has_gift={beat.has_gift}/></g>
+      <g transform="translate(565 394)">
+        <Visitor key={guest} guest={guest} has_gift={beat.has_gift}/>
+      </g>
     }
-    if bird.is_celebrated() and not show.are_guests_due { <Celebration has_fireworks={bird.visits == 0}/> }
+    if bird.is_celebrated() and not show.are_guests_due {
+      <Celebration has_fireworks={bird.visits == 0}/>
+    }
     <Garland memory={bird.memory} wished={wished}/>
     <g transform="translate(396 319)">
       match show.pose {
@@ -54,7 +58,9 @@ pub view Scene(bird: Phoenix, wished: [Lesson]) {
     </g>
     <Palm visits={bird.visits}/>
   </svg>
-  if show.are_guests_due { <button class="small skip" on.click={show.stop()}>"Skip the guests"</button> }
+  if show.are_guests_due {
+    <button class="small skip" on.click={show.stop()}>"Skip the guests"</button>
+  }
   <p class="caption" role="status">{show.beat?.caption else mood(bird)}</p>
 }
 

@@ -16,7 +16,13 @@ pub table Pace | time: Duration {
 }
 
 // `guest` is whoever has come to watch, and `has_gift` says that it's leaving a lump.
-pub data Beat { pose: Pose, caption: Text, pace: Pace = :slow, guest: Guest? = none, has_gift: Bool = false }
+pub data Beat {
+  pose: Pose,
+  caption: Text,
+  pace: Pace = :slow,
+  guest: Guest? = none,
+  has_gift: Bool = false,
+}
 
 // The bird never shows a step unless it knows that and all that leads up to it, and never
 // hesitates at one that it knows.
@@ -46,7 +52,11 @@ pub fn performance(bird: Phoenix, trick: Lesson) -> List<Beat> {
   tried = bird.memory.attempt(trick)
   var beats = tried.performed.map(step => step_beat(bird, step, trick))
   beats.push(match tried.hesitates_at {
-    some(missing) => Beat { pose: :hesitating(missing), caption: hesitation(bird, missing, trick), pace: :grand }
+    some(missing) => Beat {
+      pose: :hesitating(missing),
+      caption: hesitation(bird, missing, trick),
+      pace: :grand,
+    }
     none => Beat {
       pose: :resting,
       caption: "{subject(bird)} knows every step of “{trick.title}”, and preens.",
@@ -101,7 +111,12 @@ pub fn guests(bird: Phoenix) -> List<Beat> {
 
   wishes = bird.wishes_at_hatching()
   if wishes.is_empty() { return [] }
-  caption = if bird.is_celebrated() { mood(bird) } else { "The guests will be back when the next egg hatches." }
+  caption = if bird.is_celebrated() {
+    mood(bird)
+  } else {
+    "The guests will be back when the next egg hatches."
+  }
+
   wishes.flat_map(wish => audience(bird, wish)) + [Beat { pose: :resting, caption }]
 }
 

@@ -1,4 +1,5 @@
 // The game's sentences.
+import ./rules/fire { Thing }
 import ./rules/keepsakes { Keepsake }
 import ./rules/lessons { Lesson }
 import ./rules/names { Names }
@@ -26,6 +27,13 @@ pub fn lesson_titles(lessons: [Lesson]) -> Text {
 
 pub fn keepsake_titles(keepsakes: [Keepsake]) -> Text {
   listed(keepsakes.map(keepsake => "the {keepsake.title}"))
+}
+
+pub fn thing_title(thing: Thing) -> Str {
+  match thing {
+    :keepsake(keepsake) => keepsake.title
+    :lump => "lump of frankincense"
+  }
 }
 
 pub table blurb(lesson: Lesson) -> Str {

@@ -9,27 +9,43 @@ pub const phoenix_flame = 2
 
 pub const warmth_to_hatch = 30
 
-// A keepsake as it lies in the nest.
-pub data Piece { keepsake: Keepsake, place: Place, catches_at: Heat }
+// What can lie in the nest. A lump of frankincense never wears, and holds no memory.
+pub type Thing = keepsake(Keepsake) | lump
+
+pub const lump_catches_at = 2
+pub const lump_heat = 5
+
+// A thing as it lies in the nest.
+pub data Piece { thing: Thing, place: Place, catches_at: Heat }
 
 // `burned` is in the order that they caught.
 pub data Fire { burned: List<Piece>, spared: List<Piece> }
 
-// A nest that would hatch the egg but spare nothing is too fierce.
+// A nest that would hatch the egg but spare no keepsake is too fierce.
 pub type Verdict = too_cool | too_fierce | hatches
+
+pub fn lump_at(place: Place) -> Piece { Piece { thing: :lump, place, catches_at: lump_catches_at } }
+
+pub fn Piece.keepsake(self) -> Keepsake? {
+  if @thing is :keepsake(keepsake) { keepsake } else { none }
+}
+
+pub fn Piece.heat(self) -> Heat {
+  match @thing {
+    :keepsake(keepsake) => keepsake.heat
+    :lump => lump_heat
+  }
+}
 
 // What a piece gives the egg if it burns.
 pub fn Piece.warmth(self) -> Int {
-  @keepsake.heat * if is_inner(@place) { 2 } else { 1 }
+  @heat() * if is_inner(@place) { 2 } else { 1 }
 }
 
 pub fn heat_at(place: Place, burning: [Piece]) -> Int {
   from_phoenix = if is_inner(place) { phoenix_flame } else { 0 }
-  from_phoenix + burning.sum(piece => if are_touching(place, piece.place) {
-    Int(piece.keepsake.heat)
-  } else {
-    0
-  })
+  from_phoenix
+    + burning.sum(piece => if are_touching(place, piece.place) { Int(piece.heat()) } else { 0 })
 }
 
 fn Piece.catches_from(self, burning: [Piece]) -> Bool { heat_at(@place, burning) >= @catches_at }
@@ -60,9 +76,7 @@ pub fn burn(pieces: [Piece]) -> Fire {
   Fire { burned, spared }
 }
 
-spec fn is_same_thing(a: Piece, b: Piece) -> Bool {
-  a.keepsake == b.keepsake and a.place == b.place
-}
+spec fn is_same_thing(a: Piece, b: Piece) -> Bool { a.thing == b.thing and a.place == b.place }
 
 spec fn is_among(few: [Piece], many: [Piece]) -> Bool {
   every piece in few {
@@ -87,7 +101,15 @@ pub proof fn wear_never_cools(pieces: [Piece], worn: [Piece]) {
 
 pub fn Fire.warmth(self) -> Int { @burned.sum(piece => piece.warmth()) }
 
-pub fn Fire.survivors(self) -> List<Keepsake> { @spared.map(piece => piece.keepsake) }
+pub fn Fire.survivors(self) -> List<Keepsake> {
+  claim every keepsake: Keepsake {
+    result.has(keepsake) == @spared.any(piece => piece.keepsake() == keepsake)
+  }
+
+  @spared.filter_map(piece => piece.keepsake())
+}
+
+pub fn Fire.lumps_burned(self) -> Int { @burned.count(piece => piece.thing == :lump) }
 
 pub fn Fire.spares(self, keepsake: Keepsake) -> Bool { @survivors().has(keepsake) }
 
@@ -103,7 +125,7 @@ pub fn Fire.piece_at(self, place: Place) -> Piece? {
 pub fn Fire.verdict(self) -> Verdict {
   if @warmth() < warmth_to_hatch {
     :too_cool
-  } else if @spared.is_empty() {
+  } else if @survivors().is_empty() {
     :too_fierce
   } else {
     :hatches

@@ -1,12 +1,16 @@
 import ./shelter
 
 fn laid(things: [(Keepsake, Place)]) -> List<Piece> {
-  things.map(((keepsake, place)) => Piece { keepsake, place, catches_at: keepsake.catches_at })
+  things.map(((keepsake, place)) => Piece {
+    thing: :keepsake(keepsake),
+    place,
+    catches_at: keepsake.catches_at,
+  })
 }
 
 test "the fire runs along what touches, and stops at a gap" {
   fire = burn(laid([(:lavender, 9), (:feather, 7), (:ribbon, 6), (:cinnamon, 0)]))
-  expect fire.burned.map(piece => piece.keepsake) == [:cinnamon, :feather, :ribbon]
+  expect fire.burned.filter_map(piece => piece.keepsake()) == [:cinnamon, :feather, :ribbon]
   expect fire.survivors() == [:lavender]
   expect fire.warmth() == 3 * 2 + 2 + 2
 }
@@ -27,6 +31,21 @@ test "the egg hatches at 30 warmth, if something is spared" {
   expect burn(laid(hearth + [(:mitten, 11), (:yarn, 6)])).warmth() == 30
   expect burn(laid(hearth + [(:mitten, 11), (:yarn, 6)])).verdict() == :hatches
   expect burn(laid(hearth + [(:mitten, 11)])).verdict() == :too_fierce
+}
+
+test "a lump catches at 2, and gives 5 heat to what it touches and to the egg" {
+  expect burn(laid([(:ribbon, 0), (:acorn, 8)]) + [lump_at(7)]).warmth() == 2 * 2 + 5 + 2
+  expect burn(laid([(:bell, 6)]) + [lump_at(0)]).survivors() == [:bell]
+  expect burn([lump_at(0), lump_at(1), lump_at(12)]).warmth() == 20
+
+  // The bell catches from the phoenix and the first lump, but gives only 1 to the second.
+  expect burn(laid([(:bell, 1)]) + [lump_at(0), lump_at(8)]).spared == [lump_at(8)]
+}
+
+test "a nest that spares only lumps spares nothing" {
+  hearth = [lump_at(2), lump_at(3)] + laid([(:myrrh, 1), (:candle, 4)])
+  expect burn(hearth + [lump_at(6)]).verdict() == :too_fierce
+  expect burn(hearth + laid([(:yarn, 6)])).verdict() == :hatches
 }
 
 // A life ends with 12 to 14 keepsakes, and this runs the fire for every such set of new ones.

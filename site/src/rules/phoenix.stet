@@ -141,7 +141,9 @@ pub fn Phoenix.wishes_at_hatching(self) -> List<Wish> {
 }
 
 // Whether the fire that it hatched from granted the twelfth wish.
-pub fn Phoenix.is_celebrated(self) -> Bool { @wishes().is_empty() and not @wishes_at_hatching().is_empty() }
+pub fn Phoenix.is_celebrated(self) -> Bool {
+  @wishes().is_empty() and not @wishes_at_hatching().is_empty()
+}
 
 pub fn Phoenix.present(self) -> List<Keepsake> {
   claim result.size == if @visits < 12 { 3 } else { 0 }
@@ -218,22 +220,25 @@ pub fn Phoenix.fires_survived(self, keepsake: Keepsake) -> Int {
 }
 
 pub fn Phoenix.piece(self, keepsake: Keepsake) -> Piece {
-  claim result.keepsake == keepsake and result.place == @nest.place_of(keepsake)
+  claim result.keepsake() == keepsake and result.place == @nest.place_of(keepsake)
   claim result.catches_at <= keepsake.catches_at
   claim if @life() == 1 { result.catches_at == keepsake.catches_at }
 
   catches_at = keepsake.catches_after(@fires_survived(keepsake))
-  Piece { keepsake, place: @nest.place_of(keepsake), catches_at }
+  Piece { thing: :keepsake(keepsake), place: @nest.place_of(keepsake), catches_at }
+}
+
+spec fn Phoenix.has_piece(self, piece: Piece) -> Bool {
+  piece.thing is :keepsake(keepsake) and @memory.is_tied_to(keepsake) and piece == @piece(keepsake)
 }
 
 // Everything that holds a memory is in the nest, and nothing else is.
 pub fn Phoenix.pieces(self) -> List<Piece> {
   claim every keepsake: Keepsake {
-    result.any(piece => piece.keepsake == keepsake) == @memory.is_tied_to(keepsake)
+    result.any(piece => piece.keepsake() == keepsake) == @memory.is_tied_to(keepsake)
   }
 
-  claim every piece in result { piece.place == @nest.place_of(piece.keepsake) }
-  claim result.all_distinct(piece => piece.keepsake)
+  claim every piece in result { @has_piece(piece) }
   claim result.all_distinct(piece => piece.place)
 
   @memory.keepsakes().map(keepsake => @piece(keepsake))
@@ -241,23 +246,21 @@ pub fn Phoenix.pieces(self) -> List<Piece> {
 
 // The fire that lighting the nest would make.
 pub fn Phoenix.forecast(self) -> Fire {
-  // Whatever holds a memory either burns or is spared, and nothing else is spared.
+  // Whatever holds a memory either burns or is spared.
   claim every tie in @memory.ties {
-    result.burned.any(piece => piece.keepsake == tie.keepsake)
-      or result.spared.any(piece => piece.keepsake == tie.keepsake)
+    result.burned.any(piece => piece.keepsake() == tie.keepsake)
+      or result.spared.any(piece => piece.keepsake() == tie.keepsake)
   }
 
-  claim every piece in result.spared { @memory.is_tied_to(piece.keepsake) }
-
   // It's the fire of this very nest, with each keepsake as worn as it is.
-  claim every piece in result.burned { piece == @piece(piece.keepsake) }
-  claim every piece in result.spared { piece == @piece(piece.keepsake) }
+  claim every piece in result.burned { @has_piece(piece) }
+  claim every piece in result.spared { @has_piece(piece) }
 
   claim result == fire.burn(@pieces())
   claim are_different(result.survivors())
 
   blaze = fire.burn(@pieces())
-  proof permutation_distinct(blaze.burned + blaze.spared, @pieces(), piece => piece.keepsake)
+  proof permutation_distinct(blaze.burned + blaze.spared, @pieces(), piece => piece.place)
   blaze
 }
 
@@ -294,7 +297,7 @@ pub fn Phoenix.light(edit self, seed: Int) -> Verdict {
   claim if not has_hatched { identical(self, old self) }
 
   claim if succeeds {
-    has_hatched == (blaze.warmth() >= 30 and not blaze.spared.is_empty())
+    has_hatched == (blaze.warmth() >= 30 and blaze.spared.any(piece => piece.thing != :lump))
   }
 
   claim if has_hatched { @visits == 0 and @life() == old @life() + 1 }
@@ -313,7 +316,9 @@ pub fn Phoenix.light(edit self, seed: Int) -> Verdict {
   // A memory survives exactly when an object tied to it survives the fire.
   claim if has_hatched {
     every lesson: Lesson {
-      @memory.knows(lesson) == blaze.spared.any(piece => old @memory.links(lesson, piece.keepsake))
+      @memory.knows(lesson) == blaze.spared.any(
+        piece => piece.thing is :keepsake(keepsake) and old @memory.links(lesson, keepsake)
+      )
     }
   }
 
@@ -350,12 +355,13 @@ pub fn Phoenix.light(edit self, seed: Int) -> Verdict {
 
   claim if has_hatched { @wishes_at_hatching() == old @wishes() }
   claim if has_hatched {
-    @is_celebrated() == (Wish.all.all(wish => granted_in(@past).has(wish)) and not ended.granted.is_empty())
+    @is_celebrated()
+      == (Wish.all.all(wish => granted_in(@past).has(wish)) and not ended.granted.is_empty())
   }
 
   // A memory is never lost unless all that held it burned, and a chick never hatches with nothing.
   claim every tie in old @memory.ties {
-    @memory.ties.has(tie) or blaze.burned.any(piece => piece.keepsake == tie.keepsake)
+    @memory.ties.has(tie) or blaze.burned.any(piece => piece.keepsake() == tie.keepsake)
   }
 
   claim if has_hatched { not @memory.ties.is_empty() }
@@ -366,12 +372,11 @@ pub fn Phoenix.light(edit self, seed: Int) -> Verdict {
   if not @is_old() { fail Refusal.too_young }
   burning = @forecast()
   if burning.verdict() == :hatches {
-    prove burning.survivors().has(burning.spared[0].keepsake)
     @hatch(burning.survivors(), @promised(), seed)
 
     // A tie comes through if its keepsake does.
     prove every tie in old @memory.ties {
-      if burning.spared.any(piece => piece.keepsake == tie.keepsake) {
+      if burning.spared.any(piece => piece.keepsake() == tie.keepsake) {
         burning.survivors().has(tie.keepsake)
       }
     }
@@ -381,7 +386,7 @@ pub fn Phoenix.light(edit self, seed: Int) -> Verdict {
     }
 
     // The first thing that's spared shows that the chick has a memory.
-    prove @memory.is_tied_to(burning.spared[0].keepsake)
+    prove @memory.is_tied_to(burning.survivors()[0])
   }
 
   burning.verdict()

@@ -43,16 +43,17 @@ fn fuel_from(keepsakes: [Keepsake], treasure: Keepsake) -> List<Keepsake> {
 // hatches the egg and spares the treasure.
 pub proof fn always_hatches(treasure: Keepsake, gathered: [Keepsake], pieces: [Piece]) {
   require are_different(gathered), 12 <= gathered.size <= 14, gathered.has(treasure)
-  require every keepsake in gathered { pieces.any(piece => piece.keepsake == keepsake) }
+  require every keepsake in gathered { pieces.any(piece => piece.keepsake() == keepsake) }
   require every piece in pieces {
-    gathered.has(piece.keepsake)
-      and piece.place == sheltering(treasure, gathered).place_of(piece.keepsake)
-      and piece.catches_at <= piece.keepsake.catches_at
+    piece.thing is :keepsake(keepsake)
+      and gathered.has(keepsake)
+      and piece.place == sheltering(treasure, gathered).place_of(keepsake)
+      and piece.catches_at <= keepsake.catches_at
   }
 
   claim fire.burn(pieces).verdict() == :hatches
   claim fire.burn(pieces).spares(treasure)
-    and not fire.burn(pieces).burned.any(piece => piece.keepsake == treasure)
+    and not fire.burn(pieces).burned.any(piece => piece.keepsake() == treasure)
 
   fuel = fuel_from(gathered, treasure)
   blaze = fire.burn(pieces)

@@ -19,7 +19,7 @@ proof fn catches_too(burned: [Piece], worn: [Piece]) {
     adds_up_to_no_more(
       before,
       burn(worn).burned,
-      piece => if are_touching(last.place, piece.place) { Int(piece.keepsake.heat) } else { 0 },
+      piece => if are_touching(last.place, piece.place) { Int(piece.heat()) } else { 0 },
     )
     prove heat_at(last.place, burn(worn).burned) >= last.catches_at
   }

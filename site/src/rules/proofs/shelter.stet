@@ -18,7 +18,7 @@ spec fn is_best_first(fuel: [Keepsake]) -> Bool {
 spec fn given_at(place: Place, burned: [Piece]) -> Int {
   claim result >= 0
 
-  burned.sum(piece => if piece.place == place { Int(piece.keepsake.heat) } else { 0 })
+  burned.sum(piece => if piece.place == place { Int(piece.heat()) } else { 0 })
 }
 
 // The keepsake has burned at that place, or else it didn't get enough heat to light a new one.
@@ -28,7 +28,9 @@ spec fn has_settled(keepsake: Keepsake, place: Place, burned: [Piece]) -> Bool {
 
 proof fn settles(pieces: [Piece], keepsake: Keepsake, place: Place) {
   require any piece in pieces {
-    piece.keepsake == keepsake and piece.place == place and piece.catches_at <= keepsake.catches_at
+    piece.keepsake() == keepsake
+      and piece.place == place
+      and piece.catches_at <= keepsake.catches_at
   }
 
   claim has_settled(keepsake, place, fire.burn(pieces).burned)
@@ -36,10 +38,10 @@ proof fn settles(pieces: [Piece], keepsake: Keepsake, place: Place) {
 
 proof fn spares_what_nothing_touches(pieces: [Piece], treasure: Keepsake, place: Place) {
   require not is_inner(place), every piece in pieces { not are_touching(place, piece.place) }
-  require pieces.any(piece => piece.keepsake == treasure)
-  require every piece in pieces { piece.keepsake != treasure or piece.place == place }
+  require pieces.any(piece => piece.keepsake() == treasure)
+  require every piece in pieces { piece.keepsake() != treasure or piece.place == place }
   claim fire.burn(pieces).spares(treasure)
-    and not fire.burn(pieces).burned.any(piece => piece.keepsake == treasure)
+    and not fire.burn(pieces).burned.any(piece => piece.keepsake() == treasure)
 
   burned = fire.burn(pieces).burned
   prove every piece in burned { not are_touching(place, piece.place) }
