@@ -72,7 +72,9 @@ pub fn undo_move() {
   var nest = copy @bird.nest
   if not @earlier_nests.undo(edit nest) { return }
   restored = nest
-  _ = change(@bird, it => it.nest = restored)
+  _ = change(@bird, it => it.restore(restored)) catch _ {
+    panic("Undo had a nest from another night")
+  }
 }
 
 // These two wait for a yes, so they're given the bird that the keeper was asked about.

@@ -1,7 +1,8 @@
 import json
 import ./lessons { Lesson }
+import ./nest { Place }
 import ./phoenix { Phoenix }
-import ./saves { Save, save_of }
+import ./saves { Save, all_knowing, save_of }
 import ./wishes { Wish }
 
 // In its third life, the bell and the shell are heirlooms, and it has had three visits.
@@ -16,6 +17,11 @@ fn save_granting(first: [Wish], second: [Wish]) -> Save {
     save_of([], past: [[(:spark, :bell), (:smoke_ring, :shell), (:juggle, :top)], [(:hop, :bell)]])
   save.past[0].granted = first
   save.past[1].granted = second
+  save
+}
+
+fn with_lump(take save: Save, place: Place) -> Save {
+  if save.nest.lumps.is_empty() { save.nest.add_lump(place) }
   save
 }
 
@@ -48,6 +54,11 @@ type Flaw =
   | wish_out_of_turn
   | wish_granted_twice_by_one_fire
   | wish_granted_by_two_fires
+  | lump_burned_but_never_given
+  | lump_laid_but_never_given
+  | lump_laid_and_burned
+  | lump_laid_too_early
+  | lump_on_a_keepsake
 
 fn spoiled(flaw: Flaw) -> Save {
   var save = sound_save()
@@ -96,6 +107,14 @@ fn spoiled(flaw: Flaw) -> Save {
     :wish_out_of_turn => save = save_granting([], [:juggle])
     :wish_granted_twice_by_one_fire => save = save_granting([:smoke_ring, :smoke_ring], [])
     :wish_granted_by_two_fires => save = save_granting([:smoke_ring], [:smoke_ring])
+    :lump_burned_but_never_given => save.past[1].lumps_burned = 1
+    :lump_laid_but_never_given => save = with_lump(all_knowing(), 13)
+    :lump_laid_and_burned => {
+      save = with_lump(all_knowing(grants: [[:your_name], []]), 13)
+      save.past[24].lumps_burned = 1
+    }
+    :lump_laid_too_early => save = with_lump(save_granting([:smoke_ring], []), 0)
+    :lump_on_a_keepsake => save = with_lump(all_knowing(grants: [[:your_name]]), 0)
   }
 
   save
@@ -104,6 +123,7 @@ fn spoiled(flaw: Flaw) -> Save {
 test "a saved game that breaks any one rule of play is refused" {
   expect sound_save().read() is not none
   expect save_granting([:smoke_ring], [:juggle]).read() is not none
+  expect with_lump(all_knowing(grants: [[:your_name]]), 13).read() is not none
   expect spoiled(each(Flaw.all)).read() is none
 }
 
@@ -114,8 +134,9 @@ test "a game that the first version saved is still read, with nothing lost" {
   text = earlier_save.utf8_lossy().trim()
   bird = json.try_decode<Phoenix>(text) else panic("it was refused")
   expect (bird.life(), bird.visits) == (3, 4)
-  expect bird.wishes() == [:your_name, :smoke_ring, :lullaby]
+  expect bird.wishes() == [:your_name, :smoke_ring, :lullaby] and bird.jar() == 0
 
   // It's written back with the fields that have been added since, and those are empty.
-  expect json.encode(bird).replace(`,"granted":[]`, "") == text
+  expect json.encode(bird).replace(`,"granted":[],"lumps_burned":0`, "").replace(`,"lumps":[]`, "")
+    == text
 }

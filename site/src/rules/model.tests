@@ -1,11 +1,13 @@
 // Plays generated games beside a plain model, which is written from README.md. It checks what the
 // proofs take as given: each keepsake's numbers, and how heat and warmth add up.
+import json
 import random
 import ./fire { Verdict }
 import ./keepsakes { Keepsake }
 import ./lessons { Lesson }
 import ./nest { Place }
 import ./phoenix { Phoenix }
+import ./saves { save_of }
 import ./wishes { Prospect }
 
 // These two are in the order of `Keepsake.all`.
@@ -47,20 +49,67 @@ data Thing {
   is_alight: Bool = false,
 }
 
-// Lights the things where the bird has laid them, and returns the egg's warmth.
-fn burn(edit things: List<Thing>, bird: Phoenix) -> Int {
+// The lumps of frankincense, and the places of those in the nest.
+data Incense { in_jar: Int = 0, laid: List<Place> = [] }
+
+// Lights the things where the bird has laid them, and returns the egg's warmth. The lumps that burn
+// are taken out of `lumps`.
+fn burn(edit things: List<Thing>, edit lumps: List<Place>, bird: Phoenix) -> Int {
   var heat = List.filled_by(18, place => if place < 6 { 2 } else { 0 }), warmth = 0
-  for _ in 0..things.size {
+  for _ in 0..18 {
     for edit thing in things {
-      (place, given) = (bird.nest.place_of(thing.keepsake), heat_given[Int(thing.keepsake)])
+      place = bird.nest.place_of(thing.keepsake)
       if thing.is_alight or heat[place] < thing.catches_at { continue }
       thing.is_alight = true
-      warmth += if place < 6 { 2 * given } else { given }
-      for neighbor in neighbors(place) { heat[neighbor] += given }
+      warmth += give_off(heat_given[Int(thing.keepsake)], place, edit heat)
+    }
+
+    if lumps.find_where(place => heat[place] >= 2) is some(at) {
+      warmth += give_off(5, lumps.remove(at), edit heat)
     }
   }
 
   warmth
+}
+
+fn give_off(given: Int, place: Place, edit heat: List<Int>) -> Int {
+  for neighbor in neighbors(place) { heat[neighbor] += given }
+  if place < 6 { 2 * given } else { given }
+}
+
+// Tries to lay, move or put back a lump in both, or to move a keepsake.
+fn rearrange(edit bird: Phoenix, things: [Thing], edit incense: Incense, edit rng: random.Rng) {
+  to: Place = rng.below(18)
+  occupant = things.first_where(thing => bird.nest.place_of(thing.keepsake) == to)
+  match rng.below(8) {
+    0 if not incense.laid.is_empty() => {
+      bird.return_lump(incense.laid.remove(rng.below(incense.laid.size)))
+      incense.in_jar += 1
+    }
+    1 if not incense.laid.is_empty() => {
+      at = rng.below(incense.laid.size)
+      bird.move_lump(incense.laid[at], to)
+      if occupant is some(thing) {
+        expect bird.nest.place_of(thing.keepsake) == incense.laid[at]
+      }
+
+      if not incense.laid.has(to) { incense.laid[at] = to }
+    }
+    2 => {
+      keepsake = things[rng.below(things.size)].keepsake
+      if incense.laid.find(to) is some(at) { incense.laid[at] = bird.nest.place_of(keepsake) }
+      bird.move(keepsake, to)
+    }
+    else => if incense.in_jar > 0
+        and incense.laid.size < 3
+        and occupant is none
+        and not incense.laid.has(to) {
+      bird.lay_lump(to)
+      incense = Incense { in_jar: incense.in_jar - 1, laid: incense.laid + [to] }
+    } else {
+      expect bird.lay_lump(to) fails _
+    }
+  }
 }
 
 // Makes a visit in both, and prefers an heirloom, so that some take a memory in every life.
@@ -91,9 +140,15 @@ fn first_gap(wish: Lesson, things: [Thing]) -> Lesson? {
 }
 
 // Lights the nest in both, and returns whether the egg hatched.
-fn light(edit bird: Phoenix, edit things: List<Thing>, edit guests: Guests, seed: Int) -> Bool {
-  var tried = copy things
-  warmth = burn(edit tried, bird)
+fn light(
+  edit bird: Phoenix,
+  edit things: List<Thing>,
+  edit guests: Guests,
+  edit incense: Incense,
+  seed: Int,
+) -> Bool {
+  var tried = copy things, unburned = copy incense.laid
+  warmth = burn(edit tried, edit unburned, bird)
   spared = tried.filter(thing => not thing.is_alight)
   verdict: Verdict = if warmth < 30 {
     :too_cool
@@ -113,8 +168,11 @@ fn light(edit bird: Phoenix, edit things: List<Thing>, edit guests: Guests, seed
   expect bird.wishes().map(wish => bird.prospect(wish)) == foretold
   expect bird.light(seed) == verdict
   if verdict == :hatches {
+    incense = Incense { in_jar: incense.in_jar + unburned.size }
     for edit left in guests.waiting {
-      if not left.is_empty() and first_gap(left[0], spared) is none { _ = left.remove(0) }
+      if left.is_empty() or first_gap(left[0], spared) is not none { continue }
+      _ = left.remove(0)
+      incense.in_jar += 1
     }
 
     things = spared.map(thing => Thing { ..thing, catches_at: max(1, thing.catches_at - 1) })
@@ -123,30 +181,67 @@ fn light(edit bird: Phoenix, edit things: List<Thing>, edit guests: Guests, seed
   verdict == :hatches
 }
 
-fn expect_alike(bird: Phoenix, things: [Thing], guests: Guests) {
+fn expect_alike(bird: Phoenix, things: [Thing], guests: Guests, incense: Incense) {
+  expect (bird.jar(), bird.nest.lumps.sorted()) == (incense.in_jar, incense.laid.sorted())
   expect bird.wishes().map(wish => wish.lesson) == guests.asking()
-  expect bird.pieces().size == things.size
+  expect bird.pieces().size == things.size + incense.laid.size
   for thing in things {
     expect bird.piece(thing.keepsake).catches_at == thing.catches_at
     expect bird.memory.lessons_in(thing.keepsake) == Lesson.all.filter(it => thing.lessons.has(it))
   }
 }
 
-test "eight lives go just as they do in a plain model" (seed: Int) {
-  var bird = Phoenix(seed), things = List<Thing>(), guests = Guests {}, rng = random.new(seed)
+// Plays eight lives in both, and returns the bird at their end. Random play grants few wishes, so
+// it can begin with a worn bell that holds every lesson.
+fn play(seed: Int, knows_all: Bool) -> Phoenix {
+  var bird = Phoenix(seed), things = List<Thing>(), rng = random.new(seed)
+  if knows_all {
+    past = Lesson.all.map(lesson => List.filled(1, (lesson, Keepsake.bell)))
+    bird = save_of([], past: past).read() else panic("it was refused")
+    things = [Thing { keepsake: :bell, lessons: Lesson.all, catches_at: 1 }]
+  }
+
+  var guests = Guests {}, incense = Incense {}
   for _ in 0..8 {
     for _ in 0..12 {
       visit(edit bird, edit things, edit rng)
-      expect_alike(bird, things, guests)
+      expect_alike(bird, things, guests, incense)
     }
 
-    // The heap is lit as it lies, and then rebuilt round the oldest thing if that doesn't do.
-    if not light(edit bird, edit things, edit guests, rng.below(1000)) {
-      expect_alike(bird, things, guests)
+    if rng.below(2) == 0 { bird.shelter(things[0].keepsake) }
+
+    for _ in 0..rng.below(24) {
+      (seen, nest) = (copy bird, copy bird.nest)
+      rearrange(edit bird, things, edit incense, edit rng)
+      expect_alike(bird, things, guests, incense)
+
+      // Undo can take back any of those.
+      var undone = copy bird
+      undone.restore(nest)
+      expect undone == seen
+    }
+
+    // The nest is lit as it lies, and then rebuilt round the oldest thing if that doesn't do.
+    if not light(edit bird, edit things, edit guests, edit incense, rng.below(1000)) {
+      expect_alike(bird, things, guests, incense)
       bird.shelter(things[0].keepsake)
-      expect light(edit bird, edit things, edit guests, rng.below(1000))
+      incense = Incense { in_jar: incense.in_jar + incense.laid.size }
+      expect light(edit bird, edit things, edit guests, edit incense, rng.below(1000))
     }
 
-    expect_alike(bird, things, guests)
+    expect_alike(bird, things, guests, incense)
+    expect json.try_decode<Phoenix>(json.encode(bird)) == bird
   }
+
+  bird
+}
+
+test "eight lives go just as they do in a plain model" (seed: Int, knows_all: Bool) {
+  _ = play(seed, knows_all)
+}
+
+test "those games do get as far as the last wishes, and fires with three lumps" {
+  lives = List.filled_by(100, seed => play(seed, true)).flat_map(bird => bird.past)
+  expect lives.any(life => life.granted.has(:sunrise))
+  expect lives.any(life => life.lumps_burned == 3)
 }

@@ -6,6 +6,9 @@ pub const inner_places = 6
 pub const outer_places = 12
 pub const place_count = inner_places + outer_places
 
+// The most lumps of frankincense that one nest can take.
+pub const most_lumps = 3
+
 // The inner ring comes first. Each ring is numbered clockwise from the top.
 pub type Place = Int where 0 <= it < place_count
 
@@ -36,12 +39,17 @@ spec fn are_neighbors(a: (Int, Int), b: (Int, Int)) -> Bool {
 }
 
 // Every keepsake has a place of its own, so that none can be left out of the fire. The place of one
-// that holds no memory is a gap.
-pub type Nest { places: List<Place> }
+// that holds no memory is a gap, unless `lumps` has a lump of frankincense there.
+pub type Nest { places: List<Place>, pub readonly lumps: List<Place> = [] }
   claim @places.size == Keepsake.all.size
   // allow(slow-guard): The claim above limits it to 18 places.
   claim every i, a in @places {
     every j, b in @places { i == j or a != b }
+  }
+  claim @lumps.size <= most_lumps
+  // allow(slow-guard): The claim above limits it to 3 lumps.
+  claim every i, a in @lumps {
+    every j, b in @lumps { i == j or a != b }
   }
 
 pub Nest is Json
@@ -49,6 +57,22 @@ pub Nest is Json
 pub fn Nest.new() -> Nest { Nest { places: List.filled_by(place_count, place => place) } }
 
 pub fn Nest.place_of(self, keepsake: Keepsake) -> Place { @places[Int(keepsake)] }
+
+// Where something that lies at `place` ends up when `a` and `b` are swapped.
+pub fn swapped(place: Place, a: Place, b: Place) -> Place {
+  if place == a { b } else if place == b { a } else { place }
+}
+
+pub fn Nest.swap(edit self, a: Place, b: Place) {
+  claim every keepsake: Keepsake {
+    @place_of(keepsake) == swapped(old @place_of(keepsake), a, b)
+  }
+
+  claim @lumps == old @lumps.map(place => swapped(place, a, b))
+
+  @places = @places.map(place => swapped(place, a, b))
+  @lumps = @lumps.map(place => swapped(place, a, b))
+}
 
 // Moves a keepsake, which changes places with whatever was there.
 pub fn Nest.move(edit self, keepsake: Keepsake, to: Place) {
@@ -60,6 +84,17 @@ pub fn Nest.move(edit self, keepsake: Keepsake, to: Place) {
     }
   }
 
-  if @places.find(to) is some(occupant) { @places[occupant] = @places[Int(keepsake)] }
-  @places[Int(keepsake)] = to
+  claim @lumps == old @lumps.map(place => swapped(place, old @place_of(keepsake), to))
+
+  @swap(@place_of(keepsake), to)
+}
+
+pub fn Nest.add_lump(edit self, place: Place) {
+  proved require @lumps.size < most_lumps and not @lumps.has(place)
+
+  @lumps.push(place)
+}
+
+pub fn Nest.remove_lump(edit self, place: Place) {
+  if @lumps.find(place) is some(at) { _ = @lumps.remove(at) }
 }

@@ -12,6 +12,12 @@ test "touching goes both ways" {
   expect are_touching(a, b) == are_touching(b, a)
 }
 
+test "a saved nest is refused if it has two lumps in one place, or four in all" {
+  text = json.encode(Nest())
+  expect json.try_decode<Nest>(text.replace("[]", "[1,2,3]")) is not none
+  expect json.try_decode<Nest>(text.replace("[]", each("[1,1]", "[1,2,3,4]", "[18]"))) is none
+}
+
 test "a keepsake changes places with the one that it's moved onto" {
   var nest = Nest()
   nest.move(:cinnamon, 17)

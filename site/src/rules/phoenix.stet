@@ -1,7 +1,7 @@
 // One phoenix through all of its lives. Only the functions here can change it.
 import json { Json }
 import random
-import ./fire { Fire, Piece, Verdict }
+import ./fire { Fire, Piece, Verdict, lump_at }
 import ./history {
   are_different, are_each_once, has_earned_its_wishes, is_complete, is_dealt, is_lived,
 }
@@ -9,7 +9,7 @@ import ./keepsakes { Keepsake }
 import ./lessons { Lesson }
 import ./memory { LifeNumber, Memory, Tie }
 import ./names { Names }
-import ./nest { Nest, Place }
+import ./nest { Nest, Place, most_lumps, swapped }
 import ./shelter { always_hatches, sheltering }
 import ./wishes { Prospect, Wish, open_wishes }
 
@@ -21,17 +21,34 @@ pub const basket_size = visits_in_a_life + things_present - 1
 
 pub type Visits = Int where 0 <= it <= visits_in_a_life
 
-// A life that's over. `name` is none if the bird never knew one, and `granted` has the wishes that
-// its fire granted.
-pub data PastLife { name: Text?, memory: Memory, spared: List<Keepsake>, granted: List<Wish> = [] }
+pub type Lumps = Int where 0 <= it <= most_lumps
+
+// A life that's over. `name` is none if the bird never knew one, and the last three are what its
+// fire did.
+pub data PastLife {
+  name: Text?,
+  memory: Memory,
+  spared: List<Keepsake>,
+  granted: List<Wish> = [],
+  lumps_burned: Lumps = 0,
+}
+
 pub PastLife is Json
 
-pub type Refusal = life_is_over | not_present | beginning_unknown | too_young
+pub type Refusal =
+  | life_is_over
+  | not_present
+  | beginning_unknown
+  | too_young
+  | jar_is_empty
+  | too_many_lumps
+  | not_a_gap
+  | no_lump_there
 
 pub type Phoenix {
   pub readonly memory: Memory,
   pub readonly visits: Visits,
-  pub nest: Nest,
+  pub readonly nest: Nest,
   pub readonly past: List<PastLife>,
   pub names: Names,
 
@@ -56,6 +73,12 @@ pub type Phoenix {
   // allow(slow-guard): The claim above limits its inner loops to 12 wishes in all.
   claim every at in 0..@past.size { has_earned_its_wishes(@past[at], @past[..at]) }
 
+  // No lump is burned or laid that wasn't given. They lie only in gaps, and only on the last night.
+  claim burned_in(@past) + @nest.lumps.size <= granted_in(@past).size
+  claim @nest.lumps.is_empty() or @visits == visits_in_a_life
+  // allow(slow-guard): A nest has at most 3 lumps.
+  claim every tie in @memory.ties { not @nest.lumps.has(@nest.place_of(tie.keepsake)) }
+
   // Nothing rewrites a life that's over.
   claim every method { @past.starts_with(old @past) }
 
@@ -63,7 +86,7 @@ pub Phoenix is Json
 
 pub fn Phoenix.new(seed: Int) -> Phoenix {
   claim result.visits == 0 and result.memory.ties.is_empty() and result.past.is_empty()
-  claim result.wishes() == [:your_name, :smoke_ring, :lullaby]
+  claim result.wishes() == [:your_name, :smoke_ring, :lullaby] and result.jar() == 0
 
   (basket, heap) = deal(Memory {}, seed)
   Phoenix { memory: Memory {}, visits: 0, nest: heap, past: [], names: Names {}, basket }
@@ -81,7 +104,7 @@ pub proof fn has_a_keepsake_for_each_visit(bird: Phoenix) {
 // Fills a life's basket, which always has the heirlooms in it, and heaps up its nest at random.
 fn deal(inherited: Memory, seed: Int) -> (List<Keepsake>, Nest) {
   proved require inherited.keepsakes().size <= basket_size
-  claim result.0.size == basket_size and are_different(result.0)
+  claim result.0.size == basket_size and are_different(result.0) and result.1.lumps.is_empty()
   claim every tie in inherited.ties { result.0.has(tie.keepsake) }
 
   var rng = random.new(seed), basket: List<Keepsake> = Keepsake.all, heap = Nest()
@@ -131,6 +154,15 @@ pub fn Phoenix.first_knew(self, lesson: Lesson) -> LifeNumber? {
 }
 
 pub fn granted_in(lives: [PastLife]) -> List<Wish> { lives.flat_map(life => life.granted) }
+
+fn burned_in(lives: [PastLife]) -> Int { lives.sum(life => Int(life.lumps_burned)) }
+
+// Each granted wish gave one lump, and the jar has those that are neither burned nor in the nest.
+pub fn Phoenix.jar(self) -> Int {
+  claim result >= 0
+
+  granted_in(@past).size - burned_in(@past) - @nest.lumps.size
+}
 
 // The wishes that are open. Only a hatching changes them, since only that adds to the past.
 pub fn Phoenix.wishes(self) -> List<Wish> { open_wishes(granted_in(@past)) }
@@ -191,12 +223,87 @@ pub fn Phoenix.move(edit self, keepsake: Keepsake, to: Place) {
       or @nest.place_of(other) == old @nest.place_of(other)
   }
 
-  claim identical(self, Phoenix { ..old self, nest: @nest })
+  claim identical(self, Phoenix { ..old self, nest: @nest }) and @jar() == old @jar()
 
   @nest.move(keepsake, to)
 }
 
-// Rebuilds the nest so that it hatches the egg and spares `treasure`.
+fn Phoenix.is_gap(self, place: Place) -> Bool {
+  not @nest.lumps.has(place) and not @memory.ties.any(tie => @nest.place_of(tie.keepsake) == place)
+}
+
+// Why a lump can't be taken from the jar, if it can't.
+pub fn Phoenix.lump_refusal(self) -> Refusal? {
+  if not @is_old() { return :too_young }
+  if @jar() == 0 { return :jar_is_empty }
+  if @nest.lumps.size == most_lumps { :too_many_lumps } else { none }
+}
+
+// Takes a lump from the jar, and lays it in a gap.
+pub fn Phoenix.lay_lump(edit self, place: Place) {
+  spec is_free = not old @pieces().any(piece => piece.place == place)
+  claim succeeds == (old @visits == 12 and old @jar() > 0 and old @nest.lumps.size < 3 and is_free)
+  claim if fails { identical(self, old self) }
+  claim if succeeds {
+    @nest.lumps == old @nest.lumps + [place] and @jar() == old @jar() - 1
+  }
+
+  claim every keepsake: Keepsake { @nest.place_of(keepsake) == old @nest.place_of(keepsake) }
+  claim identical(self, Phoenix { ..old self, nest: @nest })
+
+  if @lump_refusal() is some(refusal) { fail refusal }
+  if not @is_gap(place) { fail Refusal.not_a_gap }
+  @nest.add_lump(place)
+}
+
+// Moves a lump, which changes places with any keepsake that was there.
+pub fn Phoenix.move_lump(edit self, from: Place, to: Place) {
+  claim succeeds == old @nest.lumps.has(from)
+  claim if fails or old @nest.lumps.has(to) { identical(self, old self) }
+  claim if succeeds and not old @nest.lumps.has(to) {
+    @nest.lumps == old @nest.lumps.map(place => if place == from { to } else { place })
+      and every keepsake: Keepsake {
+        @nest.place_of(keepsake) == swapped(old @nest.place_of(keepsake), from, to)
+      }
+  }
+
+  claim identical(self, Phoenix { ..old self, nest: @nest }) and @jar() == old @jar()
+
+  if not @nest.lumps.has(from) { fail Refusal.no_lump_there }
+
+  // Lumps are all alike, so swapping two would leave Undo a step that can't be seen.
+  if not @nest.lumps.has(to) { @nest.swap(from, to) }
+}
+
+// Puts a lump back in the jar.
+pub fn Phoenix.return_lump(edit self, from: Place) {
+  claim succeeds == old @nest.lumps.has(from)
+  claim if fails { identical(self, old self) } else { @jar() == old @jar() + 1 }
+  claim every place: Place {
+    @nest.lumps.has(place) == (old @nest.lumps.has(place) and place != from)
+  }
+
+  claim every keepsake: Keepsake { @nest.place_of(keepsake) == old @nest.place_of(keepsake) }
+  claim identical(self, Phoenix { ..old self, nest: @nest })
+
+  if not @nest.lumps.has(from) { fail Refusal.no_lump_there }
+  @nest.remove_lump(from)
+}
+
+// Puts the nest back as it lay earlier in this last night. One from elsewhere may be refused.
+pub fn Phoenix.restore(edit self, earlier: Nest) {
+  claim identical(self, if fails { old self } else { Phoenix { ..old self, nest: earlier } })
+
+  if not @is_old() { fail Refusal.too_young }
+  if earlier.lumps.size > @jar() + @nest.lumps.size { fail Refusal.jar_is_empty }
+  if @memory.ties.any(tie => earlier.lumps.has(earlier.place_of(tie.keepsake))) {
+    fail Refusal.not_a_gap
+  }
+
+  @nest = earlier
+}
+
+// Rebuilds the nest so that it hatches the egg and spares `treasure`, with every lump in the jar.
 pub fn Phoenix.shelter(edit self, treasure: Keepsake) {
   // So no old bird is ever stuck, however it was raised.
   claim if @visits == 12 and @memory.is_tied_to(treasure) {
@@ -204,6 +311,7 @@ pub fn Phoenix.shelter(edit self, treasure: Keepsake) {
   }
 
   claim identical(self, Phoenix { ..old self, nest: @nest })
+  claim @nest.lumps.is_empty() and @jar() == old @jar() + old @nest.lumps.size
 
   @nest = sheltering(treasure, @memory.keepsakes())
   proof if @is_old() and @memory.is_tied_to(treasure) {
@@ -229,19 +337,25 @@ pub fn Phoenix.piece(self, keepsake: Keepsake) -> Piece {
 }
 
 spec fn Phoenix.has_piece(self, piece: Piece) -> Bool {
-  piece.thing is :keepsake(keepsake) and @memory.is_tied_to(keepsake) and piece == @piece(keepsake)
+  match piece.thing {
+    :keepsake(keepsake) => @memory.is_tied_to(keepsake) and piece == @piece(keepsake)
+    :lump => @nest.lumps.has(piece.place) and piece.catches_at == 2
+  }
 }
 
-// Everything that holds a memory is in the nest, and nothing else is.
+// Everything that holds a memory is in the nest, with the lumps that were laid, and nothing else
+// is.
 pub fn Phoenix.pieces(self) -> List<Piece> {
   claim every keepsake: Keepsake {
     result.any(piece => piece.keepsake() == keepsake) == @memory.is_tied_to(keepsake)
   }
 
+  claim every place in @nest.lumps { result.has(lump_at(place)) }
+  claim result.count(piece => piece.thing == :lump) == @nest.lumps.size
   claim every piece in result { @has_piece(piece) }
   claim result.all_distinct(piece => piece.place)
 
-  @memory.keepsakes().map(keepsake => @piece(keepsake))
+  @memory.keepsakes().map(keepsake => @piece(keepsake)) + @nest.lumps.map(lump_at)
 }
 
 // The fire that lighting the nest would make.
@@ -251,6 +365,10 @@ pub fn Phoenix.forecast(self) -> Fire {
     result.burned.any(piece => piece.keepsake() == tie.keepsake)
       or result.spared.any(piece => piece.keepsake() == tie.keepsake)
   }
+
+  // So does each lump.
+  claim result.lumps_burned() + result.spared.count(piece => piece.thing == :lump)
+    == @nest.lumps.size
 
   // It's the fire of this very nest, with each keepsake as worn as it is.
   claim every piece in result.burned { @has_piece(piece) }
@@ -308,6 +426,7 @@ pub fn Phoenix.light(edit self, seed: Int) -> Verdict {
     memory: old @memory,
     spared: blaze.survivors(),
     granted: old @promised(),
+    lumps_burned: blaze.lumps_burned(),
   }
 
   claim if has_hatched { @past == old @past + [ended] }
@@ -359,6 +478,13 @@ pub fn Phoenix.light(edit self, seed: Int) -> Verdict {
       == (Wish.all.all(wish => granted_in(@past).has(wish)) and not ended.granted.is_empty())
   }
 
+  // The jar gets back the lumps that didn't burn, and one more for each wish that was granted.
+  claim if has_hatched {
+    @nest.lumps.is_empty()
+      and @jar()
+        == old @jar() + blaze.spared.count(piece => piece.thing == :lump) + ended.granted.size
+  }
+
   // A memory is never lost unless all that held it burned, and a chick never hatches with nothing.
   claim every tie in old @memory.ties {
     @memory.ties.has(tie) or blaze.burned.any(piece => piece.keepsake() == tie.keepsake)
@@ -372,7 +498,7 @@ pub fn Phoenix.light(edit self, seed: Int) -> Verdict {
   if not @is_old() { fail Refusal.too_young }
   burning = @forecast()
   if burning.verdict() == :hatches {
-    @hatch(burning.survivors(), @promised(), seed)
+    @hatch(burning.survivors(), @promised(), burning.lumps_burned(), seed)
 
     // A tie comes through if its keepsake does.
     prove every tie in old @memory.ties {
@@ -392,17 +518,20 @@ pub fn Phoenix.light(edit self, seed: Int) -> Verdict {
   burning.verdict()
 }
 
-fn Phoenix.hatch(edit self, spared: [Keepsake], granted: [Wish], seed: Int) {
+fn Phoenix.hatch(edit self, spared: [Keepsake], granted: [Wish], lumps_burned: Lumps, seed: Int) {
   proved require @is_old() and not spared.is_empty() and are_different(spared)
   proved require every keepsake in spared { @memory.is_tied_to(keepsake) }
-  proved require are_each_once(granted)
+  proved require lumps_burned <= @nest.lumps.size and are_each_once(granted)
   proved require every wish in granted {
     wish.is_open(granted_in(@past))
       and wish.lesson.steps().all(step => @memory.carried_by(spared).knows(step))
   }
 
+  claim @nest.lumps.is_empty()
   claim @visits == 0 and @names == old @names and @memory == old @memory.carried_by(spared)
-  claim @past == old @past + [PastLife { name: old @name(), memory: old @memory, spared, granted }]
+  claim @past
+    == old @past
+      + [PastLife { name: old @name(), memory: old @memory, spared, granted, lumps_burned }]
   claim every keepsake: Keepsake {
     @fires_survived(keepsake)
       == if spared.has(keepsake) { old @fires_survived(keepsake) + 1 } else { 0 }
@@ -410,7 +539,7 @@ fn Phoenix.hatch(edit self, spared: [Keepsake], granted: [Wish], seed: Int) {
 
   proof has_a_keepsake_for_each_visit(self)
   proof pigeonhole(@memory.carried_by(spared).keepsakes(), it => it, @memory.keepsakes())
-  @past.push(PastLife { name: @name(), memory: @memory, spared, granted })
+  @past.push(PastLife { name: @name(), memory: @memory, spared, granted, lumps_burned })
   prove is_complete(@past[@past.size - 1])
   prove @past[..@past.size - 1] == old @past
   prove every at in 0..@past.size - 1 { @past[..at] == (old @past)[..at] }

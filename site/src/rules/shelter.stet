@@ -16,7 +16,7 @@ const hearth: List<Place> = [3, 2, 4, 1, 5, 12, 10, 14, 11, 13, 9, 15, 8, 16]
 pub fn sheltering(treasure: Keepsake, keepsakes: [Keepsake]) -> Nest {
   proved require are_different(keepsakes)
   spec laid = fuel_from(keepsakes, treasure)
-  claim result.place_of(treasure) == shelter
+  claim result.place_of(treasure) == shelter and result.lumps.is_empty()
   claim every at in 0..min(laid.size, hearth.size) { result.place_of(laid[at]) == hearth[at] }
 
   fuel = fuel_from(keepsakes, treasure)

@@ -32,6 +32,7 @@ test "a chick that knows everything grants one wish for each guest, so twelve ta
     bird.shelter(:bell)
     expect bird.light(seed) == :hatches
     expect bird.past.last()?.granted == round
+    expect bird.jar() == min(3 * (seed + 1), 12)
     expect bird.is_celebrated() == round.has(:sunrise)
   }
 }
