@@ -4,8 +4,9 @@ import extra/undo
 import ./pyre
 import ./rules/keepsakes { Keepsake }
 import ./rules/lessons { Lesson }
+import ./rules/moves { Held, Spot, put_down }
 import ./rules/names { Names }
-import ./rules/nest { Nest, Place }
+import ./rules/nest { Nest }
 import ./rules/phoenix { Phoenix }
 import ./show
 
@@ -54,9 +55,9 @@ pub fn visit(lesson: Lesson, keepsake: Keepsake, typed: Names) -> Bool {
   }
 }
 
-pub fn move(keepsake: Keepsake, to: Place) {
+pub fn move(held: Held, to: Spot) {
   before = copy @bird.nest
-  if change(@bird, it => it.move(keepsake, to)) { record(before) }
+  if change(@bird, it => put_down(edit it, held, to)) { record(before) }
 }
 
 pub fn shelter(treasure: Keepsake) {

@@ -1,43 +1,54 @@
-// The keeper's hand, which moves keepsakes round the nest by a drag or by two presses.
+// The keeper's hand, which moves things round the nest by a drag or by two presses.
 import browser
 import page
 import extra/sortable/dragging
-import ./art/nest_art { Point, place_at }
+import widgets/toasts
+import ./art/nest_art { Point, spot_at }
 import ./game
-import ./rules/keepsakes { Keepsake }
-import ./rules/nest { Place }
-import ./rules/phoenix { Phoenix }
+import ./rules/moves { Held, Spot, held_from, put_down }
+import ./rules/nest { Place, most_lumps }
+import ./rules/phoenix { Phoenix, Refusal }
 
 pub helper keepers_hand() {
-  pub var held: Keepsake? = none
+  pub var held: Held? = none
 
-  // The point of the nest that the held keepsake has been dragged to.
+  // The point of the nest that the held thing has been dragged to.
   pub var dragged_to: Point? = none
 
   // The bird as it would be if the drag ended now.
   pub live preview = after_drop(game.bird, @held, @dragged_to)
 
-  live drag = dragging.drag<Keepsake>(
+  // Where the held thing lies in the preview, if it's in the nest at all.
+  pub live held_at = place_in(@preview, @held, game.bird)
+
+  live drag = dragging.drag<Held>(
     on.lift: lift(value),
     on.follow: follow(),
     on.drop: drop(),
     on.cancel: let_go(),
   )
 
-  pub fn hold(keepsake: Keepsake?) { @held = keepsake }
-
-  // The first press picks a keepsake up, and the second puts it down.
-  pub fn press(place: Place) {
-    if @held is some(keepsake) {
-      game.move(keepsake, place)
+  pub fn hold(thing: Held?) {
+    if thing == :jar_lump and game.bird.lump_refusal() is some(refusal) {
+      explain(refusal)
       let_go()
     } else {
-      @held = keepsake_at(place)
+      @held = thing
     }
   }
 
-  pub fn grab(place: Place, handle: EventHandle) {
-    if keepsake_at(place) is some(keepsake) { @drag.begin(keepsake, handle, on_handle: true) }
+  // The first press picks a thing up, and the second puts it down. A keepsake can't go in the jar,
+  // so there it's traded for a lump.
+  pub fn press(spot: Spot) {
+    if @held is none or (spot == :jar and @held is some(:keepsake(_))) {
+      hold(held_from(game.bird, spot))
+    } else {
+      put(spot)
+    }
+  }
+
+  pub fn grab(spot: Spot, handle: EventHandle) {
+    if held_from(game.bird, spot) is some(thing) { @drag.begin(thing, handle, on_handle: true) }
   }
 
   pub fn let_go() {
@@ -46,11 +57,11 @@ pub helper keepers_hand() {
     @dragged_to = none
   }
 
-  fn lift(keepsake: Keepsake) {
+  fn lift(thing: Held) {
     // Without this, a drag that ends where it began would count as a press too.
     @drag.capture_in(document.element("div#nest"))
-    @held = keepsake
-    follow()
+    hold(thing)
+    if @held is not none { follow() }
   }
 
   fn follow() {
@@ -60,17 +71,42 @@ pub helper keepers_hand() {
     @dragged_to = Point { x, y }
   }
 
-  fn drop() {
-    if @held is some(keepsake) and target(@dragged_to) is some(place) { game.move(keepsake, place) }
+  fn drop() { put(target(@dragged_to)) }
+
+  fn put(to: Spot?) {
+    if @held is some(thing) and to is some(spot) {
+      game.move(thing, spot) catch refusal { explain(refusal) }
+    }
+
     let_go()
   }
 }
 
-fn keepsake_at(place: Place) -> Keepsake? { game.bird.forecast().piece_at(place)?.keepsake() }
+fn explain(refusal: Refusal) {
+  toasts.show(match refusal {
+    :jar_is_empty => "The jar is empty. Each wish that's granted puts a lump in it."
+    :too_many_lumps => "A nest takes no more than {most_lumps} lumps of frankincense."
+    :not_a_gap => "A lump from the jar has to go in a gap."
+    else => "The nest was changed in another tab, so nothing was moved."
+  })
+}
 
-fn target(dragged_to: Point?) -> Place? { place_at(try dragged_to) }
+fn target(dragged_to: Point?) -> Spot? { spot_at(try dragged_to) }
 
-fn after_drop(take bird: Phoenix, held: Keepsake?, dragged_to: Point?) -> Phoenix {
-  if held is some(keepsake) and target(dragged_to) is some(place) { bird.move(keepsake, place) }
+fn after_drop(take bird: Phoenix, held: Held?, dragged_to: Point?) -> Phoenix {
+  if held is some(thing) and target(dragged_to) is some(spot) {
+    // A drop that would be refused changes nothing, and is explained if it's made.
+    put_down(edit bird, thing, spot) catch _ {}
+  }
+
   bird
+}
+
+fn place_in(preview: Phoenix, held: Held?, saved: Phoenix) -> Place? {
+  newly_laid = preview.nest.lumps.first_where(place => not saved.nest.lumps.has(place))
+  match try held {
+    :keepsake(keepsake) => preview.nest.place_of(keepsake)
+    :laid_lump(from) if preview.nest.lumps.has(from) => from
+    else => newly_laid
+  }
 }

@@ -11,7 +11,7 @@
 line { stroke: #7b5a48; stroke-width: 0.7; transition: stroke 0.3s; }
 line.hot { stroke: var(--ember); stroke-width: 1.1; }
 
-.place, .piece { position: absolute; width: 15.4%; height: 15.4%; border-radius: 50%; translate: -50% -50%; }
+.place, .piece, .jar, .loose { position: absolute; width: 15.4%; height: 15.4%; border-radius: 50%; translate: -50% -50%; }
 
 .place {
   display: grid;
@@ -22,9 +22,27 @@ line.hot { stroke: var(--ember); stroke-width: 1.1; }
   color: #c9a58f;
   font-size: max(0.65rem, 2.2cqw);
 }
-.place:hover, .place:focus-visible { outline: 2px solid var(--ink); outline-offset: 2px; }
+.place:hover, .place:focus-visible, .jar:hover, .jar:focus-visible { outline: 2px solid var(--ink); outline-offset: 2px; }
 .place.filled { cursor: grab; touch-action: none; }
 .holding .place { border-color: var(--gold); }
+
+.jar { display: grid; place-items: center; padding: 0; background: none; cursor: grab; touch-action: none; }
+.jar[aria-pressed="true"] { background: var(--raised); box-shadow: 0 0 0 0.5cqw var(--ink); }
+.jar :global(.jar-icon), .loose :global(.thing-icon) { width: 12cqw; height: 12cqw; }
+.count {
+  position: absolute;
+  bottom: -1cqw;
+  left: -1cqw;
+  min-width: 1.5em;
+  border-radius: 1em;
+  background: var(--gold);
+  color: var(--night);
+  font-size: max(0.8rem, 3cqw);
+  font-weight: 700;
+  line-height: 1.5;
+  text-align: center;
+}
+.loose { z-index: 1; display: grid; place-items: center; pointer-events: none; }
 
 .piece {
   display: grid;

@@ -1,15 +1,16 @@
-// The nest, with a button for each place and the keepsakes drawn over them.
+// The nest, with a button for each place and the things drawn over them, and the jar beside it.
 import icons { Icon }
 import ./art/bird { Bird }
+import ./art/frankincense_art { JarIcon }
 import ./art/lesson_icons { icon_of }
-import ./art/nest_art { Egg, Twigs, middle_of }
+import ./art/nest_art { Egg, Twigs, jar_middle, middle_of }
 import ./art/thing_art { ThingIcon }
 import ./hand { keepers_hand }
-import ./rules/fire { Fire, Piece, heat_at }
+import ./rules/fire { Fire, Piece, Thing, heat_at }
 import ./rules/lessons { Lesson }
 import ./rules/nest { Place, are_touching, hour_of, is_inner, place_count }
 import ./rules/phoenix { Phoenix }
-import ./words { lesson_titles, thing_title }
+import ./words { lesson_titles, lumps_of_frankincense, thing_title }
 
 fn describe(place: Place, fire: Fire) -> Text {
   hour = if hour_of(place) == 0 { 12 } else { hour_of(place) }
@@ -21,6 +22,11 @@ fn describe(place: Place, fire: Fire) -> Text {
 fn tip(bird: Phoenix, piece: Piece?) -> Text? {
   keepsake = try piece?.keepsake()
   "The {keepsake.title} holds {lesson_titles(bird.memory.lessons_in(keepsake))}"
+}
+
+// A keepsake slides from place to place, but one lump can only be told from another by where it is.
+fn key_of(piece: Piece) -> (Thing, Place?) {
+  (piece.thing, if piece.thing == :lump { some(piece.place) } else { none })
 }
 
 pub view NestBoard(bird: Phoenix, hand: keepers_hand, wished: [Lesson]) {
@@ -50,34 +56,54 @@ pub view NestBoard(bird: Phoenix, hand: keepers_hand, wished: [Lesson]) {
         style.top="{middle_of(place).y}%"
         aria-label={describe(place, @fire)}
         data-tip={if hand.held is none { tip(bird, @fire.piece_at(place)) } else { none }}
-        aria-pressed={hand.held is some(keepsake) and bird.nest.place_of(keepsake) == place}
-        on.click={hand.press(place)}
-        on.pointerdown={hand.grab(place, event.handle)}
+        aria-pressed={hand.held_at == place}
+        on.click={hand.press(:place(place))}
+        on.pointerdown={hand.grab(:place(place), event.handle)}
       >
         heat = heat_at(place, @fire.burned)
         if @fire.piece_at(place) is none and heat > 0 { "{heat} heat" }
       </button>
     }
-    for piece in bird.pieces() key piece.thing {
-      keepsake = piece.keepsake() else continue
-      dragged_to = if hand.held == keepsake { hand.dragged_to } else { none }
+    <button
+      id="jar"
+      class="plain jar"
+      style.left="{jar_middle.x}%"
+      style.top="{jar_middle.y}%"
+      aria-label="The jar: {lumps_of_frankincense(bird.jar())}"
+      data-tip={if hand.held is none { some("Frankincense") } else { none }}
+      aria-pressed={hand.held == :jar_lump}
+      on.click={hand.press(:jar)}
+      on.pointerdown={hand.grab(:jar, event.handle)}
+    >
+      <JarIcon lumps={bird.jar()}/>
+      <span class="count">"{bird.jar()}"</span>
+    </button>
+    for piece in bird.pieces() key key_of(piece) {
+      is_held = hand.held_at == piece.place
+      dragged_to = if is_held { hand.dragged_to } else { none }
       at = dragged_to else middle_of(piece.place)
+      lessons = if piece.thing is :keepsake(it) {
+        bird.memory.lessons_in(it)
+      } else {
+        List<Lesson>()
+      }
       <div
-        id={keepsake.name}
+        id={if piece.thing is :keepsake(it) { it.name } else { "lump-{piece.place}" }}
         class="piece"
-        class.spared={@fire.spares(keepsake)}
-        class.wished={bird.memory.links_any(wished, keepsake)}
-        class.held={hand.held == keepsake}
+        class.spared={@fire.spared.has(piece)}
+        class.wished={piece.thing is :keepsake(it) and bird.memory.links_any(wished, it)}
+        class.held={is_held}
         class.dragged={dragged_to is not none}
         style.left="{at.x}%"
         style.top="{at.y}%"
       >
-        <PieceFace
-          piece={piece}
-          heat={heat_at(piece.place, @fire.burned)}
-          lessons={bird.memory.lessons_in(keepsake)}
-        />
+        <PieceFace piece={piece} heat={heat_at(piece.place, @fire.burned)} lessons={lessons}/>
       </div>
+    }
+
+    // A lump on its way from the jar, or to it, has no place in the nest.
+    if hand.held_at is none and hand.dragged_to is some(at) {
+      <div class="loose" style.left="{at.x}%" style.top="{at.y}%"><ThingIcon thing={:lump}/></div>
     }
   </div>
 }

@@ -1,8 +1,10 @@
 // The panels beside the nest, which say what its fire would do.
 import ./art/keepsake_art { KeepsakeIcon }
+import ./art/thing_art { ThingIcon }
 import ./keepsake_facts { FireFacts }
-import ./rules/fire { heat_at, phoenix_flame, warmth_to_hatch }
+import ./rules/fire { heat_at, lump_at, lump_catches_at, lump_heat, phoenix_flame, warmth_to_hatch }
 import ./rules/keepsakes { Keepsake }
+import ./rules/nest { most_lumps }
 import ./rules/phoenix { Phoenix }
 import ./words { lesson_titles }
 
@@ -24,6 +26,7 @@ pub fn outlook(bird: Phoenix) -> Text {
   known = bird.memory.lessons().size
   match bird.forecast().verdict() {
     :too_cool => "Too cool to hatch. Let more burn, or move hotter things beside the egg."
+    :too_fierce if not bird.forecast().spared.is_empty() => "This would spare nothing but frankincense, and the phoenix won't light it. Keep a keepsake out of the heat."
     :too_fierce =>
       "This would spare nothing, and the phoenix won't light it. Keep something out of the heat."
     :hatches => "The egg will hatch, and the chick will keep {kept} of its {known.with_noun("memory", "memories")}."
@@ -49,7 +52,25 @@ pub view KeepsakeCard(bird: Phoenix, keepsake: Keepsake, on.shelter) {
   </article>
 }
 
-pub view FireRules() {
+pub view LumpCard(is_laid: Bool) {
+  <article class="keepsake-card">
+    <ThingIcon thing={:lump}/>
+    <div>
+      <h3>"A lump of frankincense"</h3>
+      <FireFacts piece={lump_at(0)}/>
+    </div>
+    <p>
+      "It holds no memory, and is used up only if it burns and the egg hatches. "
+      if is_laid {
+        "Choose a place for it, or the jar to put it back."
+      } else {
+        "Choose a gap for it."
+      }
+    </p>
+  </article>
+}
+
+pub view FireRules(has_lumps: Bool) {
   <ul class="fire-rules">
     <li>"Drag a keepsake to move it, or choose it and then a place."</li>
     <li>
@@ -57,5 +78,10 @@ pub view FireRules() {
     </li>
     <li><b>"4/6"</b>" means that a thing gets 4 heat and catches at 6."</li>
     <li>"All that burns warms the egg, and the inner ring counts double."</li>
+    if has_lumps {
+      <li>
+        "Up to {most_lumps} lumps from the jar can go in gaps. Each catches at {lump_catches_at} and gives {lump_heat} heat."
+      </li>
+    }
   </ul>
 }

@@ -3,9 +3,10 @@ import ./game
 import ./hand { keepers_hand }
 import ./lesson_map { FateMap }
 import ./nest_board { NestBoard }
-import ./nest_panels { FireRules, KeepsakeCard, WarmthGauge, outlook }
+import ./nest_panels { FireRules, KeepsakeCard, LumpCard, WarmthGauge, outlook }
 import ./pyre
 import ./rules/keepsakes { Keepsake }
+import ./rules/moves { Held }
 import ./rules/wishes { Wish }
 import ./wish_list { WishList, foretell, wished_steps }
 
@@ -70,14 +71,22 @@ pub view NestScreen(on.leave) {
       <FateMap
         before={@bird.memory}
         after={@bird.inheritance()}
-        chosen={if @hand.held is some(keepsake) { @bird.memory.lessons_in(keepsake) } else { [] }}
+        chosen={
+          if @hand.held is some(:keepsake(keepsake)) {
+            @bird.memory.lessons_in(keepsake)
+          } else {
+            []
+          }
+        }
         wished={@wished}
-        on.choose={@hand.hold(@bird.memory.holders_of(value).first())}
+        on.choose={@hand.hold(@bird.memory.holders_of(value).first().map(it => Held.keepsake(it)))}
       />
-      if @hand.held is some(keepsake) {
+      if @hand.held is some(:keepsake(keepsake)) {
         <KeepsakeCard bird={@bird} keepsake={keepsake} on.shelter={shelter(keepsake)}/>
+      } else if @hand.held is not none {
+        <LumpCard is_laid={@hand.held != :jar_lump}/>
       } else {
-        <FireRules/>
+        <FireRules has_lumps={@bird.jar() + @bird.nest.lumps.size > 0}/>
       }
     </section>
   </main>

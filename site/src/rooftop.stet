@@ -49,6 +49,7 @@ pub view Rooftop(on.nest) {
     </section>
     <WishList
       wishes={game.bird.wishes()}
+      jar={game.bird.jar()}
       chosen={@wish}
       status={it => progress_toward(it, game.bird.memory)}
       is_promised={_ => false}

@@ -25,10 +25,15 @@ small { color: var(--soft); font-size: 0.72rem; line-height: 1.2; }
 .content { background: none; }
 .content strong { color: var(--gold); }
 
+.jar { position: relative; display: grid; align-content: center; justify-items: center; padding: 0 0.3rem; white-space: nowrap; }
+.jar :global(.jar-icon) { width: 2.2rem; height: 2.2rem; }
+.jar small { color: var(--ink); }
+
 @media (max-width: 36rem) {
   section.wishes { gap: 0.25rem; padding: 0.25rem; }
   .wish { grid-template-columns: 1.4rem minmax(0, 1fr); gap: 0 0.2rem; padding: 0.15rem 0.2rem; font-size: 0.8rem; }
   .wish :global(.guest-icon) { grid-area: 2 / 1; }
+  .jar { padding: 0; }
   small { grid-column: 1 / -1; font-size: 0.68rem; }
 
   /* There's room for two lines, so that Undo doesn't move as the nest changes. */

@@ -1,4 +1,5 @@
 // The guests' open wishes. Choosing one marks its steps, and the keepsakes that hold them.
+import ./art/frankincense_art { JarIcon }
 import ./art/guest_art { GuestIcon }
 import ./rules/lessons { Lesson }
 import ./rules/memory { Memory }
@@ -23,8 +24,10 @@ pub fn foretell(prospect: Prospect) -> Text {
   }
 }
 
+// The nest has a jar of its own, so only the roof gives `jar`.
 pub view WishList(
   wishes: [Wish],
+  jar: Int? = none,
   chosen: Wish?,
   status: fn(Wish) -> Text,
   is_promised: fn(Wish) -> Bool,
@@ -53,6 +56,14 @@ pub view WishList(
           <small class="state">"All its wishes are granted"</small>
         </p>
       }
+    }
+    if jar is some(lumps) {
+      <p class="jar" data-tip="Frankincense, for the nest">
+        <JarIcon lumps={lumps}/>
+        <small>
+          {lumps.with_noun("lump", "lumps")}<span class="sr-only">" of frankincense"</span>
+        </small>
+      </p>
     }
   </section>
 }

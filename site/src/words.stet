@@ -29,6 +29,10 @@ pub fn keepsake_titles(keepsakes: [Keepsake]) -> Text {
   listed(keepsakes.map(keepsake => "the {keepsake.title}"))
 }
 
+pub fn lumps_of_frankincense(count: Int) -> Text {
+  "{count.with_noun("lump", "lumps")} of frankincense"
+}
+
 pub fn thing_title(thing: Thing) -> Str {
   match thing {
     :keepsake(keepsake) => keepsake.title

@@ -1,5 +1,6 @@
 // The nest as it's seen from above, in a square of 100 with the egg at its middle.
 import math { tau }
+import ../rules/moves { Spot }
 import ../rules/nest { Place, hour_of, is_inner, place_count }
 
 pub data Point { x: F64, y: F64 }
@@ -14,14 +15,18 @@ pub fn middle_of(place: Place) -> Point {
   Point { x: 50.0 + reach * angle.sin(), y: 50.0 - reach * angle.cos() }
 }
 
-// The place that's under a point, or none if that's on the egg or off the nest.
-pub fn place_at(point: Point) -> Place? {
+// The jar stands in a corner, clear of the twigs.
+pub const jar_middle = Point { x: 91.5, y: 90.0 }
+
+fn Point.is_on(self, middle: Point) -> Bool { (@x - middle.x).hypot(@y - middle.y) < spacing / 2.0 }
+
+// What's under a point, or none if that's on the egg or off the nest.
+pub fn spot_at(point: Point) -> Spot? {
   for place in 0..place_count {
-    middle = middle_of(place)
-    if (point.x - middle.x).hypot(point.y - middle.y) < spacing / 2.0 { return place }
+    if point.is_on(middle_of(place)) { return :place(place) }
   }
 
-  none
+  if point.is_on(jar_middle) { :jar } else { none }
 }
 
 const twig_colors: List<Literal> = ["#6b4630", "#8a5c38", "#4d3128", "#a97845", "#5c3b2b"]

@@ -48,7 +48,7 @@ pub fn all_knowing(grants: [List<Wish>] = []) -> Save {
 // This is none if the page would refuse the save.
 pub fn Save.read(self) -> Phoenix? { json.try_decode<Phoenix>(json.encode(self)) }
 
-fn Save.tie(edit self, lesson: Lesson, keepsake: Keepsake) {
+pub fn Save.tie(edit self, lesson: Lesson, keepsake: Keepsake) {
   @memory.ties.push(Tie { lesson, keepsake, life: @past.size + 1 })
   @visits += 1
 }

@@ -1,0 +1,271 @@
+import test_tabs { BrowserTab, becomes_true, css, open_tab, wait }
+import ./helpers {
+  choose, first_life, hatch, light, move, open_nest_of, open_wishes, place, teach, wish_states,
+  wishful_nest,
+}
+import ./rules/keepsakes { Keepsake }
+import ./rules/lessons { Lesson }
+import ./rules/nest { Place, place_count }
+import ./rules/saves { Save, Taught, all_knowing, save_of }
+import ./rules/wishes { Wish }
+
+with test_tabs
+
+const jar = css("#jar")
+
+// These give the place at an hour on a clock.
+fn inner(hour: Int) -> Place { hour / 2 }
+
+fn outer(hour: Int) -> Place { 6 + hour % 12 }
+
+fn lumps_in_jar(tab: BrowserTab) -> List<Text> { tab.texts(css(".jar :is(.count, small)")) }
+
+fn warmth(tab: BrowserTab) -> Text {
+  tab.texts(css(".gauge h2"))[0].replace("Warmth for the egg: ", "")
+}
+
+fn spared(tab: BrowserTab) -> List<Text> {
+  var titles = List<Text>()
+  for at in 0..place_count {
+    label = tab.name_of(place(at))
+    if label.cut_text(": ").1?.strip_suffix(", which is spared") is some(title) {
+      titles.push(title)
+    }
+  }
+
+  titles
+}
+
+fn lumps_laid(tab: BrowserTab) -> List<Int> {
+  List.filled_by(place_count, at => at).filter(at => tab.count(css("#lump-{at}")) == 1)
+}
+
+fn lay(tab: BrowserTab, to: Place) {
+  tab.click(jar)
+  tab.click(place(to))
+}
+
+// The life after `wishful_nest`, on its last night, with one lump in the jar. Its nest is as
+// before, but with the cinnamon at outer 3 and the orange at outer 8.
+fn second_life() -> Save {
+  var save = first_life(wishful_nest)
+  var bird = save.read() else panic("it was refused")
+  _ = bird.light(0)
+  taught: List<Taught> = [
+    (:peekaboo, :bell), (:fetch, :shell), (:whistle, :ribbon), (:smoke_ring, :yarn),
+  ]
+  others = wishful_nest[..8].map(((_, keepsake, _)) => (Lesson.hop, keepsake))
+  save = Save { ..save, memory: bird.memory, past: bird.past, visits: 0 }
+  for (lesson, keepsake) in taught + others { save.tie(lesson, keepsake) }
+  save.nest.move(:cinnamon, outer(3))
+  save.nest.move(:orange, outer(8))
+  save
+}
+
+// The last night of a life with 14 keepsakes and 4 lumps, in which the gaps are at outer 6 to 9.
+fn rich_life() -> Save {
+  var save = save_of(Keepsake.all[..12].map(thing => (Lesson.hop, thing)), past: [
+    [(:own_name, :bell), (:your_name, :shell)],
+    [(:spark, :bell), (:smoke_ring, :shell)],
+    [(:whistle, :bell), (:lullaby, :shell)],
+    [(:peekaboo, :bell), (:fetch, :shell)],
+  ])
+
+  for at, wish in [Wish.your_name, :smoke_ring, :lullaby, :fetch] { save.past[at].granted = [wish] }
+  save
+}
+
+test "a granted wish puts one lump in the jar, and nothing else does" {
+  set_time_limit(120s)
+  tab = open_nest_of(first_life(wishful_nest))
+  expect lumps_in_jar(tab) == ["0"]
+  tab.click(jar)
+  expect tab.has_text(css(".toasts"), "The jar is empty.")
+  move(tab, inner(8), outer(9))
+  tab.click("Light the nest")
+  wait(12s)
+  expect lumps_in_jar(tab) == ["0"]
+  move(tab, outer(9), inner(8))
+  hatch(tab)
+  expect lumps_in_jar(tab) == ["1 lump of frankincense"]
+  teach(tab, :whistle)
+  tab.reload()
+  expect lumps_in_jar(tab) == ["1 lump of frankincense"]
+}
+
+test "a cool fire uses no lump, and one that hatches uses the lump that burned" {
+  set_time_limit(120s)
+  tab = open_nest_of(second_life())
+  expect warmth(tab) == "26 of 30"
+  lay(tab, outer(10))
+  expect (warmth(tab), lumps_in_jar(tab)) == ("26 of 30", ["0"])
+  tab.click("Light the nest")
+  wait(12s)
+  expect tab.is_visible("Outer ring, 10 o'clock: lump of frankincense, which is spared")
+  move(tab, outer(10), outer(2))
+  expect warmth(tab) == "31 of 30"
+  expect wish_states(tab) == List.filled(3, "Would be granted")
+  light(tab)
+  expect becomes_true(10s, () => tab.is_visible("The lump of frankincense catches."))
+  wait(12s)
+  tab.click("Meet the chick")
+  expect lumps_in_jar(tab) == ["3 lumps of frankincense"]
+  expect open_wishes(tab) == ["Hide and seek", "Juggle embers", "The moon"]
+}
+
+test "a cool fire costs nothing, even if a lump catches in it" {
+  set_time_limit(120s)
+  tab = open_nest_of(second_life())
+  move(tab, inner(4), outer(9))
+  lay(tab, inner(4))
+  expect warmth(tab) == "28 of 30"
+  expect tab.is_visible("Inner ring, 4 o'clock: lump of frankincense, which burns")
+  before = tab.stored(:local, "phoenix")
+  tab.click("Light the nest")
+  wait(12s)
+  expect tab.has_text(css(".outlook"), "nothing was harmed")
+  expect tab.stored(:local, "phoenix") == before and lumps_laid(tab) == [inner(4)]
+}
+
+test "a rebuild returns the lump to the jar, and Undo puts the whole nest back" {
+  tab = open_nest_of(second_life())
+  lay(tab, inner(2))
+  expect (warmth(tab), spared(tab)) == ("44 of 30", ["clove orange"])
+  expect wish_states(tab)
+    == ["Would miss “Its own name”", "Would miss “Spark”", "Would miss “Whistle”"]
+  before = tab.stored(:local, "phoenix")
+  tab.click(place(0))
+  tab.click("Rebuild the nest to save this")
+  expect tab.has_text(css(".outlook"), "The egg will hatch") and spared(tab).has("brass bell")
+  expect lumps_laid(tab) == [] and lumps_in_jar(tab) == ["1"]
+  tab.click("Undo")
+  expect lumps_laid(tab) == [inner(2)] and lumps_in_jar(tab) == ["0"]
+  expect tab.stored(:local, "phoenix") == before
+}
+
+test "a lump that doesn't burn goes back in the jar, but doesn't count as something spared" {
+  set_time_limit(120s)
+  tab = open_nest_of(second_life())
+  move(tab, outer(3), inner(2))
+  lay(tab, outer(9))
+  expect (warmth(tab), spared(tab)) == ("37 of 30", ["clove orange", "lump of frankincense"])
+  move(tab, outer(8), outer(2))
+  expect (warmth(tab), spared(tab)) == ("40 of 30", ["lump of frankincense"])
+  expect tab.is_disabled("Light the nest")
+  expect tab.has_text(css(".outlook"), "nothing but frankincense")
+  expect wish_states(tab) == List.filled(3, "No hatching, so no promise")
+  tab.click("Undo")
+  hatch(tab)
+  expect lumps_in_jar(tab) == ["1 lump of frankincense"]
+  expect open_wishes(tab) == ["Fetch", "Smoke ring", "Lullaby"]
+}
+
+test "three lumps can be laid, and the page says why a fourth can't" {
+  tab = open_nest_of(rich_life())
+  expect tab.count(css(".piece")) == 14 and lumps_in_jar(tab) == ["4"]
+  for hour in 6..=8 { lay(tab, outer(hour)) }
+  expect tab.name_of(place(outer(9))).ends_with("a gap")
+  if each(true, false) { lay(tab, outer(9)) } else { tab.drag(jar, place(outer(9))) }
+  expect lumps_laid(tab) == [outer(6), outer(7), outer(8)] and lumps_in_jar(tab) == ["1"]
+  expect tab.has_text(css(".toasts"), "A nest takes no more than 3 lumps of frankincense.")
+  expect tab.count(css(".held, .loose")) == 0
+}
+
+type Way = clicks | keys | taps | mouse_drag | finger_drag
+
+fn carry(tab: BrowserTab, way: Way, from: Str, to: Str) {
+  match way {
+    :clicks => for target in [from, to] { tab.click(target) }
+    :keys => for target in [from, to] { tab.press_in(target, "enter") }
+    :taps => for target in [from, to] { tab.tap(target) }
+    :mouse_drag => tab.drag(from, to)
+    :finger_drag => {
+      tab.finger_down(from, 30.0, 30.0)
+      tab.finger_move(to, 30.0, 30.0)
+      tab.finger_up()
+    }
+  }
+}
+
+test "a lump is laid, moved, swapped and put back in any way, and Undo takes back each" {
+  set_time_limit(120s)
+  way = each(Way.all)
+  tab = open_nest_of(second_life(), is_touched: way is :taps | :finger_drag)
+  carry(tab, way, jar, place(outer(10)))
+  expect lumps_laid(tab) == [outer(10)] and lumps_in_jar(tab) == ["0"]
+  carry(tab, way, place(outer(10)), place(outer(12)))
+  expect lumps_laid(tab) == [outer(12)] and tab.name_of(place(outer(10))).contains("ribbon")
+  carry(tab, way, place(outer(11)), place(outer(12)))
+  expect lumps_laid(tab) == [outer(11)] and tab.name_of(place(outer(12))).contains("yarn")
+  carry(tab, way, place(outer(11)), jar)
+  expect lumps_laid(tab) == [] and lumps_in_jar(tab) == ["1"]
+  for earlier in [outer(11), outer(12), outer(10)] {
+    tab.click("Undo")
+    expect lumps_laid(tab) == [earlier] and lumps_in_jar(tab) == ["0"]
+  }
+
+  tab.click("Undo")
+  expect lumps_laid(tab) == [] and lumps_in_jar(tab) == ["1"] and tab.is_disabled("Undo")
+}
+
+test "a drag from the jar shows what its drop would do, and Escape leaves the lump in the jar" {
+  tab = open_nest_of(second_life())
+  tab.hover(jar)
+  tab.pointer_down()
+  tab.hover(place(outer(2)))
+  expect (warmth(tab), lumps_in_jar(tab)) == ("31 of 30", ["0"])
+  expect tab.count(css(".dragged")) == 1 and tab.is_disabled("Light the nest")
+  tab.hover(place(outer(3)))
+  expect warmth(tab) == "26 of 30" and tab.count(css(".loose")) == 1
+  tab.press("escape")
+  tab.pointer_up()
+  expect lumps_in_jar(tab) == ["1"] and tab.is_disabled("Undo")
+}
+
+test "a lump from the jar goes only in a gap, a keepsake never in the jar, and like lumps don't swap" {
+  tab = open_nest_of(rich_life())
+  lay(tab, outer(6))
+  lay(tab, outer(7))
+  before = tab.stored(:local, "phoenix")
+  lay(tab, each(inner(2), outer(6)))
+  expect tab.has_text(css(".toasts"), "has to go in a gap")
+  tab.drag(place(inner(2)), jar)
+  move(tab, outer(6), outer(7))
+  expect tab.stored(:local, "phoenix") == before
+}
+
+test "two tabs can't both use the one lump" {
+  tab = open_nest_of(second_life())
+  other = open_tab("/")
+  other.click("Build the nest")
+  tab.click(jar)
+  lay(other, outer(2))
+  tab.click(place(outer(10)))
+  expect lumps_laid(tab) == [outer(2)]
+
+  // Nor can both put it back.
+  tab.click(place(outer(2)))
+  carry(other, :clicks, place(outer(2)), jar)
+  tab.click(jar)
+  expect lumps_in_jar(tab) == ["1"] and lumps_in_jar(other) == ["1"]
+}
+
+test "a game from before the guests has the first wishes and an empty jar, whatever it knew" {
+  tab = open_nest_of(all_knowing())
+  expect open_wishes(tab) == ["Your name", "Smoke ring", "Lullaby"] and lumps_in_jar(tab) == ["0"]
+  choose(tab, :sunrise)
+  tab.click("Rebuild the nest to save this")
+  hatch(tab)
+  expect open_wishes(tab) == ["Fetch", "Juggle embers", "The moon"]
+  expect lumps_in_jar(tab) == ["3 lumps of frankincense"]
+}
+
+test "starting over resets the wishes and the jar" {
+  tab = open_nest_of(rich_life())
+  lay(tab, outer(6))
+  tab.click("Chronicle")
+  tab.click("Start over with a new egg")
+  tab.click("Start over")
+  expect open_wishes(tab) == ["Your name", "Smoke ring", "Lullaby"]
+  expect lumps_in_jar(tab) == ["0 lumps of frankincense"]
+}
