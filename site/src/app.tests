@@ -1,9 +1,11 @@
 import json
 import test_tabs { becomes_true, css, open_blank_tab, open_tab, wait }
-import ./helpers { choose, first_life, light, old_nest, open_game, open_nest, open_save, teach }
+import ./helpers {
+  choose, first_life, light, old_nest, open_game, open_nest, open_nest_of, open_save, teach,
+}
 import ./rules/keepsakes { Keepsake }
 import ./rules/lessons { Lesson }
-import ./rules/saves { Save }
+import ./rules/saves { Save, all_knowing }
 
 with test_tabs
 
@@ -29,6 +31,9 @@ test "the help opens and closes" {
   tab = open_tab("/")
   tab.click("How to play")
   expect tab.is_visible("How to keep a phoenix")
+  expect tab.has_text(css("dialog"), "granted when a chick hatches knowing every step")
+  expect tab.has_text(css("dialog"), "lay up to 3 in gaps")
+  expect tab.has_text(css("dialog"), "catches at 2 and gives 5 heat")
   tab.press("escape")
   expect not tab.is_visible("How to keep a phoenix")
 }
@@ -119,9 +124,10 @@ test "the roof and the nest fit a small phone, and the nest opens in full view" 
 
 test "nothing goes wrong when things are pressed at random" {
   set_time_limit(120s)
-  tab = match each(0..3) {
+  tab = match each(0..4) {
     0 => open_tab("/")
     1 => open_save(first_life(old_nest[..10]))
+    2 => open_nest_of(all_knowing(grants: [[:your_name, :smoke_ring, :lullaby], [:fetch]]))
     else => open_nest()
   }
 

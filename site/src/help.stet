@@ -1,5 +1,6 @@
 import widgets/dialog
-import ./rules/fire { warmth_to_hatch }
+import ./rules/fire { lump_catches_at, lump_heat, warmth_to_hatch }
+import ./rules/nest { most_lumps }
 
 pub view Help(on.close) {
   <dialog.Dialog class="book" aria-label="How to play" on.close={on.close()}>
@@ -24,6 +25,20 @@ pub view Help(on.close) {
       <strong>"Raise it again. "</strong>
       "The chick remembers just what's tied to the keepsakes that were spared. Each of these "
       "heirlooms can take one more memory in every life, but every fire makes it easier to burn."
+    </p>
+    <p>
+      <strong>"Grant wishes. "</strong>
+      "The magpie, the moth and the owl each have four wishes, and ask for one at a time. A wish is "
+      "granted when a chick hatches knowing every step of it, and teaching it afterward doesn't "
+      "count. Choose one to mark its steps. The nest says what its fire would grant, and a wish "
+      "that isn't granted just waits."
+    </p>
+    <p>
+      <strong>"Burn frankincense. "</strong>
+      "Each granted wish puts a lump in the jar. On the last night you can lay up to {most_lumps} "
+      "in gaps, move them and put them back. A lump catches at {lump_catches_at} and gives "
+      "{lump_heat} heat, but holds no memory, so you still have to spare a keepsake. It's used up "
+      "only if it burns and the egg hatches."
     </p>
     <p>"Carry enough from life to life, and one day it can learn to call up the sun."</p>
     <footer><button on.click={on.close()}>"Close"</button></footer>
