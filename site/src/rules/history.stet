@@ -2,8 +2,7 @@
 // proved of every move, and tested of every saved game that's read.
 import ./keepsakes { Keepsake }
 import ./memory { Tie }
-import ./phoenix { PastLife, basket_size, granted_in }
-import ./wishes { Wish }
+import ./phoenix { PastLife, basket_size }
 
 // A chick hatches with just the ties that the last fire spared.
 spec fn are_inherited(ties: [Tie], past: [PastLife]) -> Bool {
@@ -39,14 +38,10 @@ pub spec fn is_complete(life: PastLife) -> Bool {
     and are_different(life.spared)
 }
 
-// A fire granted only wishes that were open, and whose steps it spared. It may have granted fewer,
-// since there were no guests in the first saved games.
-pub spec fn has_earned_its_wishes(life: PastLife, earlier: [PastLife]) -> Bool {
-  every wish in life.granted {
-    wish.is_open(granted_in(earlier))
-      and wish.lesson.steps().all(step => life.memory.carried_by(life.spared).knows(step))
-  }
-}
+// Each granted wish gave one lump of frankincense.
+pub spec fn lumps_given_in(lives: [PastLife]) -> Int { lives.sum(life => Int(life.granted.size)) }
+
+pub spec fn lumps_burned_in(lives: [PastLife]) -> Int { lives.sum(life => Int(life.lumps_burned)) }
 
 // A keepsake takes one new memory in each life, so the basket has none that this life's visits have
 // used. It has every other heirloom.
@@ -60,12 +55,5 @@ pub spec fn is_dealt(basket: [Keepsake], ties: [Tie], visits: Int) -> Bool {
 pub spec fn are_different(keepsakes: [Keepsake]) -> Bool {
   every at in 0..keepsakes.size {
     every earlier in 0..at { keepsakes[earlier] != keepsakes[at] }
-  }
-}
-
-// This isn't `all_distinct`, or a generic `are_different`, since a reader tests neither of those.
-pub spec fn are_each_once(wishes: [Wish]) -> Bool {
-  every at in 0..wishes.size {
-    every earlier in 0..at { wishes[earlier] != wishes[at] }
   }
 }

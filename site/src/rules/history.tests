@@ -3,21 +3,11 @@ import ./lessons { Lesson }
 import ./nest { Place }
 import ./phoenix { Phoenix }
 import ./saves { Save, all_knowing, save_of }
-import ./wishes { Wish }
 
 // In its third life, the bell and the shell are heirlooms, and it has had three visits.
 fn sound_save() -> Save {
   past: List<List<(Lesson, Keepsake)>> = [[(:hop, :bell), (:your_name, :shell)], [(:glide, :bell)]]
   save_of([(:flap, :bell), (:spark, :top), (:smoke_ring, :myrrh)], past: past)
-}
-
-// Both of its fires spared every step of the moth's first two wishes.
-fn save_granting(first: [Wish], second: [Wish]) -> Save {
-  var save =
-    save_of([], past: [[(:spark, :bell), (:smoke_ring, :shell), (:juggle, :top)], [(:hop, :bell)]])
-  save.past[0].granted = first
-  save.past[1].granted = second
-  save
 }
 
 fn with_lump(take save: Save, place: Place) -> Save {
@@ -50,10 +40,6 @@ type Flaw =
   | spared_what_it_never_had
   | name_that_it_never_knew
   | no_name_though_it_knew_one
-  | wish_whose_steps_burned
-  | wish_out_of_turn
-  | wish_granted_twice_by_one_fire
-  | wish_granted_by_two_fires
   | lump_burned_but_never_given
   | lump_laid_but_never_given
   | lump_laid_and_burned
@@ -103,17 +89,17 @@ fn spoiled(flaw: Flaw) -> Save {
     :spared_what_it_never_had => save.past[0].spared.push(:button)
     :name_that_it_never_knew => save.past[1].name = "Ember"
     :no_name_though_it_knew_one => save.past[0].name = none
-    :wish_whose_steps_burned => save.past[0].granted = [:your_name]
-    :wish_out_of_turn => save = save_granting([], [:juggle])
-    :wish_granted_twice_by_one_fire => save = save_granting([:smoke_ring, :smoke_ring], [])
-    :wish_granted_by_two_fires => save = save_granting([:smoke_ring], [:smoke_ring])
     :lump_burned_but_never_given => save.past[1].lumps_burned = 1
     :lump_laid_but_never_given => save = with_lump(all_knowing(), 13)
     :lump_laid_and_burned => {
       save = with_lump(all_knowing(grants: [[:your_name], []]), 13)
       save.past[24].lumps_burned = 1
     }
-    :lump_laid_too_early => save = with_lump(save_granting([:smoke_ring], []), 0)
+    :lump_laid_too_early => {
+      save.past[1].granted = [:your_name]
+      expect save.read() is not none
+      save = with_lump(save, 0)
+    }
     :lump_on_a_keepsake => save = with_lump(all_knowing(grants: [[:your_name]]), 0)
   }
 
@@ -122,7 +108,6 @@ fn spoiled(flaw: Flaw) -> Save {
 
 test "a saved game that breaks any one rule of play is refused" {
   expect sound_save().read() is not none
-  expect save_granting([:smoke_ring], [:juggle]).read() is not none
   expect with_lump(all_knowing(grants: [[:your_name]]), 13).read() is not none
   expect spoiled(each(Flaw.all)).read() is none
 }

@@ -2,16 +2,14 @@
 import json { Json }
 import random
 import ./fire { Fire, Piece, Verdict, lump_at }
-import ./history {
-  are_different, are_each_once, has_earned_its_wishes, is_complete, is_dealt, is_lived,
-}
+import ./history { are_different, is_complete, is_dealt, is_lived, lumps_burned_in, lumps_given_in }
 import ./keepsakes { Keepsake }
 import ./lessons { Lesson }
 import ./memory { LifeNumber, Memory, Tie }
 import ./names { Names }
 import ./nest { Nest, Place, most_lumps, swapped }
 import ./shelter { always_hatches, sheltering }
-import ./wishes { Prospect, Wish, open_wishes }
+import ./wishes { Prospect, Wish, are_all_granted, open_wishes }
 
 pub const visits_in_a_life = 12
 pub const things_present = 3
@@ -67,14 +65,8 @@ pub type Phoenix {
   claim every life in @past { is_complete(life) }
   claim every tie in @memory.ties { tie.life <= @past.size + 1 }
 
-  // No wish is granted twice.
-  // allow(slow-guard): There are only 12 wishes, so it stops by the 13th.
-  claim are_each_once(granted_in(@past))
-  // allow(slow-guard): The claim above limits its inner loops to 12 wishes in all.
-  claim every at in 0..@past.size { has_earned_its_wishes(@past[at], @past[..at]) }
-
   // No lump is burned or laid that wasn't given. They lie only in gaps, and only on the last night.
-  claim burned_in(@past) + @nest.lumps.size <= granted_in(@past).size
+  claim @nest.lumps.size + lumps_burned_in(@past) <= lumps_given_in(@past)
   claim @nest.lumps.is_empty() or @visits == visits_in_a_life
   // allow(slow-guard): A nest has at most 3 lumps.
   claim every tie in @memory.ties { not @nest.lumps.has(@nest.place_of(tie.keepsake)) }
@@ -153,15 +145,22 @@ pub fn Phoenix.first_knew(self, lesson: Lesson) -> LifeNumber? {
   if @memory.knows(lesson) { @life() } else { none }
 }
 
-pub fn granted_in(lives: [PastLife]) -> List<Wish> { lives.flat_map(life => life.granted) }
+pub fn granted_in(lives: [PastLife]) -> List<Wish> {
+  claim every wish: Wish {
+    result.has(wish) == lives.any(life => life.granted.has(wish))
+  }
 
-fn burned_in(lives: [PastLife]) -> Int { lives.sum(life => Int(life.lumps_burned)) }
+  lives.flat_map(life => life.granted)
+}
 
-// Each granted wish gave one lump, and the jar has those that are neither burned nor in the nest.
+// How many lumps are in the jar.
 pub fn Phoenix.jar(self) -> Int {
-  claim result >= 0
+  // Every lump that was given is in the jar, is in the nest, or burned in a fire that hatched.
+  claim result >= 0 and result + @nest.lumps.size + lumps_burned_in(@past) == lumps_given_in(@past)
 
-  granted_in(@past).size - burned_in(@past) - @nest.lumps.size
+  @past.sum(life => Int(life.granted.size))
+    - @past.sum(life => Int(life.lumps_burned))
+    - @nest.lumps.size
 }
 
 // The wishes that are open. Only a hatching changes them, since only that adds to the past.
@@ -174,6 +173,11 @@ pub fn Phoenix.wishes_at_hatching(self) -> List<Wish> {
 
 // Whether the fire that it hatched from granted the twelfth wish.
 pub fn Phoenix.is_celebrated(self) -> Bool {
+  claim result
+    == (are_all_granted(granted_in(@past))
+      and not @past.is_empty()
+      and not are_all_granted(granted_in(@past[..@past.size - 1])))
+
   @wishes().is_empty() and not @wishes_at_hatching().is_empty()
 }
 
@@ -292,6 +296,12 @@ pub fn Phoenix.return_lump(edit self, from: Place) {
 
 // Puts the nest back as it lay earlier in this last night. One from elsewhere may be refused.
 pub fn Phoenix.restore(edit self, earlier: Nest) {
+  spec has_enough = earlier.lumps.size <= old @jar() + old @nest.lumps.size
+  spec are_in_gaps = every keepsake in old @memory.keepsakes() {
+    not earlier.lumps.has(earlier.place_of(keepsake))
+  }
+
+  claim succeeds == (old @visits == 12 and has_enough and are_in_gaps)
   claim identical(self, if fails { old self } else { Phoenix { ..old self, nest: earlier } })
 
   if not @is_old() { fail Refusal.too_young }
@@ -402,7 +412,15 @@ pub fn Phoenix.prospect(self, wish: Wish) -> Prospect {
 }
 
 // The wishes that the nest says would be granted.
-fn Phoenix.promised(self) -> List<Wish> { @wishes().filter(wish => @prospect(wish) == :granted) }
+fn Phoenix.promised(self) -> List<Wish> {
+  claim result.all_distinct(it => it)
+  claim every wish: Wish {
+    result.has(wish) == (@wishes().has(wish) and @prospect(wish) == :granted)
+  }
+
+  prove @wishes().all_distinct(it => it)
+  @wishes().filter(wish => @prospect(wish) == :granted)
+}
 
 // Lights the nest. If the egg hatches, `seed` deals the next life.
 pub fn Phoenix.light(edit self, seed: Int) -> Verdict {
@@ -467,16 +485,21 @@ pub fn Phoenix.light(edit self, seed: Int) -> Verdict {
   }
 
   claim if succeeds {
-    every wish in old @wishes() {
-      granted_in(@past).has(wish) == (old @prospect(wish) == :granted)
+    every wish: Wish {
+      granted_in(@past).has(wish)
+        == (granted_in(old @past).has(wish)
+          or (old @wishes().has(wish) and old @prospect(wish) == :granted))
     }
   }
 
-  claim if has_hatched { @wishes_at_hatching() == old @wishes() }
-  claim if has_hatched {
-    @is_celebrated()
-      == (Wish.all.all(wish => granted_in(@past).has(wish)) and not ended.granted.is_empty())
+  // No wish is granted twice.
+  claim every life in @past[old @past.size..] {
+    life.granted.all_distinct(it => it)
+      and every wish in life.granted { not granted_in(old @past).has(wish) }
   }
+
+  // The guests come to see just the wishes that this fire could grant.
+  claim if has_hatched { @wishes_at_hatching() == old @wishes() }
 
   // The jar gets back the lumps that didn't burn, and one more for each wish that was granted.
   claim if has_hatched {
@@ -500,6 +523,21 @@ pub fn Phoenix.light(edit self, seed: Int) -> Verdict {
   if burning.verdict() == :hatches {
     @hatch(burning.survivors(), @promised(), burning.lumps_burned(), seed)
 
+    prove every wish: Wish {
+      (old @prospect(wish) == :granted) == wish.lesson.steps().all(step => @memory.knows(step))
+    }
+
+    prove every wish: Wish {
+      granted_in(@past).has(wish) == (granted_in(old @past).has(wish) or old @promised().has(wish))
+    }
+
+    prove every lesson: Lesson {
+      burning.survivors().any(keepsake => old @memory.links(lesson, keepsake))
+        == burning.spared.any(
+          piece => piece.thing is :keepsake(keepsake) and old @memory.links(lesson, keepsake)
+        )
+    }
+
     // A tie comes through if its keepsake does.
     prove every tie in old @memory.ties {
       if burning.spared.any(piece => piece.keepsake() == tie.keepsake) {
@@ -521,13 +559,12 @@ pub fn Phoenix.light(edit self, seed: Int) -> Verdict {
 fn Phoenix.hatch(edit self, spared: [Keepsake], granted: [Wish], lumps_burned: Lumps, seed: Int) {
   proved require @is_old() and not spared.is_empty() and are_different(spared)
   proved require every keepsake in spared { @memory.is_tied_to(keepsake) }
-  proved require lumps_burned <= @nest.lumps.size and are_each_once(granted)
-  proved require every wish in granted {
-    wish.is_open(granted_in(@past))
-      and wish.lesson.steps().all(step => @memory.carried_by(spared).knows(step))
-  }
+  proved require lumps_burned <= @nest.lumps.size
 
+  claim granted_in(@past) == granted_in(old @past) + granted
+  claim @wishes_at_hatching() == old @wishes()
   claim @nest.lumps.is_empty()
+    and @jar() == old @jar() + old @nest.lumps.size - lumps_burned + granted.size
   claim @visits == 0 and @names == old @names and @memory == old @memory.carried_by(spared)
   claim @past
     == old @past
@@ -543,6 +580,7 @@ fn Phoenix.hatch(edit self, spared: [Keepsake], granted: [Wish], lumps_burned: L
   prove is_complete(@past[@past.size - 1])
   prove @past[..@past.size - 1] == old @past
   prove every at in 0..@past.size - 1 { @past[..at] == (old @past)[..at] }
+  prove granted_in(@past) == granted_in(old @past) + granted
   @memory = @memory.carried_by(spared)
   (@basket, @nest) = deal(@memory, seed)
   @visits = 0

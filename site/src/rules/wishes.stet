@@ -34,6 +34,10 @@ pub fn Wish.is_open(self, granted: [Wish]) -> Bool {
     and Wish.all.all(other => granted.has(other) or not other.comes_before(self))
 }
 
+pub spec fn are_all_granted(granted: [Wish]) -> Bool {
+  every wish: Wish { granted.has(wish) }
+}
+
 pub fn open_wishes(granted: [Wish]) -> List<Wish> {
   claim every wish: Wish { result.has(wish) == wish.is_open(granted) }
 
@@ -46,6 +50,8 @@ pub fn open_wishes(granted: [Wish]) -> List<Wish> {
   claim every wish: Wish {
     granted.has(wish) or result.any(open => open.guest == wish.guest)
   }
+
+  claim result.is_empty() == are_all_granted(granted)
 
   Wish.all.filter(wish => wish.is_open(granted))
 }
