@@ -109,6 +109,19 @@ pub fn Fire.survivors(self) -> List<Keepsake> {
   @spared.filter_map(piece => piece.keepsake())
 }
 
+// Leaving out the lumps leaves the keepsakes as different as they were.
+pub proof fn spares_each_once(spared: [Piece]) {
+  require every at in 0..spared.size {
+    every earlier in 0..at {
+      spared[at].thing == :lump or spared[earlier].thing != spared[at].thing
+    }
+  }
+
+  claim spared.filter_map(piece => piece.keepsake()).all_distinct(it => it)
+
+  if spared.size > 0 { spares_each_once(spared[..spared.size - 1]) }
+}
+
 pub fn Fire.lumps_burned(self) -> Int { @burned.count(piece => piece.thing == :lump) }
 
 pub fn Fire.spares(self, keepsake: Keepsake) -> Bool { @survivors().has(keepsake) }

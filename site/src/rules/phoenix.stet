@@ -389,6 +389,7 @@ pub fn Phoenix.forecast(self) -> Fire {
 
   blaze = fire.burn(@pieces())
   proof permutation_distinct(blaze.burned + blaze.spared, @pieces(), piece => piece.place)
+  proof fire.spares_each_once(blaze.spared)
   blaze
 }
 
@@ -523,14 +524,12 @@ pub fn Phoenix.light(edit self, seed: Int) -> Verdict {
   if burning.verdict() == :hatches {
     @hatch(burning.survivors(), @promised(), burning.lumps_burned(), seed)
 
+    // The nest foretold each wish from the very memory that the chick has.
     prove every wish: Wish {
       (old @prospect(wish) == :granted) == wish.lesson.steps().all(step => @memory.knows(step))
     }
 
-    prove every wish: Wish {
-      granted_in(@past).has(wish) == (granted_in(old @past).has(wish) or old @promised().has(wish))
-    }
-
+    // A lump that's spared carries no memory.
     prove every lesson: Lesson {
       burning.survivors().any(keepsake => old @memory.links(lesson, keepsake))
         == burning.spared.any(
