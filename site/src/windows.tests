@@ -93,3 +93,11 @@ test "choosing a lesson leaves the map where it is if it can't be taught, or the
   wait(1s)
   expect tab.bounding_box(css(".map")).y == before.y
 }
+
+test "on a phone, choosing a wish brings its marked steps into sight" {
+  tab = open_game([])
+  tab.resize(390, 664)
+  tab.click(css("#wish-moth"))
+  wait(1s)
+  expect tab.count(css(".lesson.wished")) == 2 and is_in_reach(tab, css(".lesson.wished"))
+}
