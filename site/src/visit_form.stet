@@ -7,6 +7,9 @@ import ./rules/lessons { Lesson }
 import ./rules/names { Names }
 import ./words { capitalized, lesson_titles }
 
+// A thing's card is sure to have room for this many lessons. A longer list may have to scroll.
+const lessons_that_fit = 2
+
 pub view VisitForm(lesson: Lesson?, wished: [Lesson], on.visit: (Lesson, Keepsake)) {
   var picked: Keepsake? = none
   var names = copy game.bird.names
@@ -82,20 +85,25 @@ fn advice(chosen: Lesson?, picked: Keepsake?) -> Text {
 
 view Thing(keepsake: Keepsake, is_picked: Bool, is_wished: Bool, on.pick) {
   live held = game.bird.memory.lessons_in(keepsake)
+  live is_laden = @held.size > lessons_that_fit
+  live holds =
+    "Holds {if @is_laden { "{@held.size} memories: " } else { "" }}{lesson_titles(@held)}"
 
   <button
     type="button"
     class="plain thing"
     class.wished={is_wished}
     aria-pressed={is_picked}
+    data-tip={if @is_laden { some(@holds) } else { none }}
+    data-tip-side="top"
     on.click={on.pick()}
   >
     <KeepsakeIcon keepsake={keepsake}/>
     <span class="about">
       <strong>{capitalized(keepsake.title)}</strong>
       <FireFacts piece={game.bird.piece(keepsake)}/>
-      if not @held.is_empty() { <small>"Holds {lesson_titles(@held)}"</small> }
     </span>
+    if not @held.is_empty() { <small>{@holds}</small> }
   </button>
 }
 

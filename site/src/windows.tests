@@ -1,5 +1,5 @@
 // Whatever plays out on the stage has to be in sight, however far down the page its button was.
-import test_tabs { BrowserTab, css, wait }
+import test_tabs { BrowserTab, css, role, wait }
 import ./helpers { choose, first_life, light, old_nest, open_game, open_save, teach }
 import ./rules/keepsakes { Keepsake }
 import ./rules/lessons { Lesson }
@@ -100,4 +100,42 @@ test "on a phone, choosing a wish brings its marked steps into sight" {
   tab.click(css("#wish-moth"))
   wait(1s)
   expect tab.count(css(".lesson.wished")) == 2 and is_in_reach(tab, css(".lesson.wished"))
+}
+
+test "at 1280 by 800, “Teach it” and the wishes stay in view however much the heirlooms hold" {
+  set_time_limit(120s)
+  lessons = Lesson.all[..each(1, 2, 6, Lesson.all.size)]
+  tab = open_game([], past: lessons.map(lesson => List.filled(1, (lesson, Keepsake.cinnamon))))
+  tab.resize(1280, 800)
+  expect tab.is_visible("Teach it")
+
+  // The lesson then adds a field for a name if it's new, and a long warning if it's held already.
+  for target in [".thing:first-child", "#lesson-your_name"] {
+    tab.click(css(target))
+    expect tab.bounding_box(css("#masthead")).y == 0.0
+    boxes = tab.bounding_boxes(css("form .primary, .wish"))
+    expect boxes.size == 4 and boxes.all(box => box.y >= 0.0 and box.y + box.height <= 800.0)
+  }
+}
+
+test "all that an heirloom holds can be read, by pointer or by keyboard" {
+  set_time_limit(120s)
+  tab = open_game([], past: Lesson.all.map(lesson => List.filled(1, (lesson, Keepsake.cinnamon))))
+  tab.resize(1280, 800)
+  if each(true, false) {
+    tab.hover(css(".thing:first-child"))
+  } else {
+    tab.press_in(css("#lesson-sunrise"), "tab")
+    expect tab.is_focused(css(".thing:first-child"))
+  }
+
+  wait(1s)
+  for list in [role(:tooltip), css(".thing small")] {
+    expect tab.has_text(list, "Holds 23 memories: “Its own name”, ")
+    expect Lesson.all.all(lesson => tab.has_text(list, "“{lesson.title}”"))
+  }
+
+  tip = tab.bounding_box(role(:tooltip))
+  expect tip.x >= 0.0 and tip.x + tip.width <= 1280.0 and tip.y >= 0.0
+  expect not tab.bounding_boxes(css("form .primary, .wish")).any(box => box.overlaps(tip))
 }
