@@ -58,9 +58,19 @@ line.kept { stroke: var(--cool); }
 .playing .disc { scale: 1.2; background: #fff4d0; box-shadow: 0 0 18px 6px var(--ember); }
 .missing .disc { border: 2px dashed var(--ember); color: var(--ember); box-shadow: 0 0 14px 1px var(--ember); }
 
-.holders { position: absolute; top: -6px; left: calc(50% + 11px); display: flex; max-width: 34px; }
-.holders :global(svg) { width: 24px; min-width: 0; height: 24px; filter: drop-shadow(0 0 2px var(--night)); }
+.holders { position: absolute; top: -6px; left: calc(50% + 11px); display: grid; }
+.holders :global(svg) { width: 24px; height: 24px; filter: drop-shadow(0 0 2px var(--night)); }
 .wished .holders :global(svg) { border-radius: 12px; background: var(--night); box-shadow: 0 0 0 2px var(--wish); }
+.more {
+  margin-top: 2px;
+  padding: 0 3px;
+  border-radius: 8px;
+  background: var(--line);
+  color: var(--ink);
+  font-size: 0.72rem;
+  font-weight: 600;
+  line-height: 16px;
+}
 
 .legend {
   display: flex;

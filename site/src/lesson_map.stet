@@ -2,6 +2,7 @@
 import icons { Icon }
 import ./art/keepsake_art { KeepsakeIcon }
 import ./art/lesson_icons { icon_of }
+import ./rules/keepsakes { Keepsake }
 import ./rules/lessons { Lesson, builds_on }
 import ./rules/memory { Memory }
 import ./rules/standing { Standing, fate_of }
@@ -76,12 +77,20 @@ pub view LessonMap(
       >
         <span class="disc"><Icon name={icon_of(lesson)}/></span>
         <span class="title">{lesson.title}</span>
-        <span class="holders">
-          for keepsake in memory.holders_of(lesson) { <KeepsakeIcon keepsake={keepsake}/> }
-        </span>
+        <Holders keepsakes={memory.holders_of(lesson)}/>
       </button>
     }
   </div>
+}
+
+// There's room beside a lesson for only two pictures that can be made out, or for one and a count.
+view Holders(keepsakes: [Keepsake]) {
+  live shown = if keepsakes.size <= 2 { keepsakes.size } else { 1 }
+
+  <span class="holders">
+    for keepsake in keepsakes[..@shown] { <KeepsakeIcon keepsake={keepsake}/> }
+    if keepsakes.size > @shown { <span class="more">"+{keepsakes.size - @shown}"</span> }
+  </span>
 }
 
 // The map of what a fire does to each lesson.
