@@ -12,6 +12,7 @@ import ./rules/wishes { Wish }
 with test_tabs
 
 const jar = css("#jar")
+const notice = css(".notice")
 
 // These give the place at an hour on a clock.
 fn inner(hour: Int) -> Place { hour / 2 }
@@ -80,7 +81,7 @@ test "a granted wish puts one lump in the jar, and nothing else does" {
   tab = open_nest_of(first_life(wishful_nest))
   expect lumps_in_jar(tab) == ["0"]
   tab.click(jar)
-  expect tab.has_text(css(".toasts"), "The jar is empty.")
+  expect tab.has_text(notice, "The jar is empty.")
   move(tab, inner(8), outer(9))
   tab.click("Light the nest")
   wait(12s)
@@ -167,7 +168,7 @@ test "three lumps can be laid, and the page says why a fourth can't" {
   expect tab.name_of(place(outer(9))).ends_with("a gap")
   if each(true, false) { lay(tab, outer(9)) } else { tab.drag(jar, place(outer(9))) }
   expect lumps_laid(tab) == [outer(6), outer(7), outer(8)] and lumps_in_jar(tab) == ["1"]
-  expect tab.has_text(css(".toasts"), "A nest takes no more than 3 lumps of frankincense.")
+  expect tab.has_text(notice, "A nest takes no more than 3 lumps of frankincense.")
   expect tab.count(css(".held, .loose")) == 0
 }
 
@@ -228,10 +229,35 @@ test "a lump from the jar goes only in a gap, a keepsake never in the jar, and l
   lay(tab, outer(7))
   before = tab.stored(:local, "phoenix")
   lay(tab, each(inner(2), outer(6)))
-  expect tab.has_text(css(".toasts"), "has to go in a gap")
+  expect tab.has_text(notice, "has to go in a gap")
   tab.drag(place(inner(2)), jar)
   move(tab, outer(6), outer(7))
   expect tab.stored(:local, "phoenix") == before
+}
+
+test "however often a lump is refused, one notice shows, in view and over no wish or button" {
+  set_time_limit(120s)
+  (width, height) = each((1280, 800), (390, 664), (1024, 400))
+  tab = open_nest_of(second_life())
+  tab.resize(width, height)
+  for _ in 0..3 { lay(tab, inner(4)) }
+  wait(1s)
+  expect tab.texts(css(".notice, .toast")) == ["A lump from the jar has to go in a gap."]
+  box = tab.bounding_box(notice)
+  expect box.y >= 0.0 and box.y + box.height <= F64(height)
+  expect not tab.bounding_boxes(css("main button, .wish")).any(other => other.overlaps(box))
+}
+
+test "a notice goes five seconds after the latest refusal, or as soon as something is picked up" {
+  tab = open_nest_of(second_life())
+  for _ in 0..2 {
+    lay(tab, inner(4))
+    wait(4s)
+    expect tab.count(notice) == 1
+  }
+
+  if each(true, false) { wait(2s) } else { tab.click(jar) }
+  expect tab.count(notice) == 0
 }
 
 test "two tabs can't both use the one lump" {

@@ -2,7 +2,6 @@
 import browser
 import page
 import extra/sortable/dragging
-import widgets/toasts
 import ./art/nest_art { Point, spot_at }
 import ./game
 import ./rules/moves { Held, Spot, held_from, put_down }
@@ -14,6 +13,12 @@ pub helper keepers_hand() {
 
   // The point of the nest that the held thing has been dragged to.
   pub var dragged_to: Point? = none
+
+  // Why the last thing that was tried couldn't be done.
+  pub var notice: Text? = none
+
+  // This counts the refusals, so that the same notice is announced again.
+  pub var refusals = 0
 
   // The bird as it would be if the drag ended now.
   pub live preview = after_drop(game.bird, @held, @dragged_to)
@@ -30,10 +35,11 @@ pub helper keepers_hand() {
 
   pub fn hold(thing: Held?) {
     if thing == :jar_lump and game.bird.lump_refusal() is some(refusal) {
-      explain(refusal)
       let_go()
+      explain(refusal)
     } else {
       @held = thing
+      if thing is not none { @notice = none }
     }
   }
 
@@ -55,6 +61,7 @@ pub helper keepers_hand() {
     @drag.stop()
     @held = none
     @dragged_to = none
+    @notice = none
   }
 
   fn lift(thing: Held) {
@@ -74,21 +81,31 @@ pub helper keepers_hand() {
   fn drop() { put(target(@dragged_to)) }
 
   fn put(to: Spot?) {
-    if @held is some(thing) and to is some(spot) {
+    carried = copy @held
+    let_go()
+    if carried is some(thing) and to is some(spot) {
       game.move(thing, spot) catch refusal { explain(refusal) }
     }
+  }
 
-    let_go()
+  action explain(refusal: Refusal) {
+    restart if running
+
+    @notice = reason_for(refusal)
+    @refusals += 1
+    Window.scroll_into_view("outlook")
+    await sleep(5s)
+    @notice = none
   }
 }
 
-fn explain(refusal: Refusal) {
-  toasts.show(match refusal {
+fn reason_for(refusal: Refusal) -> Text {
+  match refusal {
     :jar_is_empty => "The jar is empty. Each wish that's granted puts a lump in it."
     :too_many_lumps => "A nest takes no more than {most_lumps} lumps of frankincense."
     :not_a_gap => "A lump from the jar has to go in a gap."
     else => "The nest was changed in another tab, so nothing was moved."
-  })
+  }
 }
 
 fn target(dragged_to: Point?) -> Spot? { spot_at(try dragged_to) }

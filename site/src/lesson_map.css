@@ -70,6 +70,7 @@ line.kept { stroke: var(--cool); }
   font-size: 0.72rem;
   font-weight: 600;
   line-height: 16px;
+  text-align: center;
 }
 
 .legend {

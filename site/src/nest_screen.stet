@@ -51,9 +51,14 @@ pub view NestScreen(on.leave) {
     />
     <section class="panel move kindling">
       <WarmthGauge warmth={@fire.warmth()}/>
-      <p class="outlook" role="status">
-        {if @has_fizzled { fizzle_notice } else { outlook(@bird) }}
-      </p>
+      <div id="outlook" class="messages">
+        <p class="outlook" role="status">
+          {if @has_fizzled { fizzle_notice } else { outlook(@bird) }}
+        </p>
+        if @hand.notice is some(notice) {
+          <p key={@hand.refusals} class="notice" role="alert">{notice}</p>
+        }
+      </div>
       <div class="row">
         <button class="ghost" on.click={on.leave()}>"Back to the roof"</button>
         <button disabled={not game.can_undo} on.click={undo()}>"Undo"</button>
