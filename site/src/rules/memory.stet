@@ -27,6 +27,12 @@ pub fn Memory.first_tie_to(self, keepsake: Keepsake) -> Tie? {
   @ties.first_where(tie => tie.keepsake == keepsake)
 }
 
+// How many fires a keepsake has come through by the given life.
+pub fn Memory.fires_survived(self, keepsake: Keepsake, life: LifeNumber) -> Int {
+  first_tie = @first_tie_to(keepsake) else return 0
+  life - first_tie.life
+}
+
 pub fn Memory.lessons(self) -> List<Lesson> {
   claim every lesson: Lesson { result.has(lesson) == @knows(lesson) }
 

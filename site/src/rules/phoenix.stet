@@ -8,7 +8,7 @@ import ./lessons { Lesson }
 import ./memory { LifeNumber, Memory, Tie }
 import ./names { Names }
 import ./nest { Nest, Place, most_lumps, swapped }
-import ./shelter { always_hatches, sheltering }
+import ./shelter { always_hatches, rebuilt, worn_in }
 import ./wishes { Prospect, Wish, are_all_granted, open_wishes }
 
 pub const visits_in_a_life = 12
@@ -323,7 +323,7 @@ pub fn Phoenix.shelter(edit self, treasure: Keepsake) {
   claim identical(self, Phoenix { ..old self, nest: @nest })
   claim @nest.lumps.is_empty() and @jar() == old @jar() + old @nest.lumps.size
 
-  @nest = sheltering(treasure, @memory.keepsakes())
+  @nest = rebuilt(treasure, worn_in(@memory, @life()))
   proof if @is_old() and @memory.is_tied_to(treasure) {
     has_a_keepsake_for_each_visit(self)
     always_hatches(treasure, @memory.keepsakes(), @pieces())
@@ -333,8 +333,7 @@ pub fn Phoenix.shelter(edit self, treasure: Keepsake) {
 pub fn Phoenix.fires_survived(self, keepsake: Keepsake) -> Int {
   claim 0 <= result < @life()
 
-  first_tie = @memory.first_tie_to(keepsake) else return 0
-  @life() - first_tie.life
+  @memory.fires_survived(keepsake, @life())
 }
 
 pub fn Phoenix.piece(self, keepsake: Keepsake) -> Piece {

@@ -1,8 +1,10 @@
 // A nest that always hatches the egg, so that no keeper is ever stuck with a cool one.
+import random
 import ./fire { Fire, Piece, heat_at, phoenix_flame }
 import ./history { are_different }
-import ./keepsakes { Keepsake }
-import ./nest { Nest, Place, are_touching, is_inner }
+import ./keepsakes { Heat, Keepsake }
+import ./memory { LifeNumber, Memory }
+import ./nest { Nest, Place, are_touching, is_inner, place_count }
 
 part proofs/shelter
 
@@ -11,6 +13,59 @@ const shelter: Place = 6
 
 // The other places, in the order that they're filled, with the best for a fire first.
 const hearth: List<Place> = [3, 2, 4, 1, 5, 12, 10, 14, 11, 13, 9, 15, 8, 16]
+
+// How many moves a rebuild tries before it gives up. Saved games are checked by this same search,
+// so a change to it mustn't lose a nest that it finds today.
+const most_tries = 3000
+
+// A keepsake that holds a memory, as worn as it is.
+pub data Worn { keepsake: Keepsake, catches_at: Heat }
+
+pub fn worn_in(memory: Memory, life: LifeNumber) -> List<Worn> {
+  memory.keepsakes().map(keepsake => Worn {
+    keepsake,
+    catches_at: keepsake.catches_after(memory.fires_survived(keepsake, life)),
+  })
+}
+
+pub fn laid_in(nest: Nest, things: [Worn]) -> List<Piece> {
+  things.map(it => Piece {
+    thing: :keepsake(it.keepsake),
+    place: nest.place_of(it.keepsake),
+    catches_at: it.catches_at,
+  })
+}
+
+fn saves(nest: Nest, treasure: Keepsake, things: [Worn]) -> Bool {
+  blaze = fire.burn(laid_in(nest, things))
+  blaze.verdict() == :hatches and blaze.spares(treasure)
+}
+
+// Whether a rebuilt nest hatches the egg, whichever of `things` it's to spare.
+pub fn can_save_each(things: [Worn]) -> Bool {
+  not things.is_empty()
+    and things.all(it => saves(rebuilt(it.keepsake, things), it.keepsake, things))
+}
+
+// The plain nest is enough after twelve visits. With fewer keepsakes it may be too cool, and then
+// this tries moves, the same ones each time, and keeps each that spares `treasure` and is no
+// cooler.
+pub fn rebuilt(treasure: Keepsake, things: [Worn]) -> Nest {
+  var nest = sheltering(treasure, things.map(it => it.keepsake))
+  if things.is_empty() or saves(nest, treasure, things) { return nest }
+
+  var warmth = fire.burn(laid_in(nest, things)).warmth(), rng = random.new(0)
+  for _ in 0..most_tries {
+    var tried = copy nest
+    tried.move(things[rng.below(things.size)].keepsake, rng.below(place_count))
+    blaze = fire.burn(laid_in(tried, things))
+    if blaze.warmth() < warmth or not blaze.spares(treasure) { continue }
+    (nest, warmth) = (tried, blaze.warmth())
+    if blaze.verdict() == :hatches { break }
+  }
+
+  nest
+}
 
 // A plain nest that keeps all heat from `treasure`, and feeds the rest of `keepsakes` to the egg.
 pub fn sheltering(treasure: Keepsake, keepsakes: [Keepsake]) -> Nest {

@@ -1,0 +1,47 @@
+fn as_new(keepsakes: [Keepsake]) -> List<Worn> {
+  keepsakes.map(keepsake => Worn { keepsake, catches_at: keepsake.catches_at })
+}
+
+const hottest: List<Keepsake> = [:myrrh, :cinnamon, :star_anise, :pine_cone, :candle, :orange]
+
+test "six hot keepsakes can be enough, but five never are, and nor is an empty nest" {
+  expect can_save_each(as_new(hottest))
+  expect not can_save_each(as_new(hottest[..each(0..=5)]))
+}
+
+test "it's not enough that some of the keepsakes could be saved" {
+  // Saving the bell leaves 2 × 16 warmth, but saving the myrrh leaves only 2 × 13.
+  things = as_new(hottest[..5] + [Keepsake.bell])
+  expect saves(rebuilt(:bell, things), :bell, things)
+  expect not can_save_each(things)
+}
+
+test "a rebuild finds a nest where the plain one is too cool" {
+  (treasure, fuel): (Keepsake, List<Keepsake>) = match each(0..2) {
+    // The plain nest has 2 × 13 + 2. Filling the inner ring makes 30, and the bell can bear that.
+    0 => (:bell, [:cinnamon, :candle, :pine_cone, :ribbon, :yarn, :feather])
+
+    // Every one has to burn, so the bell and the shell each need three neighbors alight.
+    else => (
+      :candle,
+      [:orange, :feather, :paper_boat, :lavender, :ribbon, :yarn, :acorn, :shell, :bell, :button],
+    )
+  }
+
+  things = as_new(fuel + [treasure])
+  expect not saves(sheltering(treasure, fuel + [treasure]), treasure, things)
+  expect saves(rebuilt(treasure, things), treasure, things)
+}
+
+test "wear counts, since a worn keepsake can't lie as near the fire" {
+  var things = as_new([:bell, :cinnamon, :candle, :pine_cone, :ribbon, :yarn, :feather])
+  things[0].catches_at = 2
+  expect not saves(rebuilt(:bell, things), :bell, things)
+}
+
+test "twelve keepsakes get the plain nest, as they always have" {
+  gathered = Keepsake.all[each(0..=6)..][..12]
+  for treasure in gathered {
+    expect rebuilt(treasure, as_new(gathered)) == sheltering(treasure, gathered)
+  }
+}
