@@ -45,6 +45,10 @@ type Flaw =
   | lump_laid_and_burned
   | lump_laid_too_early
   | lump_on_a_keepsake
+  | night_with_too_few_keepsakes
+  | night_with_no_keepsakes
+  | cut_short_after_twelve_visits
+  | past_life_said_to_be_short
 
 fn spoiled(flaw: Flaw) -> Save {
   var save = sound_save()
@@ -101,6 +105,10 @@ fn spoiled(flaw: Flaw) -> Save {
       save = with_lump(save, 0)
     }
     :lump_on_a_keepsake => save = with_lump(all_knowing(grants: [[:your_name]]), 0)
+    :night_with_too_few_keepsakes => save.is_cut_short = true
+    :night_with_no_keepsakes => save = Save { ..save_of([]), is_cut_short: true }
+    :cut_short_after_twelve_visits => save = Save { ..all_knowing(), is_cut_short: true }
+    :past_life_said_to_be_short => save.past[1].visits = 11
   }
 
   save
@@ -121,7 +129,15 @@ test "a game that the first version saved is still read, with nothing lost" {
   expect (bird.life(), bird.visits) == (3, 4)
   expect bird.wishes() == [:your_name, :smoke_ring, :lullaby] and bird.jar() == 0
 
-  // It's written back with the fields that have been added since, and those are empty.
-  expect json.encode(bird).replace(`,"granted":[],"lumps_burned":0`, "").replace(`,"lumps":[]`, "")
-    == text
+  // It's written back with the fields that have been added since, and those have their defaults.
+  var written = json.encode(bird)
+  for added in [
+    `,"granted":[],"lumps_burned":0,"visits":12`,
+    `,"lumps":[]`,
+    `,"is_cut_short":false`,
+  ] {
+    written = written.replace(added, "")
+  }
+
+  expect written == text
 }

@@ -191,9 +191,29 @@ fn expect_alike(bird: Phoenix, things: [Thing], guests: Guests, incense: Incense
   }
 }
 
+// Tries to let night fall, and returns whether it did. The model has nothing to change either way.
+fn let_night_fall(edit bird: Phoenix, things: [Thing]) -> Bool {
+  seen = copy bird
+  bird.let_night_fall() catch _ {
+    expect bird == seen and things.size < 12
+    return false
+  }
+
+  expect json.try_decode<Phoenix>(json.encode(bird)) == bird
+
+  // Whichever thing the keeper wants, a rebuilt nest hatches the egg and spares it.
+  for at, treasure in things {
+    var sheltered = copy bird, tried: List<Thing> = things, lumps = List<Place>()
+    sheltered.shelter(treasure.keepsake)
+    expect burn(edit tried, edit lumps, sheltered) >= 30 and not tried[at].is_alight
+  }
+
+  true
+}
+
 // Plays eight lives in both, and returns the bird at their end. Random play grants few wishes, so
-// it can begin with a worn bell that holds every lesson.
-fn play(seed: Int, knows_all: Bool) -> Phoenix {
+// it can begin with a worn bell that holds every lesson. A hasty keeper often lets night fall.
+fn play(seed: Int, knows_all: Bool, is_hasty: Bool = false) -> Phoenix {
   var bird = Phoenix(seed), things = List<Thing>(), rng = random.new(seed)
   if knows_all {
     past = Lesson.all.map(lesson => List.filled(1, (lesson, Keepsake.bell)))
@@ -203,11 +223,16 @@ fn play(seed: Int, knows_all: Bool) -> Phoenix {
 
   var guests = Guests {}, incense = Incense {}
   for _ in 0..8 {
-    for _ in 0..12 {
+    var visits = 0
+    while visits < 12 {
+      if is_hasty and rng.below(4) == 0 and let_night_fall(edit bird, things) { break }
       visit(edit bird, edit things, edit rng)
+      visits += 1
       expect_alike(bird, things, guests, incense)
     }
 
+    expect bird.is_old() and bird.present().is_empty()
+    expect_alike(bird, things, guests, incense)
     if rng.below(2) == 0 { bird.shelter(things[0].keepsake) }
 
     for _ in 0..rng.below(24) {
@@ -230,6 +255,7 @@ fn play(seed: Int, knows_all: Bool) -> Phoenix {
     }
 
     expect_alike(bird, things, guests, incense)
+    expect bird.past.last()?.visits == visits
     expect json.try_decode<Phoenix>(json.encode(bird)) == bird
   }
 
@@ -244,4 +270,16 @@ test "those games do get as far as the last wishes, and fires with three lumps" 
   lives = List.filled_by(100, seed => play(seed, true)).flat_map(bird => bird.past)
   expect lives.any(life => life.granted.has(:sunrise))
   expect lives.any(life => life.lumps_burned == 3)
+}
+
+test "so do lives in which night falls early" (seed: Int, knows_all: Bool) {
+  set_time_limit(120s)
+  _ = play(seed, knows_all, is_hasty: true)
+}
+
+test "those games do have short lives that grant wishes and burn lumps" {
+  set_time_limit(120s)
+  lives = List.filled_by(10, seed => play(seed, true, is_hasty: true)).flat_map(bird => bird.past)
+  expect lives.any(life => life.visits < 9 and not life.granted.is_empty())
+  expect lives.any(life => life.visits < 9 and life.lumps_burned > 0)
 }

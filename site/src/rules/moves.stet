@@ -17,6 +17,7 @@ pub fn put_down(edit bird: Phoenix, held: Held, spot: Spot) {
   claim bird.memory == old bird.memory
     and bird.past == old bird.past
     and bird.visits == old bird.visits
+    and bird.is_cut_short == old bird.is_cut_short
   claim bird.jar() + bird.nest.lumps.size == old bird.jar() + old bird.nest.lumps.size
 
   match (held, spot) {

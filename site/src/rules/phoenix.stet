@@ -8,7 +8,7 @@ import ./lessons { Lesson }
 import ./memory { LifeNumber, Memory, Tie }
 import ./names { Names }
 import ./nest { Nest, Place, most_lumps, swapped }
-import ./shelter { always_hatches, rebuilt, worn_in }
+import ./shelter { always_hatches, can_save_each, rebuilt, worn_in }
 import ./wishes { Prospect, Wish, are_all_granted, open_wishes }
 
 pub const visits_in_a_life = 12
@@ -21,14 +21,15 @@ pub type Visits = Int where 0 <= it <= visits_in_a_life
 
 pub type Lumps = Int where 0 <= it <= most_lumps
 
-// A life that's over. `name` is none if the bird never knew one, and the last three are what its
-// fire did.
+// A life that's over. `name` is none if the bird never knew one, and `spared`, `granted` and
+// `lumps_burned` are what its fire did.
 pub data PastLife {
   name: Text?,
   memory: Memory,
   spared: List<Keepsake>,
   granted: List<Wish> = [],
   lumps_burned: Lumps = 0,
+  visits: Visits = visits_in_a_life,
 }
 
 pub PastLife is Json
@@ -38,6 +39,7 @@ pub type Refusal =
   | not_present
   | beginning_unknown
   | too_young
+  | too_few_keepsakes
   | jar_is_empty
   | too_many_lumps
   | not_a_gap
@@ -52,6 +54,9 @@ pub type Phoenix {
 
   // The things that can still take a memory in this life. The first three are present.
   basket: List<Keepsake>,
+
+  // Whether the keeper has let night fall early, and given up the rest of this life's visits.
+  pub readonly is_cut_short: Bool = false,
 }
   // A saved game that breaks any of these is refused, and no move can break them.
   claim @basket.size + @visits == basket_size
@@ -60,31 +65,44 @@ pub type Phoenix {
   // allow(slow-guard): Its outer loops are over at most 12 visits.
   claim is_lived(@memory.ties, @visits, @past)
   claim every at in 0..@past.size {
-    is_lived(@past[at].memory.ties, visits_in_a_life, @past[..at])
+    is_lived(@past[at].memory.ties, @past[at].visits, @past[..at])
   }
   claim every life in @past { is_complete(life) }
   claim every tie in @memory.ties { tie.life <= @past.size + 1 }
 
+  // Night never falls early on a bird that could then be stuck.
+  claim if @is_cut_short {
+    @visits < visits_in_a_life and can_save_each(worn_in(@memory, @past.size + 1))
+  }
+
   // No lump is burned or laid that wasn't given. They lie only in gaps, and only on the last night.
   claim @nest.lumps.size + lumps_burned_in(@past) <= lumps_given_in(@past)
-  claim @nest.lumps.is_empty() or @visits == visits_in_a_life
+  claim @nest.lumps.is_empty() or @visits == visits_in_a_life or @is_cut_short
   // allow(slow-guard): A nest has at most 3 lumps.
   claim every tie in @memory.ties { not @nest.lumps.has(@nest.place_of(tie.keepsake)) }
 
   // Nothing rewrites a life that's over.
   claim every method { @past.starts_with(old @past) }
 
+  // Once it's the last night, it stays so until the egg hatches. No visit ever comes back.
+  claim every method {
+    if (old @visits == 12 or old @is_cut_short) and @past.size == old @past.size {
+      @visits == old @visits and @is_cut_short == old @is_cut_short
+    }
+  }
+
 pub Phoenix is Json
 
 pub fn Phoenix.new(seed: Int) -> Phoenix {
   claim result.visits == 0 and result.memory.ties.is_empty() and result.past.is_empty()
+  claim not result.is_old()
   claim result.wishes() == [:your_name, :smoke_ring, :lullaby] and result.jar() == 0
 
   (basket, heap) = deal(Memory {}, seed)
   Phoenix { memory: Memory {}, visits: 0, nest: heap, past: [], names: Names {}, basket }
 }
 
-// A life ends with 12 to 14 different keepsakes.
+// So a life of twelve visits ends with 12 to 14 different keepsakes.
 pub proof fn has_a_keepsake_for_each_visit(bird: Phoenix) {
   claim bird.visits <= bird.memory.keepsakes().size <= 14
 
@@ -125,7 +143,17 @@ fn deal(inherited: Memory, seed: Int) -> (List<Keepsake>, Nest) {
 
 pub fn Phoenix.life(self) -> LifeNumber { @past.size + 1 }
 
-pub fn Phoenix.is_old(self) -> Bool { @visits == visits_in_a_life }
+// How old it looks, counted in visits. Those that were given up age it too.
+pub fn Phoenix.age(self) -> Visits {
+  if @is_cut_short { visits_in_a_life } else { @visits }
+}
+
+// Whether it's the last night.
+pub fn Phoenix.is_old(self) -> Bool {
+  claim result == (@visits == 12 or @is_cut_short)
+
+  @age() == visits_in_a_life
+}
 
 // Its name, if it knows it.
 pub fn Phoenix.name(self) -> Text? {
@@ -182,11 +210,11 @@ pub fn Phoenix.is_celebrated(self) -> Bool {
 }
 
 pub fn Phoenix.present(self) -> List<Keepsake> {
-  claim result.size == if @visits < 12 { 3 } else { 0 }
+  claim result.size == if @is_old() { 0 } else { 3 }
   claim are_different(result)
 
-  // No heirloom is hidden for a whole life: any that's still unused is there on the last visit.
-  claim if @visits == 11 {
+  // No heirloom is hidden for a whole life: any that's still unused is there on the twelfth visit.
+  claim if @age() == 11 {
     every tie in @memory.ties {
       result.has(tie.keepsake)
         or @memory.ties.any(it => it.keepsake == tie.keepsake and it.life == @life())
@@ -199,14 +227,14 @@ pub fn Phoenix.present(self) -> List<Keepsake> {
 // Spends a visit on a lesson, new or known, and ties it to one of the things that are present.
 pub fn Phoenix.visit(edit self, lesson: Lesson, keepsake: Keepsake) {
   spec is_ready = lesson.beginning().all(step => old @memory.knows(step))
-  claim succeeds == (old @visits < 12 and old @present().has(keepsake) and is_ready)
+  claim succeeds == (not old @is_old() and old @present().has(keepsake) and is_ready)
   claim if fails { identical(self, old self) }
   claim if succeeds {
     @visits == old @visits + 1
       and @memory.ties == old @memory.ties + [Tie { lesson, keepsake, life: old @life() }]
   }
 
-  claim @past == old @past and @nest == old @nest and @names == old @names
+  claim @past == old @past and @nest == old @nest and @names == old @names and not @is_cut_short
 
   // A new memory neither mends a keepsake nor wears it.
   claim every other: Keepsake { @piece(other) == old @piece(other) }
@@ -217,6 +245,28 @@ pub fn Phoenix.visit(edit self, lesson: Lesson, keepsake: Keepsake) {
   @memory.ties.push(Tie { lesson, keepsake, life: @life() })
   _ = @basket.swap_remove(slot)
   @visits += 1
+}
+
+// Whether it has keepsakes enough to hatch the egg, whichever one of them the keeper saves.
+pub fn Phoenix.has_fuel_enough(self) -> Bool {
+  claim if @memory.keepsakes().size >= 12 { result }
+
+  can_save_each(worn_in(@memory, @life()))
+}
+
+// Gives up the visits that are left, so that it's the last night.
+pub fn Phoenix.let_night_fall(edit self) {
+  claim succeeds == (not old @is_old() and old @has_fuel_enough())
+  claim identical(self, if fails { old self } else { Phoenix { ..old self, is_cut_short: true } })
+  claim if succeeds { @is_old() and @age() == 12 and @present().is_empty() }
+
+  // It teaches nothing and forgets nothing, and leaves the wishes, the jar and the wear alone.
+  claim @memory == old @memory and @wishes() == old @wishes() and @jar() == old @jar()
+  claim every keepsake: Keepsake { @piece(keepsake) == old @piece(keepsake) }
+
+  if @is_old() { fail Refusal.life_is_over }
+  if not @has_fuel_enough() { fail Refusal.too_few_keepsakes }
+  @is_cut_short = true
 }
 
 pub fn Phoenix.move(edit self, keepsake: Keepsake, to: Place) {
@@ -246,7 +296,7 @@ pub fn Phoenix.lump_refusal(self) -> Refusal? {
 // Takes a lump from the jar, and lays it in a gap.
 pub fn Phoenix.lay_lump(edit self, place: Place) {
   spec is_free = not old @pieces().any(piece => piece.place == place)
-  claim succeeds == (old @visits == 12 and old @jar() > 0 and old @nest.lumps.size < 3 and is_free)
+  claim succeeds == (old @is_old() and old @jar() > 0 and old @nest.lumps.size < 3 and is_free)
   claim if fails { identical(self, old self) }
   claim if succeeds {
     @nest.lumps == old @nest.lumps + [place] and @jar() == old @jar() - 1
@@ -301,7 +351,7 @@ pub fn Phoenix.restore(edit self, earlier: Nest) {
     not earlier.lumps.has(earlier.place_of(keepsake))
   }
 
-  claim succeeds == (old @visits == 12 and has_enough and are_in_gaps)
+  claim succeeds == (old @is_old() and has_enough and are_in_gaps)
   claim identical(self, if fails { old self } else { Phoenix { ..old self, nest: earlier } })
 
   if not @is_old() { fail Refusal.too_young }
@@ -316,7 +366,7 @@ pub fn Phoenix.restore(edit self, earlier: Nest) {
 // Rebuilds the nest so that it hatches the egg and spares `treasure`, with every lump in the jar.
 pub fn Phoenix.shelter(edit self, treasure: Keepsake) {
   // So no old bird is ever stuck, however it was raised.
-  claim if @visits == 12 and @memory.is_tied_to(treasure) {
+  claim if @is_old() and @memory.is_tied_to(treasure) {
     @forecast().verdict() == :hatches and @forecast().spares(treasure)
   }
 
@@ -324,7 +374,7 @@ pub fn Phoenix.shelter(edit self, treasure: Keepsake) {
   claim @nest.lumps.is_empty() and @jar() == old @jar() + old @nest.lumps.size
 
   @nest = rebuilt(treasure, worn_in(@memory, @life()))
-  proof if @is_old() and @memory.is_tied_to(treasure) {
+  proof if @visits == 12 and @memory.is_tied_to(treasure) {
     has_a_keepsake_for_each_visit(self)
     always_hatches(treasure, @memory.keepsakes(), @pieces())
   }
@@ -429,14 +479,16 @@ pub fn Phoenix.light(edit self, seed: Int) -> Verdict {
 
   // The nest can be lit whenever the bird is old, and a fire that hatches nothing changes nothing.
   // So a cool nest can always be rebuilt and relit.
-  claim succeeds == (old @visits == 12)
+  claim succeeds == old @is_old()
   claim if not has_hatched { identical(self, old self) }
 
   claim if succeeds {
     has_hatched == (blaze.warmth() >= 30 and blaze.spared.any(piece => piece.thing != :lump))
   }
 
-  claim if has_hatched { @visits == 0 and @life() == old @life() + 1 }
+  claim if has_hatched {
+    @visits == 0 and not @is_old() and @life() == old @life() + 1
+  }
 
   // The chronicle gains the life that ended, as it was, with just the keepsakes that were spared.
   spec ended = PastLife {
@@ -445,6 +497,7 @@ pub fn Phoenix.light(edit self, seed: Int) -> Verdict {
     spared: blaze.survivors(),
     granted: old @promised(),
     lumps_burned: blaze.lumps_burned(),
+    visits: old @visits,
   }
 
   claim if has_hatched { @past == old @past + [ended] }
@@ -563,10 +616,19 @@ fn Phoenix.hatch(edit self, spared: [Keepsake], granted: [Wish], lumps_burned: L
   claim @wishes_at_hatching() == old @wishes()
   claim @nest.lumps.is_empty()
     and @jar() == old @jar() + old @nest.lumps.size - lumps_burned + granted.size
-  claim @visits == 0 and @names == old @names and @memory == old @memory.carried_by(spared)
+  claim @visits == 0 and not @is_cut_short
+  claim @names == old @names and @memory == old @memory.carried_by(spared)
   claim @past
-    == old @past
-      + [PastLife { name: old @name(), memory: old @memory, spared, granted, lumps_burned }]
+    == old @past + [
+      PastLife {
+        name: old @name(),
+        memory: old @memory,
+        spared,
+        granted,
+        lumps_burned,
+        visits: old @visits,
+      },
+    ]
   claim every keepsake: Keepsake {
     @fires_survived(keepsake)
       == if spared.has(keepsake) { old @fires_survived(keepsake) + 1 } else { 0 }
@@ -574,7 +636,15 @@ fn Phoenix.hatch(edit self, spared: [Keepsake], granted: [Wish], lumps_burned: L
 
   proof has_a_keepsake_for_each_visit(self)
   proof pigeonhole(@memory.carried_by(spared).keepsakes(), it => it, @memory.keepsakes())
-  @past.push(PastLife { name: @name(), memory: @memory, spared, granted, lumps_burned })
+  @past.push(PastLife {
+    name: @name(),
+    memory: @memory,
+    spared,
+    granted,
+    lumps_burned,
+    visits: @visits,
+  })
+
   prove is_complete(@past[@past.size - 1])
   prove @past[..@past.size - 1] == old @past
   prove every at in 0..@past.size - 1 { @past[..at] == (old @past)[..at] }
@@ -582,6 +652,7 @@ fn Phoenix.hatch(edit self, spared: [Keepsake], granted: [Wish], lumps_burned: L
   @memory = @memory.carried_by(spared)
   (@basket, @nest) = deal(@memory, seed)
   @visits = 0
+  @is_cut_short = false
 }
 
 pub fn PastLife.kept(self) -> List<Lesson> {

@@ -1,3 +1,5 @@
+import ./saves
+
 // A first life in which each step of the moon race is tied to the first thing that's present.
 fn racer(seed: Int) -> Phoenix {
   var bird = Phoenix(seed)
@@ -65,4 +67,25 @@ test "however it's raised, it's never stuck, and it can be saved and read back" 
 
     expect json.try_decode<Phoenix>(json.encode(bird)) == bird
   }
+}
+
+test "night can't fall on a chick with nothing to burn, or on a bird that's old already" {
+  var bird = Phoenix(1)
+  expect bird.let_night_fall() fails Refusal.too_few_keepsakes
+  bird = racer(1)
+  expect bird.let_night_fall() fails Refusal.life_is_over
+}
+
+test "with heirlooms enough a life can have no visits, and they wear as in any fire" {
+  heirlooms = [Keepsake.myrrh, :cinnamon, :star_anise, :pine_cone, :candle, :orange]
+  var save = saves.save_of([], past: [heirlooms.map(it => (Lesson.hop, it))])
+  var bird = save.read() else panic("it was refused")
+  thing = bird.present()[0]
+  bird.let_night_fall()
+  expect bird.visit(:hop, thing) fails Refusal.life_is_over
+  expect bird.let_night_fall() fails Refusal.life_is_over
+  bird.shelter(:myrrh)
+  expect bird.light(0) == :hatches
+  expect bird.past.map(life => life.visits) == [12, 0] and bird.piece(:myrrh).catches_at == 1
+  expect json.try_decode<Phoenix>(json.encode(bird)) == bird
 }

@@ -20,6 +20,7 @@ pub data Save {
   past: List<PastLife> = [],
   names: Names = Names { keeper: "Ada" },
   basket: List<Keepsake> = [],
+  is_cut_short: Bool = false,
 }
 
 pub Save is Json
