@@ -15,8 +15,10 @@ import ./script
 import ./show
 import ./sound
 
-// Nothing throws the phoenix away, or ends its life, unless the keeper has said yes.
+// Nothing throws the phoenix away, gives up its visits or ends its life, unless the keeper has said yes.
 claim before game.start_over(_) { dialog.confirm returned true }
+
+claim before Phoenix.let_night_fall(_) { dialog.confirm returned true }
 
 claim before Phoenix.light(bird, _) {
   bird.forecast().verdict() != :hatches or dialog.confirm returned true

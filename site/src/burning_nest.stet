@@ -48,7 +48,7 @@ view Fire(blaze: Blaze) {
     }
   </g>
   <g class="elder" transform="translate(51.5 55) scale(0.062)">
-    <Bird age={blaze.bird.visits} life={blaze.bird.life()} gesture={:soaring}/>
+    <Bird age={blaze.bird.age()} life={blaze.bird.life()} gesture={:soaring}/>
   </g>
   <g transform="translate(50 59) scale(0.45)"><g class="egg"><Egg/></g></g>
 }

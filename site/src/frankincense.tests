@@ -1,49 +1,20 @@
 import test_tabs { BrowserTab, becomes_true, css, open_tab, wait }
 import ./helpers {
-  choose, first_life, hatch, light, move, open_nest_of, open_wishes, place, teach, wish_states,
-  wishful_nest,
+  choose, first_life, hatch, inner, jar, lay, light, lumps_in_jar, move, open_nest_of, open_wishes,
+  outer, place, spared, teach, warmth, wish_states, wishful_nest,
 }
 import ./rules/keepsakes { Keepsake }
 import ./rules/lessons { Lesson }
-import ./rules/nest { Place, place_count }
+import ./rules/nest { place_count }
 import ./rules/saves { Save, Taught, all_knowing, save_of }
 import ./rules/wishes { Wish }
 
 with test_tabs
 
-const jar = css("#jar")
 const notice = css(".notice")
-
-// These give the place at an hour on a clock.
-fn inner(hour: Int) -> Place { hour / 2 }
-
-fn outer(hour: Int) -> Place { 6 + hour % 12 }
-
-fn lumps_in_jar(tab: BrowserTab) -> List<Text> { tab.texts(css(".jar :is(.count, small)")) }
-
-fn warmth(tab: BrowserTab) -> Text {
-  tab.texts(css(".gauge h2"))[0].replace("Warmth for the egg: ", "")
-}
-
-fn spared(tab: BrowserTab) -> List<Text> {
-  var titles = List<Text>()
-  for at in 0..place_count {
-    label = tab.name_of(place(at))
-    if label.cut_text(": ").1?.strip_suffix(", which is spared") is some(title) {
-      titles.push(title)
-    }
-  }
-
-  titles
-}
 
 fn lumps_laid(tab: BrowserTab) -> List<Int> {
   List.filled_by(place_count, at => at).filter(at => tab.count(css("#lump-{at}")) == 1)
-}
-
-fn lay(tab: BrowserTab, to: Place) {
-  tab.click(jar)
-  tab.click(place(to))
 }
 
 // The life after `wishful_nest`, on its last night, with one lump in the jar. Its nest is as

@@ -78,7 +78,11 @@ pub fn undo_move() {
   }
 }
 
-// These two wait for a yes, so they're given the bird that the keeper was asked about.
+// These three wait for a yes, so they're given the bird that the keeper was asked about.
+pub fn let_night_fall(seen: Phoenix) -> Bool {
+  change(seen, it => it.let_night_fall()) catch _ { return false }
+}
+
 pub fn light(seen: Phoenix) -> Bool {
   seed = new_seed()
   was_lit = change(seen, it => { _ = it.light(seed) }) catch _ { return false }

@@ -3,7 +3,7 @@ import json
 import test_tabs { BrowserTab, css, open_blank_tab, wait }
 import ./rules/keepsakes { Keepsake }
 import ./rules/lessons { Lesson }
-import ./rules/nest { Place }
+import ./rules/nest { Place, place_count }
 import ./rules/saves { Save, Taught, save_of }
 
 // A memory, the thing that holds it, and where that lies in the nest.
@@ -107,5 +107,35 @@ pub fn place(number: Place) -> Text { css("#place-{number}") }
 
 pub fn move(tab: BrowserTab, from: Place, to: Place) {
   tab.click(place(from))
+  tab.click(place(to))
+}
+
+pub const jar = css("#jar")
+
+// These give the place at an hour on a clock.
+pub fn inner(hour: Int) -> Place { hour / 2 }
+
+pub fn outer(hour: Int) -> Place { 6 + hour % 12 }
+
+pub fn lumps_in_jar(tab: BrowserTab) -> List<Text> { tab.texts(css(".jar :is(.count, small)")) }
+
+pub fn warmth(tab: BrowserTab) -> Text {
+  tab.texts(css(".gauge h2"))[0].replace("Warmth for the egg: ", "")
+}
+
+pub fn spared(tab: BrowserTab) -> List<Text> {
+  var titles = List<Text>()
+  for at in 0..place_count {
+    label = tab.name_of(place(at))
+    if label.cut_text(": ").1?.strip_suffix(", which is spared") is some(title) {
+      titles.push(title)
+    }
+  }
+
+  titles
+}
+
+pub fn lay(tab: BrowserTab, to: Place) {
+  tab.click(jar)
   tab.click(place(to))
 }

@@ -10,6 +10,7 @@ strong { color: var(--ink); }
 .beads span { width: 8px; height: 8px; border-radius: 50%; background: var(--line); transition: background 0.6s; }
 .beads .spent { background: var(--ember); }
 .beads .now { background: var(--ink); }
+.beads .given-up { background: none; box-shadow: inset 0 0 0 1px var(--ember); }
 
 @media (max-width: 60rem) {
   h1 { flex: 1; width: auto; font-size: 1.2rem; white-space: nowrap; }

@@ -43,7 +43,7 @@ pub view NestBoard(bird: Phoenix, hand: keepers_hand, wished: [Lesson]) {
       <Twigs/>
       <HeatPaths burning={@fire.burned}/>
       <g transform="translate(51.5 55) scale(0.062)">
-        <Bird age={bird.visits} life={bird.life()}/>
+        <Bird age={bird.age()} life={bird.life()}/>
       </g>
       <g transform="translate(52.5 59) scale(0.45)"><Egg/></g>
     </svg>

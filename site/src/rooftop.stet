@@ -2,6 +2,7 @@
 import ./game
 import ./lesson_card { LessonCard }
 import ./lesson_map { Legend, LessonMap }
+import ./nightfall { LetNightFall, Nightfall }
 import ./rules/keepsakes { Keepsake }
 import ./rules/lessons { Lesson }
 import ./rules/standing { standing_of }
@@ -56,7 +57,11 @@ pub view Rooftop(on.nest) {
       on.choose={choose_wish(value)}
     />
     <section class="panel lessons">
-      <h2>"Choose a lesson"</h2>
+      // This is at the other end of the map from "Teach it", so that it isn't pressed by mistake.
+      <header>
+        <h2>"Choose a lesson"</h2>
+        <LetNightFall/>
+      </header>
       <LessonMap
         memory={game.bird.memory}
         standing={lesson => standing_of(lesson, game.bird.memory)}
@@ -100,15 +105,4 @@ pub view Rooftop(on.nest) {
       />
     }
   </main>
-}
-
-view Nightfall(on.nest) {
-  <section class="panel move announcement">
-    <h2>"The twelve visits are over"</h2>
-    <p>
-      "Every keepsake goes into the nest. Enough of them must burn to hatch the egg, and the chick "
-      "will remember only what's tied to the others. Ask for a last trick first, if you like."
-    </p>
-    <button class="primary" on.click={on.nest()}>"Build the nest"</button>
-  </section>
 }

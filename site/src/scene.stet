@@ -34,11 +34,11 @@ pub view Scene(bird: Phoenix, wished: [Lesson]) {
     class="scene pace-{(show.beat?.pace else :slow).name}"
     viewBox="0 0 800 450"
     role="img"
-    aria-label="{stage_of_life(bird.visits)} on a rooftop"
+    aria-label="{stage_of_life(bird.age())} on a rooftop"
   >
-    <Sky visits={bird.visits}/>
+    <Sky visits={bird.age()}/>
     if @step is some(step) { <SkyProps key={show.beats_played} step={step}/> }
-    <Land visits={bird.visits}/>
+    <Land visits={bird.age()}/>
     <Cat is_startled={@step == :tag}/>
     if show.beat is some(beat) and beat.guest is some(guest) {
       <g transform="translate(565 394)">
@@ -46,17 +46,17 @@ pub view Scene(bird: Phoenix, wished: [Lesson]) {
       </g>
     }
     if bird.is_celebrated() and not show.are_guests_due {
-      <Celebration has_fireworks={bird.visits == 0}/>
+      <Celebration has_fireworks={bird.age() == 0}/>
     }
     <Garland memory={bird.memory} wished={wished}/>
     <g transform="translate(396 319)">
       match show.pose {
-        :resting => <Bird age={bird.visits} life={bird.life()}/>
+        :resting => <Bird age={bird.age()} life={bird.life()}/>
         :doing(current) => <Performing key={show.beats_played} bird={bird} step={current}/>
         :hesitating(missing) => <Hesitating key={show.beats_played} bird={bird} missing={missing}/>
       }
     </g>
-    <Palm visits={bird.visits}/>
+    <Palm visits={bird.age()}/>
   </svg>
   if show.are_guests_due {
     <button class="small skip" on.click={show.stop()}>"Skip the guests"</button>
@@ -65,18 +65,18 @@ pub view Scene(bird: Phoenix, wished: [Lesson]) {
 }
 
 view Performing(bird: Phoenix, step: Lesson) {
-  (x, y) = beak_of(bird.visits)
+  (x, y) = beak_of(bird.age())
 
   <g class="actor" data-step={step.name}>
     <BodyProps step={step}/>
-    <Bird age={bird.visits} life={bird.life()} gesture={gesture_for(step)}/>
+    <Bird age={bird.age()} life={bird.life()} gesture={gesture_for(step)}/>
   </g>
   <g transform="translate({x} {y})"><BeakProps step={step} names={bird.names}/></g>
 }
 
 view Hesitating(bird: Phoenix, missing: Lesson) {
-  (x, y) = beak_of(bird.visits)
+  (x, y) = beak_of(bird.age())
 
-  <Bird age={bird.visits} life={bird.life()} gesture={:puzzled}/>
+  <Bird age={bird.age()} life={bird.life()} gesture={:puzzled}/>
   <g transform="translate({x} {y})"><MissingThought missing={missing}/></g>
 }

@@ -6,10 +6,12 @@ import ./helpers { choose, first_life, light, move, old_nest, open_nest, open_sa
 with test_tabs
 
 // Each way that the page has to change the saved phoenix.
-type Deed = visiting | moving | sheltering | undoing | lighting | starting_over
+type Deed = visiting | letting_night_fall | moving | sheltering | undoing | lighting | starting_over
+
+fn Deed.is_by_day(self) -> Bool { self is :visiting | :letting_night_fall }
 
 fn open_for(deed: Deed) -> BrowserTab {
-  if deed == :visiting { return open_save(first_life(old_nest[..11])) }
+  if deed.is_by_day() { return open_save(first_life(old_nest[..11])) }
   tab = open_nest()
   move(tab, 6, 17)
   tab
@@ -18,6 +20,10 @@ fn open_for(deed: Deed) -> BrowserTab {
 fn carry_out(tab: BrowserTab, deed: Deed) {
   match deed {
     :visiting => teach(tab, :hop)
+    :letting_night_fall => {
+      tab.click("Let night fall")
+      tab.click("Let it fall")
+    }
     :moving => move(tab, 4, 16)
     :sheltering => {
       choose(tab, :cat)
@@ -39,7 +45,7 @@ test "nothing is saved over a change that the keeper hasn't seen, and the tab th
   set_time_limit(120s)
   deed = each(Deed.all)
   tab = open_for(deed)
-  var elsewhere = first_life(if deed == :visiting { old_nest[..11] } else { old_nest })
+  var elsewhere = first_life(if deed.is_by_day() { old_nest[..11] } else { old_nest })
   elsewhere.names.bird = "Sol"
   tab.store(:local, "phoenix", json.encode(elsewhere), is_heard: false)
   carry_out(tab, deed)
@@ -54,7 +60,7 @@ test "with no other tab each change is made, even if there's no room to save it"
   tab.set_storage_full(true)
 
   // After this the page is ahead of what's saved, which mustn't pass for another tab's work.
-  if deed != :visiting { move(tab, 17, 6) }
+  if not deed.is_by_day() { move(tab, 17, 6) }
   before = tab.texts(css(".lifetime, .gauge, .outlook"))
   labels = nest_labels(tab)
   carry_out(tab, deed)

@@ -8,7 +8,7 @@ import ./rules/wishes { Guest }
 
 // What to call the bird at the start of a sentence.
 pub fn subject(bird: Phoenix) -> Text {
-  bird.name() else if bird.visits <= 2 { "The chick" } else { "The phoenix" }
+  bird.name() else if bird.age() <= 2 { "The chick" } else { "The phoenix" }
 }
 
 pub fn capitalized(words: Str) -> Text { words[..1].upper_ascii() + words[1..] }
@@ -101,7 +101,7 @@ pub table arrival(guest: Guest) -> Str {
 
 // The caption while nothing else is happening.
 pub fn mood(bird: Phoenix) -> Text {
-  match bird.visits {
+  match bird.age() {
     0 if bird.is_celebrated() => "All twelve wishes are granted! The guests have hung the roof with lanterns, and mean to stay for the whole of this life."
     0 if bird.life() == 1 => "A phoenix has hatched on your roof. It will live for twelve visits, and then burn, and keep only what you save for it."
     0 => "{subject(bird)} is new again, and looks at its keepsakes as if it had seen them before."

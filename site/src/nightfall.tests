@@ -1,0 +1,133 @@
+import test_tabs { BrowserTab, becomes_true, css, open_tab }
+import ./helpers {
+  Laid, choose, first_life, inner, light, open_game, open_save, open_wishes, outer, teach,
+}
+import ./rules/keepsakes { Keepsake }
+import ./rules/lessons { Lesson }
+
+with test_tabs
+
+// Ten visits, laid for a nest of 29 warmth. The things present are the star anise, the jay feather
+// and the paper boat.
+const ten_visits: List<Laid> = [
+  (:own_name, :bell, inner(0)),
+  (:smoke_ring, :cinnamon, inner(2)),
+  (:cat, :myrrh, inner(4)),
+  (:hop, :candle, inner(6)),
+  (:whistle, :orange, inner(8)),
+  (:your_name, :shell, inner(10)),
+  (:lullaby, :ribbon, outer(12)),
+  (:peekaboo, :pine_cone, outer(6)),
+  (:fetch, :lavender, outer(10)),
+  (:spark, :yarn, outer(11)),
+]
+
+fn when(tab: BrowserTab) -> Text { tab.texts(css(".lifetime p"))[0].cut_text(" · ").1 else "" }
+
+fn known(tab: BrowserTab) -> List<Text> { tab.texts(css(".lesson:is(.whole, .fragment) .title")) }
+
+fn ask(tab: BrowserTab, to_give_up: Str) {
+  tab.click("Let night fall")
+  expect tab.has_text(css("dialog"), "This gives up {to_give_up} for good.")
+}
+
+fn let_night_fall(tab: BrowserTab, to_give_up: Str) {
+  ask(tab, to_give_up)
+  tab.click("Let it fall")
+}
+
+test "a no changes nothing" {
+  tab = open_save(first_life(ten_visits))
+  (saved, things) = (tab.stored(:local, "phoenix"), tab.texts(css(".thing")))
+  ask(tab, "2 visits")
+
+  // The focus starts on the no, so a second Enter gives nothing up.
+  match each(0..3) {
+    0 => tab.click("Not yet")
+    1 => tab.press("escape")
+    else => tab.press("enter")
+  }
+
+  expect when(tab) == "Life 1 · Visit 11 of 12" and tab.count(css("dialog")) == 0
+  expect things.size == 3 and tab.texts(css(".thing")) == things
+  expect tab.stored(:local, "phoenix") == saved
+}
+
+test "after a yes it's the last night, and nothing brings the visits back" {
+  set_time_limit(120s)
+  tab = open_save(first_life(ten_visits))
+  (lessons, wishes) = (known(tab), open_wishes(tab))
+  let_night_fall(tab, "2 visits")
+  expect tab.is_visible("Night has fallen early") and tab.is_focused("Build the nest")
+  tab.click("Build the nest")
+  expect tab.count(css(".piece")) == 10 and tab.is_disabled("Undo")
+  expect ten_visits.all(((_, keepsake, _)) => tab.count(css(".piece#{keepsake.name}")) == 1)
+  if each(true, false) { tab.click("Back to the roof") } else { tab.reload() }
+  expect when(tab) == "Life 1 · The last night"
+  expect tab.count(css(".thing")) == 0 and not tab.is_visible("Let night fall")
+  expect lessons.size == 10 and known(tab) == lessons and open_wishes(tab) == wishes
+  choose(tab, :fetch)
+  tab.click("Ask for it")
+  expect becomes_true(10s, () => tab.has_text(css(".caption"), "knows every step of “Fetch”"))
+}
+
+test "however young it was, the bird is drawn old, on the roof, in the nest and in the fire" {
+  heirlooms = Keepsake.all[..6].map(thing => (Lesson.hop, thing))
+  tab = open_game([], past: [heirlooms])
+  choose(tab, :hop)
+  tab.click("Ask for it")
+  let_night_fall(tab, "12 visits")
+  expect tab.attribute(css(".scene"), "aria-label") == "An old phoenix on a rooftop"
+  expect tab.texts(css(".caption"))
+    == ["The phoenix is tired, and very warm. It's time to build the nest."]
+  expect (tab.count(css(".beads .given-up")), tab.count(css(".beads :is(.spent, .now)"))) == (12, 0)
+  expect tab.count(css(".bird.gray-4")) == 1 and tab.count(css(".sun.out")) == 0
+  tab.click("Build the nest")
+  expect tab.count(css(".bird.gray-4")) == 1
+  choose(tab, :hop)
+  tab.click("Rebuild the nest to save this")
+  light(tab)
+  expect tab.count(css(".bird.gray-4")) == 1
+}
+
+test "with too few keepsakes to hatch the egg, the page says why night can't fall" {
+  visits = each(0, 5)
+  tab = open_game(Keepsake.all[..visits].map(thing => (Lesson.hop, thing)))
+  saved = tab.stored(:local, "phoenix")
+  tab.click("Let night fall")
+  expect tab.is_visible("Night can't fall yet") and not tab.is_visible("Let it fall")
+  expect tab.has_text(css("dialog"), "The nest would have {visits} keepsakes,")
+  tab.click("Close")
+  expect tab.count(css("dialog")) == 0 and tab.stored(:local, "phoenix") == saved
+}
+
+test "a question that another tab has overtaken can't make night fall" {
+  tab = open_save(first_life(ten_visits))
+  ask(tab, "2 visits")
+  other = open_tab("/")
+  expect other.has_text(css(".thing:first-child"), "Star anise")
+  teach(other, :flap)
+  tab.click("Let it fall")
+  expect [when(tab), when(other)] == List.filled(2, "Life 1 · Visit 12 of 12")
+  expect tab.has_text(css(".toasts"), "no visit was given up here")
+}
+
+test "night that falls in one tab ends the visits in another" {
+  tab = open_save(first_life(ten_visits))
+  ask(tab, "2 visits")
+  let_night_fall(open_tab("/"), "2 visits")
+  saved = tab.stored(:local, "phoenix")
+  tab.click("Let it fall")
+  expect when(tab) == "Life 1 · The last night" and tab.count(css(".thing")) == 0
+  expect tab.stored(:local, "phoenix") == saved
+}
+
+test "“Let night fall” is far from “Teach it”, and fits a small phone" {
+  set_time_limit(120s)
+  tab = open_save(first_life(ten_visits))
+  for width in [1280, 768, 340] {
+    tab.resize(width, 800)
+    expect tab.bounding_box("Teach it").y - tab.bounding_box("Let night fall").y > 400.0
+    expect not tab.overflows_horizontally(css("html"))
+  }
+}
