@@ -15,7 +15,8 @@ import ./script
 import ./show
 import ./sound
 
-// Nothing throws the phoenix away, gives up its visits or ends its life, unless the keeper has said yes.
+// Nothing throws the phoenix away, gives up its visits or ends its life, unless the keeper has said
+// yes.
 claim before game.start_over(_) { dialog.confirm returned true }
 
 claim before Phoenix.let_night_fall(_) { dialog.confirm returned true }

@@ -32,6 +32,7 @@ test "the help opens and closes" {
   tab.click("How to play")
   expect tab.is_visible("How to keep a phoenix")
   expect tab.has_text(css("dialog"), "granted when a chick hatches knowing every step")
+  expect tab.has_text(css("dialog"), "You can give up the visits that are left")
   expect tab.has_text(css("dialog"), "lay up to 3 in gaps")
   expect tab.has_text(css("dialog"), "catches at 2 and gives 5 heat")
   tab.press("escape")
@@ -124,10 +125,11 @@ test "the roof and the nest fit a small phone, and the nest opens in full view" 
 
 test "nothing goes wrong when things are pressed at random" {
   set_time_limit(120s)
-  tab = match each(0..4) {
+  tab = match each(0..5) {
     0 => open_tab("/")
     1 => open_save(first_life(old_nest[..10]))
     2 => open_nest_of(all_knowing(grants: [[:your_name, :smoke_ring, :lullaby], [:fetch]]))
+    3 => open_nest_of(Save { ..first_life(old_nest[..10]), is_cut_short: true })
     else => open_nest()
   }
 

@@ -19,7 +19,7 @@ ul { margin: 0; padding: 0; list-style: none; }
 :is(.heirlooms, .granted) li { display: flex; align-items: center; gap: 0.4rem; margin: 0.2rem 0; }
 :is(.heirlooms, .granted) :global(svg) { flex: none; width: 1.5rem; height: 1.5rem; }
 .granted { color: var(--gold); }
-.lost { color: var(--soft); font-size: 0.85rem; }
+.short, .lost { color: var(--soft); font-size: 0.85rem; }
 
 @media (max-width: 36rem) {
   .entry { grid-template-columns: 3.5rem 1fr; gap: 0.5rem; }

@@ -6,7 +6,7 @@ import ./art/guest_art { GuestIcon }
 import ./art/keepsake_art { KeepsakeIcon }
 import ./art/lesson_icons { icon_of }
 import ./rules/lessons { Lesson, showpieces }
-import ./rules/phoenix { PastLife, Phoenix }
+import ./rules/phoenix { PastLife, Phoenix, visits_in_a_life }
 import ./words { capitalized, lesson_titles }
 
 pub view Chronicle(bird: Phoenix, on.close, on.start_over) {
@@ -47,6 +47,11 @@ view Entry(number: Int, life: PastLife) {
     </svg>
     <div>
       <h3>"Life {number}: {life.name else "nameless"}"</h3>
+      if life.visits < visits_in_a_life {
+        <p class="short">
+          "Night fell early. This life had {life.visits.with_noun("visit", "visits")}."
+        </p>
+      }
       <ul class="heirlooms">
         for keepsake in life.spared {
           <li>

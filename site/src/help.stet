@@ -16,6 +16,14 @@ pub view Help(on.close) {
       "it doesn't know."
     </p>
     <p>
+      <strong>"Let night fall. "</strong>
+      "You can give up the visits that are left, and go on to the last night. It asks first, since "
+      "they're gone for good. The nest has the keepsakes that hold a memory by then, heirlooms "
+      "included, so night can't fall until those could hatch the egg without frankincense, whichever "
+      "one you save. The fire, the wishes and the jar work as ever, the chick has twelve visits of "
+      "its own, and the chronicle says how many a short life had."
+    </p>
+    <p>
       <strong>"Build its nest. "</strong>
       "The egg needs {warmth_to_hatch} warmth, so most of the keepsakes have to burn. Gaps stop the "
       "fire, and things that are slow to catch make a good wall. A nest that's too cool harms "

@@ -1,9 +1,13 @@
-import test_tabs { BrowserTab, becomes_true, css, open_tab }
+import json
+import test_tabs { BrowserTab, becomes_true, css, open_blank_tab, open_tab, wait }
 import ./helpers {
-  Laid, choose, first_life, inner, light, open_game, open_save, open_wishes, outer, teach,
+  Laid, choose, first_life, hatch, inner, lay, light, lumps_in_jar, move, open_game, open_save,
+  open_wishes, outer, spared, teach, warmth,
 }
 import ./rules/keepsakes { Keepsake }
 import ./rules/lessons { Lesson }
+import ./rules/phoenix { Phoenix }
+import ./rules/saves { Save }
 
 with test_tabs
 
@@ -69,6 +73,97 @@ test "after a yes it's the last night, and nothing brings the visits back" {
   choose(tab, :fetch)
   tab.click("Ask for it")
   expect becomes_true(10s, () => tab.has_text(css(".caption"), "knows every step of “Fetch”"))
+}
+
+// What the chronicle says of each life's visits, latest first.
+fn visits_in_chronicle(tab: BrowserTab) -> List<Text> {
+  tab.click("Chronicle")
+  lines = tab.texts(css(".entry .short")).map(it => it.replace("Night fell early. This life ", ""))
+  tab.click("Close")
+  lines
+}
+
+test "a short life's fire works as any other, and the chronicle counts its visits" {
+  set_time_limit(120s)
+  tab = open_save(first_life(ten_visits))
+  let_night_fall(tab, "2 visits")
+  tab.click("Build the nest")
+  expect warmth(tab) == "29 of 30"
+  saved = tab.stored(:local, "phoenix")
+  tab.click("Light the nest")
+  wait(12s)
+  expect tab.has_text(css(".outlook"), "nothing was harmed")
+    and tab.stored(:local, "phoenix") == saved
+  move(tab, outer(10), outer(7))
+  expect warmth(tab) == "31 of 30"
+  hatch(tab)
+  expect when(tab) == "Life 2 · Visit 1 of 12" and tab.count(css(".thing")) == 3
+  expect known(tab) == ["Its own name", "Your name", "Lullaby", "Spark"]
+  expect lumps_in_jar(tab) == ["1 lump of frankincense"] and open_wishes(tab)[0] == "Fetch"
+  expect visits_in_chronicle(tab) == ["had 10 visits."]
+  tab.reload()
+  expect visits_in_chronicle(tab) == ["had 10 visits."]
+}
+
+// The chick from the test above. Its basket is stacked so that the first thing present is the
+// cinnamon, and then each from the end, and its nest is laid for 25 warmth.
+fn second_life() -> Save {
+  var save = Save { ..first_life(ten_visits), is_cut_short: true }
+  save.nest.move(:lavender, outer(7))
+  var bird = save.read() else panic("it was refused")
+  expect bird.light(0) == :hatches
+  save.nest.move(:cinnamon, outer(4))
+  save.nest.move(:orange, outer(5))
+  basket: List<Keepsake> = [
+    :cinnamon, :bell, :shell, :ribbon, :yarn, :top, :spoon, :acorn, :button, :lavender, :pine_cone,
+    :orange, :candle, :myrrh,
+  ]
+
+  Save { memory: bird.memory, past: bird.past, nest: save.nest, basket }
+}
+
+test "heirlooms that took no new memory are in a short life's nest, and frankincense can warm it" {
+  set_time_limit(120s)
+  tab = open_save(second_life())
+  for lesson in [Lesson.smoke_ring, :cat, :hop, :whistle, :peekaboo, :fetch] { teach(tab, lesson) }
+  wishes = open_wishes(tab)
+  let_night_fall(tab, "6 visits")
+  tab.click("Build the nest")
+  expect tab.count(css(".piece")) == 10 and (warmth(tab), lumps_in_jar(tab)) == ("25 of 30", ["1"])
+  for (heirloom, catches_at) in [("bell", 5), ("shell", 5), ("ribbon", 1), ("yarn", 1)] {
+    expect tab.texts(css("#{heirloom} .exposure"))[0].ends_with("/{catches_at}")
+  }
+
+  lay(tab, outer(3))
+  expect warmth(tab) == "30 of 30"
+  expect spared(tab) == ["brass bell", "seashell", "ribbon", "ball of yarn"]
+  hatch(tab)
+  expect open_wishes(tab) == wishes and lumps_in_jar(tab) == ["0 lumps of frankincense"]
+  tab.reload()
+  expect visits_in_chronicle(tab) == ["had 6 visits.", "had 10 visits."]
+  bird =
+    json.try_decode<Phoenix>(tab.stored(:local, "phoenix") else "") else panic("it was refused")
+  expect bird.piece(:bell).catches_at == 4
+}
+
+// The page saved this before night could fall early.
+const earlier_save: [u8] = embed "golden/eleven_visits.json"
+
+test "an earlier version's game can give up its last visit, or spend it and be a life like any other" {
+  set_time_limit(120s)
+  tab = open_blank_tab()
+  tab.store(:local, "phoenix", earlier_save.utf8_lossy())
+  tab.visit("/")
+  expect when(tab) == "Life 1 · Visit 12 of 12"
+  ask(tab, "1 visit")
+  tab.click("Not yet")
+  teach(tab, :glide)
+  expect tab.is_visible("The twelve visits are over") and not tab.is_visible("Let night fall")
+  tab.click("Build the nest")
+  choose(tab, :glide)
+  tab.click("Rebuild the nest to save this")
+  hatch(tab)
+  expect when(tab) == "Life 2 · Visit 1 of 12" and visits_in_chronicle(tab) == []
 }
 
 test "however young it was, the bird is drawn old, on the roof, in the nest and in the fire" {
