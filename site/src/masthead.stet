@@ -14,7 +14,11 @@ pub view Masthead(bird: Phoenix, children: view()) {
       <p><strong>{bird.name() else "Nameless"}</strong>" · Life {bird.life()} · {@when}"</p>
       <span class="beads" aria-hidden="true">
         for visit in 0..visits_in_a_life {
-          <span class.spent={visit < bird.visits} class.now={visit == bird.age()} class.given-up={bird.visits <= visit < bird.age()}></span>
+          <span
+            class.spent={visit < bird.visits}
+            class.now={visit == bird.age()}
+            class.given-up={bird.visits <= visit < bird.age()}
+          ></span>
         }
       </span>
     </div>

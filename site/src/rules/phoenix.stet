@@ -8,7 +8,7 @@ import ./lessons { Lesson }
 import ./memory { LifeNumber, Memory, Tie }
 import ./names { Names }
 import ./nest { Nest, Place, most_lumps, swapped }
-import ./shelter { always_hatches, can_save_each, rebuilt, worn_in }
+import ./shelter { can_save_each, laid_in, rebuilt, saves, twelve_are_enough, worn_in }
 import ./wishes { Prospect, Wish, are_all_granted, open_wishes }
 
 pub const visits_in_a_life = 12
@@ -234,7 +234,8 @@ pub fn Phoenix.visit(edit self, lesson: Lesson, keepsake: Keepsake) {
       and @memory.ties == old @memory.ties + [Tie { lesson, keepsake, life: old @life() }]
   }
 
-  claim @past == old @past and @nest == old @nest and @names == old @names and not @is_cut_short
+  claim @past == old @past and @nest == old @nest and @names == old @names
+  claim @is_cut_short == old @is_cut_short
 
   // A new memory neither mends a keepsake nor wears it.
   claim every other: Keepsake { @piece(other) == old @piece(other) }
@@ -251,6 +252,8 @@ pub fn Phoenix.visit(edit self, lesson: Lesson, keepsake: Keepsake) {
 pub fn Phoenix.has_fuel_enough(self) -> Bool {
   claim if @memory.keepsakes().size >= 12 { result }
 
+  proof has_a_keepsake_for_each_visit(self)
+  proof if @memory.keepsakes().size >= 12 { twelve_are_enough(worn_in(@memory, @life())) }
   can_save_each(worn_in(@memory, @life()))
 }
 
@@ -373,11 +376,13 @@ pub fn Phoenix.shelter(edit self, treasure: Keepsake) {
   claim identical(self, Phoenix { ..old self, nest: @nest })
   claim @nest.lumps.is_empty() and @jar() == old @jar() + old @nest.lumps.size
 
-  @nest = rebuilt(treasure, worn_in(@memory, @life()))
-  proof if @visits == 12 and @memory.is_tied_to(treasure) {
-    has_a_keepsake_for_each_visit(self)
-    always_hatches(treasure, @memory.keepsakes(), @pieces())
-  }
+  things = worn_in(@memory, @life())
+  proof has_a_keepsake_for_each_visit(self)
+  prove if @is_old() { @has_fuel_enough() }
+  @nest = rebuilt(treasure, things)
+  prove @pieces() == laid_in(@nest, things)
+  prove if @memory.is_tied_to(treasure) { things.any(it => it.keepsake == treasure) }
+  prove if @is_old() and @memory.is_tied_to(treasure) { saves(@nest, treasure, things) }
 }
 
 pub fn Phoenix.fires_survived(self, keepsake: Keepsake) -> Int {

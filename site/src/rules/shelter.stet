@@ -21,7 +21,11 @@ const most_tries = 3000
 // A keepsake that holds a memory, as worn as it is.
 pub data Worn { keepsake: Keepsake, catches_at: Heat }
 
+fn keepsakes_of(things: [Worn]) -> List<Keepsake> { things.map(it => it.keepsake) }
+
 pub fn worn_in(memory: Memory, life: LifeNumber) -> List<Worn> {
+  claim keepsakes_of(result) == memory.keepsakes()
+
   memory.keepsakes().map(keepsake => Worn {
     keepsake,
     catches_at: keepsake.catches_after(memory.fires_survived(keepsake, life)),
@@ -36,22 +40,35 @@ pub fn laid_in(nest: Nest, things: [Worn]) -> List<Piece> {
   })
 }
 
-fn saves(nest: Nest, treasure: Keepsake, things: [Worn]) -> Bool {
+pub fn saves(nest: Nest, treasure: Keepsake, things: [Worn]) -> Bool {
   blaze = fire.burn(laid_in(nest, things))
   blaze.verdict() == :hatches and blaze.spares(treasure)
 }
 
 // Whether a rebuilt nest hatches the egg, whichever of `things` it's to spare.
 pub fn can_save_each(things: [Worn]) -> Bool {
+  proved require are_different(keepsakes_of(things))
+  claim result
+    == (things.size > 0
+      and every it in things { saves(rebuilt(it.keepsake, things), it.keepsake, things) })
+
+  for it in things {
+    if not saves(rebuilt(it.keepsake, things), it.keepsake, things) { return false }
+  }
+
   not things.is_empty()
-    and things.all(it => saves(rebuilt(it.keepsake, things), it.keepsake, things))
 }
 
 // The plain nest is enough after twelve visits. With fewer keepsakes it may be too cool, and then
 // this tries moves, the same ones each time, and keeps each that spares `treasure` and is no
 // cooler.
 pub fn rebuilt(treasure: Keepsake, things: [Worn]) -> Nest {
-  var nest = sheltering(treasure, things.map(it => it.keepsake))
+  proved require are_different(keepsakes_of(things))
+  spec plain = sheltering(treasure, keepsakes_of(things))
+  claim result.lumps.is_empty()
+  claim if saves(plain, treasure, things) { result == plain }
+
+  var nest = sheltering(treasure, keepsakes_of(things))
   if things.is_empty() or saves(nest, treasure, things) { return nest }
 
   var warmth = fire.burn(laid_in(nest, things)).warmth(), rng = random.new(0)
@@ -121,4 +138,16 @@ pub proof fn always_hatches(treasure: Keepsake, gathered: [Keepsake], pieces: [P
 
   is_warm_enough(fuel, blaze.burned)
   spares_what_nothing_touches(pieces, treasure, shelter)
+}
+
+// So a life of twelve visits always has keepsakes enough.
+pub proof fn twelve_are_enough(things: [Worn]) {
+  require are_different(keepsakes_of(things)), 12 <= things.size <= 14
+  require every it in things { it.catches_at <= it.keepsake.catches_at }
+  claim can_save_each(things)
+
+  gathered = keepsakes_of(things)
+  prove every it in things { saves(rebuilt(it.keepsake, things), it.keepsake, things) } by {
+    always_hatches(it.keepsake, gathered, laid_in(sheltering(it.keepsake, gathered), things))
+  }
 }
