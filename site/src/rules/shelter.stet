@@ -131,6 +131,8 @@ pub proof fn always_hatches(treasure: Keepsake, gathered: [Keepsake], pieces: [P
   blaze = fire.burn(pieces)
   pigeonhole(gathered, it => it, fuel + [treasure])
   pigeonhole(fuel, it => it, gathered)
+
+  // All but the treasure is fuel.
   prove 11 <= fuel.size <= 14
   prove every at in 0..11 { has_settled(fuel[at], hearth[at], blaze.burned) } by {
     settles(pieces, fuel[at], hearth[at])
