@@ -1,0 +1,53 @@
+// A keeper chooses a thing by the numbers on its card, so they have to be there to read.
+import test_tabs { BoundingBox, BrowserTab, css }
+import ./helpers { open_save }
+import ./rules/keepsakes { Keepsake }
+import ./rules/saves { Save }
+
+with test_tabs
+
+fn open_with(present: [Keepsake]) -> BrowserTab {
+  open_save(Save { basket: (present + Keepsake.all.filter(it => not present.has(it)))[..14] })
+}
+
+fn is_inside(inner: BoundingBox, outer: BoundingBox) -> Bool {
+  outer.x <= inner.x
+    and inner.x + inner.width <= outer.x + outer.width
+    and outer.y <= inner.y
+    and inner.y + inner.height <= outer.y + outer.height
+}
+
+fn expect_whole_cards(tab: BrowserTab) {
+  cards = tab.bounding_boxes(css(".thing"))
+  words = css(".thing :is(strong, .catches, .gives)")
+  boxes = tab.bounding_boxes(words)
+  expect cards.size == 3 and boxes.size == 9
+  for at, box in boxes { expect is_inside(box, cards[at / 3]) }
+  expect not cards[0].overlaps(cards[1]) and not cards[1].overlaps(cards[2])
+  expect not tab.overflows_horizontally(words)
+  expect not tab.overflows_horizontally(css("html, .thing"))
+}
+
+test "a thing's name and numbers are whole, and inside its own card" {
+  set_time_limit(120s)
+  (first, second, words) = each(
+    (
+      Keepsake.myrrh,
+      Keepsake.star_anise,
+      "Myrrh Catches at 3 Gives 4 heat, Star anise Catches at 2 Gives 3 heat",
+    ),
+    (
+      Keepsake.top,
+      Keepsake.spoon,
+      "Spinning top Catches at 4 Gives 3 heat, Wooden spoon Catches at 4 Gives 3 heat",
+    ),
+  )
+
+  tab = open_with([:cinnamon, first, second])
+  for (width, height) in [(962, 601), (1024, 680), (578, 800), (320, 700)] {
+    tab.resize(width, height)
+    expect tab.texts(css(".thing")).join(", ")
+      == "Cinnamon stick Catches at 2 Gives 3 heat, {words}"
+    expect_whole_cards(tab)
+  }
+}
