@@ -6,8 +6,9 @@ import ./rules/saves { Save }
 
 with test_tabs
 
-fn open_with(present: [Keepsake]) -> BrowserTab {
-  open_save(Save { basket: (present + Keepsake.all.filter(it => not present.has(it)))[..14] })
+fn open_with(present: [Keepsake], is_touched: Bool = false) -> BrowserTab {
+  things = present + Keepsake.all.filter(it => not present.has(it))
+  open_save(Save { basket: things[..14] }, is_touched: is_touched)
 }
 
 fn is_inside(inner: BoundingBox, outer: BoundingBox) -> Bool {
@@ -48,6 +49,28 @@ test "a thing's name and numbers are whole, and inside its own card" {
     tab.resize(width, height)
     expect tab.texts(css(".thing")).join(", ")
       == "Cinnamon stick Catches at 2 Gives 3 heat, {words}"
+    expect_whole_cards(tab)
+  }
+}
+
+test "the cards are whole at widths from 320 up, in a short window or a tall one" {
+  set_time_limit(120s)
+  height = each(601, 1000)
+
+  // These have the longest word and the longest names.
+  tab = open_with([:cinnamon, :spoon, :top])
+  for width in 320..=1400 by 16 {
+    tab.resize(width, height)
+    expect_whole_cards(tab)
+  }
+}
+
+test "every thing's card is whole where a layout is at its tightest, by mouse or by touch" {
+  set_time_limit(120s)
+  first = each(0..6) * 3
+  tab = open_with(Keepsake.all[first..first + 3], is_touched: each(false, true))
+  for width in [320, 576, 577, 640, 960, 961, 1056] {
+    tab.resize(width, 601)
     expect_whole_cards(tab)
   }
 }
