@@ -4,10 +4,11 @@ form.move { gap: 0.4rem; padding-block: 0.5rem; }
 header { display: flex; flex-wrap: wrap; align-items: baseline; justify-content: space-between; gap: 0 1rem; }
 header small, .obstacle { color: var(--soft); }
 
-.things { display: grid; flex: 1; grid-template-columns: repeat(3, minmax(0, 1fr)); gap: 0.6rem; }
+.things { display: grid; flex: 1; grid-template-columns: repeat(3, minmax(0, 1fr)); gap: 0.6rem; container-type: inline-size; }
 .thing {
   display: grid;
-  grid-template-columns: auto minmax(0, 1fr);
+  /* The picture shrinks to make room for the words. */
+  grid-template-columns: minmax(0, 3.5rem) minmax(min-content, 1fr);
   align-content: center;
   align-items: center;
   gap: 0 0.6rem;
@@ -20,7 +21,7 @@ header small, .obstacle { color: var(--soft); }
 }
 .thing:hover { border-color: var(--faint); }
 .thing[aria-pressed="true"] { border-color: var(--gold); background: #3d2f50; }
-.thing :global(.keepsake) { width: 3.5rem; height: 3.5rem; transition: rotate 0.3s, scale 0.3s; }
+.thing :global(.keepsake) { width: 100%; height: auto; aspect-ratio: 1; transition: rotate 0.3s, scale 0.3s; }
 .thing[aria-pressed="true"] :global(.keepsake) { rotate: -8deg; scale: 1.12; }
 .wished :global(.keepsake) { border-radius: 50%; box-shadow: 0 0 0 3px var(--wish); }
 .about { display: grid; min-width: 0; }
@@ -39,12 +40,18 @@ header small, .obstacle { color: var(--soft); }
 .finish input { width: 10rem; }
 .finish button { min-width: 9rem; }
 
+/* This goes by the cards' own room, which is as tight beside the map as it is on a phone. */
+@container (max-width: 32rem) {
+  .thing { display: flex; flex-direction: column; justify-content: start; gap: 0.1rem; padding: 0.4rem max(0.15rem, 3cqw - 0.4rem); }
+  .thing :global(.keepsake) { width: 2.4rem; }
+  .about { font-size: 0.85rem; }
+  .about :global(.facts) { font-size: min(0.8rem, 3.9cqw); }
+  .about :global(.facts > span) { white-space: normal; }
+  .thing small { max-height: 4.2rem; }
+}
+
 @media (max-width: 36rem) {
   .things { gap: 0.35rem; }
-  .thing { display: flex; flex-direction: column; justify-content: start; gap: 0.1rem; padding: 0.4rem 0.3rem; }
-  .thing :global(.keepsake) { width: 2.4rem; height: 2.4rem; }
-  .about { font-size: 0.85rem; }
-  .thing small { max-height: 4.2rem; }
   .finish label { width: 100%; }
   .obstacle { flex: 1; font-size: 0.85rem; line-height: 1.2; }
   .finish button { min-width: 7rem; }
