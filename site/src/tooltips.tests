@@ -1,8 +1,9 @@
 // A tooltip lies over other things, and must never get between them and the mouse.
-import test_tabs { BrowserTab, css, role, wait }
-import ./helpers { inner, open_nest_of, outer, place }
+import test_tabs { BoundingBox, BrowserTab, css, role, wait }
+import ./helpers { choose, inner, jar, open_game, open_nest_of, outer, place }
 import ./rules/keepsakes { Keepsake }
 import ./rules/lessons { Lesson }
+import ./rules/nest { place_count }
 import ./rules/saves { Save, save_of }
 
 with test_tabs
@@ -44,4 +45,75 @@ test "the first press or drag reaches the keepsake under an heirloom's tooltip" 
     expect tab.name_of(place(outer(6))).contains("cinnamon stick")
     expect tab.name_of(place(outer(12))).contains("brass bell")
   }
+}
+
+// Brings up the tooltip of `target`, by the mouse or by the keyboard.
+fn show_tooltip(tab: BrowserTab, target: Str, is_by_key: Bool) -> BoundingBox {
+  if is_by_key {
+    tab.press_in(target, "shift+tab")
+    tab.press("tab")
+  } else {
+    tab.hover(target)
+  }
+
+  wait(1s)
+  tab.bounding_box(tooltip)
+}
+
+// Moves the mouse from the tooltip of `target` to each of `controls` that it lies over.
+fn expect_to_give_way(tab: BrowserTab, target: Str, controls: [Text], is_by_key: Bool = false) {
+  tip = show_tooltip(tab, target, is_by_key)
+  covered = controls.filter(control => tab.bounding_box(control).overlaps(tip))
+  expect not covered.is_empty()
+  for control in covered {
+    _ = show_tooltip(tab, target, is_by_key)
+    box = tab.bounding_box(control)
+    tab.point_at(control, box.width / 2.0, box.height / 2.0)
+    wait(500ms)
+    expect tab.count(tooltip) == 0
+      or not tab.bounding_box(tooltip).overlaps(tab.bounding_box(control))
+  }
+}
+
+test "in the nest, no tooltip keeps the mouse from a place, or goes on hiding it" {
+  set_time_limit(120s)
+  (width, height, memories, at) = each(
+    (1280, 800, 1, inner(0)),
+    (1280, 800, 23, outer(12)),
+    (962, 601, 12, outer(4)),
+    (320, 700, 23, outer(8)),
+  )
+
+  var save = bell_holding(Lesson.all[..memories])
+  save.nest.move(:bell, at)
+  tab = open_nest_of(save)
+  tab.resize(width, height)
+  places = List.filled_by(place_count, place) + [jar]
+  expect_to_give_way(tab, place(at), places, is_by_key: each(false, true))
+}
+
+test "on the roof, no tooltip keeps the mouse from a button either" {
+  set_time_limit(120s)
+  tab = open_game([], past: Lesson.all.map(lesson => List.filled(1, (lesson, Keepsake.myrrh))))
+  tab.resize(390, 800)
+  expect_to_give_way(tab, css(".wishes .jar"), ["Let night fall"])
+  choose(tab, :hop)
+  wait(1s)
+  expect_to_give_way(tab, css(".thing:nth-child(2)"), ["Ask for it"])
+}
+
+test "all that an heirloom in the nest holds can be read, however small the window is" {
+  set_time_limit(120s)
+  tab = open_nest_of(bell_holding(Lesson.all))
+  for (width, height) in [(1280, 800), (320, 700), (844, 390), (568, 320)] {
+    tab.resize(width, height)
+    tab.hover(css("h1"))
+    tip = show_tooltip(tab, place(outer(12)), false)
+    expect Lesson.all.all(lesson => tab.has_text(tooltip, "“{lesson.title}”"))
+    expect tip.x >= 0.0 and tip.x + tip.width <= F64(width)
+    expect tip.y >= 0.0 and tip.y + tip.height <= F64(height)
+  }
+
+  tab.click(place(outer(12)))
+  expect Lesson.all.all(lesson => tab.has_text(css(".keepsake-card"), "“{lesson.title}”"))
 }
