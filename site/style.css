@@ -77,6 +77,9 @@ dialog.book { display: grid; gap: 0.9rem; width: min(38rem, 100% - 1rem); max-wi
 .book h2 { color: var(--gold); font-size: 1.5rem; outline: none; }
 .book footer { display: flex; justify-content: end; gap: 0.5rem; }
 
+/* A tooltip may lie over a place or a button, so the mouse goes straight through it. */
+.tooltip { pointer-events: none; }
+
 .page > .alert { margin: 0 0 0.9rem; }
 
 .announcement { align-items: center; justify-content: center; text-align: center; }

@@ -1,7 +1,6 @@
 import icons { Icon }
 import widgets/dialog
 import widgets/toasts
-import widgets/tooltips
 import ./chronicle { Chronicle }
 import ./fire_screen { FireScreen }
 import ./game
@@ -14,6 +13,7 @@ import ./rules/phoenix { Phoenix }
 import ./script
 import ./show
 import ./sound
+import ./tips { Tips }
 
 // Nothing throws the phoenix away, gives up its visits or ends its life, unless the keeper has said
 // yes.
@@ -132,7 +132,7 @@ view Page() {
     }
     <dialog.ConfirmDialog/>
     <toasts.ToastList/>
-    <tooltips.Tooltips/>
+    <Tips/>
   </div>
 }
 

@@ -10,6 +10,7 @@ import ./rules/fire { Fire, Piece, Thing, heat_at }
 import ./rules/lessons { Lesson }
 import ./rules/nest { Place, are_touching, hour_of, is_inner, place_count }
 import ./rules/phoenix { Phoenix }
+import ./tips
 import ./words { lesson_titles, lumps_of_frankincense, thing_title }
 
 fn describe(place: Place, fire: Fire) -> Text {
@@ -31,6 +32,11 @@ fn key_of(piece: Piece) -> (Thing, Place?) {
 
 pub view NestBoard(bird: Phoenix, hand: keepers_hand, wished: [Lesson]) {
   live fire = bird.forecast()
+
+  // A tooltip that the keyboard brought up only makes way for another, and a gap or a lump has none.
+  fn uncover(place: Place) {
+    if tip(bird, @fire.piece_at(place)) is none { tips.dismiss() }
+  }
 
   <div
     id="nest"
@@ -59,6 +65,7 @@ pub view NestBoard(bird: Phoenix, hand: keepers_hand, wished: [Lesson]) {
         aria-pressed={hand.held_at == place}
         on.click={hand.press(:place(place))}
         on.pointerdown={hand.grab(:place(place), event.handle)}
+        on.pointerenter={uncover(place)}
       >
         heat = heat_at(place, @fire.burned)
         if @fire.piece_at(place) is none and heat > 0 { "{heat} heat" }
