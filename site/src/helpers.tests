@@ -77,6 +77,21 @@ pub const wishful_nest: List<Laid> = [
   (:spark, :yarn, 17),
 ]
 
+// Ten visits, laid for a nest of 29 warmth. The things present are the star anise, the jay feather
+// and the paper boat.
+pub const ten_visits: List<Laid> = [
+  (:own_name, :bell, inner(0)),
+  (:smoke_ring, :cinnamon, inner(2)),
+  (:cat, :myrrh, inner(4)),
+  (:hop, :candle, inner(6)),
+  (:whistle, :orange, inner(8)),
+  (:your_name, :shell, inner(10)),
+  (:lullaby, :ribbon, outer(12)),
+  (:peekaboo, :pine_cone, outer(6)),
+  (:fetch, :lavender, outer(10)),
+  (:spark, :yarn, outer(11)),
+]
+
 pub fn open_nest(is_touched: Bool = false) -> BrowserTab {
   open_nest_of(first_life(old_nest), is_touched: is_touched)
 }

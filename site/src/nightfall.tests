@@ -1,8 +1,8 @@
 import json
 import test_tabs { BrowserTab, becomes_true, css, open_blank_tab, open_tab, wait }
 import ./helpers {
-  Laid, choose, first_life, hatch, inner, lay, light, lumps_in_jar, move, open_game, open_save,
-  open_wishes, outer, spared, teach, warmth,
+  choose, first_life, hatch, inner, lay, light, lumps_in_jar, move, open_game, open_save,
+  open_wishes, outer, spared, teach, ten_visits, warmth,
 }
 import ./rules/keepsakes { Keepsake }
 import ./rules/lessons { Lesson }
@@ -10,21 +10,6 @@ import ./rules/phoenix { Phoenix }
 import ./rules/saves { Save }
 
 with test_tabs
-
-// Ten visits, laid for a nest of 29 warmth. The things present are the star anise, the jay feather
-// and the paper boat.
-const ten_visits: List<Laid> = [
-  (:own_name, :bell, inner(0)),
-  (:smoke_ring, :cinnamon, inner(2)),
-  (:cat, :myrrh, inner(4)),
-  (:hop, :candle, inner(6)),
-  (:whistle, :orange, inner(8)),
-  (:your_name, :shell, inner(10)),
-  (:lullaby, :ribbon, outer(12)),
-  (:peekaboo, :pine_cone, outer(6)),
-  (:fetch, :lavender, outer(10)),
-  (:spark, :yarn, outer(11)),
-]
 
 fn when(tab: BrowserTab) -> Text { tab.texts(css(".lifetime p"))[0].cut_text(" · ").1 else "" }
 
