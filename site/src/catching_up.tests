@@ -1,9 +1,11 @@
 // Once a tab has caught up with another, all that it says and offers is true of the bird as it is.
 import json
-import test_tabs { BrowserTab, css }
-import ./helpers { first_life, inner, open_nest_of, outer, place, spared, ten_visits, warmth }
+import test_tabs { BrowserTab, css, open_tab }
+import ./helpers {
+  first_life, inner, jar, open_nest_of, outer, place, rich_life, spared, ten_visits, warmth,
+}
 import ./rules/keepsakes { Keepsake }
-import ./rules/saves { Save }
+import ./rules/saves { Save, save_of }
 
 with test_tabs
 
@@ -59,4 +61,86 @@ test "a keepsake from an earlier nest is let go even if this nest has one like i
   expect tab.count(css(".held, .holding, .keepsake-card")) == 0
   tab.click(place(later.nest.place_of(:myrrh)))
   expect tab.has_text(css(".keepsake-card"), "It holds “Hop”.")
+}
+
+// What another tab can do to `laden_night`. Only the first two leave it the same night.
+type Change = keepsake_moved | lumps_moved | next_night | started_over | raised_alike | new_egg
+
+// It has a lump at outer 6, and three in the jar.
+fn laden_night() -> Save {
+  var save = rich_life()
+  save.nest.add_lump(outer(6))
+  save
+}
+
+fn after(change: Change) -> Save {
+  var save = laden_night()
+  match change {
+    :keepsake_moved => save.nest.move(:cinnamon, outer(9))
+    :lumps_moved => {
+      save.nest.remove_lump(outer(6))
+      for hour in 7..=9 { save.nest.add_lump(outer(hour)) }
+    }
+    :next_night => {
+      var bird = save.read() else panic("it was refused")
+      bird.shelter(:bell)
+      save = next_night(Save { ..save, nest: bird.nest }, Keepsake.all)
+      save.nest.move(:acorn, outer(6))
+      save.nest.add_lump(outer(6))
+    }
+    :started_over => save = short_life()
+    :raised_alike => save.names.bird = "Sol"
+    :new_egg => save = save_of([])
+  }
+
+  save
+}
+
+// Opens a new tab on the bird as it now is, in the nest if there is one.
+fn open_afresh() -> BrowserTab {
+  tab = open_tab("/")
+  expect tab.count(css(".alert")) == 0
+  if tab.is_visible("Build the nest") { tab.click("Build the nest") }
+  tab
+}
+
+type Pickable = keepsake | laid_lump | jar_lump
+
+fn spot_of(thing: Pickable, save: Save) -> Text {
+  match thing {
+    :keepsake => place(save.nest.place_of(:cinnamon))
+    :laid_lump => place(outer(6))
+    :jar_lump => jar
+  }
+}
+
+test "a tab goes on holding a thing only if it's still there to hold, on the very same night" {
+  set_time_limit(120s)
+  (thing, change) = (each(Pickable.all), each(Change.all))
+  tab = open_nest_of(laden_night())
+  tab.click(spot_of(thing, laden_night()))
+  expect tab.count(css(".keepsake-card")) == 1
+  tab.store(:local, "phoenix", json.encode(after(change)))
+  fresh = open_afresh()
+  if change == :keepsake_moved or (change == :lumps_moved and thing == :keepsake) {
+    fresh.click(spot_of(thing, after(change)))
+  }
+
+  expect tab.screen() == fresh.screen()
+}
+
+test "a drag that began in an earlier nest drops nothing in this one" {
+  set_time_limit(120s)
+  tab = open_nest_of(laden_night())
+  tab.hover(spot_of(each(Pickable.all), laden_night()))
+  tab.pointer_down()
+
+  // A press only lifts a thing once the mouse has moved.
+  if each(true, false) { tab.hover(place(outer(8))) }
+  later = json.encode(after(:next_night))
+  tab.store(:local, "phoenix", later)
+  tab.hover(place(outer(9)))
+  expect tab.count(css(".held, .loose, .keepsake-card")) == 0
+  tab.pointer_up()
+  expect tab.stored(:local, "phoenix") == later
 }

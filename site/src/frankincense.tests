@@ -1,7 +1,7 @@
 import test_tabs { BrowserTab, becomes_true, css, open_tab, wait }
 import ./helpers {
   choose, first_life, hatch, inner, jar, lay, light, lumps_in_jar, move, open_nest_of, open_wishes,
-  outer, place, spared, teach, warmth, wish_states, wishful_nest,
+  outer, place, rich_life, spared, teach, warmth, wish_states, wishful_nest,
 }
 import ./rules/keepsakes { Keepsake }
 import ./rules/lessons { Lesson }
@@ -31,19 +31,6 @@ fn second_life() -> Save {
   for (lesson, keepsake) in taught + others { save.tie(lesson, keepsake) }
   save.nest.move(:cinnamon, outer(3))
   save.nest.move(:orange, outer(8))
-  save
-}
-
-// The last night of a life with 14 keepsakes and 4 lumps, in which the gaps are at outer 6 to 9.
-fn rich_life() -> Save {
-  var save = save_of(Keepsake.all[..12].map(thing => (Lesson.hop, thing)), past: [
-    [(:own_name, :bell), (:your_name, :shell)],
-    [(:spark, :bell), (:smoke_ring, :shell)],
-    [(:whistle, :bell), (:lullaby, :shell)],
-    [(:peekaboo, :bell), (:fetch, :shell)],
-  ])
-
-  for at, wish in [Wish.your_name, :smoke_ring, :lullaby, :fetch] { save.past[at].granted = [wish] }
   save
 }
 

@@ -5,6 +5,7 @@ import ./rules/keepsakes { Keepsake }
 import ./rules/lessons { Lesson }
 import ./rules/nest { Place, place_count }
 import ./rules/saves { Save, Taught, save_of }
+import ./rules/wishes { Wish }
 
 // A memory, the thing that holds it, and where that lies in the nest.
 pub type Laid = (Lesson, Keepsake, Place)
@@ -91,6 +92,19 @@ pub const ten_visits: List<Laid> = [
   (:fetch, :lavender, outer(10)),
   (:spark, :yarn, outer(11)),
 ]
+
+// The last night of a life with 14 keepsakes and 4 lumps, in which the gaps are at outer 6 to 9.
+pub fn rich_life() -> Save {
+  var save = save_of(Keepsake.all[..12].map(thing => (Lesson.hop, thing)), past: [
+    [(:own_name, :bell), (:your_name, :shell)],
+    [(:spark, :bell), (:smoke_ring, :shell)],
+    [(:whistle, :bell), (:lullaby, :shell)],
+    [(:peekaboo, :bell), (:fetch, :shell)],
+  ])
+
+  for at, wish in [Wish.your_name, :smoke_ring, :lullaby, :fetch] { save.past[at].granted = [wish] }
+  save
+}
 
 pub fn open_nest(is_touched: Bool = false) -> BrowserTab {
   open_nest_of(first_life(old_nest), is_touched: is_touched)

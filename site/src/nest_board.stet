@@ -33,7 +33,7 @@ fn key_of(piece: Piece) -> (Thing, Place?) {
 pub view NestBoard(bird: Phoenix, hand: keepers_hand, wished: [Lesson]) {
   live fire = bird.forecast()
 
-  // A tooltip that the keyboard brought up only makes way for another, and a gap or a lump has none.
+  // A tooltip that a key brought up only makes way for another, and a gap or a lump has none.
   fn uncover(place: Place) {
     if tip(bird, @fire.piece_at(place)) is none { tips.dismiss() }
   }

@@ -27,6 +27,11 @@ pub view NestScreen(on.leave) {
   // During a drag, the nest that's shown isn't the one that would be lit.
   live can_light = @hand.dragged_to is none and @fire.verdict() != :too_fierce
 
+  // A rebuild is proved to hatch the egg and spare any such keepsake, so it's offered for no other.
+  tested claim if @hand.held is some(:keepsake(treasure)) {
+    game.bird.is_old() and game.bird.memory.is_tied_to(treasure)
+  }
+
   fn shelter(treasure: Keepsake) {
     game.shelter(treasure)
     @hand.let_go()
