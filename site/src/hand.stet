@@ -4,7 +4,7 @@ import page
 import extra/sortable/dragging
 import ./art/nest_art { Point, spot_at }
 import ./game
-import ./rules/moves { Held, Spot, held_from, put_down }
+import ./rules/moves { Held, Spot, can_hold, held_from, put_down }
 import ./rules/nest { Place, most_lumps }
 import ./rules/phoenix { Phoenix, Refusal }
 
@@ -32,6 +32,20 @@ pub helper keepers_hand() {
     on.drop: drop(),
     on.cancel: let_go(),
   )
+
+  // A tab that has slept can catch up from one last night straight to another.
+  task begin_each_night_empty {
+    restart on game.bird.apart_from_nest()
+
+    let_go()
+  }
+
+  // On the same night, another tab may move a lump, or lay the last that could be laid.
+  task lose_what_has_gone {
+    run while @held is some(thing) and not can_hold(game.bird, thing)
+
+    let_go()
+  }
 
   pub fn hold(thing: Held?) {
     if thing == :jar_lump and game.bird.lump_refusal() is some(refusal) {

@@ -12,6 +12,14 @@ pub fn held_from(bird: Phoenix, spot: Spot) -> Held? {
   if piece.thing is :keepsake(keepsake) { :keepsake(keepsake) } else { :laid_lump(place) }
 }
 
+pub fn can_hold(bird: Phoenix, held: Held) -> Bool {
+  match held {
+    :keepsake(keepsake) => bird.memory.is_tied_to(keepsake)
+    :laid_lump(from) => bird.nest.lumps.has(from)
+    :jar_lump => bird.lump_refusal() is none
+  }
+}
+
 pub fn put_down(edit bird: Phoenix, held: Held, spot: Spot) {
   // Wherever a thing is put, nothing changes but the nest, and no lump is made or lost.
   claim bird.memory == old bird.memory
