@@ -7,7 +7,7 @@ import ./helpers {
 import ./rules/keepsakes { Keepsake }
 import ./rules/lessons { Lesson }
 import ./rules/phoenix { Phoenix }
-import ./rules/saves { Save }
+import ./rules/saves { Save, Taught, save_of }
 
 with test_tabs
 
@@ -179,6 +179,34 @@ test "with too few keepsakes to hatch the egg, the page says why night can't fal
   expect tab.has_text(css("dialog"), "The nest would have {visits} keepsakes,")
   tab.click("Close")
   expect tab.count(css("dialog")) == 0 and tab.stored(:local, "phoenix") == saved
+}
+
+test "the refusal closes once another tab has changed the bird, and stays closed" {
+  set_time_limit(120s)
+  later: List<Taught> = [
+    (:cat, :myrrh), (:hop, :candle), (:peekaboo, :pine_cone), (:fetch, :lavender),
+  ]
+  var save = save_of([
+    (:own_name, :bell), (:your_name, :shell), (:spark, :yarn), (:smoke_ring, :cinnamon),
+    (:whistle, :orange), (:lullaby, :ribbon),
+  ])
+
+  // The first thing present is the myrrh, and then each from the end.
+  save.basket = [:myrrh, :top, :spoon, :acorn, :button, :lavender, :pine_cone, :candle]
+  tab = open_save(save)
+  other = open_tab("/")
+  for at, (lesson, keepsake) in later {
+    if at < 2 {
+      tab.click("Let night fall")
+      expect tab.has_text(css("dialog"), "The nest would have {6 + at} keepsakes,")
+    }
+
+    expect other.texts(css(".thing strong"))[0].lower_ascii() == keepsake.title
+    teach(other, lesson)
+    expect tab.count(css("dialog")) == 0
+  }
+
+  ask(tab, "2 visits")
 }
 
 test "a question that another tab has overtaken can't make night fall" {
