@@ -1,8 +1,9 @@
 // Once a tab has caught up with another, all that it says and offers is true of the bird as it is.
 import json
-import test_tabs { BrowserTab, css, open_tab }
+import test_tabs { BrowserTab, css, open_tab, wait }
 import ./helpers {
-  first_life, inner, jar, open_nest_of, outer, place, rich_life, spared, ten_visits, warmth,
+  first_life, inner, jar, lay, open_nest_of, open_save, outer, place, rich_life, spared, ten_visits,
+  warmth,
 }
 import ./rules/keepsakes { Keepsake }
 import ./rules/saves { Save, save_of }
@@ -76,7 +77,7 @@ fn laden_night() -> Save {
 fn after(change: Change) -> Save {
   var save = laden_night()
   match change {
-    :keepsake_moved => save.nest.move(:cinnamon, outer(9))
+    :keepsake_moved => save.nest.move(:cinnamon, inner(2))
     :lumps_moved => {
       save.nest.remove_lump(outer(6))
       for hour in 7..=9 { save.nest.add_lump(outer(hour)) }
@@ -96,11 +97,11 @@ fn after(change: Change) -> Save {
   save
 }
 
-// Opens a new tab on the bird as it now is, in the nest if there is one.
-fn open_afresh() -> BrowserTab {
+// Opens a new tab on the bird as it now is.
+fn open_afresh(is_nesting: Bool = true) -> BrowserTab {
   tab = open_tab("/")
   expect tab.count(css(".alert")) == 0
-  if tab.is_visible("Build the nest") { tab.click("Build the nest") }
+  if is_nesting and tab.is_visible("Build the nest") { tab.click("Build the nest") }
   tab
 }
 
@@ -143,4 +144,53 @@ test "a drag that began in an earlier nest drops nothing in this one" {
   expect tab.count(css(".held, .loose, .keepsake-card")) == 0
   tab.pointer_up()
   expect tab.stored(:local, "phoenix") == later
+}
+
+// All that the page puts up about the bird, and then leaves standing.
+type Remark = refusal | night_question | fire_question | erase_question | notice | tooltip
+
+const remarks = css("dialog:not([aria-label=Chronicle]), .notice, [role=tooltip]")
+
+fn open_with(remark: Remark) -> BrowserTab {
+  tab = match remark {
+    :refusal => open_save(first_life(ten_visits[..1]))
+    :night_question => open_save(first_life(ten_visits))
+    :fire_question => open_nest_of(short_life())
+    else => open_nest_of(laden_night())
+  }
+
+  match remark {
+    :refusal | :night_question => tab.click("Let night fall")
+    :fire_question => tab.click("Light the nest")
+    :erase_question => {
+      tab.click("Chronicle")
+      tab.click("Start over with a new egg")
+    }
+    :notice => {
+      lay(tab, inner(4))
+      tab.hover(css("h1"))
+    }
+    :tooltip => tab.hover(place(inner(0)))
+  }
+
+  wait(1s)
+  expect tab.count(remarks) == 1
+  tab
+}
+
+test "whatever a tab was saying or asking, once it catches up it says just what a new tab would" {
+  set_time_limit(120s)
+  remark = each(Remark.all)
+  later = if each(true, false) { after(:keepsake_moved) } else { first_life(ten_visits[..2]) }
+  tab = open_with(remark)
+  earlier = tab.stored(:local, "phoenix")
+  tab.store(:local, "phoenix", json.encode(later))
+  fresh = open_afresh(is_nesting: remark is not :refusal | :night_question)
+  if remark == :erase_question { fresh.click("Chronicle") }
+  said = css(".lifetime, main, dialog, [role=tooltip]")
+  expect tab.texts(said) == fresh.texts(said)
+
+  // Nor does it come back unasked, even for the bird that it was about.
+  tab.store(:local, "phoenix", earlier)
+  expect tab.count(remarks) == 0
 }
