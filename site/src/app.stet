@@ -78,6 +78,8 @@ fn meet_chick() {
   show.play(script.first_morning(game.bird) + script.guests(game.bird))
 }
 
+const overtaken = "The phoenix was changed in another tab, so it hasn't been erased here."
+
 action start_over() {
   skip if running
 
@@ -87,7 +89,7 @@ action start_over() {
     await dialog.confirm("Start over?", detail: detail, accept: "Start over", is_destructive: true)
   if not is_sure { return }
   if not game.start_over(seen) {
-    toasts.show("The phoenix was changed in another tab, so it hasn't been erased.", kind: :warning)
+    toasts.show(overtaken, kind: :warning)
     return
   }
 
@@ -95,6 +97,16 @@ action start_over() {
   show.stop()
   @eggs_found += 1
   @open_book = none
+}
+
+// The question is about the bird as it was when the keeper asked.
+task withdraw_question {
+  restart on game.bird
+
+  if start_over.running {
+    start_over.stop()
+    toasts.show(overtaken, kind: :warning)
+  }
 }
 
 view Page() {

@@ -181,13 +181,15 @@ fn open_with(remark: Remark) -> BrowserTab {
 test "whatever a tab was saying or asking, once it catches up it says just what a new tab would" {
   set_time_limit(120s)
   remark = each(Remark.all)
-  later = if each(true, false) { after(:keepsake_moved) } else { first_life(ten_visits[..2]) }
+  later = if each(true, false) { after(:keepsake_moved) } else { save_of([(:own_name, :top)]) }
   tab = open_with(remark)
   earlier = tab.stored(:local, "phoenix")
   tab.store(:local, "phoenix", json.encode(later))
   fresh = open_afresh(is_nesting: remark is not :refusal | :night_question)
   if remark == :erase_question { fresh.click("Chronicle") }
-  said = css(".lifetime, main, dialog, [role=tooltip]")
+
+  // A toast says that a question was withdrawn, and is drawn inside any dialog that's still open.
+  said = css(".lifetime, main, dialog > :not(.toasts), [role=tooltip]")
   expect tab.texts(said) == fresh.texts(said)
 
   // Nor does it come back unasked, even for the bird that it was about.

@@ -114,13 +114,14 @@ test "a tab that was left at a hatching shows the bird that starting over would 
   expect tab.texts(css(".lifetime p")) == ["Ember · Life 2 · Visit 2 of 12"]
 }
 
-test "a yes doesn't erase a bird that another tab has raised since the question was asked" {
+test "the question is withdrawn, and nothing is erased, once another tab has raised the bird" {
   tab = open_game([])
   tab.click("Chronicle")
   tab.click("Start over with a new egg")
+  expect tab.is_visible("Start over?")
   other = open_tab("/")
   teach(other, :own_name)
-  tab.click("Start over")
+  expect not tab.is_visible("Start over?")
   expect other.texts(css(".lifetime p")) == ["Ember · Life 1 · Visit 2 of 12"]
   expect tab.has_text(css(".toasts"), "hasn't been erased")
 }

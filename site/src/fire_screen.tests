@@ -92,13 +92,13 @@ test "a reload in the middle of the fire finds the chick" {
   expect tab.texts(css(".lifetime p")) == ["Ember · Life 2 · Visit 1 of 12"]
 }
 
-test "a yes doesn't light a nest that another tab has since rebuilt" {
+test "the question is withdrawn, and nothing is lit, once another tab has rebuilt the nest" {
   tab = open_nest()
   tab.click("Light the nest")
   other = open_tab("/")
   other.click("Build the nest")
   move(other, 6, 10)
-  tab.click("Light it")
+  expect tab.count(css("dialog")) == 0
   expect tab.has_text(css(".toasts"), "wasn't lit")
   wait(10s)
   expect tab.texts(css(".lifetime p")) == ["Ember · Life 1 · The last night"]

@@ -9,6 +9,7 @@ import ./rules/names { Names }
 import ./rules/nest { Nest }
 import ./rules/phoenix { Phoenix }
 import ./show
+import ./tips
 
 var first_seed = new_seed()
 
@@ -27,10 +28,12 @@ fn new_seed() -> Int { Random.below(1_000_000_000) }
 fn first_chick(seed: Int) -> Phoenix { Phoenix(seed) }
 
 // Once another tab has changed the bird, a performance here may be of things that it has forgotten,
-// a fire may be from lives ago, and Undo would erase that tab's work.
+// a fire may be from lives ago, a tooltip may be of what has gone, and Undo would erase that tab's
+// work.
 fn catch_up() {
   show.stop()
   if pyre.blaze is not none { pyre.clear() }
+  tips.dismiss()
   @earlier_nests.clear()
 }
 

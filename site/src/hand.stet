@@ -47,6 +47,13 @@ pub helper keepers_hand() {
     let_go()
   }
 
+  // The reason for a refusal may not be true of any other nest.
+  task withdraw_notice {
+    restart on game.bird
+
+    @notice = none
+  }
+
   pub fn hold(thing: Held?) {
     if thing == :jar_lump and game.bird.lump_refusal() is some(refusal) {
       let_go()

@@ -7,6 +7,8 @@ import ./rules/fire { warmth_to_hatch }
 import ./rules/phoenix { visits_in_a_life }
 import ./show
 
+const overtaken = "The phoenix was changed in another tab, so no visit was given up here."
+
 pub view LetNightFall() {
   var is_too_soon = false
 
@@ -28,15 +30,23 @@ pub view LetNightFall() {
     )
     if not is_sure { return }
     if not game.let_night_fall(seen) {
-      toasts.show(
-        "The phoenix was changed in another tab, so no visit was given up here.",
-        kind: :warning,
-      )
+      toasts.show(overtaken, kind: :warning)
       return
     }
 
     show.stop()
     Window.focus("build-the-nest")
+  }
+
+  // The refusal and the question are each about the bird as it was when the keeper asked.
+  task withdraw {
+    restart on game.bird
+
+    @is_too_soon = false
+    if ask.running {
+      ask.stop()
+      toasts.show(overtaken, kind: :warning)
+    }
   }
 
   if not game.bird.is_old() {

@@ -215,7 +215,7 @@ test "a question that another tab has overtaken can't make night fall" {
   other = open_tab("/")
   expect other.has_text(css(".thing:first-child"), "Star anise")
   teach(other, :flap)
-  tab.click("Let it fall")
+  expect tab.count(css("dialog")) == 0
   expect [when(tab), when(other)] == List.filled(2, "Life 1 · Visit 12 of 12")
   expect tab.has_text(css(".toasts"), "no visit was given up here")
 }
@@ -225,7 +225,7 @@ test "night that falls in one tab ends the visits in another" {
   ask(tab, "2 visits")
   let_night_fall(open_tab("/"), "2 visits")
   saved = tab.stored(:local, "phoenix")
-  tab.click("Let it fall")
+  expect tab.count(css("dialog")) == 0
   expect when(tab) == "Life 1 · The last night" and tab.count(css(".thing")) == 0
   expect tab.stored(:local, "phoenix") == saved
 }

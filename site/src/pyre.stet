@@ -13,6 +13,8 @@ pub type Stage = spreading | sinking | hatching | hatched
 // `bird` is the phoenix as it was when the nest was lit, and `alight` is what has caught so far.
 pub data Blaze { bird: Phoenix, alight: List<Piece> = [], stage: Stage = :spreading }
 
+const overtaken = "The nest was changed in another tab, so it wasn't lit here."
+
 pub var blaze: Blaze? = none
 
 // The bird whose nest was last lit and turned out too cool.
@@ -26,7 +28,7 @@ pub action light(take bird: Phoenix) {
   will_hatch = fire.verdict() == :hatches
   if will_hatch and not await is_sure(bird) { return }
   if not game.light(bird) {
-    toasts.show("The nest was changed in another tab, so it wasn't lit.", kind: :warning)
+    toasts.show(overtaken, kind: :warning)
     return
   }
 
@@ -46,6 +48,16 @@ pub action light(take bird: Phoenix) {
   } else {
     @blaze = none
     @too_cool = bird
+  }
+}
+
+// Until there's a blaze, `light` is asking about the nest as it was.
+task withdraw_question {
+  restart on game.bird
+
+  if light.running and @blaze is none {
+    light.stop()
+    toasts.show(overtaken, kind: :warning)
   }
 }
 

@@ -41,16 +41,44 @@ fn carry_out(tab: BrowserTab, deed: Deed) {
   wait(1s)
 }
 
+// Saves a bird with another name, as another tab would while this one is frozen.
+fn store_unheard(tab: BrowserTab, deed: Deed) -> Text {
+  var elsewhere = first_life(if deed.is_by_day() { old_nest[..11] } else { old_nest })
+  elsewhere.names.bird = "Sol"
+  tab.store(:local, "phoenix", json.encode(elsewhere), is_heard: false)
+  json.encode(elsewhere)
+}
+
 test "nothing is saved over a change that the keeper hasn't seen, and the tab then catches up" {
   set_time_limit(120s)
   deed = each(Deed.all)
   tab = open_for(deed)
-  var elsewhere = first_life(if deed.is_by_day() { old_nest[..11] } else { old_nest })
-  elsewhere.names.bird = "Sol"
-  tab.store(:local, "phoenix", json.encode(elsewhere), is_heard: false)
+  elsewhere = store_unheard(tab, deed)
   carry_out(tab, deed)
-  expect tab.stored(:local, "phoenix") == json.encode(elsewhere)
+  expect tab.stored(:local, "phoenix") == elsewhere
   expect tab.texts(css(".lifetime strong")) == ["Sol"]
+}
+
+test "a yes that another tab has overtaken unheard changes nothing, and the page says so once" {
+  set_time_limit(120s)
+  (deed, yes, apology) = each(
+    (Deed.letting_night_fall, "Let it fall", "no visit was given up here"),
+    (Deed.lighting, "Light it", "wasn't lit"),
+    (Deed.starting_over, "Start over", "hasn't been erased"),
+  )
+
+  tab = open_for(deed)
+  if deed == :starting_over { tab.click("Chronicle") }
+  tab.click(match deed {
+    :letting_night_fall => "Let night fall"
+    :lighting => "Light the nest"
+    else => "Start over with a new egg"
+  })
+
+  elsewhere = store_unheard(tab, deed)
+  tab.click(yes)
+  expect tab.stored(:local, "phoenix") == elsewhere
+  expect tab.count(css(".toast")) == 1 and tab.has_text(css(".toast"), apology)
 }
 
 test "with no other tab each change is made, even if there's no room to save it" {
@@ -64,6 +92,7 @@ test "with no other tab each change is made, even if there's no room to save it"
   before = tab.texts(css(".lifetime, .gauge, .outlook"))
   labels = nest_labels(tab)
   carry_out(tab, deed)
+  expect tab.count(css(".toast"), showing: "another tab") == 0
   expect (tab.texts(css(".lifetime, .gauge, .outlook")), nest_labels(tab)) != (before, labels)
 }
 
