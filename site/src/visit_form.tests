@@ -1,9 +1,10 @@
-import test_tabs { css, open_tab }
+import json
+import test_tabs { BrowserTab, css, open_tab }
 import ./helpers { choose, open_game, open_save, teach }
 import ./rules/keepsakes { Keepsake }
 import ./rules/lessons { Lesson }
 import ./rules/names { Names }
-import ./rules/saves { save_of }
+import ./rules/saves { Save, save_of }
 
 with test_tabs
 
@@ -132,4 +133,43 @@ test "the form asks for a name exactly when it has a field for one" {
     choose(tab, lesson)
     expect (tab.texts(css(".obstacle")) == ["Write in a name."]) == (tab.count(css("input")) == 1)
   }
+}
+
+// Opens a visit on which a name can be taught, with a thing chosen, and gives the field's label.
+fn begin_naming(lesson: Lesson) -> (BrowserTab, Text) {
+  known = [(Lesson.own_name, Keepsake.bell), (:your_name, :shell)][..lesson.beginning().size]
+  tab = open_game(known)
+  choose(tab, lesson)
+  tab.click(css(".thing:first-child"))
+  (tab, ["Name it", "You are", "The cat is"][known.size])
+}
+
+test "a name of blank Braille cells or control characters spends no visit" {
+  (tab, field) = begin_naming(each(Lesson.own_name, :your_name, :cat))
+  saved = tab.stored(:local, "phoenix")
+  for name in ["\u{2800}", "\u{7}", "\u{2800} \u{200D}\u{2800}"] {
+    tab.type(field, name)
+    expect tab.value(field) == name and tab.texts(css(".obstacle")) == ["Write in a name."]
+    tab.press_in(field, "enter")
+    expect tab.stored(:local, "phoenix") == saved
+  }
+}
+
+test "a name in any script is saved as it was typed" {
+  set_time_limit(120s)
+  (at, name) = (each(0..3), each("Zoë", "李", "🔥", "\u{2813}"))
+  (tab, field) = begin_naming([Lesson.own_name, :your_name, :cat][at])
+  tab.type(field, name)
+  tab.press_in(field, "enter")
+  save = json.decode<Save>(tab.stored(:local, "phoenix") else "")
+  expect save.visits == at + 1 and [save.names.bird, save.names.keeper, save.names.cat][at] == name
+}
+
+test "a game that was saved with a name that's now refused still opens, and can be played" {
+  var save = save_of([(:own_name, :bell)])
+  save.names.bird = "\u{2800}"
+  tab = open_save(save)
+  expect tab.count(css(".alert")) == 0 and tab.has_text(css(".lifetime"), "Life 1 · Visit 2 of 12")
+  teach(tab, :hop)
+  expect tab.has_text(css(".lifetime"), "Life 1 · Visit 3 of 12")
 }
