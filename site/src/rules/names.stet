@@ -3,6 +3,8 @@
 import unicode
 import ./lessons { Lesson }
 
+const blank_braille_cell: Char = '\u{2800}'
+
 pub data Names { bird: Text = "Ember", keeper: Text = "", cat: Text = "Biscuit" }
 
 // Whether `lesson` teaches a name that has been left blank.
@@ -15,8 +17,13 @@ pub fn Names.lacks_one_for(self, lesson: Lesson) -> Bool {
   }
 }
 
-fn is_invisible(name: Str) -> Bool {
-  unicode.trim_where(name, c => c.is_space() or unicode.is_default_ignorable(c)).is_empty()
+fn is_invisible(name: Str) -> Bool { unicode.trim_where(name, is_blank).is_empty() }
+
+fn is_blank(c: Char) -> Bool {
+  c.is_space()
+    or unicode.category(c) == :control
+    or c == blank_braille_cell
+    or unicode.is_default_ignorable(c)
 }
 
 // Takes from `typed` just the name that `lesson` teaches, so that a half-typed one isn't kept.
