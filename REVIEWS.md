@@ -1,5 +1,7 @@
 # Reviews
 
+The five bugs below have since been fixed, and README.md has what the owner decided.
+
 ## 2027-01-09, of a6d0025
 
 Two small bugs were found. Neither loses a game or changes what a fire does.
