@@ -11,11 +11,11 @@ fn open_with(present: [Keepsake], is_touched: Bool = false) -> BrowserTab {
   open_save(Save { basket: things[..14] }, is_touched: is_touched)
 }
 
-fn is_inside(inner: BoundingBox, outer: BoundingBox) -> Bool {
-  outer.x <= inner.x
-    and inner.x + inner.width <= outer.x + outer.width
-    and outer.y <= inner.y
-    and inner.y + inner.height <= outer.y + outer.height
+fn is_inside(box: BoundingBox, frame: BoundingBox) -> Bool {
+  frame.x <= box.x
+    and box.x + box.width <= frame.x + frame.width
+    and frame.y <= box.y
+    and box.y + box.height <= frame.y + frame.height
 }
 
 fn expect_whole_cards(tab: BrowserTab) {

@@ -2,9 +2,9 @@
 import json
 import test_tabs { BrowserTab, css, open_tab, wait }
 import ./helpers {
-  first_life, inner, jar, lay, open_nest_of, open_save, outer, place, rich_life, spared, ten_visits,
-  warmth,
+  first_life, jar, lay, open_nest_of, open_save, place, rich_life, spared, ten_visits, warmth,
 }
+import ./rules/hours { inner, outer }
 import ./rules/keepsakes { Keepsake }
 import ./rules/saves { Save, save_of }
 
@@ -170,7 +170,7 @@ fn open_with(remark: Remark) -> BrowserTab {
       lay(tab, inner(4))
       tab.hover(css("h1"))
     }
-    :tooltip => tab.hover(place(inner(0)))
+    :tooltip => tab.hover(place(inner(12)))
   }
 
   wait(1s)

@@ -2,8 +2,8 @@ import test_tabs { css, open_tab, wait }
 import ./helpers {
   choose, first_life, light, move, old_nest, open_game, open_nest, open_save, teach,
 }
+import ./rules/hours { inner, outer }
 import ./rules/keepsakes { Keepsake }
-import ./rules/lessons { Lesson }
 import ./rules/names { Names }
 
 with test_tabs
@@ -61,7 +61,7 @@ test "each life keeps the name that it had, and a hatching leaves the keeper's n
   tab.click("Build the nest")
 
   // The bell holds its name, and burns out on the rim.
-  move(tab, 0, 9)
+  move(tab, inner(12), outer(3))
   light(tab)
   wait(10s)
   tab.click("Meet the chick")

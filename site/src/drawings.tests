@@ -1,6 +1,7 @@
 // These read back what the pictures say, where no words say it too.
 import test_tabs { BrowserTab, css, wait }
 import ./helpers { light, open_game, open_nest, place }
+import ./rules/hours { outer }
 import ./rules/keepsakes { Keepsake }
 import ./rules/lessons { Lesson }
 import ./rules/nest { are_touching, place_count }
@@ -43,8 +44,8 @@ test "places are drawn side by side exactly when they touch, and at the hour tha
     }
   }
 
-  expect boxes[6].y < boxes[12].y and boxes[15].x < boxes[9].x
-  expect (tab.bounding_box(css("#yarn")).x - boxes[17].x).abs() < 1.0
+  expect boxes[outer(12)].y < boxes[outer(6)].y and boxes[outer(9)].x < boxes[outer(3)].x
+  expect (tab.bounding_box(css("#yarn")).x - boxes[outer(11)].x).abs() < 1.0
 }
 
 test "the gauge's bar passes its mark by as much as the warmth does" {

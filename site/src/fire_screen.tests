@@ -1,5 +1,6 @@
 import test_tabs { css, open_tab, wait }
 import ./helpers { light, move, open_nest, place }
+import ./rules/hours { inner, outer }
 import ./rules/nest { place_count }
 
 with test_tabs
@@ -31,7 +32,7 @@ test "a new chick tries the lesson with the most steps, and not the first or las
   tab = open_nest()
 
   // The mitten, which holds “Spark”, takes the place of the yarn, which holds “Loop the loop”.
-  move(tab, 11, 17)
+  move(tab, outer(5), outer(11))
   light(tab)
   wait(10s)
   expect tab.has_text(css(".move"), "remembers “Its own name”, “Hop”, “Glide” and “Spark”.")
@@ -50,7 +51,7 @@ test "a cool nest harms nothing, and can be relit and rebuilt as often as it tak
   tab = open_nest()
 
   // Out on the rim, the orange gives the egg nothing, since no heat reaches it.
-  move(tab, 4, 16)
+  move(tab, inner(8), outer(10))
   expect tab.texts(css(".gauge h2")) == ["Warmth for the egg: 29 of 30"]
   saved = tab.stored(:local, "phoenix")
   for label in ["Light the nest", "Light it again"] {
@@ -62,7 +63,7 @@ test "a cool nest harms nothing, and can be relit and rebuilt as often as it tak
     expect tab.stored(:local, "phoenix") == saved
   }
 
-  move(tab, 16, 4)
+  move(tab, outer(10), inner(8))
   light(tab)
   wait(10s)
   expect tab.is_visible("The egg has hatched")
@@ -71,7 +72,7 @@ test "a cool nest harms nothing, and can be relit and rebuilt as often as it tak
 test "a nest that would spare nothing can't be lit" {
   tab = open_nest()
   expect not tab.is_disabled("Light the nest")
-  move(tab, 10, 7)
+  move(tab, outer(4), outer(1))
   expect tab.is_disabled("Light the nest")
 }
 
@@ -97,7 +98,7 @@ test "the question is withdrawn, and nothing is lit, once another tab has rebuil
   tab.click("Light the nest")
   other = open_tab("/")
   other.click("Build the nest")
-  move(other, 6, 10)
+  move(other, outer(12), outer(4))
   expect tab.count(css("dialog")) == 0
   expect tab.has_text(css(".toasts"), "wasn't lit")
   wait(10s)
@@ -109,7 +110,7 @@ test "the question is withdrawn, and nothing is lit, once another tab has rebuil
 
 test "a chick whose name burned is nameless until it's taught one" {
   tab = open_nest()
-  move(tab, 0, 9)
+  move(tab, inner(12), outer(3))
   expect tab.is_visible("Its own name, lost to the fire")
   light(tab)
   wait(10s)
@@ -120,10 +121,10 @@ test "a chick whose name burned is nameless until it's taught one" {
 
 test "a drag that's still in the air doesn't let a nest that would spare nothing be lit" {
   tab = open_nest()
-  move(tab, 10, 7)
-  tab.hover(place(7))
+  move(tab, outer(4), outer(1))
+  tab.hover(place(outer(1)))
   tab.pointer_down()
-  tab.hover(place(10))
+  tab.hover(place(outer(4)))
   expect tab.has_text(css(".outlook"), "The egg will hatch")
   if tab.is_enabled("Light the nest") { tab.press_in("Light the nest", "enter") }
   wait(2s)
@@ -133,7 +134,7 @@ test "a drag that's still in the air doesn't let a nest that would spare nothing
 test "the nest can only be lit while it's shown as it lies, whatever the hand is doing" {
   tab = open_nest()
   lying = tab.texts(css(".gauge h2, .exposure"))
-  tab.hover(place(4))
+  tab.hover(place(inner(8)))
   tab.pointer_down()
   for number in 0..place_count {
     tab.hover(place(number))
@@ -147,14 +148,14 @@ test "the nest can only be lit while it's shown as it lies, whatever the hand is
 test "after a cool fire, the nest doesn't jump away from a finger that's dragging" {
   tab = open_nest(is_touched: true)
   tab.resize(844, 390)
-  move(tab, 4, 16)
+  move(tab, inner(8), outer(10))
   tab.click("Light the nest")
   wait(10s)
   tab.scroll_by(css(".outlook"), 0.0, -1000.0)
   wait(1s)
   board = tab.bounding_box(css("#nest"))
-  tab.finger_down(place(0), 20.0, 20.0)
-  tab.finger_move(place(1), 20.0, 20.0)
+  tab.finger_down(place(inner(12)), 20.0, 20.0)
+  tab.finger_move(place(inner(2)), 20.0, 20.0)
   tab.finger_move(css("#nest"), board.width / 2.0, board.height / 2.0)
   wait(1s)
   expect tab.bounding_box(css("#nest")).y == board.y
@@ -162,10 +163,10 @@ test "after a cool fire, the nest doesn't jump away from a finger that's draggin
 
 test "after a cool fire, pressing Enter on Undo twice undoes twice, and lights nothing" {
   tab = open_nest()
-  move(tab, 4, 16)
+  move(tab, inner(8), outer(10))
   tab.click("Light the nest")
   wait(10s)
-  move(tab, 6, 17)
+  move(tab, outer(12), outer(11))
   tab.press_in("Undo", "enter")
   tab.press("enter")
   expect tab.texts(css(".gauge h2")) == ["Warmth for the egg: 35 of 30"]
@@ -174,7 +175,7 @@ test "after a cool fire, pressing Enter on Undo twice undoes twice, and lights n
 test "a cool fire leaves the focus on its button, and then only the keeper moves it" {
   set_time_limit(120s)
   tab = open_nest()
-  move(tab, 4, 16)
+  move(tab, inner(8), outer(10))
   tab.press_in("Light the nest", "enter")
   wait(10s)
   expect tab.is_focused("Light it again")
@@ -196,7 +197,7 @@ test "a cool fire leaves the focus on its button, and then only the keeper moves
 
 test "a cool fire doesn't say that it's taking any memory" {
   tab = open_nest()
-  move(tab, 4, 16)
+  move(tab, inner(8), outer(10))
   tab.click("Light the nest")
   wait(2s)
   expect tab.count(css(".flames")) > 0
@@ -204,8 +205,10 @@ test "a cool fire doesn't say that it's taking any memory" {
 }
 
 test "a fire's map shows as kept just what the bird knows afterward, whether or not the egg hatches" {
-  // A move to place 16 takes the thing out of the fire, which leaves the nest too cool.
-  (from, to) = each((4, 4), (4, 16), (0, 9), (2, 16))
+  // A move to outer 10 takes the thing out of the fire, which leaves the nest too cool.
+  (from, to) =
+    each((inner(8), inner(8)), (inner(8), outer(10)), (inner(12), outer(3)), (inner(4), outer(10)))
+
   tab = open_nest()
   move(tab, from, to)
   tab.click("Light the nest")

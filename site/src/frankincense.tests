@@ -1,13 +1,12 @@
 import test_tabs { BrowserTab, becomes_true, css, open_tab, wait }
 import ./helpers {
-  choose, first_life, hatch, inner, jar, lay, light, lumps_in_jar, move, open_nest_of, open_wishes,
-  outer, place, rich_life, spared, teach, warmth, wish_states, wishful_nest,
+  choose, first_life, hatch, jar, lay, light, lumps_in_jar, move, open_nest_of, open_wishes, place,
+  rich_life, spared, teach, warmth, wish_states, wishful_nest,
 }
-import ./rules/keepsakes { Keepsake }
+import ./rules/hours { inner, outer }
 import ./rules/lessons { Lesson }
 import ./rules/nest { place_count }
-import ./rules/saves { Save, Taught, all_knowing, save_of }
-import ./rules/wishes { Wish }
+import ./rules/saves { Save, Taught, all_knowing }
 
 with test_tabs
 
@@ -93,7 +92,7 @@ test "a rebuild returns the lump to the jar, and Undo puts the whole nest back" 
   expect wish_states(tab)
     == ["Would miss “Its own name”", "Would miss “Spark”", "Would miss “Whistle”"]
   before = tab.stored(:local, "phoenix")
-  tab.click(place(0))
+  tab.click(place(inner(12)))
   tab.click("Rebuild the nest to save this")
   expect tab.has_text(css(".outlook"), "The egg will hatch") and spared(tab).has("brass bell")
   expect lumps_laid(tab) == [] and lumps_in_jar(tab) == ["1"]

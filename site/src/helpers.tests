@@ -1,6 +1,7 @@
 // Saved games and steps that the page tests share.
 import json
 import test_tabs { BrowserTab, css, open_blank_tab, wait }
+import ./rules/hours { inner, outer }
 import ./rules/keepsakes { Keepsake }
 import ./rules/lessons { Lesson }
 import ./rules/nest { Place, place_count }
@@ -47,41 +48,41 @@ pub fn teach(tab: BrowserTab, lesson: Lesson) {
 // - The bell gets 2 from the phoenix and 3 from the cinnamon, which is one short of catching.
 // - The shell gets 2 + 3 in the same way, and the ribbon and the yarn get nothing.
 pub const old_nest: List<Laid> = [
-  (:your_name, :cinnamon, 1),
-  (:cat, :myrrh, 2),
-  (:flap, :candle, 3),
-  (:whistle, :orange, 4),
-  (:lullaby, :feather, 10),
-  (:spark, :mitten, 11),
-  (:peekaboo, :pine_cone, 12),
-  (:fetch, :lavender, 13),
-  (:own_name, :bell, 0),
-  (:hop, :shell, 5),
-  (:glide, :ribbon, 6),
-  (:loop_the_loop, :yarn, 17),
+  (:your_name, :cinnamon, inner(2)),
+  (:cat, :myrrh, inner(4)),
+  (:flap, :candle, inner(6)),
+  (:whistle, :orange, inner(8)),
+  (:lullaby, :feather, outer(4)),
+  (:spark, :mitten, outer(5)),
+  (:peekaboo, :pine_cone, outer(6)),
+  (:fetch, :lavender, outer(7)),
+  (:own_name, :bell, inner(12)),
+  (:hop, :shell, inner(10)),
+  (:glide, :ribbon, outer(12)),
+  (:loop_the_loop, :yarn, outer(11)),
 ]
 
 // This lies as `old_nest` does, but what it spares has all of the magpie's first wish, the
 // beginning of the moth's and the end of the owl's.
 pub const wishful_nest: List<Laid> = [
-  (:smoke_ring, :cinnamon, 1),
-  (:cat, :myrrh, 2),
-  (:flap, :candle, 3),
-  (:whistle, :orange, 4),
-  (:hop, :feather, 10),
-  (:glide, :mitten, 11),
-  (:peekaboo, :pine_cone, 12),
-  (:fetch, :lavender, 13),
-  (:own_name, :bell, 0),
-  (:your_name, :shell, 5),
-  (:lullaby, :ribbon, 6),
-  (:spark, :yarn, 17),
+  (:smoke_ring, :cinnamon, inner(2)),
+  (:cat, :myrrh, inner(4)),
+  (:flap, :candle, inner(6)),
+  (:whistle, :orange, inner(8)),
+  (:hop, :feather, outer(4)),
+  (:glide, :mitten, outer(5)),
+  (:peekaboo, :pine_cone, outer(6)),
+  (:fetch, :lavender, outer(7)),
+  (:own_name, :bell, inner(12)),
+  (:your_name, :shell, inner(10)),
+  (:lullaby, :ribbon, outer(12)),
+  (:spark, :yarn, outer(11)),
 ]
 
 // Ten visits, laid for a nest of 29 warmth. The things present are the star anise, the jay feather
 // and the paper boat.
 pub const ten_visits: List<Laid> = [
-  (:own_name, :bell, inner(0)),
+  (:own_name, :bell, inner(12)),
   (:smoke_ring, :cinnamon, inner(2)),
   (:cat, :myrrh, inner(4)),
   (:hop, :candle, inner(6)),
@@ -140,11 +141,6 @@ pub fn move(tab: BrowserTab, from: Place, to: Place) {
 }
 
 pub const jar = css("#jar")
-
-// These give the place at an hour on a clock.
-pub fn inner(hour: Int) -> Place { hour / 2 }
-
-pub fn outer(hour: Int) -> Place { 6 + hour % 12 }
 
 pub fn lumps_in_jar(tab: BrowserTab) -> List<Text> { tab.texts(css(".jar :is(.count, small)")) }
 

@@ -1,7 +1,7 @@
 import json
 import test_tabs { BrowserTab, css, open_tab, role, wait }
 import ./helpers { choose, first_life, move, old_nest, open_game, open_nest, place }
-import ./rules/keepsakes { Keepsake }
+import ./rules/hours { inner, outer }
 import ./rules/lessons { Lesson }
 
 with test_tabs
@@ -19,17 +19,17 @@ test "the nest shows the heat that each thing gets, and what the chick would kno
     == ["The egg will hatch, and the chick will keep 4 of its 12 memories."]
   expect tab.texts(css(".spared .exposure")) == ["0/2", "0/2", "5/6", "5/6"]
   expect tab.texts(css("#myrrh .numbers span")) == ["12/3", "4"]
-  expect tab.texts(place(9)) == ["9 heat"]
+  expect tab.texts(place(outer(3))) == ["9 heat"]
   expect tab.texts(css(".lesson.kept")) == ["Its own name", "Hop"]
   expect tab.texts(css(".lesson.kept_in_part")) == ["Glide", "Loop the loop"]
   expect tab.count(css(".lesson.lost")) == 8
-  expect tab.name_of(place(0)) == "Inner ring, 12 o'clock: brass bell, which is spared"
-  expect tab.name_of(place(11)) == "Outer ring, 5 o'clock: mitten, which burns"
+  expect tab.name_of(place(inner(12))) == "Inner ring, 12 o'clock: brass bell, which is spared"
+  expect tab.name_of(place(outer(5))) == "Outer ring, 5 o'clock: mitten, which burns"
 }
 
 test "one move can carry the fire round to the sheltered side" {
   tab = open_nest()
-  move(tab, 10, 7)
+  move(tab, outer(4), outer(1))
   expect tab.texts(css(".gauge h2")) == ["Warmth for the egg: 43 of 30"]
   expect tab.count(css(".piece.spared")) == 0
   expect tab.has_text(css(".outlook"), "This would spare nothing")
@@ -37,7 +37,7 @@ test "one move can carry the fire round to the sheltered side" {
 
 test "two keepsakes change places, and stay so after a reload" {
   tab = open_nest()
-  move(tab, 6, 2)
+  move(tab, outer(12), inner(4))
   tab.reload()
   tab.click("Build the nest")
   expect tab.is_visible("Inner ring, 4 o'clock: ribbon, which burns")
@@ -47,13 +47,13 @@ test "two keepsakes change places, and stay so after a reload" {
 test "a keepsake is put back by Escape or a second press, and a gap can't be picked up" {
   tab = open_nest()
   before = snapshot(tab)
-  tab.click(place(0))
+  tab.click(place(inner(12)))
   expect tab.texts(css(".keepsake-card p"))
     == ["It holds “Its own name”. Here it gets 5 heat, so it's spared."]
   tab.press("escape")
   expect snapshot(tab) == before
-  move(tab, 3, 3)
-  tab.click(place(8))
+  move(tab, inner(6), inner(6))
+  tab.click(place(outer(2)))
   expect snapshot(tab) == before
 }
 
@@ -68,9 +68,9 @@ test "the nest can be rebuilt to save a memory that's chosen on the map" {
 
 test "a drag shows what its drop would do, and then does it" {
   tab = open_nest()
-  tab.hover(place(10))
+  tab.hover(place(outer(4)))
   tab.pointer_down()
-  tab.hover(place(7))
+  tab.hover(place(outer(1)))
   expect tab.texts(css(".gauge h2")) == ["Warmth for the egg: 43 of 30"]
   tab.pointer_up()
   expect tab.is_visible("Outer ring, 1 o'clock: jay feather, which burns")
@@ -80,12 +80,12 @@ test "a drag shows what its drop would do, and then does it" {
 test "a drag moves nothing if it ends off the nest, back home or with Escape" {
   tab = open_nest()
   before = snapshot(tab)
-  tab.hover(place(10))
+  tab.hover(place(outer(4)))
   tab.pointer_down()
-  tab.hover(place(7))
+  tab.hover(place(outer(1)))
   match each(0..3) {
     0 => tab.hover(css("h1"))
-    1 => tab.hover(place(10))
+    1 => tab.hover(place(outer(4)))
     else => tab.press("escape")
   }
 
@@ -96,48 +96,48 @@ test "a drag moves nothing if it ends off the nest, back home or with Escape" {
 test "a finger can drag, and a touch that's interrupted moves nothing" {
   tab = open_nest(is_touched: true)
   before = snapshot(tab)
-  tab.finger_down(place(10), 30.0, 30.0)
-  tab.finger_move(place(7), 30.0, 30.0)
+  tab.finger_down(place(outer(4)), 30.0, 30.0)
+  tab.finger_move(place(outer(1)), 30.0, 30.0)
   expect tab.texts(css(".gauge h2")) == ["Warmth for the egg: 43 of 30"]
   tab.cancel_touch()
   expect snapshot(tab) == before
-  tab.tap(place(10))
-  tab.tap(place(7))
+  tab.tap(place(outer(4)))
+  tab.tap(place(outer(1)))
   expect tab.texts(css(".gauge h2")) == ["Warmth for the egg: 43 of 30"]
 }
 
 test "Undo takes back moves and rebuilds one at a time, but not another tab's" {
   tab = open_nest()
-  move(tab, 3, 3)
+  move(tab, inner(6), inner(6))
   expect tab.is_disabled("Undo")
-  move(tab, 4, 16)
+  move(tab, inner(8), outer(10))
   choose(tab, :cat)
   tab.click("Rebuild the nest to save this")
   tab.click("Undo")
   expect tab.texts(css(".gauge h2")) == ["Warmth for the egg: 29 of 30"]
   tab.click("Undo")
   expect tab.texts(css(".gauge h2")) == ["Warmth for the egg: 35 of 30"]
-  move(tab, 4, 16)
+  move(tab, inner(8), outer(10))
   expect not tab.is_disabled("Undo")
   other = open_tab("/")
   other.click("Build the nest")
-  move(other, 6, 17)
+  move(other, outer(12), outer(11))
   expect tab.is_disabled("Undo")
 }
 
 test "Undo doesn't erase a move that was made while this tab was frozen" {
   tab = open_nest()
-  move(tab, 4, 16)
+  move(tab, inner(8), outer(10))
   var rebuilt = first_life(old_nest)
-  rebuilt.nest.move(:bell, 9)
+  rebuilt.nest.move(:bell, outer(3))
   tab.store(:local, "phoenix", json.encode(rebuilt), is_heard: false)
   tab.click("Undo")
-  expect tab.name_of(place(9)) == "Outer ring, 3 o'clock: brass bell, which burns"
+  expect tab.name_of(place(outer(3))) == "Outer ring, 3 o'clock: brass bell, which burns"
 }
 
 test "resting the pointer on a keepsake says what it holds" {
   tab = open_nest()
-  tab.hover(place(6))
+  tab.hover(place(outer(12)))
   wait(1s)
   expect tab.texts(role(:tooltip)) == ["The ribbon holds “Glide”"]
 }

@@ -1,9 +1,10 @@
 import json
 import test_tabs { BrowserTab, becomes_true, css, open_blank_tab, open_tab, wait }
 import ./helpers {
-  choose, first_life, hatch, inner, lay, light, lumps_in_jar, move, open_game, open_save,
-  open_wishes, outer, spared, teach, ten_visits, warmth,
+  choose, first_life, hatch, lay, light, lumps_in_jar, move, open_game, open_save, open_wishes,
+  spared, teach, ten_visits, warmth,
 }
+import ./rules/hours { outer }
 import ./rules/keepsakes { Keepsake }
 import ./rules/lessons { Lesson }
 import ./rules/phoenix { Phoenix }

@@ -1,7 +1,6 @@
 import test_tabs { BoundingBox, BrowserTab, css, open_tab, wait }
 import ./helpers { choose, open_game, open_save, teach }
 import ./rules/keepsakes { Keepsake }
-import ./rules/lessons { Lesson }
 import ./rules/saves { save_of }
 
 with test_tabs
@@ -94,11 +93,11 @@ test "it says the names that it was taught" {
   }
 }
 
-fn is_within(inner: BoundingBox, outer: BoundingBox) -> Bool {
-  inner.x >= outer.x
-    and inner.y >= outer.y
-    and inner.x + inner.width <= outer.x + outer.width
-    and inner.y + inner.height <= outer.y + outer.height
+fn is_within(box: BoundingBox, frame: BoundingBox) -> Bool {
+  box.x >= frame.x
+    and box.y >= frame.y
+    and box.x + box.width <= frame.x + frame.width
+    and box.y + box.height <= frame.y + frame.height
 }
 
 test "a name of any width stays in its bubble, and the bubble in the picture" {

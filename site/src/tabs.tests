@@ -2,6 +2,7 @@
 import json
 import test_tabs { BrowserTab, css, wait }
 import ./helpers { choose, first_life, light, move, old_nest, open_nest, open_save, teach }
+import ./rules/hours { inner, outer }
 
 with test_tabs
 
@@ -13,7 +14,7 @@ fn Deed.is_by_day(self) -> Bool { self is :visiting | :letting_night_fall }
 fn open_for(deed: Deed) -> BrowserTab {
   if deed.is_by_day() { return open_save(first_life(old_nest[..11])) }
   tab = open_nest()
-  move(tab, 6, 17)
+  move(tab, outer(12), outer(11))
   tab
 }
 
@@ -24,7 +25,7 @@ fn carry_out(tab: BrowserTab, deed: Deed) {
       tab.click("Let night fall")
       tab.click("Let it fall")
     }
-    :moving => move(tab, 4, 16)
+    :moving => move(tab, inner(8), outer(10))
     :sheltering => {
       choose(tab, :cat)
       tab.click("Rebuild the nest to save this")
@@ -88,7 +89,7 @@ test "with no other tab each change is made, even if there's no room to save it"
   tab.set_storage_full(true)
 
   // After this the page is ahead of what's saved, which mustn't pass for another tab's work.
-  if not deed.is_by_day() { move(tab, 17, 6) }
+  if not deed.is_by_day() { move(tab, outer(11), outer(12)) }
   before = tab.texts(css(".lifetime, .gauge, .outlook"))
   labels = nest_labels(tab)
   carry_out(tab, deed)

@@ -1,6 +1,7 @@
 // A tooltip lies over other things, and must never get between them and the mouse.
 import test_tabs { BoundingBox, BrowserTab, css, role, wait }
-import ./helpers { choose, inner, jar, open_game, open_nest_of, outer, place }
+import ./helpers { choose, jar, open_game, open_nest_of, place }
+import ./rules/hours { inner, outer }
 import ./rules/keepsakes { Keepsake }
 import ./rules/lessons { Lesson }
 import ./rules/nest { place_count }
@@ -18,7 +19,7 @@ fn bell_holding(lessons: [Lesson]) -> Save {
   past = lessons.map(lesson => List.filled(1, (lesson, Keepsake.bell)))
   var save = save_of(Keepsake.all[..12].map(thing => (Lesson.hop, thing)), past: past)
   save.nest.move(:bell, outer(12))
-  save.nest.move(:cinnamon, inner(0))
+  save.nest.move(:cinnamon, inner(12))
   save.nest.move(:shell, outer(6))
   save
 }
@@ -30,9 +31,9 @@ test "the first press or drag reaches the keepsake under an heirloom's tooltip" 
   tab.hover(place(outer(12)))
   wait(1s)
   expect lessons.all(lesson => tab.has_text(tooltip, "“{lesson.title}”"))
-  cinnamon = tab.bounding_box(place(inner(0)))
+  cinnamon = tab.bounding_box(place(inner(12)))
   expect tab.bounding_box(tooltip).overlaps(cinnamon)
-  tab.point_at(place(inner(0)), cinnamon.width / 2.0, cinnamon.height / 2.0)
+  tab.point_at(place(inner(12)), cinnamon.width / 2.0, cinnamon.height / 2.0)
   tab.pointer_down()
   if each(true, false) {
     tab.pointer_up()
@@ -78,7 +79,7 @@ fn expect_to_give_way(tab: BrowserTab, target: Str, controls: [Text], is_by_key:
 test "in the nest, no tooltip keeps the mouse from a place, or goes on hiding it" {
   set_time_limit(120s)
   (width, height, memories, at) = each(
-    (1280, 800, 1, inner(0)),
+    (1280, 800, 1, inner(12)),
     (1280, 800, 23, outer(12)),
     (962, 601, 12, outer(4)),
     (320, 700, 23, outer(8)),

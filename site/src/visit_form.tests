@@ -1,9 +1,6 @@
 import json
 import test_tabs { BrowserTab, css, open_tab }
 import ./helpers { choose, open_game, open_save, teach }
-import ./rules/keepsakes { Keepsake }
-import ./rules/lessons { Lesson }
-import ./rules/names { Names }
 import ./rules/saves { Save, save_of }
 
 with test_tabs

@@ -3,6 +3,7 @@ import ./helpers {
   choose, first_life, hatch, move, open_game, open_nest_of, open_wishes, place, teach, wish_states,
   wishful_nest,
 }
+import ./rules/hours { inner, outer }
 import ./rules/keepsakes { Keepsake }
 
 with test_tabs
@@ -29,7 +30,7 @@ test "the nest foretells each wish, and the hatching grants just the one that it
 
 test "a cool nest promises nothing and grants nothing, though it would spare every step" {
   tab = open_wishful_nest()
-  move(tab, 4, 15)
+  move(tab, inner(8), outer(9))
   expect tab.texts(css(".gauge h2")) == ["Warmth for the egg: 29 of 30"]
   expect tab.is_visible("Whistle, kept") and tab.is_visible("Lullaby, kept")
   expect wish_states(tab) == List.filled(3, "No hatching, so no promise")
@@ -41,9 +42,9 @@ test "a cool nest promises nothing and grants nothing, though it would spare eve
 
 test "the wishes follow a drag before it's dropped" {
   tab = open_wishful_nest()
-  tab.hover(place(5))
+  tab.hover(place(inner(10)))
   tab.pointer_down()
-  tab.hover(place(9))
+  tab.hover(place(outer(3)))
   expect wish_states(tab)[0] == "Would miss “Your name”"
 }
 

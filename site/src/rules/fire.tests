@@ -1,3 +1,4 @@
+import ./hours { inner, outer }
 import ./shelter
 
 fn laid(things: [(Keepsake, Place)]) -> List<Piece> {
@@ -9,43 +10,56 @@ fn laid(things: [(Keepsake, Place)]) -> List<Piece> {
 }
 
 test "the fire runs along what touches, and stops at a gap" {
-  fire = burn(laid([(:lavender, 9), (:feather, 7), (:ribbon, 6), (:cinnamon, 0)]))
+  fire = burn(laid([
+    (:lavender, outer(3)), (:feather, outer(1)), (:ribbon, outer(12)), (:cinnamon, inner(12)),
+  ]))
   expect fire.burned.filter_map(piece => piece.keepsake()) == [:cinnamon, :feather, :ribbon]
   expect fire.survivors() == [:lavender]
   expect fire.warmth() == 3 * 2 + 2 + 2
 }
 
 test "heat adds up, and a keepsake catches at its number exactly" {
-  expect burn(laid([(:cinnamon, 0), (:bell, 7), (:ribbon, 1)])).survivors() == [:bell]
-  expect burn(laid([(:cinnamon, 0), (:bell, 7), (:candle, 1)])).survivors().is_empty()
+  expect burn(laid([(:cinnamon, inner(12)), (:bell, outer(1)), (:ribbon, inner(2))])).survivors()
+    == [:bell]
+  expect burn(laid([(:cinnamon, inner(12)), (:bell, outer(1)), (:candle, inner(2))]))
+    .survivors()
+    .is_empty()
 }
 
 test "two things can't set each other alight" {
-  expect burn(laid([(:myrrh, 0), (:orange, 1)])).burned.is_empty()
+  expect burn(laid([(:myrrh, inner(12)), (:orange, inner(2))])).burned.is_empty()
 }
 
 test "the egg hatches at 30 warmth, if something is spared" {
-  hearth = [(Keepsake.cinnamon, Place(1)), (:myrrh, 2), (:candle, 3), (:orange, 4), (:ribbon, 12)]
-  expect burn(laid(hearth + [(:bell, 11), (:yarn, 6)])).warmth() == 29
-  expect burn(laid(hearth + [(:bell, 11), (:yarn, 6)])).verdict() == :too_cool
-  expect burn(laid(hearth + [(:mitten, 11), (:yarn, 6)])).warmth() == 30
-  expect burn(laid(hearth + [(:mitten, 11), (:yarn, 6)])).verdict() == :hatches
-  expect burn(laid(hearth + [(:mitten, 11)])).verdict() == :too_fierce
+  hearth = [
+    (Keepsake.cinnamon, inner(2)),
+    (Keepsake.myrrh, inner(4)),
+    (Keepsake.candle, inner(6)),
+    (Keepsake.orange, inner(8)),
+    (Keepsake.ribbon, outer(6)),
+  ]
+  expect burn(laid(hearth + [(:bell, outer(5)), (:yarn, outer(12))])).warmth() == 29
+  expect burn(laid(hearth + [(:bell, outer(5)), (:yarn, outer(12))])).verdict() == :too_cool
+  expect burn(laid(hearth + [(:mitten, outer(5)), (:yarn, outer(12))])).warmth() == 30
+  expect burn(laid(hearth + [(:mitten, outer(5)), (:yarn, outer(12))])).verdict() == :hatches
+  expect burn(laid(hearth + [(:mitten, outer(5))])).verdict() == :too_fierce
 }
 
 test "a lump catches at 2, and gives 5 heat to what it touches and to the egg" {
-  expect burn(laid([(:ribbon, 0), (:acorn, 8)]) + [lump_at(7)]).warmth() == 2 * 2 + 5 + 2
-  expect burn(laid([(:bell, 6)]) + [lump_at(0)]).survivors() == [:bell]
-  expect burn([lump_at(0), lump_at(1), lump_at(12)]).warmth() == 20
+  expect burn(laid([(:ribbon, inner(12)), (:acorn, outer(2))]) + [lump_at(outer(1))]).warmth()
+    == 2 * 2 + 5 + 2
+  expect burn(laid([(:bell, outer(12))]) + [lump_at(inner(12))]).survivors() == [:bell]
+  expect burn([lump_at(inner(12)), lump_at(inner(2)), lump_at(outer(6))]).warmth() == 20
 
   // The bell catches from the phoenix and the first lump, but gives only 1 to the second.
-  expect burn(laid([(:bell, 1)]) + [lump_at(0), lump_at(8)]).spared == [lump_at(8)]
+  expect burn(laid([(:bell, inner(2))]) + [lump_at(inner(12)), lump_at(outer(2))]).spared
+    == [lump_at(outer(2))]
 }
 
 test "a nest that spares only lumps spares nothing" {
-  hearth = [lump_at(2), lump_at(3)] + laid([(:myrrh, 1), (:candle, 4)])
-  expect burn(hearth + [lump_at(6)]).verdict() == :too_fierce
-  expect burn(hearth + laid([(:yarn, 6)])).verdict() == :hatches
+  hearth = [lump_at(inner(4)), lump_at(inner(6))] + laid([(:myrrh, inner(2)), (:candle, inner(8))])
+  expect burn(hearth + [lump_at(outer(12))]).verdict() == :too_fierce
+  expect burn(hearth + laid([(:yarn, outer(12))])).verdict() == :hatches
 }
 
 // A life ends with 12 to 14 keepsakes, and this runs the fire for every such set of new ones.

@@ -1,4 +1,5 @@
 import json
+import ./hours { inner, outer }
 import ./lessons { Lesson }
 import ./nest { Place }
 import ./phoenix { Phoenix }
@@ -94,17 +95,17 @@ fn spoiled(flaw: Flaw) -> Save {
     :name_that_it_never_knew => save.past[1].name = "Ember"
     :no_name_though_it_knew_one => save.past[0].name = none
     :lump_burned_but_never_given => save.past[1].lumps_burned = 1
-    :lump_laid_but_never_given => save = with_lump(all_knowing(), 13)
+    :lump_laid_but_never_given => save = with_lump(all_knowing(), outer(7))
     :lump_laid_and_burned => {
-      save = with_lump(all_knowing(grants: [[:your_name], []]), 13)
+      save = with_lump(all_knowing(grants: [[:your_name], []]), outer(7))
       save.past[24].lumps_burned = 1
     }
     :lump_laid_too_early => {
       save.past[1].granted = [:your_name]
       expect save.read() is not none
-      save = with_lump(save, 0)
+      save = with_lump(save, inner(12))
     }
-    :lump_on_a_keepsake => save = with_lump(all_knowing(grants: [[:your_name]]), 0)
+    :lump_on_a_keepsake => save = with_lump(all_knowing(grants: [[:your_name]]), inner(12))
     :night_with_too_few_keepsakes => save.is_cut_short = true
     :night_with_no_keepsakes => save = Save { ..save_of([]), is_cut_short: true }
     :cut_short_after_twelve_visits => save = Save { ..all_knowing(), is_cut_short: true }
@@ -116,7 +117,7 @@ fn spoiled(flaw: Flaw) -> Save {
 
 test "a saved game that breaks any one rule of play is refused" {
   expect sound_save().read() is not none
-  expect with_lump(all_knowing(grants: [[:your_name]]), 13).read() is not none
+  expect with_lump(all_knowing(grants: [[:your_name]]), outer(7)).read() is not none
   expect spoiled(each(Flaw.all)).read() is none
 }
 
