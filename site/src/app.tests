@@ -1,8 +1,7 @@
 import json
 import test_tabs { becomes_true, css, open_blank_tab, open_tab, wait }
-import ./helpers {
-  choose, first_life, light, old_nest, open_game, open_nest, open_nest_of, open_save, teach,
-}
+import ./games { first_life, old_nest }
+import ./helpers { choose, light, open_game, open_nest, open_nest_of, open_save, teach }
 import ./rules/keepsakes { Keepsake }
 import ./rules/lessons { Lesson }
 import ./rules/saves { Save, all_knowing }

@@ -1,33 +1,22 @@
 // Once a tab has caught up with another, all that it says and offers is true of the bird as it is.
 import json
 import test_tabs { BrowserTab, css, open_tab, wait }
-import ./helpers {
-  first_life, jar, lay, open_nest_of, open_save, place, rich_life, spared, ten_visits, warmth,
-}
+import ./games { first_life, rich_life, short_life, ten_visits }
+import ./helpers { jar, lay, open_nest_of, open_save, place, spared, warmth }
 import ./rules/hours { inner, outer }
 import ./rules/keepsakes { Keepsake }
-import ./rules/saves { Save, save_of }
+import ./rules/saves { Save, hop_on, save_of }
 
 with test_tabs
 
 const rebuild = "Rebuild the nest to save this"
 
-fn short_life() -> Save {
-  var save = Save { ..first_life(ten_visits), is_cut_short: true }
-  save.nest.move(:lavender, outer(7))
-  save
-}
-
-// The last night of the chick that hatches from `night`, whose twelve visits tied Hop to all but
-// the last two of its things. Those are its heirlooms, and then the first of `others`.
+// The last night of the chick that hatches from `night`. Its twelve visits tied Hop to its
+// heirlooms, and then to the first of `others`.
 fn next_night(night: Save, others: [Keepsake]) -> Save {
-  var chick = night.read() else panic("it was refused")
-  expect chick.light(0) == :hatches
-  heirlooms = chick.memory.keepsakes()
+  heirlooms = night.bird().inheritance().keepsakes()
   things = heirlooms + others.filter(it => not heirlooms.has(it))
-  var save = Save { memory: chick.memory, past: chick.past, basket: things[12..14] }
-  for thing in things[..12] { save.tie(:hop, thing) }
-  save
+  night.next_life(hop_on(things[..12]))
 }
 
 fn hold_the_myrrh() -> BrowserTab {
@@ -83,7 +72,7 @@ fn after(change: Change) -> Save {
       for hour in 7..=9 { save.nest.add_lump(outer(hour)) }
     }
     :next_night => {
-      var bird = save.read() else panic("it was refused")
+      var bird = save.bird()
       bird.shelter(:bell)
       save = next_night(Save { ..save, nest: bird.nest }, Keepsake.all)
       save.nest.move(:acorn, outer(6))

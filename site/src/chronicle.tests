@@ -1,7 +1,6 @@
 import test_tabs { css, open_tab, wait }
-import ./helpers {
-  choose, first_life, light, move, old_nest, open_game, open_nest, open_save, teach,
-}
+import ./games { first_life, old_nest }
+import ./helpers { choose, light, move, open_game, open_nest, open_save, teach }
 import ./rules/hours { inner, outer }
 import ./rules/keepsakes { Keepsake }
 import ./rules/names { Names }

@@ -5,6 +5,7 @@ import ./rules/hours { outer }
 import ./rules/keepsakes { Keepsake }
 import ./rules/lessons { Lesson }
 import ./rules/nest { are_touching, place_count }
+import ./rules/saves { hop_on, one_in_each_life }
 
 with test_tabs
 
@@ -64,8 +65,8 @@ test "just the memories that are lost go up in smoke" {
 
 // An old bird whose bell has taken one new lesson in each of its lives.
 fn open_laden_nest(lives: Int) -> BrowserTab {
-  past = Lesson.all[..lives - 1].map(lesson => List.filled(1, (lesson, Keepsake.bell)))
-  visits = Keepsake.all[..11].map(thing => (Lesson.hop, thing))
+  past = one_in_each_life(Lesson.all[..lives - 1], :bell)
+  visits = hop_on(Keepsake.all[..11])
   tab = open_game([(Lesson.all[lives - 1], Keepsake.bell)] + visits, past: past)
   tab.click("Build the nest")
   tab
@@ -97,7 +98,7 @@ test "however many memories a keepsake holds, their tags stay along its top" {
 test "however many things hold a lesson, the map keeps its pictures large and counts the rest" {
   set_time_limit(120s)
   (holders, pictures, more) = each((2, 2, ""), (3, 1, "+2"), (4, 1, "+3"), (12, 1, "+11"))
-  tab = open_game(Keepsake.all[..holders].map(thing => (Lesson.hop, thing)))
+  tab = open_game(hop_on(Keepsake.all[..holders]))
   expect tab.texts(css(".more")).join("") == more
   for width in [1280, 340] {
     tab.resize(width, 800)

@@ -1,12 +1,12 @@
 import test_tabs { BrowserTab, becomes_true, css, open_tab, wait }
+import ./games { first_life, night_with_one_lump, rich_life, wishful_nest }
 import ./helpers {
-  choose, first_life, hatch, jar, lay, light, lumps_in_jar, move, open_nest_of, open_wishes, place,
-  rich_life, spared, teach, warmth, wish_states, wishful_nest,
+  choose, hatch, jar, lay, light, lumps_in_jar, move, open_nest_of, open_wishes, place, spared,
+  teach, warmth, wish_states,
 }
 import ./rules/hours { inner, outer }
-import ./rules/lessons { Lesson }
 import ./rules/nest { place_count }
-import ./rules/saves { Save, Taught, all_knowing }
+import ./rules/saves { all_knowing }
 
 with test_tabs
 
@@ -14,23 +14,6 @@ const notice = css(".notice")
 
 fn lumps_laid(tab: BrowserTab) -> List<Int> {
   List.filled_by(place_count, at => at).filter(at => tab.count(css("#lump-{at}")) == 1)
-}
-
-// The life after `wishful_nest`, on its last night, with one lump in the jar. Its nest is as
-// before, but with the cinnamon at outer 3 and the orange at outer 8.
-fn second_life() -> Save {
-  var save = first_life(wishful_nest)
-  var bird = save.read() else panic("it was refused")
-  _ = bird.light(0)
-  taught: List<Taught> = [
-    (:peekaboo, :bell), (:fetch, :shell), (:whistle, :ribbon), (:smoke_ring, :yarn),
-  ]
-  others = wishful_nest[..8].map(((_, keepsake, _)) => (Lesson.hop, keepsake))
-  save = Save { ..save, memory: bird.memory, past: bird.past, visits: 0 }
-  for (lesson, keepsake) in taught + others { save.tie(lesson, keepsake) }
-  save.nest.move(:cinnamon, outer(3))
-  save.nest.move(:orange, outer(8))
-  save
 }
 
 test "a granted wish puts one lump in the jar, and nothing else does" {
@@ -53,7 +36,7 @@ test "a granted wish puts one lump in the jar, and nothing else does" {
 
 test "a cool fire uses no lump, and one that hatches uses the lump that burned" {
   set_time_limit(120s)
-  tab = open_nest_of(second_life())
+  tab = open_nest_of(night_with_one_lump())
   expect warmth(tab) == "26 of 30"
   lay(tab, outer(10))
   expect (warmth(tab), lumps_in_jar(tab)) == ("26 of 30", ["0"])
@@ -73,7 +56,7 @@ test "a cool fire uses no lump, and one that hatches uses the lump that burned" 
 
 test "a cool fire costs nothing, even if a lump catches in it" {
   set_time_limit(120s)
-  tab = open_nest_of(second_life())
+  tab = open_nest_of(night_with_one_lump())
   move(tab, inner(4), outer(9))
   lay(tab, inner(4))
   expect warmth(tab) == "28 of 30"
@@ -86,7 +69,7 @@ test "a cool fire costs nothing, even if a lump catches in it" {
 }
 
 test "a rebuild returns the lump to the jar, and Undo puts the whole nest back" {
-  tab = open_nest_of(second_life())
+  tab = open_nest_of(night_with_one_lump())
   lay(tab, inner(2))
   expect (warmth(tab), spared(tab)) == ("44 of 30", ["clove orange"])
   expect wish_states(tab)
@@ -103,7 +86,7 @@ test "a rebuild returns the lump to the jar, and Undo puts the whole nest back" 
 
 test "a lump that doesn't burn goes back in the jar, but doesn't count as something spared" {
   set_time_limit(120s)
-  tab = open_nest_of(second_life())
+  tab = open_nest_of(night_with_one_lump())
   move(tab, outer(3), inner(2))
   lay(tab, outer(9))
   expect (warmth(tab), spared(tab)) == ("37 of 30", ["clove orange", "lump of frankincense"])
@@ -148,7 +131,7 @@ fn carry(tab: BrowserTab, way: Way, from: Str, to: Str) {
 test "a lump is laid, moved, swapped and put back in any way, and Undo takes back each" {
   set_time_limit(120s)
   way = each(Way.all)
-  tab = open_nest_of(second_life(), is_touched: way is :taps | :finger_drag)
+  tab = open_nest_of(night_with_one_lump(), is_touched: way is :taps | :finger_drag)
   carry(tab, way, jar, place(outer(10)))
   expect lumps_laid(tab) == [outer(10)] and lumps_in_jar(tab) == ["0"]
   carry(tab, way, place(outer(10)), place(outer(12)))
@@ -167,7 +150,7 @@ test "a lump is laid, moved, swapped and put back in any way, and Undo takes bac
 }
 
 test "a drag from the jar shows what its drop would do, and Escape leaves the lump in the jar" {
-  tab = open_nest_of(second_life())
+  tab = open_nest_of(night_with_one_lump())
   tab.hover(jar)
   tab.pointer_down()
   tab.hover(place(outer(2)))
@@ -195,7 +178,7 @@ test "a lump from the jar goes only in a gap, a keepsake never in the jar, and l
 test "however often a lump is refused, one notice shows, in view and over no wish or button" {
   set_time_limit(120s)
   (width, height) = each((1280, 800), (390, 664), (1024, 400))
-  tab = open_nest_of(second_life())
+  tab = open_nest_of(night_with_one_lump())
   tab.resize(width, height)
   for _ in 0..3 { lay(tab, inner(4)) }
   wait(1s)
@@ -206,7 +189,7 @@ test "however often a lump is refused, one notice shows, in view and over no wis
 }
 
 test "a notice goes five seconds after the latest refusal, or as soon as something is picked up" {
-  tab = open_nest_of(second_life())
+  tab = open_nest_of(night_with_one_lump())
   for _ in 0..2 {
     lay(tab, inner(4))
     wait(4s)
@@ -218,7 +201,7 @@ test "a notice goes five seconds after the latest refusal, or as soon as somethi
 }
 
 test "two tabs can't both use the one lump" {
-  tab = open_nest_of(second_life())
+  tab = open_nest_of(night_with_one_lump())
   other = open_tab("/")
   other.click("Build the nest")
   tab.click(jar)

@@ -1,8 +1,7 @@
 // The guests' visit, on a chick's first morning.
 import test_tabs { BrowserTab, becomes_true, css, open_tab, wait }
-import ./helpers {
-  choose, first_life, hatch, light, open_nest_of, open_wishes, teach, wishful_nest,
-}
+import ./games { first_life, wishful_nest }
+import ./helpers { choose, hatch, light, open_nest_of, open_wishes, teach }
 import ./rules/saves { all_knowing }
 import ./rules/wishes { Wish }
 

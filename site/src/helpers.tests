@@ -1,15 +1,10 @@
-// Saved games and steps that the page tests share.
+// The steps that the page tests share.
 import json
 import test_tabs { BrowserTab, css, open_blank_tab, wait }
-import ./rules/hours { inner, outer }
-import ./rules/keepsakes { Keepsake }
+import ./games { first_life, old_nest }
 import ./rules/lessons { Lesson }
 import ./rules/nest { Place, place_count }
 import ./rules/saves { Save, Taught, save_of }
-import ./rules/wishes { Wish }
-
-// A memory, the thing that holds it, and where that lies in the nest.
-pub type Laid = (Lesson, Keepsake, Place)
 
 // Opens the game that `save_of` describes. Unless they've been used in this life, the things
 // present are the cinnamon stick, the myrrh and the star anise.
@@ -25,14 +20,6 @@ pub fn open_save(save: Save, is_touched: Bool = false) -> BrowserTab {
   tab
 }
 
-// A first life in which each of `laid` took a visit, with the earlier steps first.
-pub fn first_life(laid: [Laid]) -> Save {
-  taught = laid.map(((lesson, keepsake, _)) => (lesson, keepsake))
-  var save = save_of(taught.sorted_by(((lesson, _)) => Int(lesson)))
-  for (_, keepsake, place) in laid { save.nest.move(keepsake, place) }
-  save
-}
-
 pub fn choose(tab: BrowserTab, lesson: Lesson) { tab.click(css("#lesson-{lesson.name}")) }
 
 // Spends a visit on a lesson, and ties it to the first thing that's present.
@@ -40,71 +27,6 @@ pub fn teach(tab: BrowserTab, lesson: Lesson) {
   choose(tab, lesson)
   tab.click(css(".thing:first-child"))
   tab.click(css("form .primary"))
-}
-
-// An old bird's nest, in which everything on the far side of the egg burns:
-//
-// - The inner ring gives 2 × (3 + 4 + 3 + 3) = 26 warmth, and the outer 2 + 2 + 3 + 2 = 9.
-// - The bell gets 2 from the phoenix and 3 from the cinnamon, which is one short of catching.
-// - The shell gets 2 + 3 in the same way, and the ribbon and the yarn get nothing.
-pub const old_nest: List<Laid> = [
-  (:your_name, :cinnamon, inner(2)),
-  (:cat, :myrrh, inner(4)),
-  (:flap, :candle, inner(6)),
-  (:whistle, :orange, inner(8)),
-  (:lullaby, :feather, outer(4)),
-  (:spark, :mitten, outer(5)),
-  (:peekaboo, :pine_cone, outer(6)),
-  (:fetch, :lavender, outer(7)),
-  (:own_name, :bell, inner(12)),
-  (:hop, :shell, inner(10)),
-  (:glide, :ribbon, outer(12)),
-  (:loop_the_loop, :yarn, outer(11)),
-]
-
-// This lies as `old_nest` does, but what it spares has all of the magpie's first wish, the
-// beginning of the moth's and the end of the owl's.
-pub const wishful_nest: List<Laid> = [
-  (:smoke_ring, :cinnamon, inner(2)),
-  (:cat, :myrrh, inner(4)),
-  (:flap, :candle, inner(6)),
-  (:whistle, :orange, inner(8)),
-  (:hop, :feather, outer(4)),
-  (:glide, :mitten, outer(5)),
-  (:peekaboo, :pine_cone, outer(6)),
-  (:fetch, :lavender, outer(7)),
-  (:own_name, :bell, inner(12)),
-  (:your_name, :shell, inner(10)),
-  (:lullaby, :ribbon, outer(12)),
-  (:spark, :yarn, outer(11)),
-]
-
-// Ten visits, laid for a nest of 29 warmth. The things present are the star anise, the jay feather
-// and the paper boat.
-pub const ten_visits: List<Laid> = [
-  (:own_name, :bell, inner(12)),
-  (:smoke_ring, :cinnamon, inner(2)),
-  (:cat, :myrrh, inner(4)),
-  (:hop, :candle, inner(6)),
-  (:whistle, :orange, inner(8)),
-  (:your_name, :shell, inner(10)),
-  (:lullaby, :ribbon, outer(12)),
-  (:peekaboo, :pine_cone, outer(6)),
-  (:fetch, :lavender, outer(10)),
-  (:spark, :yarn, outer(11)),
-]
-
-// The last night of a life with 14 keepsakes and 4 lumps, in which the gaps are at outer 6 to 9.
-pub fn rich_life() -> Save {
-  var save = save_of(Keepsake.all[..12].map(thing => (Lesson.hop, thing)), past: [
-    [(:own_name, :bell), (:your_name, :shell)],
-    [(:spark, :bell), (:smoke_ring, :shell)],
-    [(:whistle, :bell), (:lullaby, :shell)],
-    [(:peekaboo, :bell), (:fetch, :shell)],
-  ])
-
-  for at, wish in [Wish.your_name, :smoke_ring, :lullaby, :fetch] { save.past[at].granted = [wish] }
-  save
 }
 
 pub fn open_nest(is_touched: Bool = false) -> BrowserTab {

@@ -1,8 +1,10 @@
 import json
 import test_tabs { BrowserTab, css, open_tab, role, wait }
-import ./helpers { choose, first_life, move, old_nest, open_game, open_nest, place }
+import ./games { first_life, old_nest }
+import ./helpers { choose, move, open_game, open_nest, place }
 import ./rules/hours { inner, outer }
 import ./rules/lessons { Lesson }
+import ./rules/saves { hop_on }
 
 with test_tabs
 
@@ -145,10 +147,7 @@ test "resting the pointer on a keepsake says what it holds" {
 test "an heirloom is worn by every fire since its first memory, whatever it has taken since" {
   // The bell has come through two fires and the shell through one. Each was new at 6.
   things = Keepsake.all[..11] + [Keepsake.bell]
-  tab = open_game(things.map(thing => (Lesson.hop, thing)), past: [
-    [(:hop, :bell)],
-    [(:flap, :bell), (:spark, :shell)],
-  ])
+  tab = open_game(hop_on(things), past: [[(:hop, :bell)], [(:flap, :bell), (:spark, :shell)]])
   tab.click("Build the nest")
   for (lesson, facts) in [(Lesson.flap, "Catches at 4"), (:spark, "Catches at 5")] {
     choose(tab, lesson)

@@ -1,14 +1,15 @@
 import json
 import test_tabs { BrowserTab, becomes_true, css, open_blank_tab, open_tab, wait }
+import ./games { chick_of_short_life, first_life, ten_visits }
 import ./helpers {
-  choose, first_life, hatch, lay, light, lumps_in_jar, move, open_game, open_save, open_wishes,
-  spared, teach, ten_visits, warmth,
+  choose, hatch, lay, light, lumps_in_jar, move, open_game, open_save, open_wishes, spared, teach,
+  warmth,
 }
 import ./rules/hours { outer }
 import ./rules/keepsakes { Keepsake }
 import ./rules/lessons { Lesson }
 import ./rules/phoenix { Phoenix }
-import ./rules/saves { Save, Taught, save_of }
+import ./rules/saves { Taught, hop_on, save_of }
 
 with test_tabs
 
@@ -91,26 +92,9 @@ test "a short life's fire works as any other, and the chronicle counts its visit
   expect visits_in_chronicle(tab) == ["had 10 visits."]
 }
 
-// The chick from the test above. Its basket is stacked so that the first thing present is the
-// cinnamon, and then each from the end, and its nest is laid for 25 warmth.
-fn second_life() -> Save {
-  var save = Save { ..first_life(ten_visits), is_cut_short: true }
-  save.nest.move(:lavender, outer(7))
-  var bird = save.read() else panic("it was refused")
-  expect bird.light(0) == :hatches
-  save.nest.move(:cinnamon, outer(4))
-  save.nest.move(:orange, outer(5))
-  basket: List<Keepsake> = [
-    :cinnamon, :bell, :shell, :ribbon, :yarn, :top, :spoon, :acorn, :button, :lavender, :pine_cone,
-    :orange, :candle, :myrrh,
-  ]
-
-  Save { memory: bird.memory, past: bird.past, nest: save.nest, basket }
-}
-
 test "heirlooms that took no new memory are in a short life's nest, and frankincense can warm it" {
   set_time_limit(120s)
-  tab = open_save(second_life())
+  tab = open_save(chick_of_short_life())
   for lesson in [Lesson.smoke_ring, :cat, :hop, :whistle, :peekaboo, :fetch] { teach(tab, lesson) }
   wishes = open_wishes(tab)
   let_night_fall(tab, "6 visits")
@@ -153,7 +137,7 @@ test "an earlier version's game can give up its last visit, or spend it and be a
 }
 
 test "however young it was, the bird is drawn old, on the roof, in the nest and in the fire" {
-  heirlooms = Keepsake.all[..6].map(thing => (Lesson.hop, thing))
+  heirlooms = hop_on(Keepsake.all[..6])
   tab = open_game([], past: [heirlooms])
   choose(tab, :hop)
   tab.click("Ask for it")
@@ -173,7 +157,7 @@ test "however young it was, the bird is drawn old, on the roof, in the nest and 
 
 test "with too few keepsakes to hatch the egg, the page says why night can't fall" {
   visits = each(0, 5)
-  tab = open_game(Keepsake.all[..visits].map(thing => (Lesson.hop, thing)))
+  tab = open_game(hop_on(Keepsake.all[..visits]))
   saved = tab.stored(:local, "phoenix")
   tab.click("Let night fall")
   expect tab.is_visible("Night can't fall yet") and not tab.is_visible("Let it fall")

@@ -1,7 +1,8 @@
 // Tabs share one phoenix, and one that's frozen or in the background can miss what another does.
 import json
 import test_tabs { BrowserTab, css, wait }
-import ./helpers { choose, first_life, light, move, old_nest, open_nest, open_save, teach }
+import ./games { first_life, old_nest }
+import ./helpers { choose, light, move, open_nest, open_save, teach }
 import ./rules/hours { inner, outer }
 
 with test_tabs

@@ -5,7 +5,7 @@ import ./rules/hours { inner, outer }
 import ./rules/keepsakes { Keepsake }
 import ./rules/lessons { Lesson }
 import ./rules/nest { place_count }
-import ./rules/saves { Save, save_of }
+import ./rules/saves { Save, hop_on, one_in_each_life, save_of }
 
 with test_tabs
 
@@ -16,8 +16,8 @@ const six_memories: List<Lesson> = [:own_name, :your_name, :cat, :moon, :hop, :f
 // A last night on which the bell holds `lessons`. It lies at outer 12, the cinnamon is at inner 12,
 // and outer 6 is a gap.
 fn bell_holding(lessons: [Lesson]) -> Save {
-  past = lessons.map(lesson => List.filled(1, (lesson, Keepsake.bell)))
-  var save = save_of(Keepsake.all[..12].map(thing => (Lesson.hop, thing)), past: past)
+  past = one_in_each_life(lessons, :bell)
+  var save = save_of(hop_on(Keepsake.all[..12]), past: past)
   save.nest.move(:bell, outer(12))
   save.nest.move(:cinnamon, inner(12))
   save.nest.move(:shell, outer(6))
@@ -95,7 +95,7 @@ test "in the nest, no tooltip keeps the mouse from a place, or goes on hiding it
 
 test "on the roof, no tooltip keeps the mouse from a button either" {
   set_time_limit(120s)
-  tab = open_game([], past: Lesson.all.map(lesson => List.filled(1, (lesson, Keepsake.myrrh))))
+  tab = open_game([], past: one_in_each_life(Lesson.all, :myrrh))
   tab.resize(390, 800)
   expect_to_give_way(tab, css(".wishes .jar"), ["Let night fall"])
   choose(tab, :hop)

@@ -1,8 +1,9 @@
 // Whatever plays out on the stage has to be in sight, however far down the page its button was.
 import test_tabs { BrowserTab, css, role, wait }
-import ./helpers { choose, first_life, light, old_nest, open_game, open_save, teach }
-import ./rules/keepsakes { Keepsake }
+import ./games { first_life, old_nest }
+import ./helpers { choose, light, open_game, open_save, teach }
 import ./rules/lessons { Lesson }
+import ./rules/saves { one_in_each_life }
 
 with test_tabs
 
@@ -75,7 +76,7 @@ test "on a phone, choosing a teachable lesson brings the rest of the visit into 
 }
 
 test "on a phone, an old heirloom's list of memories doesn't push the visit out of reach" {
-  tab = open_game([], past: Lesson.all.map(lesson => List.filled(1, (lesson, Keepsake.cinnamon))))
+  tab = open_game([], past: one_in_each_life(Lesson.all, :cinnamon))
   tab.resize(390, 664)
   choose(tab, :hop)
   wait(1s)
@@ -105,7 +106,7 @@ test "on a phone, choosing a wish brings its marked steps into sight" {
 test "at 1280 by 800, “Teach it” and the wishes stay in view however much the heirlooms hold" {
   set_time_limit(120s)
   lessons = Lesson.all[..each(1, 2, 6, Lesson.all.size)]
-  tab = open_game([], past: lessons.map(lesson => List.filled(1, (lesson, Keepsake.cinnamon))))
+  tab = open_game([], past: one_in_each_life(lessons, :cinnamon))
   tab.resize(1280, 800)
   expect tab.is_visible("Teach it")
 
@@ -120,7 +121,7 @@ test "at 1280 by 800, “Teach it” and the wishes stay in view however much th
 
 test "all that an heirloom holds can be read, by pointer or by keyboard" {
   set_time_limit(120s)
-  tab = open_game([], past: Lesson.all.map(lesson => List.filled(1, (lesson, Keepsake.cinnamon))))
+  tab = open_game([], past: one_in_each_life(Lesson.all, :cinnamon))
   tab.resize(1280, 800)
   if each(true, false) {
     tab.hover(css(".thing:first-child"))

@@ -1,7 +1,7 @@
 import test_tabs { BrowserTab, css, open_tab, wait }
+import ./games { first_life, wishful_nest }
 import ./helpers {
-  choose, first_life, hatch, move, open_game, open_nest_of, open_wishes, place, teach, wish_states,
-  wishful_nest,
+  choose, hatch, move, open_game, open_nest_of, open_wishes, place, teach, wish_states,
 }
 import ./rules/hours { inner, outer }
 import ./rules/keepsakes { Keepsake }

@@ -7,7 +7,7 @@ import ./keepsakes { Keepsake }
 import ./lessons { Lesson }
 import ./nest { Place }
 import ./phoenix { Phoenix }
-import ./saves { save_of }
+import ./saves { one_in_each_life, save_of }
 import ./wishes { Prospect }
 
 // These two are in the order of `Keepsake.all`.
@@ -216,8 +216,7 @@ fn let_night_fall(edit bird: Phoenix, things: [Thing]) -> Bool {
 fn play(seed: Int, knows_all: Bool, is_hasty: Bool = false) -> Phoenix {
   var bird = Phoenix(seed), things = List<Thing>(), rng = random.new(seed)
   if knows_all {
-    past = Lesson.all.map(lesson => List.filled(1, (lesson, Keepsake.bell)))
-    bird = save_of([], past: past).read() else panic("it was refused")
+    bird = save_of([], past: one_in_each_life(Lesson.all, :bell)).bird()
     things = [Thing { keepsake: :bell, lessons: Lesson.all, catches_at: 1 }]
   }
 

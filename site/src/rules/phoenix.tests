@@ -1,4 +1,4 @@
-import ./saves
+import ./saves { hop_on, save_of }
 
 // A first life in which each step of the moon race is tied to the first thing that's present.
 fn racer(seed: Int) -> Phoenix {
@@ -78,8 +78,7 @@ test "night can't fall on a chick with nothing to burn, or on a bird that's old 
 
 test "with heirlooms enough a life can have no visits, and they wear as in any fire" {
   heirlooms = [Keepsake.myrrh, :cinnamon, :star_anise, :pine_cone, :candle, :orange]
-  var save = saves.save_of([], past: [heirlooms.map(it => (Lesson.hop, it))])
-  var bird = save.read() else panic("it was refused")
+  var bird = save_of([], past: [hop_on(heirlooms)]).bird()
   thing = bird.present()[0]
   bird.let_night_fall()
   expect bird.visit(:hop, thing) fails Refusal.life_is_over

@@ -30,18 +30,24 @@ pub Save is Json
 pub fn save_of(taught: [Taught], past: [List<Taught>] = []) -> Save {
   var save = Save {}
   for passed_on in past { save.live_a_life(passed_on) }
-  for (lesson, keepsake) in taught { save.tie(lesson, keepsake) }
-  tied = save.memory.keepsakes()
-  things = tied + Keepsake.all.filter(it => not tied.has(it))[..14 - tied.size]
-  save.basket = Keepsake.all.filter(it => things.has(it) and not taught.any(pair => pair.1 == it))
+  save.spend_visits(taught)
   save
 }
 
-// An old bird whose bell has taken one lesson in each of 23 lives, from before there were guests.
-// Each of `grants` is another life since then, and has the wishes that its fire granted.
+// A visit for each of `things`, which ties Hop to it.
+pub fn hop_on(things: [Keepsake]) -> List<Taught> { things.map(thing => (Lesson.hop, thing)) }
+
+// A past in which `heirloom` took one of `lessons` in each life, and nothing else was spared.
+pub fn one_in_each_life(lessons: [Lesson], heirloom: Keepsake) -> List<List<Taught>> {
+  lessons.map(lesson => List.filled(1, (lesson, heirloom)))
+}
+
+// The last night of a bird whose bell has taken one lesson in each of 23 lives, from before there
+// were guests. Each of `grants` is another life since then, and has the wishes that its fire
+// granted.
 pub fn all_knowing(grants: [List<Wish>] = []) -> Save {
-  past = (Lesson.all + grants.map(_ => Lesson.hop)).map(it => List.filled(1, (it, Keepsake.bell)))
-  var save = save_of(Keepsake.all[..12].map(thing => (Lesson.hop, thing)), past: past)
+  past = one_in_each_life(Lesson.all + grants.map(_ => Lesson.hop), :bell)
+  var save = save_of(hop_on(Keepsake.all[..12]), past: past)
   for at, granted in grants { save.past[Lesson.all.size + at].granted = granted }
   save
 }
@@ -49,7 +55,25 @@ pub fn all_knowing(grants: [List<Wish>] = []) -> Save {
 // This is none if the page would refuse the save.
 pub fn Save.read(self) -> Phoenix? { json.try_decode<Phoenix>(json.encode(self)) }
 
-pub fn Save.tie(edit self, lesson: Lesson, keepsake: Keepsake) {
+pub fn Save.bird(self) -> Phoenix { @read() else panic("it was refused") }
+
+// The life that hatches from this nest, once it has had `taught`. Its things lie where they did.
+pub fn Save.next_life(self, taught: [Taught]) -> Save {
+  var chick = @bird()
+  expect chick.light(0) == :hatches
+  var save = Save { memory: chick.memory, past: chick.past, names: @names, nest: @nest }
+  save.spend_visits(taught)
+  save
+}
+
+fn Save.spend_visits(edit self, taught: [Taught]) {
+  for (lesson, keepsake) in taught { @tie(lesson, keepsake) }
+  tied = @memory.keepsakes()
+  things = tied + Keepsake.all.filter(it => not tied.has(it))[..14 - tied.size]
+  @basket = Keepsake.all.filter(it => things.has(it) and not taught.any(pair => pair.1 == it))
+}
+
+fn Save.tie(edit self, lesson: Lesson, keepsake: Keepsake) {
   @memory.ties.push(Tie { lesson, keepsake, life: @past.size + 1 })
   @visits += 1
 }

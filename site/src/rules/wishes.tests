@@ -17,7 +17,7 @@ test "each guest asks for its four wishes in order, whatever the others have bee
 }
 
 test "a chick that knows everything grants one wish for each guest, so twelve take four fires" {
-  var bird = all_knowing().read() else panic("it was refused")
+  var bird = all_knowing().bird()
   rounds: List<List<Wish>> = [
     [:your_name, :smoke_ring, :lullaby],
     [:fetch, :juggle, :moon],
