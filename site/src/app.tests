@@ -1,7 +1,7 @@
 import json
-import test_tabs { becomes_true, css, open_blank_tab, open_tab, wait }
+import test_tabs { becomes_true, css, open_tab, wait }
 import ./games { first_life, old_nest }
-import ./helpers { choose, light, open_game, open_nest, open_nest_of, open_save, teach }
+import ./helpers { hatch, lifetime, open_game, open_nest, open_nest_of, open_save, open_text, rebuild_to_keep, teach }
 import ./rules/keepsakes { Keepsake }
 import ./rules/lessons { Lesson }
 import ./rules/saves { Save, all_knowing }
@@ -39,9 +39,7 @@ test "the help opens and closes" {
 }
 
 test "a damaged save is reported and set aside, and a new bird can be raised" {
-  tab = open_blank_tab()
-  tab.store(:local, "phoenix", `{"visits": 99}`)
-  tab.visit("/")
+  tab = open_text(`{"visits": 99}`)
   expect tab.count(css(".alert")) == 1
   teach(tab, :hop)
   expect tab.count(css(".alert")) == 0
@@ -58,7 +56,7 @@ test "a save that no play could lead to is reported and set aside too" {
   expect tab.texts(css(".alert"))
     == ["The phoenix that was saved here couldn't be read, so this is a new one."]
   teach(tab, :hop)
-  expect tab.texts(css(".lifetime p")) == ["Nameless · Life 1 · Visit 2 of 12"]
+  expect lifetime(tab) == "Nameless · Life 1 · Visit 2 of 12"
   expect tab.stored(:local, "phoenix.unread") == json.encode(save)
 }
 
@@ -66,9 +64,7 @@ test "sound is off until it's asked for, and then stays on through a fire and a 
   tab = open_nest()
   expect tab.attribute("Sound", "aria-pressed") == "false"
   tab.click("Sound")
-  light(tab)
-  wait(10s)
-  tab.click("Meet the chick")
+  hatch(tab)
   wait(10s)
   tab.reload()
   expect tab.attribute("Sound", "aria-pressed") == "true"
@@ -86,11 +82,8 @@ test "a whole life is twelve visits, and the next one ends on the roof too" {
     expect tab.attribute(css(".scene"), "aria-label") == "An old phoenix on a rooftop"
     tab.click("Build the nest")
     expect tab.is_disabled("Undo")
-    choose(tab, :glide)
-    tab.click("Rebuild the nest to save this")
-    light(tab)
-    wait(15s)
-    tab.click("Meet the chick")
+    rebuild_to_keep(tab, :glide)
+    hatch(tab)
     expect tab.count(css("#lesson-glide:is(.whole, .fragment)")) == 1
   }
 }

@@ -1,6 +1,6 @@
 // A keeper chooses a thing by the numbers on its card, so they have to be there to read.
-import test_tabs { BoundingBox, BrowserTab, css }
-import ./helpers { open_save }
+import test_tabs { BrowserTab, css }
+import ./helpers { is_inside, open_save }
 import ./rules/keepsakes { Keepsake }
 import ./rules/saves { Save }
 
@@ -9,13 +9,6 @@ with test_tabs
 fn open_with(present: [Keepsake], is_touched: Bool = false) -> BrowserTab {
   things = present + Keepsake.all.filter(it => not present.has(it))
   open_save(Save { basket: things[..14] }, is_touched: is_touched)
-}
-
-fn is_inside(box: BoundingBox, frame: BoundingBox) -> Bool {
-  frame.x <= box.x
-    and box.x + box.width <= frame.x + frame.width
-    and frame.y <= box.y
-    and box.y + box.height <= frame.y + frame.height
 }
 
 fn expect_whole_cards(tab: BrowserTab) {

@@ -2,14 +2,12 @@
 import json
 import test_tabs { BrowserTab, css, open_tab, wait }
 import ./games { first_life, rich_life, short_life, ten_visits }
-import ./helpers { jar, lay, open_nest_of, open_save, place, spared, warmth }
+import ./helpers { ask_to_start_over, jar, lay, lifetime, open_nest_of, open_save, place, rebuild_button, rebuild_to_save, save_elsewhere, spared, stored, thing, warmth }
 import ./rules/hours { inner, outer }
 import ./rules/keepsakes { Keepsake }
 import ./rules/saves { Save, hop_on, save_of }
 
 with test_tabs
-
-const rebuild = "Rebuild the nest to save this"
 
 // The last night of the chick that hatches from `night`. Its twelve visits tied Hop to its
 // heirlooms, and then to the first of `others`.
@@ -21,7 +19,7 @@ fn next_night(night: Save, others: [Keepsake]) -> Save {
 
 fn hold_the_myrrh() -> BrowserTab {
   tab = open_nest_of(short_life())
-  expect warmth(tab) == "31 of 30"
+  expect warmth(tab) == 31
   tab.click(place(inner(4)))
   expect tab.texts(css(".keepsake-card h3")) == ["The myrrh"]
   tab
@@ -33,20 +31,19 @@ test "a keepsake that burned while this tab heard nothing is let go" {
 
   // A tab that still hasn't heard catches up when it's asked to change something.
   is_heard = each(true, false)
-  tab.store(:local, "phoenix", json.encode(later), is_heard: is_heard)
-  if not is_heard { tab.click(rebuild) }
-  expect tab.texts(css(".lifetime p")) == ["Ember · Life 2 · The last night"]
+  save_elsewhere(tab, later, is_heard: is_heard)
+  if not is_heard { tab.click(rebuild_button) }
+  expect lifetime(tab) == "Ember · Life 2 · The last night"
   expect tab.count(css(".held, .holding, .keepsake-card")) == 0
-  expect tab.stored(:local, "phoenix") == json.encode(later)
-  tab.click(place(later.nest.place_of(:bell)))
-  tab.click(rebuild)
+  expect stored(tab) == json.encode(later)
+  rebuild_to_save(tab, later.nest.place_of(:bell))
   expect tab.has_text(css(".outlook"), "The egg will hatch") and spared(tab).has("brass bell")
 }
 
 test "a keepsake from an earlier nest is let go even if this nest has one like it" {
   tab = hold_the_myrrh()
   later = next_night(short_life(), Keepsake.all)
-  tab.store(:local, "phoenix", json.encode(later))
+  save_elsewhere(tab, later)
   expect tab.count(css(".piece#myrrh")) == 1
   expect tab.count(css(".held, .holding, .keepsake-card")) == 0
   tab.click(place(later.nest.place_of(:myrrh)))
@@ -110,7 +107,7 @@ test "a tab goes on holding a thing only if it's still there to hold, on the ver
   tab = open_nest_of(laden_night())
   tab.click(spot_of(thing, laden_night()))
   expect tab.count(css(".keepsake-card")) == 1
-  tab.store(:local, "phoenix", json.encode(after(change)))
+  save_elsewhere(tab, after(change))
   fresh = open_afresh()
   if change == :keepsake_moved or (change == :lumps_moved and thing == :keepsake) {
     fresh.click(spot_of(thing, after(change)))
@@ -132,7 +129,7 @@ test "a drag that began in an earlier nest drops nothing in this one" {
   tab.hover(place(outer(9)))
   expect tab.count(css(".held, .loose, .keepsake-card")) == 0
   tab.pointer_up()
-  expect tab.stored(:local, "phoenix") == later
+  expect stored(tab) == later
 }
 
 // All that the page puts up about the bird, and then leaves standing.
@@ -151,10 +148,7 @@ fn open_with(remark: Remark) -> BrowserTab {
   match remark {
     :refusal | :night_question => tab.click("Let night fall")
     :fire_question => tab.click("Light the nest")
-    :erase_question => {
-      tab.click("Chronicle")
-      tab.click("Start over with a new egg")
-    }
+    :erase_question => ask_to_start_over(tab)
     :notice => {
       lay(tab, inner(4))
       tab.hover(css("h1"))
@@ -172,8 +166,8 @@ test "whatever a tab was saying or asking, once it catches up it says just what 
   remark = each(Remark.all)
   later = if each(true, false) { after(:keepsake_moved) } else { save_of([(:own_name, :top)]) }
   tab = open_with(remark)
-  earlier = tab.stored(:local, "phoenix")
-  tab.store(:local, "phoenix", json.encode(later))
+  earlier = stored(tab)
+  save_elsewhere(tab, later)
   fresh = open_afresh(is_nesting: remark is not :refusal | :night_question)
   if remark == :erase_question { fresh.click("Chronicle") }
 

@@ -1,6 +1,6 @@
 import test_tabs { css, open_tab, wait }
 import ./games { first_life, old_nest }
-import ./helpers { choose, light, move, open_game, open_nest, open_save, teach }
+import ./helpers { ask_for, ask_to_start_over, choose, hatch, lifetime, light, move, open_game, open_nest, open_nest_of, start_over, teach }
 import ./rules/hours { inner, outer }
 import ./rules/keepsakes { Keepsake }
 import ./rules/names { Names }
@@ -16,9 +16,7 @@ test "the chronicle of a first life has no entries" {
 
 test "an entry says what each heirloom kept, and what the fire took" {
   tab = open_nest()
-  light(tab)
-  wait(10s)
-  tab.click("Meet the chick")
+  hatch(tab)
   tab.click("Chronicle")
   expect tab.texts(css(".entry h3")) == ["Life 1: Ember"]
   expect tab.texts(css(".heirlooms li")) == [
@@ -42,28 +40,24 @@ test "a showpiece is credited to the first life that knew it, and the latest lif
 test "starting over takes a yes, and works even in the middle of a fire" {
   tab = open_nest()
   light(tab)
-  tab.click("Chronicle")
-  tab.click("Start over with a new egg")
+  ask_to_start_over(tab)
   tab.click("Cancel")
-  expect tab.texts(css(".lifetime p")) == ["Ember · Life 1 · The last night"]
+  expect lifetime(tab) == "Ember · Life 1 · The last night"
   tab.click("Start over with a new egg")
   tab.click("Start over")
   wait(10s)
   teach(tab, :hop)
-  expect tab.texts(css(".lifetime p")) == ["Nameless · Life 1 · Visit 2 of 12"]
+  expect lifetime(tab) == "Nameless · Life 1 · Visit 2 of 12"
 }
 
 test "each life keeps the name that it had, and a hatching leaves the keeper's names alone" {
   var save = first_life(old_nest)
   save.names = Names { bird: "Sol", keeper: "Ada", cat: "Mog" }
-  tab = open_save(save)
-  tab.click("Build the nest")
+  tab = open_nest_of(save)
 
   // The bell holds its name, and burns out on the rim.
   move(tab, inner(12), outer(3))
-  light(tab)
-  wait(10s)
-  tab.click("Meet the chick")
+  hatch(tab)
   expect tab.value("Name it") == "Sol"
   tab.type("Name it", "Ash")
   teach(tab, :own_name)
@@ -74,7 +68,7 @@ test "each life keeps the name that it had, and a hatching leaves the keeper's n
   expect tab.value("The cat is") == "Mog"
   tab.click("Chronicle")
   expect tab.texts(css(".entry h3")) == ["Life 1: Sol"]
-  expect tab.texts(css(".lifetime p")) == ["Ash · Life 2 · Visit 3 of 12"]
+  expect lifetime(tab) == "Ash · Life 2 · Visit 3 of 12"
 }
 
 test "a life that never knew its name is nameless, and a feat is credited to the life that did it" {
@@ -93,12 +87,9 @@ test "a feat is credited as soon as it's learned" {
 
 test "starting over in the middle of a trick leaves the new chick at rest" {
   tab = open_game([(:hop, :bell), (:flap, :shell)])
-  choose(tab, :flap)
-  tab.click("Ask for it")
+  ask_for(tab, :flap)
   expect tab.count(css(".actor")) == 1
-  tab.click("Chronicle")
-  tab.click("Start over with a new egg")
-  tab.click("Start over")
+  start_over(tab)
   expect tab.count(css(".actor")) == 0
   expect tab.has_text(css(".caption"), "A phoenix has hatched on your roof.")
 }
@@ -110,17 +101,16 @@ test "a tab that was left at a hatching shows the bird that starting over would 
   teach(open_tab("/"), :flap)
   tab.click("Chronicle")
   expect tab.texts(css(".entry h3")) == ["Life 1: Ember"]
-  expect tab.texts(css(".lifetime p")) == ["Ember · Life 2 · Visit 2 of 12"]
+  expect lifetime(tab) == "Ember · Life 2 · Visit 2 of 12"
 }
 
 test "the question is withdrawn, and nothing is erased, once another tab has raised the bird" {
   tab = open_game([])
-  tab.click("Chronicle")
-  tab.click("Start over with a new egg")
+  ask_to_start_over(tab)
   expect tab.is_visible("Start over?")
   other = open_tab("/")
   teach(other, :own_name)
   expect not tab.is_visible("Start over?")
-  expect other.texts(css(".lifetime p")) == ["Ember · Life 1 · Visit 2 of 12"]
+  expect lifetime(other) == "Ember · Life 1 · Visit 2 of 12"
   expect tab.has_text(css(".toasts"), "hasn't been erased")
 }

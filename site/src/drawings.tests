@@ -1,11 +1,11 @@
 // These read back what the pictures say, where no words say it too.
 import test_tabs { BrowserTab, css, wait }
-import ./helpers { light, open_game, open_nest, place }
+import ./helpers { light, open_game, open_nest, open_nest_of, place }
 import ./rules/hours { outer }
 import ./rules/keepsakes { Keepsake }
 import ./rules/lessons { Lesson }
 import ./rules/nest { are_touching, place_count }
-import ./rules/saves { hop_on, one_in_each_life }
+import ./rules/saves { hop_on, one_in_each_life, save_of }
 
 with test_tabs
 
@@ -63,13 +63,10 @@ test "just the memories that are lost go up in smoke" {
     == [:your_name, :cat, :flap, :peekaboo, :fetch, :whistle, :lullaby, :spark]
 }
 
-// An old bird whose bell has taken one new lesson in each of its lives.
+// The nest of a bird whose bell has taken one new lesson in each of its lives.
 fn open_laden_nest(lives: Int) -> BrowserTab {
-  past = one_in_each_life(Lesson.all[..lives - 1], :bell)
-  visits = hop_on(Keepsake.all[..11])
-  tab = open_game([(Lesson.all[lives - 1], Keepsake.bell)] + visits, past: past)
-  tab.click("Build the nest")
-  tab
+  taught = [(Lesson.all[lives - 1], Keepsake.bell)] + hop_on(Keepsake.all[..11])
+  open_nest_of(save_of(taught, past: one_in_each_life(Lesson.all[..lives - 1], :bell)))
 }
 
 test "an old heirloom's tags don't cover its numbers" {

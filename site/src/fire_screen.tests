@@ -1,5 +1,5 @@
-import test_tabs { css, open_tab, wait }
-import ./helpers { light, move, open_nest, place }
+import test_tabs { css, wait }
+import ./helpers { burn_too_cool, caption, hatch, lifetime, light, move, open_nest, open_other_nest, place, stored, warmth }
 import ./rules/hours { inner, outer }
 import ./rules/nest { place_count }
 
@@ -10,7 +10,7 @@ test "the fire spreads, the egg hatches, and the chick has just the memories tha
   light(tab)
   wait(1.2s)
   expect tab.texts(css(".commentary")) == ["The cinnamon stick catches."]
-  expect tab.texts(css(".gauge h2")) == ["Warmth for the egg: 6 of 30"]
+  expect warmth(tab) == 6
   wait(10s)
   expect tab.count(css(".keepsake.burned")) == 8
   expect tab.has_text(
@@ -19,7 +19,7 @@ test "the fire spreads, the egg hatches, and the chick has just the memories tha
   )
   expect tab.has_text(css(".move"), "“Its own name”, “Hop”, “Glide” and “Loop the loop”.")
   tab.click("Meet the chick")
-  expect tab.texts(css(".lifetime p")) == ["Ember · Life 2 · Visit 1 of 12"]
+  expect lifetime(tab) == "Ember · Life 2 · Visit 1 of 12"
   expect tab.texts(css(".lesson.whole")) == ["Its own name", "Hop"]
   expect tab.texts(css(".lesson.fragment")) == ["Glide", "Loop the loop"]
   expect tab.count(css(".hanging")) == 4
@@ -37,14 +37,12 @@ test "a new chick tries the lesson with the most steps, and not the first or las
   wait(10s)
   expect tab.has_text(css(".move"), "remembers “Its own name”, “Hop”, “Glide” and “Spark”.")
   tab.click("Meet the chick")
-  expect tab.texts(css(".caption"))
-    == ["Ember shakes off the ash, and sets out to show you “Glide”."]
+  expect caption(tab) == "Ember shakes off the ash, and sets out to show you “Glide”."
   wait(3s)
   expect tab.attribute(css(".actor"), "data-step") == "hop"
   wait(2s)
-  expect tab.texts(css(".caption")) == [
-    "Ember hesitates. It remembers how “Glide” ends, but not how to get there. It knew “Flap” once, but that went into the fire.",
-  ]
+  expect caption(tab)
+    == "Ember hesitates. It remembers how “Glide” ends, but not how to get there. It knew “Flap” once, but that went into the fire."
 }
 
 test "a cool nest harms nothing, and can be relit and rebuilt as often as it takes" {
@@ -52,15 +50,15 @@ test "a cool nest harms nothing, and can be relit and rebuilt as often as it tak
 
   // Out on the rim, the orange gives the egg nothing, since no heat reaches it.
   move(tab, inner(8), outer(10))
-  expect tab.texts(css(".gauge h2")) == ["Warmth for the egg: 29 of 30"]
-  saved = tab.stored(:local, "phoenix")
+  expect warmth(tab) == 29
+  saved = stored(tab)
   for label in ["Light the nest", "Light it again"] {
     tab.click(label)
     wait(2s)
     expect tab.count(css(".flames")) == 4
     wait(10s)
     expect tab.has_text(css(".outlook"), "nothing was harmed")
-    expect tab.stored(:local, "phoenix") == saved
+    expect stored(tab) == saved
   }
 
   move(tab, outer(10), inner(8))
@@ -82,7 +80,7 @@ test "the keeper is told what will be kept, and can think again" {
   expect tab.has_text(css("dialog"), "keep “Its own name”, “Hop”, “Glide” and “Loop the loop”.")
   tab.click("Not yet")
   wait(10s)
-  expect tab.texts(css(".lifetime p")) == ["Ember · Life 1 · The last night"]
+  expect lifetime(tab) == "Ember · Life 1 · The last night"
 }
 
 test "a reload in the middle of the fire finds the chick" {
@@ -90,21 +88,20 @@ test "a reload in the middle of the fire finds the chick" {
   light(tab)
   wait(2s)
   tab.reload()
-  expect tab.texts(css(".lifetime p")) == ["Ember · Life 2 · Visit 1 of 12"]
+  expect lifetime(tab) == "Ember · Life 2 · Visit 1 of 12"
 }
 
 test "the question is withdrawn, and nothing is lit, once another tab has rebuilt the nest" {
   tab = open_nest()
   tab.click("Light the nest")
-  other = open_tab("/")
-  other.click("Build the nest")
+  other = open_other_nest()
   move(other, outer(12), outer(4))
   expect tab.count(css("dialog")) == 0
   expect tab.has_text(css(".toasts"), "wasn't lit")
   wait(10s)
-  expect tab.texts(css(".lifetime p")) == ["Ember · Life 1 · The last night"]
+  expect lifetime(tab) == "Ember · Life 1 · The last night"
   light(other)
-  expect tab.texts(css(".lifetime p")) == ["Ember · Life 2 · Visit 1 of 12"]
+  expect lifetime(tab) == "Ember · Life 2 · Visit 1 of 12"
   expect tab.is_visible("Choose a lesson")
 }
 
@@ -112,10 +109,8 @@ test "a chick whose name burned is nameless until it's taught one" {
   tab = open_nest()
   move(tab, inner(12), outer(3))
   expect tab.is_visible("Its own name, lost to the fire")
-  light(tab)
-  wait(10s)
-  tab.click("Meet the chick")
-  expect tab.texts(css(".lifetime p")) == ["Nameless · Life 2 · Visit 1 of 12"]
+  hatch(tab)
+  expect lifetime(tab) == "Nameless · Life 2 · Visit 1 of 12"
   expect tab.value("Name it") == "Ember"
 }
 
@@ -149,8 +144,7 @@ test "after a cool fire, the nest doesn't jump away from a finger that's draggin
   tab = open_nest(is_touched: true)
   tab.resize(844, 390)
   move(tab, inner(8), outer(10))
-  tab.click("Light the nest")
-  wait(10s)
+  burn_too_cool(tab)
   tab.scroll_by(css(".outlook"), 0.0, -1000.0)
   wait(1s)
   board = tab.bounding_box(css("#nest"))
@@ -164,12 +158,11 @@ test "after a cool fire, the nest doesn't jump away from a finger that's draggin
 test "after a cool fire, pressing Enter on Undo twice undoes twice, and lights nothing" {
   tab = open_nest()
   move(tab, inner(8), outer(10))
-  tab.click("Light the nest")
-  wait(10s)
+  burn_too_cool(tab)
   move(tab, outer(12), outer(11))
   tab.press_in("Undo", "enter")
   tab.press("enter")
-  expect tab.texts(css(".gauge h2")) == ["Warmth for the egg: 35 of 30"]
+  expect warmth(tab) == 35
 }
 
 test "a cool fire leaves the focus on its button, and then only the keeper moves it" {

@@ -1,30 +1,21 @@
-import test_tabs { BrowserTab, becomes_true, css, open_tab, wait }
-import ./games { first_life, night_with_one_lump, rich_life, wishful_nest }
-import ./helpers {
-  choose, hatch, jar, lay, light, lumps_in_jar, move, open_nest_of, open_wishes, place, spared,
-  teach, warmth, wish_states,
-}
+import test_tabs { BrowserTab, becomes_true, css, wait }
+import ./games { night_with_one_lump, rich_life }
+import ./helpers { burn_too_cool, hatch, jar, lay, light, lumps_in_jar, lumps_laid, move, open_nest_of, open_other_nest, open_wishes, open_wishful_nest, place, rebuild_to_keep, rebuild_to_save, spared, start_over, stored, teach, warmth, wish_states }
 import ./rules/hours { inner, outer }
-import ./rules/nest { place_count }
 import ./rules/saves { all_knowing }
 
 with test_tabs
 
 const notice = css(".notice")
 
-fn lumps_laid(tab: BrowserTab) -> List<Int> {
-  List.filled_by(place_count, at => at).filter(at => tab.count(css("#lump-{at}")) == 1)
-}
-
 test "a granted wish puts one lump in the jar, and nothing else does" {
   set_time_limit(120s)
-  tab = open_nest_of(first_life(wishful_nest))
+  tab = open_wishful_nest()
   expect lumps_in_jar(tab) == ["0"]
   tab.click(jar)
   expect tab.has_text(notice, "The jar is empty.")
   move(tab, inner(8), outer(9))
-  tab.click("Light the nest")
-  wait(12s)
+  burn_too_cool(tab)
   expect lumps_in_jar(tab) == ["0"]
   move(tab, outer(9), inner(8))
   hatch(tab)
@@ -37,14 +28,13 @@ test "a granted wish puts one lump in the jar, and nothing else does" {
 test "a cool fire uses no lump, and one that hatches uses the lump that burned" {
   set_time_limit(120s)
   tab = open_nest_of(night_with_one_lump())
-  expect warmth(tab) == "26 of 30"
+  expect warmth(tab) == 26
   lay(tab, outer(10))
-  expect (warmth(tab), lumps_in_jar(tab)) == ("26 of 30", ["0"])
-  tab.click("Light the nest")
-  wait(12s)
+  expect (warmth(tab), lumps_in_jar(tab)) == (26, ["0"])
+  burn_too_cool(tab)
   expect tab.is_visible("Outer ring, 10 o'clock: lump of frankincense, which is spared")
   move(tab, outer(10), outer(2))
-  expect warmth(tab) == "31 of 30"
+  expect warmth(tab) == 31
   expect wish_states(tab) == List.filled(3, "Would be granted")
   light(tab)
   expect becomes_true(10s, () => tab.is_visible("The lump of frankincense catches."))
@@ -59,29 +49,27 @@ test "a cool fire costs nothing, even if a lump catches in it" {
   tab = open_nest_of(night_with_one_lump())
   move(tab, inner(4), outer(9))
   lay(tab, inner(4))
-  expect warmth(tab) == "28 of 30"
+  expect warmth(tab) == 28
   expect tab.is_visible("Inner ring, 4 o'clock: lump of frankincense, which burns")
-  before = tab.stored(:local, "phoenix")
-  tab.click("Light the nest")
-  wait(12s)
+  before = stored(tab)
+  burn_too_cool(tab)
   expect tab.has_text(css(".outlook"), "nothing was harmed")
-  expect tab.stored(:local, "phoenix") == before and lumps_laid(tab) == [inner(4)]
+  expect stored(tab) == before and lumps_laid(tab) == [inner(4)]
 }
 
 test "a rebuild returns the lump to the jar, and Undo puts the whole nest back" {
   tab = open_nest_of(night_with_one_lump())
   lay(tab, inner(2))
-  expect (warmth(tab), spared(tab)) == ("44 of 30", ["clove orange"])
+  expect (warmth(tab), spared(tab)) == (44, ["clove orange"])
   expect wish_states(tab)
     == ["Would miss “Its own name”", "Would miss “Spark”", "Would miss “Whistle”"]
-  before = tab.stored(:local, "phoenix")
-  tab.click(place(inner(12)))
-  tab.click("Rebuild the nest to save this")
+  before = stored(tab)
+  rebuild_to_save(tab, inner(12))
   expect tab.has_text(css(".outlook"), "The egg will hatch") and spared(tab).has("brass bell")
   expect lumps_laid(tab) == [] and lumps_in_jar(tab) == ["1"]
   tab.click("Undo")
   expect lumps_laid(tab) == [inner(2)] and lumps_in_jar(tab) == ["0"]
-  expect tab.stored(:local, "phoenix") == before
+  expect stored(tab) == before
 }
 
 test "a lump that doesn't burn goes back in the jar, but doesn't count as something spared" {
@@ -89,9 +77,9 @@ test "a lump that doesn't burn goes back in the jar, but doesn't count as someth
   tab = open_nest_of(night_with_one_lump())
   move(tab, outer(3), inner(2))
   lay(tab, outer(9))
-  expect (warmth(tab), spared(tab)) == ("37 of 30", ["clove orange", "lump of frankincense"])
+  expect (warmth(tab), spared(tab)) == (37, ["clove orange", "lump of frankincense"])
   move(tab, outer(8), outer(2))
-  expect (warmth(tab), spared(tab)) == ("40 of 30", ["lump of frankincense"])
+  expect (warmth(tab), spared(tab)) == (40, ["lump of frankincense"])
   expect tab.is_disabled("Light the nest")
   expect tab.has_text(css(".outlook"), "nothing but frankincense")
   expect wish_states(tab) == List.filled(3, "No hatching, so no promise")
@@ -154,10 +142,10 @@ test "a drag from the jar shows what its drop would do, and Escape leaves the lu
   tab.hover(jar)
   tab.pointer_down()
   tab.hover(place(outer(2)))
-  expect (warmth(tab), lumps_in_jar(tab)) == ("31 of 30", ["0"])
+  expect (warmth(tab), lumps_in_jar(tab)) == (31, ["0"])
   expect tab.count(css(".dragged")) == 1 and tab.is_disabled("Light the nest")
   tab.hover(place(outer(3)))
-  expect warmth(tab) == "26 of 30" and tab.count(css(".loose")) == 1
+  expect warmth(tab) == 26 and tab.count(css(".loose")) == 1
   tab.press("escape")
   tab.pointer_up()
   expect lumps_in_jar(tab) == ["1"] and tab.is_disabled("Undo")
@@ -167,12 +155,12 @@ test "a lump from the jar goes only in a gap, a keepsake never in the jar, and l
   tab = open_nest_of(rich_life())
   lay(tab, outer(6))
   lay(tab, outer(7))
-  before = tab.stored(:local, "phoenix")
+  before = stored(tab)
   lay(tab, each(inner(2), outer(6)))
   expect tab.has_text(notice, "has to go in a gap")
   tab.drag(place(inner(2)), jar)
   move(tab, outer(6), outer(7))
-  expect tab.stored(:local, "phoenix") == before
+  expect stored(tab) == before
 }
 
 test "however often a lump is refused, one notice shows, in view and over no wish or button" {
@@ -202,8 +190,7 @@ test "a notice goes five seconds after the latest refusal, or as soon as somethi
 
 test "two tabs can't both use the one lump" {
   tab = open_nest_of(night_with_one_lump())
-  other = open_tab("/")
-  other.click("Build the nest")
+  other = open_other_nest()
   tab.click(jar)
   lay(other, outer(2))
   tab.click(place(outer(10)))
@@ -219,8 +206,7 @@ test "two tabs can't both use the one lump" {
 test "a game from before the guests has the first wishes and an empty jar, whatever it knew" {
   tab = open_nest_of(all_knowing())
   expect open_wishes(tab) == ["Your name", "Smoke ring", "Lullaby"] and lumps_in_jar(tab) == ["0"]
-  choose(tab, :sunrise)
-  tab.click("Rebuild the nest to save this")
+  rebuild_to_keep(tab, :sunrise)
   hatch(tab)
   expect open_wishes(tab) == ["Fetch", "Juggle embers", "The moon"]
   expect lumps_in_jar(tab) == ["3 lumps of frankincense"]
@@ -229,9 +215,7 @@ test "a game from before the guests has the first wishes and an empty jar, whate
 test "starting over resets the wishes and the jar" {
   tab = open_nest_of(rich_life())
   lay(tab, outer(6))
-  tab.click("Chronicle")
-  tab.click("Start over with a new egg")
-  tab.click("Start over")
+  start_over(tab)
   expect open_wishes(tab) == ["Your name", "Smoke ring", "Lullaby"]
   expect lumps_in_jar(tab) == ["0 lumps of frankincense"]
 }

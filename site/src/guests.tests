@@ -1,7 +1,6 @@
 // The guests' visit, on a chick's first morning.
 import test_tabs { BrowserTab, becomes_true, css, open_tab, wait }
-import ./games { first_life, wishful_nest }
-import ./helpers { choose, hatch, light, open_nest_of, open_wishes, teach }
+import ./helpers { caption, hatch, lifetime, light, open_nest_of, open_wishes, open_wishful_nest, rebuild_to_keep, stored, teach }
 import ./rules/saves { all_knowing }
 import ./rules/wishes { Wish }
 
@@ -38,7 +37,7 @@ fn watch(tab: BrowserTab) -> List<Text> {
 
 test "after its own try, the chick performs or hesitates for each guest in turn" {
   set_time_limit(120s)
-  tab = open_nest_of(first_life(wishful_nest))
+  tab = open_wishful_nest()
   hatch(tab)
   expect watch(tab) == [
     "alone: rests",
@@ -63,9 +62,9 @@ test "after its own try, the chick performs or hesitates for each guest in turn"
 
 test "neither skipping nor reloading changes what's granted, whenever it's done" {
   set_time_limit(120s)
-  tab = open_nest_of(first_life(wishful_nest))
+  tab = open_wishful_nest()
   light(tab)
-  saved = tab.stored(:local, "phoenix")
+  saved = stored(tab)
 
   // It's left during the fire, at the hatching, during the first try, or with a guest there.
   moment = each(0..4)
@@ -78,24 +77,22 @@ test "neither skipping nor reloading changes what's granted, whenever it's done"
     wait(5s)
   }
 
-  expect tab.stored(:local, "phoenix") == saved
+  expect stored(tab) == saved
   expect open_wishes(tab) == ["Fetch", "Smoke ring", "Lullaby"]
 }
 
 test "a visit sends the guests away, in this tab or another" {
-  tab = open_nest_of(first_life(wishful_nest))
+  tab = open_wishful_nest()
   hatch(tab)
   wait(10s)
-  expect tab.texts(css(".caption"))
-    == ["The magpie lands with a clatter, and wishes for “Your name”."]
+  expect caption(tab) == "The magpie lands with a clatter, and wishes for “Your name”."
   teach(if each(true, false) { tab } else { open_tab("/") }, :whistle)
   expect tab.count(css(".visitor, .skip")) == 0
 }
 
 fn hatch_knowing_all(grants: [List<Wish>]) -> BrowserTab {
   tab = open_nest_of(all_knowing(grants: grants))
-  choose(tab, :sunrise)
-  tab.click("Rebuild the nest to save this")
+  rebuild_to_keep(tab, :sunrise)
   hatch(tab)
   tab
 }
@@ -136,5 +133,5 @@ test "only a guest with a wish comes, and the twelfth wish earns a celebration, 
   expect tab.has_text(css(".caption"), "All twelve wishes are granted!")
   expect tab.texts(css(".wish .state")) == List.filled(3, "All its wishes are granted")
   teach(tab, :hop)
-  expect tab.texts(css(".lifetime p")) == ["Ember · Life 29 · Visit 2 of 12"]
+  expect lifetime(tab) == "Ember · Life 29 · Visit 2 of 12"
 }

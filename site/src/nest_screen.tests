@@ -1,22 +1,24 @@
-import json
-import test_tabs { BrowserTab, css, open_tab, role, wait }
+import test_tabs { BrowserTab, css, role, wait }
 import ./games { first_life, old_nest }
-import ./helpers { choose, move, open_game, open_nest, place }
+import ./helpers {
+  choose, move, open_nest, open_nest_of, open_other_nest, place, rebuild_to_keep, save_elsewhere,
+  stored, warmth,
+}
 import ./rules/hours { inner, outer }
 import ./rules/lessons { Lesson }
-import ./rules/saves { hop_on }
+import ./rules/saves { hop_on, save_of }
 
 with test_tabs
 
 // All that's saved and shown, apart from a tooltip, which follows the pointer.
 fn snapshot(tab: BrowserTab) -> (Text?, List<Text>, Int) {
-  (tab.stored(:local, "phoenix"), tab.texts(css("main")), tab.count(css(".held, .dragged")))
+  (stored(tab), tab.texts(css("main")), tab.count(css(".held, .dragged")))
 }
 
 test "the nest shows the heat that each thing gets, and what the chick would know" {
   tab = open_nest()
   expect tab.count(css(".piece")) == 12
-  expect tab.texts(css(".gauge h2")) == ["Warmth for the egg: 35 of 30"]
+  expect warmth(tab) == 35
   expect tab.texts(css(".outlook"))
     == ["The egg will hatch, and the chick will keep 4 of its 12 memories."]
   expect tab.texts(css(".spared .exposure")) == ["0/2", "0/2", "5/6", "5/6"]
@@ -32,7 +34,7 @@ test "the nest shows the heat that each thing gets, and what the chick would kno
 test "one move can carry the fire round to the sheltered side" {
   tab = open_nest()
   move(tab, outer(4), outer(1))
-  expect tab.texts(css(".gauge h2")) == ["Warmth for the egg: 43 of 30"]
+  expect warmth(tab) == 43
   expect tab.count(css(".piece.spared")) == 0
   expect tab.has_text(css(".outlook"), "This would spare nothing")
 }
@@ -61,8 +63,7 @@ test "a keepsake is put back by Escape or a second press, and a gap can't be pic
 
 test "the nest can be rebuilt to save a memory that's chosen on the map" {
   tab = open_nest()
-  choose(tab, :cat)
-  tab.click("Rebuild the nest to save this")
+  rebuild_to_keep(tab, :cat)
   expect tab.is_focused("Outer ring, 12 o'clock: myrrh, which is spared")
   expect tab.is_visible("The cat, kept as a fragment")
   expect tab.has_text(css(".outlook"), "The egg will hatch")
@@ -73,7 +74,7 @@ test "a drag shows what its drop would do, and then does it" {
   tab.hover(place(outer(4)))
   tab.pointer_down()
   tab.hover(place(outer(1)))
-  expect tab.texts(css(".gauge h2")) == ["Warmth for the egg: 43 of 30"]
+  expect warmth(tab) == 43
   tab.pointer_up()
   expect tab.is_visible("Outer ring, 1 o'clock: jay feather, which burns")
   expect tab.count(css(".held")) == 0
@@ -100,12 +101,12 @@ test "a finger can drag, and a touch that's interrupted moves nothing" {
   before = snapshot(tab)
   tab.finger_down(place(outer(4)), 30.0, 30.0)
   tab.finger_move(place(outer(1)), 30.0, 30.0)
-  expect tab.texts(css(".gauge h2")) == ["Warmth for the egg: 43 of 30"]
+  expect warmth(tab) == 43
   tab.cancel_touch()
   expect snapshot(tab) == before
   tab.tap(place(outer(4)))
   tab.tap(place(outer(1)))
-  expect tab.texts(css(".gauge h2")) == ["Warmth for the egg: 43 of 30"]
+  expect warmth(tab) == 43
 }
 
 test "Undo takes back moves and rebuilds one at a time, but not another tab's" {
@@ -113,16 +114,14 @@ test "Undo takes back moves and rebuilds one at a time, but not another tab's" {
   move(tab, inner(6), inner(6))
   expect tab.is_disabled("Undo")
   move(tab, inner(8), outer(10))
-  choose(tab, :cat)
-  tab.click("Rebuild the nest to save this")
+  rebuild_to_keep(tab, :cat)
   tab.click("Undo")
-  expect tab.texts(css(".gauge h2")) == ["Warmth for the egg: 29 of 30"]
+  expect warmth(tab) == 29
   tab.click("Undo")
-  expect tab.texts(css(".gauge h2")) == ["Warmth for the egg: 35 of 30"]
+  expect warmth(tab) == 35
   move(tab, inner(8), outer(10))
   expect not tab.is_disabled("Undo")
-  other = open_tab("/")
-  other.click("Build the nest")
+  other = open_other_nest()
   move(other, outer(12), outer(11))
   expect tab.is_disabled("Undo")
 }
@@ -132,7 +131,7 @@ test "Undo doesn't erase a move that was made while this tab was frozen" {
   move(tab, inner(8), outer(10))
   var rebuilt = first_life(old_nest)
   rebuilt.nest.move(:bell, outer(3))
-  tab.store(:local, "phoenix", json.encode(rebuilt), is_heard: false)
+  save_elsewhere(tab, rebuilt, is_heard: false)
   tab.click("Undo")
   expect tab.name_of(place(outer(3))) == "Outer ring, 3 o'clock: brass bell, which burns"
 }
@@ -147,8 +146,10 @@ test "resting the pointer on a keepsake says what it holds" {
 test "an heirloom is worn by every fire since its first memory, whatever it has taken since" {
   // The bell has come through two fires and the shell through one. Each was new at 6.
   things = Keepsake.all[..11] + [Keepsake.bell]
-  tab = open_game(hop_on(things), past: [[(:hop, :bell)], [(:flap, :bell), (:spark, :shell)]])
-  tab.click("Build the nest")
+  tab = open_nest_of(save_of(hop_on(things), past: [
+    [(:hop, :bell)],
+    [(:flap, :bell), (:spark, :shell)],
+  ]))
   for (lesson, facts) in [(Lesson.flap, "Catches at 4"), (:spark, "Catches at 5")] {
     choose(tab, lesson)
     expect tab.texts(css(".keepsake-card .catches")) == [facts]

@@ -1,9 +1,10 @@
 import json
-import test_tabs { BrowserTab, becomes_true, css, open_blank_tab, open_tab, wait }
+import test_tabs { BrowserTab, becomes_true, css, open_tab }
 import ./games { chick_of_short_life, first_life, ten_visits }
 import ./helpers {
-  choose, hatch, lay, light, lumps_in_jar, move, open_game, open_save, open_wishes, spared, teach,
-  warmth,
+  ask_for, ask_for_night, burn_too_cool, caption, hatch, lay, let_night_fall, lifetime, light,
+  lumps_in_jar, move, open_game, open_save, open_text, open_wishes, rebuild_to_keep, spared, stored,
+  teach, thing, warmth,
 }
 import ./rules/hours { outer }
 import ./rules/keepsakes { Keepsake }
@@ -13,24 +14,12 @@ import ./rules/saves { Taught, hop_on, save_of }
 
 with test_tabs
 
-fn when(tab: BrowserTab) -> Text { tab.texts(css(".lifetime p"))[0].cut_text(" · ").1 else "" }
-
 fn known(tab: BrowserTab) -> List<Text> { tab.texts(css(".lesson:is(.whole, .fragment) .title")) }
-
-fn ask(tab: BrowserTab, to_give_up: Str) {
-  tab.click("Let night fall")
-  expect tab.has_text(css("dialog"), "This gives up {to_give_up} for good.")
-}
-
-fn let_night_fall(tab: BrowserTab, to_give_up: Str) {
-  ask(tab, to_give_up)
-  tab.click("Let it fall")
-}
 
 test "a no changes nothing" {
   tab = open_save(first_life(ten_visits))
-  (saved, things) = (tab.stored(:local, "phoenix"), tab.texts(css(".thing")))
-  ask(tab, "2 visits")
+  (saved, things) = (stored(tab), tab.texts(css(".thing")))
+  ask_for_night(tab, "2 visits")
 
   // The focus starts on the no, so a second Enter gives nothing up.
   match each(0..3) {
@@ -39,9 +28,9 @@ test "a no changes nothing" {
     else => tab.press("enter")
   }
 
-  expect when(tab) == "Life 1 · Visit 11 of 12" and tab.count(css("dialog")) == 0
+  expect lifetime(tab) == "Ember · Life 1 · Visit 11 of 12" and tab.count(css("dialog")) == 0
   expect things.size == 3 and tab.texts(css(".thing")) == things
-  expect tab.stored(:local, "phoenix") == saved
+  expect stored(tab) == saved
 }
 
 test "after a yes it's the last night, and nothing brings the visits back" {
@@ -54,11 +43,10 @@ test "after a yes it's the last night, and nothing brings the visits back" {
   expect tab.count(css(".piece")) == 10 and tab.is_disabled("Undo")
   expect ten_visits.all(((_, keepsake, _)) => tab.count(css(".piece#{keepsake.name}")) == 1)
   if each(true, false) { tab.click("Back to the roof") } else { tab.reload() }
-  expect when(tab) == "Life 1 · The last night"
+  expect lifetime(tab) == "Ember · Life 1 · The last night"
   expect tab.count(css(".thing")) == 0 and not tab.is_visible("Let night fall")
   expect lessons.size == 10 and known(tab) == lessons and open_wishes(tab) == wishes
-  choose(tab, :fetch)
-  tab.click("Ask for it")
+  ask_for(tab, :fetch)
   expect becomes_true(10s, () => tab.has_text(css(".caption"), "knows every step of “Fetch”"))
 }
 
@@ -75,16 +63,14 @@ test "a short life's fire works as any other, and the chronicle counts its visit
   tab = open_save(first_life(ten_visits))
   let_night_fall(tab, "2 visits")
   tab.click("Build the nest")
-  expect warmth(tab) == "29 of 30"
-  saved = tab.stored(:local, "phoenix")
-  tab.click("Light the nest")
-  wait(12s)
-  expect tab.has_text(css(".outlook"), "nothing was harmed")
-    and tab.stored(:local, "phoenix") == saved
+  expect warmth(tab) == 29
+  saved = stored(tab)
+  burn_too_cool(tab)
+  expect tab.has_text(css(".outlook"), "nothing was harmed") and stored(tab) == saved
   move(tab, outer(10), outer(7))
-  expect warmth(tab) == "31 of 30"
+  expect warmth(tab) == 31
   hatch(tab)
-  expect when(tab) == "Life 2 · Visit 1 of 12" and tab.count(css(".thing")) == 3
+  expect lifetime(tab) == "Ember · Life 2 · Visit 1 of 12" and tab.count(css(".thing")) == 3
   expect known(tab) == ["Its own name", "Your name", "Lullaby", "Spark"]
   expect lumps_in_jar(tab) == ["1 lump of frankincense"] and open_wishes(tab)[0] == "Fetch"
   expect visits_in_chronicle(tab) == ["had 10 visits."]
@@ -99,20 +85,19 @@ test "heirlooms that took no new memory are in a short life's nest, and frankinc
   wishes = open_wishes(tab)
   let_night_fall(tab, "6 visits")
   tab.click("Build the nest")
-  expect tab.count(css(".piece")) == 10 and (warmth(tab), lumps_in_jar(tab)) == ("25 of 30", ["1"])
+  expect tab.count(css(".piece")) == 10 and (warmth(tab), lumps_in_jar(tab)) == (25, ["1"])
   for (heirloom, catches_at) in [("bell", 5), ("shell", 5), ("ribbon", 1), ("yarn", 1)] {
     expect tab.texts(css("#{heirloom} .exposure"))[0].ends_with("/{catches_at}")
   }
 
   lay(tab, outer(3))
-  expect warmth(tab) == "30 of 30"
+  expect warmth(tab) == 30
   expect spared(tab) == ["brass bell", "seashell", "ribbon", "ball of yarn"]
   hatch(tab)
   expect open_wishes(tab) == wishes and lumps_in_jar(tab) == ["0 lumps of frankincense"]
   tab.reload()
   expect visits_in_chronicle(tab) == ["had 6 visits.", "had 10 visits."]
-  bird =
-    json.try_decode<Phoenix>(tab.stored(:local, "phoenix") else "") else panic("it was refused")
+  bird = json.try_decode<Phoenix>(stored(tab) else "") else panic("it was refused")
   expect bird.piece(:bell).catches_at == 4
 }
 
@@ -121,36 +106,30 @@ const earlier_save: [u8] = embed "golden/eleven_visits.json"
 
 test "an earlier version's game can give up its last visit, or spend it and be a life like any other" {
   set_time_limit(120s)
-  tab = open_blank_tab()
-  tab.store(:local, "phoenix", earlier_save.utf8_lossy())
-  tab.visit("/")
-  expect when(tab) == "Life 1 · Visit 12 of 12"
-  ask(tab, "1 visit")
+  tab = open_text(earlier_save.utf8_lossy())
+  expect lifetime(tab) == "Ember · Life 1 · Visit 12 of 12"
+  ask_for_night(tab, "1 visit")
   tab.click("Not yet")
   teach(tab, :glide)
   expect tab.is_visible("The twelve visits are over") and not tab.is_visible("Let night fall")
   tab.click("Build the nest")
-  choose(tab, :glide)
-  tab.click("Rebuild the nest to save this")
+  rebuild_to_keep(tab, :glide)
   hatch(tab)
-  expect when(tab) == "Life 2 · Visit 1 of 12" and visits_in_chronicle(tab) == []
+  expect lifetime(tab) == "Nameless · Life 2 · Visit 1 of 12" and visits_in_chronicle(tab) == []
 }
 
 test "however young it was, the bird is drawn old, on the roof, in the nest and in the fire" {
   heirlooms = hop_on(Keepsake.all[..6])
   tab = open_game([], past: [heirlooms])
-  choose(tab, :hop)
-  tab.click("Ask for it")
+  ask_for(tab, :hop)
   let_night_fall(tab, "12 visits")
   expect tab.attribute(css(".scene"), "aria-label") == "An old phoenix on a rooftop"
-  expect tab.texts(css(".caption"))
-    == ["The phoenix is tired, and very warm. It's time to build the nest."]
+  expect caption(tab) == "The phoenix is tired, and very warm. It's time to build the nest."
   expect (tab.count(css(".beads .given-up")), tab.count(css(".beads :is(.spent, .now)"))) == (12, 0)
   expect tab.count(css(".bird.gray-4")) == 1 and tab.count(css(".sun.out")) == 0
   tab.click("Build the nest")
   expect tab.count(css(".bird.gray-4")) == 1
-  choose(tab, :hop)
-  tab.click("Rebuild the nest to save this")
+  rebuild_to_keep(tab, :hop)
   light(tab)
   expect tab.count(css(".bird.gray-4")) == 1
 }
@@ -158,12 +137,12 @@ test "however young it was, the bird is drawn old, on the roof, in the nest and 
 test "with too few keepsakes to hatch the egg, the page says why night can't fall" {
   visits = each(0, 5)
   tab = open_game(hop_on(Keepsake.all[..visits]))
-  saved = tab.stored(:local, "phoenix")
+  saved = stored(tab)
   tab.click("Let night fall")
   expect tab.is_visible("Night can't fall yet") and not tab.is_visible("Let it fall")
   expect tab.has_text(css("dialog"), "The nest would have {visits} keepsakes,")
   tab.click("Close")
-  expect tab.count(css("dialog")) == 0 and tab.stored(:local, "phoenix") == saved
+  expect tab.count(css("dialog")) == 0 and stored(tab) == saved
 }
 
 test "the refusal closes once another tab has changed the bird, and stays closed" {
@@ -191,28 +170,28 @@ test "the refusal closes once another tab has changed the bird, and stays closed
     expect tab.count(css("dialog")) == 0
   }
 
-  ask(tab, "2 visits")
+  ask_for_night(tab, "2 visits")
 }
 
 test "a question that another tab has overtaken can't make night fall" {
   tab = open_save(first_life(ten_visits))
-  ask(tab, "2 visits")
+  ask_for_night(tab, "2 visits")
   other = open_tab("/")
-  expect other.has_text(css(".thing:first-child"), "Star anise")
+  expect other.has_text(thing(1), "Star anise")
   teach(other, :flap)
   expect tab.count(css("dialog")) == 0
-  expect [when(tab), when(other)] == List.filled(2, "Life 1 · Visit 12 of 12")
+  expect [lifetime(tab), lifetime(other)] == List.filled(2, "Ember · Life 1 · Visit 12 of 12")
   expect tab.has_text(css(".toasts"), "no visit was given up here")
 }
 
 test "night that falls in one tab ends the visits in another" {
   tab = open_save(first_life(ten_visits))
-  ask(tab, "2 visits")
+  ask_for_night(tab, "2 visits")
   let_night_fall(open_tab("/"), "2 visits")
-  saved = tab.stored(:local, "phoenix")
+  saved = stored(tab)
   expect tab.count(css("dialog")) == 0
-  expect when(tab) == "Life 1 · The last night" and tab.count(css(".thing")) == 0
-  expect tab.stored(:local, "phoenix") == saved
+  expect lifetime(tab) == "Ember · Life 1 · The last night" and tab.count(css(".thing")) == 0
+  expect stored(tab) == saved
 }
 
 test "“Let night fall” is far from “Teach it”, and fits a small phone" {

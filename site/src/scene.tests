@@ -1,5 +1,5 @@
-import test_tabs { BoundingBox, BrowserTab, css, open_tab, wait }
-import ./helpers { choose, open_game, open_save, teach }
+import test_tabs { BrowserTab, css, open_tab, wait }
+import ./helpers { ask_for, caption, choose, is_inside, lifetime, open_game, open_save, teach, thing }
 import ./rules/keepsakes { Keepsake }
 import ./rules/saves { save_of }
 
@@ -7,8 +7,7 @@ with test_tabs
 
 // Asks for a trick, and returns the steps that the picture goes through in the next minute.
 fn watch(tab: BrowserTab, trick: Lesson) -> List<Text> {
-  choose(tab, trick)
-  tab.click("Ask for it")
+  ask_for(tab, trick)
   var steps = List<Text>()
   for _ in 0..60 {
     shown = if tab.count(css(".actor")) == 0 {
@@ -28,9 +27,9 @@ fn watch(tab: BrowserTab, trick: Lesson) -> List<Text> {
 test "a trick that's known is performed from its first step to its last" {
   tab = open_game([(:hop, :bell), (:flap, :shell), (:glide, :top)])
   expect watch(tab, :glide) == ["hop", "flap", "glide"]
-  expect tab.texts(css(".caption")) == ["The phoenix knows every step of “Glide”, and preens."]
+  expect caption(tab) == "The phoenix knows every step of “Glide”, and preens."
   expect tab.count(css(".thought")) == 0
-  expect tab.texts(css(".lifetime p")) == ["Nameless · Life 1 · Visit 4 of 12"]
+  expect lifetime(tab) == "Nameless · Life 1 · Visit 4 of 12"
 }
 
 test "the chick hesitates at the first missing step, in the picture and on the map" {
@@ -46,14 +45,13 @@ test "the chick hesitates at the first missing step, in the picture and on the m
 test "a hesitation in a later life doesn't blame the fire for what was never learned" {
   tab = open_game([], past: [[(:hop, :bell)]])
   expect watch(tab, :glide) == ["hop"]
-  expect tab.texts(css(".caption"))
-    == ["The chick hesitates, and looks at you. It has never learned “Flap”."]
+  expect caption(tab) == "The chick hesitates, and looks at you. It has never learned “Flap”."
 }
 
 test "teaching the missing step again makes a fragment whole" {
   tab = open_game([], past: [[(:hop, :bell), (:glide, :shell)]])
   choose(tab, :glide)
-  tab.click(css(".thing:first-child"))
+  tab.click(thing(1))
   expect tab.is_disabled("Practice it")
   teach(tab, :flap)
   expect watch(tab, :glide) == ["hop", "flap", "glide"]
@@ -62,15 +60,14 @@ test "teaching the missing step again makes a fragment whole" {
 test "a visit shows the new step, and then says what it's tied to" {
   tab = open_game([(:hop, :bell)])
   teach(tab, :flap)
-  expect tab.texts(css(".caption")) == ["The chick beats its wings until its feet lift."]
+  expect caption(tab) == "The chick beats its wings until its feet lift."
   wait(3s)
-  expect tab.texts(css(".caption")) == ["From now on, the cinnamon stick will remind it of “Flap”."]
+  expect caption(tab) == "From now on, the cinnamon stick will remind it of “Flap”."
 }
 
 test "asking for another trick cuts the first one short" {
   tab = open_game([(:hop, :bell), (:flap, :shell), (:spark, :top)])
-  choose(tab, :flap)
-  tab.click("Ask for it")
+  ask_for(tab, :flap)
   expect watch(tab, :smoke_ring) == ["spark"]
   expect tab.has_text(css(".caption"), "It has never learned “Smoke ring”.")
 }
@@ -85,19 +82,11 @@ test "a performance stops when another tab changes the bird" {
 
 test "it says the names that it was taught" {
   tab = open_game([(:own_name, :bell), (:your_name, :shell), (:cat, :top)])
-  choose(tab, :cat)
-  tab.click("Ask for it")
+  ask_for(tab, :cat)
   for name in ["Ember!", "Ada!", "Biscuit!"] {
     expect tab.texts(css(".speech")) == [name]
     wait(1.6s)
   }
-}
-
-fn is_within(box: BoundingBox, frame: BoundingBox) -> Bool {
-  box.x >= frame.x
-    and box.y >= frame.y
-    and box.x + box.width <= frame.x + frame.width
-    and box.y + box.height <= frame.y + frame.height
 }
 
 test "a name of any width stays in its bubble, and the bubble in the picture" {
@@ -113,8 +102,8 @@ test "a name of any width stays in its bubble, and the bubble in the picture" {
     tab.click("Ask for it")
     wait(1s)
     bubble = tab.bounding_box(css(".bubble"))
-    expect is_within(tab.bounding_box(css(".bubble span")), bubble)
-    expect is_within(bubble, tab.bounding_box(css(".scene")))
+    expect is_inside(tab.bounding_box(css(".bubble span")), bubble)
+    expect is_inside(bubble, tab.bounding_box(css(".scene")))
 
     // It grows upward, and would be cut off at the top of its room.
     expect bubble.y > tab.bounding_box(css(".room")).y
@@ -124,8 +113,7 @@ test "a name of any width stays in its bubble, and the bubble in the picture" {
 test "the hesitation can be seen on a phone whose toolbars leave a short window" {
   tab = open_game([(:hop, :bell)])
   tab.resize(375, 553)
-  choose(tab, :glide)
-  tab.click("Ask for it")
+  ask_for(tab, :glide)
   wait(3s)
   thought = tab.bounding_box(css(".thought"))
   expect thought.y >= 0.0 and thought.y + thought.height <= 553.0

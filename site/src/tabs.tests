@@ -2,7 +2,7 @@
 import json
 import test_tabs { BrowserTab, css, wait }
 import ./games { first_life, old_nest }
-import ./helpers { choose, light, move, open_nest, open_save, teach }
+import ./helpers { let_night_fall, light, move, open_nest, open_save, rebuild_to_keep, save_elsewhere, start_over, stored, teach }
 import ./rules/hours { inner, outer }
 
 with test_tabs
@@ -22,22 +22,12 @@ fn open_for(deed: Deed) -> BrowserTab {
 fn carry_out(tab: BrowserTab, deed: Deed) {
   match deed {
     :visiting => teach(tab, :hop)
-    :letting_night_fall => {
-      tab.click("Let night fall")
-      tab.click("Let it fall")
-    }
+    :letting_night_fall => let_night_fall(tab, "1 visit")
     :moving => move(tab, inner(8), outer(10))
-    :sheltering => {
-      choose(tab, :cat)
-      tab.click("Rebuild the nest to save this")
-    }
+    :sheltering => rebuild_to_keep(tab, :cat)
     :undoing => tab.click("Undo")
     :lighting => light(tab)
-    :starting_over => {
-      tab.click("Chronicle")
-      tab.click("Start over with a new egg")
-      tab.click("Start over")
-    }
+    :starting_over => start_over(tab)
   }
 
   wait(1s)
@@ -47,7 +37,7 @@ fn carry_out(tab: BrowserTab, deed: Deed) {
 fn store_unheard(tab: BrowserTab, deed: Deed) -> Text {
   var elsewhere = first_life(if deed.is_by_day() { old_nest[..11] } else { old_nest })
   elsewhere.names.bird = "Sol"
-  tab.store(:local, "phoenix", json.encode(elsewhere), is_heard: false)
+  save_elsewhere(tab, elsewhere, is_heard: false)
   json.encode(elsewhere)
 }
 
@@ -57,7 +47,7 @@ test "nothing is saved over a change that the keeper hasn't seen, and the tab th
   tab = open_for(deed)
   elsewhere = store_unheard(tab, deed)
   carry_out(tab, deed)
-  expect tab.stored(:local, "phoenix") == elsewhere
+  expect stored(tab) == elsewhere
   expect tab.texts(css(".lifetime strong")) == ["Sol"]
 }
 
@@ -79,7 +69,7 @@ test "a yes that another tab has overtaken unheard changes nothing, and the page
 
   elsewhere = store_unheard(tab, deed)
   tab.click(yes)
-  expect tab.stored(:local, "phoenix") == elsewhere
+  expect stored(tab) == elsewhere
   expect tab.count(css(".toast")) == 1 and tab.has_text(css(".toast"), apology)
 }
 

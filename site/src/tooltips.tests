@@ -1,6 +1,6 @@
 // A tooltip lies over other things, and must never get between them and the mouse.
 import test_tabs { BoundingBox, BrowserTab, css, role, wait }
-import ./helpers { choose, jar, open_game, open_nest_of, place }
+import ./helpers { choose, jar, open_game, open_nest_of, place, thing }
 import ./rules/hours { inner, outer }
 import ./rules/keepsakes { Keepsake }
 import ./rules/lessons { Lesson }
@@ -100,7 +100,7 @@ test "on the roof, no tooltip keeps the mouse from a button either" {
   expect_to_give_way(tab, css(".wishes .jar"), ["Let night fall"])
   choose(tab, :hop)
   wait(1s)
-  expect_to_give_way(tab, css(".thing:nth-child(2)"), ["Ask for it"])
+  expect_to_give_way(tab, thing(2), ["Ask for it"])
 }
 
 test "all that an heirloom in the nest holds can be read, however small the window is" {

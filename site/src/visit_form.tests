@@ -1,6 +1,6 @@
 import json
 import test_tabs { BrowserTab, css, open_tab }
-import ./helpers { choose, open_game, open_save, teach }
+import ./helpers { choose, lifetime, open_game, open_save, stored, teach, thing }
 import ./rules/saves { Save, save_of }
 
 with test_tabs
@@ -11,12 +11,12 @@ test "a visit ties a lesson to the thing that's chosen, and is still there after
   expect tab.texts(css(".thing .catches")) == ["Catches at 2", "Catches at 3", "Catches at 2"]
   expect tab.texts(css(".thing .gives")) == ["Gives 3 heat", "Gives 4 heat", "Gives 3 heat"]
   choose(tab, :hop)
-  tab.click(css(".thing:nth-child(2)"))
+  tab.click(thing(2))
   tab.click("Teach it")
   tab.reload()
   choose(tab, :hop)
   expect tab.texts(css(".progress")) == ["It's tied to the myrrh."]
-  expect tab.texts(css(".lifetime p")) == ["Nameless · Life 1 · Visit 2 of 12"]
+  expect lifetime(tab) == "Nameless · Life 1 · Visit 2 of 12"
   expect tab.texts(css(".thing strong")) == ["Cinnamon stick", "Wooden spoon", "Star anise"]
   expect tab.attribute(css(".hanging"), "data-keepsake") == "myrrh"
 }
@@ -33,7 +33,7 @@ test "the form says what it's waiting for" {
   expect tab.is_disabled("Teach it") and tab.is_visible("Write in a name.")
   tab.type("You are", "Ada")
   expect tab.is_disabled("Teach it") and tab.is_visible("Choose one of the three things.")
-  tab.click(css(".thing:first-child"))
+  tab.click(thing(1))
   expect not tab.is_disabled("Teach it")
 }
 
@@ -45,7 +45,7 @@ test "the bird takes the name that it's taught, but not one that was left half t
   expect tab.value("Name it") == "Ember"
   tab.type("Name it", " Saffron ")
   teach(tab, :own_name)
-  expect tab.texts(css(".lifetime p")) == ["Saffron · Life 1 · Visit 3 of 12"]
+  expect lifetime(tab) == "Saffron · Life 1 · Visit 3 of 12"
 }
 
 test "it takes your name and the cat's as they were typed, and keeps its own" {
@@ -60,13 +60,13 @@ test "it takes your name and the cat's as they were typed, and keeps its own" {
     expect tab.texts(css(".speech")) == ["{name.trim()}!"]
   }
 
-  expect tab.texts(css(".lifetime p")) == ["Ember · Life 1 · Visit 4 of 12"]
+  expect lifetime(tab) == "Ember · Life 1 · Visit 4 of 12"
 }
 
 test "practice ties a memory to a second thing" {
   tab = open_game([(:hop, :bell)])
   choose(tab, :hop)
-  tab.click(css(".thing:first-child"))
+  tab.click(thing(1))
   tab.click("Practice it")
   choose(tab, :hop)
   expect tab.texts(css(".progress")) == ["It's tied to the cinnamon stick and the brass bell."]
@@ -74,9 +74,9 @@ test "practice ties a memory to a second thing" {
 
 test "a double click spends one visit" {
   tab = open_tab("/")
-  tab.click(css(".thing:first-child"))
+  tab.click(thing(1))
   tab.double_click("Teach it")
-  expect tab.texts(css(".lifetime p")) == ["Ember · Life 1 · Visit 2 of 12"]
+  expect lifetime(tab) == "Ember · Life 1 · Visit 2 of 12"
 }
 
 test "an heirloom shows what it holds, and how its fires have worn it" {
@@ -88,7 +88,7 @@ test "an heirloom shows what it holds, and how its fires have worn it" {
 test "two tabs raise the same bird" {
   first = open_game([])
   second = open_tab("/")
-  second.click(css(".thing:first-child"))
+  second.click(thing(1))
   teach(first, :hop)
   expect second.is_disabled("Teach it")
   teach(second, :flap)
@@ -98,9 +98,9 @@ test "two tabs raise the same bird" {
 test "the keeper is warned before tying a memory to the heirloom that already holds it" {
   tab = open_game([], past: [[(:hop, :cinnamon)]])
   choose(tab, :hop)
-  tab.click(css(".thing:nth-child(2)"))
+  tab.click(thing(2))
   expect tab.texts(css(".obstacle")) == ["This takes one visit."]
-  tab.click(css(".thing:first-child"))
+  tab.click(thing(1))
   expect tab.has_text(css(".obstacle"), "The cinnamon stick holds this already")
 }
 
@@ -109,13 +109,13 @@ test "a name that's blank in a save doesn't stop its lesson from being practiced
   save.names.bird = ""
   tab = open_save(save)
   choose(tab, :own_name)
-  tab.click(css(".thing:first-child"))
+  tab.click(thing(1))
   expect tab.texts(css(".obstacle")) == ["This takes one visit."]
 }
 
 test "a name that can't be seen counts as blank" {
   tab = open_game([])
-  tab.click(css(".thing:first-child"))
+  tab.click(thing(1))
   tab.type("Name it", "\u{200B}")
   expect tab.texts(css(".obstacle")) == ["Write in a name."]
 }
@@ -125,7 +125,7 @@ test "the form asks for a name exactly when it has a field for one" {
   var save = save_of(known)
   save.names = Names { bird: "", keeper: "", cat: "" }
   tab = open_save(save)
-  tab.click(css(".thing:first-child"))
+  tab.click(thing(1))
   for lesson in [Lesson.own_name, :your_name, :cat, :moon, :hop] {
     choose(tab, lesson)
     expect (tab.texts(css(".obstacle")) == ["Write in a name."]) == (tab.count(css("input")) == 1)
@@ -137,18 +137,18 @@ fn begin_naming(lesson: Lesson) -> (BrowserTab, Text) {
   known = [(Lesson.own_name, Keepsake.bell), (:your_name, :shell)][..lesson.beginning().size]
   tab = open_game(known)
   choose(tab, lesson)
-  tab.click(css(".thing:first-child"))
+  tab.click(thing(1))
   (tab, ["Name it", "You are", "The cat is"][known.size])
 }
 
 test "a name of blank Braille cells or control characters spends no visit" {
   (tab, field) = begin_naming(each(Lesson.own_name, :your_name, :cat))
-  saved = tab.stored(:local, "phoenix")
+  saved = stored(tab)
   for name in ["\u{2800}", "\u{7}", "\u{2800} \u{200D}\u{2800}"] {
     tab.type(field, name)
     expect tab.value(field) == name and tab.texts(css(".obstacle")) == ["Write in a name."]
     tab.press_in(field, "enter")
-    expect tab.stored(:local, "phoenix") == saved
+    expect stored(tab) == saved
   }
 }
 
@@ -158,7 +158,7 @@ test "a name in any script is saved as it was typed" {
   (tab, field) = begin_naming([Lesson.own_name, :your_name, :cat][at])
   tab.type(field, name)
   tab.press_in(field, "enter")
-  save = json.decode<Save>(tab.stored(:local, "phoenix") else "")
+  save = json.decode<Save>(stored(tab) else "")
   expect save.visits == at + 1 and [save.names.bird, save.names.keeper, save.names.cat][at] == name
 }
 

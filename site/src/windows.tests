@@ -1,7 +1,7 @@
 // Whatever plays out on the stage has to be in sight, however far down the page its button was.
 import test_tabs { BrowserTab, css, role, wait }
 import ./games { first_life, old_nest }
-import ./helpers { choose, light, open_game, open_save, teach }
+import ./helpers { ask_for, choose, light, open_game, open_save, rebuild_to_keep, teach, thing }
 import ./rules/lessons { Lesson }
 import ./rules/saves { one_in_each_life }
 
@@ -21,14 +21,12 @@ test "a trick, a visit, a fire and a first morning all play in full view" {
   (width, height) = each(windows)
   tab = open_save(first_life(old_nest[..11]))
   tab.resize(width, height)
-  choose(tab, :waltz)
-  tab.click("Ask for it")
+  ask_for(tab, :waltz)
   expect_stage_in_sight(tab, height)
   teach(tab, :hop)
   expect_stage_in_sight(tab, height)
   tab.click("Build the nest")
-  choose(tab, :hop)
-  tab.click("Rebuild the nest to save this")
+  rebuild_to_keep(tab, :hop)
   light(tab)
   expect_stage_in_sight(tab, height)
   wait(10s)
@@ -69,7 +67,7 @@ test "on a phone, choosing a teachable lesson brings the rest of the visit into 
   expect is_in_reach(tab, "Ask for it")
 
   // The map then comes back for the next visit.
-  tab.click(css(".thing:nth-child(2)"))
+  tab.click(thing(2))
   tab.click(css("form .primary"))
   wait(1s)
   expect is_in_reach(tab, css("#lesson-{lesson.name}"))
@@ -124,10 +122,10 @@ test "all that an heirloom holds can be read, by pointer or by keyboard" {
   tab = open_game([], past: one_in_each_life(Lesson.all, :cinnamon))
   tab.resize(1280, 800)
   if each(true, false) {
-    tab.hover(css(".thing:first-child"))
+    tab.hover(thing(1))
   } else {
     tab.press_in(css("#lesson-sunrise"), "tab")
-    expect tab.is_focused(css(".thing:first-child"))
+    expect tab.is_focused(thing(1))
   }
 
   wait(1s)

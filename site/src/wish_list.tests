@@ -1,16 +1,11 @@
-import test_tabs { BrowserTab, css, open_tab, wait }
-import ./games { first_life, wishful_nest }
-import ./helpers {
-  choose, hatch, move, open_game, open_nest_of, open_wishes, place, teach, wish_states,
-}
+import test_tabs { css, open_tab, wait }
+import ./helpers { ask_for, burn_too_cool, caption, hatch, move, open_game, open_wishes, open_wishful_nest, place, teach, warmth, wish_states }
 import ./rules/hours { inner, outer }
 import ./rules/keepsakes { Keepsake }
 
 with test_tabs
 
 const first_wishes: List<Text> = ["Your name", "Smoke ring", "Lullaby"]
-
-fn open_wishful_nest() -> BrowserTab { open_nest_of(first_life(wishful_nest)) }
 
 test "the roof shows each guest's first wish, and how much of it the bird knows" {
   tab = open_game([(:spark, :bell)])
@@ -21,7 +16,7 @@ test "the roof shows each guest's first wish, and how much of it the bird knows"
 
 test "the nest foretells each wish, and the hatching grants just the one that it promised" {
   tab = open_wishful_nest()
-  expect tab.texts(css(".gauge h2")) == ["Warmth for the egg: 35 of 30"]
+  expect warmth(tab) == 35
   expect wish_states(tab) == ["Would be granted", "Would miss “Smoke ring”", "Would miss “Whistle”"]
   expect tab.texts(css(".promised strong")) == ["Your name"]
   hatch(tab)
@@ -31,12 +26,11 @@ test "the nest foretells each wish, and the hatching grants just the one that it
 test "a cool nest promises nothing and grants nothing, though it would spare every step" {
   tab = open_wishful_nest()
   move(tab, inner(8), outer(9))
-  expect tab.texts(css(".gauge h2")) == ["Warmth for the egg: 29 of 30"]
+  expect warmth(tab) == 29
   expect tab.is_visible("Whistle, kept") and tab.is_visible("Lullaby, kept")
   expect wish_states(tab) == List.filled(3, "No hatching, so no promise")
   expect tab.count(css(".promised")) == 0
-  tab.click("Light the nest")
-  wait(12s)
+  burn_too_cool(tab)
   expect open_wishes(tab) == first_wishes
 }
 
@@ -52,10 +46,9 @@ test "teaching a wish's missing step after the hatching doesn't grant it" {
   tab = open_wishful_nest()
   hatch(tab)
   teach(tab, :whistle)
-  choose(tab, :lullaby)
-  tab.click("Ask for it")
+  ask_for(tab, :lullaby)
   wait(10s)
-  expect tab.texts(css(".caption")) == ["Ember knows every step of “Lullaby”, and preens."]
+  expect caption(tab) == "Ember knows every step of “Lullaby”, and preens."
   expect open_wishes(tab) == ["Fetch", "Smoke ring", "Lullaby"]
   expect wish_states(tab)[2] == "Waits for a hatching"
 }
