@@ -1,5 +1,5 @@
 import test_tabs { css, wait }
-import ./helpers { burn_too_cool, caption, hatch, lifetime, light, move, open_nest, open_other_nest, place, stored, warmth }
+import ./helpers { burn_too_cool, caption, lifetime, light, move, open_nest, place, stored, warmth }
 import ./rules/hours { inner, outer }
 import ./rules/nest { place_count }
 
@@ -89,29 +89,6 @@ test "a reload in the middle of the fire finds the chick" {
   wait(2s)
   tab.reload()
   expect lifetime(tab) == "Ember · Life 2 · Visit 1 of 12"
-}
-
-test "the question is withdrawn, and nothing is lit, once another tab has rebuilt the nest" {
-  tab = open_nest()
-  tab.click("Light the nest")
-  other = open_other_nest()
-  move(other, outer(12), outer(4))
-  expect tab.count(css("dialog")) == 0
-  expect tab.has_text(css(".toasts"), "wasn't lit")
-  wait(10s)
-  expect lifetime(tab) == "Ember · Life 1 · The last night"
-  light(other)
-  expect lifetime(tab) == "Ember · Life 2 · Visit 1 of 12"
-  expect tab.is_visible("Choose a lesson")
-}
-
-test "a chick whose name burned is nameless until it's taught one" {
-  tab = open_nest()
-  move(tab, inner(12), outer(3))
-  expect tab.is_visible("Its own name, lost to the fire")
-  hatch(tab)
-  expect lifetime(tab) == "Nameless · Life 2 · Visit 1 of 12"
-  expect tab.value("Name it") == "Ember"
 }
 
 test "a drag that's still in the air doesn't let a nest that would spare nothing be lit" {

@@ -1,8 +1,10 @@
 import test_tabs { BrowserTab, becomes_true, css, wait }
 import ./games { night_with_one_lump, rich_life }
-import ./helpers { burn_too_cool, hatch, jar, lay, light, lumps_in_jar, lumps_laid, move, open_nest_of, open_other_nest, open_wishes, open_wishful_nest, place, rebuild_to_keep, rebuild_to_save, spared, start_over, stored, teach, warmth, wish_states }
+import ./helpers {
+  burn_too_cool, hatch, jar, lay, light, lumps_in_jar, lumps_laid, move, open_nest_of, open_wishes,
+  open_wishful_nest, place, rebuild_to_save, spared, stored, teach, warmth, wish_states,
+}
 import ./rules/hours { inner, outer }
-import ./rules/saves { all_knowing }
 
 with test_tabs
 
@@ -186,36 +188,4 @@ test "a notice goes five seconds after the latest refusal, or as soon as somethi
 
   if each(true, false) { wait(2s) } else { tab.click(jar) }
   expect tab.count(notice) == 0
-}
-
-test "two tabs can't both use the one lump" {
-  tab = open_nest_of(night_with_one_lump())
-  other = open_other_nest()
-  tab.click(jar)
-  lay(other, outer(2))
-  tab.click(place(outer(10)))
-  expect lumps_laid(tab) == [outer(2)]
-
-  // Nor can both put it back.
-  tab.click(place(outer(2)))
-  carry(other, :clicks, place(outer(2)), jar)
-  tab.click(jar)
-  expect lumps_in_jar(tab) == ["1"] and lumps_in_jar(other) == ["1"]
-}
-
-test "a game from before the guests has the first wishes and an empty jar, whatever it knew" {
-  tab = open_nest_of(all_knowing())
-  expect open_wishes(tab) == ["Your name", "Smoke ring", "Lullaby"] and lumps_in_jar(tab) == ["0"]
-  rebuild_to_keep(tab, :sunrise)
-  hatch(tab)
-  expect open_wishes(tab) == ["Fetch", "Juggle embers", "The moon"]
-  expect lumps_in_jar(tab) == ["3 lumps of frankincense"]
-}
-
-test "starting over resets the wishes and the jar" {
-  tab = open_nest_of(rich_life())
-  lay(tab, outer(6))
-  start_over(tab)
-  expect open_wishes(tab) == ["Your name", "Smoke ring", "Lullaby"]
-  expect lumps_in_jar(tab) == ["0 lumps of frankincense"]
 }

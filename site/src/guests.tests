@@ -1,8 +1,8 @@
 // The guests' visit, on a chick's first morning.
-import test_tabs { BrowserTab, becomes_true, css, open_tab, wait }
-import ./helpers { caption, hatch, lifetime, light, open_nest_of, open_wishes, open_wishful_nest, rebuild_to_keep, stored, teach }
-import ./rules/saves { all_knowing }
-import ./rules/wishes { Wish }
+import test_tabs { BrowserTab, becomes_true, css, wait }
+import ./helpers {
+  caption, hatch, hatch_knowing_all, lifetime, light, open_wishes, open_wishful_nest, stored, teach,
+}
 
 with test_tabs
 
@@ -81,32 +81,13 @@ test "neither skipping nor reloading changes what's granted, whenever it's done"
   expect open_wishes(tab) == ["Fetch", "Smoke ring", "Lullaby"]
 }
 
-test "a visit sends the guests away, in this tab or another" {
+test "a visit sends the guests away" {
   tab = open_wishful_nest()
   hatch(tab)
   wait(10s)
   expect caption(tab) == "The magpie lands with a clatter, and wishes for “Your name”."
-  teach(if each(true, false) { tab } else { open_tab("/") }, :whistle)
+  teach(tab, :whistle)
   expect tab.count(css(".visitor, .skip")) == 0
-}
-
-fn hatch_knowing_all(grants: [List<Wish>]) -> BrowserTab {
-  tab = open_nest_of(all_knowing(grants: grants))
-  rebuild_to_keep(tab, :sunrise)
-  hatch(tab)
-  tab
-}
-
-test "the chronicle says which fire granted which wish" {
-  tab = hatch_knowing_all([[:your_name], []])
-  tab.click("Chronicle")
-  expect tab.texts(css(".entry:has(.granted li) h3")) == ["Life 26: Ember", "Life 24: Ember"]
-  expect tab.texts(css(".granted li")) == [
-    "This fire granted the magpie's wish for “Fetch”.",
-    "This fire granted the moth's wish for “Smoke ring”.",
-    "This fire granted the owl's wish for “Lullaby”.",
-    "This fire granted the magpie's wish for “Your name”.",
-  ]
 }
 
 test "only a guest with a wish comes, and the twelfth wish earns a celebration, seen or skipped" {

@@ -4,7 +4,8 @@ import test_tabs { BoundingBox, BrowserTab, css, open_blank_tab, open_tab, wait 
 import ./games { first_life, old_nest, wishful_nest }
 import ./rules/lessons { Lesson }
 import ./rules/nest { Place, place_count }
-import ./rules/saves { Save, Taught, save_of }
+import ./rules/saves { Save, Taught, all_knowing, save_of }
+import ./rules/wishes { Wish }
 
 // Opening a game.
 
@@ -68,6 +69,14 @@ pub fn ask_to_start_over(tab: BrowserTab) {
 pub fn start_over(tab: BrowserTab) {
   ask_to_start_over(tab)
   tab.click("Start over")
+}
+
+// What the chronicle says of each life's visits, latest first.
+pub fn visits_in_chronicle(tab: BrowserTab) -> List<Text> {
+  tab.click("Chronicle")
+  lines = tab.texts(css(".entry .short")).map(it => it.replace("Night fell early. This life ", ""))
+  tab.click("Close")
+  lines
 }
 
 pub fn is_inside(box: BoundingBox, frame: BoundingBox) -> Bool {
@@ -168,6 +177,14 @@ pub fn hatch(tab: BrowserTab) {
   light(tab)
   wait(12s)
   tab.click("Meet the chick")
+}
+
+// Hatches a chick that knows every lesson, after fires that granted `grants`.
+pub fn hatch_knowing_all(grants: [List<Wish>]) -> BrowserTab {
+  tab = open_nest_of(all_knowing(grants: grants))
+  rebuild_to_keep(tab, :sunrise)
+  hatch(tab)
+  tab
 }
 
 // Lights a nest that's too cool, and waits until its fire has gone out.

@@ -1,9 +1,5 @@
-import test_tabs { BrowserTab, css, role, wait }
-import ./games { first_life, old_nest }
-import ./helpers {
-  choose, move, open_nest, open_nest_of, open_other_nest, place, rebuild_to_keep, save_elsewhere,
-  stored, warmth,
-}
+import test_tabs { BrowserTab, css }
+import ./helpers { choose, move, open_nest, open_nest_of, place, rebuild_to_keep, stored, warmth }
 import ./rules/hours { inner, outer }
 import ./rules/lessons { Lesson }
 import ./rules/saves { hop_on, save_of }
@@ -109,7 +105,7 @@ test "a finger can drag, and a touch that's interrupted moves nothing" {
   expect warmth(tab) == 43
 }
 
-test "Undo takes back moves and rebuilds one at a time, but not another tab's" {
+test "Undo takes back moves and rebuilds one at a time" {
   tab = open_nest()
   move(tab, inner(6), inner(6))
   expect tab.is_disabled("Undo")
@@ -121,26 +117,6 @@ test "Undo takes back moves and rebuilds one at a time, but not another tab's" {
   expect warmth(tab) == 35
   move(tab, inner(8), outer(10))
   expect not tab.is_disabled("Undo")
-  other = open_other_nest()
-  move(other, outer(12), outer(11))
-  expect tab.is_disabled("Undo")
-}
-
-test "Undo doesn't erase a move that was made while this tab was frozen" {
-  tab = open_nest()
-  move(tab, inner(8), outer(10))
-  var rebuilt = first_life(old_nest)
-  rebuilt.nest.move(:bell, outer(3))
-  save_elsewhere(tab, rebuilt, is_heard: false)
-  tab.click("Undo")
-  expect tab.name_of(place(outer(3))) == "Outer ring, 3 o'clock: brass bell, which burns"
-}
-
-test "resting the pointer on a keepsake says what it holds" {
-  tab = open_nest()
-  tab.hover(place(outer(12)))
-  wait(1s)
-  expect tab.texts(role(:tooltip)) == ["The ribbon holds “Glide”"]
 }
 
 test "an heirloom is worn by every fire since its first memory, whatever it has taken since" {

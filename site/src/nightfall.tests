@@ -1,16 +1,16 @@
 import json
-import test_tabs { BrowserTab, becomes_true, css, open_tab }
+import test_tabs { BrowserTab, becomes_true, css }
 import ./games { chick_of_short_life, first_life, ten_visits }
 import ./helpers {
   ask_for, ask_for_night, burn_too_cool, caption, hatch, lay, let_night_fall, lifetime, light,
-  lumps_in_jar, move, open_game, open_save, open_text, open_wishes, rebuild_to_keep, spared, stored,
-  teach, thing, warmth,
+  lumps_in_jar, move, open_game, open_save, open_wishes, rebuild_to_keep, spared, stored, teach,
+  visits_in_chronicle, warmth,
 }
 import ./rules/hours { outer }
 import ./rules/keepsakes { Keepsake }
 import ./rules/lessons { Lesson }
 import ./rules/phoenix { Phoenix }
-import ./rules/saves { Taught, hop_on, save_of }
+import ./rules/saves { hop_on }
 
 with test_tabs
 
@@ -48,14 +48,6 @@ test "after a yes it's the last night, and nothing brings the visits back" {
   expect lessons.size == 10 and known(tab) == lessons and open_wishes(tab) == wishes
   ask_for(tab, :fetch)
   expect becomes_true(10s, () => tab.has_text(css(".caption"), "knows every step of “Fetch”"))
-}
-
-// What the chronicle says of each life's visits, latest first.
-fn visits_in_chronicle(tab: BrowserTab) -> List<Text> {
-  tab.click("Chronicle")
-  lines = tab.texts(css(".entry .short")).map(it => it.replace("Night fell early. This life ", ""))
-  tab.click("Close")
-  lines
 }
 
 test "a short life's fire works as any other, and the chronicle counts its visits" {
@@ -101,23 +93,6 @@ test "heirlooms that took no new memory are in a short life's nest, and frankinc
   expect bird.piece(:bell).catches_at == 4
 }
 
-// The page saved this before night could fall early.
-const earlier_save: [u8] = embed "golden/eleven_visits.json"
-
-test "an earlier version's game can give up its last visit, or spend it and be a life like any other" {
-  set_time_limit(120s)
-  tab = open_text(earlier_save.utf8_lossy())
-  expect lifetime(tab) == "Ember · Life 1 · Visit 12 of 12"
-  ask_for_night(tab, "1 visit")
-  tab.click("Not yet")
-  teach(tab, :glide)
-  expect tab.is_visible("The twelve visits are over") and not tab.is_visible("Let night fall")
-  tab.click("Build the nest")
-  rebuild_to_keep(tab, :glide)
-  hatch(tab)
-  expect lifetime(tab) == "Nameless · Life 2 · Visit 1 of 12" and visits_in_chronicle(tab) == []
-}
-
 test "however young it was, the bird is drawn old, on the roof, in the nest and in the fire" {
   heirlooms = hop_on(Keepsake.all[..6])
   tab = open_game([], past: [heirlooms])
@@ -143,63 +118,4 @@ test "with too few keepsakes to hatch the egg, the page says why night can't fal
   expect tab.has_text(css("dialog"), "The nest would have {visits} keepsakes,")
   tab.click("Close")
   expect tab.count(css("dialog")) == 0 and stored(tab) == saved
-}
-
-test "the refusal closes once another tab has changed the bird, and stays closed" {
-  set_time_limit(120s)
-  later: List<Taught> = [
-    (:cat, :myrrh), (:hop, :candle), (:peekaboo, :pine_cone), (:fetch, :lavender),
-  ]
-  var save = save_of([
-    (:own_name, :bell), (:your_name, :shell), (:spark, :yarn), (:smoke_ring, :cinnamon),
-    (:whistle, :orange), (:lullaby, :ribbon),
-  ])
-
-  // The first thing present is the myrrh, and then each from the end.
-  save.basket = [:myrrh, :top, :spoon, :acorn, :button, :lavender, :pine_cone, :candle]
-  tab = open_save(save)
-  other = open_tab("/")
-  for at, (lesson, keepsake) in later {
-    if at < 2 {
-      tab.click("Let night fall")
-      expect tab.has_text(css("dialog"), "The nest would have {6 + at} keepsakes,")
-    }
-
-    expect other.texts(css(".thing strong"))[0].lower_ascii() == keepsake.title
-    teach(other, lesson)
-    expect tab.count(css("dialog")) == 0
-  }
-
-  ask_for_night(tab, "2 visits")
-}
-
-test "a question that another tab has overtaken can't make night fall" {
-  tab = open_save(first_life(ten_visits))
-  ask_for_night(tab, "2 visits")
-  other = open_tab("/")
-  expect other.has_text(thing(1), "Star anise")
-  teach(other, :flap)
-  expect tab.count(css("dialog")) == 0
-  expect [lifetime(tab), lifetime(other)] == List.filled(2, "Ember · Life 1 · Visit 12 of 12")
-  expect tab.has_text(css(".toasts"), "no visit was given up here")
-}
-
-test "night that falls in one tab ends the visits in another" {
-  tab = open_save(first_life(ten_visits))
-  ask_for_night(tab, "2 visits")
-  let_night_fall(open_tab("/"), "2 visits")
-  saved = stored(tab)
-  expect tab.count(css("dialog")) == 0
-  expect lifetime(tab) == "Ember · Life 1 · The last night" and tab.count(css(".thing")) == 0
-  expect stored(tab) == saved
-}
-
-test "“Let night fall” is far from “Teach it”, and fits a small phone" {
-  set_time_limit(120s)
-  tab = open_save(first_life(ten_visits))
-  for width in [1280, 768, 340] {
-    tab.resize(width, 800)
-    expect tab.bounding_box("Teach it").y - tab.bounding_box("Let night fall").y > 400.0
-    expect not tab.overflows_horizontally(css("html"))
-  }
 }

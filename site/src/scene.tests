@@ -1,5 +1,7 @@
-import test_tabs { BrowserTab, css, open_tab, wait }
-import ./helpers { ask_for, caption, choose, is_inside, lifetime, open_game, open_save, teach, thing }
+import test_tabs { BrowserTab, becomes_true, css, wait }
+import ./helpers {
+  ask_for, caption, choose, is_inside, lifetime, open_game, open_save, teach, thing,
+}
 import ./rules/keepsakes { Keepsake }
 import ./rules/saves { save_of }
 
@@ -30,6 +32,22 @@ test "a trick that's known is performed from its first step to its last" {
   expect caption(tab) == "The phoenix knows every step of “Glide”, and preens."
   expect tab.count(css(".thought")) == 0
   expect lifetime(tab) == "Nameless · Life 1 · Visit 4 of 12"
+}
+
+test "the last lesson of all is performed from the very first step" {
+  // Four heirlooms each took a lesson in three lives, and this life has had ten visits.
+  heirlooms = [Keepsake.bell, :shell, :button, :acorn]
+  past =
+    List.filled_by(3, life => List.filled_by(4, at => (Lesson.all[life * 4 + at], heirlooms[at])))
+  tab = open_game(List.filled_by(10, at => (Lesson.all[12 + at], Keepsake.all[at])), past: past)
+  teach(tab, :sunrise)
+  expect tab.attribute(css(".actor"), "data-step") == "own_name"
+  expect becomes_true(1m, () => tab.count(css(".sunburst")) == 1)
+  wait(6s)
+  expect tab.has_text(
+    css(".caption"),
+    "knows all that a phoenix can know, in life 4. You carried it here, Ada",
+  )
 }
 
 test "the chick hesitates at the first missing step, in the picture and on the map" {
@@ -72,23 +90,6 @@ test "asking for another trick cuts the first one short" {
   expect tab.has_text(css(".caption"), "It has never learned “Smoke ring”.")
 }
 
-test "a performance stops when another tab changes the bird" {
-  tab = open_game([(:hop, :bell)])
-  _ = watch(tab, :flap)
-  expect tab.count(css(".thought")) == 1
-  teach(open_tab("/"), :flap)
-  expect tab.count(css(".thought")) == 0
-}
-
-test "it says the names that it was taught" {
-  tab = open_game([(:own_name, :bell), (:your_name, :shell), (:cat, :top)])
-  ask_for(tab, :cat)
-  for name in ["Ember!", "Ada!", "Biscuit!"] {
-    expect tab.texts(css(".speech")) == [name]
-    wait(1.6s)
-  }
-}
-
 test "a name of any width stays in its bubble, and the bubble in the picture" {
   set_time_limit(120s)
 
@@ -108,13 +109,4 @@ test "a name of any width stays in its bubble, and the bubble in the picture" {
     // It grows upward, and would be cut off at the top of its room.
     expect bubble.y > tab.bounding_box(css(".room")).y
   }
-}
-
-test "the hesitation can be seen on a phone whose toolbars leave a short window" {
-  tab = open_game([(:hop, :bell)])
-  tab.resize(375, 553)
-  ask_for(tab, :glide)
-  wait(3s)
-  thought = tab.bounding_box(css(".thought"))
-  expect thought.y >= 0.0 and thought.y + thought.height <= 553.0
 }

@@ -1,6 +1,7 @@
-// A tooltip lies over other things, and must never get between them and the mouse.
+// A tooltip says what a keepsake holds. It lies over other things, and must never get between them
+// and the mouse.
 import test_tabs { BoundingBox, BrowserTab, css, role, wait }
-import ./helpers { choose, jar, open_game, open_nest_of, place, thing }
+import ./helpers { choose, jar, open_game, open_nest, open_nest_of, place, thing }
 import ./rules/hours { inner, outer }
 import ./rules/keepsakes { Keepsake }
 import ./rules/lessons { Lesson }
@@ -22,6 +23,13 @@ fn bell_holding(lessons: [Lesson]) -> Save {
   save.nest.move(:cinnamon, inner(12))
   save.nest.move(:shell, outer(6))
   save
+}
+
+test "resting the pointer on a keepsake says what it holds" {
+  tab = open_nest()
+  tab.hover(place(outer(12)))
+  wait(1s)
+  expect tab.texts(role(:tooltip)) == ["The ribbon holds “Glide”"]
 }
 
 test "the first press or drag reaches the keepsake under an heirloom's tooltip" {
@@ -117,4 +125,26 @@ test "all that an heirloom in the nest holds can be read, however small the wind
 
   tab.click(place(outer(12)))
   expect Lesson.all.all(lesson => tab.has_text(css(".keepsake-card"), "“{lesson.title}”"))
+}
+
+test "all that an heirloom holds can be read, by pointer or by keyboard" {
+  set_time_limit(120s)
+  tab = open_game([], past: one_in_each_life(Lesson.all, :cinnamon))
+  tab.resize(1280, 800)
+  if each(true, false) {
+    tab.hover(thing(1))
+  } else {
+    tab.press_in(css("#lesson-sunrise"), "tab")
+    expect tab.is_focused(thing(1))
+  }
+
+  wait(1s)
+  for list in [role(:tooltip), css(".thing small")] {
+    expect tab.has_text(list, "Holds 23 memories: “Its own name”, ")
+    expect Lesson.all.all(lesson => tab.has_text(list, "“{lesson.title}”"))
+  }
+
+  tip = tab.bounding_box(role(:tooltip))
+  expect tip.x >= 0.0 and tip.x + tip.width <= 1280.0 and tip.y >= 0.0
+  expect not tab.bounding_boxes(css("form .primary, .wish")).any(box => box.overlaps(tip))
 }

@@ -1,6 +1,7 @@
-// Whatever plays out on the stage has to be in sight, however far down the page its button was.
-import test_tabs { BrowserTab, css, role, wait }
-import ./games { first_life, old_nest }
+// The page in windows of every size. Whatever plays out on the stage has to be in sight, however
+// far down the page its button was, and the next move has to be in reach.
+import test_tabs { BrowserTab, css, wait }
+import ./games { first_life, old_nest, ten_visits }
 import ./helpers { ask_for, choose, light, open_game, open_save, rebuild_to_keep, teach, thing }
 import ./rules/lessons { Lesson }
 import ./rules/saves { one_in_each_life }
@@ -32,6 +33,26 @@ test "a trick, a visit, a fire and a first morning all play in full view" {
   wait(10s)
   tab.click("Meet the chick")
   expect_stage_in_sight(tab, height)
+}
+
+test "the hesitation can be seen on a phone whose toolbars leave a short window" {
+  tab = open_game([(:hop, :bell)])
+  tab.resize(375, 553)
+  ask_for(tab, :glide)
+  wait(3s)
+  thought = tab.bounding_box(css(".thought"))
+  expect thought.y >= 0.0 and thought.y + thought.height <= 553.0
+}
+
+test "the roof and the nest fit a small phone, and the nest opens in full view" {
+  tab = open_save(first_life(old_nest[..11]))
+  tab.resize(340, 640)
+  expect not tab.overflows_horizontally(css("html"))
+  teach(tab, :hop)
+  tab.click("Build the nest")
+  expect not tab.overflows_horizontally(css("html"))
+  board = tab.bounding_box(css("#nest"))
+  expect board.y >= 0.0 and board.y + board.height <= 640.0
 }
 
 test "the page stays where it is if the bird is in sight already" {
@@ -117,24 +138,12 @@ test "at 1280 by 800, “Teach it” and the wishes stay in view however much th
   }
 }
 
-test "all that an heirloom holds can be read, by pointer or by keyboard" {
+test "“Let night fall” is far from “Teach it”, and fits a small phone" {
   set_time_limit(120s)
-  tab = open_game([], past: one_in_each_life(Lesson.all, :cinnamon))
-  tab.resize(1280, 800)
-  if each(true, false) {
-    tab.hover(thing(1))
-  } else {
-    tab.press_in(css("#lesson-sunrise"), "tab")
-    expect tab.is_focused(thing(1))
+  tab = open_save(first_life(ten_visits))
+  for width in [1280, 768, 340] {
+    tab.resize(width, 800)
+    expect tab.bounding_box("Teach it").y - tab.bounding_box("Let night fall").y > 400.0
+    expect not tab.overflows_horizontally(css("html"))
   }
-
-  wait(1s)
-  for list in [role(:tooltip), css(".thing small")] {
-    expect tab.has_text(list, "Holds 23 memories: “Its own name”, ")
-    expect Lesson.all.all(lesson => tab.has_text(list, "“{lesson.title}”"))
-  }
-
-  tip = tab.bounding_box(role(:tooltip))
-  expect tip.x >= 0.0 and tip.x + tip.width <= 1280.0 and tip.y >= 0.0
-  expect not tab.bounding_boxes(css("form .primary, .wish")).any(box => box.overlaps(tip))
 }

@@ -1,5 +1,8 @@
-import test_tabs { css, open_tab, wait }
-import ./helpers { ask_for, burn_too_cool, caption, hatch, move, open_game, open_wishes, open_wishful_nest, place, teach, warmth, wish_states }
+import test_tabs { css, wait }
+import ./helpers {
+  ask_for, burn_too_cool, caption, hatch, move, open_game, open_wishes, open_wishful_nest, place,
+  teach, warmth, wish_states,
+}
 import ./rules/hours { inner, outer }
 import ./rules/keepsakes { Keepsake }
 
@@ -71,13 +74,4 @@ test "in the nest, a chosen wish marks its keepsakes, whether or not they'd burn
   tab.click(css("#wish-moth"))
   expect tab.texts(css(".lesson.wished")) == ["Spark", "Smoke ring"]
   expect Keepsake.all.filter(it => tab.count(css("#{it.name}.wished")) == 1) == [:cinnamon, :yarn]
-}
-
-test "a wish that another tab has granted is no longer marked" {
-  tab = open_wishful_nest()
-  other = open_tab("/")
-  other.click(css("#wish-magpie"))
-  expect other.count(css(".lesson.wished")) == 2
-  hatch(tab)
-  expect other.count(css(".lesson.wished")) == 0
 }

@@ -1,5 +1,4 @@
 import ./hours { inner, outer }
-import ./shelter
 
 fn laid(things: [(Keepsake, Place)]) -> List<Piece> {
   things.map(((keepsake, place)) => Piece {
@@ -60,23 +59,4 @@ test "a nest that spares only lumps spares nothing" {
   hearth = [lump_at(inner(4)), lump_at(inner(6))] + laid([(:myrrh, inner(2)), (:candle, inner(8))])
   expect burn(hearth + [lump_at(outer(12))]).verdict() == :too_fierce
   expect burn(hearth + laid([(:yarn, outer(12))])).verdict() == :hatches
-}
-
-// A life ends with 12 to 14 keepsakes, and this runs the fire for every such set of new ones.
-test "whatever was gathered, a nest can hatch the egg and save any one keepsake" {
-  set_time_limit(5m)
-  var sets_tried = 0
-  for bits in 0..(1 << Keepsake.all.size) {
-    if not (12 <= bits.count_ones() <= 14) { continue }
-    gathered = Keepsake.all.filter(keepsake => (bits >> Int(keepsake)) & 1 == 1)
-    sets_tried += 1
-    for treasure in gathered {
-      built = shelter.sheltering(treasure, gathered)
-      fire = burn(laid(gathered.map(keepsake => (keepsake, built.place_of(keepsake)))))
-      expect fire.verdict() == :hatches
-      expect heat_at(built.place_of(treasure), fire.burned) == 0
-    }
-  }
-
-  expect sets_tried == 18_564 + 8568 + 3060
 }

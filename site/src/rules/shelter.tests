@@ -45,3 +45,22 @@ test "twelve keepsakes get the plain nest, as they always have" {
     expect rebuilt(treasure, as_new(gathered)) == sheltering(treasure, gathered)
   }
 }
+
+// A life ends with 12 to 14 keepsakes, and this runs the fire for every such set of new ones.
+test "whatever was gathered, a nest can hatch the egg and save any one keepsake" {
+  set_time_limit(5m)
+  var sets_tried = 0
+  for bits in 0..(1 << Keepsake.all.size) {
+    if not (12 <= bits.count_ones() <= 14) { continue }
+    gathered = Keepsake.all.filter(keepsake => (bits >> Int(keepsake)) & 1 == 1)
+    sets_tried += 1
+    for treasure in gathered {
+      built = sheltering(treasure, gathered)
+      blaze = fire.burn(laid_in(built, as_new(gathered)))
+      expect blaze.verdict() == :hatches
+      expect heat_at(built.place_of(treasure), blaze.burned) == 0
+    }
+  }
+
+  expect sets_tried == 18_564 + 8568 + 3060
+}
