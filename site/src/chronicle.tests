@@ -1,6 +1,9 @@
-import test_tabs { css, open_tab }
-import ./helpers { hatch, hatch_knowing_all, open_game, open_nest, teach }
+import test_tabs { BrowserTab, css, open_tab }
+import ./helpers {
+  hatch, hatch_knowing_all, let_night_fall, open_game, open_nest, rebuild_to_keep, teach,
+}
 import ./rules/keepsakes { Keepsake }
+import ./rules/saves { hop_on }
 
 with test_tabs
 
@@ -25,6 +28,42 @@ test "an entry says what each heirloom kept, and what the fire took" {
   expect tab.texts(css(".entry .lost")) == [
     "The fire took “Your name”, “The cat”, “Flap”, “Peekaboo”, “Fetch”, “Whistle”, “Lullaby” and “Spark”.",
   ]
+}
+
+// Lets night fall, and hatches the egg from a nest that's rebuilt to save the cinnamon.
+fn end_life_early(tab: BrowserTab, to_give_up: Str) {
+  let_night_fall(tab, to_give_up)
+  tab.click("Build the nest")
+
+  // The cinnamon is the first of the things that hold Hop.
+  rebuild_to_keep(tab, :hop)
+  hatch(tab)
+}
+
+test "an entry says when night fell early, and when the fire took nothing" {
+  set_time_limit(120s)
+  tab = open_game(hop_on(Keepsake.all[..11]))
+  end_life_early(tab, "1 visit")
+  tab.click("Chronicle")
+  expect tab.texts(css(".entry :is(h3, p, li)")) == [
+    "Life 1: nameless",
+    "Night fell early. This life had 11 visits.",
+    "Cinnamon stick kept “Hop”",
+    "The fire took no memory.",
+  ]
+}
+
+test "an entry counts no visits or one, and says nothing of twelve" {
+  set_time_limit(120s)
+  (visits, to_give_up, line) = each(
+    (0, "12 visits", "Night fell early. This life had 0 visits."),
+    (1, "11 visits", "Night fell early. This life had 1 visit."),
+  )
+
+  tab = open_game(hop_on([Keepsake.myrrh][..visits]), past: [hop_on(Keepsake.all[..6])])
+  end_life_early(tab, to_give_up)
+  tab.click("Chronicle")
+  expect tab.texts(css(".entry :is(h3, .short)")) == ["Life 2: nameless", line, "Life 1: nameless"]
 }
 
 test "the chronicle says which fire granted which wish" {

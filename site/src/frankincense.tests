@@ -1,8 +1,9 @@
 import test_tabs { BrowserTab, becomes_true, css, wait }
 import ./games { night_with_one_lump, rich_life }
 import ./helpers {
-  burn_too_cool, hatch, jar, lay, light, lumps_in_jar, lumps_laid, move, open_nest_of, open_wishes,
-  open_wishful_nest, place, rebuild_to_save, spared, stored, teach, warmth, wish_states,
+  burn_too_cool, hatch, jar, lay, light, lumps_in_jar, lumps_laid, move, open_nest, open_nest_of,
+  open_wishes, open_wishful_nest, place, rebuild_to_save, spared, stored, teach, text_of, warmth,
+  wish_states,
 }
 import ./rules/hours { inner, outer }
 
@@ -100,6 +101,31 @@ test "three lumps can be laid, and the page says why a fourth can't" {
   expect lumps_laid(tab) == [outer(6), outer(7), outer(8)] and lumps_in_jar(tab) == ["1"]
   expect tab.has_text(notice, "A nest takes no more than 3 lumps of frankincense.")
   expect tab.count(css(".held, .loose")) == 0
+}
+
+test "the rules beside the nest speak of lumps only if there are any" {
+  last_rule = ".fire-rules li:last-child"
+  expect text_of(open_nest_of(rich_life()), last_rule)
+    == "Up to 3 lumps from the jar can go in gaps. Each catches at 2 and gives 5 heat."
+  expect text_of(open_nest(), last_rule)
+    == "All that burns warms the egg, and the inner ring counts double."
+}
+
+test "pressing the jar trades a keepsake for a lump, whose card says where it can go" {
+  tab = open_nest_of(rich_life())
+  tab.click(place(inner(12)))
+  tab.click(jar)
+  expect tab.name_of(place(inner(12))).contains("cinnamon stick")
+  expect tab.texts(css(".keepsake-card :is(h3, .catches, .gives)"))
+    == ["A lump of frankincense", "Catches at 2", "Gives 5 heat"]
+  expect text_of(tab, ".keepsake-card p").ends_with("Choose a gap for it.")
+  tab.click(place(outer(6)))
+  tab.click(place(outer(6)))
+  expect lumps_in_jar(tab) == ["3"]
+  expect text_of(tab, ".keepsake-card p")
+    .ends_with("Choose a place for it, or the jar to put it back.")
+  tab.click(jar)
+  expect lumps_in_jar(tab) == ["4"] and tab.count(css(".keepsake-card")) == 0
 }
 
 type Way = clicks | keys | taps | mouse_drag | finger_drag

@@ -1,4 +1,5 @@
 // The saved games that several page tests begin from. rules/saves.tests builds others to order.
+import ./helpers { place }
 import ./rules/hours { inner, outer }
 import ./rules/keepsakes { Keepsake }
 import ./rules/lessons { Lesson }

@@ -1,8 +1,10 @@
 // The guests' visit, on a chick's first morning.
 import test_tabs { BrowserTab, becomes_true, css, wait }
 import ./helpers {
-  caption, hatch, hatch_knowing_all, lifetime, light, open_wishes, open_wishful_nest, stored, teach,
+  caption, hatch, hatch_knowing_all, lifetime, light, open_wishes, open_wishful_nest,
+  rebuild_to_keep, stored, teach,
 }
+import ./rules/wishes { Wish }
 
 with test_tabs
 
@@ -90,14 +92,17 @@ test "a visit sends the guests away" {
   expect tab.count(css(".visitor, .skip")) == 0
 }
 
+// What four fires granted, which leaves only the moth's wish for the comet.
+const eleven_wishes: List<List<Wish>> = [
+  [:your_name, :smoke_ring, :lullaby],
+  [:fetch, :juggle, :moon],
+  [:hide_and_seek, :fire_wheel, :waltz],
+  [:tag, :sunrise],
+]
+
 test "only a guest with a wish comes, and the twelfth wish earns a celebration, seen or skipped" {
   set_time_limit(120s)
-  tab = hatch_knowing_all([
-    [:your_name, :smoke_ring, :lullaby],
-    [:fetch, :juggle, :moon],
-    [:hide_and_seek, :fire_wheel, :waltz],
-    [:tag, :sunrise],
-  ])
+  tab = hatch_knowing_all(eleven_wishes)
 
   expect tab.count(css(".celebration")) == 0
   match each(0..3) {
@@ -115,4 +120,29 @@ test "only a guest with a wish comes, and the twelfth wish earns a celebration, 
   expect tab.texts(css(".wish .state")) == List.filled(3, "All its wishes are granted")
   teach(tab, :hop)
   expect lifetime(tab) == "Ember · Life 29 · Visit 2 of 12"
+}
+
+// How many guests are on the roof, and whether there are fireworks.
+fn party(tab: BrowserTab) -> (Int, Bool) {
+  (tab.count(css(".visitor")), tab.count(css(".firework")) > 0)
+}
+
+test "the fireworks last until the first visit, and the guests stay for just that life" {
+  set_time_limit(120s)
+  tab = hatch_knowing_all(eleven_wishes)
+  tab.reload()
+  expect party(tab) == (3, true)
+  for _ in 0..12 {
+    teach(tab, :hop)
+    expect party(tab) == (3, false)
+  }
+
+  tab.click("Build the nest")
+  rebuild_to_keep(tab, :own_name)
+  hatch(tab)
+  expect party(tab) == (0, false)
+  tab.reload()
+  expect party(tab) == (0, false)
+  expect caption(tab)
+    == "Ember is new again, and looks at its keepsakes as if it had seen them before."
 }

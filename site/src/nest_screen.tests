@@ -1,5 +1,7 @@
 import test_tabs { BrowserTab, css }
-import ./helpers { choose, move, open_nest, open_nest_of, place, rebuild_to_keep, stored, warmth }
+import ./helpers {
+  choose, move, open_nest, open_nest_of, place, rebuild_to_keep, rebuild_to_save, stored, warmth,
+}
 import ./rules/hours { inner, outer }
 import ./rules/lessons { Lesson }
 import ./rules/saves { hop_on, save_of }
@@ -117,6 +119,18 @@ test "Undo takes back moves and rebuilds one at a time" {
   expect warmth(tab) == 35
   move(tab, inner(8), outer(10))
   expect not tab.is_disabled("Undo")
+}
+
+test "a rebuild that changes nothing leaves Undo no step" {
+  tab = open_nest()
+  expect warmth(tab) == 35
+  for myrrh in [inner(4), outer(12)] {
+    rebuild_to_save(tab, myrrh)
+    expect warmth(tab) == 38
+  }
+
+  tab.click("Undo")
+  expect warmth(tab) == 35 and tab.is_disabled("Undo")
 }
 
 test "an heirloom is worn by every fire since its first memory, whatever it has taken since" {

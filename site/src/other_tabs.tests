@@ -90,19 +90,19 @@ fn carry_out(tab: BrowserTab, deed: Deed) {
   wait(1s)
 }
 
-// Saves a bird with another name, as another tab would while this one is frozen.
-fn store_unheard(tab: BrowserTab, deed: Deed) -> Text {
-  var elsewhere = first_life(if deed.is_by_day() { old_nest[..11] } else { old_nest })
+// Gives the saved bird another name, as another tab would while this one is frozen.
+fn rename_unheard(tab: BrowserTab) -> Text? {
+  var elsewhere = json.decode<Save>(stored(tab) else "")
   elsewhere.names.bird = "Sol"
   save_elsewhere(tab, elsewhere, is_heard: false)
-  json.encode(elsewhere)
+  stored(tab)
 }
 
 test "nothing is saved over a change that the keeper hasn't seen, and the tab then catches up" {
   set_time_limit(120s)
   deed = each(Deed.all)
   tab = open_for(deed)
-  elsewhere = store_unheard(tab, deed)
+  elsewhere = rename_unheard(tab)
   carry_out(tab, deed)
   expect stored(tab) == elsewhere
   expect tab.texts(css(".lifetime strong")) == ["Sol"]
@@ -124,7 +124,7 @@ test "a yes that another tab has overtaken unheard changes nothing, and the page
     else => "Start over with a new egg"
   })
 
-  elsewhere = store_unheard(tab, deed)
+  elsewhere = rename_unheard(tab)
   tab.click(yes)
   expect stored(tab) == elsewhere
   expect tab.count(css(".toast")) == 1 and tab.has_text(css(".toast"), apology)
@@ -434,4 +434,81 @@ test "the question is withdrawn, and nothing is erased, once another tab has rai
   expect not tab.is_visible("Start over?")
   expect lifetime(other) == "Ember · Life 1 · Visit 2 of 12"
   expect tab.has_text(css(".toasts"), "hasn't been erased")
+}
+
+table Question | title: Str           | yes: Str      | toast: Str {
+  night        | "Let night fall?"    | "Let it fall" | "The phoenix was changed in another tab, so no visit was given up here."
+  fire         | "Let this life end?" | "Light it"    | "The nest was changed in another tab, so it wasn't lit here."
+  erase        | "Start over?"        | "Start over"  | "The phoenix was changed in another tab, so it hasn't been erased here."
+}
+
+fn open_asking(question: Question) -> BrowserTab {
+  tab = match question {
+    :night => open_save(first_life(ten_visits))
+    :fire => open_nest()
+    :erase => open_game([])
+  }
+
+  match question {
+    :night => ask_for_night(tab, "2 visits")
+    :fire => tab.click("Light the nest")
+    :erase => ask_to_start_over(tab)
+  }
+
+  expect tab.is_visible(question.title)
+  tab
+}
+
+// The words of each toast, without the × that dismisses it.
+fn toasts(tab: BrowserTab) -> List<Text> {
+  tab.texts(css(".toast")).map(it => it.replace(" ×", ""))
+}
+
+// Only the chronicle, which "Start over?" was asked from, is left open.
+fn expect_withdrawn(tab: BrowserTab, question: Question) {
+  expect not tab.is_visible(question.title) and toasts(tab) == [question.toast]
+  expect tab.count(css("dialog")) == if question == :erase { 1 } else { 0 }
+  expect tab.is_visible("Start over with a new egg") == (question == :erase)
+}
+
+test "a question is withdrawn with one toast as soon as another tab changes the bird" {
+  set_time_limit(120s)
+  (question, afterward) = each(
+    (Question.night, "Ember · Life 1 · Visit 12 of 12"),
+    (Question.fire, "Ember · Life 1 · The last night"),
+    (Question.erase, "Ember · Life 1 · Visit 2 of 12"),
+  )
+
+  tab = open_asking(question)
+  other = if question == :fire { open_other_nest() } else { open_tab("/") }
+  match question {
+    :night => teach(other, :flap)
+    :fire => move(other, outer(12), outer(4))
+    :erase => teach(other, :own_name)
+  }
+
+  expect_withdrawn(tab, question)
+  wait(10s)
+  expect [lifetime(tab), lifetime(other)] == [afterward, afterward]
+}
+
+test "a yes that another tab has overtaken unheard changes nothing, and gets that same toast" {
+  set_time_limit(120s)
+  question = each(Question.all)
+  tab = open_asking(question)
+  elsewhere = rename_unheard(tab)
+  tab.click(question.yes)
+  expect_withdrawn(tab, question)
+  expect stored(tab) == elsewhere
+}
+
+test "a nest that looks too cool isn't lit, or asked about, if another tab has warmed it unheard" {
+  tab = open_nest()
+  move(tab, inner(8), outer(10))
+  expect warmth(tab) == 29
+  save_elsewhere(tab, first_life(old_nest), is_heard: false)
+  tab.click("Light the nest")
+  expect tab.count(css("dialog, .flames")) == 0 and warmth(tab) == 35
+  expect toasts(tab) == [Question.fire.toast]
+  expect stored(tab) == json.encode(first_life(old_nest))
 }

@@ -1,4 +1,4 @@
-import test_tabs { BrowserTab, becomes_true, css, wait }
+import test_tabs { BrowserTab, becomes_true, css, open_tab, wait }
 import ./helpers {
   ask_for, caption, choose, is_inside, lifetime, open_game, open_save, teach, thing,
 }
@@ -24,6 +24,24 @@ fn watch(tab: BrowserTab, trick: Lesson) -> List<Text> {
   }
 
   steps
+}
+
+table picture_after(visits: Int) -> (Str, Str) {
+  1..=2 => ("A phoenix chick on a rooftop", "The chick has been waiting for you.")
+  3..=5 => ("A fledgling phoenix on a rooftop", "The phoenix has been waiting for you.")
+  6..=9 => ("A full-grown phoenix on a rooftop", "The phoenix is in full plumage, and knows it.")
+  else  => ("An old phoenix on a rooftop", "The phoenix has ash in its feathers. There isn't long now.")
+}
+
+test "the picture's name and its caption follow the bird's age" {
+  set_time_limit(120s)
+  tab = open_tab("/")
+  for visits in 1..=11 {
+    teach(tab, :hop)
+    tab.reload()
+    (name, words) = picture_after(visits)
+    expect tab.name_of(css(".scene")) == name and caption(tab) == words
+  }
 }
 
 test "a trick that's known is performed from its first step to its last" {
