@@ -69,15 +69,9 @@ fn open_laden_nest(lives: Int) -> BrowserTab {
   open_nest_of(save_of(taught, past: one_in_each_life(Lesson.all[..lives - 1], :bell)))
 }
 
-test "an old heirloom's tags don't cover its numbers" {
-  tab = open_laden_nest(14)
-  numbers = tab.bounding_box(css("#bell .numbers"))
-  expect not tab.bounding_box(css("#bell .tags")).overlaps(numbers)
-}
-
-test "however many memories a keepsake holds, their tags stay along its top" {
+test "however many memories a keepsake holds, their tags stay along its top, and off its numbers" {
   set_time_limit(120s)
-  lives = each(1, 4, 6, Lesson.all.size)
+  lives = each(1, 4, 6, 14, Lesson.all.size)
   tab = open_laden_nest(lives)
   for width in [1280, 340] {
     tab.resize(width, 800)
@@ -85,6 +79,8 @@ test "however many memories a keepsake holds, their tags stay along its top" {
     piece = tab.bounding_box(css("#bell"))
     tags = tab.bounding_boxes(css("#bell .tags svg"))
     expect tags.size == lives
+    numbers = tab.bounding_box(css("#bell .numbers"))
+    expect not tab.bounding_box(css("#bell .tags")).overlaps(numbers)
     for tag in tags {
       expect tag.y + tag.height < piece.y + piece.height / 3.0
       expect tag.x >= piece.x and tag.x + tag.width < piece.x + piece.width * 1.2

@@ -165,27 +165,25 @@ test "a cool fire leaves the focus on its button, and then only the keeper moves
   expect tab.is_focused(css("#title"))
 }
 
-test "a cool fire doesn't say that it's taking any memory" {
-  tab = open_nest()
-  move(tab, inner(8), outer(10))
-  tab.click("Light the nest")
-  wait(2s)
-  expect tab.count(css(".flames")) > 0
-  expect tab.texts(css(".lesson.lost")) == []
-}
-
 test "a fire's map shows as kept just what the bird knows afterward, whether or not the egg hatches" {
+  set_time_limit(120s)
+
   // A move to outer 10 takes the thing out of the fire, which leaves the nest too cool.
-  (from, to) =
-    each((inner(8), inner(8)), (inner(8), outer(10)), (inner(12), outer(3)), (inner(4), outer(10)))
+  (from, to, is_cool) = each(
+    (inner(8), inner(8), false),
+    (inner(8), outer(10), true),
+    (inner(12), outer(3), false),
+    (inner(4), outer(10), true),
+  )
 
   tab = open_nest()
   move(tab, from, to)
-  tab.click("Light the nest")
-  if tab.is_visible("Light it") { tab.click("Light it") }
+  if is_cool { tab.click("Light the nest") } else { light(tab) }
   wait(2s)
+  expect tab.count(css(".flames")) > 0
   kept = tab.texts(css(".lesson:is(.kept, .kept_in_part)"))
   lost = tab.count(css(".lesson.lost"))
+  expect (lost == 0) == is_cool
   tab.reload()
   expect tab.texts(css(".lesson:is(.whole, .fragment)")) == kept
   expect lost == 12 - kept.size

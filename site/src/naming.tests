@@ -2,7 +2,10 @@
 import json
 import test_tabs { BrowserTab, css, open_tab, wait }
 import ./games { first_life, old_nest }
-import ./helpers { ask_for, choose, hatch, lifetime, move, open_game, open_nest, open_nest_of, open_save, stored, teach, thing }
+import ./helpers {
+  ask_for, choose, hatch, lifetime, move, open_game, open_nest, open_nest_of, open_save, stored,
+  teach, thing,
+}
 import ./rules/hours { inner, outer }
 import ./rules/keepsakes { Keepsake }
 import ./rules/lessons { Lesson }
@@ -97,17 +100,10 @@ fn begin_naming(lesson: Lesson) -> (BrowserTab, Text) {
   (tab, ["Name it", "You are", "The cat is"][known.size])
 }
 
-test "a name that can't be seen counts as blank" {
-  tab = open_game([])
-  tab.click(thing(1))
-  tab.type("Name it", "\u{200B}")
-  expect tab.texts(css(".obstacle")) == ["Write in a name."]
-}
-
-test "a name of blank Braille cells or control characters spends no visit" {
+test "a name that can't be seen counts as blank, and spends no visit" {
   (tab, field) = begin_naming(each(Lesson.own_name, :your_name, :cat))
   saved = stored(tab)
-  for name in ["\u{2800}", "\u{7}", "\u{2800} \u{200D}\u{2800}"] {
+  for name in ["\u{200B}", "\u{2800}", "\u{7}", "\u{2800} \u{200D}\u{2800}"] {
     tab.type(field, name)
     expect tab.value(field) == name and tab.texts(css(".obstacle")) == ["Write in a name."]
     tab.press_in(field, "enter")

@@ -1,7 +1,5 @@
 import test_tabs { BrowserTab, css }
-import ./helpers {
-  choose, move, open_nest, open_nest_of, place, rebuild_to_keep, rebuild_to_save, stored, warmth,
-}
+import ./helpers { choose, move, open_nest, open_nest_of, place, rebuild_to_keep, rebuild_to_save, stored, warmth }
 import ./rules/hours { inner, outer }
 import ./rules/lessons { Lesson }
 import ./rules/saves { hop_on, save_of }

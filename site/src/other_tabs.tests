@@ -37,6 +37,15 @@ test "night that falls in one tab ends the visits in another" {
   expect stored(tab) == saved
 }
 
+test "an egg that hatches in one tab sends another back to the roof" {
+  tab = open_nest()
+  other = open_other_nest()
+  move(other, outer(12), outer(4))
+  light(other)
+  expect lifetime(tab) == "Ember · Life 2 · Visit 1 of 12"
+  expect tab.is_visible("Choose a lesson")
+}
+
 test "two tabs can't both use the one lump" {
   tab = open_nest_of(night_with_one_lump())
   other = open_other_nest()
@@ -106,28 +115,6 @@ test "nothing is saved over a change that the keeper hasn't seen, and the tab th
   carry_out(tab, deed)
   expect stored(tab) == elsewhere
   expect tab.texts(css(".lifetime strong")) == ["Sol"]
-}
-
-test "a yes that another tab has overtaken unheard changes nothing, and the page says so once" {
-  set_time_limit(120s)
-  (deed, yes, apology) = each(
-    (Deed.letting_night_fall, "Let it fall", "no visit was given up here"),
-    (Deed.lighting, "Light it", "wasn't lit"),
-    (Deed.starting_over, "Start over", "hasn't been erased"),
-  )
-
-  tab = open_for(deed)
-  if deed == :starting_over { tab.click("Chronicle") }
-  tab.click(match deed {
-    :letting_night_fall => "Let night fall"
-    :lighting => "Light the nest"
-    else => "Start over with a new egg"
-  })
-
-  elsewhere = rename_unheard(tab)
-  tab.click(yes)
-  expect stored(tab) == elsewhere
-  expect tab.count(css(".toast")) == 1 and tab.has_text(css(".toast"), apology)
 }
 
 test "with no other tab each change is made, even if there's no room to save it" {
@@ -400,42 +387,6 @@ test "the refusal closes once another tab has changed the bird, and stays closed
   ask_for_night(tab, "2 visits")
 }
 
-test "a question that another tab has overtaken can't make night fall" {
-  tab = open_save(first_life(ten_visits))
-  ask_for_night(tab, "2 visits")
-  other = open_tab("/")
-  expect other.has_text(thing(1), "Star anise")
-  teach(other, :flap)
-  expect tab.count(css("dialog")) == 0
-  expect [lifetime(tab), lifetime(other)] == List.filled(2, "Ember · Life 1 · Visit 12 of 12")
-  expect tab.has_text(css(".toasts"), "no visit was given up here")
-}
-
-test "the question is withdrawn, and nothing is lit, once another tab has rebuilt the nest" {
-  tab = open_nest()
-  tab.click("Light the nest")
-  other = open_other_nest()
-  move(other, outer(12), outer(4))
-  expect tab.count(css("dialog")) == 0
-  expect tab.has_text(css(".toasts"), "wasn't lit")
-  wait(10s)
-  expect lifetime(tab) == "Ember · Life 1 · The last night"
-  light(other)
-  expect lifetime(tab) == "Ember · Life 2 · Visit 1 of 12"
-  expect tab.is_visible("Choose a lesson")
-}
-
-test "the question is withdrawn, and nothing is erased, once another tab has raised the bird" {
-  tab = open_game([])
-  ask_to_start_over(tab)
-  expect tab.is_visible("Start over?")
-  other = open_tab("/")
-  teach(other, :own_name)
-  expect not tab.is_visible("Start over?")
-  expect lifetime(other) == "Ember · Life 1 · Visit 2 of 12"
-  expect tab.has_text(css(".toasts"), "hasn't been erased")
-}
-
 table Question | title: Str           | yes: Str      | toast: Str {
   night        | "Let night fall?"    | "Let it fall" | "The phoenix was changed in another tab, so no visit was given up here."
   fire         | "Let this life end?" | "Light it"    | "The nest was changed in another tab, so it wasn't lit here."
@@ -482,7 +433,10 @@ test "a question is withdrawn with one toast as soon as another tab changes the 
   tab = open_asking(question)
   other = if question == :fire { open_other_nest() } else { open_tab("/") }
   match question {
-    :night => teach(other, :flap)
+    :night => {
+      expect other.has_text(thing(1), "Star anise")
+      teach(other, :flap)
+    }
     :fire => move(other, outer(12), outer(4))
     :erase => teach(other, :own_name)
   }
