@@ -1,5 +1,8 @@
 import test_tabs { BrowserTab, css }
-import ./helpers { choose, move, open_nest, open_nest_of, place, rebuild_to_keep, rebuild_to_save, stored, warmth }
+import ./helpers {
+  burn_too_cool, choose, move, open_nest, open_nest_of, place, rebuild_to_keep, rebuild_to_save,
+  stored, warmth,
+}
 import ./rules/hours { inner, outer }
 import ./rules/lessons { Lesson }
 import ./rules/saves { hop_on, save_of }
@@ -103,6 +106,32 @@ test "a finger can drag, and a touch that's interrupted moves nothing" {
   tab.tap(place(outer(4)))
   tab.tap(place(outer(1)))
   expect warmth(tab) == 43
+}
+
+test "whatever is in the hand is let go when the keeper goes to the roof, or lights a cool fire" {
+  tab = open_nest()
+  move(tab, inner(8), outer(10))
+  tab.click(place(inner(12)))
+  expect tab.count(css(".held, .keepsake-card")) == 2
+  if each(true, false) {
+    burn_too_cool(tab)
+  } else {
+    tab.click("Back to the roof")
+    tab.click("Build the nest")
+  }
+
+  expect warmth(tab) == 29 and tab.count(css(".held, .keepsake-card")) == 0
+}
+
+test "a drag that's in the air when the keeper leaves the nest moves nothing" {
+  tab = open_nest()
+  before = stored(tab)
+  tab.hover(place(outer(4)))
+  tab.pointer_down()
+  tab.hover(place(outer(1)))
+  tab.press_in("Back to the roof", "enter")
+  tab.pointer_up()
+  expect tab.is_visible("Choose a lesson") and stored(tab) == before
 }
 
 test "Undo takes back moves and rebuilds one at a time" {

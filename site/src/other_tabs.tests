@@ -309,6 +309,25 @@ test "a drag that began in an earlier nest drops nothing in this one" {
   expect stored(tab) == later
 }
 
+test "a lump that's moved elsewhere while it's pressed here is never lifted, and nothing is said" {
+  tab = open_nest_of(laden_night())
+  tab.hover(place(outer(6)))
+  tab.pointer_down()
+  save_elsewhere(tab, after(:lumps_moved))
+  tab.hover(jar)
+  expect tab.count(css(".held, .holding, .loose, .keepsake-card")) == 0
+  tab.pointer_up()
+  expect tab.count(css(".notice, .toast")) == 0 and stored(tab) == json.encode(after(:lumps_moved))
+}
+
+test "a bird that differs only in the things that were never chosen has another night" {
+  tab = hold_the_myrrh()
+  var alike = short_life()
+  alike.basket.reverse()
+  save_elsewhere(tab, alike)
+  expect tab.count(css(".alert, .held, .holding, .keepsake-card")) == 0
+}
+
 // What was being said or asked.
 
 // All that the page puts up about the bird, and then leaves standing.
@@ -357,6 +376,13 @@ test "whatever a tab was saying or asking, once it catches up it says just what 
   // Nor does it come back unasked, even for the bird that it was about.
   tab.store(:local, "phoenix", earlier)
   expect tab.count(remarks) == 0
+}
+
+test "the same bird, saved again in other words, withdraws nothing that was said or asked" {
+  set_time_limit(120s)
+  tab = open_with(each(Remark.all.filter(it => it != :tooltip)))
+  tab.store(:local, "phoenix", " {stored(tab) else ""}")
+  expect tab.count(remarks) == 1 and toasts(tab) == []
 }
 
 test "the refusal closes once another tab has changed the bird, and stays closed" {
@@ -444,6 +470,15 @@ test "a question is withdrawn with one toast as soon as another tab changes the 
   expect_withdrawn(tab, question)
   wait(10s)
   expect [lifetime(tab), lifetime(other)] == [afterward, afterward]
+}
+
+test "during a fire, only the question that's open is withdrawn" {
+  tab = open_nest()
+  light(tab)
+  ask_to_start_over(tab)
+  teach(open_tab("/"), :flap)
+  expect_withdrawn(tab, :erase)
+  expect tab.count(css(".flames")) == 0
 }
 
 test "a yes that another tab has overtaken unheard changes nothing, and gets that same toast" {
