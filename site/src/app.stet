@@ -7,6 +7,7 @@ import ./game
 import ./help { Help }
 import ./masthead { Masthead }
 import ./nest_screen { NestScreen }
+import ./other_tabs { Question }
 import ./pyre
 import ./rooftop { Rooftop }
 import ./rules/phoenix { Phoenix }
@@ -78,35 +79,22 @@ fn meet_chick() {
   show.play(script.first_morning(game.bird) + script.guests(game.bird))
 }
 
-const overtaken = "The phoenix was changed in another tab, so it hasn't been erased here."
-
 action start_over() {
   skip if running
 
-  seen = copy game.bird
-  detail = "This phoenix and its chronicle will be gone for good."
-  is_sure =
-    await dialog.confirm("Start over?", detail: detail, accept: "Start over", is_destructive: true)
-  if not is_sure { return }
-  if not game.start_over(seen) {
-    toasts.show(overtaken, kind: :warning)
-    return
+  question = Question {
+    title: "Start over?",
+    detail: "This phoenix and its chronicle will be gone for good.",
+    accept: "Start over",
+    is_destructive: true,
+    if_overtaken: "The phoenix was changed in another tab, so it hasn't been erased here.",
   }
 
+  if not await other_tabs.ask(question, seen => game.start_over(seen)) { return }
   pyre.clear()
   show.stop()
   @eggs_found += 1
   @open_book = none
-}
-
-// The question is about the bird as it was when the keeper asked.
-task withdraw_question {
-  restart on game.bird
-
-  if start_over.running {
-    start_over.stop()
-    toasts.show(overtaken, kind: :warning)
-  }
 }
 
 view Page() {

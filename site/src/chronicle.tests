@@ -1,5 +1,7 @@
 import test_tabs { BrowserTab, css, open_tab }
-import ./helpers { hatch, hatch_knowing_all, let_night_fall, open_game, open_nest, rebuild_to_keep, teach }
+import ./helpers {
+  hatch, hatch_knowing_all, let_night_fall, open_game, open_nest, rebuild_to_keep, teach,
+}
 import ./rules/keepsakes { Keepsake }
 import ./rules/saves { hop_on }
 

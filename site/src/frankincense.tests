@@ -1,6 +1,10 @@
 import test_tabs { BrowserTab, becomes_true, css, wait }
 import ./games { night_with_one_lump, rich_life }
-import ./helpers { burn_too_cool, hatch, jar, lay, light, lumps_in_jar, lumps_laid, move, open_nest, open_nest_of, open_wishes, open_wishful_nest, place, rebuild_to_save, spared, stored, teach, text_of, warmth, wish_states }
+import ./helpers {
+  burn_too_cool, hatch, jar, lay, light, lumps_in_jar, lumps_laid, move, open_nest, open_nest_of,
+  open_wishes, open_wishful_nest, place, rebuild_to_save, spared, stored, teach, text_of, warmth,
+  wish_states,
+}
 import ./rules/hours { inner, outer }
 
 with test_tabs

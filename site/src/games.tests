@@ -1,5 +1,4 @@
 // The saved games that several page tests begin from. rules/saves.tests builds others to order.
-import ./helpers { place }
 import ./rules/hours { inner, outer }
 import ./rules/keepsakes { Keepsake }
 import ./rules/lessons { Lesson }

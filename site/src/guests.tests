@@ -1,6 +1,9 @@
 // The guests' visit, on a chick's first morning.
 import test_tabs { BrowserTab, becomes_true, css, wait }
-import ./helpers { caption, hatch, hatch_knowing_all, lifetime, light, open_wishes, open_wishful_nest, rebuild_to_keep, stored, teach }
+import ./helpers {
+  caption, hatch, hatch_knowing_all, lifetime, light, open_wishes, open_wishful_nest,
+  rebuild_to_keep, stored, teach,
+}
 import ./rules/wishes { Wish }
 
 with test_tabs

@@ -2,7 +2,10 @@
 import json
 import test_tabs { BrowserTab, css, open_tab, wait }
 import ./games { first_life, old_nest }
-import ./helpers { ask_for, choose, hatch, lifetime, move, open_game, open_nest, open_nest_of, open_save, stored, teach, thing }
+import ./helpers {
+  ask_for, choose, hatch, lifetime, move, open_game, open_nest, open_nest_of, open_save, stored,
+  teach, thing,
+}
 import ./rules/hours { inner, outer }
 import ./rules/keepsakes { Keepsake }
 import ./rules/lessons { Lesson }

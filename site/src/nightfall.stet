@@ -1,13 +1,11 @@
 // The end of a life's visits, which the keeper can bring forward.
 import icons { Icon }
 import widgets/dialog
-import widgets/toasts
 import ./game
+import ./other_tabs { Question }
 import ./rules/fire { warmth_to_hatch }
 import ./rules/phoenix { visits_in_a_life }
 import ./show
-
-const overtaken = "The phoenix was changed in another tab, so no visit was given up here."
 
 pub view LetNightFall() {
   var is_too_soon = false
@@ -15,38 +13,28 @@ pub view LetNightFall() {
   action ask() {
     skip if running
 
-    seen = copy game.bird
-    @is_too_soon = not seen.has_fuel_enough()
+    @is_too_soon = not game.bird.has_fuel_enough()
     if @is_too_soon { return }
-    left = (visits_in_a_life - seen.visits).with_noun("visit", "visits")
-    detail =
-      "This gives up {left} for good. The nest will have only the keepsakes that hold a memory now."
-    is_sure = await dialog.confirm(
-      "Let night fall?",
-      detail: detail,
+    left = (visits_in_a_life - game.bird.visits).with_noun("visit", "visits")
+    question = Question {
+      title: "Let night fall?",
+      detail: "This gives up {left} for good. The nest will have only the keepsakes that hold a memory now.",
       accept: "Let it fall",
       decline: "Not yet",
       is_destructive: true,
-    )
-    if not is_sure { return }
-    if not game.let_night_fall(seen) {
-      toasts.show(overtaken, kind: :warning)
-      return
+      if_overtaken: "The phoenix was changed in another tab, so no visit was given up here.",
     }
 
+    if not await other_tabs.ask(question, seen => game.let_night_fall(seen)) { return }
     show.stop()
     Window.focus("build-the-nest")
   }
 
-  // The refusal and the question are each about the bird as it was when the keeper asked.
+  // The refusal is about the bird as it was when the keeper asked.
   task withdraw {
     restart on game.bird
 
     @is_too_soon = false
-    if ask.running {
-      ask.stop()
-      toasts.show(overtaken, kind: :warning)
-    }
   }
 
   if not game.bird.is_old() {

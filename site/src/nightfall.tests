@@ -1,7 +1,11 @@
 import json
 import test_tabs { BrowserTab, becomes_true, css }
 import ./games { chick_of_short_life, first_life, ten_visits }
-import ./helpers { ask_for, ask_for_night, burn_too_cool, caption, hatch, lay, let_night_fall, lifetime, light, lumps_in_jar, move, open_game, open_save, open_wishes, rebuild_to_keep, spared, stored, teach, visits_in_chronicle, warmth }
+import ./helpers {
+  ask_for, ask_for_night, burn_too_cool, caption, hatch, lay, let_night_fall, lifetime, light,
+  lumps_in_jar, move, open_game, open_save, open_wishes, rebuild_to_keep, spared, stored, teach,
+  visits_in_chronicle, warmth,
+}
 import ./rules/hours { outer }
 import ./rules/keepsakes { Keepsake }
 import ./rules/lessons { Lesson }

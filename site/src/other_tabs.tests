@@ -382,7 +382,7 @@ test "the same bird, saved again in other words, withdraws nothing that was said
   set_time_limit(120s)
   tab = open_with(each(Remark.all.filter(it => it != :tooltip)))
   tab.store(:local, "phoenix", " {stored(tab) else ""}")
-  expect tab.count(remarks) == 1 and toasts(tab) == []
+  expect tab.count(remarks) == 1 and toast_words(tab) == []
 }
 
 test "the refusal closes once another tab has changed the bird, and stays closed" {
@@ -413,13 +413,13 @@ test "the refusal closes once another tab has changed the bird, and stays closed
   ask_for_night(tab, "2 visits")
 }
 
-table Question | title: Str           | yes: Str      | toast: Str {
-  night        | "Let night fall?"    | "Let it fall" | "The phoenix was changed in another tab, so no visit was given up here."
-  fire         | "Let this life end?" | "Light it"    | "The nest was changed in another tab, so it wasn't lit here."
-  erase        | "Start over?"        | "Start over"  | "The phoenix was changed in another tab, so it hasn't been erased here."
+table Asked | title: Str           | yes: Str      | toast: Str {
+  night     | "Let night fall?"    | "Let it fall" | "The phoenix was changed in another tab, so no visit was given up here."
+  fire      | "Let this life end?" | "Light it"    | "The nest was changed in another tab, so it wasn't lit here."
+  erase     | "Start over?"        | "Start over"  | "The phoenix was changed in another tab, so it hasn't been erased here."
 }
 
-fn open_asking(question: Question) -> BrowserTab {
+fn open_asking(question: Asked) -> BrowserTab {
   tab = match question {
     :night => open_save(first_life(ten_visits))
     :fire => open_nest()
@@ -437,13 +437,13 @@ fn open_asking(question: Question) -> BrowserTab {
 }
 
 // The words of each toast, without the × that dismisses it.
-fn toasts(tab: BrowserTab) -> List<Text> {
+fn toast_words(tab: BrowserTab) -> List<Text> {
   tab.texts(css(".toast")).map(it => it.replace(" ×", ""))
 }
 
 // Only the chronicle, which "Start over?" was asked from, is left open.
-fn expect_withdrawn(tab: BrowserTab, question: Question) {
-  expect not tab.is_visible(question.title) and toasts(tab) == [question.toast]
+fn expect_withdrawn(tab: BrowserTab, question: Asked) {
+  expect not tab.is_visible(question.title) and toast_words(tab) == [question.toast]
   expect tab.count(css("dialog")) == if question == :erase { 1 } else { 0 }
   expect tab.is_visible("Start over with a new egg") == (question == :erase)
 }
@@ -451,9 +451,9 @@ fn expect_withdrawn(tab: BrowserTab, question: Question) {
 test "a question is withdrawn with one toast as soon as another tab changes the bird" {
   set_time_limit(120s)
   (question, afterward) = each(
-    (Question.night, "Ember · Life 1 · Visit 12 of 12"),
-    (Question.fire, "Ember · Life 1 · The last night"),
-    (Question.erase, "Ember · Life 1 · Visit 2 of 12"),
+    (Asked.night, "Ember · Life 1 · Visit 12 of 12"),
+    (Asked.fire, "Ember · Life 1 · The last night"),
+    (Asked.erase, "Ember · Life 1 · Visit 2 of 12"),
   )
 
   tab = open_asking(question)
@@ -483,7 +483,7 @@ test "during a fire, only the question that's open is withdrawn" {
 
 test "a yes that another tab has overtaken unheard changes nothing, and gets that same toast" {
   set_time_limit(120s)
-  question = each(Question.all)
+  question = each(Asked.all)
   tab = open_asking(question)
   elsewhere = rename_unheard(tab)
   tab.click(question.yes)
@@ -498,6 +498,6 @@ test "a nest that looks too cool isn't lit, or asked about, if another tab has w
   save_elsewhere(tab, first_life(old_nest), is_heard: false)
   tab.click("Light the nest")
   expect tab.count(css("dialog, .flames")) == 0 and warmth(tab) == 35
-  expect toasts(tab) == [Question.fire.toast]
+  expect toast_words(tab) == [Asked.fire.toast]
   expect stored(tab) == json.encode(first_life(old_nest))
 }

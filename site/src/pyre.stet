@@ -1,8 +1,7 @@
 // Lights the nest, and plays out its fire. The outcome is saved before the first flame is drawn, so
 // closing the page partway through changes nothing.
-import widgets/dialog
-import widgets/toasts
 import ./game
+import ./other_tabs { Question }
 import ./rules/fire { Piece }
 import ./rules/phoenix { Phoenix }
 import ./sound
@@ -13,7 +12,7 @@ pub type Stage = spreading | sinking | hatching | hatched
 // `bird` is the phoenix as it was when the nest was lit, and `alight` is what has caught so far.
 pub data Blaze { bird: Phoenix, alight: List<Piece> = [], stage: Stage = :spreading }
 
-const overtaken = "The nest was changed in another tab, so it wasn't lit here."
+const if_overtaken = "The nest was changed in another tab, so it wasn't lit here."
 
 pub var blaze: Blaze? = none
 
@@ -26,12 +25,13 @@ pub action light(take bird: Phoenix) {
   fire = bird.forecast()
   if fire.verdict() == :too_fierce { return }
   will_hatch = fire.verdict() == :hatches
-  if will_hatch and not await is_sure(bird) { return }
-  if not game.light(bird) {
-    toasts.show(overtaken, kind: :warning)
-    return
+  is_lit = if will_hatch {
+    await other_tabs.ask(question_for(bird), _ => game.light(bird))
+  } else {
+    other_tabs.report(game.light(bird), if_overtaken)
   }
 
+  if not is_lit { return }
   @blaze = Blaze { bird }
   await sleep(1s)
   for count, piece in fire.burned {
@@ -51,16 +51,6 @@ pub action light(take bird: Phoenix) {
   }
 }
 
-// Until there's a blaze, `light` is asking about the nest as it was.
-task withdraw_question {
-  restart on game.bird
-
-  if light.running and @blaze is none {
-    light.stop()
-    toasts.show(overtaken, kind: :warning)
-  }
-}
-
 pub fn clear() {
   light.stop()
   @blaze = none
@@ -71,8 +61,13 @@ fn enter(stage: Stage) {
   if edit @blaze is some(burning) { burning.stage = stage }
 }
 
-fn is_sure(bird: Phoenix) -> Bool {
+fn question_for(bird: Phoenix) -> Question {
   kept = lesson_titles(bird.inheritance().lessons())
-  detail = "The chick will keep {kept}. Anything else will be forgotten."
-  await dialog.confirm("Let this life end?", detail: detail, accept: "Light it", decline: "Not yet")
+  Question {
+    title: "Let this life end?",
+    detail: "The chick will keep {kept}. Anything else will be forgotten.",
+    accept: "Light it",
+    decline: "Not yet",
+    if_overtaken,
+  }
 }

@@ -2,7 +2,10 @@
 // kind of save that is refused.
 import json
 import test_tabs { css }
-import ./helpers { ask_for_night, hatch, lifetime, lumps_in_jar, open_nest_of, open_save, open_text, open_wishes, rebuild_to_keep, teach, visits_in_chronicle }
+import ./helpers {
+  ask_for_night, hatch, lifetime, lumps_in_jar, open_nest_of, open_save, open_text, open_wishes,
+  rebuild_to_keep, teach, visits_in_chronicle,
+}
 import ./rules/keepsakes { Keepsake }
 import ./rules/saves { Save, all_knowing }
 

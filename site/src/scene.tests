@@ -1,5 +1,7 @@
 import test_tabs { BrowserTab, becomes_true, css, open_tab, wait }
-import ./helpers { ask_for, caption, choose, is_inside, lifetime, open_game, open_save, teach, thing }
+import ./helpers {
+  ask_for, caption, choose, is_inside, lifetime, open_game, open_save, teach, thing,
+}
 import ./rules/keepsakes { Keepsake }
 import ./rules/saves { save_of }
 

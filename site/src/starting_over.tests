@@ -1,7 +1,10 @@
 // "Start over", which gives up the phoenix for a new egg.
 import test_tabs { css, wait }
 import ./games { rich_life }
-import ./helpers { ask_for, ask_to_start_over, lay, lifetime, light, lumps_in_jar, open_game, open_nest, open_nest_of, open_wishes, start_over, teach }
+import ./helpers {
+  ask_for, ask_to_start_over, lay, lifetime, light, lumps_in_jar, open_game, open_nest,
+  open_nest_of, open_wishes, start_over, teach,
+}
 import ./rules/hours { outer }
 
 with test_tabs

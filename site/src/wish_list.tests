@@ -1,5 +1,8 @@
 import test_tabs { css, wait }
-import ./helpers { ask_for, burn_too_cool, caption, hatch, move, open_game, open_wishes, open_wishful_nest, place, teach, warmth, wish_states }
+import ./helpers {
+  ask_for, burn_too_cool, caption, hatch, move, open_game, open_wishes, open_wishful_nest, place,
+  teach, warmth, wish_states,
+}
 import ./rules/hours { inner, outer }
 import ./rules/keepsakes { Keepsake }
 
