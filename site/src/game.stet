@@ -1,50 +1,49 @@
 // The phoenix that's saved in the browser.
 import storage
 import extra/undo
-import ./pyre
+import ./other_tabs
 import ./rules/keepsakes { Keepsake }
 import ./rules/lessons { Lesson }
 import ./rules/moves { Held, Spot, put_down }
 import ./rules/names { Names }
 import ./rules/nest { Nest }
 import ./rules/phoenix { Phoenix }
-import ./show
-import ./tips
 
 var first_seed = new_seed()
 
 // How the nest lay before each change that was made to it in this tab.
 var earlier_nests = undo.History<Nest>.new()
 
-live saved = storage.slot("phoenix", first_chick(@first_seed), on.outside_change: catch_up())
+live saved = storage.slot("phoenix", first_chick(@first_seed), on.outside_change: hear_of_change())
 
 pub live bird = @saved.value
 pub live is_unreadable = @saved.is_unreadable
 pub live can_undo = @earlier_nests.can_undo()
+
+// The bird as it was after the last change that this tab made or heard of.
+var last_seen = copy @bird
 
 fn new_seed() -> Int { Random.below(1_000_000_000) }
 
 // The bird that stands in while none is saved.
 fn first_chick(seed: Int) -> Phoenix { Phoenix(seed) }
 
-// Once another tab has changed the bird, a performance here may be of things that it has forgotten,
-// a fire may be from lives ago, a tooltip may be of what has gone, and Undo would erase that tab's
-// work.
-fn catch_up() {
-  show.stop()
-  if pyre.blaze is not none { pyre.clear() }
-  tips.dismiss()
-  @earlier_nests.clear()
+fn hear_of_change() {
+  before = replace(edit @last_seen, @bird)
+  other_tabs.catch_up(before)
 }
 
 // Every change to the phoenix is made here. It returns false, and changes nothing, if another tab
 // has changed the bird since the keeper saw it as `seen`.
 fn change<E>(take seen: Phoenix, make_change: pure fn(edit Phoenix) fails E) -> Bool fails E {
-  @saved.change(it => {
+  was_made = @saved.change(it => {
     if it != seen { return false }
     make_change(edit it)
     true
   })
+
+  if was_made { @last_seen = @bird }
+  was_made
 }
 
 // Returns false if the visit is refused, which means that another tab got there first.
@@ -81,7 +80,10 @@ pub fn undo_move() {
   }
 }
 
-// These three wait for a yes, so they're given the bird that the keeper was asked about.
+pub fn clear_undo() { @earlier_nests.clear() }
+
+// These three wait for a yes in `other_tabs.ask`, so they're given the bird that the keeper was
+// asked about.
 pub fn let_night_fall(seen: Phoenix) -> Bool {
   change(seen, it => it.let_night_fall()) catch _ { return false }
 }
@@ -89,12 +91,12 @@ pub fn let_night_fall(seen: Phoenix) -> Bool {
 pub fn light(seen: Phoenix) -> Bool {
   seed = new_seed()
   was_lit = change(seen, it => { _ = it.light(seed) }) catch _ { return false }
-  if not @bird.is_old() { @earlier_nests.clear() }
+  if not @bird.is_old() { clear_undo() }
   was_lit
 }
 
 pub fn start_over(seen: Phoenix) -> Bool {
   chick = Phoenix(new_seed())
-  @earlier_nests.clear()
+  clear_undo()
   change(seen, it => it = chick)
 }

@@ -8,116 +8,97 @@ import ./rules/moves { Held, Spot, can_hold, held_from, put_down }
 import ./rules/nest { Place, most_lumps }
 import ./rules/phoenix { Phoenix, Refusal }
 
-pub helper keepers_hand() {
-  pub var held: Held? = none
+pub var held: Held? = none
 
-  // The point of the nest that the held thing has been dragged to.
-  pub var dragged_to: Point? = none
+// The point of the nest that the held thing has been dragged to.
+pub var dragged_to: Point? = none
 
-  // Why the last thing that was tried couldn't be done.
-  pub var notice: Text? = none
+// Why the last thing that was tried couldn't be done.
+pub var notice: Text? = none
 
-  // This counts the refusals, so that the same notice is announced again.
-  pub var refusals = 0
+// This counts the refusals, so that the same notice is announced again.
+pub var refusals = 0
 
-  // The bird as it would be if the drag ended now.
-  pub live preview = after_drop(game.bird, @held, @dragged_to)
+// The bird as it would be if the drag ended now.
+pub live preview = after_drop(game.bird, @held, @dragged_to)
 
-  // Where the held thing lies in the preview, if it's in the nest at all.
-  pub live held_at = place_in(@preview, @held, game.bird)
+// Where the held thing lies in the preview, if it's in the nest at all.
+pub live held_at = place_in(@preview, @held, game.bird)
 
-  live drag = dragging.drag<Held>(
-    on.lift: lift(value),
-    on.follow: follow(),
-    on.drop: drop(),
-    on.cancel: let_go(),
-  )
+live drag = dragging.drag<Held>(
+  on.lift: lift(value),
+  on.follow: follow(),
+  on.drop: drop(),
+  on.cancel: let_go(),
+)
 
-  // A tab that has slept can catch up from one last night straight to another.
-  task begin_each_night_empty {
-    restart on game.bird.apart_from_nest()
-
+// Picks a thing up, if it's there to be had. Another tab may have moved a lump since it was
+// pressed.
+pub fn hold(thing: Held?) {
+  if thing is some(wanted) and not can_hold(game.bird, wanted) {
     let_go()
+    if wanted == :jar_lump and game.bird.lump_refusal() is some(refusal) { explain(refusal) }
+  } else {
+    @held = thing
+    if thing is not none { @notice = none }
   }
+}
 
-  // On the same night, another tab may move a lump, or lay the last that could be laid.
-  task lose_what_has_gone {
-    run while @held is some(thing) and not can_hold(game.bird, thing)
-
-    let_go()
+// The first press picks a thing up, and the second puts it down. A keepsake can't go in the jar,
+// so there it's traded for a lump.
+pub fn press(spot: Spot) {
+  if @held is none or (spot == :jar and @held is some(:keepsake(_))) {
+    hold(held_from(game.bird, spot))
+  } else {
+    put(spot)
   }
+}
 
-  // The reason for a refusal may not be true of any other nest.
-  task withdraw_notice {
-    restart on game.bird
+pub fn grab(spot: Spot, handle: EventHandle) {
+  if held_from(game.bird, spot) is some(thing) { @drag.begin(thing, handle, on_handle: true) }
+}
 
-    @notice = none
+pub fn let_go() {
+  @drag.stop()
+  @held = none
+  @dragged_to = none
+  @notice = none
+}
+
+pub fn withdraw_notice() { @notice = none }
+
+fn lift(thing: Held) {
+  // Without this, a drag that ends where it began would count as a press too.
+  @drag.capture_in(document.element("div#nest"))
+  hold(thing)
+  if @held is not none { follow() }
+}
+
+fn follow() {
+  board = page.rect("#nest") else return
+  x = (@drag.pointer.x - board.x) * 100.0 / board.width
+  y = (@drag.pointer.y - board.y) * 100.0 / board.height
+  @dragged_to = Point { x, y }
+}
+
+fn drop() { put(target(@dragged_to)) }
+
+fn put(to: Spot?) {
+  carried = copy @held
+  let_go()
+  if carried is some(thing) and to is some(spot) {
+    game.move(thing, spot) catch refusal { explain(refusal) }
   }
+}
 
-  pub fn hold(thing: Held?) {
-    if thing == :jar_lump and game.bird.lump_refusal() is some(refusal) {
-      let_go()
-      explain(refusal)
-    } else {
-      @held = thing
-      if thing is not none { @notice = none }
-    }
-  }
+action explain(refusal: Refusal) {
+  restart if running
 
-  // The first press picks a thing up, and the second puts it down. A keepsake can't go in the jar,
-  // so there it's traded for a lump.
-  pub fn press(spot: Spot) {
-    if @held is none or (spot == :jar and @held is some(:keepsake(_))) {
-      hold(held_from(game.bird, spot))
-    } else {
-      put(spot)
-    }
-  }
-
-  pub fn grab(spot: Spot, handle: EventHandle) {
-    if held_from(game.bird, spot) is some(thing) { @drag.begin(thing, handle, on_handle: true) }
-  }
-
-  pub fn let_go() {
-    @drag.stop()
-    @held = none
-    @dragged_to = none
-    @notice = none
-  }
-
-  fn lift(thing: Held) {
-    // Without this, a drag that ends where it began would count as a press too.
-    @drag.capture_in(document.element("div#nest"))
-    hold(thing)
-    if @held is not none { follow() }
-  }
-
-  fn follow() {
-    board = page.rect("#nest") else return
-    x = (@drag.pointer.x - board.x) * 100.0 / board.width
-    y = (@drag.pointer.y - board.y) * 100.0 / board.height
-    @dragged_to = Point { x, y }
-  }
-
-  fn drop() { put(target(@dragged_to)) }
-
-  fn put(to: Spot?) {
-    carried = copy @held
-    let_go()
-    if carried is some(thing) and to is some(spot) {
-      game.move(thing, spot) catch refusal { explain(refusal) }
-    }
-  }
-
-  action explain(refusal: Refusal) {
-    restart if running
-
-    @notice = reason_for(refusal)
-    @refusals += 1
-    Window.scroll_into_view("outlook")
-    await sleep(5s)
-    @notice = none
-  }
+  @notice = reason_for(refusal)
+  @refusals += 1
+  Window.scroll_into_view("outlook")
+  await sleep(5s)
+  @notice = none
 }
 
 fn reason_for(refusal: Refusal) -> Text {

@@ -5,7 +5,7 @@ import ./art/frankincense_art { JarIcon }
 import ./art/lesson_icons { icon_of }
 import ./art/nest_art { Egg, Twigs, jar_middle, middle_of }
 import ./art/thing_art { ThingIcon }
-import ./hand { keepers_hand }
+import ./hand
 import ./rules/fire { Fire, Piece, Thing, heat_at }
 import ./rules/lessons { Lesson }
 import ./rules/nest { Place, are_touching, hour_of, is_inner, place_count }
@@ -30,7 +30,7 @@ fn key_of(piece: Piece) -> (Thing, Place?) {
   (piece.thing, if piece.thing == :lump { some(piece.place) } else { none })
 }
 
-pub view NestBoard(bird: Phoenix, hand: keepers_hand, wished: [Lesson]) {
+pub view NestBoard(bird: Phoenix, wished: [Lesson]) {
   live fire = bird.forecast()
 
   // A tooltip that a key brought up only makes way for another, and a gap or a lump has none.

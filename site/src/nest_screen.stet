@@ -1,6 +1,6 @@
 // The screen for the last night, where the keeper builds the nest.
 import ./game
-import ./hand { keepers_hand }
+import ./hand
 import ./lesson_map { FateMap }
 import ./nest_board { NestBoard }
 import ./nest_panels { FireRules, KeepsakeCard, LumpCard, WarmthGauge, outlook }
@@ -13,8 +13,7 @@ import ./wish_list { WishList, foretell, wished_steps }
 const fizzle_notice = "The fire went out before the egg could hatch, and nothing was harmed. Rebuild the nest, and light it again."
 
 pub view NestScreen(on.leave) {
-  live hand = keepers_hand()
-  live bird = @hand.preview
+  live bird = hand.preview
   live fire = @bird.forecast()
   live has_fizzled = pyre.too_cool == @bird
 
@@ -25,27 +24,32 @@ pub view NestScreen(on.leave) {
   var is_back_from_fire = pyre.too_cool == game.bird
 
   // During a drag, the nest that's shown isn't the one that would be lit.
-  live can_light = @hand.dragged_to is none and @fire.verdict() != :too_fierce
+  live can_light = hand.dragged_to is none and @fire.verdict() != :too_fierce
 
   // A rebuild is proved to hatch the egg and spare any such keepsake, so it's offered for no other.
-  tested claim if @hand.held is some(:keepsake(treasure)) {
+  tested claim if hand.held is some(:keepsake(treasure)) {
     game.bird.is_old() and game.bird.memory.is_tied_to(treasure)
+  }
+
+  task let_go_on_leaving {
+    on_exit(() => hand.let_go())
+    await until false
   }
 
   fn shelter(treasure: Keepsake) {
     game.shelter(treasure)
-    @hand.let_go()
+    hand.let_go()
     Window.focus("place-{game.bird.nest.place_of(treasure)}")
   }
 
   fn undo() {
-    @hand.let_go()
+    hand.let_go()
     game.undo_move()
   }
 
-  <main class="screen nesting" on.keydown.escape={@hand.let_go()}>
+  <main class="screen nesting" on.keydown.escape={hand.let_go()}>
     <section class="stage hearth">
-      <NestBoard bird={@bird} hand={@hand} wished={@wished}/>
+      <NestBoard bird={@bird} wished={@wished}/>
     </section>
     <WishList
       wishes={@bird.wishes()}
@@ -60,8 +64,8 @@ pub view NestScreen(on.leave) {
         <p class="outlook" role="status">
           {if @has_fizzled { fizzle_notice } else { outlook(@bird) }}
         </p>
-        if @hand.notice is some(notice) {
-          <p key={@hand.refusals} class="notice" role="alert">{notice}</p>
+        if hand.notice is some(notice) {
+          <p key={hand.refusals} class="notice" role="alert">{notice}</p>
         }
       </div>
       <div class="row">
@@ -82,19 +86,19 @@ pub view NestScreen(on.leave) {
         before={@bird.memory}
         after={@bird.inheritance()}
         chosen={
-          if @hand.held is some(:keepsake(keepsake)) {
+          if hand.held is some(:keepsake(keepsake)) {
             @bird.memory.lessons_in(keepsake)
           } else {
             []
           }
         }
         wished={@wished}
-        on.choose={@hand.hold(@bird.memory.holders_of(value).first().map(it => Held.keepsake(it)))}
+        on.choose={hand.hold(@bird.memory.holders_of(value).first().map(it => Held.keepsake(it)))}
       />
-      if @hand.held is some(:keepsake(keepsake)) {
+      if hand.held is some(:keepsake(keepsake)) {
         <KeepsakeCard bird={@bird} keepsake={keepsake} on.shelter={shelter(keepsake)}/>
-      } else if @hand.held is not none {
-        <LumpCard is_laid={@hand.held != :jar_lump}/>
+      } else if hand.held is not none {
+        <LumpCard is_laid={hand.held != :jar_lump}/>
       } else {
         <FireRules has_lumps={@bird.jar() + @bird.nest.lumps.size > 0}/>
       }

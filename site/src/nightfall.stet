@@ -7,9 +7,12 @@ import ./rules/fire { warmth_to_hatch }
 import ./rules/phoenix { visits_in_a_life }
 import ./show
 
-pub view LetNightFall() {
-  var is_too_soon = false
+// Whether the page is saying why night can't fall yet.
+var is_too_soon = false
 
+pub fn close_refusal() { @is_too_soon = false }
+
+pub view LetNightFall() {
   action ask() {
     skip if running
 
@@ -30,17 +33,10 @@ pub view LetNightFall() {
     Window.focus("build-the-nest")
   }
 
-  // The refusal is about the bird as it was when the keeper asked.
-  task withdraw {
-    restart on game.bird
-
-    @is_too_soon = false
-  }
-
   if not game.bird.is_old() {
     <button class="small" on.click={ask()}><Icon name={icons.sunset}/>"Let night fall"</button>
   }
-  if @is_too_soon { <TooSoon on.close={@is_too_soon = false}/> }
+  if @is_too_soon { <TooSoon on.close={close_refusal()}/> }
 }
 
 view TooSoon(on.close) {

@@ -1,8 +1,43 @@
-// Tabs share one phoenix. This is what a tab does about another that changes it.
+// Tabs share one phoenix, and this file is all that a tab does when another changes it. A question
+// is asked through `ask`, which withdraws it. Anything else that the page leaves standing about the
+// bird gets a line in `catch_up`.
 import widgets/dialog
 import widgets/toasts
 import ./game
+import ./hand
+import ./nightfall
+import ./pyre
+import ./rules/moves { can_hold }
 import ./rules/phoenix { Phoenix }
+import ./show
+import ./tips
+
+// Another tab has saved the bird, which this tab last saw as `before`. A tab that was frozen finds
+// that out when it next tries to make a change, and may have slept through whole lives.
+pub fn catch_up(before: Phoenix) {
+  // A performance may be of things that the bird has forgotten, a fire may be from lives ago, a
+  // tooltip may be of what has gone, and Undo would erase the other tab's work.
+  show.stop()
+  if pyre.blaze is not none { pyre.clear() }
+  tips.dismiss()
+  game.clear_undo()
+
+  // The reason for a refusal may not be true of any other bird.
+  if game.bird == before { return }
+  nightfall.close_refusal()
+  hand.withdraw_notice()
+
+  // Even on the same night, the other tab may have moved a lump, or laid the last that could be
+  // laid.
+  has_gone = hand.held is some(thing) and not can_hold(game.bird, thing)
+  if has_gone or not is_same_night(before, game.bird) { hand.let_go() }
+}
+
+// Whether nothing has changed but the nest.
+fn is_same_night(take before: Phoenix, now: Phoenix) -> Bool {
+  before.restore(now.nest) catch _ { return false }
+  before == now
+}
 
 // A question about a change that can't be undone. `if_overtaken` says that the change wasn't made,
 // because another tab changed the bird first.

@@ -155,9 +155,6 @@ pub fn Phoenix.is_old(self) -> Bool {
   @age() == visits_in_a_life
 }
 
-// This tells one last night from another, however things are moved about in its nest.
-pub fn Phoenix.apart_from_nest(self) -> Phoenix { Phoenix { ..self, nest: Nest() } }
-
 // Its name, if it knows it.
 pub fn Phoenix.name(self) -> Text? {
   if @memory.knows(:own_name) { @names.bird } else { none }
