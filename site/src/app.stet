@@ -55,7 +55,7 @@ var eggs_found = 0
 live shown = pyre.blaze?.bird else game.bird
 
 task leave_the_nest {
-  run while not game.bird.is_old()
+  run while not game.bird.is_last_night()
 
   @is_nesting = false
 }

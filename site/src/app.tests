@@ -1,5 +1,5 @@
 import test_tabs { css, open_tab, wait }
-import ./games { first_life, old_nest }
+import ./games { first_life, first_nest }
 import ./helpers { hatch, open_nest, open_nest_of, open_save, rebuild_to_keep, teach }
 import ./rules/lessons { Lesson }
 import ./rules/saves { Save, all_knowing }
@@ -55,9 +55,9 @@ test "nothing goes wrong when things are pressed at random" {
   set_time_limit(120s)
   tab = match each(0..5) {
     0 => open_tab("/")
-    1 => open_save(first_life(old_nest[..10]))
+    1 => open_save(first_life(first_nest[..10]))
     2 => open_nest_of(all_knowing(grants: [[:your_name, :smoke_ring, :lullaby], [:fetch]]))
-    3 => open_nest_of(Save { ..first_life(old_nest[..10]), is_cut_short: true })
+    3 => open_nest_of(Save { ..first_life(first_nest[..10]), is_cut_short: true })
     else => open_nest()
   }
 

@@ -30,13 +30,13 @@ pub view BurningNest(blaze: Blaze) {
     if blaze.stage == :hatched {
       <Hatchling life={blaze.bird.life() + 1}/>
     } else {
-      <Fire blaze={blaze}/>
+      <Bonfire blaze={blaze}/>
     }
     if blaze.stage is :hatching | :hatched { <Smoke blaze={blaze}/> }
   </svg>
 }
 
-view Fire(blaze: Blaze) {
+view Bonfire(blaze: Blaze) {
   <g class="fire">
     <g transform="translate(50 58) scale(1.25)"><Flames/></g>
     for piece in blaze.alight key piece.place {

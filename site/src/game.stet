@@ -62,9 +62,9 @@ pub fn move(held: Held, to: Spot) {
   if change(@bird, it => put_down(edit it, held, to)) { record(before) }
 }
 
-pub fn shelter(treasure: Keepsake) {
+pub fn rebuild(treasure: Keepsake) {
   before = copy @bird.nest
-  if change(@bird, it => it.shelter(treasure)) { record(before) }
+  if change(@bird, it => it.rebuild(treasure)) { record(before) }
 }
 
 fn record(take before: Nest) {
@@ -91,7 +91,7 @@ pub fn let_night_fall(seen: Phoenix) -> Bool {
 pub fn light(seen: Phoenix) -> Bool {
   seed = new_seed()
   was_lit = change(seen, it => { _ = it.light(seed) }) catch _ { return false }
-  if not @bird.is_old() { clear_undo() }
+  if not @bird.is_last_night() { clear_undo() }
   was_lit
 }
 

@@ -17,12 +17,12 @@ pub fn first_life(laid: [Laid]) -> Save {
   save
 }
 
-// An old bird's nest, in which everything on the far side of the egg burns:
+// A first life's nest, in which everything on the far side of the egg burns:
 //
 // - The inner ring gives 2 × (3 + 4 + 3 + 3) = 26 warmth, and the outer 2 + 2 + 3 + 2 = 9.
 // - The bell gets 2 from the phoenix and 3 from the cinnamon, which is one short of catching.
 // - The shell gets 2 + 3 in the same way, and the ribbon and the yarn get nothing.
-pub const old_nest: List<Laid> = [
+pub const first_nest: List<Laid> = [
   (:your_name, :cinnamon, inner(2)),
   (:cat, :myrrh, inner(4)),
   (:flap, :candle, inner(6)),
@@ -37,7 +37,7 @@ pub const old_nest: List<Laid> = [
   (:loop_the_loop, :yarn, outer(11)),
 ]
 
-// This lies as `old_nest` does, but what it spares has all of the magpie's first wish, the
+// This lies as `first_nest` does, but what it spares has all of the magpie's first wish, the
 // beginning of the moth's and the end of the owl's.
 pub const wishful_nest: List<Laid> = [
   (:smoke_ring, :cinnamon, inner(2)),

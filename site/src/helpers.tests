@@ -1,7 +1,7 @@
 // The steps that the page tests share, and the questions that they ask of the page.
 import json
 import test_tabs { BoundingBox, BrowserTab, css, open_blank_tab, open_tab, wait }
-import ./games { first_life, old_nest, wishful_nest }
+import ./games { first_life, first_nest, wishful_nest }
 import ./rules/lessons { Lesson }
 import ./rules/nest { Place, place_count }
 import ./rules/saves { Save, Taught, all_knowing, save_of }
@@ -34,7 +34,7 @@ pub fn open_nest_of(save: Save, is_touched: Bool = false) -> BrowserTab {
 }
 
 pub fn open_nest(is_touched: Bool = false) -> BrowserTab {
-  open_nest_of(first_life(old_nest), is_touched: is_touched)
+  open_nest_of(first_life(first_nest), is_touched: is_touched)
 }
 
 pub fn open_wishful_nest() -> BrowserTab { open_nest_of(first_life(wishful_nest)) }

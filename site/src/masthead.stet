@@ -2,7 +2,7 @@
 import ./rules/phoenix { Phoenix, visits_in_a_life }
 
 pub view Masthead(bird: Phoenix, children: view()) {
-  live when = if bird.is_old() {
+  live when = if bird.is_last_night() {
     "The last night"
   } else {
     "Visit {bird.visits + 1} of {visits_in_a_life}"

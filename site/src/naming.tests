@@ -1,7 +1,7 @@
 // The names that the keeper writes in. rules/names.tests says which characters count as blank.
 import json
 import test_tabs { BrowserTab, css, open_tab, wait }
-import ./games { first_life, old_nest }
+import ./games { first_life, first_nest }
 import ./helpers {
   ask_for, choose, hatch, lifetime, move, open_game, open_nest, open_nest_of, open_save, stored,
   teach, thing,
@@ -59,7 +59,7 @@ test "a chick whose name burned is nameless until it's taught one" {
 }
 
 test "each life keeps the name that it had, and a hatching leaves the keeper's names alone" {
-  var save = first_life(old_nest)
+  var save = first_life(first_nest)
   save.names = Names { bird: "Sol", keeper: "Ada", cat: "Mog" }
   tab = open_nest_of(save)
 

@@ -33,7 +33,7 @@ pub fn outlook(bird: Phoenix) -> Text {
   }
 }
 
-pub view KeepsakeCard(bird: Phoenix, keepsake: Keepsake, on.shelter) {
+pub view KeepsakeCard(bird: Phoenix, keepsake: Keepsake, on.rebuild) {
   live piece = bird.piece(keepsake)
   live fire = bird.forecast()
   live fate = if @fire.spares(keepsake) { "it's spared" } else { "it burns" }
@@ -48,7 +48,7 @@ pub view KeepsakeCard(bird: Phoenix, keepsake: Keepsake, on.shelter) {
       "It holds {lesson_titles(bird.memory.lessons_in(keepsake))}. "
       "Here it gets {heat_at(@piece.place, @fire.burned)} heat, so {@fate}."
     </p>
-    <button class="small" on.click={on.shelter()}>"Rebuild the nest to save this"</button>
+    <button class="small" on.click={on.rebuild()}>"Rebuild the nest to save this"</button>
   </article>
 }
 

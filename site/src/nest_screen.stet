@@ -28,7 +28,7 @@ pub view NestScreen(on.leave) {
 
   // A rebuild is proved to hatch the egg and spare any such keepsake, so it's offered for no other.
   tested claim if hand.held is some(:keepsake(treasure)) {
-    game.bird.is_old() and game.bird.memory.is_tied_to(treasure)
+    game.bird.is_last_night() and game.bird.memory.is_tied_to(treasure)
   }
 
   task let_go_on_leaving {
@@ -36,8 +36,8 @@ pub view NestScreen(on.leave) {
     await until false
   }
 
-  fn shelter(treasure: Keepsake) {
-    game.shelter(treasure)
+  fn rebuild(treasure: Keepsake) {
+    game.rebuild(treasure)
     hand.let_go()
     Window.focus("place-{game.bird.nest.place_of(treasure)}")
   }
@@ -96,7 +96,7 @@ pub view NestScreen(on.leave) {
         on.choose={hand.hold(@bird.memory.holders_of(value).first().map(it => Held.keepsake(it)))}
       />
       if hand.held is some(:keepsake(keepsake)) {
-        <KeepsakeCard bird={@bird} keepsake={keepsake} on.shelter={shelter(keepsake)}/>
+        <KeepsakeCard bird={@bird} keepsake={keepsake} on.rebuild={rebuild(keepsake)}/>
       } else if hand.held is not none {
         <LumpCard is_laid={hand.held != :jar_lump}/>
       } else {

@@ -33,7 +33,7 @@ pub view LetNightFall() {
     Window.focus("build-the-nest")
   }
 
-  if not game.bird.is_old() {
+  if not game.bird.is_last_night() {
     <button class="small" on.click={ask()}><Icon name={icons.sunset}/>"Let night fall"</button>
   }
   if @is_too_soon { <TooSoon on.close={close_refusal()}/> }

@@ -2,7 +2,7 @@
 // Once it has caught up, all that it says and offers is true of the bird as it is.
 import json
 import test_tabs { BrowserTab, css, open_tab, wait }
-import ./games { first_life, night_with_one_lump, old_nest, rich_life, short_life, ten_visits }
+import ./games { first_life, first_nest, night_with_one_lump, rich_life, short_life, ten_visits }
 import ./helpers {
   ask_for, ask_for_night, ask_to_start_over, hatch, jar, lay, let_night_fall, lifetime, light,
   lumps_in_jar, lumps_laid, move, open_game, open_nest, open_nest_of, open_other_nest, open_save,
@@ -74,12 +74,12 @@ test "a wish that another tab has granted is no longer marked" {
 // Changing a bird that another tab has changed first.
 
 // Each way that the page has to change the saved phoenix.
-type Deed = visiting | letting_night_fall | moving | sheltering | undoing | lighting | starting_over
+type Deed = visiting | letting_night_fall | moving | rebuilding | undoing | lighting | starting_over
 
 fn Deed.is_by_day(self) -> Bool { self is :visiting | :letting_night_fall }
 
 fn open_for(deed: Deed) -> BrowserTab {
-  if deed.is_by_day() { return open_save(first_life(old_nest[..11])) }
+  if deed.is_by_day() { return open_save(first_life(first_nest[..11])) }
   tab = open_nest()
   move(tab, outer(12), outer(11))
   tab
@@ -90,7 +90,7 @@ fn carry_out(tab: BrowserTab, deed: Deed) {
     :visiting => teach(tab, :hop)
     :letting_night_fall => let_night_fall(tab, "1 visit")
     :moving => move(tab, inner(8), outer(10))
-    :sheltering => rebuild_to_keep(tab, :cat)
+    :rebuilding => rebuild_to_keep(tab, :cat)
     :undoing => tab.click("Undo")
     :lighting => light(tab)
     :starting_over => start_over(tab)
@@ -139,7 +139,7 @@ fn nest_labels(tab: BrowserTab) -> List<Text> {
 test "Undo doesn't erase a move that was made while this tab was frozen" {
   tab = open_nest()
   move(tab, inner(8), outer(10))
-  var rebuilt = first_life(old_nest)
+  var rebuilt = first_life(first_nest)
   rebuilt.nest.move(:bell, outer(3))
   save_elsewhere(tab, rebuilt, is_heard: false)
   tab.click("Undo")
@@ -247,7 +247,7 @@ fn after(change: Change) -> Save {
     }
     :next_night => {
       var bird = save.bird()
-      bird.shelter(:bell)
+      bird.rebuild(:bell)
       save = next_night(Save { ..save, nest: bird.nest }, Keepsake.all)
       save.nest.move(:acorn, outer(6))
       save.nest.add_lump(outer(6))
@@ -495,9 +495,9 @@ test "a nest that looks too cool isn't lit, or asked about, if another tab has w
   tab = open_nest()
   move(tab, inner(8), outer(10))
   expect warmth(tab) == 29
-  save_elsewhere(tab, first_life(old_nest), is_heard: false)
+  save_elsewhere(tab, first_life(first_nest), is_heard: false)
   tab.click("Light the nest")
   expect tab.count(css("dialog, .flames")) == 0 and warmth(tab) == 35
   expect toast_words(tab) == [Asked.fire.toast]
-  expect stored(tab) == json.encode(first_life(old_nest))
+  expect stored(tab) == json.encode(first_life(first_nest))
 }

@@ -33,7 +33,7 @@ pub view Rooftop(on.nest) {
   // In one column, the rest of the visit is a long way below the map.
   fn choose(lesson: Lesson) {
     @chosen = lesson
-    is_teachable = not game.bird.is_old() and game.bird.memory.is_ready_for(lesson)
+    is_teachable = not game.bird.is_last_night() and game.bird.memory.is_ready_for(lesson)
     if is_teachable and Window.matches_media(one_column) { Window.scroll_into_view("visit") }
   }
 
@@ -85,7 +85,7 @@ pub view Rooftop(on.nest) {
       } else {
         <p class="hint">
           "Each lesson builds on those below it. "
-          if game.bird.is_old() {
+          if game.bird.is_last_night() {
             "Choose one to watch."
           } else {
             "Choose one to teach, to practice or to watch."
@@ -93,7 +93,7 @@ pub view Rooftop(on.nest) {
         </p>
       }
     </section>
-    if game.bird.is_old() {
+    if game.bird.is_last_night() {
       <Nightfall on.nest={on.nest()}/>
     } else {
       // Each visit starts with a fresh form.

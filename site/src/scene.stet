@@ -7,11 +7,11 @@ import ./art/guest_art { Visitor }
 import ./art/landscape { Land, Palm, Sky }
 import ./art/props { BeakProps, BodyProps, Cat, SkyProps }
 import ./rules/lessons { Lesson }
-import ./rules/phoenix { Phoenix, Visits }
+import ./rules/phoenix { Age, Phoenix }
 import ./show
 import ./words { mood }
 
-table stage_of_life(visits: Visits) -> Str {
+table stage_of_life(age: Age) -> Str {
   0..=2 => "A phoenix chick"
   3..=5 => "A fledgling phoenix"
   6..=9 => "A full-grown phoenix"
@@ -36,9 +36,9 @@ pub view Scene(bird: Phoenix, wished: [Lesson]) {
     role="img"
     aria-label="{stage_of_life(bird.age())} on a rooftop"
   >
-    <Sky visits={bird.age()}/>
+    <Sky age={bird.age()}/>
     if @step is some(step) { <SkyProps key={show.beats_played} step={step}/> }
-    <Land visits={bird.age()}/>
+    <Land age={bird.age()}/>
     <Cat is_startled={@step == :tag}/>
     if show.beat is some(beat) and beat.guest is some(guest) {
       <g transform="translate(565 394)">
@@ -56,7 +56,7 @@ pub view Scene(bird: Phoenix, wished: [Lesson]) {
         :hesitating(missing) => <Hesitating key={show.beats_played} bird={bird} missing={missing}/>
       }
     </g>
-    <Palm visits={bird.age()}/>
+    <Palm age={bird.age()}/>
   </svg>
   if show.are_guests_due {
     <button class="small skip" on.click={show.stop()}>"Skip the guests"</button>

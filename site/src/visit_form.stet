@@ -31,7 +31,7 @@ pub view VisitForm(lesson: Lesson?, wished: [Lesson], on.visit: (Lesson, Keepsak
     </header>
     <div class="things">
       for keepsake in game.bird.present() {
-        <Thing
+        <ThingCard
           keepsake={keepsake}
           is_picked={@picked == keepsake}
           is_wished={@memory.links_any(wished, keepsake)}
@@ -83,7 +83,7 @@ fn advice(chosen: Lesson?, picked: Keepsake?) -> Text {
   }
 }
 
-view Thing(keepsake: Keepsake, is_picked: Bool, is_wished: Bool, on.pick) {
+view ThingCard(keepsake: Keepsake, is_picked: Bool, is_wished: Bool, on.pick) {
   live held = game.bird.memory.lessons_in(keepsake)
   live is_laden = @held.size > lessons_that_fit
   live holds =

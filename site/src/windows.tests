@@ -1,7 +1,7 @@
 // The page in windows of every size. Whatever plays out on the stage has to be in sight, however
 // far down the page its button was, and the next move has to be in reach.
 import test_tabs { BrowserTab, css, wait }
-import ./games { first_life, old_nest, ten_visits }
+import ./games { first_life, first_nest, ten_visits }
 import ./helpers { ask_for, choose, light, open_game, open_save, rebuild_to_keep, teach, thing }
 import ./rules/lessons { Lesson }
 import ./rules/saves { one_in_each_life }
@@ -20,7 +20,7 @@ fn expect_stage_in_sight(tab: BrowserTab, window_height: Int) {
 test "a trick, a visit, a fire and a first morning all play in full view" {
   set_time_limit(120s)
   (width, height) = each(windows)
-  tab = open_save(first_life(old_nest[..11]))
+  tab = open_save(first_life(first_nest[..11]))
   tab.resize(width, height)
   ask_for(tab, :waltz)
   expect_stage_in_sight(tab, height)
@@ -45,7 +45,7 @@ test "the hesitation can be seen on a phone whose toolbars leave a short window"
 }
 
 test "the roof and the nest fit a small phone, and the nest opens in full view" {
-  tab = open_save(first_life(old_nest[..11]))
+  tab = open_save(first_life(first_nest[..11]))
   tab.resize(340, 640)
   expect not tab.overflows_horizontally(css("html"))
   teach(tab, :hop)
@@ -57,7 +57,7 @@ test "the roof and the nest fit a small phone, and the nest opens in full view" 
 
 test "the page stays where it is if the bird is in sight already" {
   (width, height) = each((390, 664), (1280, 800))
-  tab = open_save(first_life(old_nest[..11]))
+  tab = open_save(first_life(first_nest[..11]))
   tab.resize(width, height)
   choose(tab, :waltz)
   tab.hover("Ask for it")

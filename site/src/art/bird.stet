@@ -1,7 +1,7 @@
 // The phoenix itself, which faces right and stands on the origin.
-import ../rules/phoenix { Visits }
+import ../rules/phoenix { Age }
 
-// It's fully grown by this visit, and starts to turn gray after it.
+// It's fully grown at this age, and then starts to turn gray.
 const prime = 8
 
 const plumages = 4
@@ -14,7 +14,7 @@ fn between(young: F64, grown: F64, growth: F64) -> F64 { young + (grown - young)
 // The bird's proportions at some age. `growth` goes from 0 for a chick to 1.
 data Build { growth: F64, size: F64, head_x: F64, head_y: F64, head_size: F64 }
 
-fn build_at(age: Visits) -> Build {
+fn build_at(age: Age) -> Build {
   growth = F64(min(age, prime)) / F64(prime)
   Build {
     growth,
@@ -26,12 +26,12 @@ fn build_at(age: Visits) -> Build {
 }
 
 // Where the tip of its beak is.
-pub fn beak_of(age: Visits) -> (F64, F64) {
+pub fn beak_of(age: Age) -> (F64, F64) {
   build = build_at(age)
   ((build.head_x + 37.0 * build.head_size) * build.size, (build.head_y + 4.0) * build.size)
 }
 
-pub view Bird(age: Visits, life: Int, gesture: Gesture = :still) {
+pub view Bird(age: Age, life: Int, gesture: Gesture = :still) {
   Build { growth, size, head_x, head_y, head_size } = build_at(age)
 
   <g

@@ -1,6 +1,6 @@
 // The rooftop where the phoenix lives. A life passes as one day does, from dawn to nightfall.
 import math { pi }
-import ../rules/phoenix { Visits, visits_in_a_life }
+import ../rules/phoenix { Age, visits_in_a_life }
 
 table Light | zenith: Literal | horizon: Literal | far: Literal | near: Literal | wall: Literal {
   dawn      | "#4b4f9c"       | "#ffc3a0"        | "#b4809f"    | "#7a5689"     | "#553a66"
@@ -12,7 +12,7 @@ table Light | zenith: Literal | horizon: Literal | far: Literal | near: Literal 
   night     | "#0f1030"       | "#3d2d66"        | "#2c2454"    | "#211b45"     | "#1c1536"
 }
 
-table light_at(visits: Visits) -> Light {
+table light_at(age: Age) -> Light {
   0      => :dawn
   1..=3  => :morning
   4..=6  => :noon
@@ -22,9 +22,9 @@ table light_at(visits: Visits) -> Light {
   else   => :night
 }
 
-pub view Sky(visits: Visits) {
-  live light = light_at(visits)
-  live arc = pi * (F64(visits) + 0.5) / F64(visits_in_a_life - 1)
+pub view Sky(age: Age) {
+  live light = light_at(age)
+  live arc = pi * (F64(age) + 0.5) / F64(visits_in_a_life - 1)
 
   <linearGradient id="sky" x2="0" y2="1">
     <stop offset="0" stop-color={@light.zenith}/>
@@ -54,8 +54,8 @@ pub view Sky(visits: Visits) {
   </g>
 }
 
-pub view Land(visits: Visits) {
-  live light = light_at(visits)
+pub view Land(age: Age) {
+  live light = light_at(age)
 
   <path
     fill={@light.far}
@@ -80,8 +80,8 @@ pub view Land(visits: Visits) {
 }
 
 // It stands in front of the bird, which hides behind it.
-pub view Palm(visits: Visits) {
-  <g fill={light_at(visits).wall}>
+pub view Palm(age: Age) {
+  <g fill={light_at(age).wall}>
     <path d="M24 388Q52 220 36 62L50 60Q76 220 60 388Z"/>
     for angle in [-150, -112, -72, -36, 4, 44, 150, 188] {
       <path

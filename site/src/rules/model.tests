@@ -203,9 +203,9 @@ fn let_night_fall(edit bird: Phoenix, things: [Thing]) -> Bool {
 
   // Whichever thing the keeper wants, a rebuilt nest hatches the egg and spares it.
   for at, treasure in things {
-    var sheltered = copy bird, tried: List<Thing> = things, lumps = List<Place>()
-    sheltered.shelter(treasure.keepsake)
-    expect burn(edit tried, edit lumps, sheltered) >= 30 and not tried[at].is_alight
+    var rebuilt = copy bird, tried: List<Thing> = things, lumps = List<Place>()
+    rebuilt.rebuild(treasure.keepsake)
+    expect burn(edit tried, edit lumps, rebuilt) >= 30 and not tried[at].is_alight
   }
 
   true
@@ -230,9 +230,9 @@ fn play(seed: Int, knows_all: Bool, is_hasty: Bool = false) -> Phoenix {
       expect_alike(bird, things, guests, incense)
     }
 
-    expect bird.is_old() and bird.present().is_empty()
+    expect bird.is_last_night() and bird.present().is_empty()
     expect_alike(bird, things, guests, incense)
-    if rng.below(2) == 0 { bird.shelter(things[0].keepsake) }
+    if rng.below(2) == 0 { bird.rebuild(things[0].keepsake) }
 
     for _ in 0..rng.below(24) {
       (seen, nest) = (copy bird, copy bird.nest)
@@ -248,7 +248,7 @@ fn play(seed: Int, knows_all: Bool, is_hasty: Bool = false) -> Phoenix {
     // The nest is lit as it lies, and then rebuilt round the oldest thing if that doesn't do.
     if not light(edit bird, edit things, edit guests, edit incense, rng.below(1000)) {
       expect_alike(bird, things, guests, incense)
-      bird.shelter(things[0].keepsake)
+      bird.rebuild(things[0].keepsake)
       incense = Incense { in_jar: incense.in_jar + incense.laid.size }
       expect light(edit bird, edit things, edit guests, edit incense, rng.below(1000))
     }

@@ -8,7 +8,7 @@ import ./lessons { Lesson }
 import ./memory { LifeNumber, Memory, Tie }
 import ./names { Names }
 import ./nest { Nest, Place, most_lumps, swapped }
-import ./shelter { can_save_each, laid_in, rebuilt, saves, twelve_are_enough, worn_in }
+import ./rebuild { can_save_each, laid_in, rebuilt, hatches_and_spares, twelve_are_enough, worn_in }
 import ./wishes { Prospect, Wish, are_all_granted, open_wishes }
 
 pub const visits_in_a_life = 12
@@ -18,6 +18,9 @@ pub const things_present = 3
 pub const basket_size = visits_in_a_life + things_present - 1
 
 pub type Visits = Int where 0 <= it <= visits_in_a_life
+
+// How old a bird looks, counted in visits. Those that it gave up age it too.
+pub type Age = Visits
 
 pub type Lumps = Int where 0 <= it <= most_lumps
 
@@ -38,7 +41,7 @@ pub type Refusal =
   | life_is_over
   | not_present
   | beginning_unknown
-  | too_young
+  | not_last_night
   | too_few_keepsakes
   | jar_is_empty
   | too_many_lumps
@@ -95,7 +98,7 @@ pub Phoenix is Json
 
 pub fn Phoenix.new(seed: Int) -> Phoenix {
   claim result.visits == 0 and result.memory.ties.is_empty() and result.past.is_empty()
-  claim not result.is_old()
+  claim not result.is_last_night()
   claim result.wishes() == [:your_name, :smoke_ring, :lullaby] and result.jar() == 0
 
   (basket, heap) = deal(Memory {}, seed)
@@ -143,13 +146,11 @@ fn deal(inherited: Memory, seed: Int) -> (List<Keepsake>, Nest) {
 
 pub fn Phoenix.life(self) -> LifeNumber { @past.size + 1 }
 
-// How old it looks, counted in visits. Those that were given up age it too.
-pub fn Phoenix.age(self) -> Visits {
+pub fn Phoenix.age(self) -> Age {
   if @is_cut_short { visits_in_a_life } else { @visits }
 }
 
-// Whether it's the last night.
-pub fn Phoenix.is_old(self) -> Bool {
+pub fn Phoenix.is_last_night(self) -> Bool {
   claim result == (@visits == 12 or @is_cut_short)
 
   @age() == visits_in_a_life
@@ -210,7 +211,7 @@ pub fn Phoenix.is_celebrated(self) -> Bool {
 }
 
 pub fn Phoenix.present(self) -> List<Keepsake> {
-  claim result.size == if @is_old() { 0 } else { 3 }
+  claim result.size == if @is_last_night() { 0 } else { 3 }
   claim are_different(result)
 
   // No heirloom is hidden for a whole life: any that's still unused is there on the twelfth visit.
@@ -221,13 +222,13 @@ pub fn Phoenix.present(self) -> List<Keepsake> {
     }
   }
 
-  if @is_old() { [] } else { @basket[..things_present] }
+  if @is_last_night() { [] } else { @basket[..things_present] }
 }
 
 // Spends a visit on a lesson, new or known, and ties it to one of the things that are present.
 pub fn Phoenix.visit(edit self, lesson: Lesson, keepsake: Keepsake) {
   spec is_ready = lesson.beginning().all(step => old @memory.knows(step))
-  claim succeeds == (not old @is_old() and old @present().has(keepsake) and is_ready)
+  claim succeeds == (not old @is_last_night() and old @present().has(keepsake) and is_ready)
   claim if fails { identical(self, old self) }
   claim if succeeds {
     @visits == old @visits + 1
@@ -240,7 +241,7 @@ pub fn Phoenix.visit(edit self, lesson: Lesson, keepsake: Keepsake) {
   // A new memory neither mends a keepsake nor wears it.
   claim every other: Keepsake { @piece(other) == old @piece(other) }
 
-  if @is_old() { fail Refusal.life_is_over }
+  if @is_last_night() { fail Refusal.life_is_over }
   slot = @present().find(keepsake) else fail Refusal.not_present
   if not @memory.is_ready_for(lesson) { fail Refusal.beginning_unknown }
   @memory.ties.push(Tie { lesson, keepsake, life: @life() })
@@ -259,15 +260,15 @@ pub fn Phoenix.has_fuel_enough(self) -> Bool {
 
 // Gives up the visits that are left, so that it's the last night.
 pub fn Phoenix.let_night_fall(edit self) {
-  claim succeeds == (not old @is_old() and old @has_fuel_enough())
+  claim succeeds == (not old @is_last_night() and old @has_fuel_enough())
   claim identical(self, if fails { old self } else { Phoenix { ..old self, is_cut_short: true } })
-  claim if succeeds { @is_old() and @age() == 12 and @present().is_empty() }
+  claim if succeeds { @is_last_night() and @age() == 12 and @present().is_empty() }
 
   // It teaches nothing and forgets nothing, and leaves the wishes, the jar and the wear alone.
   claim @memory == old @memory and @wishes() == old @wishes() and @jar() == old @jar()
   claim every keepsake: Keepsake { @piece(keepsake) == old @piece(keepsake) }
 
-  if @is_old() { fail Refusal.life_is_over }
+  if @is_last_night() { fail Refusal.life_is_over }
   if not @has_fuel_enough() { fail Refusal.too_few_keepsakes }
   @is_cut_short = true
 }
@@ -291,7 +292,7 @@ fn Phoenix.is_gap(self, place: Place) -> Bool {
 
 // Why a lump can't be taken from the jar, if it can't.
 pub fn Phoenix.lump_refusal(self) -> Refusal? {
-  if not @is_old() { return :too_young }
+  if not @is_last_night() { return :not_last_night }
   if @jar() == 0 { return :jar_is_empty }
   if @nest.lumps.size == most_lumps { :too_many_lumps } else { none }
 }
@@ -299,7 +300,8 @@ pub fn Phoenix.lump_refusal(self) -> Refusal? {
 // Takes a lump from the jar, and lays it in a gap.
 pub fn Phoenix.lay_lump(edit self, place: Place) {
   spec is_free = not old @pieces().any(piece => piece.place == place)
-  claim succeeds == (old @is_old() and old @jar() > 0 and old @nest.lumps.size < 3 and is_free)
+  claim succeeds
+    == (old @is_last_night() and old @jar() > 0 and old @nest.lumps.size < 3 and is_free)
   claim if fails { identical(self, old self) }
   claim if succeeds {
     @nest.lumps == old @nest.lumps + [place] and @jar() == old @jar() - 1
@@ -354,10 +356,10 @@ pub fn Phoenix.restore(edit self, earlier: Nest) {
     not earlier.lumps.has(earlier.place_of(keepsake))
   }
 
-  claim succeeds == (old @is_old() and has_enough and are_in_gaps)
+  claim succeeds == (old @is_last_night() and has_enough and are_in_gaps)
   claim identical(self, if fails { old self } else { Phoenix { ..old self, nest: earlier } })
 
-  if not @is_old() { fail Refusal.too_young }
+  if not @is_last_night() { fail Refusal.not_last_night }
   if earlier.lumps.size > @jar() + @nest.lumps.size { fail Refusal.jar_is_empty }
   if @memory.ties.any(tie => earlier.lumps.has(earlier.place_of(tie.keepsake))) {
     fail Refusal.not_a_gap
@@ -367,9 +369,9 @@ pub fn Phoenix.restore(edit self, earlier: Nest) {
 }
 
 // Rebuilds the nest so that it hatches the egg and spares `treasure`, with every lump in the jar.
-pub fn Phoenix.shelter(edit self, treasure: Keepsake) {
-  // So no old bird is ever stuck, however it was raised.
-  claim if @is_old() and @memory.is_tied_to(treasure) {
+pub fn Phoenix.rebuild(edit self, treasure: Keepsake) {
+  // So no bird is ever stuck on its last night, however it was raised.
+  claim if @is_last_night() and @memory.is_tied_to(treasure) {
     @forecast().verdict() == :hatches and @forecast().spares(treasure)
   }
 
@@ -378,11 +380,13 @@ pub fn Phoenix.shelter(edit self, treasure: Keepsake) {
 
   things = worn_in(@memory, @life())
   proof has_a_keepsake_for_each_visit(self)
-  prove if @is_old() { @has_fuel_enough() }
+  prove if @is_last_night() { @has_fuel_enough() }
   @nest = rebuilt(treasure, things)
   prove @pieces() == laid_in(@nest, things)
   prove if @memory.is_tied_to(treasure) { things.any(it => it.keepsake == treasure) }
-  prove if @is_old() and @memory.is_tied_to(treasure) { saves(@nest, treasure, things) }
+  prove if @is_last_night() and @memory.is_tied_to(treasure) {
+    hatches_and_spares(@nest, treasure, things)
+  }
 }
 
 pub fn Phoenix.fires_survived(self, keepsake: Keepsake) -> Int {
@@ -484,9 +488,9 @@ pub fn Phoenix.light(edit self, seed: Int) -> Verdict {
   spec blaze = old @forecast()
   spec has_hatched = succeeds and result == :hatches
 
-  // The nest can be lit whenever the bird is old, and a fire that hatches nothing changes nothing.
+  // The nest can be lit on any last night, and a fire that hatches nothing changes nothing.
   // So a cool nest can always be rebuilt and relit.
-  claim succeeds == old @is_old()
+  claim succeeds == old @is_last_night()
   claim if not has_hatched { identical(self, old self) }
 
   claim if succeeds {
@@ -494,7 +498,7 @@ pub fn Phoenix.light(edit self, seed: Int) -> Verdict {
   }
 
   claim if has_hatched {
-    @visits == 0 and not @is_old() and @life() == old @life() + 1
+    @visits == 0 and not @is_last_night() and @life() == old @life() + 1
   }
 
   // The chronicle gains the life that ended, as it was, with just the keepsakes that were spared.
@@ -578,7 +582,7 @@ pub fn Phoenix.light(edit self, seed: Int) -> Verdict {
   // The fire never makes up a memory.
   claim every tie in @memory.ties { old @memory.ties.has(tie) }
 
-  if not @is_old() { fail Refusal.too_young }
+  if not @is_last_night() { fail Refusal.not_last_night }
   burning = @forecast()
   if burning.verdict() == :hatches {
     @hatch(burning.survivors(), @promised(), burning.lumps_burned(), seed)
@@ -615,7 +619,7 @@ pub fn Phoenix.light(edit self, seed: Int) -> Verdict {
 }
 
 fn Phoenix.hatch(edit self, spared: [Keepsake], granted: [Wish], lumps_burned: Lumps, seed: Int) {
-  proved require @is_old() and not spared.is_empty() and are_different(spared)
+  proved require @is_last_night() and not spared.is_empty() and are_different(spared)
   proved require every keepsake in spared { @memory.is_tied_to(keepsake) }
   proved require lumps_burned <= @nest.lumps.size
 

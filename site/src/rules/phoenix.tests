@@ -11,7 +11,7 @@ test "a visit is refused for a thing that's absent, a lesson that's too advanced
   var bird = Phoenix(1)
   expect bird.visit(:hop, bird.basket[3]) fails Refusal.not_present
   expect bird.visit(:flap, bird.present()[0]) fails Refusal.beginning_unknown
-  expect bird.light(2) fails Refusal.too_young
+  expect bird.light(2) fails Refusal.not_last_night
   bird = racer(1)
   expect bird.visit(:hop, bird.basket[0]) fails Refusal.life_is_over
 }
@@ -27,7 +27,7 @@ test "the two things that weren't chosen stay where they were" {
 test "the chick remembers the moon race, but not how it begins" (seed: Int) {
   var bird = racer(seed)
   treasure = bird.memory.holders_of(:moon_race)[0]
-  bird.shelter(treasure)
+  bird.rebuild(treasure)
   expect bird.light(seed) == :hatches
   expect bird.memory.is_fragment(:moon_race)
   expect bird.fires_survived(treasure) == 1
@@ -40,7 +40,7 @@ test "the chick remembers the moon race, but not how it begins" (seed: Int) {
 data Plan { choices: List<(u8, u8)>, moves: List<(Keepsake, Place)>, seed: Int }
 
 fn live_a_life(edit bird: Phoenix, plan: Plan) {
-  while not bird.is_old() {
+  while not bird.is_last_night() {
     (lesson, thing) = plan.choices.get(bird.visits) else (0, 0)
     ready = Lesson.all.filter(it => bird.memory.is_ready_for(it))
     bird.visit(ready[Int(lesson) % ready.size], bird.present()[Int(thing) % things_present])
@@ -60,7 +60,7 @@ test "however it's raised, it's never stuck, and it can be saved and read back" 
     expect 12 <= gathered.size <= 14
     if bird.light(plan.seed) != :hatches {
       treasure = gathered[plan.seed.floor_mod(gathered.size)]
-      bird.shelter(treasure)
+      bird.rebuild(treasure)
       expect bird.light(plan.seed) == :hatches
       expect bird.memory.is_tied_to(treasure)
     }
@@ -69,7 +69,7 @@ test "however it's raised, it's never stuck, and it can be saved and read back" 
   }
 }
 
-test "night can't fall on a chick with nothing to burn, or on a bird that's old already" {
+test "night can't fall on a chick with nothing to burn, or when it's the last night already" {
   var bird = Phoenix(1)
   expect bird.let_night_fall() fails Refusal.too_few_keepsakes
   bird = racer(1)
@@ -83,7 +83,7 @@ test "with heirlooms enough a life can have no visits, and they wear as in any f
   bird.let_night_fall()
   expect bird.visit(:hop, thing) fails Refusal.life_is_over
   expect bird.let_night_fall() fails Refusal.life_is_over
-  bird.shelter(:myrrh)
+  bird.rebuild(:myrrh)
   expect bird.light(0) == :hatches
   expect bird.past.map(life => life.visits) == [12, 0] and bird.piece(:myrrh).catches_at == 1
   expect json.try_decode<Phoenix>(json.encode(bird)) == bird

@@ -22,7 +22,7 @@ fn worth(bird: Phoenix) -> Int {
 // Tries moves at random, and keeps each one that's no worse.
 fn build_nest(edit bird: Phoenix, edit rng: random.Rng) {
   gathered = bird.memory.keepsakes()
-  bird.shelter(gathered[0])
+  bird.rebuild(gathered[0])
   for _ in 0..600 {
     var tried = bird
     tried.move(gathered[rng.below(gathered.size)], rng.below(place_count))
@@ -33,7 +33,7 @@ fn build_nest(edit bird: Phoenix, edit rng: random.Rng) {
 fn lives_to_sunrise(seed: Int, most: Int) -> Int? {
   var bird = Phoenix(seed), rng = random.new(seed)
   while bird.life() <= most {
-    while not bird.is_old() { spend_visit(edit bird) }
+    while not bird.is_last_night() { spend_visit(edit bird) }
     if bird.memory.attempt(:sunrise).hesitates_at is none { return bird.life() }
     build_nest(edit bird, edit rng)
     if bird.light(rng.below(1000)) != :hatches { return none }

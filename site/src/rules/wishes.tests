@@ -28,8 +28,8 @@ test "a chick that knows everything grants one wish for each guest, so twelve ta
 
   for seed, round in rounds {
     expect bird.wishes() == round
-    while not bird.is_old() { bird.visit(:hop, bird.present()[0]) }
-    bird.shelter(:bell)
+    while not bird.is_last_night() { bird.visit(:hop, bird.present()[0]) }
+    bird.rebuild(:bell)
     expect bird.light(seed) == :hatches
     expect bird.past.last()?.granted == round
     expect bird.jar() == min(3 * (seed + 1), 12)

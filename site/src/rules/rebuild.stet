@@ -1,4 +1,4 @@
-// A nest that always hatches the egg, so that no keeper is ever stuck with a cool one.
+// "Rebuild the nest to save this", which always hatches the egg, so that no keeper is ever stuck.
 import random
 import ./fire { Fire, Piece, heat_at, phoenix_flame }
 import ./history { are_different }
@@ -6,10 +6,10 @@ import ./keepsakes { Heat, Keepsake }
 import ./memory { LifeNumber, Memory }
 import ./nest { Nest, Place, are_touching, is_inner, place_count }
 
-part proofs/shelter
+part proofs/rebuild
 
-// The top of the outer ring touches only three places, which a sheltering nest leaves empty.
-const shelter: Place = 6
+// The top of the outer ring touches only three places, which the plain nest leaves empty.
+const safe_place: Place = 6
 
 // The other places, in the order that they're filled, with the best for a fire first.
 const hearth: List<Place> = [3, 2, 4, 1, 5, 12, 10, 14, 11, 13, 9, 15, 8, 16]
@@ -40,7 +40,7 @@ pub fn laid_in(nest: Nest, things: [Worn]) -> List<Piece> {
   })
 }
 
-pub fn saves(nest: Nest, treasure: Keepsake, things: [Worn]) -> Bool {
+pub fn hatches_and_spares(nest: Nest, treasure: Keepsake, things: [Worn]) -> Bool {
   blaze = fire.burn(laid_in(nest, things))
   blaze.verdict() == :hatches and blaze.spares(treasure)
 }
@@ -49,11 +49,12 @@ pub fn saves(nest: Nest, treasure: Keepsake, things: [Worn]) -> Bool {
 pub fn can_save_each(things: [Worn]) -> Bool {
   proved require are_different(keepsakes_of(things))
   claim result
-    == (things.size > 0
-      and every it in things { saves(rebuilt(it.keepsake, things), it.keepsake, things) })
+    == (things.size > 0 and every it in things {
+      hatches_and_spares(rebuilt(it.keepsake, things), it.keepsake, things)
+    })
 
   for it in things {
-    if not saves(rebuilt(it.keepsake, things), it.keepsake, things) { return false }
+    if not hatches_and_spares(rebuilt(it.keepsake, things), it.keepsake, things) { return false }
   }
 
   not things.is_empty()
@@ -64,12 +65,12 @@ pub fn can_save_each(things: [Worn]) -> Bool {
 // cooler.
 pub fn rebuilt(treasure: Keepsake, things: [Worn]) -> Nest {
   proved require are_different(keepsakes_of(things))
-  spec plain = sheltering(treasure, keepsakes_of(things))
+  spec plain = plain_nest(treasure, keepsakes_of(things))
   claim result.lumps.is_empty()
-  claim if saves(plain, treasure, things) { result == plain }
+  claim if hatches_and_spares(plain, treasure, things) { result == plain }
 
-  var nest = sheltering(treasure, keepsakes_of(things))
-  if things.is_empty() or saves(nest, treasure, things) { return nest }
+  var nest = plain_nest(treasure, keepsakes_of(things))
+  if things.is_empty() or hatches_and_spares(nest, treasure, things) { return nest }
 
   var warmth = fire.burn(laid_in(nest, things)).warmth(), rng = random.new(0)
   for _ in 0..most_tries {
@@ -85,15 +86,15 @@ pub fn rebuilt(treasure: Keepsake, things: [Worn]) -> Nest {
 }
 
 // A plain nest that keeps all heat from `treasure`, and feeds the rest of `keepsakes` to the egg.
-pub fn sheltering(treasure: Keepsake, keepsakes: [Keepsake]) -> Nest {
+pub fn plain_nest(treasure: Keepsake, keepsakes: [Keepsake]) -> Nest {
   proved require are_different(keepsakes)
   spec laid = fuel_from(keepsakes, treasure)
-  claim result.place_of(treasure) == shelter and result.lumps.is_empty()
+  claim result.place_of(treasure) == safe_place and result.lumps.is_empty()
   claim every at in 0..min(laid.size, hearth.size) { result.place_of(laid[at]) == hearth[at] }
 
   fuel = fuel_from(keepsakes, treasure)
   var nest = Nest()
-  nest.move(treasure, shelter)
+  nest.move(treasure, safe_place)
   for at in 0..min(fuel.size, hearth.size) { nest.move(fuel[at], hearth[at]) }
   nest
 }
@@ -111,7 +112,7 @@ fn fuel_from(keepsakes: [Keepsake], treasure: Keepsake) -> List<Keepsake> {
   keepsakes.filter(other => other != treasure).sorted_by(it => (-it.heat, it.catches_at))
 }
 
-// Whichever 12 to 14 keepsakes were gathered, and however worn they are, the sheltering nest
+// Whichever 12 to 14 keepsakes were gathered, and however worn they are, the plain nest
 // hatches the egg and spares the treasure.
 pub proof fn always_hatches(treasure: Keepsake, gathered: [Keepsake], pieces: [Piece]) {
   require are_different(gathered), 12 <= gathered.size <= 14, gathered.has(treasure)
@@ -119,7 +120,7 @@ pub proof fn always_hatches(treasure: Keepsake, gathered: [Keepsake], pieces: [P
   require every piece in pieces {
     piece.thing is :keepsake(keepsake)
       and gathered.has(keepsake)
-      and piece.place == sheltering(treasure, gathered).place_of(keepsake)
+      and piece.place == plain_nest(treasure, gathered).place_of(keepsake)
       and piece.catches_at <= keepsake.catches_at
   }
 
@@ -139,7 +140,7 @@ pub proof fn always_hatches(treasure: Keepsake, gathered: [Keepsake], pieces: [P
   }
 
   is_warm_enough(fuel, blaze.burned)
-  spares_what_nothing_touches(pieces, treasure, shelter)
+  spares_what_nothing_touches(pieces, treasure, safe_place)
 }
 
 // So a life of twelve visits always has keepsakes enough.
@@ -149,7 +150,9 @@ pub proof fn twelve_are_enough(things: [Worn]) {
   claim can_save_each(things)
 
   gathered = keepsakes_of(things)
-  prove every it in things { saves(rebuilt(it.keepsake, things), it.keepsake, things) } by {
-    always_hatches(it.keepsake, gathered, laid_in(sheltering(it.keepsake, gathered), things))
+  prove every it in things {
+    hatches_and_spares(rebuilt(it.keepsake, things), it.keepsake, things)
+  } by {
+    always_hatches(it.keepsake, gathered, laid_in(plain_nest(it.keepsake, gathered), things))
   }
 }

@@ -12,7 +12,7 @@ test "six hot keepsakes can be enough, but five never are, and nor is an empty n
 test "it's not enough that some of the keepsakes could be saved" {
   // Saving the bell leaves 2 × 16 warmth, but saving the myrrh leaves only 2 × 13.
   things = as_new(hottest[..5] + [Keepsake.bell])
-  expect saves(rebuilt(:bell, things), :bell, things)
+  expect hatches_and_spares(rebuilt(:bell, things), :bell, things)
   expect not can_save_each(things)
 }
 
@@ -29,20 +29,20 @@ test "a rebuild finds a nest where the plain one is too cool" {
   }
 
   things = as_new(fuel + [treasure])
-  expect not saves(sheltering(treasure, fuel + [treasure]), treasure, things)
-  expect saves(rebuilt(treasure, things), treasure, things)
+  expect not hatches_and_spares(plain_nest(treasure, fuel + [treasure]), treasure, things)
+  expect hatches_and_spares(rebuilt(treasure, things), treasure, things)
 }
 
 test "wear counts, since a worn keepsake can't lie as near the fire" {
   var things = as_new([:bell, :cinnamon, :candle, :pine_cone, :ribbon, :yarn, :feather])
   things[0].catches_at = 2
-  expect not saves(rebuilt(:bell, things), :bell, things)
+  expect not hatches_and_spares(rebuilt(:bell, things), :bell, things)
 }
 
 test "twelve keepsakes get the plain nest, as they always have" {
   gathered = Keepsake.all[each(0..=6)..][..12]
   for treasure in gathered {
-    expect rebuilt(treasure, as_new(gathered)) == sheltering(treasure, gathered)
+    expect rebuilt(treasure, as_new(gathered)) == plain_nest(treasure, gathered)
   }
 }
 
@@ -55,7 +55,7 @@ test "whatever was gathered, a nest can hatch the egg and save any one keepsake"
     gathered = Keepsake.all.filter(keepsake => (bits >> Int(keepsake)) & 1 == 1)
     sets_tried += 1
     for treasure in gathered {
-      built = sheltering(treasure, gathered)
+      built = plain_nest(treasure, gathered)
       blaze = fire.burn(laid_in(built, as_new(gathered)))
       expect blaze.verdict() == :hatches
       expect heat_at(built.place_of(treasure), blaze.burned) == 0

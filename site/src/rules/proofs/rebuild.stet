@@ -1,6 +1,6 @@
-// Why a sheltering nest always hatches. Even the poorest 11 keepsakes all catch in it, but for one,
+// Why the plain nest always hatches. Even the poorest 11 keepsakes all catch in it, but for one,
 // and they give the egg exactly 30.
-part of shelter
+part of rebuild
 
 spec fn is_no_better(a: Keepsake, than: Keepsake) -> Bool {
   a.heat < than.heat or (a.heat == than.heat and a.catches_at >= than.catches_at)
