@@ -101,12 +101,14 @@ action explain(refusal: Refusal) {
   @notice = none
 }
 
+// The hand only ever has what `can_hold` allows, on a last night, so it meets no other refusal. A
+// move that another tab has overtaken isn't refused: this tab catches up instead.
 fn reason_for(refusal: Refusal) -> Text {
   match refusal {
     :jar_is_empty => "The jar is empty. Each wish that's granted puts a lump in it."
     :too_many_lumps => "A nest takes no more than {most_lumps} lumps of frankincense."
     :not_a_gap => "A lump from the jar has to go in a gap."
-    else => "The nest was changed in another tab, so nothing was moved."
+    else => panic("the hand had something that it can't hold")
   }
 }
 

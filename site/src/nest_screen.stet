@@ -6,7 +6,7 @@ import ./nest_board { NestBoard }
 import ./nest_panels { FireRules, KeepsakeCard, LumpCard, WarmthGauge, outlook }
 import ./pyre
 import ./rules/keepsakes { Keepsake }
-import ./rules/moves { Held }
+import ./rules/moves { Held, can_hold }
 import ./rules/wishes { Wish }
 import ./wish_list { WishList, foretell, wished_steps }
 
@@ -30,6 +30,9 @@ pub view NestScreen(on.leave) {
   tested claim if hand.held is some(:keepsake(treasure)) {
     game.bird.is_last_night() and game.bird.memory.is_tied_to(treasure)
   }
+
+  // So the only move that's ever refused is a lump's, for want of a gap.
+  tested claim if hand.held is some(thing) { can_hold(game.bird, thing) }
 
   task let_go_on_leaving {
     on_exit(() => hand.let_go())

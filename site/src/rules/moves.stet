@@ -28,6 +28,9 @@ pub fn put_down(edit bird: Phoenix, held: Held, spot: Spot) {
     and bird.is_cut_short == old bird.is_cut_short
   claim bird.jar() + bird.nest.lumps.size == old bird.jar() + old bird.nest.lumps.size
 
+  // What can be held can be put anywhere, except that a lump from the jar needs a gap.
+  claim if can_hold(old bird, held) { succeeds or (held == :jar_lump and fails :not_a_gap) }
+
   match (held, spot) {
     (:keepsake(keepsake), :place(to)) => bird.move(keepsake, to)
     (:laid_lump(from), :place(to)) => bird.move_lump(from, to)
