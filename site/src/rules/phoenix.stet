@@ -8,7 +8,8 @@ import ./lessons { Lesson }
 import ./memory { LifeNumber, Memory, Tie }
 import ./names { Names }
 import ./nest { Nest, Place, most_lumps, swapped }
-import ./rebuild { can_save_each, laid_in, rebuilt, hatches_and_spares, twelve_are_enough, worn_in }
+import ./rebuild { can_save_each, hatches_and_spares, rebuilt, twelve_are_enough }
+import ./wear { laid_in, worn, worn_in }
 import ./wishes { Prospect, Wish, are_all_granted, open_wishes }
 
 pub const visits_in_a_life = 12
@@ -400,8 +401,7 @@ pub fn Phoenix.piece(self, keepsake: Keepsake) -> Piece {
   claim result.catches_at <= keepsake.catches_at
   claim if @life() == 1 { result.catches_at == keepsake.catches_at }
 
-  catches_at = keepsake.catches_after(@fires_survived(keepsake))
-  Piece { thing: :keepsake(keepsake), place: @nest.place_of(keepsake), catches_at }
+  worn(keepsake, @memory, @life()).piece_in(@nest)
 }
 
 spec fn Phoenix.has_piece(self, piece: Piece) -> Bool {
@@ -423,7 +423,7 @@ pub fn Phoenix.pieces(self) -> List<Piece> {
   claim every piece in result { @has_piece(piece) }
   claim result.all_distinct(piece => piece.place)
 
-  @memory.keepsakes().map(keepsake => @piece(keepsake)) + @nest.lumps.map(lump_at)
+  laid_in(@nest, worn_in(@memory, @life())) + @nest.lumps.map(lump_at)
 }
 
 // The fire that lighting the nest would make.

@@ -2,9 +2,9 @@
 import random
 import ./fire { Fire, Piece, heat_at, phoenix_flame }
 import ./history { are_different }
-import ./keepsakes { Heat, Keepsake }
-import ./memory { LifeNumber, Memory }
+import ./keepsakes { Keepsake }
 import ./nest { Nest, Place, are_touching, is_inner, place_count }
+import ./wear { Worn, keepsakes_of, laid_in }
 
 part proofs/rebuild
 
@@ -17,28 +17,6 @@ const hearth: List<Place> = [3, 2, 4, 1, 5, 12, 10, 14, 11, 13, 9, 15, 8, 16]
 // How many moves a rebuild tries before it gives up. Saved games are checked by this same search,
 // so a change to it mustn't lose a nest that it finds today.
 const most_tries = 3000
-
-// A keepsake that holds a memory, as worn as it is.
-pub data Worn { keepsake: Keepsake, catches_at: Heat }
-
-fn keepsakes_of(things: [Worn]) -> List<Keepsake> { things.map(it => it.keepsake) }
-
-pub fn worn_in(memory: Memory, life: LifeNumber) -> List<Worn> {
-  claim keepsakes_of(result) == memory.keepsakes()
-
-  memory.keepsakes().map(keepsake => Worn {
-    keepsake,
-    catches_at: keepsake.catches_after(memory.fires_survived(keepsake, life)),
-  })
-}
-
-pub fn laid_in(nest: Nest, things: [Worn]) -> List<Piece> {
-  things.map(it => Piece {
-    thing: :keepsake(it.keepsake),
-    place: nest.place_of(it.keepsake),
-    catches_at: it.catches_at,
-  })
-}
 
 pub fn hatches_and_spares(nest: Nest, treasure: Keepsake, things: [Worn]) -> Bool {
   blaze = fire.burn(laid_in(nest, things))
