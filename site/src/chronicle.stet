@@ -3,8 +3,8 @@ import icons { Icon }
 import widgets/dialog
 import ./art/bird { Bird }
 import ./art/guest_art { GuestIcon }
-import ./art/keepsake_art { KeepsakeIcon }
 import ./art/lesson_icons { icon_of }
+import ./art/thing_art { ThingIcon }
 import ./rules/lessons { Lesson, showpieces }
 import ./rules/phoenix { PastLife, Phoenix, visits_in_a_life }
 import ./words { capitalized, lesson_titles }
@@ -55,7 +55,7 @@ view Entry(number: Int, life: PastLife) {
       <ul class="heirlooms">
         for keepsake in life.spared {
           <li>
-            <KeepsakeIcon keepsake={keepsake}/>
+            <ThingIcon thing={:keepsake(keepsake)}/>
             <span>
               "{capitalized(keepsake.title)} kept {lesson_titles(life.memory.lessons_in(keepsake))}"
             </span>

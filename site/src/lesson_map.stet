@@ -1,7 +1,7 @@
 // The map of lessons, which grows from the first ones at the bottom up to the sun.
 import icons { Icon }
-import ./art/keepsake_art { KeepsakeIcon }
 import ./art/lesson_icons { icon_of }
+import ./art/thing_art { ThingIcon }
 import ./rules/keepsakes { Keepsake }
 import ./rules/lessons { Lesson, builds_on }
 import ./rules/memory { Memory }
@@ -88,7 +88,7 @@ view Holders(keepsakes: [Keepsake]) {
   live shown = if keepsakes.size <= 2 { keepsakes.size } else { 1 }
 
   <span class="holders">
-    for keepsake in keepsakes[..@shown] { <KeepsakeIcon keepsake={keepsake}/> }
+    for keepsake in keepsakes[..@shown] { <ThingIcon thing={:keepsake(keepsake)}/> }
     if keepsakes.size > @shown { <span class="more">"+{keepsakes.size - @shown}"</span> }
   </span>
 }

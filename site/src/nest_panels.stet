@@ -1,8 +1,7 @@
 // The panels beside the nest, which say what its fire would do.
-import ./art/keepsake_art { KeepsakeIcon }
 import ./art/thing_art { ThingIcon }
-import ./keepsake_facts { FireFacts }
-import ./rules/fire { heat_at, lump_at, lump_catches_at, lump_heat, phoenix_flame, warmth_to_hatch }
+import ./fire_facts { FireFacts }
+import ./rules/fire { heat_at, lump_catches_at, lump_heat, phoenix_flame, warmth_to_hatch }
 import ./rules/keepsakes { Keepsake }
 import ./rules/nest { most_lumps }
 import ./rules/phoenix { Phoenix }
@@ -39,10 +38,10 @@ pub view KeepsakeCard(bird: Phoenix, keepsake: Keepsake, on.rebuild) {
   live fate = if @fire.spares(keepsake) { "it's spared" } else { "it burns" }
 
   <article class="keepsake-card">
-    <KeepsakeIcon keepsake={keepsake}/>
+    <ThingIcon thing={:keepsake(keepsake)}/>
     <div>
       <h3>"The {keepsake.title}"</h3>
-      <FireFacts piece={@piece}/>
+      <FireFacts catches_at={@piece.catches_at} heat={keepsake.heat}/>
     </div>
     <p>
       "It holds {lesson_titles(bird.memory.lessons_in(keepsake))}. "
@@ -57,7 +56,7 @@ pub view LumpCard(is_laid: Bool) {
     <ThingIcon thing={:lump}/>
     <div>
       <h3>"A lump of frankincense"</h3>
-      <FireFacts piece={lump_at(0)}/>
+      <FireFacts catches_at={lump_catches_at} heat={lump_heat}/>
     </div>
     <p>
       "It holds no memory, and is used up only if it burns and the egg hatches. "

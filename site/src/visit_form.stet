@@ -1,7 +1,7 @@
 // The choice that makes up a visit: which of the things present will hold the lesson.
-import ./art/keepsake_art { KeepsakeIcon }
+import ./art/thing_art { ThingIcon }
 import ./game
-import ./keepsake_facts { FireFacts }
+import ./fire_facts { FireFacts }
 import ./rules/keepsakes { Keepsake }
 import ./rules/lessons { Lesson }
 import ./rules/names { Names }
@@ -98,10 +98,10 @@ view ThingCard(keepsake: Keepsake, is_picked: Bool, is_wished: Bool, on.pick) {
     data-tip-side="top"
     on.click={on.pick()}
   >
-    <KeepsakeIcon keepsake={keepsake}/>
+    <ThingIcon thing={:keepsake(keepsake)}/>
     <span class="about">
       <strong>{capitalized(keepsake.title)}</strong>
-      <FireFacts piece={game.bird.piece(keepsake)}/>
+      <FireFacts catches_at={game.bird.piece(keepsake).catches_at} heat={keepsake.heat}/>
     </span>
     if not @held.is_empty() { <small>{@holds}</small> }
   </button>

@@ -1,13 +1,6 @@
 // A drawing of each keepsake, which fits a square of 64 round the origin.
 import ../rules/keepsakes { Keepsake }
 
-// A keepsake by itself, for use outside an `<svg>`.
-pub view KeepsakeIcon(keepsake: Keepsake) {
-  <svg class="keepsake" data-keepsake={keepsake.name} viewBox="-32 -32 64 64" aria-hidden="true">
-    <KeepsakeArt keepsake={keepsake}/>
-  </svg>
-}
-
 pub view KeepsakeArt(keepsake: Keepsake) {
   <g stroke-linecap="round" stroke-linejoin="round" stroke-width="2" fill="none">
     match keepsake {

@@ -5,7 +5,15 @@ import ./keepsake_art { KeepsakeArt }
 
 // A thing by itself, for use outside an `<svg>`.
 pub view ThingIcon(thing: Thing) {
-  <svg class="thing-icon" viewBox="-32 -32 64 64" aria-hidden="true"><ThingArt thing={thing}/></svg>
+  <svg
+    class="thing-icon"
+    class.keepsake={thing != :lump}
+    data-keepsake={if thing is :keepsake(keepsake) { some(keepsake.name) } else { none }}
+    viewBox="-32 -32 64 64"
+    aria-hidden="true"
+  >
+    <ThingArt thing={thing}/>
+  </svg>
 }
 
 pub view ThingArt(thing: Thing) {
