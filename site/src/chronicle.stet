@@ -5,8 +5,10 @@ import ./art/bird { Bird }
 import ./art/guest_art { GuestIcon }
 import ./art/lesson_icons { icon_of }
 import ./art/thing_art { ThingIcon }
+import ./rules/history { PastLife }
 import ./rules/lessons { Lesson, showpieces }
-import ./rules/phoenix { PastLife, Phoenix, visits_in_a_life }
+import ./rules/lifespan { visits_in_a_life }
+import ./rules/phoenix { Phoenix }
 import ./words { capitalized, lesson_titles }
 
 pub view Chronicle(bird: Phoenix, on.close, on.start_over) {

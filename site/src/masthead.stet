@@ -1,5 +1,6 @@
 // The title, and how far the phoenix is through its life.
-import ./rules/phoenix { Phoenix, visits_in_a_life }
+import ./rules/lifespan { visits_in_a_life }
+import ./rules/phoenix { Phoenix }
 
 pub view Masthead(bird: Phoenix, children: view()) {
   live when = if bird.is_last_night() {

@@ -4,7 +4,7 @@ import widgets/dialog
 import ./game
 import ./other_tabs { Question }
 import ./rules/fire { warmth_to_hatch }
-import ./rules/phoenix { visits_in_a_life }
+import ./rules/lifespan { visits_in_a_life }
 import ./show
 
 // Whether the page is saying why night can't fall yet.

@@ -7,7 +7,8 @@ import ./art/guest_art { Visitor }
 import ./art/landscape { Land, Palm, Sky }
 import ./art/props { BeakProps, BodyProps, Cat, SkyProps }
 import ./rules/lessons { Lesson }
-import ./rules/phoenix { Age, Phoenix }
+import ./rules/lifespan { Age }
+import ./rules/phoenix { Phoenix }
 import ./show
 import ./words { mood }
 

@@ -1,8 +1,9 @@
 // Turns what the bird does into a script of poses and captions, for the scene to play.
+import ./rules/history { granted_in }
 import ./rules/keepsakes { Keepsake }
 import ./rules/lessons { Lesson, showpieces }
 import ./rules/memory { Memory }
-import ./rules/phoenix { Phoenix, granted_in }
+import ./rules/phoenix { Phoenix }
 import ./rules/wishes { Guest, Wish }
 import ./words { arrival, deed, mood, subject }
 

@@ -1,5 +1,5 @@
 // The phoenix itself, which faces right and stands on the origin.
-import ../rules/phoenix { Age }
+import ../rules/lifespan { Age }
 
 // It's fully grown at this age, and then starts to turn gray.
 const prime = 8

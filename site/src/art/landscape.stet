@@ -1,6 +1,6 @@
 // The rooftop where the phoenix lives. A life passes as one day does, from dawn to nightfall.
 import math { pi }
-import ../rules/phoenix { Age, visits_in_a_life }
+import ../rules/lifespan { Age, visits_in_a_life }
 
 table Light | zenith: Literal | horizon: Literal | far: Literal | near: Literal | wall: Literal {
   dawn      | "#4b4f9c"       | "#ffc3a0"        | "#b4809f"    | "#7a5689"     | "#553a66"

@@ -1,8 +1,57 @@
-// What a phoenix's lives look like if they came about by play. Phoenix claims all of this, so it's
-// proved of every move, and tested of every saved game that's read.
-import ./keepsakes { Keepsake }
-import ./memory { Tie }
-import ./phoenix { PastLife, basket_size }
+// The lives that are over, and what a life looks like if it came about by play.
+import json { Json }
+import ./basket { basket_size }
+import ./keepsakes { Keepsake, are_different }
+import ./lessons { Lesson }
+import ./lifespan { Visits, visits_in_a_life }
+import ./memory { Memory, Tie }
+import ./nest { Lumps }
+import ./wishes { Wish }
+
+// A life that's over. `name` is none if the bird never knew one, and `spared`, `granted` and
+// `lumps_burned` are what its fire did.
+pub data PastLife {
+  name: Text?,
+  memory: Memory,
+  spared: List<Keepsake>,
+  granted: List<Wish> = [],
+  lumps_burned: Lumps = 0,
+  visits: Visits = visits_in_a_life,
+}
+
+pub PastLife is Json
+
+pub fn PastLife.kept(self) -> List<Lesson> {
+  claim every lesson: Lesson {
+    result.has(lesson) == @spared.any(keepsake => @memory.links(lesson, keepsake))
+  }
+
+  @memory.carried_by(@spared).lessons()
+}
+
+pub fn PastLife.lost(self) -> List<Lesson> {
+  claim every lesson: Lesson {
+    result.has(lesson) == (@memory.knows(lesson) and not @kept().has(lesson))
+  }
+
+  kept = @kept()
+  @memory.lessons().filter(lesson => not kept.has(lesson))
+}
+
+pub fn granted_in(lives: [PastLife]) -> List<Wish> {
+  claim every wish: Wish {
+    result.has(wish) == lives.any(life => life.granted.has(wish))
+  }
+
+  lives.flat_map(life => life.granted)
+}
+
+// Each granted wish gave one lump of frankincense.
+pub spec fn lumps_given_in(lives: [PastLife]) -> Int { lives.sum(life => Int(life.granted.size)) }
+
+pub spec fn lumps_burned_in(lives: [PastLife]) -> Int { lives.sum(life => Int(life.lumps_burned)) }
+
+// Phoenix claims what follows, so it's proved of every move, and tested of every save that's read.
 
 // A chick hatches with just the ties that the last fire spared.
 spec fn are_inherited(ties: [Tie], past: [PastLife]) -> Bool {
@@ -36,24 +85,4 @@ pub spec fn is_complete(life: PastLife) -> Bool {
     and not life.spared.is_empty()
     and life.spared.all(keepsake => life.memory.is_tied_to(keepsake))
     and are_different(life.spared)
-}
-
-// Each granted wish gave one lump of frankincense.
-pub spec fn lumps_given_in(lives: [PastLife]) -> Int { lives.sum(life => Int(life.granted.size)) }
-
-pub spec fn lumps_burned_in(lives: [PastLife]) -> Int { lives.sum(life => Int(life.lumps_burned)) }
-
-// A keepsake takes one new memory in each life, so the basket has none that this life's visits have
-// used. It has every other heirloom.
-pub spec fn is_dealt(basket: [Keepsake], ties: [Tie], visits: Int) -> Bool {
-  0 <= visits <= ties.size and are_different(basket) and every tie in ties {
-    basket.has(tie.keepsake)
-      != ties[ties.size - visits..].any(recent => recent.keepsake == tie.keepsake)
-  }
-}
-
-pub spec fn are_different(keepsakes: [Keepsake]) -> Bool {
-  every at in 0..keepsakes.size {
-    every earlier in 0..at { keepsakes[earlier] != keepsakes[at] }
-  }
 }

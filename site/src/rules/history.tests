@@ -1,6 +1,4 @@
-import json
 import ./hours { inner, outer }
-import ./lessons { Lesson }
 import ./nest { Place }
 import ./phoenix { Phoenix }
 import ./saves { Save, all_knowing, save_of }

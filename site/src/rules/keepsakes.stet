@@ -37,3 +37,9 @@ pub fn Keepsake.catches_after(self, fires: Int) -> Heat {
 }
 
 expect [0, 1, 5, 99].map(fires => Keepsake.bell.catches_after(fires)) == [6, 5, 1, 1]
+
+pub spec fn are_different(keepsakes: [Keepsake]) -> Bool {
+  every at in 0..keepsakes.size {
+    every earlier in 0..at { keepsakes[earlier] != keepsakes[at] }
+  }
+}

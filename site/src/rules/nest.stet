@@ -9,6 +9,8 @@ pub const place_count = inner_places + outer_places
 // The most lumps of frankincense that one nest can take.
 pub const most_lumps = 3
 
+pub type Lumps = Int where 0 <= it <= most_lumps
+
 // The inner ring comes first. Each ring is numbered clockwise from the top.
 pub type Place = Int where 0 <= it < place_count
 

@@ -1,42 +1,19 @@
 // One phoenix through all of its lives. Only the functions here can change it.
 import json { Json }
-import random
+import ./basket { basket_size, deal, is_dealt, things_present }
 import ./fire { Fire, Piece, Verdict, lump_at }
-import ./history { are_different, is_complete, is_dealt, is_lived, lumps_burned_in, lumps_given_in }
-import ./keepsakes { Keepsake }
+import ./history { PastLife, granted_in, is_complete, is_lived, lumps_burned_in, lumps_given_in }
+import ./keepsakes { Keepsake, are_different }
 import ./lessons { Lesson }
+import ./lifespan { Age, Visits, visits_in_a_life }
 import ./memory { LifeNumber, Memory, Tie }
 import ./names { Names }
-import ./nest { Nest, Place, most_lumps, swapped }
+import ./nest { Lumps, Nest, Place, most_lumps, swapped }
 import ./rebuild { can_save_each, hatches_and_spares, rebuilt, twelve_are_enough }
 import ./wear { laid_in, worn, worn_in }
 import ./wishes { Prospect, Wish, are_all_granted, open_wishes }
 
-pub const visits_in_a_life = 12
-pub const things_present = 3
-
-// Each visit takes one thing from the basket, and the last visit still has its full choice.
-pub const basket_size = visits_in_a_life + things_present - 1
-
-pub type Visits = Int where 0 <= it <= visits_in_a_life
-
-// How old a bird looks, counted in visits. Those that it gave up age it too.
-pub type Age = Visits
-
-pub type Lumps = Int where 0 <= it <= most_lumps
-
-// A life that's over. `name` is none if the bird never knew one, and `spared`, `granted` and
-// `lumps_burned` are what its fire did.
-pub data PastLife {
-  name: Text?,
-  memory: Memory,
-  spared: List<Keepsake>,
-  granted: List<Wish> = [],
-  lumps_burned: Lumps = 0,
-  visits: Visits = visits_in_a_life,
-}
-
-pub PastLife is Json
+part proofs/phoenix
 
 pub type Refusal =
   | life_is_over
@@ -115,36 +92,6 @@ pub proof fn has_a_keepsake_for_each_visit(bird: Phoenix) {
   pigeonhole(bird.memory.keepsakes(), it => it, recent.map(tie => tie.keepsake) + bird.basket)
 }
 
-// Fills a life's basket, which always has the heirlooms in it, and heaps up its nest at random.
-fn deal(inherited: Memory, seed: Int) -> (List<Keepsake>, Nest) {
-  proved require inherited.keepsakes().size <= basket_size
-  claim result.0.size == basket_size and are_different(result.0) and result.1.lumps.is_empty()
-  claim every tie in inherited.ties { result.0.has(tie.keepsake) }
-
-  var rng = random.new(seed), basket: List<Keepsake> = Keepsake.all, heap = Nest()
-  rng.shuffle(edit basket)
-  prove basket.all_distinct(it => it)
-  spec shuffled = basket
-  basket.sort_by(keepsake => not inherited.is_tied_to(keepsake))
-  proof permutation_distinct(basket, shuffled, it => it)
-  prove every keepsake: Keepsake { shuffled.has(keepsake) }
-
-  // If an heirloom were past the cut, all before it would be heirlooms too, which is too many.
-  prove every at in basket_size..basket.size { not inherited.is_tied_to(basket[at]) } by {
-    if inherited.is_tied_to(basket[at]) {
-      pigeonhole(basket[..=at], it => it, inherited.keepsakes())
-    }
-  }
-
-  prove every tie in inherited.ties { basket.has(tie.keepsake) }
-  basket.truncate(basket_size)
-  prove basket.all_distinct(it => it)
-  rng.shuffle(edit basket)
-  prove basket.all_distinct(it => it)
-  for keepsake in Keepsake.all { heap.move(keepsake, rng.below(nest.place_count)) }
-  (basket, heap)
-}
-
 pub fn Phoenix.life(self) -> LifeNumber { @past.size + 1 }
 
 pub fn Phoenix.age(self) -> Age {
@@ -173,14 +120,6 @@ pub fn Phoenix.first_knew(self, lesson: Lesson) -> LifeNumber? {
 
   if @past.find_where(life => life.memory.knows(lesson)) is some(at) { return at + 1 }
   if @memory.knows(lesson) { @life() } else { none }
-}
-
-pub fn granted_in(lives: [PastLife]) -> List<Wish> {
-  claim every wish: Wish {
-    result.has(wish) == lives.any(life => life.granted.has(wish))
-  }
-
-  lives.flat_map(life => life.granted)
 }
 
 // How many lumps are in the jar.
@@ -423,6 +362,7 @@ pub fn Phoenix.pieces(self) -> List<Piece> {
   claim every piece in result { @has_piece(piece) }
   claim result.all_distinct(piece => piece.place)
 
+  proof lays_each_piece(self)
   laid_in(@nest, worn_in(@memory, @life())) + @nest.lumps.map(lump_at)
 }
 
@@ -664,21 +604,4 @@ fn Phoenix.hatch(edit self, spared: [Keepsake], granted: [Wish], lumps_burned: L
   (@basket, @nest) = deal(@memory, seed)
   @visits = 0
   @is_cut_short = false
-}
-
-pub fn PastLife.kept(self) -> List<Lesson> {
-  claim every lesson: Lesson {
-    result.has(lesson) == @spared.any(keepsake => @memory.links(lesson, keepsake))
-  }
-
-  @memory.carried_by(@spared).lessons()
-}
-
-pub fn PastLife.lost(self) -> List<Lesson> {
-  claim every lesson: Lesson {
-    result.has(lesson) == (@memory.knows(lesson) and not @kept().has(lesson))
-  }
-
-  kept = @kept()
-  @memory.lessons().filter(lesson => not kept.has(lesson))
 }

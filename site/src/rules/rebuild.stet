@@ -1,8 +1,7 @@
 // "Rebuild the nest to save this", which always hatches the egg, so that no keeper is ever stuck.
 import random
 import ./fire { Fire, Piece, heat_at, phoenix_flame }
-import ./history { are_different }
-import ./keepsakes { Keepsake }
+import ./keepsakes { Keepsake, are_different }
 import ./nest { Nest, Place, are_touching, is_inner, place_count }
 import ./wear { Worn, keepsakes_of, laid_in }
 

@@ -1,12 +1,13 @@
 // Saved games for tests, with a chosen history. Each follows the rules of play, and a test can then
 // spoil a field to make one that doesn't.
 import json { Json }
+import ./history { PastLife }
 import ./keepsakes { Keepsake }
 import ./lessons { Lesson }
 import ./memory { Memory, Tie }
 import ./names { Names }
 import ./nest { Nest }
-import ./phoenix { PastLife, Phoenix }
+import ./phoenix { Phoenix }
 import ./wishes { Wish }
 
 // A lesson, and the thing that it's tied to.
