@@ -15,7 +15,7 @@ import ./wear { laid_in, worn, worn_in }
 import ./wishes { Prospect, Wish, are_all_granted, open_wishes }
 
 part phoenix/visiting, phoenix/nesting, phoenix/forecast, phoenix/hatching
-part proofs/phoenix
+part phoenix/promises, proofs/phoenix
 
 pub type Refusal =
   | life_is_over
@@ -83,15 +83,6 @@ pub fn Phoenix.new(seed: Int) -> Phoenix {
 
   (basket, heap) = deal(Memory {}, seed)
   Phoenix { memory: Memory {}, visits: 0, nest: heap, past: [], names: Names {}, basket }
-}
-
-// So a life of twelve visits ends with 12 to 14 different keepsakes.
-pub proof fn has_a_keepsake_for_each_visit(bird: Phoenix) {
-  claim bird.visits <= bird.memory.keepsakes().size <= 14
-
-  recent = bird.memory.ties[bird.memory.ties.size - bird.visits..]
-  pigeonhole(recent, tie => tie.keepsake, bird.memory.keepsakes())
-  pigeonhole(bird.memory.keepsakes(), it => it, recent.map(tie => tie.keepsake) + bird.basket)
 }
 
 pub fn Phoenix.life(self) -> LifeNumber { @past.size + 1 }

@@ -58,10 +58,7 @@ pub fn Phoenix.forecast(self) -> Fire {
   claim are_different(result.survivors())
 
   blaze = fire.burn(@pieces())
-
-  // The fire only sorts the pieces, so each still has a place of its own.
-  proof permutation_distinct(blaze.burned + blaze.spared, @pieces(), piece => piece.place)
-  proof fire.spares_each_once(blaze.spared)
+  proof spares_no_keepsake_twice(self, blaze)
   blaze
 }
 

@@ -106,13 +106,6 @@ pub fn Phoenix.rebuild(edit self, treasure: Keepsake) {
   claim identical(self, Phoenix { ..old self, nest: @nest })
   claim @nest.lumps.is_empty() and @jar() == old @jar() + old @nest.lumps.size
 
-  things = worn_in(@memory, @life())
-  proof has_a_keepsake_for_each_visit(self)
-  prove if @is_last_night() { @has_fuel_enough() }
-  @nest = rebuilt(treasure, things)
-  prove @pieces() == laid_in(@nest, things)
-  prove if @memory.is_tied_to(treasure) { things.any(it => it.keepsake == treasure) }
-  prove if @is_last_night() and @memory.is_tied_to(treasure) {
-    hatches_and_spares(@nest, treasure, things)
-  }
+  @nest = rebuilt(treasure, worn_in(@memory, @life()))
+  proof rebuild_always_works(self, treasure)
 }

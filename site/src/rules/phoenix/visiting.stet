@@ -42,10 +42,8 @@ pub fn Phoenix.visit(edit self, lesson: Lesson, keepsake: Keepsake) {
 
 // Whether it has keepsakes enough to hatch the egg, whichever one of them the keeper saves.
 pub fn Phoenix.has_fuel_enough(self) -> Bool {
-  claim if @memory.keepsakes().size >= 12 { result }
+  claim if @memory.keepsakes().size >= 12 { result } by { has_enough_with_twelve(self) }
 
-  proof has_a_keepsake_for_each_visit(self)
-  proof if @memory.keepsakes().size >= 12 { twelve_are_enough(worn_in(@memory, @life())) }
   can_save_each(worn_in(@memory, @life()))
 }
 
@@ -62,4 +60,13 @@ pub fn Phoenix.let_night_fall(edit self) {
   if @is_last_night() { fail Refusal.life_is_over }
   if not @has_fuel_enough() { fail Refusal.too_few_keepsakes }
   @is_cut_short = true
+}
+
+// A life of twelve visits ends with 12 to 14 different keepsakes.
+pub proof fn has_a_keepsake_for_each_visit(bird: Phoenix) {
+  claim bird.visits <= bird.memory.keepsakes().size <= 14
+
+  recent = bird.memory.ties[bird.memory.ties.size - bird.visits..]
+  pigeonhole(recent, tie => tie.keepsake, bird.memory.keepsakes())
+  pigeonhole(bird.memory.keepsakes(), it => it, recent.map(tie => tie.keepsake) + bird.basket)
 }
