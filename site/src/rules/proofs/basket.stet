@@ -13,7 +13,6 @@ proof fn heirlooms_make_the_cut(things: [Keepsake], inherited: Memory) {
   claim every tie in inherited.ties { things[..basket_size].has(tie.keepsake) }
 
   permutation_distinct(things, Keepsake.all, it => it)
-  prove every keepsake: Keepsake { things.has(keepsake) }
 
   // If an heirloom were past the cut, all before it would be heirlooms too, which is too many.
   prove every at in basket_size..things.size { not inherited.is_tied_to(things[at]) } by {

@@ -27,7 +27,6 @@ proof fn rebuild_always_works(bird: Phoenix, treasure: Keepsake) {
 
   has_a_keepsake_for_each_visit(bird)
   prove if bird.is_last_night() { bird.has_fuel_enough() }
-  prove if bird.memory.is_tied_to(treasure) { things.any(it => it.keepsake == treasure) }
 }
 
 // The fire only sorts the pieces, so each still has a place of its own.
