@@ -1,6 +1,10 @@
+import json
 import test_tabs { css, open_tab, wait }
 import ./games { first_life, first_nest }
-import ./helpers { hatch, open_nest, open_nest_of, open_save, rebuild_to_keep, teach }
+import ./helpers {
+  choose, hatch, lifetime, open_nest, open_nest_of, open_save, open_text, rebuild_to_keep, teach,
+  thing,
+}
 import ./rules/lessons { Lesson }
 import ./rules/saves { Save, all_knowing }
 
@@ -9,6 +13,22 @@ with test_tabs
 test "a first visitor finds a chick" {
   tab = open_tab("/")
   expect tab.attribute(css(".scene"), "aria-label") == "A phoenix chick on a rooftop"
+}
+
+test "README.md's example hatches a chick that has kept its name, whatever is dealt" {
+  set_time_limit(120s)
+  seed = each(0..4)
+  tab = if seed == 0 { open_tab("/") } else { open_text(json.encode(Phoenix(seed))) }
+  for visit in 0..12 {
+    if visit > 0 { choose(tab, :hop) }
+    tab.click(thing(1 + (seed + visit) % 3))
+    tab.click(if visit < 2 { "Teach it" } else { "Practice it" })
+  }
+
+  tab.click("Build the nest")
+  rebuild_to_keep(tab, :own_name)
+  hatch(tab)
+  expect lifetime(tab) == "Ember · Life 2 · Visit 1 of 12"
 }
 
 test "the help opens and closes" {

@@ -133,7 +133,7 @@ test "with no other tab each change is made, even if there's no room to save it"
 }
 
 fn nest_labels(tab: BrowserTab) -> List<Text> {
-  List.filled_by(tab.count(css(".place")), number => tab.name_of(css("#place-{number}")))
+  List.filled_by(tab.count(css(".place")), at => tab.name_of(place(at)))
 }
 
 test "Undo doesn't erase a move that was made while this tab was frozen" {
